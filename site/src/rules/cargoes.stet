@@ -1,3 +1,5 @@
+import json { Json }
+
 pub type Hundredths = Decimal(2)
 
 // The stowage factor is the room that a ton of cargo takes up, in cubic meters.
@@ -13,3 +15,5 @@ pub table Cargo | label: Str       | stowage: Stowage | color: Literal {
   salt          | "Rock salt"      | 0.90             | "#e9c9c2"
   iron_ore      | "Iron ore"       | 0.40             | "#a4533a"
 }
+
+pub Cargo is Json

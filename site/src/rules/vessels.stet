@@ -1,13 +1,18 @@
 // The made-up fleet, and how deep each ship floats. Weights are in metric tons, volumes in cubic
 // meters and drafts in centimeters, all as whole numbers, so that no limit is lost in rounding.
+import json { Json }
 import ./water { Water }
 
-pub table Vessel | title: Str     | class: Str  | length_meters: Int {
-  little_tern    | "Little Tern"  | "Coaster"   | 118
-  marigold       | "Marigold"     | "Handysize" | 180
-  prairie_star   | "Prairie Star" | "Ultramax"  | 200
-  long_harvest   | "Long Harvest" | "Panamax"   | 229
+// The last three columns are tons of fuel: what the tanks hold, and what's burned in a day.
+pub table Vessel | title: Str | class: Str | tank_tons: Int | engine_tons: Int
+    | generator_tons: Int {
+  little_tern  | "Little Tern"  | "Coaster"   | 450   | 10 | 1
+  marigold     | "Marigold"     | "Handysize" | 1_500 | 22 | 2
+  prairie_star | "Prairie Star" | "Ultramax"  | 2_000 | 28 | 2
+  long_harvest | "Long Harvest" | "Panamax"   | 2_500 | 33 | 3
 }
+
+pub Vessel is Json
 
 // A hull is treated as a box that displaces `volume_per_cm` for each centimeter of draft. The first
 // `keel_cm` displace nothing, which makes up for the way that a real hull narrows toward its keel.

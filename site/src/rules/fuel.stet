@@ -1,0 +1,77 @@
+// How much fuel each leg burns, and what that leaves in the tanks at each call.
+import ./voyage { Refuel, Voyage }
+
+// A vessel's `engine_tons` is what she burns in a day at this speed, in tenths of a knot.
+const service_speed = 130
+
+pub data Tanks { arrival: Int, departure: Int }
+
+// The fuel for the leg that ends at this call, rounded up to a ton. The engine's daily burn goes
+// with the cube of the speed, and the generators burn the same at any speed.
+pub fn burn_to(voyage: Voyage, call: Int) -> Size {
+  speed = voyage.knots.units
+  scale = service_speed * service_speed * service_speed
+  scaled_daily_burn =
+    voyage.vessel.engine_tons * speed * speed * speed + voyage.vessel.generator_tons * scale
+  scaled_burn = scaled_daily_burn * voyage.miles_to(call) * 10 * (100 + voyage.weather_margin)
+  scaled_burn.ceil_div(scale * speed * 24 * 100)
+}
+
+// What's in the tanks at each call, if she follows the operator's choices. This doesn't judge the
+// plan, so a level may be under the reserve, or even negative.
+pub fn plan(voyage: Voyage) -> List<Tanks> {
+  claim is_plan(voyage, result)
+
+  var levels = List<Tanks>()
+  for at in 0..voyage.calls.size {
+    arrival = if at == 0 {
+      voyage.starting_fuel
+    } else {
+      levels[at - 1].departure - burn_to(voyage, at)
+    }
+
+    levels.push(Tanks { arrival, departure: after_refueling(voyage, at, arrival) })
+  }
+
+  levels
+}
+
+// Fuel leaves the tanks only by being burned, and comes aboard only as each call's choice says.
+pub spec fn is_plan(voyage: Voyage, levels: [Tanks]) -> Bool {
+  levels.size == voyage.calls.size
+    and levels[0].arrival == voyage.starting_fuel
+    and every at in 1..levels.size {
+      levels[at].arrival == levels[at - 1].departure - burn_to(voyage, at)
+    }
+    and every at, tanks in levels {
+      obeys(voyage.calls[at].refuel, tanks, voyage.vessel.tank_tons)
+    }
+}
+
+pub spec fn obeys(refuel: Refuel, tanks: Tanks, tank_tons: Int) -> Bool {
+  match refuel {
+    :no_fuel => tanks.departure == tanks.arrival
+    :just_enough => tanks.arrival <= tanks.departure <= max(tanks.arrival, tank_tons)
+    :fill_tanks => tanks.departure == max(tanks.arrival, tank_tons)
+  }
+}
+
+fn after_refueling(voyage: Voyage, call: Int, arrival: Int) -> Int {
+  tank_tons = voyage.vessel.tank_tons
+  match voyage.calls[call].refuel {
+    :no_fuel => arrival
+    :just_enough => max(arrival, min(tank_tons, voyage.reserve + burn_to_next_fuel(voyage, call)))
+    :fill_tanks => max(arrival, tank_tons)
+  }
+}
+
+// What she burns from this call to the next that has fuel, or else to the end of the voyage.
+fn burn_to_next_fuel(voyage: Voyage, call: Int) -> Int {
+  var burned = 0
+  for next in call + 1..voyage.calls.size {
+    burned += burn_to(voyage, next)
+    if voyage.calls[next].refuel != :no_fuel { break }
+  }
+
+  burned
+}

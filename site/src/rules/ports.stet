@@ -1,0 +1,28 @@
+// The made-up ports, which lie around one open ocean, so that any two are a straight sail apart.
+import json { Json }
+import ./cargoes { Hundredths }
+import ./water { Water }
+
+pub type Depth = Hundredths where 2.00 <= it <= 25.00, "Enter a depth from 2 to 25 m."
+
+// `east` and `south` are nautical miles from the corner of the chart. The depth and the water are
+// only what a new call starts with.
+pub table Port  | title: Str       | depth: Depth | water: Water | east: Int | south: Int {
+  amberly       | "Amberly"        | 10.50        | :fresh       | 520       | 900
+  port_sorrel   | "Port Sorrel"    | 13.00        | :brackish    | 480       | 1600
+  redcliff      | "Redcliff"       | 16.50        | :salt        | 1050      | 2300
+  kestrel_sound | "Kestrel Sound"  | 14.50        | :salt        | 1500      | 380
+  halfway_rock  | "Halfway Rock"   | 16.00        | :salt        | 2350      | 1180
+  saint_odile   | "Saint Odile"    | 12.00        | :salt        | 2750      | 1900
+  northwick     | "Northwick"      | 11.50        | :brackish    | 3300      | 420
+  tamsin_bay    | "Tamsin Bay"     | 12.50        | :salt        | 4200      | 1050
+  millers_reach | "Miller’s Reach" | 8.00         | :fresh       | 4320      | 1650
+  cape_lantern  | "Cape Lantern"   | 15.50        | :salt        | 3750      | 2350
+}
+
+pub Port is Json
+
+pub fn Port.miles_to(self, other: Port) -> Int {
+  (across, down) = (other.east - @east, other.south - @south)
+  F64(across * across + down * down).sqrt().round().to_int() else panic("the chart is finite")
+}

@@ -1,0 +1,75 @@
+// Everything that the operator chooses. Each number's type has its range, so a field and a saved
+// voyage are held to the same limits.
+import json { Json }
+import ./cargoes { Cargo, Hundredths, Stowage }
+import ./holds { Hold }
+import ./ports { Depth, Port }
+import ./vessels { Vessel }
+import ./water { Water }
+
+pub type Tenths = Decimal(1)
+pub type Knots = Tenths where 9.0 <= it <= 15.0
+pub type Clearance = Hundredths where 0.00 <= it <= 2.00, "Enter a clearance from 0 to 2 m."
+pub type FuelTons = Int where 0 <= it <= 2_500, "Enter whole tons, from 0 to 2,500."
+pub type Margin = Int where 0 <= it <= 50, "Enter a whole percentage, from 0 to 50."
+pub type Share = Int where 1 <= it <= 100, "Enter a whole number of parts, from 1 to 100."
+
+pub table Work | label: Str {
+  load         | "Load"
+  discharge    | "Discharge"
+  no_cargo     | "No cargo"
+}
+
+pub table Refuel | label: Str {
+  no_fuel        | "No fuel"
+  just_enough    | "Just enough"
+  fill_tanks     | "Fill tanks"
+}
+
+pub Work is Json
+pub Refuel is Json
+
+// `share` is this call's part of all the loading, or of all the discharging.
+pub data Call is Json {
+  key port: Port,
+  work: Work,
+  share: Share,
+  refuel: Refuel,
+  depth: Depth,
+  water: Water,
+}
+
+pub fn Call.new(port: Port, work: Work, refuel: Refuel = :no_fuel, share: Share = 50) -> Call {
+  Call { port, work, share, refuel, depth: port.depth, water: port.water }
+}
+
+// A route has at least two calls, and calls at no port twice.
+pub type Route = List<Call> where is_route(it)
+
+pub fn is_route(calls: [Call]) -> Bool {
+  2 <= calls.size <= Port.all.size
+    and calls.all(call => calls.count(other => other.port == call.port) == 1)
+}
+
+pub data Voyage is Json {
+  vessel: Vessel,
+  closed_holds: List<Int> = [],
+  cargo: Cargo,
+  stowage: Stowage,
+  calls: Route,
+  // The water that has to be left under the keel in every port.
+  clearance: Clearance = 0.50,
+  knots: Knots = 13.0,
+  // The extra fuel that's allowed for bad weather, as a percentage.
+  weather_margin: Margin = 10,
+  // The fuel that's aboard as she arrives at the first port.
+  starting_fuel: FuelTons = 150,
+  reserve: FuelTons = 100,
+}
+
+pub fn Voyage.holds(self) -> List<Hold> { holds.of(@vessel, @closed_holds) }
+
+// The length of the leg that ends at this call. No leg ends at the first.
+pub fn Voyage.miles_to(self, call: Int) -> Int {
+  if call == 0 { 0 } else { @calls[call - 1].port.miles_to(@calls[call].port) }
+}
