@@ -1,0 +1,114 @@
+// Each thing that could limit the load, and the greatest load that it allows by itself.
+import ./fuel { Tanks }
+import ./holds
+import ./shares
+import ./vessels { floats_within }
+import ./voyage { Voyage }
+
+// The ship is weighed twice at each call: as she arrives, which is an even stage, and as she
+// leaves, which is the odd one after it. At sea she only gets lighter.
+pub data Stage { index: Size }
+
+pub fn Stage.call(self) -> Size { @index / 2 }
+pub fn Stage.is_arrival(self) -> Bool { @index % 2 == 0 }
+pub fn Stage.calls_done(self) -> Size { (@index + 1) / 2 }
+
+pub fn Stage.fuel(self, levels: [Tanks]) -> Int {
+  if @is_arrival() { levels[@call()].arrival } else { levels[@call()].departure }
+}
+
+pub type Cause = holds | load_line(Stage) | depth(Stage)
+pub data Limit { cause: Cause, tons: Int }
+
+// Whether a load keeps to one limit, in terms of room and water and not of how a limit is found.
+pub spec fn respects(voyage: Voyage, levels: [Tanks], cause: Cause, load: Int) -> Bool {
+  match cause {
+    :holds => load <= holds.capacity(voyage.holds(), voyage.stowage)
+    :load_line(stage) => keeps_load_line(voyage, carried(voyage, levels, stage, load))
+    :depth(stage) => keeps_depth(voyage, stage, carried(voyage, levels, stage, load))
+  }
+}
+
+pub spec fn carried(voyage: Voyage, levels: [Tanks], stage: Stage, load: Int) -> Int {
+  shares.tons_aboard(voyage.calls, stage.calls_done(), load) + stage.fuel(levels)
+}
+
+pub spec fn keeps_load_line(voyage: Voyage, tons: Int) -> Bool {
+  floats_within(voyage.vessel, tons, :salt, voyage.vessel.hull().load_line_cm)
+}
+
+pub spec fn keeps_depth(voyage: Voyage, stage: Stage, tons: Int) -> Bool {
+  call = voyage.calls[stage.call()]
+  floats_within(voyage.vessel, tons, call.water, call.depth.units - voyage.clearance.units)
+}
+
+// The greatest load that this cause allows. That's none if it allows any, as a port does that the
+// ship passes empty.
+pub fn allowed_by(voyage: Voyage, levels: [Tanks], cause: Cause) -> Int? {
+  claim every load: Size {
+    respects(voyage, levels, cause, load) == (load <= (result else load))
+  }
+
+  match cause {
+    :holds => holds.capacity(voyage.holds(), voyage.stowage)
+    :load_line(stage) => largest_load(voyage, levels, stage, voyage.vessel.deadweight())
+    :depth(stage) => {
+      call = voyage.calls[stage.call()]
+      deadweight =
+        voyage.vessel.deadweight_at(call.depth.units - voyage.clearance.units, call.water)
+      largest_load(voyage, levels, stage, deadweight)
+    }
+  }
+}
+
+fn largest_load(voyage: Voyage, levels: [Tanks], stage: Stage, deadweight: Int) -> Int? {
+  claim every load: Size {
+    (carried(voyage, levels, stage, load) <= deadweight) == (load <= (result else load))
+  }
+
+  shares.aboard(voyage.calls, stage.calls_done()).largest_load(deadweight - stage.fuel(levels))
+}
+
+// The limit that allows least. A tie goes to the holds, then to the earlier stage, and within a
+// stage to the load line.
+pub fn tightest(voyage: Voyage, levels: [Tanks]) -> Limit {
+  claim sets_the_load(voyage, levels, result, stages: 2 * voyage.calls.size)
+
+  var limit = Limit { cause: :holds, tons: holds.capacity(voyage.holds(), voyage.stowage) }
+  for index in 0..2 * voyage.calls.size {
+    invariant sets_the_load(voyage, levels, limit, stages: index)
+
+    limit = tighter(voyage, levels, limit, :load_line(Stage { index }))
+    limit = tighter(voyage, levels, limit, :depth(Stage { index }))
+  }
+
+  limit
+}
+
+fn tighter(voyage: Voyage, levels: [Tanks], limit: Limit, cause: Cause) -> Limit {
+  claim result.tons <= limit.tons and (result == limit or is_exact(voyage, levels, result))
+  claim allows_up_to(voyage, levels, cause, result.tons)
+
+  tons = allowed_by(voyage, levels, cause) else return limit
+  if tons < limit.tons { Limit { cause, tons } } else { limit }
+}
+
+// Whether any more would break this limit, and no other stands in the way of that much.
+pub spec fn sets_the_load(voyage: Voyage, levels: [Tanks], limit: Limit, stages: Int) -> Bool {
+  is_exact(voyage, levels, limit)
+    and limit.tons <= holds.capacity(voyage.holds(), voyage.stowage)
+    and every index in 0..stages {
+      allows_up_to(voyage, levels, :load_line(Stage { index }), limit.tons)
+        and allows_up_to(voyage, levels, :depth(Stage { index }), limit.tons)
+    }
+}
+
+pub spec fn is_exact(voyage: Voyage, levels: [Tanks], limit: Limit) -> Bool {
+  every load: Size {
+    respects(voyage, levels, limit.cause, load) == (load <= limit.tons)
+  }
+}
+
+pub spec fn allows_up_to(voyage: Voyage, levels: [Tanks], cause: Cause, tons: Int) -> Bool {
+  every load: Size { load > tons or respects(voyage, levels, cause, load) }
+}
