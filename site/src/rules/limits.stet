@@ -1,7 +1,7 @@
 // Each thing that could limit the load, and the greatest load that it allows by itself.
 import ./fuel { Tanks }
 import ./holds
-import ./shares
+import ./shares { Handling }
 import ./vessels { floats_within }
 import ./voyage { Voyage }
 
@@ -15,6 +15,10 @@ pub fn Stage.calls_done(self) -> Size { (@index + 1) / 2 }
 
 pub fn Stage.fuel(self, levels: [Tanks]) -> Int {
   if @is_arrival() { levels[@call()].arrival } else { levels[@call()].departure }
+}
+
+pub fn Stage.cargo(self, handled: [Handling]) -> Int {
+  if @is_arrival() { handled[@call()].arrival } else { handled[@call()].departure }
 }
 
 pub type Cause = holds | load_line(Stage) | depth(Stage)
@@ -86,7 +90,8 @@ pub fn tightest(voyage: Voyage, levels: [Tanks]) -> Limit {
 }
 
 fn tighter(voyage: Voyage, levels: [Tanks], limit: Limit, cause: Cause) -> Limit {
-  claim result.tons <= limit.tons and (result == limit or is_exact(voyage, levels, result))
+  claim result == limit
+    or (result.cause == cause and result.tons < limit.tons and is_exact(voyage, levels, result))
   claim allows_up_to(voyage, levels, cause, result.tons)
 
   tons = allowed_by(voyage, levels, cause) else return limit
@@ -95,12 +100,20 @@ fn tighter(voyage: Voyage, levels: [Tanks], limit: Limit, cause: Cause) -> Limit
 
 // Whether any more would break this limit, and no other stands in the way of that much.
 pub spec fn sets_the_load(voyage: Voyage, levels: [Tanks], limit: Limit, stages: Int) -> Bool {
-  is_exact(voyage, levels, limit)
+  comes_before(limit.cause, stages)
+    and is_exact(voyage, levels, limit)
     and limit.tons <= holds.capacity(voyage.holds(), voyage.stowage)
     and every index in 0..stages {
       allows_up_to(voyage, levels, :load_line(Stage { index }), limit.tons)
         and allows_up_to(voyage, levels, :depth(Stage { index }), limit.tons)
     }
+}
+
+pub spec fn comes_before(cause: Cause, stages: Int) -> Bool {
+  match cause {
+    :holds => true
+    :load_line(stage) | :depth(stage) => stage.index < stages
+  }
 }
 
 pub spec fn is_exact(voyage: Voyage, levels: [Tanks], limit: Limit) -> Bool {

@@ -1,0 +1,121 @@
+// The answer to a voyage: the greatest load that the ship can promise, or why there's none.
+import ./fuel { Tanks }
+import ./holds
+import ./limits { Cause, Stage }
+import ./promises
+import ./shares { Handling }
+import ./voyage { Voyage }
+
+// The ship at one stage. `stowed` has the tons in each hold.
+pub data Condition { cargo: Int, fuel: Int, draft_cm: Int, stowed: List<Int> }
+
+// `tanks` and `handled` have an item for each call, and `conditions` has one for each stage.
+pub data Offer {
+  load: Int,
+  cause: Cause,
+  tanks: List<Tanks>,
+  handled: List<Handling>,
+  conditions: List<Condition>,
+}
+
+pub type Refusal =
+  | nothing_loaded
+  | nothing_discharged
+  | early_discharge(call: Int)
+  | tanks_overfull
+  | below_reserve(call: Int, fuel: Int)
+  | no_room(Cause)
+
+pub type Outcome = offered(Offer) | refused(Refusal)
+
+pub fn Outcome.load(self) -> Int? {
+  if self is :offered(offer) { offer.load } else { none }
+}
+
+pub fn fit(voyage: Voyage) -> Outcome {
+  claim if result is :offered(offer) { promises.fits_everywhere(voyage, offer) }
+  claim if result is :offered(offer) { promises.keeps_the_reserve(voyage, offer) }
+  claim if result is :offered(offer) { shares.is_balanced(voyage.calls, offer.load, offer.handled) }
+  claim if result is :offered(offer) { promises.is_the_greatest(voyage, offer) }
+  claim if result is :refused(refusal) { promises.is_true(voyage, fuel.plan(voyage), refusal) }
+
+  tanks = fuel.plan(voyage)
+  if route_fault(voyage) is some(fault) { return :refused(fault) }
+  if fuel_fault(voyage, tanks) is some(fault) { return :refused(fault) }
+
+  limit = limits.tightest(voyage, tanks)
+  if limit.tons < 1 { return :refused(:no_room(limit.cause)) }
+
+  handled = shares.handle(voyage.calls, limit.tons)
+  conditions = weigh_each_stage(voyage, tanks, handled)
+  prove every index, condition in conditions {
+    promises.is_afloat(voyage, Stage { index }, condition)
+  } by {
+    stays_afloat(voyage, tanks, handled, limit.tons, Stage { index }, condition)
+  }
+
+  :offered(Offer { load: limit.tons, cause: limit.cause, tanks, handled, conditions })
+}
+
+fn route_fault(voyage: Voyage) -> Refusal? {
+  if shares.total(voyage.calls, :load) == 0 { return :nothing_loaded }
+  if shares.total(voyage.calls, :discharge) == 0 { return :nothing_discharged }
+  :early_discharge(try shares.early_discharge(voyage.calls))
+}
+
+fn fuel_fault(voyage: Voyage, tanks: [Tanks]) -> Refusal? {
+  if voyage.starting_fuel > voyage.vessel.tank_tons { return :tanks_overfull }
+  call = try tanks.find_where(level => level.arrival < voyage.reserve)
+  :below_reserve(call, tanks[call].arrival)
+}
+
+fn weigh_each_stage(voyage: Voyage, tanks: [Tanks], handled: [Handling]) -> List<Condition> {
+  claim result.size == 2 * voyage.calls.size
+  claim every index, condition in result {
+    promises.describes(voyage, tanks, handled, Stage { index }, condition)
+  }
+
+  var conditions = List<Condition>()
+  for index in 0..2 * voyage.calls.size {
+    invariant every done, condition in conditions {
+      promises.describes(voyage, tanks, handled, Stage { index: done }, condition)
+    }
+
+    stage = Stage { index }
+    conditions.push(weigh(voyage, stage, stage.cargo(handled), stage.fuel(tanks)))
+  }
+
+  conditions
+}
+
+pub fn weigh(voyage: Voyage, stage: Stage, cargo: Int, fuel_tons: Int) -> Condition {
+  Condition {
+    cargo,
+    fuel: fuel_tons,
+    draft_cm: voyage.vessel.draft_cm(cargo + fuel_tons, voyage.calls[stage.call()].water),
+    stowed: holds.stow(voyage.holds(), voyage.stowage, cargo),
+  }
+}
+
+// The limits were found from fractions of the load. This ties them to the tons that are handled.
+proof fn stays_afloat(
+  voyage: Voyage,
+  tanks: [Tanks],
+  handled: [Handling],
+  load: Size,
+  stage: Stage,
+  condition: Condition,
+) {
+  require stage.call() < voyage.calls.size
+    and tanks.size == voyage.calls.size
+    and handled.size == voyage.calls.size
+  require shares.is_in_order(voyage.calls) and shares.follows_shares(voyage.calls, load, handled)
+  require limits.allows_up_to(voyage, tanks, :load_line(stage), load)
+  require limits.allows_up_to(voyage, tanks, :depth(stage), load)
+  require promises.describes(voyage, tanks, handled, stage, condition)
+  claim promises.is_afloat(voyage, stage, condition)
+
+  prove condition.cargo + condition.fuel == limits.carried(voyage, tanks, stage, load)
+  prove limits.respects(voyage, tanks, :load_line(stage), load)
+  prove limits.respects(voyage, tanks, :depth(stage), load)
+}

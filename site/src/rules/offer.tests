@@ -1,0 +1,55 @@
+import ./samples { wheat_voyage }
+import ./voyage { Call }
+
+// These ports are 2,700 miles apart, which burns 229 t, and both are deep enough for any load.
+const deep_water =
+  wheat_voyage([Call(:redcliff, :load, refuel: :just_enough), Call(:cape_lantern, :discharge)])
+
+const first_departure = Stage { index: 1 }
+
+fn answer(voyage: Voyage) -> (Int, Cause)? {
+  :offered(offer) = fit(voyage) else return none
+  (offer.load, offer.cause)
+}
+
+test "in deep water, wheat reaches the load line and oats fill the holds" {
+  expect answer(deep_water) == (38_375 - 329, Cause.load_line(first_departure))
+  expect answer(Voyage { ..deep_water, stowage: 1.95 }) == (25_126, Cause.holds)
+}
+
+test "fuel that's taken later can set the load at the first port" {
+  var voyage = copy deep_water
+  voyage.calls.insert(1, Call(:halfway_rock, :no_cargo, refuel: :fill_tanks))
+  expect answer(voyage) == (38_375 - 1_500, Cause.load_line(Stage { index: 3 }))
+}
+
+test "arriving with exactly the reserve is allowed, and a ton less is refused" {
+  var voyage = Voyage { ..deep_water, starting_fuel: 329 }
+  voyage.calls[0].refuel = :no_fuel
+  expect fit(voyage).load() == 38_046
+  voyage.starting_fuel = 328
+  expect fit(voyage) == :refused(:below_reserve(1, 99))
+}
+
+test "she can't start under the reserve, or with more than her tanks hold" {
+  expect fit(Voyage { ..deep_water, starting_fuel: 99 }) == :refused(:below_reserve(0, 99))
+  expect fit(Voyage { ..deep_water, starting_fuel: 1_501 }) == :refused(:tanks_overfull)
+}
+
+test "a port that's too shallow for the empty ship refuses the voyage" {
+  var voyage = copy deep_water
+  voyage.calls.push(Call { ..Call(:millers_reach, :no_cargo), depth: 3.00 })
+  expect fit(voyage) == :refused(:no_room(:depth(Stage { index: 4 })))
+}
+
+test "with every hold closed there's nothing to offer" {
+  expect fit(Voyage { ..deep_water, closed_holds: [1, 2, 3, 4, 5] }) == :refused(:no_room(:holds))
+}
+
+test "a route has to load and then discharge" {
+  (load, discharge, wait) =
+    (Call(:amberly, :load), Call(:redcliff, :discharge), Call(:northwick, :no_cargo))
+  expect fit(wheat_voyage([wait, discharge])) == :refused(:nothing_loaded)
+  expect fit(wheat_voyage([load, wait])) == :refused(:nothing_discharged)
+  expect fit(wheat_voyage([wait, discharge, load])) == :refused(:early_discharge(1))
+}

@@ -1,0 +1,66 @@
+// What an offer promises the operator. None of this runs: `offer.fit` claims it, for every voyage.
+import ./fuel { Tanks }
+import ./holds
+import ./limits { Stage }
+import ./offer { Condition, Offer, Refusal }
+import ./shares { Handling }
+import ./vessels { floats_within }
+import ./voyage { Voyage }
+
+// On every arrival and departure, no hold is overfilled, she's within her load line, and she has
+// the entered clearance under her keel.
+pub spec fn fits_everywhere(voyage: Voyage, offer: Offer) -> Bool {
+  offer.conditions.size == 2 * voyage.calls.size and every index, condition in offer.conditions {
+    describes(voyage, offer.tanks, offer.handled, Stage { index }, condition)
+      and is_afloat(voyage, Stage { index }, condition)
+  }
+}
+
+pub spec fn is_afloat(voyage: Voyage, stage: Stage, condition: Condition) -> Bool {
+  condition.draft_cm + voyage.clearance.units <= voyage.calls[stage.call()].depth.units
+    and limits.keeps_load_line(voyage, condition.cargo + condition.fuel)
+}
+
+// A condition has all the cargo and fuel that's aboard, and the least draft that floats them.
+pub spec fn describes(
+  voyage: Voyage,
+  tanks: [Tanks],
+  handled: [Handling],
+  stage: Stage,
+  condition: Condition,
+) -> Bool {
+  (tons, water) = (condition.cargo + condition.fuel, voyage.calls[stage.call()].water)
+  condition.cargo == stage.cargo(handled)
+    and condition.fuel == stage.fuel(tanks)
+    and holds.is_stowed(voyage.holds(), voyage.stowage, condition.cargo, condition.stowed)
+    and floats_within(voyage.vessel, tons, water, condition.draft_cm)
+    and not floats_within(voyage.vessel, tons, water, condition.draft_cm - 1)
+}
+
+pub spec fn keeps_the_reserve(voyage: Voyage, offer: Offer) -> Bool {
+  fuel.is_plan(voyage, offer.tanks) and every level in offer.tanks {
+    voyage.reserve <= level.arrival <= level.departure <= voyage.vessel.tank_tons
+  }
+}
+
+// Any larger load would break the very limit that the offer names.
+pub spec fn is_the_greatest(voyage: Voyage, offer: Offer) -> Bool {
+  offer.load >= 1 and every load: Size {
+    limits.respects(voyage, offer.tanks, offer.cause, load) == (load <= offer.load)
+  }
+}
+
+// A voyage is only refused for a fault that it really has.
+pub spec fn is_true(voyage: Voyage, tanks: [Tanks], refusal: Refusal) -> Bool {
+  calls = voyage.calls
+  match refusal {
+    :nothing_loaded => every call in calls { call.work != :load }
+    :nothing_discharged => every call in calls { call.work != :discharge }
+    :early_discharge(_) => not shares.is_in_order(calls)
+    :tanks_overfull => voyage.starting_fuel > voyage.vessel.tank_tons
+    :below_reserve(call, tons) => tons == tanks[call].arrival and tons < voyage.reserve
+    :no_room(cause) => every load: Size {
+      load == 0 or not limits.respects(voyage, tanks, cause, load)
+    }
+  }
+}
