@@ -1,4 +1,5 @@
 // How much fuel each leg burns, and what that leaves in the tanks at each call.
+import ./limits { Stage }
 import ./voyage { Refuel, Voyage }
 
 // A vessel's `engine_tons` is what she burns in a day at this speed, in tenths of a knot.
@@ -74,4 +75,11 @@ fn burn_to_next_fuel(voyage: Voyage, call: Int) -> Int {
   }
 
   burned
+}
+
+// The fuel aboard beyond what would get her to the next fuel stop, or the end, with the reserve.
+pub fn spare_at(voyage: Voyage, levels: [Tanks], stage: Stage) -> Int {
+  is_about_to_refuel = stage.is_arrival() and voyage.calls[stage.call()].refuel != :no_fuel
+  to_burn = if is_about_to_refuel { 0 } else { burn_to_next_fuel(voyage, stage.call()) }
+  stage.fuel(levels) - to_burn - voyage.reserve
 }

@@ -24,6 +24,13 @@ pub fn Stage.cargo(self, handled: [Handling]) -> Int {
 pub type Cause = holds | load_line(Stage) | depth(Stage)
 pub data Limit { cause: Cause, tons: Int }
 
+pub fn Cause.stage(self) -> Stage? {
+  match self {
+    :holds => none
+    :load_line(stage) | :depth(stage) => stage
+  }
+}
+
 // Whether a load keeps to one limit, in terms of room and water and not of how a limit is found.
 pub spec fn respects(voyage: Voyage, levels: [Tanks], cause: Cause, load: Int) -> Bool {
   match cause {

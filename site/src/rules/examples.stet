@@ -1,0 +1,48 @@
+// Voyages to start from. Each one meets a different kind of limit.
+import ./voyage { Call, Voyage }
+
+pub table Example | label: Str {
+  shallow_river   | "A shallow river"
+  light_oats      | "Light oats"
+  full_tanks      | "Too much fuel"
+  closed_hold     | "A closed hold"
+}
+
+pub fn Example.voyage(self) -> Voyage {
+  match self {
+    :shallow_river => Voyage {
+      vessel: :marigold,
+      cargo: :wheat,
+      stowage: 1.25,
+      calls: [
+        Call(:port_sorrel, :load, refuel: :just_enough),
+        Call(:halfway_rock, :no_cargo, refuel: :just_enough),
+        Call(:tamsin_bay, :discharge, share: 20),
+        Call { ..Call(:millers_reach, :discharge, share: 80), depth: 9.00 },
+      ],
+    }
+    :light_oats => Voyage {
+      vessel: :little_tern,
+      cargo: :oats,
+      stowage: 1.95,
+      calls: [Call(:amberly, :load, refuel: :just_enough), Call(:northwick, :discharge)],
+    }
+    :full_tanks => Voyage {
+      vessel: :prairie_star,
+      cargo: :wheat,
+      stowage: 1.25,
+      calls: [
+        Call(:kestrel_sound, :load, refuel: :just_enough),
+        Call(:halfway_rock, :no_cargo, refuel: :fill_tanks),
+        Call(:cape_lantern, :discharge),
+      ],
+    }
+    :closed_hold => Voyage {
+      vessel: :long_harvest,
+      closed_holds: [4],
+      cargo: :iron_ore,
+      stowage: 0.40,
+      calls: [Call(:redcliff, :load, refuel: :just_enough), Call(:cape_lantern, :discharge)],
+    }
+  }
+}

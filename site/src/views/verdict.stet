@@ -1,0 +1,34 @@
+import ../rules/offer { Outcome }
+import ../rules/voyage { Voyage }
+import ../words
+
+pub view Verdict(voyage: Voyage, outcome: Outcome) {
+  <section class="verdict" class.refused={outcome is :refused(_)} role="status">
+    match outcome {
+      :offered(offer) => {
+        <div class="promise">
+          <p class="eyebrow">"{voyage.vessel.title} can promise"</p>
+          <p class="load">{words.tons(offer.load)}</p>
+          <p class="goods">"of {voyage.cargo.label.lower_ascii()}"</p>
+        </div>
+        <div class="why">
+          <p class="eyebrow">"Limited by"</p>
+          <h2>{words.limit_title(voyage, offer.cause)}</h2>
+          <p class="reason">{words.limit_reason(voyage, offer)}</p>
+          if words.fuel_blame(voyage, offer) is some(blame) { <p class="blame">{blame}</p> }
+        </div>
+      }
+      :refused(refusal) => {
+        <div class="promise">
+          <p class="eyebrow">"{voyage.vessel.title} can make"</p>
+          <p class="load">"No offer"</p>
+          <p class="goods">"for this voyage"</p>
+        </div>
+        <div class="why">
+          <p class="eyebrow">"Why not"</p>
+          <p class="reason">{words.refusal_reason(voyage, refusal)}</p>
+        </div>
+      }
+    }
+  </section>
+}

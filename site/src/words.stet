@@ -1,0 +1,103 @@
+// How figures, limits and refusals are put to the operator.
+import ./rules/cargoes { Hundredths }
+import ./rules/fuel
+import ./rules/limits { Cause, Stage }
+import ./rules/offer { Offer, Refusal }
+import ./rules/voyage { Voyage }
+
+pub fn tons(amount: Int) -> Text { "{amount.with_commas()} t" }
+pub fn meters(centimeters: Int) -> Text { "{Hundredths.units(centimeters)} m" }
+
+pub fn stage_title(voyage: Voyage, stage: Stage) -> Text {
+  port = voyage.calls[stage.call()].port.title
+  if stage.is_arrival() { "Arriving at {port}" } else { "Leaving {port}" }
+}
+
+pub fn limit_title(voyage: Voyage, cause: Cause) -> Text {
+  match cause {
+    :holds => holds_title(voyage)
+    :load_line(_) => "The load line"
+    :depth(stage) => "Depth at {voyage.calls[stage.call()].port.title}"
+  }
+}
+
+fn holds_title(voyage: Voyage) -> Text {
+  open = voyage.holds().filter(hold => hold.is_open)
+  strained = open.count(hold => hold.tons_to_fill(voyage.stowage) > hold.floor_tons)
+  if strained == 0 { return "Hold volume" }
+  if strained == open.size { "Hold strength" } else { "Hold volume and strength" }
+}
+
+// Why one more ton can't be promised.
+pub fn limit_reason(voyage: Voyage, offer: Offer) -> Text {
+  stage = offer.cause.stage() else return holds_reason(voyage)
+  condition = offer.conditions[stage.index]
+  call = voyage.calls[stage.call()]
+  if offer.cause is :load_line(_) {
+    return "{stage_title(voyage, stage)}, {tons(condition.cargo)} of cargo and {tons(condition.fuel)} "
+      + "of fuel make up all the {tons(voyage.vessel.deadweight())} that she may carry."
+  }
+
+  "{stage_title(voyage, stage)} with {tons(condition.cargo)} of cargo, she draws "
+    + "{meters(condition.draft_cm)} in {call.water.name} water. The port has {call.depth} m, and "
+    + "{voyage.clearance} m must stay under her keel."
+}
+
+fn holds_reason(voyage: Voyage) -> Text {
+  var full = List<Int>(), strained = List<Int>(), closed = List<Int>()
+  for at, hold in voyage.holds() {
+    if not hold.is_open {
+      closed.push(at + 1)
+    } else if hold.tons_to_fill(voyage.stowage) > hold.floor_tons {
+      strained.push(at + 1)
+    } else {
+      full.push(at + 1)
+    }
+  }
+
+  "A ton takes up {voyage.stowage} m³."
+    + holds_are(full, "full to the hatch")
+    + holds_are(strained, "at the floor’s weight limit")
+    + holds_are(closed, "closed")
+}
+
+// A sentence such as " Holds 1, 2 and 5 are closed.", or nothing if there are no such holds.
+fn holds_are(numbers: [Int], state: Str) -> Text {
+  last = numbers.last() else return ""
+  if numbers.size == 1 { return " Hold {last} is {state}." }
+  others = numbers[..numbers.size - 1].map(number => "{number}").join(", ")
+  " Holds {others} and {last} are {state}."
+}
+
+// Names the choice that puts spare fuel aboard just where weight limits the load, if there's one.
+pub fn fuel_blame(voyage: Voyage, offer: Offer) -> Text? {
+  stage = try offer.cause.stage()
+  spare = fuel.spare_at(voyage, offer.tanks, stage)
+  if spare <= 0 { return none }
+  filled = voyage.calls[..stage.calls_done()].last_where(call => call.refuel == :fill_tanks)
+  choice: Text = if filled is some(call) {
+    "Filling the tanks at {call.port.title}"
+  } else {
+    "Starting with {tons(voyage.starting_fuel)}"
+  }
+
+  "{choice} puts {tons(spare)} more fuel aboard than she needs at that point."
+}
+
+pub fn refusal_reason(voyage: Voyage, refusal: Refusal) -> Text {
+  reserve = tons(voyage.reserve)
+  match refusal {
+    :nothing_loaded => "No port loads cargo. Set one of the calls to Load."
+    :nothing_discharged => "No port takes the cargo off. Set one of the calls to Discharge."
+    :early_discharge(call) => "{voyage.calls[call].port.title} discharges before the loading is over. Put the loading ports first."
+    :tanks_overfull => "She starts with {tons(voyage.starting_fuel)} of fuel, but her tanks hold {tons(voyage.vessel.tank_tons)}."
+    :below_reserve(0, left) =>
+      "She starts with {tons(left)} of fuel, which is under the {reserve} reserve."
+    :below_reserve(call, left) => "She is {tons(voyage.reserve - left)} of fuel short of reaching "
+      + "{voyage.calls[call].port.title} with the {reserve} reserve."
+    :no_room(:holds) => "Every hold is closed."
+    :no_room(:load_line(_)) => "Her fuel alone takes her to her load line."
+    :no_room(:depth(stage)) =>
+      "{voyage.calls[stage.call()].port.title} is too shallow for her to carry any cargo."
+  }
+}

@@ -1,0 +1,28 @@
+import ./rules/examples { Example }
+
+fn offer_for(voyage: Voyage) -> Offer {
+  :offered(made) = offer.fit(voyage) else panic("the voyage was refused")
+  made
+}
+
+test "a cargo can fill some holds and strain the floors of others" {
+  voyage = Voyage { ..Example.closed_hold.voyage(), stowage: 1.09 }
+  expect limit_title(voyage, :holds) == "Hold volume and strength"
+  expect limit_reason(voyage, offer_for(voyage))
+    == "A ton takes up 1.09 m³. Holds 1 and 7 are full to the hatch. "
+      + "Holds 2, 3, 5 and 6 are at the floor’s weight limit. Hold 4 is closed."
+}
+
+test "the starting fuel is blamed only if it's more than she needs" {
+  // 2,700 miles at 36 t a day, with the margin, is 343 t.
+  var voyage = Voyage { ..Example.closed_hold.voyage(), closed_holds: [], starting_fuel: 443 }
+  expect fuel_blame(voyage, offer_for(voyage)) is none
+  voyage.starting_fuel = 1_000
+  expect fuel_blame(voyage, offer_for(voyage))
+    == "Starting with 1,000 t puts 557 t more fuel aboard than she needs at that point."
+}
+
+test "a shortage of fuel counts the reserve" {
+  expect refusal_reason(Example.light_oats.voyage(), :below_reserve(1, -20))
+    == "She is 120 t of fuel short of reaching Northwick with the 100 t reserve."
+}
