@@ -13,7 +13,8 @@
   --limit-text: light-dark(#b33f00, #ff9d5c);
 }
 
-body { background: var(--paper) }
+html, body { background: var(--paper) }
+h2 { font-family: var(--font-heading) }
 
 .eyebrow {
   font-size: 0.72rem;

@@ -2,6 +2,7 @@ import icons { Icon }
 import ./desk
 import ./rules/examples { Example }
 import ./views/verdict { Verdict }
+import ./views/viewer { Viewer }
 
 view Page() {
   <div class="page">
@@ -9,6 +10,7 @@ view Page() {
     <main>
       <div class="answer">
         <Verdict voyage={desk.plan} outcome={desk.outcome}/>
+        <Viewer voyage={desk.plan} outcome={desk.outcome}/>
       </div>
     </main>
   </div>

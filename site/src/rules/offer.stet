@@ -32,6 +32,13 @@ pub fn Outcome.load(self) -> Int? {
   if self is :offered(offer) { offer.load } else { none }
 }
 
+// Where the limit is met. For the holds, that's as soon as the whole load is aboard.
+pub fn Offer.limiting_stage(self) -> Stage {
+  if @cause.stage() is some(stage) { return stage }
+  index = @conditions.find_where(it => it.cargo == @load) else panic("the load is never aboard")
+  Stage { index }
+}
+
 pub fn fit(voyage: Voyage) -> Outcome {
   claim if result is :offered(offer) { promises.fits_everywhere(voyage, offer) }
   claim if result is :offered(offer) { promises.keeps_the_reserve(voyage, offer) }

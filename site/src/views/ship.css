@@ -1,0 +1,20 @@
+.bottom { fill: #a8372c }
+.marking { fill: none; stroke: #fff; stroke-width: 1.8 }
+.house { fill: #fbfaf6; stroke: #c5ccd2 }
+.windows { stroke: #2c4a60; stroke-width: 5 }
+.rigging { stroke: #77858f; stroke-width: 2 }
+.hatch { fill: #8d99a3 }
+.space { fill: #121c25 }
+.shut { stroke: #65727d; stroke-width: 2 }
+.plate { fill: #121c25cc }
+.level { transition: transform var(--settle) }
+.tank .level { fill: #8362d6 }
+.reserve { stroke: #fff; stroke-dasharray: 3 2 }
+.grain { stroke: #ffffff30 }
+.limit .grain { stroke: var(--limit); stroke-width: 3.5 }
+.limit .hatch { fill: var(--limit) }
+
+text { fill: #fff; font-weight: 700 }
+.name { font-size: 10.5px; letter-spacing: 0.08em }
+.caption { font-size: 11px; text-anchor: middle }
+.tons { font-size: 13px; text-anchor: middle }

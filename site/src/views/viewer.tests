@@ -1,0 +1,30 @@
+import test_tabs { css, open_tab }
+
+with test_tabs
+
+test "the ship is first shown where she meets her limit" {
+  tab = open_tab("/")
+  expect tab.texts(css(".viewer h2")) == ["Arriving at Miller’s Reach"]
+  expect tab.texts(css(".readings dd")) == ["8.50 m", "0.50 m", "27,600 t", "100 t", "1,000 kg/m³"]
+  expect tab.texts(css(".hold .tons")) == ["4,618 t", "5,914 t", "5,914 t", "5,915 t", "5,239 t"]
+}
+
+test "the keel, the bottom, the holds and the tank are drawn to scale" {
+  tab = open_tab("/")
+  for (part, drawn) in [
+    (".ship", "93.5px"),  // 850 cm at 0.11 pixels each.
+    (".bed", "translateY(99px)"),
+    (".hold:last-child .level", "scaleY(0.704)"),  // 5,239 t × 1.25 in 9,300 m³.
+    (".tank .level", "scaleY(0.067)"),
+  ] {
+    expect (tab.attribute(css(part), "style") else "").contains(drawn)
+  }
+}
+
+test "ore lies low in the holds, and a closed one is marked" {
+  tab = open_tab("/")
+  tab.click("A closed hold")
+  expect tab.texts(css(".viewer h2")) == ["Leaving Redcliff"]
+  expect tab.texts(css(".hold:not(.limit) text")) == ["4", "Closed"]
+  expect (tab.attribute(css(".hold:last-child .level"), "style") else "").contains("scaleY(0.379)")
+}
