@@ -25,3 +25,6 @@ h2 { font-family: var(--font-heading) }
 }
 
 .panel { background: var(--card); border: 1px solid var(--border); border-radius: 12px; min-width: 0 }
+
+.input { padding-right: 0.55rem; white-space: nowrap }
+.input input { min-width: 0; width: 100% }

@@ -1,6 +1,7 @@
 import icons { Icon }
 import ./desk
 import ./rules/examples { Example }
+import ./views/configurator { Configurator }
 import ./views/verdict { Verdict }
 import ./views/viewer { Viewer }
 
@@ -12,6 +13,7 @@ view Page() {
         <Verdict voyage={desk.plan} outcome={desk.outcome}/>
         <Viewer voyage={desk.plan} outcome={desk.outcome}/>
       </div>
+      <aside class="panel" aria-label="The voyage"><Configurator/></aside>
     </main>
   </div>
 }

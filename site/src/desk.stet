@@ -7,3 +7,9 @@ pub var plan = Example.shallow_river.voyage()
 pub live outcome = offer.fit(@plan)
 
 pub fn open(take next: Voyage) { @plan = next }
+
+pub fn change(make_change: fn(edit Voyage)) {
+  var next = copy @plan
+  make_change(edit next)
+  open(next)
+}

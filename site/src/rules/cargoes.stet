@@ -3,7 +3,7 @@ import json { Json }
 pub type Hundredths = Decimal(2)
 
 // The stowage factor is the room that a ton of cargo takes up, in cubic meters.
-pub type Stowage = Hundredths where 0.30 <= it <= 3.00, "Enter from 0.30 to 3.00 m³ a ton."
+pub type Stowage = Hundredths where 0.30 <= it <= 3.00
 
 pub table Cargo | label: Str       | stowage: Stowage | color: Literal {
   sunflower     | "Sunflower seed" | 2.30             | "#6f6a63"

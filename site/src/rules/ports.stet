@@ -3,7 +3,7 @@ import json { Json }
 import ./cargoes { Hundredths }
 import ./water { Water }
 
-pub type Depth = Hundredths where 2.00 <= it <= 25.00, "Enter a depth from 2 to 25 m."
+pub type Depth = Hundredths where 2.00 <= it <= 25.00
 
 // `east` and `south` are nautical miles from the corner of the chart. The depth and the water are
 // only what a new call starts with.

@@ -9,10 +9,10 @@ import ./water { Water }
 
 pub type Tenths = Decimal(1)
 pub type Knots = Tenths where 9.0 <= it <= 15.0
-pub type Clearance = Hundredths where 0.00 <= it <= 2.00, "Enter a clearance from 0 to 2 m."
-pub type FuelTons = Int where 0 <= it <= 2_500, "Enter whole tons, from 0 to 2,500."
-pub type Margin = Int where 0 <= it <= 50, "Enter a whole percentage, from 0 to 50."
-pub type Share = Int where 1 <= it <= 100, "Enter a whole number of parts, from 1 to 100."
+pub type Clearance = Hundredths where 0.00 <= it <= 2.00
+pub type FuelTons = Int where 0 <= it <= 2_500
+pub type Margin = Int where 0 <= it <= 50
+pub type Share = Int where 1 <= it <= 100
 
 pub table Work | label: Str {
   load         | "Load"
@@ -72,4 +72,20 @@ pub fn Voyage.holds(self) -> List<Hold> { holds.of(@vessel, @closed_holds) }
 // The length of the leg that ends at this call. No leg ends at the first.
 pub fn Voyage.miles_to(self, call: Int) -> Int {
   if call == 0 { 0 } else { @calls[call - 1].port.miles_to(@calls[call].port) }
+}
+
+// Closed holds belong to the ship that had them.
+pub fn Voyage.choose_vessel(edit self, vessel: Vessel) {
+  if vessel != @vessel { @closed_holds.clear() }
+  @vessel = vessel
+}
+
+pub fn Voyage.choose_cargo(edit self, cargo: Cargo) {
+  @cargo = cargo
+  @stowage = cargo.stowage
+}
+
+pub fn Voyage.set_hold(edit self, number: Int, is_open: Bool) {
+  @closed_holds.retain(closed => closed != number)
+  if not is_open { @closed_holds.push(number) }
 }

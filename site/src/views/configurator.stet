@@ -1,0 +1,28 @@
+import widgets/tabs
+import ./fuel_form { FuelForm }
+import ./ship_form { ShipForm }
+
+table Section | label: Str {
+  ship        | "Ship & cargo"
+  fuel        | "Speed & fuel"
+}
+
+pub view Configurator() {
+  var section = Section.ship
+
+  <tabs.Tabs
+    id="choices"
+    aria-label="Choices"
+    items={Section.all}
+    selected={@section}
+    on.select={@section = value}
+  >
+    view label(tab) { {tab.label} }
+  </tabs.Tabs>
+  <tabs.Panel id="choices" class="form">
+    match @section {
+      :ship => <ShipForm/>
+      :fuel => <FuelForm/>
+    }
+  </tabs.Panel>
+}

@@ -1,0 +1,90 @@
+import ../desk
+import ../rules/cargoes { Cargo }
+import ../rules/holds
+import ../rules/vessels { Vessel }
+import ../words
+import ./setting { Setting }
+import ./ship
+
+pub view ShipForm() {
+  <fieldset>
+    <legend class="eyebrow">"Vessel"</legend>
+    <div class="vessels">
+      for vessel in Vessel.all { <VesselChoice vessel={vessel}/> }
+    </div>
+  </fieldset>
+  <fieldset>
+    <legend class="eyebrow">"Holds in use"</legend>
+    <div class="holds">
+      for at, hold in desk.plan.holds() key at {
+        <label class="choice">
+          <input
+            type="checkbox"
+            aria-label="Use hold {at + 1}"
+            checked={hold.is_open}
+            on.change={desk.change(it => it.set_hold(at + 1, checked))}
+          />
+          "{at + 1}"
+        </label>
+      }
+    </div>
+  </fieldset>
+  <fieldset>
+    <legend class="eyebrow">"Cargo, lightest first"</legend>
+    <div class="cargoes">
+      for cargo in Cargo.all { <CargoChoice cargo={cargo}/> }
+    </div>
+  </fieldset>
+  <Setting name="Stowage factor" hint="The room that a ton takes up" unit="m³/t">
+    <input
+      type="number"
+      aria-label="Stowage factor"
+      min="0.3"
+      max="3"
+      step="0.01"
+      value={desk.plan.stowage}
+      on.change={desk.change(it => it.stowage = value)}
+    />
+  </Setting>
+}
+
+view VesselChoice(vessel: Vessel) {
+  live volume = holds.of(vessel, []).sum(hold => Int(hold.volume))
+  live length = 34 + 10 * Int(vessel)
+
+  <label class="choice">
+    <input
+      type="radio"
+      name="vessel"
+      aria-label={vessel.title}
+      checked={desk.plan.vessel == vessel}
+      on.change={desk.change(it => it.choose_vessel(vessel))}
+    />
+    <svg viewBox="0 0 66 26" aria-hidden="true">
+      <path fill="#aab4bc" d="M4 12 v-10 h9 v10 z"/>
+      <path fill={ship.shape_of(vessel).paint} d="M0 11 h{@length} l-3 6 H1 z"/>
+      <path fill="#a8372c" d="M1 17 H{@length - 3} l-1 {4 + Int(vessel)} H6 z"/>
+    </svg>
+    <span>
+      <b>{vessel.title}</b> " · {vessel.class}"
+      <small>
+        "{words.tons(vessel.deadweight())} · {@volume.with_commas()} m³ · {words.meters(vessel.hull().load_line_cm)} draft"
+      </small>
+    </span>
+  </label>
+}
+
+view CargoChoice(cargo: Cargo) {
+  <label class="choice">
+    <input
+      type="radio"
+      name="cargo"
+      aria-label={cargo.label}
+      checked={desk.plan.cargo == cargo}
+      on.change={desk.change(it => it.choose_cargo(cargo))}
+    />
+    <span class="swatch" style.background-color={cargo.color}></span>
+    {cargo.label}
+    <small class="end">"{cargo.stowage}"</small>
+  </label>
+}
