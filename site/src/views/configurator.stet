@@ -1,9 +1,11 @@
 import widgets/tabs
 import ./fuel_form { FuelForm }
+import ./route_form { RouteForm }
 import ./ship_form { ShipForm }
 
 table Section | label: Str {
   ship        | "Ship & cargo"
+  route       | "Route"
   fuel        | "Speed & fuel"
 }
 
@@ -22,6 +24,7 @@ pub view Configurator() {
   <tabs.Panel id="choices" class="form">
     match @section {
       :ship => <ShipForm/>
+      :route => <RouteForm/>
       :fuel => <FuelForm/>
     }
   </tabs.Panel>

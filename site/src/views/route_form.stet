@@ -1,0 +1,162 @@
+import icons { Icon }
+import extra/sortable { Sortable }
+import widgets/menus
+import ../desk
+import ../rules/ports { Port }
+import ../rules/routing
+import ../rules/shares
+import ../rules/voyage { Call, Refuel, Work }
+import ../rules/water { Water }
+import ./setting { Setting }
+
+pub view RouteForm() {
+  live unused = routing.unused_ports(desk.plan)
+
+  fn reorder(move: sortable.Move<Port>) {
+    desk.change(
+      it => routing.rearrange(edit it, calls => move.apply(edit calls, call => call.port))
+    )
+  }
+
+  <Sortable
+    items={desk.plan.calls}
+    id={call => call.port}
+    name={call => call.port.title}
+    label="Calls"
+    by_handle_only
+    class="calls"
+    on.move={reorder(value)}
+  >
+    view row(call) { <CallCard call={call}/> }
+  </Sortable>
+  <menus.Menu disabled={@unused.is_empty()}>
+    view label() { <Icon name={icons.plus}/> "Add a port" }
+    for port in @unused {
+      <menus.MenuItem on.click={desk.change(it => routing.add(edit it, port))}>
+        {port.title}
+      </menus.MenuItem>
+    }
+  </menus.Menu>
+  <Setting name="Keel clearance" hint="Kept free in every port" unit="m">
+    <input
+      type="number"
+      aria-label="Keel clearance"
+      min="0"
+      max="2"
+      step="0.01"
+      value={desk.plan.clearance}
+      on.change={desk.change(it => it.clearance = value)}
+    />
+  </Setting>
+}
+
+fn change(call: Call, make_change: fn(edit Call)) {
+  desk.change(it => routing.change_call(edit it, call.port, make_change))
+}
+
+view CallCard(call: Call) {
+  // The card is drawn afresh for its new port, so the focus has to be put back.
+  fn move_to(port: Port) {
+    change(call, it => it = Call(port, it.work, refuel: it.refuel, share: it.share))
+    Window.focus("port-{port.name}")
+  }
+
+  <div class="call">
+    <div class="heading">
+      <select
+        id="port-{call.port.name}"
+        aria-label="Change {call.port.title}"
+        value={call.port}
+        on.change={move_to(value)}
+      >
+        for port in Port.all {
+          <option
+            value={port.name}
+            disabled={port != call.port and routing.calls_at(desk.plan, port)}
+          >
+            {port.title}
+          </option>
+        }
+      </select>
+      <button
+        class="ghost icon small"
+        aria-label="Remove {call.port.title}"
+        disabled={desk.plan.calls.size <= 2}
+        on.click={desk.change(it => routing.remove(edit it, call.port))}
+      >
+        <Icon name={icons.x}/>
+      </button>
+    </div>
+    <WorkFields call={call}/>
+    <WaterFields call={call}/>
+    if call.work != :no_cargo and desk.plan.calls.count(other => other.work == call.work) > 1 {
+      <ShareField call={call}/>
+    }
+  </div>
+}
+
+view WorkFields(call: Call) {
+  <label>
+    <span class="name">"Cargo"</span>
+    <select
+      aria-label="Cargo at {call.port.title}"
+      value={call.work}
+      on.change={change(call, it => it.work = value)}
+    >
+      for work in Work.all { <option value={work.name}>{work.label}</option> }
+    </select>
+  </label>
+  <label>
+    <span class="name">"Fuel"</span>
+    <select
+      aria-label="Fuel at {call.port.title}"
+      value={call.refuel}
+      on.change={change(call, it => it.refuel = value)}
+    >
+      for refuel in Refuel.all { <option value={refuel.name}>{refuel.label}</option> }
+    </select>
+  </label>
+}
+
+view WaterFields(call: Call) {
+  <label>
+    <span class="name">"Depth"</span>
+    <span class="input">
+      <input
+        type="number"
+        aria-label="Depth at {call.port.title}"
+        min="2"
+        max="25"
+        step="0.01"
+        value={call.depth}
+        on.change={change(call, it => it.depth = value)}
+      />
+      "m"
+    </span>
+  </label>
+  <label>
+    <span class="name">"Water"</span>
+    <select
+      aria-label="Water at {call.port.title}"
+      value={call.water}
+      on.change={change(call, it => it.water = value)}
+    >
+      for water in Water.all { <option value={water.name}>{water.label}</option> }
+    </select>
+  </label>
+}
+
+view ShareField(call: Call) {
+  <label>
+    <span class="name">"Share"</span>
+    <input
+      type="number"
+      aria-label="Share at {call.port.title}"
+      min="1"
+      max="100"
+      value={call.share}
+      on.change={change(call, it => it.share = value)}
+    />
+  </label>
+  <span class="parts">"of {shares.total(desk.plan.calls, call.work)} parts"</span>
+}

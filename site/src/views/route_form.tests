@@ -1,0 +1,60 @@
+import test_tabs { BrowserTab, css, open_tab, role }
+import ../helpers { enter, verdict }
+
+with test_tabs
+
+fn open_route() -> BrowserTab {
+  tab = open_tab("/")
+  tab.click("Route")
+  tab
+}
+
+test "a port's depth, its water and the clearance each move its limit" {
+  tab = open_route()
+  enter(tab, "Depth at Miller’s Reach", "9.2")
+  expect verdict(tab)[0] == "35,751 t"  // Each centimeter is 50 t there, or 62.5 t of the load.
+  enter(tab, "Keel clearance", "1.1")
+  expect verdict(tab)[0] == "32,001 t"
+  tab.type("Water at Miller’s Reach", "Salt")
+  expect verdict(tab)[0] == "33,109 t"  // 35,500 m³ floats 887 t more.
+}
+
+test "discharging more before the river moves the limit to the load line" {
+  tab = open_route()
+  enter(tab, "Share at Tamsin Bay", "80")
+  expect tab.texts(css(".parts")) == ["of 160 parts", "of 160 parts"]
+
+  // She leaves Halfway Rock with 309 t of fuel.
+  expect verdict(tab) == ["38,066 t", "The load line"]
+}
+
+test "a route with no fuel, or no loading, is refused in words" {
+  tab = open_route()
+  tab.type("Fuel at Port Sorrel", "No fuel")
+  expect verdict(tab)[1]
+    == "She is 113 t of fuel short of reaching Halfway Rock with the 100 t reserve."
+  tab.type("Cargo at Port Sorrel", "No cargo")
+  expect verdict(tab)[1] == "No port loads cargo. Set one of the calls to Load."
+}
+
+test "ports are added, swapped and removed, down to two" {
+  tab = open_route()
+  tab.click("Add a port")
+  tab.click(role(:menuitem, "Amberly"))
+  expect tab.value("Depth at Amberly") == "10.50"
+  tab.type("Change Miller’s Reach", "Cape Lantern")
+  expect tab.value("Depth at Cape Lantern") == "15.50"
+    and tab.value("Share at Cape Lantern") == "80"
+  expect tab.is_focused("Change Cape Lantern")
+  expect verdict(tab) == ["34,943 t", "Depth at Amberly"]  // 35,200 t, less 257 t of fuel.
+  for port in ["Amberly", "Halfway Rock", "Tamsin Bay"] { tab.click("Remove {port}") }
+  expect tab.is_disabled("Remove Cape Lantern") and tab.count(css(".parts")) == 0
+}
+
+test "calls are put in another order by the keys" {
+  tab = open_route()
+  tab.press_in(css(".calls li:last-child button:not(.icon)"), "space")
+  tab.press("up")
+  tab.press("space")
+  expect verdict(tab) == ["27,548 t", "Depth at Miller’s Reach"]  // The leg after it burns 52 t.
+}
