@@ -3,7 +3,11 @@
 import ./rules/limits { Stage }
 import ./rules/offer { Condition, Offer }
 import ./rules/voyage { Voyage }
+import ./rules/water { Water }
 import ./words
+
+// A tick is one percent of the way from one stage to the next.
+pub const ticks_per_stage = 100
 
 pub data Frame {
   title: Text,
@@ -36,3 +40,55 @@ pub fn waiting(voyage: Voyage) -> Frame {
   empty = offer.weigh(voyage, start, 0, min(voyage.starting_fuel, voyage.vessel.tank_tons))
   Frame { ..at_stage(voyage, start, empty), title: "Waiting at {voyage.calls[0].port.title}" }
 }
+
+pub fn tick_of(stage: Stage) -> Int { stage.index * ticks_per_stage }
+pub fn last_tick(voyage: Voyage) -> Int { (2 * voyage.calls.size - 1) * ticks_per_stage }
+
+pub fn at_tick(voyage: Voyage, made: Offer, tick: Size) -> Frame {
+  (stage, percent) = (Stage { index: tick / ticks_per_stage }, tick % ticks_per_stage)
+  from = at_stage(voyage, stage, made.conditions[stage.index])
+  if percent == 0 { return from }
+
+  to = at_stage(voyage, Stage { index: stage.index + 1 }, made.conditions[stage.index + 1])
+  if stage.is_arrival() {
+    in_port(voyage, from, to, percent)
+  } else {
+    at_sea(voyage, from, to, percent)
+  }
+}
+
+fn in_port(voyage: Voyage, from: Frame, to: Frame, percent: Int) -> Frame {
+  call = voyage.calls[from.call]
+  doing = match call.work {
+    :load => "Loading"
+    :discharge => "Discharging"
+    :no_cargo => if to.fuel > from.fuel { "Refueling" } else { "Calling" }
+  }
+
+  Frame {
+    ..from,
+    title: "{doing} at {call.port.title}",
+    draft_cm: blend(from.draft_cm, to.draft_cm, percent),
+    cargo: blend(from.cargo, to.cargo, percent),
+    fuel: blend(from.fuel, to.fuel, percent),
+    stowed: List.filled_by(from.stowed.size, at => blend(from.stowed[at], to.stowed[at], percent)),
+  }
+}
+
+// She spends the first quarter of a leg leaving one port's water for the sea's, and the last
+// quarter entering the next port's.
+fn at_sea(voyage: Voyage, from: Frame, to: Frame, percent: Int) -> Frame {
+  nearest = if percent < 50 { from } else { to }
+  offshore = min(100, 4 * min(percent, 100 - percent))
+  fuel = blend(from.fuel, to.fuel, percent)
+  Frame {
+    ..nearest,
+    title: "At sea, bound for {voyage.calls[to.call].port.title}",
+    draft_cm: blend(nearest.draft_cm, voyage.vessel.draft_cm(from.cargo + fuel, :salt), offshore),
+    fuel,
+    density: blend(nearest.density, Water.salt.density, offshore),
+    astern: if percent < 50 { offshore } else { -offshore },
+  }
+}
+
+fn blend(from: Int, to: Int, percent: Int) -> Int { from + (to - from) * percent / 100 }

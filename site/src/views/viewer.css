@@ -1,7 +1,7 @@
 .viewer { --settle: 0s; overflow: hidden }
 
 @media (prefers-reduced-motion: no-preference) {
-  .viewer { --settle: 0.7s ease-out }
+  .viewer:not(.playing) { --settle: 0.7s ease-out }
 }
 
 .picture { position: relative }

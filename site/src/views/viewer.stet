@@ -1,34 +1,33 @@
 // The ship at one moment of her voyage, with her figures.
 import ../frames { Frame }
-import ../rules/limits { Stage }
+import ../playback
+import ../rules/limits { Cause }
 import ../rules/offer { Outcome }
 import ../rules/voyage { Voyage }
 import ../words
 import ./scene { Scene }
+import ./timeline { Timeline }
 
 pub view Viewer(voyage: Voyage, outcome: Outcome) {
-  <section class="viewer panel" aria-label="The ship">
-    match outcome {
-      :offered(offer) => {
-        stage = offer.limiting_stage()
-        <Picture
-          voyage={voyage}
-          frame={frames.at_stage(voyage, stage, offer.conditions[stage.index])}
-          limit={offer.cause}
-        />
-      }
-      :refused(_) => <Picture voyage={voyage} frame={frames.waiting(voyage)} limit={none}/>
-    }
+  live limit: Cause? = if outcome is :offered(offer) and playback.tick == playback.limit_tick {
+    offer.cause
+  } else {
+    none
+  }
+
+  <section class="viewer panel" class.playing={playback.is_playing} aria-label="The ship">
+    <Picture voyage={voyage} frame={playback.frame} limit={@limit}/>
+    <Readings voyage={voyage} frame={playback.frame}/>
+    if outcome is :offered(offer) { <Timeline voyage={voyage} offer={offer}/> }
   </section>
 }
 
-view Picture(voyage: Voyage, frame: Frame, limit: limits.Cause?) {
+view Picture(voyage: Voyage, frame: Frame, limit: Cause?) {
   // The water goes from a river's green to the sea's blue as it gets saltier.
   <div class="picture" style.--sea="hsl({160 + (frame.density - 1000) * 44 / 25} 52% 41%)">
     <Scene voyage={voyage} frame={frame} limit={limit}/>
     <h2>{frame.title}</h2>
   </div>
-  <Readings voyage={voyage} frame={frame}/>
 }
 
 view Readings(voyage: Voyage, frame: Frame) {

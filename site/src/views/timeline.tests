@@ -1,0 +1,68 @@
+import test_tabs { BrowserTab, css, open_tab, wait }
+
+with test_tabs
+
+fn moment(tab: BrowserTab) -> Text { tab.texts(css(".viewer h2")).join("") }
+
+test "each port's button shows her at her deepest there, and the steps go stage by stage" {
+  tab = open_tab("/")
+  tab.click("Show her at Port Sorrel")
+  expect moment(tab) == "Leaving Port Sorrel"
+
+  // She weighs 44,564 t, and a centimeter of brackish water floats 50.6 t.
+  expect tab.texts(css(".readings dd")) == ["9.81 m", "3.19 m", "34,501 t", "263 t", "1,012 kg/m³"]
+  tab.click("Step on")
+  expect tab.texts(css(".readings dd")) == ["9.67 m", "6.33 m", "34,501 t", "100 t", "1,025 kg/m³"]
+  for _ in 0..4 { tab.click("Step back") }
+  expect moment(tab) == "Arriving at Port Sorrel"
+  tab.click("Show her at Tamsin Bay")
+  expect moment(tab) == "Arriving at Tamsin Bay"
+  tab.click("To limit")
+  expect moment(tab) == "Arriving at Miller’s Reach"
+}
+
+test "in the middle of a leg she's in salt water, with half of its fuel burned" {
+  tab = open_tab("/")
+  tab.type("Moment of the voyage", "550")
+  expect moment(tab) == "At sea, bound for Miller’s Reach"
+  expect tab.texts(css(".readings dd"))
+    == ["8.33 m", "Open sea", "27,600 t", "126 t", "1,025 kg/m³"]
+}
+
+test "sailing starts at the first port, pauses, goes on and stops at the end" {
+  tab = open_tab("/")
+  tab.set_frame_rate(10)
+  tab.click("Sail the voyage")
+  wait(1s)
+  tab.click("Pause")
+  wait(10s)
+  expect moment(tab) == "Loading at Port Sorrel"
+  tab.click("Sail the voyage")
+  wait(3s)
+  expect moment(tab) == "At sea, bound for Halfway Rock"
+  wait(25s)
+  expect moment(tab) == "Leaving Miller’s Reach" and tab.is_visible("Sail the voyage")
+}
+
+test "a shorter route or a refusal stops her under way" {
+  tab = open_tab("/")
+  tab.type("Moment of the voyage", "650")
+  tab.click("Sail the voyage")
+  tab.click("Light oats")
+  wait(1s)
+  expect moment(tab) == "Leaving Amberly"
+  tab.click("Sail the voyage")
+  for hold in 1..=3 { tab.click("Use hold {hold}") }
+  wait(1s)
+  expect moment(tab) == "Waiting at Amberly"
+  tab.click("Use hold 1")
+  expect tab.is_visible("Sail the voyage")
+}
+
+test "the profile has her keel at each stage, and marks the port that limits her" {
+  tab = open_tab("/")
+  points = tab.attribute(css(".keel"), "points") else ""
+  for point in [" 100,981 ", " 200,967 ", " 600,850 "] { expect points.contains(point) }
+  expect tab.attribute(css(".shoal.limit"), "x") == "600"
+  expect tab.attribute(css(".shoal.limit"), "y") == "900"
+}
