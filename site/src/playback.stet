@@ -1,6 +1,7 @@
 // Which moment of the voyage is on show.
 import ./desk
 import ./frames { ticks_per_stage }
+import ./rules/limits { Stage }
 
 const milliseconds_per_tick = 32.0
 
@@ -22,6 +23,9 @@ pub live frame = match desk.outcome {
   :offered(offer) => frames.at_tick(desk.plan, offer, @tick)
   :refused(_) => frames.waiting(desk.plan)
 }
+
+// The stage that she's at, or else the one that she's coming to.
+pub live stage = Stage { index: @tick.ceil_div(ticks_per_stage) }
 
 live route = desk.plan.calls.map(call => call.port)
 

@@ -26,7 +26,7 @@ pub view Scene(voyage: Voyage, frame: Frame, limit: Cause?) {
     <rect class="sea" width="1000" height="180"/>
     <rect width="1000" height="180" fill="url(#deep)"/>
     <g class="ship" style.transform="translate({440.0 - @shape.length / 2.0}px, {@keel}px)">
-      <Ship key={voyage.vessel} voyage={voyage} frame={frame} holds_limit={limit is some(:holds)}/>
+      <Ship key={voyage.vessel} voyage={voyage} frame={frame} limit={limit}/>
     </g>
     <rect class="sea wash" width="1000" height="180"/>
     <Bed voyage={voyage} frame={frame} is_limit={limit is some(:depth(_))}/>

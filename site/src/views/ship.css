@@ -12,6 +12,7 @@
 .reserve { stroke: #fff; stroke-dasharray: 3 2 }
 .grain { stroke: #ffffff30 }
 .limit .grain { stroke: var(--limit); stroke-width: 3.5 }
+.load-line { stroke: var(--limit); stroke-width: 8; stroke-linecap: round }
 .limit .hatch { fill: var(--limit) }
 
 text { fill: #fff; font-weight: 700 }

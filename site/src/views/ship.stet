@@ -1,5 +1,6 @@
 // The ship, cut away to show her holds and her fuel. Her keel is at y = 0 and her stern at x = 0.
 import ../frames { Frame }
+import ../rules/limits { Cause }
 import ../rules/vessels { Vessel }
 import ../rules/voyage { Voyage }
 import ../words
@@ -18,7 +19,7 @@ const engine_room = 118.0
 const forepeak = 58.0
 const double_bottom = 12.0
 
-pub view Ship(voyage: Voyage, frame: Frame, holds_limit: Bool) {
+pub view Ship(voyage: Voyage, frame: Frame, limit: Cause?) {
   live shape = shape_of(voyage.vessel)
   live load_line = F64(voyage.vessel.hull().load_line_cm) * @shape.pixels_per_cm
   live deck = @load_line * 1.38
@@ -32,8 +33,11 @@ pub view Ship(voyage: Voyage, frame: Frame, holds_limit: Bool) {
     stowed={frame.stowed}
     length={@shape.length - engine_room - forepeak}
     deck={@deck}
-    is_limit={holds_limit}
+    is_limit={limit is some(:holds)}
   />
+  if limit is some(:load_line(_)) {
+    <path class="load-line" d="M0 {-@load_line} H{@shape.length - 16.0}"/>
+  }
 }
 
 view Hull(shape: Shape, deck: F64, load_line: F64) {

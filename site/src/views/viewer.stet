@@ -4,7 +4,9 @@ import ../playback
 import ../rules/limits { Cause }
 import ../rules/offer { Outcome }
 import ../rules/voyage { Voyage }
+import ../story
 import ../words
+import ./loupe { Loupe }
 import ./scene { Scene }
 import ./timeline { Timeline }
 
@@ -16,9 +18,13 @@ pub view Viewer(voyage: Voyage, outcome: Outcome) {
   }
 
   <section class="viewer panel" class.playing={playback.is_playing} aria-label="The ship">
+    <h2>{playback.frame.title}</h2>
     <Picture voyage={voyage} frame={playback.frame} limit={@limit}/>
     <Readings voyage={voyage} frame={playback.frame}/>
-    if outcome is :offered(offer) { <Timeline voyage={voyage} offer={offer}/> }
+    if outcome is :offered(offer) {
+      <p class="story">{story.leading_to(voyage, offer, playback.stage)}</p>
+      <Timeline voyage={voyage} offer={offer}/>
+    }
   </section>
 }
 
@@ -26,7 +32,7 @@ view Picture(voyage: Voyage, frame: Frame, limit: Cause?) {
   // The water goes from a river's green to the sea's blue as it gets saltier.
   <div class="picture" style.--sea="hsl({160 + (frame.density - 1000) * 44 / 25} 52% 41%)">
     <Scene voyage={voyage} frame={frame} limit={limit}/>
-    <h2>{frame.title}</h2>
+    <Loupe vessel={voyage.vessel} draft_cm={frame.draft_cm}/>
   </div>
 }
 

@@ -13,6 +13,7 @@ test "the keel, the bottom, the holds and the tank are drawn to scale" {
   tab = open_tab("/")
   for (part, drawn) in [
     (".ship", "93.5px"),  // 850 cm at 0.11 pixels each.
+    (".marks", "translateY(850px)"),
     (".bed", "translateY(99px)"),
     (".hold:last-child .level", "scaleY(0.704)"),  // 5,239 t × 1.25 in 9,300 m³.
     (".tank .level", "scaleY(0.067)"),
@@ -27,4 +28,22 @@ test "ore lies low in the holds, and a closed one is marked" {
   expect tab.texts(css(".viewer h2")) == ["Leaving Redcliff"]
   expect tab.texts(css(".hold:not(.limit) text")) == ["4", "Closed"]
   expect (tab.attribute(css(".hold:last-child .level"), "style") else "").contains("scaleY(0.379)")
+}
+
+test "each stage says what moved her, and by how much" {
+  tab = open_tab("/")
+  tab.type("Moment of the voyage", "0")
+  for sentence in [
+    "She arrives empty, with 150 t of fuel.",
+    "She loads 34,501 t and takes on 113 t of fuel, which lowers her 6.84 m.",
+    "Burning 163 t of fuel lifts her 3 cm. Saltier water lifts her 11 cm.",
+    "She takes on 209 t of fuel, which lowers her 4 cm.",
+    "Burning 157 t of fuel lifts her 3 cm.",
+    "She discharges 6,901 t, which lifts her 1.35 m.",
+    "Burning 52 t of fuel lifts her 1 cm. Fresher water lowers her 18 cm.",
+    "She discharges 27,600 t, which lifts her 5.52 m.",
+  ] {
+    expect tab.texts(css(".story")) == [sentence]
+    tab.click("Step on")
+  }
 }

@@ -1,0 +1,45 @@
+// Says why the ship has risen or settled since the stage before.
+import ./rules/limits { Stage }
+import ./rules/offer { Offer }
+import ./rules/voyage { Voyage }
+import ./words { meters, tons }
+
+pub fn leading_to(voyage: Voyage, offer: Offer, stage: Stage) -> Text {
+  if stage.index == 0 {
+    return "She arrives empty, with {tons(voyage.starting_fuel)} of fuel."
+  }
+
+  if stage.is_arrival() { of_leg(voyage, offer, stage) } else { of_call(offer, stage) }
+}
+
+// The fuel's effect is measured in the water that she left, and the rest is the water's.
+fn of_leg(voyage: Voyage, offer: Offer, stage: Stage) -> Text {
+  (before, after) = (offer.conditions[stage.index - 1], offer.conditions[stage.index])
+  old_water = voyage.calls[stage.call() - 1].water
+  lightened = voyage.vessel.draft_cm(after.cargo + after.fuel, old_water)
+  burning = "Burning {tons(before.fuel - after.fuel)} of fuel {moves(lightened - before.draft_cm)}."
+  if after.draft_cm == lightened { return burning }
+
+  change = if after.draft_cm > lightened { "Fresher" } else { "Saltier" }
+  "{burning} {change} water {moves(after.draft_cm - lightened)}."
+}
+
+fn of_call(offer: Offer, stage: Stage) -> Text {
+  (before, after) = (offer.conditions[stage.index - 1], offer.conditions[stage.index])
+  handling = offer.handled[stage.call()]
+  var deeds = List<Text>()
+  if handling.loaded > 0 { deeds.push("loads {tons(handling.loaded)}") }
+  if handling.discharged > 0 { deeds.push("discharges {tons(handling.discharged)}") }
+  if after.fuel > before.fuel {
+    deeds.push("takes on {tons(after.fuel - before.fuel)} of fuel")
+  }
+
+  if deeds.is_empty() { return "Nothing comes aboard or goes ashore here." }
+  "She {deeds.join(" and ")}, which {moves(after.draft_cm - before.draft_cm)}."
+}
+
+fn moves(deeper_cm: Int) -> Text {
+  if deeper_cm == 0 { return "moves her less than 1 cm" }
+  distance = if deeper_cm.abs() < 100 { "{deeper_cm.abs()} cm" } else { meters(deeper_cm.abs()) }
+  if deeper_cm > 0 { "lowers her {distance}" } else { "lifts her {distance}" }
+}
