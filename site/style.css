@@ -28,3 +28,7 @@ h2 { font-family: var(--font-heading) }
 
 .input { padding-right: 0.55rem; white-space: nowrap }
 .input input { min-width: 0; width: 100% }
+
+.padded { padding: 1rem 1.25rem 1.25rem }
+.padded h2 { margin: 0; font-size: 1.25rem }
+.padded h2 + p { margin: 0 0 0.8rem }

@@ -15,10 +15,11 @@ h1 { display: flex; align-items: center; gap: 0.5rem; margin: 0; font-size: 1.3r
 
 main { display: grid; gap: 1rem 1.5rem; max-width: 96rem; margin: 0 auto; padding: 1rem 1.25rem 3rem }
 .answer { display: grid; gap: 0.75rem; min-width: 0 }
+.findings { display: grid; grid-template-columns: repeat(auto-fit, minmax(min(100%, 24rem), 1fr)); gap: 1rem; min-width: 0 }
 aside { padding: 0.4rem 1rem 1rem }
 
 /* On a wide screen the choices stay in sight beside whatever part of the answer is being read. */
 @media screen and (min-width: 64rem) {
-  main { grid-template-columns: 24rem minmax(0, 1fr); align-items: start }
+  main { grid-template-columns: 24rem minmax(0, 1fr); grid-template-rows: auto 1fr; align-items: start }
   aside { grid-area: 1 / 1 / span 2; position: sticky; top: 1rem; max-height: calc(100dvh - 2rem); overflow-y: auto }
 }

@@ -2,6 +2,7 @@ import icons { Icon }
 import ./desk
 import ./rules/examples { Example }
 import ./views/configurator { Configurator }
+import ./views/ladder { Ladder }
 import ./views/verdict { Verdict }
 import ./views/viewer { Viewer }
 
@@ -14,6 +15,9 @@ view Page() {
         <Viewer voyage={desk.plan} outcome={desk.outcome}/>
       </div>
       <aside class="panel" aria-label="The voyage"><Configurator/></aside>
+      <div class="findings">
+        if desk.outcome is :offered(offer) { <Ladder voyage={desk.plan} offer={offer}/> }
+      </div>
     </main>
   </div>
 }
