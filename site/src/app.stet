@@ -3,6 +3,7 @@ import ./desk
 import ./rules/examples { Example }
 import ./views/configurator { Configurator }
 import ./views/ladder { Ladder }
+import ./views/suggestions { Suggestions }
 import ./views/verdict { Verdict }
 import ./views/viewer { Viewer }
 
@@ -17,6 +18,7 @@ view Page() {
       <aside class="panel" aria-label="The voyage"><Configurator/></aside>
       <div class="findings">
         if desk.outcome is :offered(offer) { <Ladder voyage={desk.plan} offer={offer}/> }
+        <Suggestions/>
       </div>
     </main>
   </div>

@@ -34,6 +34,12 @@ pub fn add(edit voyage: Voyage, port: Port) {
   rearrange(edit voyage, calls => calls.insert(at, call))
 }
 
+// Adds a call for fuel alone, somewhere between the first port and the last.
+pub fn add_fuel_stop(edit voyage: Voyage, port: Port) {
+  at = best_place(voyage.calls, port, from: 1, to: voyage.calls.size - 1)
+  rearrange(edit voyage, calls => calls.insert(at, Call(port, :no_cargo, refuel: :just_enough)))
+}
+
 fn best_place(calls: [Call], port: Port, from: Int, to: Int) -> Int {
   var best = from
   for at in from..=to {

@@ -74,6 +74,13 @@ pub fn Voyage.miles_to(self, call: Int) -> Int {
   if call == 0 { 0 } else { @calls[call - 1].port.miles_to(@calls[call].port) }
 }
 
+pub fn Voyage.miles(self) -> Int { List.filled_by(@calls.size, call => @miles_to(call)).sum() }
+
+// This is to the nearest tenth of a day.
+pub fn Voyage.days_at_sea(self) -> Tenths {
+  Tenths.from_ratio(@miles() * 10, @knots.units * 24, :half_up) else panic("she always moves")
+}
+
 // Closed holds belong to the ship that had them.
 pub fn Voyage.choose_vessel(edit self, vessel: Vessel) {
   if vessel != @vessel { @closed_holds.clear() }

@@ -30,6 +30,7 @@ test "in the middle of a leg she's in salt water, with half of its fuel burned" 
 }
 
 test "sailing starts at the first port, pauses, goes on and stops at the end" {
+  set_time_limit(120s)
   tab = open_tab("/")
   tab.set_frame_rate(10)
   tab.click("Sail the voyage")

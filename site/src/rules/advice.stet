@@ -1,0 +1,68 @@
+// Single changes that would lift the load, or rescue a voyage that's refused. Nothing is estimated:
+// each change is made to a copy of the voyage, which is then fitted afresh.
+import ./offer
+import ./ports { Depth, Port }
+import ./routing
+import ./vessels { Vessel }
+import ./voyage { FuelTons, Knots, Refuel, Voyage }
+
+pub type Change =
+  | refuel(Port, Refuel)
+  | stop_for_fuel(Port)
+  | start_with(FuelTons)
+  | slow_to(Knots)
+  | open_holds
+  | deepen(Port, Depth)
+  | swap(earlier: Port, later: Port)
+  | use_vessel(Vessel)
+
+// `voyage` is the voyage with the change made, and `load` is what it offers.
+pub data Suggestion { change: Change, voyage: Voyage, load: Int }
+
+// The best change of each kind that helps at all, with the greatest load first.
+pub fn suggest(voyage: Voyage) -> List<Suggestion> {
+  load = offer.fit(voyage).load() else 0
+  var found = List<Suggestion>()
+  for changes in candidates(voyage) {
+    tried = changes.filter_map(change => try_change(voyage, change))
+    best = tried.min_by(it => (-it.load, it.voyage.miles())) else continue
+    if best.load > load { found.push(best) }
+  }
+
+  found.sorted_by(it => -it.load)
+}
+
+fn candidates(voyage: Voyage) -> List<List<Change>> {
+  calls = voyage.calls
+  [
+    calls.flat_map(call => Refuel.all.map(choice => Change.refuel(call.port, choice))),
+    routing.unused_ports(voyage).map(port => Change.stop_for_fuel(port)),
+    [:start_with(voyage.reserve), :start_with(voyage.vessel.tank_tons)],
+    [:slow_to(Knots.of(voyage.knots - 2.0) else 9.0)],
+    [:open_holds],
+    calls.filter_map(
+      call => Depth.of(call.depth + 0.30).map(depth => Change.deepen(call.port, depth))
+    ),
+    List.filled_by(calls.size - 1, at => Change.swap(calls[at].port, calls[at + 1].port)),
+    Vessel.all.map(vessel => Change.use_vessel(vessel)),
+  ]
+}
+
+fn try_change(take voyage: Voyage, change: Change) -> Suggestion? {
+  match change {
+    :refuel(port, choice) => routing.change_call(edit voyage, port, call => call.refuel = choice)
+    :stop_for_fuel(port) => routing.add_fuel_stop(edit voyage, port)
+    :start_with(tons) => voyage.starting_fuel = tons
+    :slow_to(knots) => voyage.knots = knots
+    :open_holds => voyage.closed_holds.clear()
+    :deepen(port, depth) => routing.change_call(edit voyage, port, call => call.depth = depth)
+    :swap(earlier, _) => {
+      at = try voyage.calls.find_where(call => call.port == earlier)
+      routing.rearrange(edit voyage, calls => calls.swap(at, at + 1))
+    }
+    :use_vessel(vessel) => voyage.choose_vessel(vessel)
+  }
+
+  load = try offer.fit(voyage).load()
+  Suggestion { change, voyage, load }
+}

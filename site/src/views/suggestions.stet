@@ -1,0 +1,65 @@
+import ../desk
+import ../rules/advice { Change, Suggestion }
+import ../rules/voyage { Voyage }
+import ../words
+
+pub view Suggestions() {
+  live suggestions = advice.suggest(desk.plan)
+  live load = desk.outcome.load()
+
+  <section class="panel padded" tabindex="-1">
+    <h2>
+      if @load is none { "What would make it work" } else { "What would lift the load" }
+    </h2>
+    <p class="muted">
+      if @suggestions.is_empty() {
+        "None of the usual changes helps by itself. Try another route, cargo or reserve."
+      } else {
+        "Each is one change, tried on the whole voyage."
+      }
+    </p>
+    <ul class="suggestions">
+      for suggestion in @suggestions key title(suggestion.change) {
+        <li>
+          <span>{title(suggestion.change)} <small>{price(desk.plan, suggestion)}</small></span>
+          <b>
+            if @load is some(load) {
+              "+{words.tons(suggestion.load - load)}"
+            } else {
+              {words.tons(suggestion.load)}
+            }
+          </b>
+          <button
+            class="small"
+            aria-label="Apply: {title(suggestion.change)}"
+            on.click={desk.open(suggestion.voyage)}
+          >
+            "Apply"
+          </button>
+        </li>
+      }
+    </ul>
+  </section>
+}
+
+fn title(change: Change) -> Text {
+  match change {
+    :refuel(port, :no_fuel) => "Take no fuel at {port.title}"
+    :refuel(port, :just_enough) => "Take just enough fuel at {port.title}"
+    :refuel(port, :fill_tanks) => "Fill the tanks at {port.title}"
+    :stop_for_fuel(port) => "Stop for fuel at {port.title}"
+    :start_with(tons) => "Start with {words.tons(tons)} of fuel"
+    :slow_to(knots) => "Slow to {knots} knots"
+    :open_holds => "Use every hold"
+    :deepen(port, depth) => "Find {depth} m at {port.title}"
+    :swap(earlier, later) => "Call at {later.title} before {earlier.title}"
+    :use_vessel(vessel) => "Send {vessel.title} instead"
+  }
+}
+
+// What the operator gives up, or has to arrange, for a suggestion.
+fn price(voyage: Voyage, suggestion: Suggestion) -> Text {
+  if suggestion.change is :deepen(_, _) { return "Only if a tide or another berth really has it" }
+  extra = suggestion.voyage.days_at_sea() - voyage.days_at_sea()
+  if extra > 0.0 { "{extra} more days at sea" } else { "No more time at sea" }
+}

@@ -1,0 +1,35 @@
+import test_tabs { css, open_tab }
+import ../helpers { verdict }
+
+with test_tabs
+
+test "a suggestion gains just what it says" {
+  tab = open_tab("/")
+  tab.click("Too much fuel")
+  expect tab.texts(css(".suggestions li"))
+    .has("Take just enough fuel at Halfway Rock No more time at sea +1,706 t Apply")
+  tab.click("Apply: Take just enough fuel at Halfway Rock")
+  expect verdict(tab)[0] == "61,706 t" and tab.count(css(".blame")) == 0
+
+  // The last leg then burns 145 t and not 194 t, and the 2,992 miles take 11.3 days and not 9.6.
+  expect tab.texts(css(".suggestions li"))
+    .has("Slow to 11.0 knots 1.7 more days at sea +49 t Apply")
+}
+
+test "a refused voyage is offered a way out" {
+  tab = open_tab("/")
+  tab.click("Route")
+  tab.type("Fuel at Port Sorrel", "No fuel")
+  expect tab.is_visible("What would make it work")
+  tab.click("Apply: Take just enough fuel at Port Sorrel")
+  expect verdict(tab)[0] == "34,501 t"
+}
+
+test "it says so when nothing helps" {
+  tab = open_tab("/")
+  tab.click("A closed hold")
+  tab.click("Oats")
+  tab.click("Apply: Use every hold")
+  expect tab.count(css(".suggestions li")) == 0
+  expect tab.has_text(css(".findings"), "None of the usual changes helps")
+}
