@@ -32,3 +32,7 @@ h2 { font-family: var(--font-heading) }
 .padded { padding: 1rem 1.25rem 1.25rem }
 .padded h2 { margin: 0; font-size: 1.25rem }
 .padded h2 + p { margin: 0 0 0.8rem }
+
+@media print {
+  :root { --paper: #fff }
+}

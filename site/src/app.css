@@ -23,3 +23,9 @@ aside { padding: 0.4rem 1rem 1rem }
   main { grid-template-columns: 24rem minmax(0, 1fr); grid-template-rows: auto 1fr; align-items: start }
   aside { grid-area: 1 / 1 / span 2; position: sticky; top: 1rem; max-height: calc(100dvh - 2rem); overflow-y: auto }
 }
+
+/* A printout has just the verdict and the voyage sheet. */
+@media print {
+  .masthead, aside, main :global(.panel:not(.sheet)) { display: none }
+  main { padding: 0 }
+}

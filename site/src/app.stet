@@ -3,6 +3,7 @@ import ./desk
 import ./rules/examples { Example }
 import ./views/configurator { Configurator }
 import ./views/ladder { Ladder }
+import ./views/sheet { Sheet }
 import ./views/suggestions { Suggestions }
 import ./views/verdict { Verdict }
 import ./views/viewer { Viewer }
@@ -19,6 +20,7 @@ view Page() {
       <div class="findings">
         if desk.outcome is :offered(offer) { <Ladder voyage={desk.plan} offer={offer}/> }
         <Suggestions/>
+        if desk.outcome is :offered(offer) { <Sheet voyage={desk.plan} offer={offer}/> }
       </div>
     </main>
   </div>

@@ -33,8 +33,9 @@ pub fn Outcome.load(self) -> Int? {
 }
 
 // Where the limit is met. For the holds, that's as soon as the whole load is aboard.
-pub fn Offer.limiting_stage(self) -> Stage {
-  if @cause.stage() is some(stage) { return stage }
+pub fn Offer.limiting_stage(self) -> Stage { @cause.stage() else @fullest_stage() }
+
+pub fn Offer.fullest_stage(self) -> Stage {
   index = @conditions.find_where(it => it.cargo == @load) else panic("the load is never aboard")
   Stage { index }
 }

@@ -1,0 +1,64 @@
+// The rows of the voyage sheet's two tables, as they're printed.
+import fields
+import ./rules/offer { Offer }
+import ./rules/shares { Handling }
+import ./rules/voyage { Voyage }
+import ./words { meters, tons }
+
+pub data CallRow {
+  port: Text,
+  miles: Text,
+  cargo: Text,
+  fuel: Text,
+  draft: Text,
+  depth: Text,
+  under_keel: Text,
+  is_limit: Bool,
+}
+
+pub data HoldRow { hold: Text, volume: Text, floor: Text, cargo: Text, filled: Text }
+
+pub CallRow is fields.Fields
+pub HoldRow is fields.Fields
+
+pub fn calls(voyage: Voyage, offer: Offer) -> List<CallRow> {
+  List.filled_by(voyage.calls.size, at => call_row(voyage, offer, at))
+}
+
+fn call_row(voyage: Voyage, offer: Offer, at: Int) -> CallRow {
+  call = voyage.calls[at]
+  (arrival, departure) = (offer.conditions[2 * at], offer.conditions[2 * at + 1])
+  CallRow {
+    port: call.port.title,
+    miles: if at == 0 { "–" } else { voyage.miles_to(at).with_commas() },
+    cargo: moved(offer.handled[at]),
+    fuel: "{arrival.fuel.with_commas()} → {tons(departure.fuel)}",
+    draft: "{meters(arrival.draft_cm)} → {meters(departure.draft_cm)}",
+    depth: "{call.depth} m {call.water.name}",
+    under_keel: meters(call.depth.units - max(arrival.draft_cm, departure.draft_cm)),
+    is_limit: offer.limiting_stage().call() == at,
+  }
+}
+
+fn moved(handling: Handling) -> Text {
+  if handling.loaded > 0 { return "+{tons(handling.loaded)}" }
+  if handling.discharged > 0 { "−{tons(handling.discharged)}" } else { "–" }
+}
+
+// The holds while the whole load is aboard.
+pub fn holds(voyage: Voyage, offer: Offer) -> List<HoldRow> {
+  stowed = offer.conditions[offer.fullest_stage().index].stowed
+  var rows = List<HoldRow>()
+  for at, hold in voyage.holds() {
+    percent = F64(stowed[at] * voyage.stowage.units) / F64(hold.volume)
+    rows.push(HoldRow {
+      hold: "No. {at + 1}",
+      volume: "{Int(hold.volume).with_commas()} m³",
+      floor: tons(hold.floor_tons),
+      cargo: if hold.is_open { tons(stowed[at]) } else { "Closed" },
+      filled: "{percent.to_fixed(0)}%",
+    })
+  }
+
+  rows
+}

@@ -1,0 +1,98 @@
+import icons { Icon }
+import extra/data_table
+import ../rules/offer { Offer }
+import ../rules/voyage { Voyage }
+import ../sheet_rows
+import ../words { tons }
+
+pub view Sheet(voyage: Voyage, offer: Offer) {
+  <section class="sheet panel padded">
+    <header>
+      <hgroup>
+        <h2>"Preliminary voyage sheet"</h2>
+        <p class="muted">
+          "{voyage.vessel.title} · {voyage.vessel.class} · {tons(voyage.vessel.deadweight())} deadweight"
+        </p>
+      </hgroup>
+      <button on.click={Window.print()}><Icon name={icons.printer}/>"Print"</button>
+    </header>
+    <Totals voyage={voyage} offer={offer}/>
+    <CallTable voyage={voyage} offer={offer}/>
+    <HoldTable voyage={voyage} offer={offer}/>
+    <p class="small-print muted">
+      "The ships and ports are made up, and this is no guide to loading a real one. Tons are metric "
+      "and miles nautical. She is taken to float level with no ballast, to discharge before she "
+      "refuels, and to burn nothing in port. Drafts and fuel are rounded up, and cargo down."
+    </p>
+  </section>
+}
+
+view Totals(voyage: Voyage, offer: Offer) {
+  live taken = offer.tanks.sum(level => level.departure - level.arrival)
+  live left = offer.tanks[offer.tanks.size - 1].departure
+  live lowest = offer.tanks.map(level => level.arrival).min() else panic("a route has calls")
+  live entries: List<(Text, Text)> = [
+    ("Greatest load", tons(offer.load)),
+    ("Set by", words.limit_title(voyage, offer.cause)),
+    ("Cargo", "{voyage.cargo.label}, {voyage.stowage} m³/t"),
+    ("Keel clearance", "{voyage.clearance} m"),
+    ("Loaded", tons(offer.handled.sum(it => it.loaded))),
+    ("Discharged", tons(offer.handled.sum(it => it.discharged))),
+    ("Distance", "{voyage.miles().with_commas()} miles"),
+    ("At sea", "{voyage.days_at_sea()} days at {voyage.knots} knots"),
+    ("Fuel taken", tons(@taken)),
+    (
+      "Fuel burned",
+      "{tons(voyage.starting_fuel + @taken - @left)} with {voyage.weather_margin}% margin",
+    ),
+    ("Lowest fuel", tons(@lowest)),
+    ("Fuel reserve", tons(voyage.reserve)),
+  ]
+
+  <dl class="totals">
+    for (name, figure) in @entries key name {
+      <div><dt class="eyebrow">{name}</dt><dd>{figure}</dd></div>
+    }
+  </dl>
+}
+
+fn figures(field: Str, label: Str) -> data_table.Column {
+  data_table.column(field, label, sortable: false, numeric: true)
+}
+
+view CallTable(voyage: Voyage, offer: Offer) {
+  live columns = [
+    data_table.column("port", "Port", sortable: false),
+    figures("miles", "Miles"),
+    figures("cargo", "Cargo"),
+    figures("fuel", "Fuel in → out"),
+    figures("draft", "Draft in → out"),
+    data_table.column("depth", "Depth limit", sortable: false),
+    figures("under_keel", "Under keel"),
+  ]
+  live table = data_table.table(sheet_rows.calls(voyage, offer), row => row.port, @columns)
+
+  <data_table.Table table={@table} label="Port calls" id="call-table">
+    view cell(row, field) {
+      <span class.limit={row.is_limit}>{@table.cell_text(row, field)}</span>
+    }
+  </data_table.Table>
+}
+
+view HoldTable(voyage: Voyage, offer: Offer) {
+  live columns = [
+    data_table.column("hold", "Hold", sortable: false),
+    figures("volume", "Volume"),
+    figures("floor", "Floor limit"),
+    figures("cargo", "Stowed"),
+    figures("filled", "Full"),
+  ]
+  live table = data_table.table(sheet_rows.holds(voyage, offer), row => row.hold, @columns)
+
+  <data_table.Table
+    table={@table}
+    label="Stowage with the whole load aboard"
+    id="hold-table"
+    cards={false}
+  />
+}

@@ -1,0 +1,40 @@
+import test_tabs { css, open_tab }
+
+with test_tabs
+
+test "the sheet's totals add up" {
+  tab = open_tab("/")
+  tab.click("Too much fuel")
+  expect tab.texts(css(".totals dd")) == [
+    "60,000 t", "The load line", "Wheat, 1.25 m³/t", "0.50 m", "60,000 t", "60,000 t",
+    "2,992 miles", "9.6 days at 13.0 knots",
+    "1,974 t",  // 74 t at Kestrel Sound, and 1,900 t at Halfway Rock.
+    "318 t with 10% margin", "100 t", "100 t",
+  ]
+}
+
+test "the sheet has a row for each call, and marks the one that limits her" {
+  tab = open_tab("/")
+  expect tab.texts(css("#call-table tbody tr")) == [
+    "Port Sorrel – +34,501 t 150 → 263 t 2.97 m → 9.81 m 13.00 m brackish 3.19 m",
+    "Halfway Rock 1,917 – 100 → 309 t 9.67 m → 9.71 m 16.00 m salt 6.29 m",
+    "Tamsin Bay 1,855 −6,901 t 152 → 152 t 9.68 m → 8.33 m 12.50 m salt 2.82 m",
+    "Miller’s Reach 612 −27,600 t 100 → 100 t 8.50 m → 2.98 m 9.00 m fresh 0.50 m",
+  ]
+  expect tab.texts(css("#call-table .limit"))[0] == "Miller’s Reach"
+}
+
+test "the holds are listed as they are with the whole load aboard" {
+  tab = open_tab("/")
+  expect tab.texts(css("#hold-table tbody tr"))[0] == "No. 1 8,200 m³ 8,000 t 5,773 t 88%"
+  tab.click("A closed hold")
+  expect tab.texts(css("#hold-table tbody tr"))[2..4]
+    == ["No. 3 14,500 m³ 13,000 t 13,000 t 36%", "No. 4 13,600 m³ 13,000 t Closed 0%"]
+}
+
+test "a refused voyage has no sheet" {
+  tab = open_tab("/")
+  expect tab.is_visible("Preliminary voyage sheet")
+  for hold in 1..=5 { tab.click("Use hold {hold}") }
+  expect not tab.is_visible("Preliminary voyage sheet")
+}
