@@ -34,6 +34,7 @@ pub fn suggest(voyage: Voyage) -> List<Suggestion> {
 
 fn candidates(voyage: Voyage) -> List<List<Change>> {
   calls = voyage.calls
+  working = calls.filter(call => call.work != :no_cargo)
   [
     calls.flat_map(call => Refuel.all.map(choice => Change.refuel(call.port, choice))),
     routing.unused_ports(voyage).map(port => Change.stop_for_fuel(port)),
@@ -43,7 +44,10 @@ fn candidates(voyage: Voyage) -> List<List<Change>> {
     calls.filter_map(
       call => Depth.of(call.depth + 0.30).map(depth => Change.deepen(call.port, depth))
     ),
-    List.filled_by(calls.size - 1, at => Change.swap(calls[at].port, calls[at + 1].port)),
+    List.filled_by(
+      max(0, working.size - 1),
+      at => Change.swap(working[at].port, working[at + 1].port),
+    ),
     Vessel.all.map(vessel => Change.use_vessel(vessel)),
   ]
 }
@@ -56,9 +60,10 @@ fn try_change(take voyage: Voyage, change: Change) -> Suggestion? {
     :slow_to(knots) => voyage.knots = knots
     :open_holds => voyage.closed_holds.clear()
     :deepen(port, depth) => routing.change_call(edit voyage, port, call => call.depth = depth)
-    :swap(earlier, _) => {
-      at = try voyage.calls.find_where(call => call.port == earlier)
-      routing.rearrange(edit voyage, calls => calls.swap(at, at + 1))
+    :swap(earlier, later) => {
+      first = try voyage.calls.find_where(call => call.port == earlier)
+      second = try voyage.calls.find_where(call => call.port == later)
+      routing.rearrange(edit voyage, calls => calls.swap(first, second))
     }
     :use_vessel(vessel) => voyage.choose_vessel(vessel)
   }

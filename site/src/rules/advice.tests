@@ -23,3 +23,7 @@ test "a ship that's given too much fuel is offered less" {
   planned = Voyage { ..Example.light_oats.voyage(), starting_fuel: 900 }
   expect advised(planned).has((Change.start_with(100), 5_845))
 }
+
+test "a fuel stop isn't put off until the cargo has gone" {
+  expect not suggest(Example.full_tanks.voyage()).any(it => it.change is :swap(_, _))
+}
