@@ -91,4 +91,4 @@ fn at_sea(voyage: Voyage, from: Frame, to: Frame, percent: Int) -> Frame {
   }
 }
 
-fn blend(from: Int, to: Int, percent: Int) -> Int { from + (to - from) * percent / 100 }
+pub fn blend(from: Int, to: Int, percent: Int) -> Int { from + (to - from) * percent / 100 }

@@ -7,6 +7,7 @@ import ../rules/routing
 import ../rules/shares
 import ../rules/voyage { Call, Refuel, Work }
 import ../rules/water { Water }
+import ./chart { Chart }
 import ./setting { Setting }
 
 pub view RouteForm() {
@@ -18,6 +19,7 @@ pub view RouteForm() {
     )
   }
 
+  <Chart/>
   <Sortable
     items={desk.plan.calls}
     id={call => call.port}

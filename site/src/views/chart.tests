@@ -1,0 +1,20 @@
+import test_tabs { css, open_tab }
+
+with test_tabs
+
+test "a port that's pressed on the chart joins the course once" {
+  tab = open_tab("/")
+  tab.click("Light oats")
+  tab.click("Route")
+  for _ in 0..2 { tab.click(css(".chart text", text: "Halfway Rock")) }
+  expect tab.attribute(css(".course"), "points") == "520,900 2350,1180 3300,420"
+}
+
+test "the chart follows her along a leg" {
+  tab = open_tab("/")
+  tab.click("Route")
+  for (tick, east) in [("50", "480"), ("150", "1415"), ("700", "4320")] {
+    tab.type("Moment of the voyage", tick)
+    expect tab.attribute(css(".position"), "cx") == east
+  }
+}
