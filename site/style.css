@@ -24,7 +24,7 @@ h2 { font-family: var(--font-heading) }
   color: var(--muted-foreground);
 }
 
-.panel { background: var(--card); border: 1px solid var(--border); border-radius: 12px; min-width: 0 }
+.panel { --background: var(--card); background: var(--card); border: 1px solid var(--border); border-radius: 12px; min-width: 0 }
 
 .input { padding-right: 0.55rem; white-space: nowrap }
 .input input { min-width: 0; width: 100% }

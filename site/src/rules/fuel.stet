@@ -18,6 +18,10 @@ pub fn burn_to(voyage: Voyage, call: Int) -> Size {
   scaled_burn.ceil_div(scale * speed * 24 * 100)
 }
 
+pub fn total_burn(voyage: Voyage) -> Int {
+  List.filled_by(voyage.calls.size, call => burn_to(voyage, call)).sum()
+}
+
 // What's in the tanks at each call, if she follows the operator's choices. This doesn't judge the
 // plan, so a level may be under the reserve, or even negative.
 pub fn plan(voyage: Voyage) -> List<Tanks> {

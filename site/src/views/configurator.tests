@@ -56,3 +56,13 @@ test "speed, the margin and the reserve each trade fuel against cargo" {
   expect verdict(tab)
     == ["No offer", "She starts with 149 t of fuel, which is under the 150 t reserve."]
 }
+
+test "other speeds are compared with the chosen one" {
+  tab = open_tab("/")
+  tab.click("A closed hold")
+  tab.click("Use hold 4")
+  tab.click("Speed & fuel")
+  tab.type("Speed", "10")
+  expect tab.texts(css("#speed-table b")) == ["10.0", "11.3", "224 t", "80,186 t"]
+  expect tab.texts(css("#speed-table tbody tr"))[3] == "13.0 8.7 343 t 80,067 t"
+}

@@ -1,6 +1,7 @@
 import ../desk
 import ../words
 import ./setting { Setting }
+import ./speed_table { SpeedTable }
 
 pub view FuelForm() {
   <label>
@@ -15,6 +16,7 @@ pub view FuelForm() {
       on.input={desk.change(it => it.knots = value)}
     />
   </label>
+  <SpeedTable voyage={desk.plan}/>
   <Setting
     name="Starting fuel"
     hint="Her tanks hold {words.tons(desk.plan.vessel.tank_tons)}"

@@ -1,5 +1,6 @@
 import icons { Icon }
 import extra/data_table
+import ../rules/fuel
 import ../rules/offer { Offer }
 import ../rules/voyage { Voyage }
 import ../sheet_rows
@@ -29,7 +30,6 @@ pub view Sheet(voyage: Voyage, offer: Offer) {
 
 view Totals(voyage: Voyage, offer: Offer) {
   live taken = offer.tanks.sum(level => level.departure - level.arrival)
-  live left = offer.tanks[offer.tanks.size - 1].departure
   live lowest = offer.tanks.map(level => level.arrival).min() else panic("a route has calls")
   live entries: List<(Text, Text)> = [
     ("Greatest load", tons(offer.load)),
@@ -41,10 +41,7 @@ view Totals(voyage: Voyage, offer: Offer) {
     ("Distance", "{voyage.miles().with_commas()} miles"),
     ("At sea", "{voyage.days_at_sea()} days at {voyage.knots} knots"),
     ("Fuel taken", tons(@taken)),
-    (
-      "Fuel burned",
-      "{tons(voyage.starting_fuel + @taken - @left)} with {voyage.weather_margin}% margin",
-    ),
+    ("Fuel burned", "{tons(fuel.total_burn(voyage))} with {voyage.weather_margin}% margin"),
     ("Lowest fuel", tons(@lowest)),
     ("Fuel reserve", tons(voyage.reserve)),
   ]
@@ -56,7 +53,8 @@ view Totals(voyage: Voyage, offer: Offer) {
   </dl>
 }
 
-fn figures(field: Str, label: Str) -> data_table.Column {
+// A column of figures that keep their order.
+pub fn figures(field: Str, label: Str) -> data_table.Column {
   data_table.column(field, label, sortable: false, numeric: true)
 }
 
