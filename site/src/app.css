@@ -12,6 +12,7 @@ h1 { display: flex; align-items: center; gap: 0.5rem; margin: 0; font-size: 1.3r
 .examples { display: flex; align-items: center; gap: 0.35rem; padding: 3px; overflow-x: auto }
 .examples button { flex: none; border: 1px solid #ffffff30; border-radius: 2rem }
 .examples [aria-pressed="true"] { background: #f5f1e8; color: var(--navy) }
+.history { display: flex; margin-left: auto }
 
 main { display: grid; gap: 1rem 1.5rem; max-width: 96rem; margin: 0 auto; padding: 1rem 1.25rem 3rem }
 .answer { display: grid; gap: 0.75rem; min-width: 0 }

@@ -13,6 +13,9 @@ view Page() {
     <Masthead/>
     <main>
       <div class="answer">
+        if desk.is_unreadable {
+          <p class="alert warning">"Your saved voyage couldn’t be read, so this is an example."</p>
+        }
         <Verdict voyage={desk.plan} outcome={desk.outcome}/>
         <Viewer voyage={desk.plan} outcome={desk.outcome}/>
       </div>
@@ -40,6 +43,24 @@ view Masthead() {
           {example.label}
         </button>
       }
+    </div>
+    <div class="history">
+      <button
+        class="small ghost"
+        aria-label="Undo"
+        disabled={not desk.can_undo}
+        on.click={desk.undo_change()}
+      >
+        <Icon name={icons.undo_2}/><span class="wide-only">"Undo"</span>
+      </button>
+      <button
+        class="small ghost"
+        aria-label="Redo"
+        disabled={not desk.can_redo}
+        on.click={desk.redo_change()}
+      >
+        <Icon name={icons.redo_2}/><span class="wide-only">"Redo"</span>
+      </button>
     </div>
   </header>
 }

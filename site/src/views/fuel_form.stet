@@ -13,7 +13,7 @@ pub view FuelForm() {
       max="15"
       step="0.5"
       value={desk.plan.knots}
-      on.input={desk.change(it => it.knots = value)}
+      on.input={desk.set_speed(value)}
     />
   </label>
   <SpeedTable voyage={desk.plan}/>

@@ -1,0 +1,51 @@
+import test_tabs { css, open_tab, wait }
+import ./helpers { verdict }
+
+with test_tabs
+
+test "the voyage is still there after a reload" {
+  tab = open_tab("/")
+  tab.click("Oats")
+  tab.click("Use hold 1")
+  tab.reload()
+  expect verdict(tab) == ["20,921 t", "Hold volume"]
+}
+
+test "Undo brings back a voyage that an example replaced, even if that was pressed twice" {
+  tab = open_tab("/")
+  expect tab.is_disabled("Undo")
+  tab.click("Oats")
+  tab.double_click("Too much fuel")
+  tab.click("Undo")
+  expect verdict(tab)[0] == "25,126 t" and tab.is_checked("Oats") and tab.is_checked("Marigold")
+  tab.click("Redo")
+  expect verdict(tab)[0] == "60,000 t" and tab.is_disabled("Redo")
+}
+
+test "a slide through several speeds is undone at once" {
+  tab = open_tab("/")
+  tab.click("Speed & fuel")
+  for knots in ["12.5", "12", "11.5"] { tab.type("Speed", knots) }
+  tab.click("Undo")
+  expect tab.is_visible("13.0 knots") and tab.is_disabled("Undo")
+}
+
+test "two tabs build on each other's changes, and neither can undo the other's" {
+  (first, second) = (open_tab("/"), open_tab("/"))
+  first.click("Oats")
+  second.click("Use hold 1")
+  wait(1s)
+  expect verdict(first)[0] == "20,921 t" and verdict(second)[0] == "20,921 t"
+  expect first.is_disabled("Undo")
+}
+
+test "a saved voyage that breaks the rules is set aside, and the page says so" {
+  tab = open_tab("/")
+  tab.click("Light oats")
+  good = tab.stored(:local, "voyage") else panic("nothing was saved")
+  for bad in [good.replace("northwick", "amberly"), good.replace("1.95", "0"), "junk"] {
+    tab.store(:local, "voyage", bad)
+    tab.reload()
+    expect verdict(tab)[0] == "34,501 t" and tab.has_text(css(".answer"), "couldn’t be read")
+  }
+}
