@@ -6,6 +6,8 @@
   --font-heading: Charter, "Iowan Old Style", Cambria, "Liberation Serif", serif;
   --radius: 8px;
   --paper: light-dark(#f5f1e8, #0c151c);
+  --card: light-dark(#ffffff, #121d26);
+  --background: light-dark(#ffffff, #121d26);
   --navy: #10293a;
 
   /* Orange is kept for whatever sets the load. */
@@ -24,7 +26,7 @@ h2 { font-family: var(--font-heading) }
   color: var(--muted-foreground);
 }
 
-.panel { --background: var(--card); background: var(--card); border: 1px solid var(--border); border-radius: 12px; min-width: 0 }
+.panel { background: var(--card); border: 1px solid var(--border); border-radius: 12px; min-width: 0 }
 
 .input { padding-right: 0.55rem; white-space: nowrap }
 .input input { min-width: 0; width: 100% }

@@ -5,7 +5,7 @@ import ../rules/voyage { Voyage }
 import ./ship { Ship }
 import ./shore { Shore }
 
-const surface = 238
+const surface = 246
 const lowest_bed = 200.0
 
 // `limit` is what sets the load, if this frame is where it does so.
@@ -15,13 +15,13 @@ pub view Scene(voyage: Voyage, frame: Frame, limit: Cause?) {
 
   <svg
     class="scene"
-    viewBox="0 {-surface} 1000 410"
+    viewBox="0 {-surface} 1000 420"
     role="img"
     aria-label="{voyage.vessel.title} from the side"
   >
     <Paints/>
     <rect y={-surface} width="1000" height={surface} fill="url(#sky)"/>
-    <path class="clouds" d="M380 -196 h90 M410 -208 h44 M690 -182 h110 M716 -194 h52"/>
+    <path class="clouds" d="M30 -190 h90 M60 -202 h44 M700 -168 h110 M726 -180 h52"/>
     <g transform="translate({-12 * frame.astern} 0)"><Shore call={voyage.calls[frame.call]}/></g>
     <rect class="sea" width="1000" height="180"/>
     <rect width="1000" height="180" fill="url(#deep)"/>

@@ -3,7 +3,7 @@
 .house { fill: #fbfaf6; stroke: #c5ccd2 }
 .windows { stroke: #2c4a60; stroke-width: 5 }
 .rigging { stroke: #77858f; stroke-width: 2 }
-.hatch { fill: #8d99a3 }
+.hatch { fill: #5f6e7a }
 .space { fill: #121c25 }
 .shut { stroke: #65727d; stroke-width: 2 }
 .plate { fill: #121c25cc }

@@ -85,7 +85,7 @@ view FuelTank(voyage: Voyage, fuel: Int, height: F64) {
       style.transform="scaleY({(F64(fuel) / @tank).round_to(3)})"
     />
     <path class="reserve" d="M0 {-height * @reserve} h38"/>
-    <text class="caption" x="19" y="-26">"FUEL"</text>
+    <text class="caption" x="19" y="-32">"FUEL"</text>
   </g>
 }
 
@@ -105,7 +105,7 @@ view Holds(voyage: Voyage, stowed: [Int], length: F64, deck: F64, is_limit: Bool
       class.limit={is_limit and hold.is_open}
       transform="translate({left} {-double_bottom})"
     >
-      <rect class="hatch" x="8" y={-@height - 13.0} width={width - 16.0} height="8" rx="2"/>
+      <rect class="hatch" x="8" y={-@height - 18.0} width={width - 16.0} height="13" rx="2"/>
       <rect class="space" y={-@height} width={width} height={@height}/>
       <rect
         class="level"
@@ -119,10 +119,9 @@ view Holds(voyage: Voyage, stowed: [Int], length: F64, deck: F64, is_limit: Bool
       if not hold.is_open {
         <path class="shut" d="M0 0 L{width} {-@height} M{width} 0 L0 {-@height}"/>
       }
-      <circle class="plate" cx={width / 2.0} cy={17.0 - @height} r="10"/>
-      <text class="caption" x={width / 2.0} y={21.0 - @height}>"{at + 1}"</text>
-      <rect class="plate" x={width / 2.0 - 31.0} y="-28" width="62" height="21" rx="5"/>
-      <text class="tons" x={width / 2.0} y="-13">
+      <text class="caption" x={width / 2.0} y={-@height - 7.5}>"{at + 1}"</text>
+      <rect class="plate" x={width / 2.0 - 31.0} y={5.0 - @height} width="62" height="21" rx="5"/>
+      <text class="tons" x={width / 2.0} y={20.0 - @height}>
         if hold.is_open { {words.tons(stowed[at])} } else { "Closed" }
       </text>
     </g>

@@ -5,14 +5,14 @@
 }
 
 .picture { position: relative }
-h2 { position: absolute; z-index: 1; top: 0.7rem; left: 1rem; margin: 0; font-size: 1.25rem }
+h2 { position: absolute; z-index: 1; inset: 0.6rem 20% auto; margin: 0; text-align: center; font-size: 1.25rem }
 
 .readings { display: grid; grid-template-columns: repeat(5, 1fr); gap: 0.5rem; margin: 0; padding: 0.6rem 1rem }
 dd { margin: 0; font-size: 1.15rem; font-weight: 600; font-variant-numeric: tabular-nums; white-space: nowrap }
 .story { margin: 0; padding: 0 1rem 0.6rem; font: italic 1.05rem var(--font-heading); color: var(--muted-foreground) }
 
 @media (max-width: 44rem) {
-  h2 { position: static; padding: 0.6rem 1rem; font-size: 1.1rem }
+  h2 { position: static; padding: 0.6rem 1rem; font-size: 1.1rem; text-align: left }
   .story { min-height: 3.6rem }
   .readings { grid-template-columns: repeat(3, 1fr) }
   dd { font-size: 1rem }
