@@ -15,6 +15,7 @@
   --limit-text: light-dark(#b33f00, #ff9d5c);
 }
 
+html { scroll-padding-top: 5rem }
 html, body { background: var(--paper) }
 h2 { font-family: var(--font-heading) }
 

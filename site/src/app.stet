@@ -5,7 +5,7 @@ import ./views/configurator { Configurator }
 import ./views/ladder { Ladder }
 import ./views/sheet { Sheet }
 import ./views/suggestions { Suggestions }
-import ./views/verdict { Verdict }
+import ./views/verdict { Reminder, Verdict }
 import ./views/viewer { Viewer }
 
 view Page() {
@@ -19,7 +19,10 @@ view Page() {
         <Verdict voyage={desk.plan} outcome={desk.outcome}/>
         <Viewer voyage={desk.plan} outcome={desk.outcome}/>
       </div>
-      <aside class="panel" aria-label="The voyage"><Configurator/></aside>
+      <aside class="panel" aria-label="The voyage">
+        <Reminder voyage={desk.plan} outcome={desk.outcome}/>
+        <Configurator/>
+      </aside>
       <div class="findings">
         if desk.outcome is :offered(offer) { <Ladder voyage={desk.plan} offer={offer}/> }
         <Suggestions/>

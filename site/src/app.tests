@@ -37,3 +37,23 @@ test "ore with a hold closed is limited by the other holds' floors" {
   tab.click("A closed hold")
   expect tab.texts(css(".load, .why h2")) == ["76,000 t", "Hold strength"]
 }
+
+test "a route through every port fits a phone, with the load kept in sight" {
+  set_time_limit(120s)
+  tab = open_tab("/")
+  tab.resize(360, 740)
+  tab.click("Route")
+  for _ in 0..6 {
+    tab.click("Add a port")
+    tab.click(css("[role=menuitem]:first-child"))
+  }
+
+  expect tab.is_disabled("Add a port") and tab.count(css("#call-table tbody tr")) == 10
+  expect not tab.overflows_horizontally(css("html"))
+  expect tab.texts(css(".reminder b")) == tab.texts(css(".load"))
+}
+
+test "nothing that's pressed or typed makes the page panic" {
+  set_time_limit(120s)
+  open_tab("/").run_random_steps(80)
+}

@@ -20,3 +20,22 @@ h2 { font-size: 1.6rem; line-height: 1.3; color: var(--limit-text) }
   .verdict { grid-template-columns: 1fr }
   h2 { font-size: 1.35rem }
 }
+
+.reminder { display: none }
+.reminder b { flex: none; font: 700 1.3rem var(--font-heading) }
+
+@media (width < 64rem) {
+  .reminder {
+    position: sticky;
+    top: 0;
+    z-index: 2;
+    display: flex;
+    align-items: center;
+    gap: 0.75rem;
+    margin: -0.4rem -1rem 0.4rem;
+    padding: 0.6rem 1rem;
+    border-radius: 11px 11px 0 0;
+    background: var(--navy);
+    color: #f5f1e8;
+  }
+}

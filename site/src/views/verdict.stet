@@ -32,3 +32,17 @@ pub view Verdict(voyage: Voyage, outcome: Outcome) {
     }
   </section>
 }
+
+// On a narrow screen the verdict is out of sight while choices are made, so this repeats it there.
+pub view Reminder(voyage: Voyage, outcome: Outcome) {
+  <p class="reminder" aria-hidden="true">
+    match outcome {
+      :offered(offer) => {
+        <b>{words.tons(offer.load)}</b> <span>{words.limit_title(voyage, offer.cause)}</span>
+      }
+      :refused(refusal) => {
+        <b>"No offer"</b> <span>{words.refusal_reason(voyage, refusal)}</span>
+      }
+    }
+  </p>
+}
