@@ -74,9 +74,11 @@ pub fn fuel_blame(voyage: Voyage, offer: Offer) -> Text? {
   stage = try offer.cause.stage()
   spare = fuel.spare_at(voyage, offer.tanks, stage)
   if spare <= 0 { return none }
-  filled = voyage.calls[..stage.calls_done()].last_where(call => call.refuel == :fill_tanks)
+
+  // Taking just enough leaves none to spare, so the last fuel that she took must have been a fill.
+  filled = offer.tanks[..stage.calls_done()].find_last_where(it => it.departure > it.arrival)
   choice: Text = if filled is some(call) {
-    "Filling the tanks at {call.port.title}"
+    "Filling the tanks at {voyage.calls[call].port.title}"
   } else {
     "Starting with {tons(voyage.starting_fuel)}"
   }

@@ -26,3 +26,9 @@ test "a shortage of fuel counts the reserve" {
   expect refusal_reason(Example.light_oats.voyage(), :below_reserve(1, -20))
     == "She is 120 t of fuel short of reaching Northwick with the 100 t reserve."
 }
+
+test "filling tanks that were already full isn't blamed" {
+  var voyage = Voyage { ..Example.closed_hold.voyage(), closed_holds: [], starting_fuel: 2_500 }
+  voyage.calls[0].refuel = :fill_tanks
+  expect (fuel_blame(voyage, offer_for(voyage)) else "").starts_with("Starting with 2,500 t")
+}

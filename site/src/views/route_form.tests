@@ -58,3 +58,10 @@ test "calls are put in another order by the keys" {
   tab.press("space")
   expect verdict(tab) == ["27,548 t", "Depth at Miller’s Reach"]  // The leg after it burns 52 t.
 }
+
+test "a port that's too shallow for the empty ship has her aground" {
+  tab = open_route()
+  enter(tab, "Depth at Port Sorrel", "2")
+  expect verdict(tab) == ["No offer", "Port Sorrel is too shallow for her to carry any cargo."]
+  expect tab.is_visible("Aground")
+}

@@ -44,7 +44,13 @@ view Readings(voyage: Voyage, frame: Frame) {
     <div>
       <dt class="eyebrow">"Under keel"</dt>
       <dd>
-        if frame.astern == 0 { {words.meters(@under_keel)} } else { "Open sea" }
+        if frame.astern != 0 {
+          "Open sea"
+        } else if @under_keel < 0 {
+          "Aground"
+        } else {
+          {words.meters(@under_keel)}
+        }
       </dd>
     </div>
     <div><dt class="eyebrow">"Cargo"</dt><dd>{words.tons(frame.cargo)}</dd></div>
