@@ -6,6 +6,8 @@
 .dot { fill: var(--card); stroke: var(--primary-text); stroke-width: 20 }
 .position { fill: #ffd43b; stroke: var(--navy); stroke-width: 26 }
 text { fill: var(--foreground); font-size: 145px; text-anchor: middle }
+.harbor:focus:not(:focus-visible) { outline: none }
+.harbor:focus-visible .dot { stroke-width: 90 }
 .harbor:not(.called) { cursor: copy }
 .called .dot, .harbor:hover .dot { fill: var(--primary-text) }
 .called text { font-weight: 700 }

@@ -1,5 +1,4 @@
-// A chart of the made-up ocean, drawn in nautical miles. Pressing a port adds it to the route,
-// which the "Add a port" menu also does for the keyboard.
+// A chart of the made-up ocean, drawn in nautical miles. Pressing a port adds it to the route.
 import ../desk
 import ../frames { ticks_per_stage }
 import ../playback
@@ -9,7 +8,7 @@ import ../rules/routing
 pub view Chart() {
   live course = desk.plan.calls.map(call => "{call.port.east},{call.port.south}").join(" ")
 
-  <svg class="chart" viewBox="0 0 4800 2700" role="img" aria-label="A chart of the route">
+  <svg class="chart" viewBox="0 0 4800 2700" role="group" aria-label="A chart of the route">
     <path class="grid" d="M0 900 H4800 M0 1800 H4800 M1200 0 V2700 M2400 0 V2700 M3600 0 V2700"/>
     <Coasts/>
     <polyline class="course" points={@course}/>
@@ -34,10 +33,17 @@ view Coasts() {
 view Harbor(port: Port) {
   live is_called = routing.calls_at(desk.plan, port)
 
+  fn add() { desk.change(it => routing.add(edit it, port)) }
+
   <g
     class="harbor"
     class.called={@is_called}
-    on.click={desk.change(it => routing.add(edit it, port))}
+    role="button"
+    aria-label="Add {port.title}"
+    tabindex={if @is_called { -1 } else { 0 }}
+    on.click={add()}
+    on.keydown.enter={add()}
+    on.keydown.space.prevent={add()}
   >
     <circle cx={port.east} cy={port.south} r="200" fill="transparent"/>
     <circle class="dot" cx={port.east} cy={port.south} r="55"/>

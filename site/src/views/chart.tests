@@ -8,6 +8,8 @@ test "a port that's pressed on the chart joins the course once" {
   tab.click("Route")
   for _ in 0..2 { tab.click(css(".chart text", text: "Halfway Rock")) }
   expect tab.attribute(css(".course"), "points") == "520,900 2350,1180 3300,420"
+  tab.press_in("Add Tamsin Bay", "enter")
+  expect tab.value("Depth at Tamsin Bay") == "12.50"
 }
 
 test "the chart follows her along a leg" {

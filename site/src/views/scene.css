@@ -19,5 +19,5 @@ text { fill: #fff; font-size: 15px; font-weight: 700; text-anchor: end }
 }
 
 @keyframes drift {
-  to { stroke-dashoffset: 150 }
+  to { transform: translateX(-150px) }
 }

@@ -31,7 +31,7 @@ pub view Scene(voyage: Voyage, frame: Frame, limit: Cause?) {
     <rect class="sea wash" width="1000" height="180"/>
     <Bed voyage={voyage} frame={frame} is_limit={limit is some(:depth(_))}/>
     <path class="waterline" d="M0 0 H1000"/>
-    <path class="ripples" d="M0 6 H1000 M-70 13 H1000"/>
+    <path class="ripples" d="M0 6 H1150 M-70 13 H1150"/>
   </svg>
 }
 
