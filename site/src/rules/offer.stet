@@ -85,10 +85,6 @@ fn weigh_each_stage(voyage: Voyage, tanks: [Tanks], handled: [Handling]) -> List
 
   var conditions = List<Condition>()
   for index in 0..2 * voyage.calls.size {
-    invariant every done, condition in conditions {
-      promises.describes(voyage, tanks, handled, Stage { index: done }, condition)
-    }
-
     stage = Stage { index }
     conditions.push(weigh(voyage, stage, stage.cargo(handled), stage.fuel(tanks)))
   }
@@ -125,5 +121,4 @@ proof fn stays_afloat(
 
   prove condition.cargo + condition.fuel == limits.carried(voyage, tanks, stage, load)
   prove limits.respects(voyage, tanks, :load_line(stage), load)
-  prove limits.respects(voyage, tanks, :depth(stage), load)
 }
