@@ -35,5 +35,5 @@ aside { padding: 0.4rem 1rem 1rem }
 /* A printout has just the verdict and the voyage sheet. */
 @media print {
   .masthead, aside, main :global(.panel:not(.sheet)) { display: none }
-  main { padding: 0 }
+  main { padding: 0 0.75rem }
 }

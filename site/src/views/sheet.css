@@ -5,6 +5,12 @@ dd { margin: 0; font-weight: 600 }
 .limit { color: var(--limit-text); font-weight: 700 }
 .small-print { margin: 0; font-size: 0.8rem }
 
+/* Between a phone's cards and a wide screen, the calls only fit if they're set closely. */
+@media screen and (40rem < width < 80rem) {
+  .sheet :global(:is(td, th)) { font-size: 0.8rem; white-space: normal }
+  .sheet :global(:is(td, th):not(:first-child, :last-child)) { padding-inline: 0.3rem }
+}
+
 @media screen and (max-width: 44rem) {
   .totals { grid-template-columns: 1fr 1fr }
 }

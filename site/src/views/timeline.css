@@ -22,6 +22,10 @@
 .ports button { flex: 0 1 auto; width: auto; min-width: min-content; padding: 0.3rem 0.2rem; font-size: 0.8rem; line-height: 1.15; text-align: center; white-space: normal; overflow-wrap: normal }
 .ports button:hover { text-decoration: underline }
 
+@media (max-width: 80rem) {
+  .ports:has(> :nth-child(8)) button { writing-mode: vertical-rl; white-space: nowrap }
+}
+
 @media (max-width: 44rem) {
   .timeline { grid-template-columns: minmax(0, 1fr) }
   .controls { grid-template-columns: 1fr auto auto auto }
