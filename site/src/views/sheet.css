@@ -7,8 +7,8 @@ dd { margin: 0; font-weight: 600 }
 
 /* Between a phone's cards and a wide screen, the calls only fit if they're set closely. */
 @media screen and (40rem < width < 80rem) {
-  .sheet :global(:is(td, th)) { font-size: 0.8rem; white-space: normal }
-  .sheet :global(:is(td, th):not(:first-child, :last-child)) { padding-inline: 0.3rem }
+  .sheet :global(:is(td, th)) { font-size: 0.72rem }
+  .sheet :global(:is(td, th):not(:first-child, :last-child)) { padding-inline: 0.25rem }
 }
 
 @media screen and (max-width: 44rem) {

@@ -38,3 +38,16 @@ test "a refused voyage has no sheet" {
   for hold in 1..=5 { tab.click("Use hold {hold}") }
   expect not tab.is_visible("Preliminary voyage sheet")
 }
+
+test "the lowest fuel may be above the reserve" {
+  tab = open_tab("/")
+  tab.click("Route")
+  tab.type("Fuel at Port Sorrel", "Fill tanks")
+  expect tab.texts(css(".totals dd"))[8..] == ["1,350 t", "372 t with 10% margin", "150 t", "100 t"]
+}
+
+test "no column is cut off on a small laptop" {
+  tab = open_tab("/")
+  tab.resize(1050, 800)
+  expect not tab.overflows_horizontally(css("#call-table"))
+}
