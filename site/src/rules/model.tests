@@ -1,7 +1,7 @@
 // A plain model, which sails the voyage with a given load and says whether anything went wrong. It
 // takes only the ship's particulars and the legs' lengths from the code that it checks.
 import ./offer { fit }
-import ./samples { Sketch }
+import ./samples
 import ./voyage { Call, Voyage }
 
 fn burn(voyage: Voyage, call: Int) -> Int {
@@ -36,7 +36,7 @@ fn is_safe(voyage: Voyage, call: Call, cargo: Int, fuel: Int) -> Bool {
   }
 
   cargo <= room
-    and fuel >= voyage.reserve
+    and voyage.reserve <= fuel <= voyage.vessel.tank_tons
     and sea_draft <= F64(hull.load_line_cm)
     and draft <= F64(call.depth.units - voyage.clearance.units)
 }
@@ -44,6 +44,8 @@ fn is_safe(voyage: Voyage, call: Call, cargo: Int, fuel: Int) -> Bool {
 fn can_carry(voyage: Voyage, load: Int) -> Bool {
   to_load = voyage.calls.filter(call => call.work == :load).sum(call => call.share)
   to_land = voyage.calls.filter(call => call.work == :discharge).sum(call => call.share)
+  if to_load == 0 or to_land == 0 { return false }
+
   var loaded = 0, landed = 0, cargo = 0
   var fuel: Int = voyage.starting_fuel
   for at, call in voyage.calls {
@@ -53,6 +55,7 @@ fn can_carry(voyage: Voyage, load: Int) -> Bool {
       loaded += call.share
       cargo = load * loaded / to_load
     } else if call.work == :discharge {
+      if loaded < to_load { return false }
       landed += call.share
       cargo = load * (to_land - landed) / to_land
     }
@@ -64,9 +67,10 @@ fn can_carry(voyage: Voyage, load: Int) -> Bool {
   true
 }
 
-test "the model can carry the offered load, and not a ton more" (sketch: Sketch) {
-  voyage = sketch.voyage()
-  load = fit(voyage).load() else 0
-  expect load == 0 or can_carry(voyage, load)
-  expect not can_carry(voyage, load + 1)
+test "the model can carry the offered load, and not a ton more" (seed: u32) {
+  for voyage in samples.voyages(seed) {
+    load = fit(voyage).load() else 0
+    expect load == 0 or can_carry(voyage, load)
+    expect not can_carry(voyage, load + 1)
+  }
 }

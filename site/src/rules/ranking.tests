@@ -1,7 +1,8 @@
-import ./samples { Sketch }
+import ./samples
 
-test "the ranking starts with the offer's own limit" (sketch: Sketch) {
-  planned = sketch.voyage()
-  :offered(made) = offer.fit(planned) else return
-  expect rank(planned, made)[0] == Limit { cause: made.cause, tons: made.load }
+test "the ranking starts with the offer's own limit" (seed: u32) {
+  for planned in samples.voyages(seed) {
+    :offered(made) = offer.fit(planned) else continue
+    expect rank(planned, made)[0] == Limit { cause: made.cause, tons: made.load }
+  }
 }

@@ -1,7 +1,10 @@
-import ./cargoes { Hundredths, Stowage }
+import random { Rng }
+import ./cargoes { Hundredths }
+import ./offer { fit }
 import ./ports { Port }
 import ./vessels { Vessel }
-import ./voyage { Call, Knots, Margin, Route, Voyage }
+import ./voyage { Call, Refuel, Route, Tenths, Voyage, Work }
+import ./water { Water }
 
 // Marigold, with wheat, at 13 knots and with a margin of 10%. She starts with 150 t of fuel, keeps
 // 100 t in reserve, and needs 0.50 m under her keel.
@@ -9,42 +12,101 @@ pub fn wheat_voyage(take calls: Route) -> Voyage {
   Voyage { vessel: :marigold, cargo: :wheat, stowage: 1.25, calls }
 }
 
-// A generated Voyage is nearly always refused, so tests generate this and build a voyage from it.
-pub data Sketch {
-  vessel: Vessel,
-  closed_hold: HoldNumber?,
-  stowage: Stowage,
-  knots: Knots,
-  weather_margin: Margin,
-  spare_fuel: u8,
-  first: Call,
-  between: List<Call>,
-  last: Call,
+// A generated Voyage is nearly always refused, so a test generates a seed and draws these from it.
+// Each figure can be anything that its field allows, but is usually one that lets her sail.
+pub fn voyages(seed: u32, count: Size = 20) -> List<Voyage> {
+  var rng = random.new(seed)
+  List.filled_by(count, _ => draw_voyage(edit rng))
 }
 
-type HoldNumber = Int where 1 <= it <= 7
-
-// The calls are put in an order that works, and their depths are folded into 5 to 15 m, where a
-// depth matters.
-pub fn Sketch.voyage(self) -> Voyage {
-  var calls: List<Call> = [Call { ..@first, work: :load }]
-  calls.extend(@between[..min(@between.size, 8)].sorted_by(call => call.work == :discharge))
-  calls.push(Call { ..@last, work: :discharge })
-  if calls[0].refuel == :no_fuel { calls[0].refuel = :just_enough }
-
-  var unused: List<Port> = Port.all
-  for edit call in calls {
-    call.port = unused.remove(Int(call.port) % unused.size)
-    call.depth = Hundredths.units(500 + call.depth.units % 1000)
+fn draw_voyage(edit rng: Rng) -> Voyage {
+  vessel = Vessel.all[rng.below(Vessel.all.size)]
+  reserve = draw(edit rng, 0, if rng.chance(0.9) { vessel.tank_tons / 4 } else { 2_500 })
+  starting_fuel = if reserve <= vessel.tank_tons and rng.chance(0.9) {
+    draw(edit rng, reserve, draw(edit rng, reserve, vessel.tank_tons))
+  } else {
+    draw(edit rng, 0, 2_500)
   }
 
+  closing = if rng.chance(0.7) { 0.0 } else { rng.float() }
   Voyage {
-    ..wheat_voyage(calls),
-    vessel: @vessel,
-    closed_holds: if @closed_hold is some(number) { [number] } else { [] },
-    stowage: @stowage,
-    knots: @knots,
-    weather_margin: @weather_margin,
-    starting_fuel: 100 + Int(@spare_fuel),
+    vessel,
+    closed_holds: [1, 2, 3, 4, 5, 6, 7].filter(_ => rng.chance(closing)),
+    cargo: :wheat,
+    stowage: Hundredths.units(draw(edit rng, 30, if rng.chance(0.5) { 130 } else { 300 })),
+    calls: draw_calls(edit rng, vessel),
+    clearance: Hundredths.units(draw(edit rng, 0, 200)),
+    knots: Tenths.units(draw(edit rng, 90, 150)),
+    weather_margin: draw(edit rng, 0, 50),
+    starting_fuel,
+    reserve,
   }
+}
+
+fn draw_calls(edit rng: Rng, vessel: Vessel) -> List<Call> {
+  var ports: List<Port> = Port.all
+  rng.shuffle(edit ports)
+  var calls = List<Call>()
+  for at, work in draw_work(edit rng) {
+    shallowest = if rng.chance(0.9) { vessel.hull().load_line_cm } else { 200 }
+    calls.push(Call {
+      port: ports[at],
+      work,
+      share: draw(edit rng, 1, 100),
+      refuel: Refuel.all[rng.below(Refuel.all.size)],
+      depth: Hundredths.units(draw(edit rng, shallowest, 2_500)),
+      water: Water.all[rng.below(Water.all.size)],
+    })
+  }
+
+  calls
+}
+
+// The work is usually in order, though a call with no cargo can come anywhere, even first or last.
+fn draw_work(edit rng: Rng) -> List<Work> {
+  calls = draw(edit rng, 2, Port.all.size)
+  if rng.chance(0.1) {
+    return List.filled_by(calls, _ => Work.all[rng.below(Work.all.size)])
+  }
+
+  loading = rng.between(1, calls - 1)
+  discharging = rng.between(1, calls - loading)
+  var work = List.filled(loading, Work.load) + List.filled(discharging, Work.discharge)
+  while work.size < calls { work.insert(rng.between(0, work.size), :no_cargo) }
+
+  work
+}
+
+// Mistakes gather at the ends of a range, so those come up often.
+fn draw(edit rng: Rng, low: Int, high: Int) -> Int {
+  match rng.below(10) {
+    0 => low
+    1 => high
+    else => rng.between(low, high)
+  }
+}
+
+fn kind_of_answer(voyage: Voyage) -> Str {
+  match fit(voyage) {
+    :offered(made) => match made.cause {
+      :holds => "holds"
+      :load_line(_) => "load line"
+      :depth(stage) => if stage.is_arrival() { "depth arriving" } else { "depth leaving" }
+    }
+    :refused(:nothing_loaded) => "nothing loaded"
+    :refused(:nothing_discharged) => "nothing discharged"
+    :refused(:early_discharge(_)) => "early discharge"
+    :refused(:tanks_overfull) => "tanks overfull"
+    :refused(:below_reserve(call, _)) => if call == 0 { "starts short" } else { "runs short" }
+    :refused(:no_room(cause)) => if cause == :holds { "holds closed" } else { "too shallow" }
+  }
+}
+
+test "the drawn voyages meet all twelve kinds of answer, and most get an offer" {
+  drawn = voyages(1, count: 2_000)
+  var times = Map<Text, Int>()
+  for voyage in drawn { times.get_or_insert(kind_of_answer(voyage), 0) += 1 }
+
+  expect times.size == 12 and times.all((_, count) => count >= 10)
+  expect drawn.count(voyage => fit(voyage) is :offered(_)) > 1_000
 }
