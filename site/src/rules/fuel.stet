@@ -10,12 +10,30 @@ pub data Tanks { arrival: Int, departure: Int }
 // The fuel for the leg that ends at this call, rounded up to a ton. The engine's daily burn goes
 // with the cube of the speed, and the generators burn the same at any speed.
 pub fn burn_to(voyage: Voyage, call: Int) -> Size {
+  claim if call == 0 {
+    result == 0
+  } else {
+    miles = voyage.calls[call - 1].port.miles_to(voyage.calls[call].port)
+    lasts_for(voyage, miles, result) and not lasts_for(voyage, miles, result - 1)
+  }
+
   speed = voyage.knots.units
   scale = service_speed * service_speed * service_speed
   scaled_daily_burn =
     voyage.vessel.engine_tons * speed * speed * speed + voyage.vessel.generator_tons * scale
   scaled_burn = scaled_daily_burn * voyage.miles_to(call) * 10 * (100 + voyage.weather_margin)
   scaled_burn.ceil_div(scale * speed * 24 * 100)
+}
+
+// Whether these tons are at least days × daily burn × margin. Each of those is a fraction, given as
+// its top and its bottom, so nothing is rounded.
+pub spec fn lasts_for(voyage: Voyage, miles: Int, tons: Int) -> Bool {
+  (vessel, tenths) = (voyage.vessel, voyage.knots.units)
+  days = (10 * miles, 24 * tenths)
+  effort = (tenths * tenths * tenths, 130 * 130 * 130)
+  daily = (vessel.engine_tons * effort.0 + vessel.generator_tons * effort.1, effort.1)
+  margin = (100 + voyage.weather_margin, 100)
+  tons * days.1 * daily.1 * margin.1 >= days.0 * daily.0 * margin.0
 }
 
 pub fn total_burn(voyage: Voyage) -> Int {

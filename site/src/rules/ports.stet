@@ -22,7 +22,18 @@ pub table Port  | title: Str       | depth: Depth | water: Water | east: Int | s
 
 pub Port is Json
 
+// The straight line between two ports, to the nearest mile.
 pub fn Port.miles_to(self, other: Port) -> Int {
+  claim is_distance(self, other, result)
+
   (across, down) = (other.east - @east, other.south - @south)
-  F64(across * across + down * down).sqrt().round().to_int() else panic("the chart is finite")
+  half_miles = (4 * (across * across + down * down)).isqrt()
+  (half_miles + 1) / 2
+}
+
+// By Pythagoras' rule, the true distance is within half a mile of `miles`.
+pub spec fn is_distance(from: Port, to: Port, miles: Int) -> Bool {
+  (across, down) = (2 * (to.east - from.east), 2 * (to.south - from.south))
+  (short, long) = (max(0, 2 * miles - 1), 2 * miles + 1)
+  miles >= 0 and short * short <= across * across + down * down < long * long
 }
