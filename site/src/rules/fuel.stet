@@ -10,6 +10,8 @@ pub data Tanks { arrival: Int, departure: Int }
 // The fuel for the leg that ends at this call, rounded up to a ton. The engine's daily burn goes
 // with the cube of the speed, and the generators burn the same at any speed.
 pub fn burn_to(voyage: Voyage, call: Int) -> Size {
+  require 0 <= call < voyage.calls.size
+  claim never panics
   claim if call == 0 {
     result == 0
   } else {
@@ -66,20 +68,34 @@ pub spec fn is_plan(voyage: Voyage, levels: [Tanks]) -> Bool {
     and every at in 1..levels.size {
       levels[at].arrival == levels[at - 1].departure - burn_to(voyage, at)
     }
-    and every at, tanks in levels {
-      obeys(voyage.calls[at].refuel, tanks, voyage.vessel.tank_tons)
-    }
+    and every at, tanks in levels { tanks.departure == refueled(voyage, at, tanks.arrival) }
 }
 
-pub spec fn obeys(refuel: Refuel, tanks: Tanks, tank_tons: Int) -> Bool {
-  match refuel {
-    :no_fuel => tanks.departure == tanks.arrival
-    :just_enough => tanks.arrival <= tanks.departure <= max(tanks.arrival, tank_tons)
-    :fill_tanks => tanks.departure == max(tanks.arrival, tank_tons)
+// Fuel is never pumped ashore, and she takes no more than her tanks have room for.
+pub spec fn refueled(voyage: Voyage, call: Int, arrival: Int) -> Int {
+  wanted = match voyage.calls[call].refuel {
+    :no_fuel => arrival
+    :just_enough => needed_leaving(voyage, call)
+    :fill_tanks => voyage.vessel.tank_tons
   }
+
+  arrival + max(0, min(wanted - arrival, voyage.vessel.tank_tons - arrival))
+}
+
+// The fuel that takes her from this call to the next fuel stop, or the end, with just the reserve.
+pub spec fn needed_leaving(voyage: Voyage, call: Int) -> Int {
+  decreases voyage.calls.size - call
+  claim result >= voyage.reserve
+
+  next = call + 1
+  if not (0 < next < voyage.calls.size) { return voyage.reserve }
+  has_fuel = voyage.calls[next].refuel != :no_fuel
+  burn_to(voyage, next) + (if has_fuel { voyage.reserve } else { needed_leaving(voyage, next) })
 }
 
 fn after_refueling(voyage: Voyage, call: Int, arrival: Int) -> Int {
+  claim result == refueled(voyage, call, arrival)
+
   tank_tons = voyage.vessel.tank_tons
   match voyage.calls[call].refuel {
     :no_fuel => arrival
@@ -90,8 +106,13 @@ fn after_refueling(voyage: Voyage, call: Int, arrival: Int) -> Int {
 
 // What she burns from this call to the next that has fuel, or else to the end of the voyage.
 fn burn_to_next_fuel(voyage: Voyage, call: Int) -> Int {
+  require 0 <= call < voyage.calls.size
+  claim voyage.reserve + result == needed_leaving(voyage, call)
+
   var burned = 0
   for next in call + 1..voyage.calls.size {
+    invariant burned + needed_leaving(voyage, next - 1) == needed_leaving(voyage, call)
+
     burned += burn_to(voyage, next)
     if voyage.calls[next].refuel != :no_fuel { break }
   }
@@ -104,4 +125,29 @@ pub fn spare_at(voyage: Voyage, levels: [Tanks], stage: Stage) -> Int {
   is_about_to_refuel = stage.is_arrival() and voyage.calls[stage.call()].refuel != :no_fuel
   to_burn = if is_about_to_refuel { 0 } else { burn_to_next_fuel(voyage, stage.call()) }
   stage.fuel(levels) - to_burn - voyage.reserve
+}
+
+// What the operator would lose by a wrong "just enough": it leaves her short only if her tanks were
+// full, and if it takes any fuel, she has none to spare by the next fuel stop, or the end.
+pub proof fn just_enough_is_just_enough(voyage: Voyage, levels: [Tanks], from: Int, to: Int) {
+  require is_plan(voyage, levels) and 0 <= from < to < levels.size
+  require voyage.calls[from].refuel == :just_enough
+  require every between in from + 1..to { voyage.calls[between].refuel == :no_fuel }
+
+  spec is_next_stop = to == levels.size - 1 or voyage.calls[to].refuel != :no_fuel
+  claim levels[to].arrival >= voyage.reserve or levels[from].departure >= voyage.vessel.tank_tons
+  claim if is_next_stop and levels[from].departure > levels[from].arrival {
+    levels[to].arrival <= voyage.reserve
+  }
+
+  spare_lasts(voyage, levels, from, to - 1)
+}
+
+proof fn spare_lasts(voyage: Voyage, levels: [Tanks], from: Int, to: Int) {
+  require is_plan(voyage, levels) and 0 <= from <= to < levels.size
+  require every between in from + 1..to + 1 { voyage.calls[between].refuel == :no_fuel }
+  claim levels[to].departure - needed_leaving(voyage, to)
+    == levels[from].departure - needed_leaving(voyage, from)
+
+  if to > from { spare_lasts(voyage, levels, from, to - 1) }
 }
