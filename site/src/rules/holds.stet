@@ -7,12 +7,20 @@ pub data Hold { volume: u16, floor_tons: u16, is_open: Bool = true }
 
 // A ship's holds, from the bow to the stern. `closed` has hold numbers, which start at 1.
 pub fn of(vessel: Vessel, closed: [Int]) -> List<Hold> {
+  claim result.map(hold => (hold.volume, hold.floor_tons)) == sizes(vessel)
+  claim are_closed(result, closed)
+
   built = sizes(vessel)
   List.filled_by(built.size, at => Hold {
     volume: built[at].0,
     floor_tons: built[at].1,
     is_open: not closed.has(at + 1),
   })
+}
+
+// Whether these holds are closed, and no others.
+pub spec fn are_closed(holds: [Hold], closed: [Int]) -> Bool {
+  every number in 1..=holds.size { holds[number - 1].is_open != closed.has(number) }
 }
 
 // Each pair is a hold's volume and what its floor can bear.

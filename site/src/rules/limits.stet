@@ -21,6 +21,19 @@ pub fn Stage.cargo(self, handled: [Handling]) -> Int {
   if @is_arrival() { handled[@call()].arrival } else { handled[@call()].departure }
 }
 
+// The other claims use a Stage's methods, so this says what those have to mean.
+pub proof fn stages_follow_the_calls(call: u8, levels: [Tanks], handled: [Handling]) {
+  require call < levels.size and call < handled.size
+
+  spec arriving = Stage { index: 2 * call }
+  spec leaving = Stage { index: 2 * call + 1 }
+  claim arriving.is_arrival() and arriving.call() == call and arriving.calls_done() == call
+  claim not leaving.is_arrival() and leaving.call() == call and leaving.calls_done() == call + 1
+  claim levels[call] == Tanks { arrival: arriving.fuel(levels), departure: leaving.fuel(levels) }
+  claim arriving.cargo(handled) == handled[call].arrival
+    and leaving.cargo(handled) == handled[call].departure
+}
+
 pub type Cause = holds | load_line(Stage) | depth(Stage)
 pub data Limit { cause: Cause, tons: Int }
 

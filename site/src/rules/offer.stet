@@ -43,7 +43,8 @@ pub fn Offer.fullest_stage(self) -> Stage {
 pub fn fit(voyage: Voyage) -> Outcome {
   claim if result is :offered(offer) { promises.fits_everywhere(voyage, offer) }
   claim if result is :offered(offer) { promises.keeps_the_reserve(voyage, offer) }
-  claim if result is :offered(offer) { shares.is_balanced(voyage.calls, offer.load, offer.handled) }
+  claim if result is :offered(offer) { promises.delivers_the_cargo(voyage, offer) }
+  claim if result is :offered(offer) { promises.leaves_closed_holds_empty(voyage, offer) }
   claim if result is :offered(offer) { promises.is_the_greatest(voyage, offer) }
   claim if result is :refused(refusal) { promises.is_true(voyage, fuel.plan(voyage), refusal) }
 

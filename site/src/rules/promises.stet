@@ -37,6 +37,19 @@ pub spec fn describes(
     and not floats_within(voyage.vessel, tons, water, condition.draft_cm - 1)
 }
 
+// Every ton that's loaded is discharged, and the ports divide the load as their shares say.
+pub spec fn delivers_the_cargo(voyage: Voyage, offer: Offer) -> Bool {
+  shares.is_balanced(voyage.calls, offer.load, offer.handled)
+    and shares.follows_shares(voyage.calls, offer.load, offer.handled)
+    and shares.is_fair(voyage.calls, offer.load, offer.handled)
+}
+
+pub spec fn leaves_closed_holds_empty(voyage: Voyage, offer: Offer) -> Bool {
+  every condition in offer.conditions {
+    every at, tons in condition.stowed { tons == 0 or not voyage.closed_holds.has(at + 1) }
+  }
+}
+
 pub spec fn keeps_the_reserve(voyage: Voyage, offer: Offer) -> Bool {
   fuel.is_plan(voyage, offer.tanks) and every level in offer.tanks {
     voyage.reserve <= level.arrival <= level.departure <= voyage.vessel.tank_tons

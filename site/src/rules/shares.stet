@@ -21,6 +21,8 @@ pub fn Portion.largest_load(self, room: Int) -> Int? {
 }
 
 pub fn total(calls: [Call], work: Work) -> Int {
+  claim result == calls.filter(call => call.work == work).sum(call => call.share)
+
   calls.sum(call => if call.work == work { call.share } else { 0 })
 }
 
@@ -43,6 +45,11 @@ pub fn early_discharge(calls: [Call]) -> Int? {
 
 // What's aboard once this many of the calls are done.
 pub fn aboard(calls: [Call], done: Int) -> Portion {
+  require 0 <= done <= calls.size and total(calls, :load) > 0
+  claim every load: Size {
+    load * result.part / result.whole == tons_aboard(calls, done, load)
+  }
+
   discharged = total(calls[..done], :discharge)
   if discharged == 0 {
     return Portion { part: total(calls[..done], :load), whole: total(calls, :load) }
@@ -53,8 +60,9 @@ pub fn aboard(calls: [Call], done: Int) -> Portion {
 }
 
 pub spec fn tons_aboard(calls: [Call], done: Int, load: Int) -> Int {
-  portion = aboard(calls, done)
-  load * portion.part / portion.whole
+  if total(calls, :load) == 0 { return 0 }
+  is_loading = total(calls[..done], :discharge) == 0
+  if is_loading { loaded_by(calls, done, load) } else { undelivered(calls, done, load) }
 }
 
 // The tons of cargo that one call finds aboard, moves and leaves aboard.
@@ -85,14 +93,28 @@ pub spec fn follows_shares(calls: [Call], load: Int, handled: [Handling]) -> Boo
   }
 }
 
+// Whether each port moves its exact share of the load, give or take less than a ton.
+pub spec fn is_fair(calls: [Call], load: Int, handled: [Handling]) -> Bool {
+  every at, handling in handled {
+    gets_its_share(calls, at, load, handling.loaded + handling.discharged)
+  }
+}
+
+pub spec fn gets_its_share(calls: [Call], at: Int, load: Int, moved: Int) -> Bool {
+  (call, parts) = (calls[at], total(calls, calls[at].work))
+  call.work == :no_cargo or (moved - 1) * parts < load * call.share < (moved + 1) * parts
+}
+
 pub fn handle(calls: [Call], load: Size) -> List<Handling> {
   proved require is_in_order(calls)
   claim is_balanced(calls, load, result)
   claim follows_shares(calls, load, result)
+  claim is_fair(calls, load, result)
 
   var handled = List<Handling>()
   for at in 0..calls.size {
     invariant follows_shares(calls, load, handled)
+    invariant is_fair(calls, load, handled)
     invariant every done, handling in handled { does_its_work(calls[done].work, handling) }
     invariant handled.sum(it => it.loaded) == loaded_by(calls, at, load)
     invariant handled.sum(it => it.discharged) == load - undelivered(calls, at, load)
@@ -138,7 +160,23 @@ proof fn one_call_balances(calls: [Call], at: Int, load: Size) {
   claim tons_aboard(calls, at + 1, load) == tons_aboard(calls, at, load) + loaded - discharged
   claim if calls[at].work == :load { loaded >= 0 } else { loaded == 0 }
   claim if calls[at].work == :discharge { discharged >= 0 } else { discharged == 0 }
+  claim gets_its_share(calls, at, load, loaded + discharged)
 
   is_loaded_less_discharged(calls, at, load)
   is_loaded_less_discharged(calls, at + 1, load)
+
+  (call, parts) = (calls[at], total(calls, calls[at].work))
+  prove total(calls[..at + 1], call.work) == total(calls[..at], call.work) + call.share
+  if call.work == :load {
+    rounds_within_a_ton(load, total(calls[..at], :load), call.share, parts)
+  } else if call.work == :discharge {
+    rounds_within_a_ton(load, parts - total(calls[..at + 1], :discharge), call.share, parts)
+  }
+}
+
+proof fn rounds_within_a_ton(load: Size, others: Int, share: Int, parts: Int) {
+  require others >= 0 and share >= 0 and parts > 0
+
+  spec moved = load * (others + share) / parts - load * others / parts
+  claim (moved - 1) * parts < load * share < (moved + 1) * parts
 }

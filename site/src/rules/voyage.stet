@@ -67,7 +67,11 @@ pub data Voyage is Json {
   reserve: FuelTons = 100,
 }
 
-pub fn Voyage.holds(self) -> List<Hold> { holds.of(@vessel, @closed_holds) }
+pub fn Voyage.holds(self) -> List<Hold> {
+  claim holds.are_closed(result, @closed_holds)
+
+  holds.of(@vessel, @closed_holds)
+}
 
 // The length of the leg that ends at this call. No leg ends at the first.
 pub fn Voyage.miles_to(self, call: Int) -> Int {
@@ -93,6 +97,11 @@ pub fn Voyage.choose_cargo(edit self, cargo: Cargo) {
 }
 
 pub fn Voyage.set_hold(edit self, number: Int, is_open: Bool) {
+  claim every hold: Int {
+    @closed_holds.has(hold)
+      == (if hold == number { not is_open } else { (old @closed_holds).has(hold) })
+  }
+
   @closed_holds.retain(closed => closed != number)
   if not is_open { @closed_holds.push(number) }
 }
