@@ -9,6 +9,7 @@ pub data Hold { volume: u16, floor_tons: u16, is_open: Bool = true }
 pub fn of(vessel: Vessel, closed: [Int]) -> List<Hold> {
   claim result.map(hold => (hold.volume, hold.floor_tons)) == sizes(vessel)
   claim are_closed(result, closed)
+  claim every hold in result { not hold.is_open or fits(hold, 3.00, tons: 1) }
 
   built = sizes(vessel)
   List.filled_by(built.size, at => Hold {
@@ -54,6 +55,12 @@ pub fn Hold.capacity(self, stowage: Stowage) -> Int {
 pub fn Hold.tons_to_fill(self, stowage: Stowage) -> Int { Int(@volume) * 100 / stowage.units }
 
 pub fn capacity(holds: [Hold], stowage: Stowage) -> Int {
+  claim result == room_in(holds, stowage)
+
+  holds.sum(hold => hold.capacity(stowage))
+}
+
+pub spec fn room_in(holds: [Hold], stowage: Stowage) -> Int {
   holds.sum(hold => hold.capacity(stowage))
 }
 
@@ -96,7 +103,7 @@ fn fair_share(cargo: Int, room: Int, all_room: Int) -> Int {
 // No other way of spreading the cargo would get more aboard.
 pub proof fn nothing_stows_more(holds: [Hold], stowage: Stowage, cargo: Int, stowed: [Int]) {
   require is_stowed(holds, stowage, cargo, stowed)
-  claim cargo <= holds.sum(hold => hold.capacity(stowage))
+  claim cargo <= room_in(holds, stowage)
 
   if holds.size > 0 {
     nothing_stows_more(holds[1..], stowage, cargo - stowed[0], stowed[1..])

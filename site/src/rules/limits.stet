@@ -47,7 +47,7 @@ pub fn Cause.stage(self) -> Stage? {
 // Whether a load keeps to one limit, in terms of room and water and not of how a limit is found.
 pub spec fn respects(voyage: Voyage, levels: [Tanks], cause: Cause, load: Int) -> Bool {
   match cause {
-    :holds => load <= holds.capacity(voyage.holds(), voyage.stowage)
+    :holds => load <= holds.room_in(voyage.holds(), voyage.stowage)
     :load_line(stage) => keeps_load_line(voyage, carried(voyage, levels, stage, load))
     :depth(stage) => keeps_depth(voyage, stage, carried(voyage, levels, stage, load))
   }
@@ -97,10 +97,12 @@ fn largest_load(voyage: Voyage, levels: [Tanks], stage: Stage, deadweight: Int) 
 // stage to the load line.
 pub fn tightest(voyage: Voyage, levels: [Tanks]) -> Limit {
   claim sets_the_load(voyage, levels, result, stages: 2 * voyage.calls.size)
+  claim is_first_met(voyage, levels, result.cause, result.tons)
 
   var limit = Limit { cause: :holds, tons: holds.capacity(voyage.holds(), voyage.stowage) }
   for index in 0..2 * voyage.calls.size {
     invariant sets_the_load(voyage, levels, limit, stages: index)
+    invariant is_first_met(voyage, levels, limit.cause, limit.tons)
 
     limit = tighter(voyage, levels, limit, :load_line(Stage { index }))
     limit = tighter(voyage, levels, limit, :depth(Stage { index }))
@@ -122,11 +124,25 @@ fn tighter(voyage: Voyage, levels: [Tanks], limit: Limit, cause: Cause) -> Limit
 pub spec fn sets_the_load(voyage: Voyage, levels: [Tanks], limit: Limit, stages: Int) -> Bool {
   comes_before(limit.cause, stages)
     and is_exact(voyage, levels, limit)
-    and limit.tons <= holds.capacity(voyage.holds(), voyage.stowage)
-    and every index in 0..stages {
-      allows_up_to(voyage, levels, :load_line(Stage { index }), limit.tons)
-        and allows_up_to(voyage, levels, :depth(Stage { index }), limit.tons)
-    }
+    and all_allow(voyage, levels, limit.tons, stages)
+}
+
+// Whether every limit that would win a tie with this cause allows more than these tons.
+pub spec fn is_first_met(voyage: Voyage, levels: [Tanks], cause: Cause, tons: Int) -> Bool {
+  match cause {
+    :holds => true
+    :load_line(stage) => all_allow(voyage, levels, tons + 1, stages: stage.index)
+    :depth(stage) => all_allow(voyage, levels, tons + 1, stages: stage.index)
+      and allows_up_to(voyage, levels, :load_line(stage), tons + 1)
+  }
+}
+
+// Whether the holds allow these tons, and so do both limits at each of the first stages.
+pub spec fn all_allow(voyage: Voyage, levels: [Tanks], tons: Int, stages: Int) -> Bool {
+  tons <= holds.room_in(voyage.holds(), voyage.stowage) and every index in 0..stages {
+    allows_up_to(voyage, levels, :load_line(Stage { index }), tons)
+      and allows_up_to(voyage, levels, :depth(Stage { index }), tons)
+  }
 }
 
 pub spec fn comes_before(cause: Cause, stages: Int) -> Bool {

@@ -46,6 +46,7 @@ pub fn fit(voyage: Voyage) -> Outcome {
   claim if result is :offered(offer) { promises.delivers_the_cargo(voyage, offer) }
   claim if result is :offered(offer) { promises.leaves_closed_holds_empty(voyage, offer) }
   claim if result is :offered(offer) { promises.is_the_greatest(voyage, offer) }
+  claim if result is :offered(offer) { promises.names_the_first_limit(voyage, offer) }
   claim if result is :refused(refusal) { promises.is_true(voyage, fuel.plan(voyage), refusal) }
 
   tanks = fuel.plan(voyage)
@@ -53,6 +54,7 @@ pub fn fit(voyage: Voyage) -> Outcome {
   if fuel_fault(voyage, tanks) is some(fault) { return :refused(fault) }
 
   limit = limits.tightest(voyage, tanks)
+  proof an_open_hold_has_room(voyage)
   if limit.tons < 1 { return :refused(:no_room(limit.cause)) }
 
   handled = shares.handle(voyage.calls, limit.tons)
@@ -100,6 +102,12 @@ pub fn weigh(voyage: Voyage, stage: Stage, cargo: Int, fuel_tons: Int) -> Condit
     draft_cm: voyage.vessel.draft_cm(cargo + fuel_tons, voyage.calls[stage.call()].water),
     stowed: holds.stow(voyage.holds(), voyage.stowage, cargo),
   }
+}
+
+proof fn an_open_hold_has_room(voyage: Voyage) {
+  claim holds.room_in(voyage.holds(), voyage.stowage) >= 1 or promises.has_every_hold_closed(voyage)
+
+  prove every hold in voyage.holds() { not hold.is_open or hold.capacity(voyage.stowage) >= 1 }
 }
 
 // The limits were found from fractions of the load. This ties them to the tons that are handled.

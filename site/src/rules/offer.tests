@@ -53,3 +53,17 @@ test "a route has to load and then discharge" {
   expect fit(wheat_voyage([load, wait])) == :refused(:nothing_discharged)
   expect fit(wheat_voyage([wait, discharge, load])) == :refused(:early_discharge(1))
 }
+
+test "a tie goes to the holds, then to the earlier stage, and then to the load line" {
+  // At 1.30 m³ a ton the holds take 37,688 t, which leaves 687 t of her deadweight for fuel.
+  var voyage = Voyage { ..deep_water, stowage: 1.30, starting_fuel: 687 }
+  voyage.calls[0].depth = 10.90  // Her load line, and the clearance.
+  expect answer(voyage) == (37_688, Cause.holds)
+  voyage.stowage = 1.25
+  expect answer(voyage) == (37_688, Cause.load_line(first_departure))
+
+  // She leaves two ports of one depth with the same cargo and full tanks.
+  voyage.calls[0] = Call { ..Call(:redcliff, :load, refuel: :fill_tanks), depth: 10.50 }
+  voyage.calls.insert(1, Call { ..voyage.calls[0], port: :halfway_rock, work: :no_cargo })
+  expect answer(voyage) == (46_125 - 9_800 - 1_500, Cause.depth(first_departure))
+}

@@ -63,17 +63,31 @@ pub spec fn is_the_greatest(voyage: Voyage, offer: Offer) -> Bool {
   }
 }
 
-// A voyage is only refused for a fault that it really has.
+// A tie goes to the limit that comes first, so those before the one that's named allow a ton more.
+pub spec fn names_the_first_limit(voyage: Voyage, offer: Offer) -> Bool {
+  limits.comes_before(offer.cause, 2 * voyage.calls.size)
+    and limits.is_first_met(voyage, offer.tanks, offer.cause, offer.load)
+}
+
+// A voyage is only refused for a fault that it really has. An early discharge or a shortage of fuel
+// is named where it first happens.
 pub spec fn is_true(voyage: Voyage, tanks: [Tanks], refusal: Refusal) -> Bool {
   calls = voyage.calls
   match refusal {
     :nothing_loaded => every call in calls { call.work != :load }
     :nothing_discharged => every call in calls { call.work != :discharge }
-    :early_discharge(_) => not shares.is_in_order(calls)
+    :early_discharge(call) => shares.is_first_early_discharge(calls, call)
     :tanks_overfull => voyage.starting_fuel > voyage.vessel.tank_tons
-    :below_reserve(call, tons) => tons == tanks[call].arrival and tons < voyage.reserve
-    :no_room(cause) => every load: Size {
-      load == 0 or not limits.respects(voyage, tanks, cause, load)
-    }
+    :below_reserve(call, tons) => 0 <= call < calls.size
+      and tons == tanks[call].arrival
+      and tons < voyage.reserve
+      and every earlier in 0..call { tanks[earlier].arrival >= voyage.reserve }
+    :no_room(:holds) => has_every_hold_closed(voyage)
+    :no_room(cause) => limits.comes_before(cause, 2 * calls.size)
+      and every load: Size { load == 0 or not limits.respects(voyage, tanks, cause, load) }
   }
+}
+
+pub spec fn has_every_hold_closed(voyage: Voyage) -> Bool {
+  every at, _ in voyage.holds() { voyage.closed_holds.has(at + 1) }
 }

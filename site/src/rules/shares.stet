@@ -35,12 +35,27 @@ pub spec fn is_in_order(calls: [Call]) -> Bool {
 
 // The first call that discharges while there's still cargo to load.
 pub fn early_discharge(calls: [Call]) -> Int? {
+  claim if result is some(at) { is_first_early_discharge(calls, at) }
+  claim if result is none {
+    every at in 0..calls.size { not is_early_discharge(calls, at) }
+  }
+
   for at in 0..calls.size {
     done = calls[..at + 1]
     if total(done, :discharge) > 0 and total(done, :load) != total(calls, :load) { return at }
   }
 
   none
+}
+
+pub spec fn is_early_discharge(calls: [Call], at: Int) -> Bool {
+  calls[at].work == :discharge and any later in calls[at + 1..] { later.work == :load }
+}
+
+pub spec fn is_first_early_discharge(calls: [Call], at: Int) -> Bool {
+  0 <= at < calls.size
+    and is_early_discharge(calls, at)
+    and every earlier in calls[..at] { earlier.work != :discharge }
 }
 
 // What's aboard once this many of the calls are done.
