@@ -1,6 +1,6 @@
 // How figures, limits and refusals are put to the operator.
+import ./rules/blame { Choice }
 import ./rules/cargoes { Hundredths }
-import ./rules/fuel
 import ./rules/limits { Cause, Stage }
 import ./rules/offer { Offer, Refusal }
 import ./rules/voyage { Voyage }
@@ -69,21 +69,23 @@ fn holds_are(numbers: [Int], state: Str) -> Text {
   " Holds {others} and {last} are {state}."
 }
 
-// Names the choice that puts spare fuel aboard just where weight limits the load, if there's one.
+// Names the choices that put spare fuel aboard just where weight limits the load, if there are any.
 pub fn fuel_blame(voyage: Voyage, offer: Offer) -> Text? {
-  stage = try offer.cause.stage()
-  spare = fuel.spare_at(voyage, offer.tanks, stage)
-  if spare <= 0 { return none }
+  blamed = blame.of(voyage, offer)
+  if blamed.is_empty() { return none }
 
-  // Taking just enough leaves none to spare, so the last fuel that she took must have been a fill.
-  filled = offer.tanks[..stage.calls_done()].find_last_where(it => it.departure > it.arrival)
-  choice: Text = if filled is some(call) {
-    "Filling the tanks at {voyage.calls[call].port.title}"
-  } else {
-    "Starting with {tons(voyage.starting_fuel)}"
+  excess = "{tons(blamed.sum(it => it.tons))} more fuel aboard than she needs at that point."
+  if blamed is [only] { return "{choice_title(voyage, only.choice)} puts {excess}" }
+
+  parts = blamed.map(it => "{choice_title(voyage, it.choice)} accounts for {tons(it.tons)}.")
+  "She has {excess} {parts.join(" ")}"
+}
+
+fn choice_title(voyage: Voyage, choice: Choice) -> Text {
+  match choice {
+    :starting_fuel => "Starting with {tons(voyage.starting_fuel)}"
+    :fill_at(call) => "Filling the tanks at {voyage.calls[call].port.title}"
   }
-
-  "{choice} puts {tons(spare)} more fuel aboard than she needs at that point."
 }
 
 pub fn refusal_reason(voyage: Voyage, refusal: Refusal) -> Text {

@@ -32,3 +32,11 @@ test "filling tanks that were already full isn't blamed" {
   voyage.calls[0].refuel = :fill_tanks
   expect (fuel_blame(voyage, offer_for(voyage)) else "").starts_with("Starting with 2,500 t")
 }
+
+test "a fill is blamed for no more than it took" {
+  var voyage = Voyage { ..Example.closed_hold.voyage(), closed_holds: [], starting_fuel: 2_499 }
+  voyage.calls[0].refuel = :fill_tanks
+  expect fuel_blame(voyage, offer_for(voyage))
+    == "She has 2,057 t more fuel aboard than she needs at that point. "
+      + "Filling the tanks at Redcliff accounts for 1 t. Starting with 2,499 t accounts for 2,056 t."
+}

@@ -1,0 +1,90 @@
+// Which choices put spare fuel aboard, just where her weight limits the load.
+import ./fuel { Tanks }
+import ./limits { Stage }
+import ./offer { Offer }
+import ./voyage { Voyage }
+
+pub type Choice = starting_fuel | fill_at(call: Int)
+
+// The tons of spare fuel that one choice put aboard.
+pub data Blame { choice: Choice, tons: Int }
+
+// The latest choice comes first. Fuel takes no room in the holds, so it's never blamed for those.
+pub fn of(voyage: Voyage, offer: Offer) -> List<Blame> {
+  claim if fuel.is_plan(voyage, offer.tanks) {
+    match offer.cause {
+      :holds => result.is_empty()
+      :load_line(stage) | :depth(stage) => explains(voyage, offer.tanks, stage, result)
+    }
+  }
+
+  stage = offer.cause.stage() else return []
+  trace_back(voyage, offer.tanks, stage)
+}
+
+// Whether all the spare fuel is accounted for, and no choice is named twice or in error.
+pub spec fn explains(voyage: Voyage, levels: [Tanks], stage: Stage, blamed: [Blame]) -> Bool {
+  blamed.sum(it => it.tons) == max(0, fuel.beyond_need(voyage, levels, stage))
+    and every blame in blamed { is_deserved(voyage, levels, stage, blame) }
+    and every at in 1..blamed.size {
+      calls_done(blamed[at].choice) < calls_done(blamed[at - 1].choice)
+    }
+}
+
+// The spare fuel is the last that came aboard. So a choice answers for what's left of it once all
+// the later fuel is taken off, and never for more than it brought.
+pub spec fn is_deserved(voyage: Voyage, levels: [Tanks], stage: Stage, blame: Blame) -> Bool {
+  done = calls_done(blame.choice)
+  if not (0 <= done <= stage.calls_done()) or blame.tons <= 0 { return false }
+
+  later = levels[done..stage.calls_done()].sum(tanks => tanks.departure - tanks.arrival)
+  left = fuel.beyond_need(voyage, levels, stage) - later
+  match blame.choice {
+    :starting_fuel => blame.tons == left and blame.tons <= voyage.starting_fuel - voyage.reserve
+    :fill_at(call) => call >= 0
+      and voyage.calls[call].refuel == :fill_tanks
+      and blame.tons == min(left, levels[call].departure - levels[call].arrival)
+  }
+}
+
+pub spec fn calls_done(choice: Choice) -> Int {
+  if choice is :fill_at(call) { call + 1 } else { 0 }
+}
+
+fn trace_back(voyage: Voyage, levels: [Tanks], stage: Stage) -> List<Blame> {
+  require stage.call() < levels.size
+  claim if fuel.is_plan(voyage, levels) { explains(voyage, levels, stage, result) }
+
+  spare = max(0, fuel.spare_at(voyage, levels, stage))
+  var blamed = List<Blame>(), left = spare
+  for call in reverse 0..stage.calls_done() {
+    invariant blamed.sum(it => it.tons) + left == spare
+    invariant every blame in blamed { calls_done(blame.choice) > call }
+    invariant every at in 1..blamed.size {
+      calls_done(blamed[at].choice) < calls_done(blamed[at - 1].choice)
+    }
+
+    invariant if fuel.is_plan(voyage, levels) {
+      left == max(
+        0,
+        spare - levels[call..stage.calls_done()].sum(tanks => tanks.departure - tanks.arrival),
+      )
+        and left <= max(0, spare_after(voyage, levels, call))
+        and every blame in blamed { is_deserved(voyage, levels, stage, blame) }
+    }
+
+    tons = min(left, levels[call].departure - levels[call].arrival)
+    if tons <= 0 { continue }
+    blamed.push(Blame { choice: :fill_at(call), tons })
+    left -= tons
+  }
+
+  if left > 0 { blamed.push(Blame { choice: :starting_fuel, tons: left }) }
+  blamed
+}
+
+// The most that can be spare once this many calls are done.
+spec fn spare_after(voyage: Voyage, levels: [Tanks], done: Int) -> Int {
+  if done == 0 { return voyage.starting_fuel - voyage.reserve }
+  levels[done - 1].departure - fuel.needed_leaving(voyage, done - 1)
+}
