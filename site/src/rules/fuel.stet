@@ -5,6 +5,9 @@ import ./voyage { Refuel, Voyage }
 // A vessel's `engine_tons` is what she burns in a day at this speed, in tenths of a knot.
 const service_speed = 130
 
+// Far more than any leg burns. This only serves to prove that no total of fuel overflows.
+const burn_bound = 100_000
+
 pub data Tanks { arrival: Int, departure: Int }
 
 // The fuel for the leg that ends at this call, rounded up to a ton. The engine's daily burn goes
@@ -12,6 +15,7 @@ pub data Tanks { arrival: Int, departure: Int }
 pub fn burn_to(voyage: Voyage, call: Int) -> Size {
   require 0 <= call < voyage.calls.size
   claim never panics
+  claim result <= burn_bound
   claim if call == 0 {
     result == 0
   } else {
@@ -45,10 +49,13 @@ pub fn total_burn(voyage: Voyage) -> Int {
 // What's in the tanks at each call, if she follows the operator's choices. This doesn't judge the
 // plan, so a level may be under the reserve, or even negative.
 pub fn plan(voyage: Voyage) -> List<Tanks> {
+  claim never panics
   claim is_plan(voyage, result)
 
   var levels = List<Tanks>()
   for at in 0..voyage.calls.size {
+    invariant at == 0 or levels[at - 1].departure >= -at * burn_bound
+
     arrival = if at == 0 {
       voyage.starting_fuel
     } else {
@@ -69,6 +76,12 @@ pub spec fn is_plan(voyage: Voyage, levels: [Tanks]) -> Bool {
       levels[at].arrival == levels[at - 1].departure - burn_to(voyage, at)
     }
     and every at, tanks in levels { tanks.departure == refueled(voyage, at, tanks.arrival) }
+}
+
+pub spec fn is_within_the_tanks(voyage: Voyage, levels: [Tanks]) -> Bool {
+  levels.size == voyage.calls.size and every level in levels {
+    0 <= level.arrival <= level.departure <= voyage.vessel.tank_tons
+  }
 }
 
 // Fuel is never pumped ashore, and she takes no more than her tanks have room for.
@@ -107,10 +120,13 @@ fn after_refueling(voyage: Voyage, call: Int, arrival: Int) -> Int {
 // What she burns from this call to the next that has fuel, or else to the end of the voyage.
 fn burn_to_next_fuel(voyage: Voyage, call: Int) -> Int {
   require 0 <= call < voyage.calls.size
+  claim never panics
+  claim result <= voyage.calls.size * burn_bound
   claim voyage.reserve + result == needed_leaving(voyage, call)
 
   var burned = 0
   for next in call + 1..voyage.calls.size {
+    invariant 0 <= burned <= next * burn_bound
     invariant burned + needed_leaving(voyage, next - 1) == needed_leaving(voyage, call)
 
     burned += burn_to(voyage, next)

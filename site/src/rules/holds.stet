@@ -5,8 +5,13 @@ import ./vessels { Vessel }
 // `floor_tons` is the most that the hold's floor can bear.
 pub data Hold { volume: u16, floor_tons: u16, is_open: Bool = true }
 
+// Far more than any ship has. This only serves to prove that no total of cargo overflows.
+pub const most_holds = 100
+
 // A ship's holds, from the bow to the stern. `closed` has hold numbers, which start at 1.
 pub fn of(vessel: Vessel, closed: [Int]) -> List<Hold> {
+  claim never panics
+  claim result.size <= most_holds
   claim result.map(hold => (hold.volume, hold.floor_tons)) == sizes(vessel)
   claim are_closed(result, closed)
   claim every hold in result { not hold.is_open or fits(hold, 3.00, tons: 1) }

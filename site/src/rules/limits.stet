@@ -96,6 +96,8 @@ fn largest_load(voyage: Voyage, levels: [Tanks], stage: Stage, deadweight: Int) 
 // The limit that allows least. A tie goes to the holds, then to the earlier stage, and within a
 // stage to the load line.
 pub fn tightest(voyage: Voyage, levels: [Tanks]) -> Limit {
+  proved require shares.total(voyage.calls, :load) > 0 and fuel.is_within_the_tanks(voyage, levels)
+  claim never panics
   claim sets_the_load(voyage, levels, result, stages: 2 * voyage.calls.size)
   claim is_first_met(voyage, levels, result.cause, result.tons)
 

@@ -41,6 +41,8 @@ pub fn Offer.fullest_stage(self) -> Stage {
 }
 
 pub fn fit(voyage: Voyage) -> Outcome {
+  claim never panics
+  claim terminates
   claim if result is :offered(offer) { promises.fits_everywhere(voyage, offer) }
   claim if result is :offered(offer) { promises.keeps_the_reserve(voyage, offer) }
   claim if result is :offered(offer) { promises.delivers_the_cargo(voyage, offer) }
@@ -57,6 +59,7 @@ pub fn fit(voyage: Voyage) -> Outcome {
   proof an_open_hold_has_room(voyage)
   if limit.tons < 1 { return :refused(:no_room(limit.cause)) }
 
+  prove limit.tons <= u32.max_value()
   handled = shares.handle(voyage.calls, limit.tons)
   conditions = weigh_each_stage(voyage, tanks, handled)
   prove every index, condition in conditions {
@@ -81,6 +84,9 @@ fn fuel_fault(voyage: Voyage, tanks: [Tanks]) -> Refusal? {
 }
 
 fn weigh_each_stage(voyage: Voyage, tanks: [Tanks], handled: [Handling]) -> List<Condition> {
+  proved require fuel.is_within_the_tanks(voyage, tanks) and handled.size == voyage.calls.size
+  proved require shares.stays_within(holds.room_in(voyage.holds(), voyage.stowage), handled)
+  claim never panics
   claim result.size == 2 * voyage.calls.size
   claim every index, condition in result {
     promises.describes(voyage, tanks, handled, Stage { index }, condition)

@@ -21,6 +21,8 @@ pub fn Portion.largest_load(self, room: Int) -> Int? {
 }
 
 pub fn total(calls: [Call], work: Work) -> Int {
+  claim never panics
+  claim 0 <= result <= 100 * calls.size
   claim result == calls.filter(call => call.work == work).sum(call => call.share)
 
   calls.sum(call => if call.work == work { call.share } else { 0 })
@@ -36,6 +38,10 @@ pub spec fn is_in_order(calls: [Call]) -> Bool {
 // The first call that discharges while there's still cargo to load.
 pub fn early_discharge(calls: [Call]) -> Int? {
   claim if result is some(at) { is_first_early_discharge(calls, at) }
+  claim if result is none and total(calls, :load) > 0 and total(calls, :discharge) > 0 {
+    is_in_order(calls)
+  }
+
   claim if result is none {
     every at in 0..calls.size { not is_early_discharge(calls, at) }
   }
@@ -120,21 +126,33 @@ pub spec fn gets_its_share(calls: [Call], at: Int, load: Int, moved: Int) -> Boo
   call.work == :no_cargo or (moved - 1) * parts < load * call.share < (moved + 1) * parts
 }
 
+pub spec fn stays_within(tons: Int, handled: [Handling]) -> Bool {
+  every handling in handled {
+    0 <= handling.arrival <= tons and 0 <= handling.departure <= tons
+  }
+}
+
 pub fn handle(calls: [Call], load: Size) -> List<Handling> {
   proved require is_in_order(calls)
+  proved require calls.size <= u8.max_value() and load <= u32.max_value()
+  claim never panics
   claim is_balanced(calls, load, result)
   claim follows_shares(calls, load, result)
   claim is_fair(calls, load, result)
+  claim stays_within(load, result)
 
   var handled = List<Handling>()
   for at in 0..calls.size {
     invariant follows_shares(calls, load, handled)
     invariant is_fair(calls, load, handled)
+    invariant stays_within(load, handled)
     invariant every done, handling in handled { does_its_work(calls[done].work, handling) }
     invariant handled.sum(it => it.loaded) == loaded_by(calls, at, load)
     invariant handled.sum(it => it.discharged) == load - undelivered(calls, at, load)
 
     proof one_call_balances(calls, at, load)
+    proof is_loaded_less_discharged(calls, at, load)
+    proof is_loaded_less_discharged(calls, at + 1, load)
     handled.push(handle_one(calls, at, load))
   }
 
