@@ -1,10 +1,12 @@
 // A plain model, which sails the voyage with a given load and says whether anything went wrong. It
 // takes only the ship's particulars and the legs' lengths from the code that it checks.
+import ./limits { Cause, Stage }
 import ./offer { fit }
 import ./samples
-import ./voyage { Call, Voyage }
+import ./voyage { Voyage }
+import ./water { Water }
 
-fn burn(voyage: Voyage, call: Int) -> Int {
+pub fn burn(voyage: Voyage, call: Int) -> Int {
   knots = F64(voyage.knots.units) / 10.0
   days = F64(voyage.miles_to(call)) / knots / 24.0
   daily =
@@ -24,47 +26,77 @@ fn refueled(voyage: Voyage, at: Int, fuel: Int) -> Int {
   }
 }
 
-fn is_safe(voyage: Voyage, call: Call, cargo: Int, fuel: Int) -> Bool {
-  hull = voyage.vessel.hull()
-  kilograms = F64(hull.empty_tons + cargo + fuel) * 1000.0
-  draft = F64(hull.keel_cm) + kilograms / F64(call.water.density * hull.volume_per_cm)
-  sea_draft = F64(hull.keel_cm) + kilograms / F64(1025 * hull.volume_per_cm)
-  var room = 0
-  for at, hold in voyage.holds() {
-    if voyage.closed_holds.has(at + 1) { continue }
-    room += min(Int(hold.floor_tons), Int(hold.volume) * 100 / voyage.stowage.units)
-  }
+pub data Aboard { cargo: Int, fuel: Int }
 
-  cargo <= room
-    and voyage.reserve <= fuel <= voyage.vessel.tank_tons
-    and sea_draft <= F64(hull.load_line_cm)
-    and draft <= F64(call.depth.units - voyage.clearance.units)
-}
-
-fn can_carry(voyage: Voyage, load: Int) -> Bool {
+// What's aboard as she arrives at each call and as she leaves it. That's none if the cargo or the
+// fuel goes wrong, which it then would with any load.
+pub fn sail(voyage: Voyage, load: Int) -> List<Aboard>? {
   to_load = voyage.calls.filter(call => call.work == :load).sum(call => call.share)
   to_land = voyage.calls.filter(call => call.work == :discharge).sum(call => call.share)
-  if to_load == 0 or to_land == 0 { return false }
+  if to_load == 0 or to_land == 0 { return none }
 
-  var loaded = 0, landed = 0, cargo = 0
+  var log = List<Aboard>(), loaded = 0, landed = 0, cargo = 0
   var fuel: Int = voyage.starting_fuel
   for at, call in voyage.calls {
     fuel -= burn(voyage, at)
-    if not is_safe(voyage, call, cargo, fuel) { return false }
+    log.push(Aboard { cargo, fuel })
+    if fuel < voyage.reserve or fuel > voyage.vessel.tank_tons { return none }
     if call.work == :load {
       loaded += call.share
       cargo = load * loaded / to_load
     } else if call.work == :discharge {
-      if loaded < to_load { return false }
+      if loaded < to_load { return none }
       landed += call.share
       cargo = load * (to_land - landed) / to_land
     }
 
     fuel = refueled(voyage, at, fuel)
-    if not is_safe(voyage, call, cargo, fuel) { return false }
+    log.push(Aboard { cargo, fuel })
   }
 
-  true
+  log
+}
+
+pub fn draft_cm(voyage: Voyage, aboard: Aboard, water: Water) -> Int {
+  hull = voyage.vessel.hull()
+  kilograms = F64(hull.empty_tons + aboard.cargo + aboard.fuel) * 1000.0
+  draft = F64(hull.keel_cm) + kilograms / F64(water.density * hull.volume_per_cm)
+  draft.ceil().to_int() else panic("a draft is finite")
+}
+
+fn room(voyage: Voyage) -> Int {
+  var tons = 0
+  for at, hold in voyage.holds() {
+    if voyage.closed_holds.has(at + 1) { continue }
+    tons += min(Int(hold.floor_tons), Int(hold.volume) * 100 / voyage.stowage.units)
+  }
+
+  tons
+}
+
+// The limits that this load breaks, in the order that she meets them, or none if she can't sail.
+pub fn broken_by(voyage: Voyage, load: Int) -> List<Cause>? {
+  var broken = List<Cause>()
+  if load > room(voyage) { broken.push(:holds) }
+  for index, aboard in try sail(voyage, load) {
+    call = voyage.calls[index / 2]
+    if draft_cm(voyage, aboard, :salt) > voyage.vessel.hull().load_line_cm {
+      broken.push(:load_line(Stage { index }))
+    }
+
+    if draft_cm(voyage, aboard, call.water) > call.depth.units - voyage.clearance.units {
+      broken.push(:depth(Stage { index }))
+    }
+  }
+
+  broken
+}
+
+fn can_carry(voyage: Voyage, load: Int) -> Bool { broken_by(voyage, load) is some([]) }
+
+// This is 0 if she can't carry a ton. No ship carries 100,000 t.
+pub fn greatest_load(voyage: Voyage) -> Int {
+  100_000.partition_point(load => can_carry(voyage, load + 1))
 }
 
 test "the model can carry the offered load, and not a ton more" (seed: u32) {
@@ -73,4 +105,17 @@ test "the model can carry the offered load, and not a ton more" (seed: u32) {
     expect load == 0 or can_carry(voyage, load)
     expect not can_carry(voyage, load + 1)
   }
+}
+
+test "an offer has the model's figures, and the first limit that a ton more breaks" (seed: u32) {
+  for voyage in samples.voyages(seed) {
+    :offered(made) = fit(voyage) else continue
+    expect sail(voyage, made.load)
+      == made.conditions.map(it => Aboard { cargo: it.cargo, fuel: it.fuel })
+    expect broken_by(voyage, made.load + 1)?.first() == made.cause
+  }
+}
+
+test "any voyage that can be saved gets the model's greatest load" (voyage: Voyage) {
+  expect (fit(voyage).load() else 0) == greatest_load(voyage)
 }
