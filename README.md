@@ -51,6 +51,7 @@ The printed layout and the colors were only looked at.
 - She floats level, with no ballast. Trim and stability aren't worked out, and the side view exaggerates heights.
 - The engine's daily burn goes with the cube of the speed. Nothing is burned in port, and she discharges before she refuels.
 - "Just enough" fuel reaches the next call that takes fuel, or the end, with the reserve, if the tanks can hold that much.
+- The suggestions are the best of each of these single changes, and no search for the best voyage: another choice of fuel at one call, an added fuel stop, starting with the reserve or with full tanks, 2 knots slower, every hold open, 0.30 m more at one port, two neighboring cargo calls swapped, and another ship.
 - Drafts and fuel are rounded up, and cargo is rounded down.
 
 ## The code

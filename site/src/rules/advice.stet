@@ -21,6 +21,10 @@ pub data Suggestion { change: Change, voyage: Voyage, load: Int }
 
 // The best change of each kind that helps at all, with the greatest load first.
 pub fn suggest(voyage: Voyage) -> List<Suggestion> {
+  claim every it in result { offer.fit(it.voyage).load() == it.load }
+  claim every it in result { it.load > (offer.fit(voyage).load() else 0) }
+  claim every at in 1..result.size { result[at - 1].load >= result[at].load }
+
   load = offer.fit(voyage).load() else 0
   var found = List<Suggestion>()
   for changes in candidates(voyage) {
@@ -53,6 +57,8 @@ fn candidates(voyage: Voyage) -> List<List<Change>> {
 }
 
 fn try_change(take voyage: Voyage, change: Change) -> Suggestion? {
+  claim if result is some(it) { offer.fit(it.voyage).load() == it.load }
+
   match change {
     :refuel(port, choice) => routing.change_call(edit voyage, port, call => call.refuel = choice)
     :stop_for_fuel(port) => routing.add_fuel_stop(edit voyage, port)

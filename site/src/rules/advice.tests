@@ -1,4 +1,5 @@
 import ./examples { Example }
+import ./model
 import ./samples { wheat_voyage }
 import ./voyage { Call }
 
@@ -26,4 +27,81 @@ test "a ship that's given too much fuel is offered less" {
 
 test "a fuel stop isn't put off until the cargo has gone" {
   expect not suggest(Example.full_tanks.voyage()).any(it => it.change is :swap(_, _))
+}
+
+// The voyage that a change's words describe, with nothing else altered.
+fn changed(take voyage: Voyage, change: Change) -> Voyage {
+  ports = voyage.calls.map(call => call.port)
+  var calls: List<Call> = copy voyage.calls
+  match change {
+    :refuel(port, choice) => calls[place_of(port, ports)].refuel = choice
+    :stop_for_fuel(port) => return with_fuel_stop(voyage, port)
+    :start_with(tons) => voyage.starting_fuel = tons
+    :slow_to(knots) => voyage.knots = knots
+    :open_holds => voyage.closed_holds = []
+    :deepen(port, depth) => calls[place_of(port, ports)].depth = depth
+    :swap(earlier, later) => calls.swap(place_of(earlier, ports), place_of(later, ports))
+    :use_vessel(vessel) => voyage = Voyage { ..voyage, vessel, closed_holds: [] }
+  }
+
+  Voyage { ..voyage, calls }
+}
+
+fn place_of(port: Port, ports: [Port]) -> Int {
+  ports.find(port) else panic("she doesn't call there")
+}
+
+fn with_fuel_stop(voyage: Voyage, port: Port) -> Voyage {
+  var tried = List<Voyage>()
+  for at in 1..voyage.calls.size {
+    var calls: List<Call> = copy voyage.calls
+    calls.insert(at, Call(port, :no_cargo, refuel: :just_enough))
+    tried.push(Voyage { ..voyage, calls })
+  }
+
+  tried.min_by(it => it.miles()) else panic("a route has a leg")
+}
+
+// Each kind of change that README.md says is tried.
+fn kinds_of_change(voyage: Voyage) -> List<List<Change>> {
+  var refuels = List<Change>(), depths = List<Change>(), swaps = List<Change>()
+  for at, call in voyage.calls {
+    for choice in Refuel.all { refuels.push(:refuel(call.port, choice)) }
+    if call.depth <= 24.70 { depths.push(:deepen(call.port, call.depth + 0.30)) }
+    next = voyage.calls[at + 1..].first_where(later => later.work != :no_cargo) else continue
+    if call.work != :no_cargo { swaps.push(:swap(call.port, next.port)) }
+  }
+
+  unused = Port.all.filter(port => voyage.calls.all(call => call.port != port))
+  [
+    refuels,
+    depths,
+    swaps,
+    unused.map(port => Change.stop_for_fuel(port)),
+    Vessel.all.filter(vessel => vessel != voyage.vessel).map(vessel => Change.use_vessel(vessel)),
+    [:start_with(voyage.reserve), :start_with(voyage.vessel.tank_tons)],
+    [:slow_to(if voyage.knots < 11.0 { 9.0 } else { voyage.knots - 2.0 })],
+    [:open_holds],
+  ]
+}
+
+test "a suggestion makes just the change that it names" (seed: u32) {
+  for planned in samples.voyages(seed, count: 4) {
+    for it in suggest(planned) { expect it.voyage == changed(planned, it.change) }
+  }
+}
+
+test "each kind of change that helps is suggested once, at its best" (seed: u32) {
+  for planned in samples.voyages(seed, count: 4) {
+    (suggested, load) = (suggest(planned), model.greatest_load(planned))
+    var helpful = 0
+    for kind in kinds_of_change(planned) {
+      best = kind.map(change => model.greatest_load(changed(planned, change))).max() else 0
+      if best <= load { continue }
+      expect suggested.filter(it => kind.has(it.change)).map(it => it.load) == [best]
+      helpful += 1
+    }
+
+    expect suggested.size == helpful
+  }
 }

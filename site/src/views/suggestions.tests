@@ -33,3 +33,13 @@ test "it says so when nothing helps" {
   expect tab.count(css(".suggestions li")) == 0
   expect tab.has_text(css(".findings"), "None of the usual changes helps")
 }
+
+test title {
+  :refuel(:amberly, :no_fuel)    => "Take no fuel at Amberly"
+  :refuel(:amberly, :fill_tanks) => "Fill the tanks at Amberly"
+  :stop_for_fuel(:redcliff)      => "Stop for fuel at Redcliff"
+  :start_with(1_500)             => "Start with 1,500 t of fuel"
+  :deepen(:amberly, 10.80)       => "Find 10.80 m at Amberly"
+  :swap(:amberly, :redcliff)     => "Call at Redcliff before Amberly"
+  :use_vessel(:marigold)         => "Send Marigold instead"
+}
