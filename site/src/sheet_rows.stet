@@ -1,5 +1,6 @@
-// The rows of the voyage sheet's two tables, as they're printed.
+// The voyage sheet's totals and the rows of its two tables, as they're printed.
 import fields
+import ./rules/fuel
 import ./rules/offer { Offer }
 import ./rules/shares { Handling }
 import ./rules/voyage { Voyage }
@@ -20,6 +21,26 @@ pub data HoldRow { hold: Text, volume: Text, floor: Text, cargo: Text, filled: T
 
 pub CallRow is fields.Fields
 pub HoldRow is fields.Fields
+
+// Each pair is a name and its figure.
+pub fn totals(voyage: Voyage, offer: Offer) -> List<(Text, Text)> {
+  taken = offer.tanks.sum(level => level.departure - level.arrival)
+  lowest = offer.tanks.map(level => level.arrival).min() else panic("a route has calls")
+  [
+    ("Greatest load", tons(offer.load)),
+    ("Set by", words.limit_title(voyage, offer.cause)),
+    ("Cargo", "{voyage.cargo.label}, {voyage.stowage} m³/t"),
+    ("Keel clearance", "{voyage.clearance} m"),
+    ("Loaded", tons(offer.handled.sum(it => it.loaded))),
+    ("Discharged", tons(offer.handled.sum(it => it.discharged))),
+    ("Distance", "{voyage.miles().with_commas()} miles"),
+    ("At sea", "{voyage.days_at_sea()} days at {voyage.knots} knots"),
+    ("Fuel taken", tons(taken)),
+    ("Fuel burned", "{tons(fuel.total_burn(voyage))} with {voyage.weather_margin}% margin"),
+    ("Lowest fuel", tons(lowest)),
+    ("Fuel reserve", tons(voyage.reserve)),
+  ]
+}
 
 pub fn calls(voyage: Voyage, offer: Offer) -> List<CallRow> {
   List.filled_by(voyage.calls.size, at => call_row(voyage, offer, at))

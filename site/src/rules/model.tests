@@ -6,13 +6,28 @@ import ./samples
 import ./voyage { Voyage }
 import ./water { Water }
 
-pub fn burn(voyage: Voyage, call: Int) -> Int {
+fn burn(voyage: Voyage, call: Int) -> Int {
   knots = F64(voyage.knots.units) / 10.0
   days = F64(voyage.miles_to(call)) / knots / 24.0
   daily =
     F64(voyage.vessel.engine_tons) * (knots / 13.0).pow(3.0) + F64(voyage.vessel.generator_tons)
   tons = days * daily * (1.0 + F64(voyage.weather_margin) / 100.0)
   (tons - 1e-11).ceil().to_int() else panic("a burn is finite")  // An exact ton isn't rounded up.
+}
+
+pub fn total_burn(voyage: Voyage) -> Int {
+  List.filled_by(voyage.calls.size, call => burn(voyage, call)).sum()
+}
+
+pub fn miles(voyage: Voyage) -> Int {
+  ports = voyage.calls.map(call => call.port)
+  List.filled_by(ports.size - 1, leg => ports[leg].miles_to(ports[leg + 1])).sum()
+}
+
+// The days at sea, written to the nearest tenth.
+pub fn days(voyage: Voyage) -> Text {
+  tenths = F64(100 * miles(voyage)) / F64(24 * voyage.knots.units)
+  (tenths.round() / 10.0).to_fixed(1)
 }
 
 fn refueled(voyage: Voyage, at: Int, fuel: Int) -> Int {

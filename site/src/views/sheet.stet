@@ -1,6 +1,5 @@
 import icons { Icon }
 import extra/data_table
-import ../rules/fuel
 import ../rules/offer { Offer }
 import ../rules/voyage { Voyage }
 import ../sheet_rows
@@ -29,25 +28,8 @@ pub view Sheet(voyage: Voyage, offer: Offer) {
 }
 
 view Totals(voyage: Voyage, offer: Offer) {
-  live taken = offer.tanks.sum(level => level.departure - level.arrival)
-  live lowest = offer.tanks.map(level => level.arrival).min() else panic("a route has calls")
-  live entries: List<(Text, Text)> = [
-    ("Greatest load", tons(offer.load)),
-    ("Set by", words.limit_title(voyage, offer.cause)),
-    ("Cargo", "{voyage.cargo.label}, {voyage.stowage} m³/t"),
-    ("Keel clearance", "{voyage.clearance} m"),
-    ("Loaded", tons(offer.handled.sum(it => it.loaded))),
-    ("Discharged", tons(offer.handled.sum(it => it.discharged))),
-    ("Distance", "{voyage.miles().with_commas()} miles"),
-    ("At sea", "{voyage.days_at_sea()} days at {voyage.knots} knots"),
-    ("Fuel taken", tons(@taken)),
-    ("Fuel burned", "{tons(fuel.total_burn(voyage))} with {voyage.weather_margin}% margin"),
-    ("Lowest fuel", tons(@lowest)),
-    ("Fuel reserve", tons(voyage.reserve)),
-  ]
-
   <dl class="totals">
-    for (name, figure) in @entries key name {
+    for (name, figure) in sheet_rows.totals(voyage, offer) key name {
       <div><dt class="eyebrow">{name}</dt><dd>{figure}</dd></div>
     }
   </dl>

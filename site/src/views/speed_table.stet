@@ -13,6 +13,11 @@ data SpeedRow { knots: Text, days: Text, burned: Text, load: Text, is_chosen: Bo
 
 pub SpeedRow is fields.Fields
 
+fn rows(voyage: Voyage) -> List<SpeedRow> {
+  speeds = usual_speeds.filter(knots => knots != voyage.knots) + [voyage.knots]
+  speeds.sorted().map(knots => row_at(voyage, knots))
+}
+
 fn row_at(voyage: Voyage, knots: Knots) -> SpeedRow {
   other = Voyage { ..voyage, knots }
   SpeedRow {
@@ -25,15 +30,13 @@ fn row_at(voyage: Voyage, knots: Knots) -> SpeedRow {
 }
 
 pub view SpeedTable(voyage: Voyage) {
-  live speeds = (usual_speeds.filter(knots => knots != voyage.knots) + [voyage.knots]).sorted()
   live columns = [
     data_table.column("knots", "Knots", sortable: false),
     figures("days", "Days"),
     figures("burned", "Fuel"),
     figures("load", "Load"),
   ]
-  live table =
-    data_table.table(@speeds.map(knots => row_at(voyage, knots)), row => row.knots, @columns)
+  live table = data_table.table(rows(voyage), row => row.knots, @columns)
 
   <data_table.Table
     table={@table}

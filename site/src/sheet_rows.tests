@@ -1,0 +1,82 @@
+import ./rules/model
+import ./rules/samples
+
+// The number in a cell such as "+34,501 t" or "88%", without its sign. A cell with none counts
+// as 0.
+fn figure_in(cell: Str) -> Int {
+  cell.bytes.filter(byte => byte.is_digit()).utf8_lossy().to_int() else 0
+}
+
+test "the totals are the model's" (seed: u32) {
+  for planned in samples.voyages(seed) {
+    :offered(made) = offer.fit(planned) else continue
+    log = model.sail(planned, made.load) else panic("the voyage has an offer")
+    burned = model.total_burn(planned)
+    shown = Map.of(totals(planned, made), entry => entry)
+    for name in ["Greatest load", "Loaded", "Discharged"] {
+      expect shown.get(name) == tons(made.load)
+    }
+
+    expect shown.get("Distance") == "{model.miles(planned).with_commas()} miles"
+    expect shown.get("At sea") == "{model.days(planned)} days at {planned.knots} knots"
+    expect shown.get("Keel clearance") == meters(planned.clearance.units)
+    expect shown.get("Fuel burned") == "{tons(burned)} with {planned.weather_margin}% margin"
+    expect shown.get("Fuel taken") == tons(log[log.size - 1].fuel + burned - planned.starting_fuel)
+    expect shown.get("Lowest fuel") == log.map(it => it.fuel).min().map(tons)
+    expect shown.get("Fuel reserve") == tons(planned.reserve)
+  }
+}
+
+test "each call's row is the model's, and leaves the clearance under her keel" (seed: u32) {
+  for planned in samples.voyages(seed) {
+    :offered(made) = offer.fit(planned) else continue
+    log = model.sail(planned, made.load) else panic("the voyage has an offer")
+    limiting_call: Int? = match made.cause {
+      :holds => log.find_where(it => it.cargo == made.load).map(index => index / 2)
+      :load_line(stage) | :depth(stage) => stage.index / 2
+    }
+
+    rows = calls(planned, made)
+    expect rows.size == planned.calls.size
+    for at, call in planned.calls {
+      (before, after) = (log[2 * at], log[2 * at + 1])
+      draft_in = model.draft_cm(planned, before, call.water)
+      draft_out = model.draft_cm(planned, after, call.water)
+      sign = if call.work == :load { "+" } else { "−" }
+      handled = (after.cargo - before.cargo).abs()
+      expect figure_in(rows[at].under_keel) >= planned.clearance.units
+      expect rows[at] == CallRow {
+        port: call.port.title,
+        miles: if at == 0 {
+          "–"
+        } else {
+          call.port.miles_to(planned.calls[at - 1].port).with_commas()
+        },
+        cargo: if handled == 0 { "–" } else { "{sign}{tons(handled)}" },
+        fuel: "{before.fuel.with_commas()} → {tons(after.fuel)}",
+        draft: "{meters(draft_in)} → {meters(draft_out)}",
+        depth: "{meters(call.depth.units)} {call.water.name}",
+        under_keel: meters(min(call.depth.units - draft_in, call.depth.units - draft_out)),
+        is_limit: limiting_call == at,
+      }
+    }
+  }
+}
+
+test "the holds' rows add up to the load, and none shows more than it can take" (seed: u32) {
+  for planned in samples.voyages(seed) {
+    :offered(made) = offer.fit(planned) else continue
+    rows = holds(planned, made)
+    expect rows.size == planned.holds().size
+    expect rows.sum(row => figure_in(row.cargo)) == made.load
+    for at, hold in planned.holds() {
+      row = rows[at]
+      percent = F64(figure_in(row.cargo) * planned.stowage.units) / F64(hold.volume)
+      expect figure_in(row.hold) == at + 1
+      expect figure_in(row.volume) == hold.volume and figure_in(row.floor) == hold.floor_tons
+      expect (row.cargo == "Closed") == planned.closed_holds.has(at + 1)
+      expect figure_in(row.cargo) <= hold.floor_tons and percent <= 100.0
+      expect (F64(figure_in(row.filled)) - percent).abs() <= 0.5
+    }
+  }
+}

@@ -1,0 +1,25 @@
+import ../rules/model
+import ../rules/samples
+import ../rules/voyage { Tenths }
+
+test "the chosen speed and the usual four each have a row, with the model's figures" (seed: u32) {
+  for planned in samples.voyages(seed, count: 5) {
+    var expected = List<SpeedRow>()
+    for tenths in 90..=150 {
+      is_chosen = tenths == planned.knots.units
+      if not is_chosen and not [90, 110, 130, 150].has(tenths) { continue }
+
+      other = Voyage { ..planned, knots: Tenths.units(tenths) }
+      load = model.greatest_load(other)
+      expected.push(SpeedRow {
+        knots: "{tenths / 10}.{tenths % 10}",
+        days: model.days(other),
+        burned: words.tons(model.total_burn(other)),
+        load: if load > 0 { words.tons(load) } else { "No offer" },
+        is_chosen,
+      })
+    }
+
+    expect rows(planned) == expected
+  }
+}
