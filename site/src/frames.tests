@@ -1,3 +1,4 @@
+import ./rules/model
 import ./rules/samples
 
 test "between stages she's never shown too deep for a port, or under her reserve" (seed: u32) {
@@ -8,6 +9,20 @@ test "between stages she's never shown too deep for a port, or under her reserve
       deepest = planned.calls[frame.call].depth.units - planned.clearance.units
       expect frame.fuel >= planned.reserve
       expect frame.astern != 0 or frame.draft_cm <= deepest
+    }
+  }
+}
+
+test "at each stage she's shown as the model has her" (seed: u32) {
+  for planned in samples.voyages(seed) {
+    :offered(made) = offer.fit(planned) else continue
+    log = model.sail(planned, made.load) else panic("the voyage has an offer")
+    for index, aboard in log {
+      (frame, water) =
+        (at_tick(planned, made, index * ticks_per_stage), planned.calls[index / 2].water)
+      expect frame.call == index / 2 and frame.astern == 0 and frame.density == water.density
+      expect frame.cargo == aboard.cargo and frame.stowed.sum() == aboard.cargo
+      expect frame.fuel == aboard.fuel and frame.draft_cm == model.draft_cm(planned, aboard, water)
     }
   }
 }

@@ -1,4 +1,6 @@
 import ./rules/examples { Example }
+import ./rules/model
+import ./rules/samples
 
 fn offer_for(voyage: Voyage) -> Offer {
   :offered(made) = offer.fit(voyage) else panic("the voyage was refused")
@@ -39,4 +41,37 @@ test "a fill is blamed for no more than it took" {
   expect fuel_blame(voyage, offer_for(voyage))
     == "She has 2,057 t more fuel aboard than she needs at that point. "
       + "Filling the tanks at Redcliff accounts for 1 t. Starting with 2,499 t accounts for 2,056 t."
+}
+
+fn reason_for(refusal: Refusal) -> Text {
+  refusal_reason(Voyage { ..Example.shallow_river.voyage(), starting_fuel: 1_600 }, refusal)
+}
+
+test reason_for {
+  :nothing_discharged                  => "No port takes the cargo off. Set one of the calls to Discharge."
+  :tanks_overfull                      => "She starts with 1,600 t of fuel, but her tanks hold 1,500 t."
+  :no_room(:depth(Stage { index: 5 })) => "Tamsin Bay is too shallow for her to carry any cargo."
+}
+
+test "a limit of weight is explained where the model meets it, with none to spare" (seed: u32) {
+  for planned in samples.voyages(seed) {
+    :offered(made) = offer.fit(planned) else continue
+    index = made.cause.stage()?.index else continue
+    log = model.sail(planned, made.load) else panic("the voyage has an offer")
+    (call, aboard) = (planned.calls[index / 2], log[index])
+    place = "{if index % 2 == 0 { "Arriving at" } else { "Leaving" }} {call.port.title}"
+    said = (limit_title(planned, made.cause), limit_reason(planned, made))
+    if made.cause is :load_line(_) {
+      expect said.0 == "The load line"
+      expect said.1
+        == "{place}, {tons(aboard.cargo)} of cargo and {tons(aboard.fuel)} of fuel make up "
+          + "all the {tons(aboard.cargo + aboard.fuel)} that she may carry."
+    } else {
+      expect said.0 == "Depth at {call.port.title}"
+      expect said.1
+        == "{place} with {tons(aboard.cargo)} of cargo, she draws "
+          + "{call.depth - planned.clearance} m in {call.water.name} water. The port has "
+          + "{call.depth} m, and {planned.clearance} m must stay under her keel."
+    }
+  }
 }

@@ -65,3 +65,34 @@ test "a port that's too shallow for the empty ship has her aground" {
   expect verdict(tab) == ["No offer", "Port Sorrel is too shallow for her to carry any cargo."]
   expect tab.is_visible("Aground")
 }
+
+test "the first port that discharges too early is named" {
+  tab = open_route()
+  tab.type("Cargo at Halfway Rock", "Discharge")
+  tab.type("Cargo at Miller’s Reach", "Load")
+  expect verdict(tab)[1]
+    == "Halfway Rock discharges before the loading is over. Put the loading ports first."
+}
+
+test "two fills share the blame, until each is given up" {
+  tab = open_route()
+  tab.click("Too much fuel")
+  tab.type("Fuel at Kestrel Sound", "Fill tanks")
+  enter(tab, "Depth at Cape Lantern", "12")
+
+  // At 11.50 m she carries 51,545 t. The first leg burns 124 t, so that's all the second fill
+  // takes.
+  expect tab.texts(css(".load, .blame")) == [
+    "49,739 t",
+    "She has 1,706 t more fuel aboard than she needs at that point. "
+      + "Filling the tanks at Halfway Rock accounts for 124 t. "
+      + "Filling the tanks at Kestrel Sound accounts for 1,582 t.",
+  ]
+  tab.type("Fuel at Halfway Rock", "Just enough")
+  expect tab.texts(css(".load, .blame")) == [
+    "49,863 t",
+    "Filling the tanks at Kestrel Sound puts 1,582 t more fuel aboard than she needs at that point.",
+  ]
+  tab.type("Fuel at Kestrel Sound", "Just enough")
+  expect tab.texts(css(".load, .blame")) == ["51,445 t"]
+}
