@@ -27,6 +27,9 @@ pub fn burn_to(voyage: Voyage, call: Int) -> Size {
   scale = service_speed * service_speed * service_speed
   scaled_daily_burn =
     voyage.vessel.engine_tons * speed * speed * speed + voyage.vessel.generator_tons * scale
+
+  // This keeps the next line's product far from overflowing.
+  prove 0 <= scaled_daily_burn <= 200_000_000
   scaled_burn = scaled_daily_burn * voyage.miles_to(call) * 10 * (100 + voyage.weather_margin)
   scaled_burn.ceil_div(scale * speed * 24 * 100)
 }
@@ -107,6 +110,8 @@ pub spec fn needed_leaving(voyage: Voyage, call: Int) -> Int {
 }
 
 fn after_refueling(voyage: Voyage, call: Int, arrival: Int) -> Int {
+  require 0 <= call < voyage.calls.size
+  claim never panics
   claim result == refueled(voyage, call, arrival)
 
   tank_tons = voyage.vessel.tank_tons

@@ -6,7 +6,7 @@ import ./vessels { Vessel }
 pub data Hold { volume: u16, floor_tons: u16, is_open: Bool = true }
 
 // Far more than any ship has. This only serves to prove that no total of cargo overflows.
-pub const most_holds = 100
+const most_holds = 100
 
 // A ship's holds, from the bow to the stern. `closed` has hold numbers, which start at 1.
 pub fn of(vessel: Vessel, closed: [Int]) -> List<Hold> {
@@ -113,4 +113,8 @@ pub proof fn nothing_stows_more(holds: [Hold], stowage: Stowage, cargo: Int, sto
   if holds.size > 0 {
     nothing_stows_more(holds[1..], stowage, cargo - stowed[0], stowed[1..])
   }
+}
+
+pub proof fn room_is_bounded(holds: [Hold], stowage: Stowage) {
+  claim room_in(holds, stowage) <= holds.size * u16.max_value()
 }

@@ -29,6 +29,8 @@ pub type Refusal =
 pub type Outcome = offered(Offer) | refused(Refusal)
 
 pub fn Outcome.load(self) -> Int? {
+  claim if self is :offered(offer) { result == offer.load } else { result is none }
+
   if self is :offered(offer) { offer.load } else { none }
 }
 
@@ -59,7 +61,8 @@ pub fn fit(voyage: Voyage) -> Outcome {
   proof an_open_hold_has_room(voyage)
   if limit.tons < 1 { return :refused(:no_room(limit.cause)) }
 
-  prove limit.tons <= u32.max_value()
+  proof holds.room_is_bounded(voyage.holds(), voyage.stowage)
+  prove limit.tons <= holds.room_in(voyage.holds(), voyage.stowage)
   handled = shares.handle(voyage.calls, limit.tons)
   conditions = weigh_each_stage(voyage, tanks, handled)
   prove every index, condition in conditions {

@@ -24,6 +24,8 @@ pub Port is Json
 
 // The straight line between two ports, to the nearest mile.
 pub fn Port.miles_to(self, other: Port) -> Int {
+  claim never panics
+  claim 0 <= result <= 5_000  // No leg is longer than the chart.
   claim is_distance(self, other, result)
 
   (across, down) = (other.east - @east, other.south - @south)

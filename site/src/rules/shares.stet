@@ -47,7 +47,12 @@ pub fn early_discharge(calls: [Call]) -> Int? {
   }
 
   for at in 0..calls.size {
+    invariant total(calls[..at], :discharge) == 0 or total(calls[at..], :load) == 0
+
     done = calls[..at + 1]
+    prove total(calls, :load) == total(done, :load) + total(calls[at + 1..], :load)
+    proof has_shares(calls[..at], :discharge)
+    proof has_shares(calls[at + 1..], :load)
     if total(done, :discharge) > 0 and total(done, :load) != total(calls, :load) { return at }
   }
 
@@ -183,6 +188,10 @@ pub proof fn is_loaded_less_discharged(calls: [Call], done: Int, load: Size) {
   claim tons_aboard(calls, done, load)
     == loaded_by(calls, done, load) + undelivered(calls, done, load) - load
   claim 0 <= tons_aboard(calls, done, load) <= load
+}
+
+proof fn has_shares(calls: [Call], work: Work) {
+  claim (total(calls, work) > 0) == any call in calls { call.work == work }
 }
 
 proof fn one_call_balances(calls: [Call], at: Int, load: Size) {
