@@ -60,9 +60,6 @@ fn trace_back(voyage: Voyage, levels: [Tanks], stage: Stage) -> List<Blame> {
   for call in reverse 0..stage.calls_done() {
     invariant blamed.sum(it => it.tons) + left == spare
     invariant every blame in blamed { calls_done(blame.choice) > call }
-    invariant every at in 1..blamed.size {
-      calls_done(blamed[at].choice) < calls_done(blamed[at - 1].choice)
-    }
 
     invariant if fuel.is_plan(voyage, levels) {
       left == max(

@@ -131,8 +131,9 @@ fn burn_to_next_fuel(voyage: Voyage, call: Int) -> Int {
 
   var burned = 0
   for next in call + 1..voyage.calls.size {
-    invariant 0 <= burned <= next * burn_bound
+    // What's burned so far and what's needed from there make up all that she needs.
     invariant burned + needed_leaving(voyage, next - 1) == needed_leaving(voyage, call)
+    invariant 0 <= burned <= next * burn_bound
 
     burned += burn_to(voyage, next)
     if voyage.calls[next].refuel != :no_fuel { break }

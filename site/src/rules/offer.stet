@@ -115,8 +115,6 @@ pub fn weigh(voyage: Voyage, stage: Stage, cargo: Int, fuel_tons: Int) -> Condit
 
 proof fn an_open_hold_has_room(voyage: Voyage) {
   claim holds.room_in(voyage.holds(), voyage.stowage) >= 1 or promises.has_every_hold_closed(voyage)
-
-  prove every hold in voyage.holds() { not hold.is_open or hold.capacity(voyage.stowage) >= 1 }
 }
 
 // The limits were found from fractions of the load. This ties them to the tons that are handled.

@@ -47,8 +47,6 @@ pub fn early_discharge(calls: [Call]) -> Int? {
   }
 
   for at in 0..calls.size {
-    invariant total(calls[..at], :discharge) == 0 or total(calls[at..], :load) == 0
-
     done = calls[..at + 1]
     prove total(calls, :load) == total(done, :load) + total(calls[at + 1..], :load)
     proof has_shares(calls[..at], :discharge)
