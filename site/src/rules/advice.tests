@@ -91,14 +91,18 @@ test "a suggestion makes just the change that it names" (seed: u32) {
   }
 }
 
-test "each kind of change that helps is suggested once, at its best" (seed: u32) {
+test "each kind of change that helps is suggested once, at its best and shortest" (seed: u32) {
   for planned in samples.voyages(seed, count: 4) {
     (suggested, load) = (suggest(planned), model.greatest_load(planned))
     var helpful = 0
     for kind in kinds_of_change(planned) {
-      best = kind.map(change => model.greatest_load(changed(planned, change))).max() else 0
+      tried = kind.map(change => changed(planned, change))
+      best = tried.map(model.greatest_load).max() else 0
       if best <= load { continue }
-      expect suggested.filter(it => kind.has(it.change)).map(it => it.load) == [best]
+
+      shortest = tried.filter(it => model.greatest_load(it) == best).map(model.miles).min() else 0
+      of_this_kind = suggested.filter(it => kind.has(it.change))
+      expect of_this_kind.map(it => (it.load, model.miles(it.voyage))) == [(best, shortest)]
       helpful += 1
     }
 
