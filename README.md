@@ -20,25 +20,47 @@ The voyage is kept in the browser. Undo goes back as far as the last reload, or 
 
 ## The rules, and how they're checked
 
-**Proved,** for every voyage that can be entered. These are the claims on `fit` in site/src/rules/offer.stet, most of which promises.stet spells out.
+**Proved,** for every voyage that can be entered. Most of these are the claims on `fit` in site/src/rules/offer.stet, which promises.stet spells out.
 
+The load:
+
+- Every voyage gets an offer or a refusal. Working that out always ends, and never panics.
 - The offered load is a whole number of tons, and at least one.
-- On arrival at every port and on leaving it, no hold has more than its volume or its floor allows, the ship is within her load line, and her draft plus the keel clearance is within the entered depth.
-- Each of those drafts is the least whole centimeter that floats the ship, her cargo and her fuel in that port's water.
+- On arrival at every port and on leaving it, no hold has more than its volume or its floor allows, a closed hold has nothing, the ship is within her load line, and her draft plus the keel clearance is within the entered depth.
+- Each of those drafts is the least whole centimeter that floats the ship, her cargo and her fuel in that port's water. A lighter ship never floats deeper, and fresher water never floats her higher.
+- The tons loaded and the tons discharged each add up to the load. Cargo moves only at ports that are set to move it, and each of them moves its share, give or take less than a ton.
+- Any larger load, with the same choices of fuel and shares, breaks the limit that the offer names. If limits tie, it names the holds, or else the one that she meets first, with the load line before the depth.
+
+The fuel:
+
 - Fuel is never below the reserve or above what the tanks hold, on any arrival or departure.
-- The tons loaded and the tons discharged each add up to the load. Cargo moves only at ports that are set to move it.
-- Any larger load, with the same choices of fuel and shares, breaks the limit that the offer names.
-- A voyage is refused only for a fault that it has: no loading or no discharge, the two out of order, too much or too little fuel, or a limit that leaves no room for one ton.
+- A leg is the straight line between its ports, to the nearest mile. Its burn is the least whole number of tons that covers those miles at the chosen speed, with the weather margin.
+- Each call takes exactly the fuel that its choice says. "Just enough" leaves her short only if her tanks were full. If it takes any fuel, she has none to spare at the next fuel stop, or the end.
+- Where her weight limits the load, the choices that are blamed add up to all the spare fuel that's aboard there. Each is the starting fuel or an earlier fill, and is blamed for no more than it brought.
 
-It's also proved that a lighter ship never floats deeper, and that fresher water never floats her higher.
+Refusals and advice:
 
-The proofs cover calls that return. That the calculation never panics is only tested.
+- A voyage is refused only for a fault that it has: no loading or no discharge, the two out of order, too much or too little fuel, every hold closed, or a limit that leaves no room for one ton. An early discharge or a shortage of fuel is named at the first call where it happens.
+- Each limit in the ranking allows exactly the tons beside it, and the tightest comes first.
+- Each suggestion's voyage offers exactly the load that it says, which is more than the present one. The greatest comes first.
 
-**Only tested:**
+**Where the proofs stop:**
 
-- What the claims take as given: each leg's distance and fuel burn, how much fuel "just enough" is, how shares divide the load, which holds are closed, and which figures belong to an arrival or a departure. These are tested on worked examples. A separate plain model also sails generated voyages, and has to carry the offered load and fail with one ton more.
-- The ranking of the other limits, the suggestions, and the fuel choice that's blamed for spare fuel. The suggestions try a fixed set of single changes, and don't search for the best voyage.
-- The words, figures and drawings that the page shows, and its playback, saving and Undo.
+- They take the tables of ships, holds, ports and water as given.
+- They end at the figures. No claim says what the page writes or draws from those, or that a field changes the right part of the voyage.
+- Those on the blame, the ranking, the suggestions and how drafts compare cover calls that return. That those never panic is only tested.
+
+**Only tested.** A separate plain model sails generated voyages, which cover the whole range of every figure and reach each kind of offer and refusal that this fleet can get. Besides the offer, these are compared with it:
+
+- that the ranking leaves out no limit, and has each once;
+- that a suggestion makes just the change that it names, and that each kind of change that helps is there at its best;
+- the figures of the speed table and the sheet, those of the side view at each call, and the words for a depth or the load line.
+
+On the same voyages, giving up each blamed choice in turn has to lighten her by just its tons.
+
+Worked examples test the rest: how evenly the holds are filled, editing the route, the other words and the drawings, and the page's fields, playback, saving and Undo.
+
+**Checked as the page runs:** a typed or saved figure has to be in its range, and a route has to have two to ten different ports.
 
 The printed layout and the colors were only looked at.
 
@@ -51,7 +73,8 @@ The printed layout and the colors were only looked at.
 - She floats level, with no ballast. Trim and stability aren't worked out, and the side view exaggerates heights.
 - The engine's daily burn goes with the cube of the speed. Nothing is burned in port, and she discharges before she refuels.
 - "Just enough" fuel reaches the next call that takes fuel, or the end, with the reserve, if the tanks can hold that much.
-- The suggestions are the best of each of these single changes, and no search for the best voyage: another choice of fuel at one call, an added fuel stop, starting with the reserve or with full tanks, 2 knots slower, every hold open, 0.30 m more at one port, two neighboring cargo calls swapped, and another ship.
+- Spare fuel is what she has beyond that, or beyond the reserve as she arrives to refuel. It's taken to be the last fuel that came aboard, so several choices can share the blame, the latest first. Shedding it may gain less cargo than its weight, if another limit is close.
+- The suggestions are the best of each of these single changes, and no search for the best voyage: another choice of fuel at one call, an added fuel stop, starting with the reserve or with full tanks, 2 knots slower, every hold open, 0.30 m more at one port, two neighboring cargo calls swapped, and another ship. If two of a kind give the same load, the shorter voyage wins.
 - Drafts and fuel are rounded up, and cargo is rounded down.
 
 ## The code
