@@ -49,3 +49,12 @@ test "a saved voyage that breaks the rules is set aside, and the page says so" {
     expect verdict(tab)[0] == "34,501 t" and tab.has_text(css(".answer"), "couldn’t be read")
   }
 }
+
+test "Undo doesn't erase another tab's voyage that this tab hasn't heard of" {
+  tab = open_tab("/")
+  tab.click("Light oats")
+  theirs = tab.stored(:local, "voyage")?.replace("11.50", "5.25")
+  tab.store(:local, "voyage", theirs, is_heard: false)
+  tab.click("Undo")
+  expect tab.stored(:local, "voyage") == theirs
+}
