@@ -1,5 +1,5 @@
-import test_tabs { css, open_tab, wait }
-import ./helpers { verdict }
+import test_tabs { BrowserTab, css, open_tab, wait }
+import ./helpers { enter, verdict }
 
 with test_tabs
 
@@ -57,4 +57,35 @@ test "Undo doesn't erase another tab's voyage that this tab hasn't heard of" {
   tab.store(:local, "voyage", theirs, is_heard: false)
   tab.click("Undo")
   expect tab.stored(:local, "voyage") == theirs
+}
+
+type Control = example | choice | field | slider | suggestion | undo | redo
+
+fn operate(tab: BrowserTab, control: Control) {
+  match control {
+    :example => tab.click("Light oats")
+    :choice => tab.click("Use hold 1")
+    :field => enter(tab, "Stowage factor", "2")
+    :slider => {
+      tab.click("Speed & fuel")
+      tab.type("Speed", "10")
+    }
+    :suggestion => tab.click("Apply: Take just enough fuel at Halfway Rock")
+    :undo => tab.click("Undo")
+    :redo => tab.click("Redo")
+  }
+}
+
+test "no control loses a depth that was saved while this tab wasn't listening" {
+  control = each(Control.all)
+  tab = open_tab("/")
+  for button in ["Too much fuel", "Oats", "Undo"] { tab.click(button) }
+  theirs = tab.stored(:local, "voyage")?.replace("15.50", "12.34")
+  tab.store(:local, "voyage", theirs, is_heard: false)
+
+  // Only an example is meant to replace the whole voyage.
+  operate(tab, control)
+  expect tab.stored(:local, "voyage")?.contains("12.34") == (control != :example)
+  if tab.is_enabled("Undo") { tab.click("Undo") }
+  expect tab.stored(:local, "voyage") == theirs and tab.is_disabled("Undo")
 }
