@@ -19,39 +19,29 @@ pub live is_unreadable = @saved.is_unreadable
 pub live can_undo = @history.can_undo()
 pub live can_redo = @history.can_redo()
 
-pub fn open(take next: Voyage) {
-  if next == @plan { return }
-  @history.record(@plan)
-  save(next)
-}
+pub fn open(next: Voyage) { change(it => it = copy next) }
 
-pub fn change(make_change: fn(edit Voyage)) {
-  @saved.read_again()
-  var next = copy @plan
-  make_change(edit next)
-  open(next)
-}
+pub fn change(make_change: fn(edit Voyage)) { save(it => @history.change(edit it, make_change)) }
 
 pub fn set_speed(knots: Knots) {
-  @saved.read_again()
-  if not @was_speed_last { @history.record(@plan) }
-  save(Voyage { ..@plan, knots })
+  save(it => {
+    if not @was_speed_last { @history.record(it) }
+    it.knots = knots
+  })
+
   @was_speed_last = true
 }
 
-pub fn undo_change() {
-  var earlier = copy @plan
-  if @history.undo(edit earlier) { save(earlier) }
-}
+pub fn undo_change() { save(it => @history.undo(edit it)) }
+pub fn redo_change() { save(it => @history.redo(edit it)) }
 
-pub fn redo_change() {
-  var later = copy @plan
-  if @history.redo(edit later) { save(later) }
-}
-
-fn save(next: Voyage) {
+// Every save starts from what's stored, since this tab may not have heard of another's change.
+fn save(make_change: fn(edit Voyage)) {
+  @saved.read_again()
+  var next = copy @plan
+  make_change(edit next)
   @was_speed_last = false
-  @saved.set(next)
+  if next != @plan { @saved.set(next) }
 }
 
 // Undo would otherwise erase what another tab has done.

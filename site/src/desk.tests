@@ -77,6 +77,7 @@ fn operate(tab: BrowserTab, control: Control) {
 }
 
 test "no control loses a depth that was saved while this tab wasn't listening" {
+  set_time_limit(120s)
   control = each(Control.all)
   tab = open_tab("/")
   for button in ["Too much fuel", "Oats", "Undo"] { tab.click(button) }

@@ -59,6 +59,13 @@ fn candidates(voyage: Voyage) -> List<List<Change>> {
 fn try_change(take voyage: Voyage, change: Change) -> Suggestion? {
   claim if result is some(it) { offer.fit(it.voyage).load() == it.load }
 
+  apply(edit voyage, change)
+  load = try offer.fit(voyage).load()
+  Suggestion { change, voyage, load }
+}
+
+// A change to a call that the voyage doesn't have does nothing.
+pub fn apply(edit voyage: Voyage, change: Change) {
   match change {
     :refuel(port, choice) => routing.change_call(edit voyage, port, call => call.refuel = choice)
     :stop_for_fuel(port) => routing.add_fuel_stop(edit voyage, port)
@@ -67,13 +74,10 @@ fn try_change(take voyage: Voyage, change: Change) -> Suggestion? {
     :open_holds => voyage.closed_holds.clear()
     :deepen(port, depth) => routing.change_call(edit voyage, port, call => call.depth = depth)
     :swap(earlier, later) => {
-      first = try voyage.calls.find_where(call => call.port == earlier)
-      second = try voyage.calls.find_where(call => call.port == later)
+      first = voyage.calls.find_where(call => call.port == earlier) else return
+      second = voyage.calls.find_where(call => call.port == later) else return
       routing.rearrange(edit voyage, calls => calls.swap(first, second))
     }
     :use_vessel(vessel) => voyage.choose_vessel(vessel)
   }
-
-  load = try offer.fit(voyage).load()
-  Suggestion { change, voyage, load }
 }

@@ -32,7 +32,7 @@ pub view Suggestions() {
           <button
             class="small"
             aria-label="Apply: {title(suggestion.change)}"
-            on.click={desk.open(suggestion.voyage)}
+            on.click={desk.change(it => advice.apply(edit it, suggestion.change))}
           >
             "Apply"
           </button>
