@@ -90,3 +90,24 @@ test "no control loses a depth that was saved while this tab wasn't listening" {
   if tab.is_enabled("Undo") { tab.click("Undo") }
   expect tab.stored(:local, "voyage") == theirs and tab.is_disabled("Undo")
 }
+
+// Drags the slider's thumb through these points, each a fraction of the way along it.
+fn drag_speed(tab: BrowserTab, points: [F64]) {
+  box = tab.bounding_box("Speed")
+  for at, point in points {
+    tab.point_at("Speed", 8.0 + point * (box.width - 16.0), box.height / 2.0)
+    if at == 0 { tab.pointer_down() }
+  }
+
+  tab.pointer_up()
+}
+
+test "Undo goes back to the speed that an earlier drag chose" {
+  tab = open_tab("/")
+  tab.click("Speed & fuel")
+  drag_speed(tab, [0.67, 0.5, 0.0])
+  drag_speed(tab, [0.0, 0.5, 1.0])
+  expect tab.value("Speed") == "15"
+  tab.click("Undo")
+  expect tab.value("Speed") == "9"
+}
