@@ -1,3 +1,4 @@
+import random
 import test_tabs { BrowserTab, css, open_tab, wait }
 import ./helpers { enter, verdict }
 
@@ -110,4 +111,54 @@ test "Undo goes back to the speed that an earlier drag chose" {
   expect tab.value("Speed") == "15"
   tab.click("Undo")
   expect tab.value("Speed") == "9"
+}
+
+type Gesture = drag | arrow_keys | other_change | undo | redo
+
+test "Undo and Redo walk through just the voyages that were settled on" {
+  set_time_limit(120s)
+  tab = open_tab("/")
+  tab.click("Speed & fuel")
+
+  // Each pair is a speed and a reserve.
+  var settled: List<(Int, Int)> = [(13, 100)]
+  var at = 0, rng = random.new(1)
+  for _ in 0..60 {
+    (knots, reserve) = settled[at]
+    var next = (knots, reserve)
+    wanted = [9, 12, 15][rng.below(3)]
+    match Gesture.all[rng.below(Gesture.all.size)] {
+      :drag => {
+        drag_speed(tab, [knots, 11, wanted].map(speed => F64(speed - 9) / 6.0))
+        next = (wanted, reserve)
+      }
+      :arrow_keys => {
+        tab.press_in("Speed", "home")
+        for _ in 0..2 * (wanted - 9) { tab.press("right") }
+        tab.press("tab")
+        next = (wanted, reserve)
+      }
+      :other_change => {
+        enter(tab, "Reserve", "{reserve - 1}")
+        next = (knots, reserve - 1)
+      }
+      :undo => if at > 0 {
+        tab.click("Undo")
+        at -= 1
+      }
+      :redo => if at < settled.size - 1 {
+        tab.click("Redo")
+        at += 1
+      }
+    }
+
+    if next != (knots, reserve) {
+      at += 1
+      settled.truncate(at)
+      settled.push(next)
+    }
+
+    expect (tab.value("Speed"), tab.value("Reserve")) == ("{settled[at].0}", "{settled[at].1}")
+    expect tab.is_enabled("Undo") == (at > 0) and tab.is_enabled("Redo") == (at < settled.size - 1)
+  }
 }
