@@ -16,7 +16,7 @@ It's written in Stet, whose pages are experimental. It has been tried only in Ch
 3. Press **Sail the voyage**, or drag along the timeline, to watch her rise as fuel burns and sink in fresh water. The round window magnifies her draft marks.
 4. Below the ship, see what each limit allows, apply a change that would lift the load, and print the preliminary voyage sheet.
 
-The voyage is kept in the browser. Undo goes back as far as the last reload, or another tab's last change.
+The voyage is kept in the browser. Undo goes back as far as the last reload, or another tab's last change. Each drag of the speed slider is one step, and so is a run of keys on it.
 
 ## The rules, and how they're checked
 

@@ -7,8 +7,8 @@ import ./rules/voyage { Knots, Voyage }
 
 var history = undo.History<Voyage>.new()
 
-// A drag of the speed slider makes many changes, which are undone as one.
-var was_speed_last = false
+// A slide of the speed makes many changes, which are undone as one. This is the voyage before it.
+var before_slide: Voyage? = none
 
 live saved =
   storage.slot("voyage", Example.shallow_river.voyage(), on.outside_change: forget_history())
@@ -16,36 +16,43 @@ live saved =
 pub live plan = @saved.value
 pub live outcome = offer.fit(@plan)
 pub live is_unreadable = @saved.is_unreadable
-pub live can_undo = @history.can_undo()
-pub live can_redo = @history.can_redo()
+
+live has_slid = @before_slide is some(before) and before != @plan
+pub live can_undo = @has_slid or @history.can_undo()
+pub live can_redo = not @has_slid and @history.can_redo()
 
 pub fn open(next: Voyage) { change(it => it = copy next) }
+pub fn change(make_change: fn(edit Voyage)) { step(it => @history.change(edit it, make_change)) }
+pub fn undo_change() { step(it => @history.undo(edit it)) }
+pub fn redo_change() { step(it => @history.redo(edit it)) }
 
-pub fn change(make_change: fn(edit Voyage)) { save(it => @history.change(edit it, make_change)) }
-
-pub fn set_speed(knots: Knots) {
+pub fn slide_to(knots: Knots) {
   save(it => {
-    if not @was_speed_last { @history.record(it) }
+    if @before_slide is none { @before_slide = copy it }
     it.knots = knots
   })
-
-  @was_speed_last = true
 }
 
-pub fn undo_change() { save(it => @history.undo(edit it)) }
-pub fn redo_change() { save(it => @history.redo(edit it)) }
+pub fn end_slide() {
+  if @has_slid and @before_slide is some(before) { @history.record(before) }
+  @before_slide = none
+}
+
+fn step(make_change: fn(edit Voyage)) {
+  end_slide()
+  save(make_change)
+}
 
 // Every save starts from what's stored, since this tab may not have heard of another's change.
 fn save(make_change: fn(edit Voyage)) {
   @saved.read_again()
   var next = copy @plan
   make_change(edit next)
-  @was_speed_last = false
   if next != @plan { @saved.set(next) }
 }
 
 // Undo would otherwise erase what another tab has done.
 fn forget_history() {
   @history.clear()
-  @was_speed_last = false
+  @before_slide = none
 }

@@ -13,7 +13,9 @@ pub view FuelForm() {
       max="15"
       step="0.5"
       value={desk.plan.knots}
-      on.input={desk.set_speed(value)}
+      on.input={desk.slide_to(value)}
+      on.pointerdown={desk.end_slide()}
+      on.blur={desk.end_slide()}
     />
   </label>
   <SpeedTable voyage={desk.plan}/>
