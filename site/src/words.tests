@@ -29,10 +29,13 @@ test "a shortage of fuel counts the reserve" {
     == "She is 120 t of fuel short of reaching Northwick with the 100 t reserve."
 }
 
-test "filling tanks that were already full isn't blamed" {
+test "filling tanks that start full gets no tons of the blame, but is named" {
   var voyage = Voyage { ..Example.closed_hold.voyage(), closed_holds: [], starting_fuel: 2_500 }
   voyage.calls[0].refuel = :fill_tanks
-  expect (fuel_blame(voyage, offer_for(voyage)) else "").starts_with("Starting with 2,500 t")
+  expect offer_for(Voyage { ..voyage, starting_fuel: 443 }).load == offer_for(voyage).load
+  expect fuel_blame(voyage, offer_for(voyage))
+    == "Starting with 2,500 t puts 2,057 t more fuel aboard than she needs at that point. "
+      + "Filling the tanks at Redcliff would do so too."
 }
 
 test "a fill is blamed for no more than it took" {
