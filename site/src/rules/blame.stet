@@ -26,6 +26,9 @@ pub fn of(voyage: Voyage, offer: Offer) -> List<Blame> {
 pub spec fn explains(voyage: Voyage, levels: [Tanks], stage: Stage, blamed: [Blame]) -> Bool {
   blamed.sum(it => it.tons) == max(0, fuel.beyond_need(voyage, levels, stage))
     and every blame in blamed { is_deserved(voyage, levels, stage, blame) }
+    and every blame in blamed {
+      names_each_fill(voyage, stage, blamed, calls_done(blame.choice))
+    }
     and every at in 1..blamed.size {
       calls_done(blamed[at].choice) < calls_done(blamed[at - 1].choice)
     }
@@ -44,6 +47,13 @@ pub spec fn is_deserved(voyage: Voyage, levels: [Tanks], stage: Stage, blame: Bl
     :fill_at(call) => call >= 0
       and voyage.calls[call].refuel == :fill_tanks
       and blame.tons == min(left, levels[call].departure - levels[call].arrival)
+  }
+}
+
+// Giving up a choice gains nothing if a later fill puts its fuel back, so those are named too.
+pub spec fn names_each_fill(voyage: Voyage, stage: Stage, blamed: [Blame], from: Int) -> Bool {
+  every call in from..stage.calls_done() {
+    voyage.calls[call].refuel != :fill_tanks or any it in blamed { it.choice == :fill_at(call) }
   }
 }
 

@@ -21,16 +21,11 @@ test blamed_for {
 }
 
 test "giving up each blamed choice in turn lightens her by just its tons" (seed: u32) {
-  for planned in samples.voyages(seed) {
+  drawn = samples.voyages(seed)
+  for planned in drawn + drawn.map(it => Voyage { ..it, starting_fuel: it.vessel.tank_tons }) {
     :offered(made) = offer.fit(planned) else continue
     stage = made.cause.stage() else continue
     var thrifty = copy planned, aboard = stage.fuel(made.tanks)
-
-    // A fill of tanks that start full takes nothing, but would undo a lighter start.
-    if planned.starting_fuel == planned.vessel.tank_tons
-        and planned.calls[0].refuel == :fill_tanks {
-      thrifty.calls[0].refuel = :just_enough
-    }
 
     for blame in of(planned, made) {
       match blame.choice {
