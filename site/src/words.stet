@@ -76,6 +76,10 @@ pub fn fuel_blame(voyage: Voyage, offer: Offer) -> Text? {
 
   excess = "{tons(blamed.sum(it => it.tons))} more fuel aboard than she needs at that point."
   if blamed is [only] { return "{choice_title(voyage, only.choice)} puts {excess}" }
+  if blamed is [fill, start] and fill.tons == 0 {
+    return "{choice_title(voyage, start.choice)} puts {excess} "
+      + "{choice_title(voyage, fill.choice)} would do so too."
+  }
 
   parts = blamed.map(it => "{choice_title(voyage, it.choice)} accounts for {tons(it.tons)}.")
   "She has {excess} {parts.join(" ")}"

@@ -6,7 +6,8 @@ import ./voyage { Voyage }
 
 pub type Choice = starting_fuel | fill_at(call: Int)
 
-// The tons of spare fuel that one choice put aboard.
+// The tons of spare fuel that one choice put aboard. That's 0 for a fill of tanks that start full,
+// which would make up any fuel that she started without.
 pub data Blame { choice: Choice, tons: Int }
 
 // The latest choice comes first. Fuel takes no room in the holds, so it's never blamed for those.
@@ -38,10 +39,12 @@ pub spec fn explains(voyage: Voyage, levels: [Tanks], stage: Stage, blamed: [Bla
 // the later fuel is taken off, and never for more than it brought.
 pub spec fn is_deserved(voyage: Voyage, levels: [Tanks], stage: Stage, blame: Blame) -> Bool {
   done = calls_done(blame.choice)
-  if not (0 <= done <= stage.calls_done()) or blame.tons <= 0 { return false }
+  if not (0 <= done <= stage.calls_done()) { return false }
 
   later = levels[done..stage.calls_done()].sum(tanks => tanks.departure - tanks.arrival)
   left = fuel.beyond_need(voyage, levels, stage) - later
+  if left <= 0 { return false }
+
   match blame.choice {
     :starting_fuel => blame.tons == left and blame.tons <= voyage.starting_fuel - voyage.reserve
     :fill_at(call) => call >= 0
@@ -70,6 +73,10 @@ fn trace_back(voyage: Voyage, levels: [Tanks], stage: Stage) -> List<Blame> {
   for call in reverse 0..stage.calls_done() {
     invariant blamed.sum(it => it.tons) + left == spare
     invariant every blame in blamed { calls_done(blame.choice) > call }
+    invariant left == 0 or names_each_fill(voyage, stage, blamed, call)
+    invariant every blame in blamed {
+      names_each_fill(voyage, stage, blamed, calls_done(blame.choice))
+    }
 
     invariant if fuel.is_plan(voyage, levels) {
       left == max(
@@ -80,8 +87,8 @@ fn trace_back(voyage: Voyage, levels: [Tanks], stage: Stage) -> List<Blame> {
         and every blame in blamed { is_deserved(voyage, levels, stage, blame) }
     }
 
+    if left == 0 or voyage.calls[call].refuel != :fill_tanks { continue }
     tons = min(left, levels[call].departure - levels[call].arrival)
-    if tons <= 0 { continue }
     blamed.push(Blame { choice: :fill_at(call), tons })
     left -= tons
   }
