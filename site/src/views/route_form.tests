@@ -66,6 +66,18 @@ test "a port that's too shallow for the empty ship has her aground" {
   expect tab.is_visible("Aground")
 }
 
+test "a fill that leaves her too deep for a port is named in the refusal" {
+  tab = open_route()
+  enter(tab, "Depth at Miller’s Reach", "3.7")
+  expect verdict(tab)[0] == "1,376 t"
+  tab.type("Fuel at Miller’s Reach", "Fill tanks")
+  expect tab.texts(css(".load, .reason, .blame")) == [
+    "No offer",
+    "Miller’s Reach allows a draft of 3.20 m. With 1,500 t of fuel and no cargo, she already draws 3.26 m.",
+    "Filling the tanks at Miller’s Reach puts 1,400 t more fuel aboard than she needs at that point.",
+  ]
+}
+
 test "the first port that discharges too early is named" {
   tab = open_route()
   tab.type("Cargo at Halfway Rock", "Discharge")
