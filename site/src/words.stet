@@ -2,7 +2,7 @@
 import ./rules/blame { Choice }
 import ./rules/cargoes { Hundredths }
 import ./rules/limits { Cause, Stage }
-import ./rules/offer { Offer, Refusal }
+import ./rules/offer { Offer, Outcome, Refusal }
 import ./rules/voyage { Voyage }
 
 pub fn tons(amount: Int) -> Text { "{amount.with_commas()} t" }
@@ -70,8 +70,8 @@ fn holds_are(numbers: [Int], state: Str) -> Text {
 }
 
 // Names the choices that put spare fuel aboard just where weight limits the load, if there are any.
-pub fn fuel_blame(voyage: Voyage, offer: Offer) -> Text? {
-  blamed = blame.of(voyage, offer)
+pub fn fuel_blame(voyage: Voyage, outcome: Outcome) -> Text? {
+  blamed = blame.of(voyage, outcome)
   if blamed.is_empty() { return none }
 
   excess = "{tons(blamed.sum(it => it.tons))} more fuel aboard than she needs at that point."

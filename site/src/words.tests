@@ -1,6 +1,7 @@
 import ./rules/examples { Example }
 import ./rules/model
 import ./rules/samples
+import ./rules/voyage { Call }
 
 fn offer_for(voyage: Voyage) -> Offer {
   :offered(made) = offer.fit(voyage) else panic("the voyage was refused")
@@ -18,9 +19,9 @@ test "a cargo can fill some holds and strain the floors of others" {
 test "the starting fuel is blamed only if it's more than she needs" {
   // 2,700 miles at 36 t a day, with the margin, is 343 t.
   var voyage = Voyage { ..Example.closed_hold.voyage(), closed_holds: [], starting_fuel: 443 }
-  expect fuel_blame(voyage, offer_for(voyage)) is none
+  expect fuel_blame(voyage, offer.fit(voyage)) is none
   voyage.starting_fuel = 1_000
-  expect fuel_blame(voyage, offer_for(voyage))
+  expect fuel_blame(voyage, offer.fit(voyage))
     == "Starting with 1,000 t puts 557 t more fuel aboard than she needs at that point."
 }
 
@@ -33,7 +34,7 @@ test "filling tanks that start full gets no tons of the blame, but is named" {
   var voyage = Voyage { ..Example.closed_hold.voyage(), closed_holds: [], starting_fuel: 2_500 }
   voyage.calls[0].refuel = :fill_tanks
   expect offer_for(Voyage { ..voyage, starting_fuel: 443 }).load == offer_for(voyage).load
-  expect fuel_blame(voyage, offer_for(voyage))
+  expect fuel_blame(voyage, offer.fit(voyage))
     == "Starting with 2,500 t puts 2,057 t more fuel aboard than she needs at that point. "
       + "Filling the tanks at Redcliff would do so too."
 }
@@ -41,7 +42,7 @@ test "filling tanks that start full gets no tons of the blame, but is named" {
 test "a fill is blamed for no more than it took" {
   var voyage = Voyage { ..Example.closed_hold.voyage(), closed_holds: [], starting_fuel: 2_499 }
   voyage.calls[0].refuel = :fill_tanks
-  expect fuel_blame(voyage, offer_for(voyage))
+  expect fuel_blame(voyage, offer.fit(voyage))
     == "She has 2,057 t more fuel aboard than she needs at that point. "
       + "Filling the tanks at Redcliff accounts for 1 t. Starting with 2,499 t accounts for 2,056 t."
 }
@@ -77,4 +78,29 @@ test "a limit of weight is explained where the model meets it, with none to spar
           + "{call.depth} m, and {planned.clearance} m must stay under her keel."
     }
   }
+}
+
+test "a port that's too shallow is explained with the model's fuel and draft" (seed: u32) {
+  for planned in samples.voyages(seed).map(silted_up) {
+    :refused(refusal) = offer.fit(planned) else continue
+    :no_room(:depth(stage)) = refusal else continue
+    log = model.sail(planned, load: 0) else panic("only a depth is wrong")
+    (call, aboard) = (planned.calls[stage.index / 2], log[stage.index])
+    (allowed, draft) = (call.depth - planned.clearance, model.draft_cm(planned, aboard, call.water))
+    expect draft >= allowed.units
+    expect refusal_reason(planned, refusal)
+      == "{call.port.title} allows a draft of {allowed} m. With {tons(aboard.fuel)} of fuel and "
+        + "no cargo, she already draws {meters(draft)}."
+  }
+}
+
+// Leaves each port just deep enough for her with no cargo, and her tanks half full.
+fn silted_up(voyage: Voyage) -> Voyage {
+  light = model.Aboard { cargo: 0, fuel: voyage.vessel.tank_tons / 2 }
+  calls = voyage.calls.map(call => Call {
+    ..call,
+    depth: Hundredths.units(model.draft_cm(voyage, light, call.water)) + voyage.clearance,
+  })
+
+  Voyage { ..voyage, calls }
 }

@@ -1,7 +1,7 @@
 // Which choices put spare fuel aboard, just where her weight limits the load.
 import ./fuel { Tanks }
 import ./limits { Stage }
-import ./offer { Offer }
+import ./offer { Outcome }
 import ./voyage { Voyage }
 
 pub type Choice = starting_fuel | fill_at(call: Int)
@@ -11,16 +11,27 @@ pub type Choice = starting_fuel | fill_at(call: Int)
 pub data Blame { choice: Choice, tons: Int }
 
 // The latest choice comes first. Fuel takes no room in the holds, so it's never blamed for those.
-pub fn of(voyage: Voyage, offer: Offer) -> List<Blame> {
-  claim if fuel.is_plan(voyage, offer.tanks) {
-    match offer.cause {
+pub fn of(voyage: Voyage, outcome: Outcome) -> List<Blame> {
+  spec planned = fuel.plan(voyage)
+  claim match outcome {
+    :offered(made) => match made.cause {
       :holds => result.is_empty()
-      :load_line(stage) | :depth(stage) => explains(voyage, offer.tanks, stage, result)
+      :load_line(stage) | :depth(stage) => explains(voyage, planned, stage, result)
     }
+    :refused(:no_room(:depth(stage))) if a_ton_would_pass(voyage, planned, stage) =>
+      explains(voyage, planned, stage, result)
+    else => result.is_empty()
   }
 
-  stage = offer.cause.stage() else return []
-  trace_back(voyage, offer.tanks, stage)
+  :offered(made) = outcome else return []
+  stage = made.cause.stage() else return []
+  trace_back(voyage, fuel.plan(voyage), stage)
+}
+
+// Whether the port would be deep enough for a load of one ton, if she had no spare fuel.
+pub spec fn a_ton_would_pass(voyage: Voyage, levels: [Tanks], stage: Stage) -> Bool {
+  tons = limits.carried(voyage, levels, stage, load: 1) - fuel.beyond_need(voyage, levels, stage)
+  limits.keeps_depth(voyage, stage, tons)
 }
 
 // Whether all the spare fuel is accounted for, and no choice is named twice or in error.

@@ -9,7 +9,7 @@ fn blamed_for(first: Refuel, second: Refuel, last: Refuel) -> List<(Choice, Int)
     Call { ..Call(:tamsin_bay, :discharge, refuel: last), depth: 8.00 },
   ])
   :offered(made) = offer.fit(planned) else panic("the voyage was refused")
-  of(planned, made).map(it => (it.choice, it.tons))
+  of(planned, :offered(made)).map(it => (it.choice, it.tons))
 }
 
 test blamed_for {
@@ -27,7 +27,7 @@ test "giving up each blamed choice in turn lightens her by just its tons" (seed:
     stage = made.cause.stage() else continue
     var thrifty = copy planned, aboard = stage.fuel(made.tanks)
 
-    for blame in of(planned, made) {
+    for blame in of(planned, :offered(made)) {
       match blame.choice {
         :starting_fuel => thrifty.starting_fuel -= blame.tons
         :fill_at(call) => thrifty.calls[call].refuel = :just_enough

@@ -15,7 +15,7 @@ pub view Verdict(voyage: Voyage, outcome: Outcome) {
           <p class="eyebrow">"Limited by"</p>
           <h2>{words.limit_title(voyage, offer.cause)}</h2>
           <p class="reason">{words.limit_reason(voyage, offer)}</p>
-          if words.fuel_blame(voyage, offer) is some(blame) { <p class="blame">{blame}</p> }
+          if words.fuel_blame(voyage, outcome) is some(blame) { <p class="blame">{blame}</p> }
         </div>
       }
       :refused(refusal) => {
