@@ -36,7 +36,7 @@ The fuel:
 - Fuel is never below the reserve or above what the tanks hold, on any arrival or departure.
 - A leg is the straight line between its ports, to the nearest mile. Its burn is the least whole number of tons that covers those miles at the chosen speed, with the weather margin.
 - Each call takes exactly the fuel that its choice says. "Just enough" leaves her short only if her tanks were full. If it takes any fuel, she has none to spare at the next fuel stop, or the end.
-- Where her weight limits the load, the choices that are blamed add up to all the spare fuel that's aboard there. Each is the starting fuel or an earlier fill, and is blamed for no more than it brought. Every fill between a blamed choice and that point is named too, since it would put the fuel back.
+- Spare fuel is blamed where her weight limits the load, and where a port is too shallow but would take a load of one ton without it. The choices that are blamed add up to all the spare fuel that's aboard there. Each is the starting fuel or an earlier fill, and is blamed for no more than it brought. Every fill between a blamed choice and that point is named too, since it would put the fuel back.
 
 Refusals and advice:
 
@@ -54,7 +54,7 @@ Refusals and advice:
 
 - that the ranking leaves out no limit, and has each once;
 - that a suggestion makes just the change that it names, and that each kind of change that helps is there at its best;
-- the figures of the speed table and the sheet, those of the side view at each call, and the words for a depth or the load line.
+- the figures of the speed table and the sheet, those of the side view at each call, and the words for a depth, the load line or a port that's too shallow.
 
 On the same voyages, giving up each blamed choice in turn has to lighten her by just its tons.
 

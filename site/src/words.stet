@@ -1,6 +1,7 @@
 // How figures, limits and refusals are put to the operator.
 import ./rules/blame { Choice }
 import ./rules/cargoes { Hundredths }
+import ./rules/fuel
 import ./rules/limits { Cause, Stage }
 import ./rules/offer { Offer, Outcome, Refusal }
 import ./rules/voyage { Voyage }
@@ -105,7 +106,14 @@ pub fn refusal_reason(voyage: Voyage, refusal: Refusal) -> Text {
       + "{voyage.calls[call].port.title} with the {reserve} reserve."
     :no_room(:holds) => "Every hold is closed."
     :no_room(:load_line(_)) => "Her fuel alone takes her to her load line."
-    :no_room(:depth(stage)) =>
-      "{voyage.calls[stage.call()].port.title} is too shallow for her to carry any cargo."
+    :no_room(:depth(stage)) => shallow_reason(voyage, stage)
   }
+}
+
+// This gives her fuel, since the port may be deep enough for her with less.
+fn shallow_reason(voyage: Voyage, stage: Stage) -> Text {
+  call = voyage.calls[stage.call()]
+  empty = offer.weigh(voyage, stage, 0, stage.fuel(fuel.plan(voyage)))
+  "{call.port.title} allows a draft of {call.depth - voyage.clearance} m. With "
+    + "{tons(empty.fuel)} of fuel and no cargo, she already draws {meters(empty.draft_cm)}."
 }

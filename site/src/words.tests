@@ -52,9 +52,9 @@ fn reason_for(refusal: Refusal) -> Text {
 }
 
 test reason_for {
-  :nothing_discharged                  => "No port takes the cargo off. Set one of the calls to Discharge."
-  :tanks_overfull                      => "She starts with 1,600 t of fuel, but her tanks hold 1,500 t."
-  :no_room(:depth(Stage { index: 5 })) => "Tamsin Bay is too shallow for her to carry any cargo."
+  :nothing_discharged                      => "No port takes the cargo off. Set one of the calls to Discharge."
+  :tanks_overfull                          => "She starts with 1,600 t of fuel, but her tanks hold 1,500 t."
+  :no_room(:load_line(Stage { index: 1 })) => "Her fuel alone takes her to her load line."
 }
 
 test "a limit of weight is explained where the model meets it, with none to spare" (seed: u32) {
@@ -91,6 +91,10 @@ test "a port that's too shallow is explained with the model's fuel and draft" (s
     expect refusal_reason(planned, refusal)
       == "{call.port.title} allows a draft of {allowed} m. With {tons(aboard.fuel)} of fuel and "
         + "no cargo, she already draws {meters(draft)}."
+
+    // No choice is blamed if even the reserve would be too heavy.
+    lightest = model.draft_cm(planned, model.Aboard { cargo: 0, fuel: planned.reserve }, call.water)
+    expect fuel_blame(planned, :refused(refusal)) is none or lightest <= allowed.units
   }
 }
 

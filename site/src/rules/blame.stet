@@ -1,7 +1,8 @@
-// Which choices put spare fuel aboard, just where her weight limits the load.
+// Which choices put spare fuel aboard, just where her weight limits the load or rules it out.
 import ./fuel { Tanks }
 import ./limits { Stage }
 import ./offer { Outcome }
+import ./shares
 import ./voyage { Voyage }
 
 pub type Choice = starting_fuel | fill_at(call: Int)
@@ -23,9 +24,21 @@ pub fn of(voyage: Voyage, outcome: Outcome) -> List<Blame> {
     else => result.is_empty()
   }
 
-  :offered(made) = outcome else return []
-  stage = made.cause.stage() else return []
-  trace_back(voyage, fuel.plan(voyage), stage)
+  levels = fuel.plan(voyage)
+  stage: Stage? = match outcome {
+    :offered(made) => made.cause.stage()
+    :refused(:no_room(:depth(at))) if is_kept_out_by_spare_fuel(voyage, levels, at) => at
+    else => none
+  }
+
+  trace_back(voyage, levels, stage else return [])
+}
+
+fn is_kept_out_by_spare_fuel(voyage: Voyage, levels: [Tanks], stage: Stage) -> Bool {
+  call = voyage.calls[stage.call()]
+  cargo = shares.aboard(voyage.calls, stage.calls_done()).tons(1)
+  needed = stage.fuel(levels) - fuel.spare_at(voyage, levels, stage)
+  voyage.vessel.draft_cm(cargo + needed, call.water) + voyage.clearance.units <= call.depth.units
 }
 
 // Whether the port would be deep enough for a load of one ton, if she had no spare fuel.

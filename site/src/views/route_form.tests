@@ -62,7 +62,12 @@ test "calls are put in another order by the keys" {
 test "a port that's too shallow for the empty ship has her aground" {
   tab = open_route()
   enter(tab, "Depth at Port Sorrel", "2")
-  expect verdict(tab) == ["No offer", "Port Sorrel is too shallow for her to carry any cargo."]
+
+  // She has 50 t of fuel to spare, but would be aground without it.
+  expect tab.texts(css(".load, .reason, .blame")) == [
+    "No offer",
+    "Port Sorrel allows a draft of 1.50 m. With 150 t of fuel and no cargo, she already draws 2.97 m.",
+  ]
   expect tab.is_visible("Aground")
 }
 

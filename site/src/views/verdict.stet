@@ -15,7 +15,7 @@ pub view Verdict(voyage: Voyage, outcome: Outcome) {
           <p class="eyebrow">"Limited by"</p>
           <h2>{words.limit_title(voyage, offer.cause)}</h2>
           <p class="reason">{words.limit_reason(voyage, offer)}</p>
-          if words.fuel_blame(voyage, outcome) is some(blame) { <p class="blame">{blame}</p> }
+          <FuelBlame voyage={voyage} outcome={outcome}/>
         </div>
       }
       :refused(refusal) => {
@@ -27,10 +27,15 @@ pub view Verdict(voyage: Voyage, outcome: Outcome) {
         <div class="why">
           <p class="eyebrow">"Why not"</p>
           <p class="reason">{words.refusal_reason(voyage, refusal)}</p>
+          <FuelBlame voyage={voyage} outcome={outcome}/>
         </div>
       }
     }
   </section>
+}
+
+view FuelBlame(voyage: Voyage, outcome: Outcome) {
+  if words.fuel_blame(voyage, outcome) is some(blame) { <p class="blame">{blame}</p> }
 }
 
 // On a narrow screen the verdict is out of sight while choices are made, so this repeats it there.
