@@ -20,3 +20,12 @@ test "the chart follows her along a leg" {
     expect tab.attribute(css(".position"), "cx") == east
   }
 }
+
+test "a refusal puts her back at the first port" {
+  tab = open_tab("/")
+  tab.click("Route")
+  tab.type("Moment of the voyage", "350")
+  tab.type("Fuel at Port Sorrel", "No fuel")
+  expect tab.texts(css(".viewer h2")) == ["Waiting at Port Sorrel"]
+  expect tab.attribute(css(".position"), "cx") == "480"
+}
