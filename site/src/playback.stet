@@ -17,7 +17,11 @@ pub live limit_tick = if desk.outcome is :offered(offer) {
   0
 }
 
-pub live tick = min(@chosen else @limit_tick, @last_tick)
+pub live tick = if desk.outcome is :offered(_) {
+  min(@chosen else @limit_tick, @last_tick)
+} else {
+  0
+}
 
 pub live frame = match desk.outcome {
   :offered(offer) => frames.at_tick(desk.plan, offer, @tick)
