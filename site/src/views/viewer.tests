@@ -30,6 +30,13 @@ test "ore lies low in the holds, and a closed one is marked" {
   expect (tab.attribute(css(".hold:last-child .level"), "style") else "").contains("scaleY(0.379)")
 }
 
+test "the holds add up to the cargo while she's loading" {
+  tab = open_tab("/")
+  tab.type("Moment of the voyage", "23")
+  expect tab.texts(css(".readings dd"))[2] == "7,935 t"  // 23% of 34,501 t.
+  expect tab.texts(css(".hold .tons")) == ["1,327 t", "1,700 t", "1,700 t", "1,701 t", "1,507 t"]
+}
+
 test "each stage says what moved her, and by how much" {
   tab = open_tab("/")
   tab.type("Moment of the voyage", "0")
