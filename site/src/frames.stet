@@ -1,7 +1,9 @@
 // What the side view shows at each tick of a voyage. At a stage it's exactly what the offer has,
 // and between two stages it's blended for the eye.
+import ./rules/holds
 import ./rules/limits { Stage }
 import ./rules/offer { Condition, Offer }
+import ./rules/promises
 import ./rules/voyage { Voyage }
 import ./rules/water { Water }
 import ./words
@@ -45,6 +47,10 @@ pub fn tick_of(stage: Stage) -> Int { stage.index * ticks_per_stage }
 pub fn last_tick(voyage: Voyage) -> Int { (2 * voyage.calls.size - 1) * ticks_per_stage }
 
 pub fn at_tick(voyage: Voyage, made: Offer, tick: Size) -> Frame {
+  claim if promises.fits_everywhere(voyage, made) {
+    holds.is_stowed(voyage.holds(), voyage.stowage, result.cargo, result.stowed)
+  }
+
   (stage, percent) = (Stage { index: tick / ticks_per_stage }, tick % ticks_per_stage)
   from = at_stage(voyage, stage, made.conditions[stage.index])
   if percent == 0 { return from }
