@@ -28,6 +28,7 @@ The load:
 - The offered load is a whole number of tons, and at least one.
 - On arrival at every port and on leaving it, no hold has more than its volume or its floor allows, a closed hold has nothing, the ship is within her load line, and her draft plus the keel clearance is within the entered depth.
 - Each of those drafts is the least whole centimeter that floats the ship, her cargo and her fuel in that port's water. A lighter ship never floats deeper, and fresher water never floats her higher.
+- At every moment of the side view, the holds' tons add up to the cargo that's aboard, and no hold has more than it can take.
 - The tons loaded and the tons discharged each add up to the load. Cargo moves only at ports that are set to move it, and each of them moves its share, give or take less than a ton.
 - Any larger load, with the same choices of fuel and shares, breaks the limit that the offer names. If limits tie, it names the holds, or else the one that she meets first, with the load line before the depth.
 

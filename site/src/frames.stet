@@ -71,13 +71,14 @@ fn in_port(voyage: Voyage, from: Frame, to: Frame, percent: Int) -> Frame {
     :no_cargo => if to.fuel > from.fuel { "Refueling" } else { "Calling" }
   }
 
+  cargo = blend(from.cargo, to.cargo, percent)
   Frame {
     ..from,
     title: "{doing} at {call.port.title}",
     draft_cm: blend(from.draft_cm, to.draft_cm, percent),
-    cargo: blend(from.cargo, to.cargo, percent),
+    cargo,
     fuel: blend(from.fuel, to.fuel, percent),
-    stowed: List.filled_by(from.stowed.size, at => blend(from.stowed[at], to.stowed[at], percent)),
+    stowed: holds.stow(voyage.holds(), voyage.stowage, cargo),
   }
 }
 
