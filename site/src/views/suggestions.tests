@@ -34,6 +34,15 @@ test "it says so when nothing helps" {
   expect tab.has_text(css(".findings"), "None of the usual changes helps")
 }
 
+test "a short detour isn't said to cost no time" {
+  tab = open_tab("/")
+  for button in ["Route", "Remove Miller’s Reach", "Remove Halfway Rock"] { tab.click(button) }
+
+  // That's 3,772 miles and not 3,760, which takes nearly an hour longer.
+  expect tab.texts(css(".suggestions li > span"))
+    .has("Stop for fuel at Halfway Rock Under 0.1 more days at sea")
+}
+
 test title {
   :refuel(:amberly, :no_fuel)    => "Take no fuel at Amberly"
   :refuel(:amberly, :fill_tanks) => "Fill the tanks at Amberly"
