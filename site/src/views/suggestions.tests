@@ -1,5 +1,8 @@
 import test_tabs { css, open_tab }
 import ../helpers { verdict }
+import ../rules/model
+import ../rules/ports { Port }
+import ../rules/samples
 
 with test_tabs
 
@@ -41,6 +44,20 @@ test "a short detour isn't said to cost no time" {
   // That's 3,772 miles and not 3,760, which takes nearly an hour longer.
   expect tab.texts(css(".suggestions li > span"))
     .has("Stop for fuel at Halfway Rock Under 0.1 more days at sea")
+}
+
+test "a change is said to cost no time just when it doesn't" (seed: u32) {
+  stops = Port.all.map(port => Change.stop_for_fuel(port))
+  for planned in samples.voyages(seed) {
+    for change in stops + [Change.slow_to(9.0), :open_holds] {
+      var other = copy planned
+      advice.apply(edit other, change)
+      is_longer =
+        model.miles(other) * planned.knots.units > model.miles(planned) * other.knots.units
+      said = price(planned, Suggestion { change, voyage: other, load: 1 })
+      expect (said == "No more time at sea") == not is_longer
+    }
+  }
 }
 
 test title {
