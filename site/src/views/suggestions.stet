@@ -60,6 +60,10 @@ fn title(change: Change) -> Text {
 // What the operator gives up, or has to arrange, for a suggestion.
 fn price(voyage: Voyage, suggestion: Suggestion) -> Text {
   if suggestion.change is :deepen(_, _) { return "Only if a tide or another berth really has it" }
-  extra = suggestion.voyage.days_at_sea() - voyage.days_at_sea()
-  if extra > 0.0 { "{extra} more days at sea" } else { "No more time at sea" }
+  other = suggestion.voyage
+  is_longer = other.miles() * voyage.knots.units > voyage.miles() * other.knots.units
+  if not is_longer { return "No more time at sea" }
+
+  extra = other.days_at_sea() - voyage.days_at_sea()
+  if extra > 0.0 { "{extra} more days at sea" } else { "Under 0.1 more days at sea" }
 }
