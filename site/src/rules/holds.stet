@@ -30,7 +30,7 @@ pub spec fn are_closed(holds: [Hold], closed: [Int]) -> Bool {
 }
 
 // Each pair is a hold's volume and what its floor can bear.
-fn sizes(vessel: Vessel) -> List<(u16, u16)> {
+pub fn sizes(vessel: Vessel) -> List<(u16, u16)> {
   match vessel {
     :little_tern => [(3_300, 3_200), (4_200, 4_100), (3_900, 3_800)]
     :marigold => [(8_200, 8_000), (10_500, 9_800), (10_500, 9_800), (10_500, 9_800), (9_300, 8_800)]

@@ -68,6 +68,7 @@ pub data Voyage is Json {
 }
 
 pub fn Voyage.holds(self) -> List<Hold> {
+  claim result.map(hold => (hold.volume, hold.floor_tons)) == holds.sizes(@vessel)
   claim holds.are_closed(result, @closed_holds)
 
   holds.of(@vessel, @closed_holds)
