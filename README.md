@@ -43,13 +43,13 @@ Refusals and advice:
 
 - A voyage is refused only for a fault that it has: no loading or no discharge, the two out of order, too much or too little fuel, every hold closed, or a limit that leaves no room for one ton. An early discharge or a shortage of fuel is named at the first call where it happens.
 - Each limit in the ranking allows exactly the tons beside it, and the tightest comes first.
-- Each suggestion's voyage offers exactly the load that it says, which is more than the present one. The greatest comes first.
+- Each suggestion's voyage offers exactly the load that it says, which is more than the present one. The greatest comes first, and finding them never panics.
 
 **Where the proofs stop:**
 
 - They take the tables of ships, holds, ports and water as given.
 - They end at the figures. No claim says what the page writes or draws from those, or that a field changes the right part of the voyage.
-- Those on the blame, the ranking, the suggestions and how drafts compare cover calls that return. That those never panic is only tested.
+- Those on the blame, the ranking, the side view and how drafts compare cover calls that return. That those never panic is only tested.
 
 **Only tested.** A separate plain model sails generated voyages, which cover the whole range of every figure and reach each kind of offer and refusal that this fleet can get. Besides the offer, these are compared with it:
 

@@ -21,6 +21,7 @@ pub data Suggestion { change: Change, voyage: Voyage, load: Int }
 
 // The best change of each kind that helps at all, with the greatest load first.
 pub fn suggest(voyage: Voyage) -> List<Suggestion> {
+  claim never panics
   claim every it in result { offer.fit(it.voyage).load() == it.load }
   claim every it in result { it.load > (offer.fit(voyage).load() else 0) }
   claim every at in 1..result.size { result[at - 1].load >= result[at].load }
@@ -37,6 +38,8 @@ pub fn suggest(voyage: Voyage) -> List<Suggestion> {
 }
 
 fn candidates(voyage: Voyage) -> List<List<Change>> {
+  claim never panics
+
   calls = voyage.calls
   working = calls.filter(call => call.work != :no_cargo)
   [
@@ -57,6 +60,7 @@ fn candidates(voyage: Voyage) -> List<List<Change>> {
 }
 
 fn try_change(take voyage: Voyage, change: Change) -> Suggestion? {
+  claim never panics
   claim if result is some(it) { offer.fit(it.voyage).load() == it.load }
 
   apply(edit voyage, change)
@@ -66,6 +70,8 @@ fn try_change(take voyage: Voyage, change: Change) -> Suggestion? {
 
 // A change to a call that the voyage doesn't have does nothing.
 pub fn apply(edit voyage: Voyage, change: Change) {
+  claim never panics
+
   match change {
     :refuel(port, choice) => routing.change_call(edit voyage, port, call => call.refuel = choice)
     :stop_for_fuel(port) => routing.add_fuel_stop(edit voyage, port)
