@@ -42,7 +42,7 @@ The fuel:
 Refusals and advice:
 
 - A voyage is refused only for a fault that it has: no loading or no discharge, the two out of order, too much or too little fuel, every hold closed, or a limit that leaves no room for one ton. An early discharge or a shortage of fuel is named at the first call where it happens.
-- Each limit in the ranking allows exactly the tons beside it, and the tightest comes first.
+- Each limit in the ranking allows exactly the tons beside it, and the tightest comes first. A load that's within every row breaks no limit.
 - Each suggestion's voyage offers exactly the load that it says, which is more than the present one. The greatest comes first, and finding them never panics.
 
 **Where the proofs stop:**
@@ -53,7 +53,7 @@ Refusals and advice:
 
 **Only tested.** A separate plain model sails generated voyages, which cover the whole range of every figure and reach each kind of offer and refusal that this fleet can get. Besides the offer, these are compared with it:
 
-- that the ranking leaves out no limit, and has each once;
+- that the ranking leaves out none of the looser limits, and has each once;
 - that a suggestion makes just the change that it names, and that each kind of change that helps is there at its best;
 - the figures of the speed table and the sheet, those of the side view at each call, and the words for a depth, the load line or a port that's too shallow.
 

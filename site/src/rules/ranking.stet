@@ -9,14 +9,35 @@ pub fn rank(voyage: Voyage, offer: Offer) -> List<Limit> {
   require offer.tanks.size == voyage.calls.size
   claim every limit in result { is_true(voyage, offer, limit) }
   claim every at in 1..result.size { result[at - 1].tons <= result[at].tons }
+  claim covers(voyage, offer, result, :holds)
+  claim every index in 0..2 * voyage.calls.size {
+    covers(voyage, offer, result, :load_line(Stage { index }))
+      and covers(voyage, offer, result, :depth(Stage { index }))
+  }
 
   var groups: List<List<Cause>> = [[:holds]]
-  groups.push(List.filled_by(offer.conditions.size, index => Cause.load_line(Stage { index })))
+  groups.push(List.filled_by(2 * voyage.calls.size, index => Cause.load_line(Stage { index })))
   for call in 0..voyage.calls.size {
+    invariant groups.size == call + 2 and groups[0].has(:holds)
+    invariant every index in 0..2 * voyage.calls.size { groups[1].has(:load_line(Stage { index })) }
+    invariant every index in 0..2 * call { groups[2 + index / 2].has(:depth(Stage { index })) }
+
     groups.push([:depth(Stage { index: 2 * call }), :depth(Stage { index: 2 * call + 1 })])
   }
 
   found = groups.filter_map(causes => tightest_of(voyage, offer, causes))
+  prove every causes in groups {
+    every cause in causes { covers(voyage, offer, found, cause) }
+  }
+
+  prove every index in 0..2 * voyage.calls.size {
+    covers(voyage, offer, found, :load_line(Stage { index }))
+      and covers(voyage, offer, found, :depth(Stage { index }))
+  } by {
+    prove groups[1].has(:load_line(Stage { index }))
+    prove groups[2 + index / 2].has(:depth(Stage { index }))
+  }
+
   found.sorted_by(limit => (limit.tons, limit.cause != offer.cause))
 }
 
@@ -26,9 +47,21 @@ pub spec fn is_true(voyage: Voyage, offer: Offer, limit: Limit) -> Bool {
   limits.comes_before(limit.cause, stages) and limits.is_exact(voyage, offer.tanks, limit)
 }
 
+// Whether any load that breaks this limit is over one of the rows.
+pub spec fn covers(voyage: Voyage, offer: Offer, rows: [Limit], cause: Cause) -> Bool {
+  every load: Size {
+    limits.respects(voyage, offer.tanks, cause, load) or any row in rows { row.tons < load }
+  }
+}
+
 fn tightest_of(voyage: Voyage, offer: Offer, causes: [Cause]) -> Limit? {
   require offer.tanks.size == voyage.calls.size
   claim if result is some(limit) { is_true(voyage, offer, limit) }
+  claim every cause in causes {
+    every load: Size {
+      load > (result?.tons else load) or limits.respects(voyage, offer.tanks, cause, load)
+    }
+  }
 
   found = causes.filter_map(
     cause => limits.allowed_by(voyage, offer.tanks, cause).map(tons => Limit { cause, tons })
