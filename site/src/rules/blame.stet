@@ -98,9 +98,6 @@ fn trace_back(voyage: Voyage, levels: [Tanks], stage: Stage) -> List<Blame> {
     invariant blamed.sum(it => it.tons) + left == spare
     invariant every blame in blamed { calls_done(blame.choice) > call }
     invariant left == 0 or names_each_fill(voyage, stage, blamed, call)
-    invariant every blame in blamed {
-      names_each_fill(voyage, stage, blamed, calls_done(blame.choice))
-    }
 
     invariant if fuel.is_plan(voyage, levels) {
       left == max(

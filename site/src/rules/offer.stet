@@ -61,6 +61,7 @@ pub fn fit(voyage: Voyage) -> Outcome {
   proof an_open_hold_has_room(voyage)
   if limit.tons < 1 { return :refused(:no_room(limit.cause)) }
 
+  // The holds bound the load, so dividing it among the ports can't overflow.
   proof holds.room_is_bounded(voyage.holds(), voyage.stowage)
   prove limit.tons <= holds.room_in(voyage.holds(), voyage.stowage)
   handled = shares.handle(voyage.calls, limit.tons)
