@@ -9,6 +9,11 @@ It's written in Stet, whose pages are experimental. It has been tried only in Ch
     stet prove          # proves the claims
     stet release        # writes the site to site/dist
 
+## Open questions for the owner
+
+- **May she refuel before she discharges?** The page takes it that she doesn't, and the sheet says so. If she did, she could break a depth limit in port: filling first at Miller's Reach, in the first example, puts her 28 cm too deep. Allowing for that would lower such offers.
+- **Should a port keep the depth and water that were entered for it?** Now a port that's replaced or removed comes back with its usual figures, which may be deeper, and a ship comes back with every hold open. Down and then Up in a port's menu is enough to do it. Only Undo restores them.
+
 ## Using it
 
 1. Start from an example along the top. Each meets a different kind of limit.
@@ -37,7 +42,7 @@ The fuel:
 - Fuel is never below the reserve or above what the tanks hold, on any arrival or departure.
 - A leg is the straight line between its ports, to the nearest mile. Its burn is the least whole number of tons that covers those miles at the chosen speed, with the weather margin.
 - Each call takes exactly the fuel that its choice says. "Just enough" leaves her short only if her tanks were full. If it takes any fuel, she has none to spare at the next fuel stop, or the end.
-- Spare fuel is blamed where her weight limits the load, and where a port is too shallow but would take a load of one ton without it. The choices that are blamed add up to all the spare fuel that's aboard there. Each is the starting fuel or an earlier fill, and is blamed for no more than it brought. Every fill between a blamed choice and that point is named too, since it would put the fuel back.
+- Spare fuel is blamed where her weight limits the load, and where she's refused for a depth that a load of one ton would pass without it. The choices that are blamed add up to all the spare fuel that's aboard there. Each is the starting fuel or an earlier fill, and is blamed for no more than it brought. Every fill between a blamed choice and that point is named too, since it would put the fuel back.
 
 Refusals and advice:
 
@@ -55,13 +60,14 @@ Refusals and advice:
 
 - that the ranking leaves out none of the looser limits, and has each once;
 - that a suggestion makes just the change that it names, and that each kind of change that helps is there at its best;
+- whether a change costs any time at sea;
 - the figures of the speed table and the sheet, those of the side view at each call, and the words for a depth, the load line or a port that's too shallow.
 
-On the same voyages, giving up each blamed choice in turn has to lighten her by just its tons.
+On the same voyages, giving up each blamed choice in turn has to lighten her by just its tons. Undo and Redo are compared with a plain list, over one drawn series of changes.
 
-Worked examples test the rest: how evenly the holds are filled, editing the route, the other words and the drawings, and the page's fields, playback, saving and Undo.
+Worked examples test the rest: how evenly the holds are filled, editing the route, the other words and the drawings, and the page's fields, playback and saving, with another tab too.
 
-**Checked as the page runs:** a typed or saved figure has to be in its range, and a route has to have two to ten different ports.
+**Checked as the page runs:** a typed or saved figure has to be in its range, and a route has to have two to ten different ports. A saved hold number that the ship doesn't have is ignored.
 
 The printed layout and the colors were only looked at.
 
