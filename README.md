@@ -11,7 +11,6 @@ It's written in Stet, whose pages are experimental. It has been tried only in Ch
 
 ## Open questions for the owner
 
-- **May she refuel before she discharges?** The page takes it that she doesn't, and the sheet says so. If she did, she could break a depth limit in port: filling first at Miller's Reach, in the first example, puts her 28 cm too deep. Allowing for that would lower such offers.
 - **Should a port keep the depth and water that were entered for it?** Now a port that's replaced or removed comes back with its usual figures, which may be deeper, and a ship comes back with every hold open. Down and then Up in a port's menu is enough to do it. Only Undo restores them.
 
 ## Using it
@@ -71,14 +70,15 @@ Worked examples test the rest: how evenly the holds are filled, editing the rout
 
 The printed layout and the colors were only looked at.
 
-## What was decided where the brief is silent
+## The rules where the brief is silent
 
 - Tons are metric, and miles are nautical. Legs are straight lines on the chart.
 - A voyage has one cargo and two to ten different ports. All the loading comes before any discharge, and ports that do the same work divide it by their shares.
 - A port's depth is the depth of its water. The keel clearance comes off that, so set it to 0 if your figures are draft limits.
 - The load line limits her weight, so its mark may go under in fresh water. There are no seasonal zones.
 - She floats level, with no ballast. Trim and stability aren't worked out, and the side view exaggerates heights.
-- The engine's daily burn goes with the cube of the speed. Nothing is burned in port, and she discharges before she refuels.
+- The engine's daily burn goes with the cube of the speed. Nothing is burned in port.
+- She discharges before she refuels, and the sheet says so. Offers don't allow for the other order, which could put her too deep in port.
 - "Just enough" fuel reaches the next call that takes fuel, or the end, with the reserve, if the tanks can hold that much.
 - Spare fuel is what she has beyond that, or beyond the reserve as she arrives to refuel. It's taken to be the last fuel that came aboard, so several choices can share the blame, the latest first. Shedding it may gain less cargo than its weight, if another limit is close.
 - The suggestions are the best of each of these single changes, and no search for the best voyage: another choice of fuel at one call, an added fuel stop, starting with the reserve or with full tanks, 2 knots slower, every hold open, 0.30 m more at one port, two neighboring cargo calls swapped, and another ship. If two of a kind give the same load, the shorter voyage wins.
