@@ -1,0 +1,76 @@
+// The figures that were entered for a port, a ship or a cargo are still there when it comes back.
+import test_tabs { BrowserTab, css, open_tab, role }
+import ./helpers { enter, verdict }
+
+with test_tabs
+
+fn open_route() -> BrowserTab {
+  tab = open_tab("/")
+  tab.click("Route")
+  tab
+}
+
+fn add_port(tab: BrowserTab, port: Str) {
+  tab.click("Add a port")
+  tab.click(role(:menuitem, port))
+}
+
+fn depth_and_water(tab: BrowserTab, port: Str) -> Text {
+  "{tab.value("Depth at {port}")} {tab.value("Water at {port}")}"
+}
+
+test "Down and then Up in a port's menu keeps its depth" {
+  tab = open_route()
+  enter(tab, "Depth at Tamsin Bay", "9.50")
+  expect verdict(tab)[0] == "31,048 t"
+  tab.press_in("Change Tamsin Bay", "down")
+  expect tab.is_focused("Change Cape Lantern")
+  tab.press("up")
+  expect verdict(tab) == ["31,048 t", "Depth at Tamsin Bay"]
+}
+
+test "a replaced port keeps its depth and water through a reload, and passes them to no other" {
+  tab = open_route()
+  enter(tab, "Depth at Tamsin Bay", "9.50")
+  tab.type("Water at Tamsin Bay", "Fresh")
+  expect verdict(tab)[0] == "30,048 t"
+  tab.type("Change Tamsin Bay", "Cape Lantern")
+  expect depth_and_water(tab, "Cape Lantern") == "15.50 salt"
+  expect tab.value("Share at Cape Lantern") == "20" and verdict(tab)[0] == "34,501 t"
+
+  tab.reload()
+  tab.click("Route")
+  tab.type("Change Cape Lantern", "Tamsin Bay")
+  expect depth_and_water(tab, "Tamsin Bay") == "9.50 fresh"
+  expect verdict(tab) == ["30,048 t", "Depth at Tamsin Bay"]
+}
+
+test "a removed port keeps the depth that an example gave it" {
+  tab = open_route()
+  tab.click("Remove Miller’s Reach")
+  add_port(tab, "Miller’s Reach")
+  expect depth_and_water(tab, "Miller’s Reach") == "9.00 fresh"
+}
+
+test "a fuel stop isn't suggested at a port that was said to be too shallow" {
+  tab = open_route()
+  tab.click("Remove Miller’s Reach")
+  enter(tab, "Depth at Halfway Rock", "9.50")
+  tab.click("Remove Halfway Rock")
+  expect verdict(tab)[0] == "37,956 t"
+  expect tab.texts(css(".suggestions li", showing: "Stop for fuel"))
+    == ["Stop for fuel at Saint Odile 0.6 more days at sea +125 t Apply"]
+  add_port(tab, "Halfway Rock")
+  expect tab.value("Depth at Halfway Rock") == "9.50" and verdict(tab)[0] == "30,943 t"
+}
+
+test "an example replaces the kept figures, and Undo brings them back" {
+  tab = open_route()
+  enter(tab, "Depth at Tamsin Bay", "9.50")
+  tab.type("Change Tamsin Bay", "Cape Lantern")
+  tab.click("A shallow river")
+  expect tab.value("Depth at Tamsin Bay") == "12.50" and verdict(tab)[0] == "34,501 t"
+  tab.click("Undo")
+  tab.type("Change Cape Lantern", "Tamsin Bay")
+  expect tab.value("Depth at Tamsin Bay") == "9.50" and verdict(tab)[0] == "31,048 t"
+}
