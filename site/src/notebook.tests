@@ -1,0 +1,132 @@
+// An operator works the page at random, and notes each figure that they enter. The page has to
+// agree with that notebook after every step.
+import random { Rng }
+import test_tabs { BrowserTab, css, open_tab, role, wait }
+import ./helpers { enter }
+import ./rules/cargoes { Hundredths }
+import ./rules/examples { Example }
+import ./rules/ports { Port }
+import ./rules/water { Water }
+
+with test_tabs
+
+// This maps a field's label to what was last put in it.
+type Notebook = Map<Text, Text>
+
+fn notebook_of(example: Example) -> Notebook {
+  var notebook = Map<Text, Text>()
+  for port in Port.all {
+    notebook["Depth at {port.title}"] = "{port.depth}"
+    notebook["Water at {port.title}"] = port.water.name
+  }
+
+  if example == :shallow_river { notebook["Depth at Miller’s Reach"] = "9.00" }
+  notebook
+}
+
+fn ports_called(tab: BrowserTab) -> List<Port> {
+  called = tab.texts(css(".chart .called text"))
+  Port.all.filter(port => called.has(port.title))
+}
+
+fn expect_agreement(tab: BrowserTab, notebook: Notebook) {
+  tab.click("Route")
+  for port in ports_called(tab) {
+    for field in ["Depth at {port.title}", "Water at {port.title}"] {
+      expect (field, tab.value(field)) == (field, notebook[field])
+    }
+  }
+}
+
+type Edit = depth | water | replace_port | remove_port | add_from_menu | add_from_chart | suggestion
+
+fn make_edit(tab: BrowserTab, edit notebook: Notebook, edit rng: Rng) {
+  tab.click("Route")
+  called = ports_called(tab)
+  port = called[rng.below(called.size)].title
+
+  // Choosing among few ports makes each come back often.
+  unused = Port.all.reversed().filter(other => not called.has(other))
+  other = unused.get(rng.below(2))?.title
+  match Edit.all[rng.below(Edit.all.size)] {
+    :depth => {
+      notebook["Depth at {port}"] = "{Hundredths.units(rng.between(700, 1_400))}"
+      enter(tab, "Depth at {port}", notebook["Depth at {port}"])
+      tab.press("tab")
+    }
+    :water => {
+      water = Water.all[rng.below(Water.all.size)]
+      notebook["Water at {port}"] = water.name
+      tab.type("Water at {port}", water.label)
+    }
+    :replace_port => tab.type("Change {port}", other else return)
+    :remove_port => if called.size > 2 { tab.click("Remove {port}") }
+    :add_from_menu => if other is some(title) {
+      tab.click("Add a port")
+      tab.click(role(:menuitem, title))
+    }
+    :add_from_chart => tab.press_in("Add {other else return}", "enter")
+    :suggestion => apply_a_suggestion(tab, edit notebook, edit rng)
+  }
+}
+
+fn apply_a_suggestion(tab: BrowserTab, edit notebook: Notebook, edit rng: Rng) {
+  offered = tab.texts(css(".suggestions li > span"))
+  if offered.is_empty() { return }
+
+  at = rng.below(offered.size)
+  if offered[at].words().list() is ["Find", depth, ..] {
+    port = Port.all.first_where(it => offered[at].contains(it.title)) else panic("it names a port")
+    notebook["Depth at {port.title}"] = depth
+  }
+
+  tab.click(css(".suggestions li:nth-child({at + 1}) button"))
+}
+
+test "a figure changes only by an entry, a suggestion that names it, an example, Undo or Redo" {
+  set_time_limit(120s)
+  var rng = random.new(each(1, 2, 3))
+  var tab = open_tab("/"), other_tab = open_tab("/")
+
+  // These are the notebooks that Undo and Redo can reach.
+  var history: List<Notebook> = [notebook_of(:shallow_river)]
+  var at = 0
+  for _ in 0..50 {
+    var notebook = copy history[at]
+    saved = tab.stored(:local, "voyage")
+    match rng.below(20) {
+      0 | 1 => if at > 0 {
+        tab.click("Undo")
+        at -= 1
+      }
+      2 | 3 => if at < history.size - 1 {
+        tab.click("Redo")
+        at += 1
+      }
+      4 | 5 => {
+        // Either way, there's nothing left to undo.
+        if rng.chance(0.5) { tab.reload() } else { (tab, other_tab) = (other_tab, tab) }
+        wait(100ms)
+        history = [notebook]
+        at = 0
+      }
+      step => {
+        if step == 6 {
+          example = Example.all[rng.below(Example.all.size)]
+          tab.click(example.label)
+          notebook = notebook_of(example)
+        } else {
+          make_edit(tab, edit notebook, edit rng)
+        }
+
+        if tab.stored(:local, "voyage") != saved {
+          at += 1
+          history.truncate(at)
+          history.push(notebook)
+        }
+      }
+    }
+
+    expect_agreement(tab, history[at])
+  }
+}
