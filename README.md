@@ -9,10 +9,6 @@ It's written in Stet, whose pages are experimental. It has been tried only in Ch
     stet prove          # proves the claims
     stet release        # writes the site to site/dist
 
-## Open questions for the owner
-
-- **Should a port keep the depth and water that were entered for it?** Now a port that's replaced or removed comes back with its usual figures, which may be deeper, and a ship comes back with every hold open. Down and then Up in a port's menu is enough to do it. Only Undo restores them.
-
 ## Using it
 
 1. Start from an example along the top. Each meets a different kind of limit.
@@ -20,7 +16,9 @@ It's written in Stet, whose pages are experimental. It has been tried only in Ch
 3. Press **Sail the voyage**, or drag along the timeline, to watch her rise as fuel burns and sink in fresh water. The round window magnifies her draft marks.
 4. Below the ship, see what each limit allows, apply a change that would lift the load, and print the preliminary voyage sheet.
 
-The voyage is kept in the browser. Undo goes back as far as the last reload, or another tab's last change. Each drag of the speed slider is one step, and so is a run of keys on it.
+Each port keeps the depth and water that you enter, whether or not she calls there. They apply whenever it comes back, and suggestions are worked out with them. One that you've never changed has its usual figures. Changing a call's port keeps the call's work, share and fuel choice.
+
+The voyage is kept in the browser, with all those figures. Opening an example replaces them with its own. Undo goes back as far as the last reload, or another tab's last change. Each drag of the speed slider is one step, and so is a run of keys on it.
 
 ## The rules, and how they're checked
 

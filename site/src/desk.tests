@@ -1,6 +1,8 @@
+import json
 import random
 import test_tabs { BrowserTab, css, open_tab, wait }
 import ./helpers { enter, verdict }
+import ./rules/ports { Depth, Port }
 
 with test_tabs
 
@@ -51,10 +53,17 @@ test "a saved voyage that breaks the rules is set aside, and the page says so" {
   }
 }
 
+// What another tab would store, on entering this depth.
+fn stored_with(tab: BrowserTab, port: Port, depth: Depth) -> Text {
+  var theirs = json.decode<Voyage>(tab.stored(:local, "voyage") else panic("nothing was saved"))
+  theirs.figures.set_depth(port, depth)
+  json.encode(theirs)
+}
+
 test "Undo doesn't erase another tab's voyage that this tab hasn't heard of" {
   tab = open_tab("/")
   tab.click("Light oats")
-  theirs = tab.stored(:local, "voyage")?.replace("11.50", "5.25")
+  theirs = stored_with(tab, :northwick, 5.25)
   tab.store(:local, "voyage", theirs, is_heard: false)
   tab.click("Undo")
   expect tab.stored(:local, "voyage") == theirs
@@ -82,7 +91,7 @@ test "no control loses a depth that was saved while this tab wasn't listening" {
   control = each(Control.all)
   tab = open_tab("/")
   for button in ["Too much fuel", "Oats", "Undo"] { tab.click(button) }
-  theirs = tab.stored(:local, "voyage")?.replace("15.50", "12.34")
+  theirs = stored_with(tab, :cape_lantern, 12.34)
   tab.store(:local, "voyage", theirs, is_heard: false)
 
   // Only an example is meant to replace the whole voyage.

@@ -31,7 +31,7 @@ pub fn at_stage(voyage: Voyage, stage: Stage, condition: Condition) -> Frame {
     cargo: condition.cargo,
     fuel: condition.fuel,
     stowed: condition.stowed,
-    density: voyage.calls[stage.call()].water.density,
+    density: voyage.water_at(stage.call()).density,
     call: stage.call(),
   }
 }

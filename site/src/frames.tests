@@ -6,7 +6,7 @@ test "between stages she's never shown too deep for a port, or under her reserve
     :offered(made) = offer.fit(planned) else continue
     for tick in 0..=last_tick(planned) by 20 {
       frame = at_tick(planned, made, tick)
-      deepest = planned.calls[frame.call].depth.units - planned.clearance.units
+      deepest = planned.depth_at(frame.call).units - planned.clearance.units
       expect frame.fuel >= planned.reserve
       expect frame.astern != 0 or frame.draft_cm <= deepest
     }
@@ -19,7 +19,7 @@ test "at each stage she's shown as the model has her" (seed: u32) {
     log = model.sail(planned, made.load) else panic("the voyage has an offer")
     for index, aboard in log {
       (frame, water) =
-        (at_tick(planned, made, index * ticks_per_stage), planned.calls[index / 2].water)
+        (at_tick(planned, made, index * ticks_per_stage), planned.water_at(index / 2))
       expect frame.call == index / 2 and frame.astern == 0 and frame.density == water.density
       expect frame.cargo == aboard.cargo and frame.stowed.sum() == aboard.cargo
       expect frame.fuel == aboard.fuel and frame.draft_cm == model.draft_cm(planned, aboard, water)

@@ -1,6 +1,7 @@
 // The figures that were entered for a port, a ship or a cargo are still there when it comes back.
-import test_tabs { BrowserTab, css, open_tab, role }
+import test_tabs { BrowserTab, css, open_blank_tab, open_tab, role }
 import ./helpers { enter, verdict }
+import ./rules/voyage_v1
 
 with test_tabs
 
@@ -48,6 +49,18 @@ test "a replaced port keeps its depth and water through a reload, and passes the
 test "a removed port keeps the depth that an example gave it" {
   tab = open_route()
   tab.click("Remove Miller’s Reach")
+  add_port(tab, "Miller’s Reach")
+  expect depth_and_water(tab, "Miller’s Reach") == "9.00 fresh"
+}
+
+test "a voyage that was saved in the first form has its figures kept too" {
+  tab = open_blank_tab()
+  tab.store(:local, "voyage", voyage_v1.shallow_river.replace("wheat", "corn"))
+  tab.visit("/")
+  expect tab.texts(css(".load, .goods")) == ["34,501 t", "of corn"]
+  for button in ["Route", "Remove Miller’s Reach"] { tab.click(button) }
+  tab.reload()
+  tab.click("Route")
   add_port(tab, "Miller’s Reach")
   expect depth_and_water(tab, "Miller’s Reach") == "9.00 fresh"
 }

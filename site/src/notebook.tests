@@ -30,18 +30,20 @@ fn ports_called(tab: BrowserTab) -> List<Port> {
 }
 
 fn expect_agreement(tab: BrowserTab, notebook: Notebook) {
-  tab.click("Route")
-  for port in ports_called(tab) {
-    for field in ["Depth at {port.title}", "Water at {port.title}"] {
-      expect (field, tab.value(field)) == (field, notebook[field])
-    }
+  screen = tab.screen()
+  var fields_seen = 0
+  for label, noted in notebook {
+    (_, some(rest)) = screen.cut_text("<{label}: \"") else continue
+    expect "{label}: {rest.cut('"').0}" == "{label}: {noted}"
+    fields_seen += 1
   }
+
+  expect fields_seen == 2 * ports_called(tab).size
 }
 
 type Edit = depth | water | replace_port | remove_port | add_from_menu | add_from_chart | suggestion
 
 fn make_edit(tab: BrowserTab, edit notebook: Notebook, edit rng: Rng) {
-  tab.click("Route")
   called = ports_called(tab)
   port = called[rng.below(called.size)].title
 
@@ -87,6 +89,7 @@ test "a figure changes only by an entry, a suggestion that names it, an example,
   set_time_limit(120s)
   var rng = random.new(each(1, 2, 3))
   var tab = open_tab("/"), other_tab = open_tab("/")
+  for it in [tab, other_tab] { it.click("Route") }
 
   // These are the notebooks that Undo and Redo can reach.
   var history: List<Notebook> = [notebook_of(:shallow_river)]
@@ -107,6 +110,7 @@ test "a figure changes only by an entry, a suggestion that names it, an example,
         // Either way, there's nothing left to undo.
         if rng.chance(0.5) { tab.reload() } else { (tab, other_tab) = (other_tab, tab) }
         wait(100ms)
+        tab.click("Route")
         history = [notebook]
         at = 0
       }

@@ -47,16 +47,16 @@ pub fn calls(voyage: Voyage, offer: Offer) -> List<CallRow> {
 }
 
 fn call_row(voyage: Voyage, offer: Offer, at: Int) -> CallRow {
-  call = voyage.calls[at]
+  depth = voyage.depth_at(at)
   (arrival, departure) = (offer.conditions[2 * at], offer.conditions[2 * at + 1])
   CallRow {
-    port: call.port.title,
+    port: voyage.calls[at].port.title,
     miles: if at == 0 { "–" } else { voyage.miles_to(at).with_commas() },
     cargo: moved(offer.handled[at]),
     fuel: "{arrival.fuel.with_commas()} → {tons(departure.fuel)}",
     draft: "{meters(arrival.draft_cm)} → {meters(departure.draft_cm)}",
-    depth: "{call.depth} m {call.water.name}",
-    under_keel: meters(call.depth.units - max(arrival.draft_cm, departure.draft_cm)),
+    depth: "{depth} m {voyage.water_at(at).name}",
+    under_keel: meters(depth.units - max(arrival.draft_cm, departure.draft_cm)),
     is_limit: offer.limiting_stage().call() == at,
   }
 }

@@ -40,8 +40,9 @@ test "each call's row is the model's, and leaves the clearance under her keel" (
     expect rows.size == planned.calls.size
     for at, call in planned.calls {
       (before, after) = (log[2 * at], log[2 * at + 1])
-      draft_in = model.draft_cm(planned, before, call.water)
-      draft_out = model.draft_cm(planned, after, call.water)
+      (depth, water) = (planned.figures.depth(call.port), planned.figures.water(call.port))
+      draft_in = model.draft_cm(planned, before, water)
+      draft_out = model.draft_cm(planned, after, water)
       sign = if call.work == :load { "+" } else { "−" }
       handled = (after.cargo - before.cargo).abs()
       expect figure_in(rows[at].under_keel) >= planned.clearance.units
@@ -55,8 +56,8 @@ test "each call's row is the model's, and leaves the clearance under her keel" (
         cargo: if handled == 0 { "–" } else { "{sign}{tons(handled)}" },
         fuel: "{before.fuel.with_commas()} → {tons(after.fuel)}",
         draft: "{meters(draft_in)} → {meters(draft_out)}",
-        depth: "{meters(call.depth.units)} {call.water.name}",
-        under_keel: meters(min(call.depth.units - draft_in, call.depth.units - draft_out)),
+        depth: "{meters(depth.units)} {water.name}",
+        under_keel: meters(min(depth.units - draft_in, depth.units - draft_out)),
         is_limit: limiting_call == at,
       }
     }

@@ -15,7 +15,7 @@ pub fn leading_to(voyage: Voyage, offer: Offer, stage: Stage) -> Text {
 // The fuel's effect is measured in the water that she left, and the rest is the water's.
 fn of_leg(voyage: Voyage, offer: Offer, stage: Stage) -> Text {
   (before, after) = (offer.conditions[stage.index - 1], offer.conditions[stage.index])
-  old_water = voyage.calls[stage.call() - 1].water
+  old_water = voyage.water_at(stage.call() - 1)
   lightened = voyage.vessel.draft_cm(after.cargo + after.fuel, old_water)
   burning = "Burning {tons(before.fuel - after.fuel)} of fuel {moves(lightened - before.draft_cm)}."
   if after.draft_cm == lightened { return burning }

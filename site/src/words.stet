@@ -33,14 +33,14 @@ fn holds_title(voyage: Voyage) -> Text {
 pub fn limit_reason(voyage: Voyage, offer: Offer) -> Text {
   stage = offer.cause.stage() else return holds_reason(voyage)
   condition = offer.conditions[stage.index]
-  call = voyage.calls[stage.call()]
   if offer.cause is :load_line(_) {
     return "{stage_title(voyage, stage)}, {tons(condition.cargo)} of cargo and {tons(condition.fuel)} "
       + "of fuel make up all the {tons(voyage.vessel.deadweight())} that she may carry."
   }
 
+  (depth, water) = (voyage.depth_at(stage.call()), voyage.water_at(stage.call()))
   "{stage_title(voyage, stage)} with {tons(condition.cargo)} of cargo, she draws "
-    + "{meters(condition.draft_cm)} in {call.water.name} water. The port has {call.depth} m, and "
+    + "{meters(condition.draft_cm)} in {water.name} water. The port has {depth} m, and "
     + "{voyage.clearance} m must stay under her keel."
 }
 
@@ -112,8 +112,8 @@ pub fn refusal_reason(voyage: Voyage, refusal: Refusal) -> Text {
 
 // This gives her fuel, since the port may be deep enough for her with less.
 fn shallow_reason(voyage: Voyage, stage: Stage) -> Text {
-  call = voyage.calls[stage.call()]
+  port = voyage.calls[stage.call()].port
   empty = offer.weigh(voyage, stage, 0, stage.fuel(fuel.plan(voyage)))
-  "{call.port.title} allows a draft of {call.depth - voyage.clearance} m. With "
+  "{port.title} allows a draft of {voyage.figures.depth(port) - voyage.clearance} m. With "
     + "{tons(empty.fuel)} of fuel and no cargo, she already draws {meters(empty.draft_cm)}."
 }

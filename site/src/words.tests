@@ -1,7 +1,7 @@
 import ./rules/examples { Example }
 import ./rules/model
+import ./rules/ports { Port }
 import ./rules/samples
-import ./rules/voyage { Call }
 
 fn offer_for(voyage: Voyage) -> Offer {
   :offered(made) = offer.fit(voyage) else panic("the voyage was refused")
@@ -63,6 +63,7 @@ test "a limit of weight is explained where the model meets it, with none to spar
     index = made.cause.stage()?.index else continue
     log = model.sail(planned, made.load) else panic("the voyage has an offer")
     (call, aboard) = (planned.calls[index / 2], log[index])
+    (depth, water) = (planned.figures.depth(call.port), planned.figures.water(call.port))
     place = "{if index % 2 == 0 { "Arriving at" } else { "Leaving" }} {call.port.title}"
     said = (limit_title(planned, made.cause), limit_reason(planned, made))
     if made.cause is :load_line(_) {
@@ -74,8 +75,8 @@ test "a limit of weight is explained where the model meets it, with none to spar
       expect said.0 == "Depth at {call.port.title}"
       expect said.1
         == "{place} with {tons(aboard.cargo)} of cargo, she draws "
-          + "{call.depth - planned.clearance} m in {call.water.name} water. The port has "
-          + "{call.depth} m, and {planned.clearance} m must stay under her keel."
+          + "{depth - planned.clearance} m in {water.name} water. The port has "
+          + "{depth} m, and {planned.clearance} m must stay under her keel."
     }
   }
 }
@@ -86,25 +87,26 @@ test "a port that's too shallow is explained with the model's fuel and draft" (s
     :no_room(:depth(stage)) = refusal else continue
     log = model.sail(planned, load: 0) else panic("only a depth is wrong")
     (call, aboard) = (planned.calls[stage.index / 2], log[stage.index])
-    (allowed, draft) = (call.depth - planned.clearance, model.draft_cm(planned, aboard, call.water))
+    (depth, water) = (planned.figures.depth(call.port), planned.figures.water(call.port))
+    (allowed, draft) = (depth - planned.clearance, model.draft_cm(planned, aboard, water))
     expect draft >= allowed.units
     expect refusal_reason(planned, refusal)
       == "{call.port.title} allows a draft of {allowed} m. With {tons(aboard.fuel)} of fuel and "
         + "no cargo, she already draws {meters(draft)}."
 
     // No choice is blamed if even the reserve would be too heavy.
-    lightest = model.draft_cm(planned, model.Aboard { cargo: 0, fuel: planned.reserve }, call.water)
+    lightest = model.draft_cm(planned, model.Aboard { cargo: 0, fuel: planned.reserve }, water)
     expect fuel_blame(planned, :refused(refusal)) is none or lightest <= allowed.units
   }
 }
 
 // Leaves each port just deep enough for her with no cargo, and her tanks half full.
-fn silted_up(voyage: Voyage) -> Voyage {
+fn silted_up(take voyage: Voyage) -> Voyage {
   light = model.Aboard { cargo: 0, fuel: voyage.vessel.tank_tons / 2 }
-  calls = voyage.calls.map(call => Call {
-    ..call,
-    depth: Hundredths.units(model.draft_cm(voyage, light, call.water)) + voyage.clearance,
-  })
+  for port in Port.all {
+    draft = model.draft_cm(voyage, light, voyage.figures.water(port))
+    voyage.figures.set_depth(port, Hundredths.units(draft) + voyage.clearance)
+  }
 
-  Voyage { ..voyage, calls }
+  voyage
 }

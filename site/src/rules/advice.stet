@@ -1,5 +1,6 @@
 // Single changes that would lift the load, or rescue a voyage that's refused. Nothing is estimated:
 // each change is made to a copy of the voyage, which is then fitted afresh.
+import ./figures { Figures }
 import ./offer
 import ./ports { Depth, Port }
 import ./routing
@@ -24,6 +25,7 @@ pub fn suggest(voyage: Voyage) -> List<Suggestion> {
   claim never panics
   claim every it in result { offer.fit(it.voyage).load() == it.load }
   claim every it in result { it.load > (offer.fit(voyage).load() else 0) }
+  claim every it in result { alters_just(it.change, voyage.figures, it.voyage.figures) }
   claim every at in 1..result.size { result[at - 1].load >= result[at].load }
 
   load = offer.fit(voyage).load() else 0
@@ -49,7 +51,8 @@ fn candidates(voyage: Voyage) -> List<List<Change>> {
     [:slow_to(Knots.of(voyage.knots - 2.0) else 9.0)],
     [:open_holds],
     calls.filter_map(
-      call => Depth.of(call.depth + 0.30).map(depth => Change.deepen(call.port, depth))
+      call => Depth.of(voyage.figures.depth(call.port) + 0.30)
+        .map(depth => Change.deepen(call.port, depth))
     ),
     List.filled_by(
       max(0, working.size - 1),
@@ -68,9 +71,23 @@ fn try_change(take voyage: Voyage, change: Change) -> Suggestion? {
   Suggestion { change, voyage, load }
 }
 
+// Whether the figure that a change names is now as it says, and every other is as it was.
+pub spec fn alters_just(change: Change, before: Figures, after: Figures) -> Bool {
+  every port: Port {
+    depth = if change is :deepen(named, found) and named == port {
+      found
+    } else {
+      before.depth(port)
+    }
+
+    after.depth(port) == depth and after.water(port) == before.water(port)
+  }
+}
+
 // A change to a call that the voyage doesn't have does nothing.
 pub fn apply(edit voyage: Voyage, change: Change) {
   claim never panics
+  claim alters_just(change, old voyage.figures, voyage.figures)
 
   match change {
     :refuel(port, choice) => routing.change_call(edit voyage, port, call => call.refuel = choice)
@@ -78,7 +95,7 @@ pub fn apply(edit voyage: Voyage, change: Change) {
     :start_with(tons) => voyage.starting_fuel = tons
     :slow_to(knots) => voyage.knots = knots
     :open_holds => voyage.closed_holds.clear()
-    :deepen(port, depth) => routing.change_call(edit voyage, port, call => call.depth = depth)
+    :deepen(port, depth) => voyage.figures.set_depth(port, depth)
     :swap(earlier, later) => {
       first = voyage.calls.find_where(call => call.port == earlier) else return
       second = voyage.calls.find_where(call => call.port == later) else return

@@ -39,7 +39,7 @@ fn changed(take voyage: Voyage, change: Change) -> Voyage {
     :start_with(tons) => voyage.starting_fuel = tons
     :slow_to(knots) => voyage.knots = knots
     :open_holds => voyage.closed_holds = []
-    :deepen(port, depth) => calls[place_of(port, ports)].depth = depth
+    :deepen(port, depth) => voyage.figures.set_depth(port, depth)
     :swap(earlier, later) => calls.swap(place_of(earlier, ports), place_of(later, ports))
     :use_vessel(vessel) => voyage = Voyage { ..voyage, vessel, closed_holds: [] }
   }
@@ -67,7 +67,8 @@ fn kinds_of_change(voyage: Voyage) -> List<List<Change>> {
   var refuels = List<Change>(), depths = List<Change>(), swaps = List<Change>()
   for at, call in voyage.calls {
     for choice in Refuel.all { refuels.push(:refuel(call.port, choice)) }
-    if call.depth <= 24.70 { depths.push(:deepen(call.port, call.depth + 0.30)) }
+    depth = voyage.figures.depth(call.port)
+    if depth <= 24.70 { depths.push(:deepen(call.port, depth + 0.30)) }
     next = voyage.calls[at + 1..].first_where(later => later.work != :no_cargo) else continue
     if call.work != :no_cargo { swaps.push(:swap(call.port, next.port)) }
   }

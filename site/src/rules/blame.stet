@@ -35,10 +35,10 @@ pub fn of(voyage: Voyage, outcome: Outcome) -> List<Blame> {
 }
 
 fn is_kept_out_by_spare_fuel(voyage: Voyage, levels: [Tanks], stage: Stage) -> Bool {
-  call = voyage.calls[stage.call()]
   cargo = shares.aboard(voyage.calls, stage.calls_done()).tons(1)
   needed = stage.fuel(levels) - fuel.spare_at(voyage, levels, stage)
-  voyage.vessel.draft_cm(cargo + needed, call.water) + voyage.clearance.units <= call.depth.units
+  draft = voyage.vessel.draft_cm(cargo + needed, voyage.water_at(stage.call()))
+  draft + voyage.clearance.units <= voyage.depth_at(stage.call()).units
 }
 
 // Whether the port would be deep enough for a load of one ton, if she had no spare fuel.

@@ -3,11 +3,12 @@ import ./voyage { Call, Refuel }
 
 // The legs burn 157 t each, and she starts with 150 t. The last port is the one that limits her.
 fn blamed_for(first: Refuel, second: Refuel, last: Refuel) -> List<(Choice, Int)> {
-  planned = wheat_voyage([
+  var planned = wheat_voyage([
     Call(:amberly, :load, refuel: first),
     Call(:halfway_rock, :no_cargo, refuel: second),
-    Call { ..Call(:tamsin_bay, :discharge, refuel: last), depth: 8.00 },
+    Call(:tamsin_bay, :discharge, refuel: last),
   ])
+  planned.figures.set_depth(:tamsin_bay, 8.00)
   :offered(made) = offer.fit(planned) else panic("the voyage was refused")
   of(planned, :offered(made)).map(it => (it.choice, it.tons))
 }

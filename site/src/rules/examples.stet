@@ -1,4 +1,5 @@
 // Voyages to start from. Each one meets a different kind of limit.
+import ./figures { Figures }
 import ./voyage { Call, Voyage }
 
 pub table Example | label: Str {
@@ -8,7 +9,15 @@ pub table Example | label: Str {
   closed_hold     | "A closed hold"
 }
 
-pub fn Example.voyage(self) -> Voyage {
+pub fn Example.voyage(self) -> Voyage { Voyage { ..@choices(), figures: @figures() } }
+
+fn Example.figures(self) -> Figures {
+  var figures = Figures()
+  if self == :shallow_river { figures.set_depth(:millers_reach, 9.00) }
+  figures
+}
+
+fn Example.choices(self) -> Voyage {
   match self {
     :shallow_river => Voyage {
       vessel: :marigold,
@@ -18,7 +27,7 @@ pub fn Example.voyage(self) -> Voyage {
         Call(:port_sorrel, :load, refuel: :just_enough),
         Call(:halfway_rock, :no_cargo, refuel: :just_enough),
         Call(:tamsin_bay, :discharge, share: 20),
-        Call { ..Call(:millers_reach, :discharge, share: 80), depth: 9.00 },
+        Call(:millers_reach, :discharge, share: 80),
       ],
     }
     :light_oats => Voyage {

@@ -62,8 +62,8 @@ pub spec fn keeps_load_line(voyage: Voyage, tons: Int) -> Bool {
 }
 
 pub spec fn keeps_depth(voyage: Voyage, stage: Stage, tons: Int) -> Bool {
-  call = voyage.calls[stage.call()]
-  floats_within(voyage.vessel, tons, call.water, call.depth.units - voyage.clearance.units)
+  (depth, water) = (voyage.depth_at(stage.call()), voyage.water_at(stage.call()))
+  floats_within(voyage.vessel, tons, water, depth.units - voyage.clearance.units)
 }
 
 // The greatest load that this cause allows. That's none if it allows any, as a port does that the
@@ -77,9 +77,8 @@ pub fn allowed_by(voyage: Voyage, levels: [Tanks], cause: Cause) -> Int? {
     :holds => holds.capacity(voyage.holds(), voyage.stowage)
     :load_line(stage) => largest_load(voyage, levels, stage, voyage.vessel.deadweight())
     :depth(stage) => {
-      call = voyage.calls[stage.call()]
-      deadweight =
-        voyage.vessel.deadweight_at(call.depth.units - voyage.clearance.units, call.water)
+      (depth, water) = (voyage.depth_at(stage.call()), voyage.water_at(stage.call()))
+      deadweight = voyage.vessel.deadweight_at(depth.units - voyage.clearance.units, water)
       largest_load(voyage, levels, stage, deadweight)
     }
   }

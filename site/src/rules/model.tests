@@ -94,12 +94,13 @@ pub fn broken_by(voyage: Voyage, load: Int) -> List<Cause>? {
   var broken = List<Cause>()
   if load > room(voyage) { broken.push(:holds) }
   for index, aboard in try sail(voyage, load) {
-    call = voyage.calls[index / 2]
+    port = voyage.calls[index / 2].port
+    (depth, water) = (voyage.figures.depth(port), voyage.figures.water(port))
     if draft_cm(voyage, aboard, :salt) > voyage.vessel.hull().load_line_cm {
       broken.push(:load_line(Stage { index }))
     }
 
-    if draft_cm(voyage, aboard, call.water) > call.depth.units - voyage.clearance.units {
+    if draft_cm(voyage, aboard, water) > depth.units - voyage.clearance.units {
       broken.push(:depth(Stage { index }))
     }
   }

@@ -109,7 +109,7 @@ pub fn weigh(voyage: Voyage, stage: Stage, cargo: Int, fuel_tons: Int) -> Condit
   Condition {
     cargo,
     fuel: fuel_tons,
-    draft_cm: voyage.vessel.draft_cm(cargo + fuel_tons, voyage.calls[stage.call()].water),
+    draft_cm: voyage.vessel.draft_cm(cargo + fuel_tons, voyage.water_at(stage.call())),
     stowed: holds.stow(voyage.holds(), voyage.stowage, cargo),
   }
 }

@@ -1,5 +1,6 @@
 import ./samples { wheat_voyage }
 import ./voyage { Call }
+import ./ports { Port }
 
 // These ports are 2,700 miles apart, which burns 229 t, and both are deep enough for any load.
 const deep_water =
@@ -38,7 +39,8 @@ test "she can't start under the reserve, or with more than her tanks hold" {
 
 test "a port that's too shallow for the empty ship refuses the voyage" {
   var voyage = copy deep_water
-  voyage.calls.push(Call { ..Call(:millers_reach, :no_cargo), depth: 3.00 })
+  voyage.calls.push(Call(:millers_reach, :no_cargo))
+  voyage.figures.set_depth(:millers_reach, 3.00)
   expect fit(voyage) == :refused(:no_room(:depth(Stage { index: 4 })))
 }
 
@@ -57,13 +59,14 @@ test "a route has to load and then discharge" {
 test "a tie goes to the holds, then to the earlier stage, and then to the load line" {
   // At 1.30 m³ a ton the holds take 37,688 t, which leaves 687 t of her deadweight for fuel.
   var voyage = Voyage { ..deep_water, stowage: 1.30, starting_fuel: 687 }
-  voyage.calls[0].depth = 10.90  // Her load line, and the clearance.
+  voyage.figures.set_depth(:redcliff, 10.90)  // Her load line, and the clearance.
   expect answer(voyage) == (37_688, Cause.holds)
   voyage.stowage = 1.25
   expect answer(voyage) == (37_688, Cause.load_line(first_departure))
 
   // She leaves two ports of one depth with the same cargo and full tanks.
-  voyage.calls[0] = Call { ..Call(:redcliff, :load, refuel: :fill_tanks), depth: 10.50 }
+  voyage.calls[0] = Call(:redcliff, :load, refuel: :fill_tanks)
   voyage.calls.insert(1, Call { ..voyage.calls[0], port: :halfway_rock, work: :no_cargo })
+  for port in [Port.redcliff, :halfway_rock] { voyage.figures.set_depth(port, 10.50) }
   expect answer(voyage) == (46_125 - 9_800 - 1_500, Cause.depth(first_departure))
 }

@@ -6,7 +6,7 @@ import ./water { Water }
 pub type Depth = Hundredths where 2.00 <= it <= 25.00
 
 // `east` and `south` are nautical miles from the corner of the chart. The depth and the water are
-// only what a new call starts with.
+// the usual ones, and a voyage's own are in its Figures.
 pub table Port  | title: Str       | depth: Depth | water: Water | east: Int | south: Int {
   amberly       | "Amberly"        | 10.50        | :fresh       | 520       | 900
   port_sorrel   | "Port Sorrel"    | 13.00        | :brackish    | 480       | 1600

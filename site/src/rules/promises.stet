@@ -17,7 +17,7 @@ pub spec fn fits_everywhere(voyage: Voyage, offer: Offer) -> Bool {
 }
 
 pub spec fn is_afloat(voyage: Voyage, stage: Stage, condition: Condition) -> Bool {
-  condition.draft_cm + voyage.clearance.units <= voyage.calls[stage.call()].depth.units
+  condition.draft_cm + voyage.clearance.units <= voyage.depth_at(stage.call()).units
     and limits.keeps_load_line(voyage, condition.cargo + condition.fuel)
 }
 
@@ -29,7 +29,7 @@ pub spec fn describes(
   stage: Stage,
   condition: Condition,
 ) -> Bool {
-  (tons, water) = (condition.cargo + condition.fuel, voyage.calls[stage.call()].water)
+  (tons, water) = (condition.cargo + condition.fuel, voyage.water_at(stage.call()))
   condition.cargo == stage.cargo(handled)
     and condition.fuel == stage.fuel(tanks)
     and holds.is_stowed(voyage.holds(), voyage.stowage, condition.cargo, condition.stowed)

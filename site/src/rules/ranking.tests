@@ -44,11 +44,12 @@ test "each limit that a load could break has one row, with the most that it allo
 test "a port that ties with a later load line stays ahead of it" {
   // At 10.20 m she carries 1,025 t less than at her load line, and later has that much more fuel.
   calls: List<Call> = [
-    Call { ..Call(:redcliff, :load), depth: 10.70 },
+    Call(:redcliff, :load),
     Call(:halfway_rock, :no_cargo, refuel: :fill_tanks),
     Call(:cape_lantern, :discharge),
   ]
-  planned = Voyage { ..samples.wheat_voyage(calls), starting_fuel: 475 }
+  var planned = Voyage { ..samples.wheat_voyage(calls), starting_fuel: 475 }
+  planned.figures.set_depth(:redcliff, 10.70)
   :offered(made) = offer.fit(planned) else panic("the voyage was refused")
   expect rank(planned, made)[..2] == [
     Limit { cause: :depth(Stage { index: 1 }), tons: 36_875 },

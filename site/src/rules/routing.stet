@@ -12,22 +12,30 @@ pub fn unused_ports(voyage: Voyage) -> List<Port> {
 }
 
 pub fn rearrange(edit voyage: Voyage, change: fn(edit List<Call>)) {
+  claim identical(voyage, Voyage { ..old voyage, calls: voyage.calls })
+
   var calls: List<Call> = copy voyage.calls
   change(edit calls)
   if is_route(calls) { voyage.calls = calls }
 }
 
 pub fn change_call(edit voyage: Voyage, port: Port, change: fn(edit Call)) {
+  claim identical(voyage, Voyage { ..old voyage, calls: voyage.calls })
+
   at = voyage.calls.find_where(call => call.port == port) else return
   rearrange(edit voyage, calls => change(edit calls[at]))
 }
 
 pub fn remove(edit voyage: Voyage, port: Port) {
+  claim identical(voyage, Voyage { ..old voyage, calls: voyage.calls })
+
   rearrange(edit voyage, calls => calls.retain(call => call.port != port))
 }
 
 // Adds a call where it makes the smallest detour, with the work that suits that place in the route.
 pub fn add(edit voyage: Voyage, port: Port) {
+  claim identical(voyage, Voyage { ..old voyage, calls: voyage.calls })
+
   at = best_place(voyage.calls, port, from: 0, to: voyage.calls.size)
   work = likely_work(voyage.calls, port, at)
   call = Call(port, work, refuel: if work == :discharge { :no_fuel } else { :just_enough })

@@ -1,5 +1,6 @@
 import random { Rng }
 import ./cargoes { Hundredths }
+import ./figures { Figures }
 import ./offer { fit }
 import ./ports { Port }
 import ./vessels { Vessel }
@@ -34,7 +35,8 @@ fn draw_voyage(edit rng: Rng) -> Voyage {
     closed_holds: [1, 2, 3, 4, 5, 6, 7].filter(_ => rng.chance(closing)),
     cargo: :wheat,
     stowage: Hundredths.units(draw(edit rng, 30, if rng.chance(0.5) { 130 } else { 300 })),
-    calls: draw_calls(edit rng, vessel),
+    calls: draw_calls(edit rng),
+    figures: draw_figures(edit rng, vessel),
     clearance: Hundredths.units(draw(edit rng, 0, 200)),
     knots: Tenths.units(draw(edit rng, 90, 150)),
     weather_margin: draw(edit rng, 0, 50),
@@ -43,19 +45,28 @@ fn draw_voyage(edit rng: Rng) -> Voyage {
   }
 }
 
-fn draw_calls(edit rng: Rng, vessel: Vessel) -> List<Call> {
+// These are drawn for every port, and not just for those that she calls at.
+fn draw_figures(edit rng: Rng, vessel: Vessel) -> Figures {
+  var figures = Figures()
+  for port in Port.all {
+    shallowest = if rng.chance(0.9) { vessel.hull().load_line_cm } else { 200 }
+    figures.set_depth(port, Hundredths.units(draw(edit rng, shallowest, 2_500)))
+    figures.set_water(port, Water.all[rng.below(Water.all.size)])
+  }
+
+  figures
+}
+
+fn draw_calls(edit rng: Rng) -> List<Call> {
   var ports: List<Port> = Port.all
   rng.shuffle(edit ports)
   var calls = List<Call>()
   for at, work in draw_work(edit rng) {
-    shallowest = if rng.chance(0.9) { vessel.hull().load_line_cm } else { 200 }
     calls.push(Call {
       port: ports[at],
       work,
       share: draw(edit rng, 1, 100),
       refuel: Refuel.all[rng.below(Refuel.all.size)],
-      depth: Hundredths.units(draw(edit rng, shallowest, 2_500)),
-      water: Water.all[rng.below(Water.all.size)],
     })
   }
 

@@ -2,9 +2,11 @@
 // voyage are held to the same limits.
 import json { Json }
 import ./cargoes { Cargo, Hundredths, Stowage }
+import ./figures { Figures }
 import ./holds { Hold }
 import ./ports { Depth, Port }
 import ./vessels { Vessel }
+import ./voyage_v1 { VoyageV1 }
 import ./water { Water }
 
 pub type Tenths = Decimal(1)
@@ -30,17 +32,10 @@ pub Work is Json
 pub Refuel is Json
 
 // `share` is this call's part of all the loading, or of all the discharging.
-pub data Call is Json {
-  key port: Port,
-  work: Work,
-  share: Share,
-  refuel: Refuel,
-  depth: Depth,
-  water: Water,
-}
+pub data Call is Json { key port: Port, work: Work, share: Share, refuel: Refuel }
 
 pub fn Call.new(port: Port, work: Work, refuel: Refuel = :no_fuel, share: Share = 50) -> Call {
-  Call { port, work, share, refuel, depth: port.depth, water: port.water }
+  Call { port, work, share, refuel }
 }
 
 // A route has at least two calls, and calls at no port twice.
@@ -51,12 +46,13 @@ pub fn is_route(calls: [Call]) -> Bool {
     and calls.all(call => calls.count(other => other.port == call.port) == 1)
 }
 
-pub data Voyage is Json {
+pub data Voyage {
   vessel: Vessel,
   closed_holds: List<Int> = [],
   cargo: Cargo,
   stowage: Stowage,
   calls: Route,
+  figures: Figures = Figures(),
   // The water that has to be left under the keel in every port.
   clearance: Clearance = 0.50,
   knots: Knots = 13.0,
@@ -66,6 +62,15 @@ pub data Voyage is Json {
   starting_fuel: FuelTons = 150,
   reserve: FuelTons = 100,
 }
+
+pub Voyage is Json {
+  is_saved = true
+  version = 2
+  fn upgrade(take old: VoyageV1) -> Voyage { old.upgraded() }
+}
+
+pub fn Voyage.depth_at(self, call: Int) -> Depth { @figures.depth(@calls[call].port) }
+pub fn Voyage.water_at(self, call: Int) -> Water { @figures.water(@calls[call].port) }
 
 pub fn Voyage.holds(self) -> List<Hold> {
   claim result.map(hold => (hold.volume, hold.floor_tons)) == holds.sizes(@vessel)

@@ -59,7 +59,7 @@ fn change(call: Call, make_change: fn(edit Call)) {
 view CallCard(call: Call) {
   // The card is drawn afresh for its new port, so the focus has to be put back.
   fn move_to(port: Port) {
-    change(call, it => it = Call(port, it.work, refuel: it.refuel, share: it.share))
+    change(call, it => it.port = port)
     Window.focus("port-{port.name}")
   }
 
@@ -90,7 +90,7 @@ view CallCard(call: Call) {
       </button>
     </div>
     <WorkFields call={call}/>
-    <WaterFields call={call}/>
+    <WaterFields port={call.port}/>
     if call.work != :no_cargo and desk.plan.calls.count(other => other.work == call.work) > 1 {
       <ShareField call={call}/>
     }
@@ -120,18 +120,18 @@ view WorkFields(call: Call) {
   </label>
 }
 
-view WaterFields(call: Call) {
+view WaterFields(port: Port) {
   <label>
     <span class="name">"Depth"</span>
     <span class="input">
       <input
         type="number"
-        aria-label="Depth at {call.port.title}"
+        aria-label="Depth at {port.title}"
         min="2"
         max="25"
         step="0.01"
-        value={call.depth}
-        on.change={change(call, it => it.depth = value)}
+        value={desk.plan.figures.depth(port)}
+        on.change={desk.change(it => it.figures.set_depth(port, value))}
       />
       "m"
     </span>
@@ -139,9 +139,9 @@ view WaterFields(call: Call) {
   <label>
     <span class="name">"Water"</span>
     <select
-      aria-label="Water at {call.port.title}"
-      value={call.water}
-      on.change={change(call, it => it.water = value)}
+      aria-label="Water at {port.title}"
+      value={desk.plan.figures.water(port)}
+      on.change={desk.change(it => it.figures.set_water(port, value))}
     >
       for water in Water.all { <option value={water.name}>{water.label}</option> }
     </select>

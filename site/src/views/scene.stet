@@ -38,7 +38,7 @@ pub view Scene(voyage: Voyage, frame: Frame, limit: Cause?) {
 // The port's depth limit, with the clearance as a band above it. It drops away as she puts to sea.
 view Bed(voyage: Voyage, frame: Frame, is_limit: Bool) {
   live scale = ship.shape_of(voyage.vessel).pixels_per_cm
-  live depth = voyage.calls[frame.call].depth
+  live depth = voyage.depth_at(frame.call)
   live level = F64(@depth.units) * @scale + lowest_bed * F64(frame.astern.abs()) / 100.0
   live clearance = F64(voyage.clearance.units) * @scale
 

@@ -78,14 +78,19 @@ view Profile(voyage: Voyage, offer: Offer) {
     .join(" ")
 
   <svg viewBox="0 0 {@width} {@height}" preserveAspectRatio="none" aria-hidden="true">
-    for at, call in voyage.calls {
+    for at in 0..voyage.calls.size {
       left = 2 * at * ticks_per_stage
-      <rect class="harbor {call.water.name}" x={left} width={ticks_per_stage} height={@height}/>
+      <rect
+        class="harbor {voyage.water_at(at).name}"
+        x={left}
+        width={ticks_per_stage}
+        height={@height}
+      />
       <rect
         class="shoal"
         class.limit={offer.cause is :depth(stage) and stage.call() == at}
         x={left}
-        y={call.depth.units}
+        y={voyage.depth_at(at).units}
         width={ticks_per_stage}
         height={@height}
       />

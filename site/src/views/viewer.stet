@@ -37,7 +37,7 @@ view Picture(voyage: Voyage, frame: Frame, limit: Cause?) {
 }
 
 view Readings(voyage: Voyage, frame: Frame) {
-  live under_keel = voyage.calls[frame.call].depth.units - frame.draft_cm
+  live under_keel = voyage.depth_at(frame.call).units - frame.draft_cm
 
   <dl class="readings">
     <div><dt class="eyebrow">"Draft"</dt><dd>{words.meters(frame.draft_cm)}</dd></div>
