@@ -87,3 +87,53 @@ test "an example replaces the kept figures, and Undo brings them back" {
   tab.type("Change Cape Lantern", "Tamsin Bay")
   expect tab.value("Depth at Tamsin Bay") == "9.50" and verdict(tab)[0] == "31,048 t"
 }
+
+fn closed_holds(tab: BrowserTab) -> List<Text> {
+  tab.texts(css(".holds label:not(:has(:checked))"))
+}
+
+test "a ship that's chosen again has her hold still closed" {
+  tab = open_tab("/")
+  for button in ["A closed hold", "Prairie Star", "Long Harvest"] { tab.click(button) }
+  expect verdict(tab)[0] == "76,000 t" and closed_holds(tab) == ["4"]
+}
+
+test "another ship is suggested with her own holds closed" {
+  tab = open_tab("/")
+  for button in ["A closed hold", "Prairie Star"] { tab.click(button) }
+  expect verdict(tab)[0] == "61,614 t" and closed_holds(tab).is_empty()
+  expect tab.texts(css(".suggestions li", showing: "Send"))
+    == ["Send Long Harvest instead No more time at sea +14,386 t Apply"]
+  tab.click("Apply: Send Long Harvest instead")
+  expect verdict(tab)[0] == "76,000 t" and closed_holds(tab) == ["4"]
+}
+
+test "using every hold opens only the present ship's" {
+  tab = open_tab("/")
+  for button in ["A closed hold", "Prairie Star", "Use hold 1", "Use hold 2"] { tab.click(button) }
+  expect verdict(tab)[0] == "45,500 t"
+  tab.click("Long Harvest")
+  expect verdict(tab)[0] == "76,000 t" and closed_holds(tab) == ["4"]
+  tab.click("Apply: Use every hold")
+  expect verdict(tab)[0] == "80,067 t"
+  tab.click("Prairie Star")
+  expect verdict(tab)[0] == "45,500 t" and closed_holds(tab) == ["1", "2"]
+}
+
+// Stores the voyage with one word replaced, as another tab might while this one isn't listening.
+fn choose_unheard(tab: BrowserTab, choice: Str, from: Str, to: Str) {
+  theirs = tab.stored(:local, "voyage")?.replace("\"{choice}\":\"{from}\"", "\"{choice}\":\"{to}\"")
+  expect theirs != tab.stored(:local, "voyage")
+  tab.store(:local, "voyage", theirs, is_heard: false)
+}
+
+test "a hold is opened or closed in the ship on show, even if another tab has changed ships" {
+  (button, closed) = each(("Use hold 2", "2 4"), ("Apply: Use every hold", ""))
+  tab = open_tab("/")
+  tab.click("A closed hold")
+  choose_unheard(tab, "vessel", "long_harvest", "prairie_star")
+  tab.click(button)
+  expect tab.is_checked("Prairie Star") and closed_holds(tab).is_empty()
+  tab.click("Long Harvest")
+  expect closed_holds(tab).join(" ") == closed
+}
