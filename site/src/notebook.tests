@@ -6,11 +6,12 @@ import ./helpers { enter }
 import ./rules/cargoes { Hundredths }
 import ./rules/examples { Example }
 import ./rules/ports { Port }
+import ./rules/vessels { Vessel }
 import ./rules/water { Water }
 
 with test_tabs
 
-// This maps a field's label to what was last put in it.
+// This maps a field's label to what was last put in it. It also has each closed hold.
 type Notebook = Map<Text, Text>
 
 fn notebook_of(example: Example) -> Notebook {
@@ -21,6 +22,7 @@ fn notebook_of(example: Example) -> Notebook {
   }
 
   if example == :shallow_river { notebook["Depth at Miller’s Reach"] = "9.00" }
+  if example == :closed_hold { notebook["Long Harvest hold 4"] = "closed" }
   notebook
 }
 
@@ -29,28 +31,57 @@ fn ports_called(tab: BrowserTab) -> List<Port> {
   Port.all.filter(port => called.has(port.title))
 }
 
-fn expect_agreement(tab: BrowserTab, notebook: Notebook) {
-  screen = tab.screen()
-  var fields_seen = 0
-  for label, noted in notebook {
-    (_, some(rest)) = screen.cut_text("<{label}: \"") else continue
-    expect "{label}: {rest.cut('"').0}" == "{label}: {noted}"
-    fields_seen += 1
-  }
+fn ship_chosen(tab: BrowserTab) -> Text { tab.texts(css(".vessels :has(> :checked) b"))[0] }
 
-  expect fields_seen == 2 * ports_called(tab).size
+table Section | label: Str {
+  route       | "Route"
+  ship        | "Ship & cargo"
 }
 
-type Edit = depth | water | replace_port | remove_port | add_from_menu | add_from_chart | suggestion
+fn expect_agreement(tab: BrowserTab, section: Section, notebook: Notebook) {
+  match section {
+    :route => {
+      screen = tab.screen()
+      for port in ports_called(tab) {
+        for label in ["Depth at {port.title}", "Water at {port.title}"] {
+          shown = screen.cut_text("<{label}: \"").1?.cut('"').0
+          expect (label, shown) == (label, notebook.get(label))
+        }
+      }
+    }
+    :ship => {
+      ship = ship_chosen(tab)
+      closed =
+        List.filled_by(7, at => "{at + 1}").filter(hold => notebook.has("{ship} hold {hold}"))
+      expect (ship, tab.texts(css(".holds label:not(:has(:checked))"))) == (ship, closed)
+    }
+  }
+}
 
-fn make_edit(tab: BrowserTab, edit notebook: Notebook, edit rng: Rng) {
+type ShipEdit = choose_ship | hold
+
+fn edit_ship(tab: BrowserTab, edit notebook: Notebook, edit rng: Rng) {
+  match ShipEdit.all[rng.below(ShipEdit.all.size)] {
+    :choose_ship => tab.click(Vessel.all[rng.below(Vessel.all.size)].title)
+    :hold => {
+      hold = rng.between(1, 3)
+      noted = "{ship_chosen(tab)} hold {hold}"
+      if notebook.swap_remove(noted) is none { notebook[noted] = "closed" }
+      tab.click("Use hold {hold}")
+    }
+  }
+}
+
+type RouteEdit = depth | water | replace_port | remove_port | add_from_menu | add_from_chart
+
+fn edit_route(tab: BrowserTab, edit notebook: Notebook, edit rng: Rng) {
   called = ports_called(tab)
   port = called[rng.below(called.size)].title
 
   // Choosing among few ports makes each come back often.
   unused = Port.all.reversed().filter(other => not called.has(other))
   other = unused.get(rng.below(2))?.title
-  match Edit.all[rng.below(Edit.all.size)] {
+  match RouteEdit.all[rng.below(RouteEdit.all.size)] {
     :depth => {
       notebook["Depth at {port}"] = "{Hundredths.units(rng.between(700, 1_400))}"
       enter(tab, "Depth at {port}", notebook["Depth at {port}"])
@@ -68,7 +99,6 @@ fn make_edit(tab: BrowserTab, edit notebook: Notebook, edit rng: Rng) {
       tab.click(role(:menuitem, title))
     }
     :add_from_chart => tab.press_in("Add {other else return}", "enter")
-    :suggestion => apply_a_suggestion(tab, edit notebook, edit rng)
   }
 }
 
@@ -82,6 +112,11 @@ fn apply_a_suggestion(tab: BrowserTab, edit notebook: Notebook, edit rng: Rng) {
     notebook["Depth at {port.title}"] = depth
   }
 
+  if offered[at].starts_with("Use every hold") {
+    ship = tab.texts(css(".promise .eyebrow"))[0].cut_text(" can ").0
+    notebook.retain((noted, _) => not noted.starts_with(ship))
+  }
+
   tab.click(css(".suggestions li:nth-child({at + 1}) button"))
 }
 
@@ -89,12 +124,13 @@ test "a figure changes only by an entry, a suggestion that names it, an example,
   set_time_limit(120s)
   var rng = random.new(each(1, 2, 3))
   var tab = open_tab("/"), other_tab = open_tab("/")
-  for it in [tab, other_tab] { it.click("Route") }
 
   // These are the notebooks that Undo and Redo can reach.
   var history: List<Notebook> = [notebook_of(:shallow_river)]
   var at = 0
-  for _ in 0..50 {
+  for turn in 0..60 {
+    section = Section.all[turn / 15 % 2]
+    if turn % 15 == 0 { tab.click(section.label) }
     var notebook = copy history[at]
     saved = tab.stored(:local, "voyage")
     match rng.below(20) {
@@ -110,7 +146,7 @@ test "a figure changes only by an entry, a suggestion that names it, an example,
         // Either way, there's nothing left to undo.
         if rng.chance(0.5) { tab.reload() } else { (tab, other_tab) = (other_tab, tab) }
         wait(100ms)
-        tab.click("Route")
+        tab.click(section.label)
         history = [notebook]
         at = 0
       }
@@ -119,8 +155,12 @@ test "a figure changes only by an entry, a suggestion that names it, an example,
           example = Example.all[rng.below(Example.all.size)]
           tab.click(example.label)
           notebook = notebook_of(example)
+        } else if step < 10 {
+          apply_a_suggestion(tab, edit notebook, edit rng)
+        } else if section == :route {
+          edit_route(tab, edit notebook, edit rng)
         } else {
-          make_edit(tab, edit notebook, edit rng)
+          edit_ship(tab, edit notebook, edit rng)
         }
 
         if tab.stored(:local, "voyage") != saved {
@@ -131,6 +171,6 @@ test "a figure changes only by an entry, a suggestion that names it, an example,
       }
     }
 
-    expect_agreement(tab, history[at])
+    expect_agreement(tab, section, history[at])
   }
 }
