@@ -16,7 +16,7 @@ It's written in Stet, whose pages are experimental. It has been tried only in Ch
 3. Press **Sail the voyage**, or drag along the timeline, to watch her rise as fuel burns and sink in fresh water. The round window magnifies her draft marks.
 4. Below the ship, see what each limit allows, apply a change that would lift the load, and print the preliminary voyage sheet.
 
-Each port keeps the depth and water that you enter, whether or not she calls there. They apply whenever it comes back, and suggestions are worked out with them. One that you've never changed has its usual figures. Changing a call's port keeps the call's work, share and fuel choice.
+Each port keeps the depth and water that you enter, and each ship her closed holds, whether or not it's in use. They apply whenever it comes back, and suggestions are worked out with them. One that you've never changed has its usual figures. Changing a call's port keeps the call's work, share and fuel choice.
 
 The voyage is kept in the browser, with all those figures. Opening an example replaces them with its own. Undo goes back as far as the last reload, or another tab's last change. Each drag of the speed slider is one step, and so is a run of keys on it.
 
@@ -79,7 +79,7 @@ The printed layout and the colors were only looked at.
 - She discharges before she refuels, and the sheet says so. Offers don't allow for the other order, which could put her too deep in port.
 - "Just enough" fuel reaches the next call that takes fuel, or the end, with the reserve, if the tanks can hold that much.
 - Spare fuel is what she has beyond that, or beyond the reserve as she arrives to refuel. It's taken to be the last fuel that came aboard, so several choices can share the blame, the latest first. Shedding it may gain less cargo than its weight, if another limit is close.
-- The suggestions are the best of each of these single changes, and no search for the best voyage: another choice of fuel at one call, an added fuel stop, starting with the reserve or with full tanks, 2 knots slower, every hold open, 0.30 m more at one port, two neighboring cargo calls swapped, and another ship. If two of a kind give the same load, the shorter voyage wins.
+- The suggestions are the best of each of these single changes, and no search for the best voyage: another choice of fuel at one call, an added fuel stop, starting with the reserve or with full tanks, 2 knots slower, every hold of the present ship open, 0.30 m more at one port, two neighboring cargo calls swapped, and another ship. If two of a kind give the same load, the shorter voyage wins.
 - Drafts and fuel are rounded up, and cargo is rounded down.
 
 ## The code

@@ -2,7 +2,6 @@ import json
 import test_tabs { css, open_tab, wait }
 import ./rules/offer
 import ./rules/samples
-import ./rules/voyage { Voyage }
 
 with test_tabs
 
@@ -15,7 +14,7 @@ test "whatever moment was on show, every view has a refused ship at her first po
     tab.store(:local, "voyage", json.encode(planned))
     wait(100ms)
     tab.type("Moment of the voyage", "{frames.last_tick(planned) * (at + 1) / offered.size}")
-    shut = Voyage { ..planned, closed_holds: [1, 2, 3, 4, 5, 6, 7] }
+    shut = samples.with_holds_closed(planned, [1, 2, 3, 4, 5, 6, 7])
     tab.store(:local, "voyage", json.encode(shut))
     wait(100ms)
 

@@ -75,7 +75,7 @@ test "the holds' rows add up to the load, and none shows more than it can take" 
       percent = F64(figure_in(row.cargo) * planned.stowage.units) / F64(hold.volume)
       expect figure_in(row.hold) == at + 1
       expect figure_in(row.volume) == hold.volume and figure_in(row.floor) == hold.floor_tons
-      expect (row.cargo == "Closed") == planned.closed_holds.has(at + 1)
+      expect (row.cargo == "Closed") == planned.closed_holds().has(at + 1)
       expect figure_in(row.cargo) <= hold.floor_tons and percent <= 100.0
       expect (F64(figure_in(row.filled)) - percent).abs() <= 0.5
     }

@@ -3,6 +3,8 @@ import ./rules/model
 import ./rules/ports { Port }
 import ./rules/samples
 
+const ore_in_every_hold = samples.with_holds_closed(Example.closed_hold.voyage(), [])
+
 fn offer_for(voyage: Voyage) -> Offer {
   :offered(made) = offer.fit(voyage) else panic("the voyage was refused")
   made
@@ -18,7 +20,7 @@ test "a cargo can fill some holds and strain the floors of others" {
 
 test "the starting fuel is blamed only if it's more than she needs" {
   // 2,700 miles at 36 t a day, with the margin, is 343 t.
-  var voyage = Voyage { ..Example.closed_hold.voyage(), closed_holds: [], starting_fuel: 443 }
+  var voyage = Voyage { ..ore_in_every_hold, starting_fuel: 443 }
   expect fuel_blame(voyage, offer.fit(voyage)) is none
   voyage.starting_fuel = 1_000
   expect fuel_blame(voyage, offer.fit(voyage))
@@ -31,7 +33,7 @@ test "a shortage of fuel counts the reserve" {
 }
 
 test "filling tanks that start full gets no tons of the blame, but is named" {
-  var voyage = Voyage { ..Example.closed_hold.voyage(), closed_holds: [], starting_fuel: 2_500 }
+  var voyage = Voyage { ..ore_in_every_hold, starting_fuel: 2_500 }
   voyage.calls[0].refuel = :fill_tanks
   expect offer_for(Voyage { ..voyage, starting_fuel: 443 }).load == offer_for(voyage).load
   expect fuel_blame(voyage, offer.fit(voyage))
@@ -40,7 +42,7 @@ test "filling tanks that start full gets no tons of the blame, but is named" {
 }
 
 test "a fill is blamed for no more than it took" {
-  var voyage = Voyage { ..Example.closed_hold.voyage(), closed_holds: [], starting_fuel: 2_499 }
+  var voyage = Voyage { ..ore_in_every_hold, starting_fuel: 2_499 }
   voyage.calls[0].refuel = :fill_tanks
   expect fuel_blame(voyage, offer.fit(voyage))
     == "She has 2,057 t more fuel aboard than she needs at that point. "

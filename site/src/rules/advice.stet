@@ -12,7 +12,7 @@ pub type Change =
   | stop_for_fuel(Port)
   | start_with(FuelTons)
   | slow_to(Knots)
-  | open_holds
+  | open_holds(Vessel)
   | deepen(Port, Depth)
   | swap(earlier: Port, later: Port)
   | use_vessel(Vessel)
@@ -49,7 +49,7 @@ fn candidates(voyage: Voyage) -> List<List<Change>> {
     routing.unused_ports(voyage).map(port => Change.stop_for_fuel(port)),
     [:start_with(voyage.reserve), :start_with(voyage.vessel.tank_tons)],
     [:slow_to(Knots.of(voyage.knots - 2.0) else 9.0)],
-    [:open_holds],
+    [:open_holds(voyage.vessel)],
     calls.filter_map(
       call => Depth.of(voyage.figures.depth(call.port) + 0.30)
         .map(depth => Change.deepen(call.port, depth))
@@ -82,6 +82,10 @@ pub spec fn alters_just(change: Change, before: Figures, after: Figures) -> Bool
 
     after.depth(port) == depth and after.water(port) == before.water(port)
   }
+    and every vessel: Vessel {
+      after.closed_holds(vessel)
+        == (if change == :open_holds(vessel) { [] } else { before.closed_holds(vessel) })
+    }
 }
 
 // A change to a call that the voyage doesn't have does nothing.
@@ -94,13 +98,13 @@ pub fn apply(edit voyage: Voyage, change: Change) {
     :stop_for_fuel(port) => routing.add_fuel_stop(edit voyage, port)
     :start_with(tons) => voyage.starting_fuel = tons
     :slow_to(knots) => voyage.knots = knots
-    :open_holds => voyage.closed_holds.clear()
+    :open_holds(vessel) => voyage.figures.set_closed_holds(vessel, [])
     :deepen(port, depth) => voyage.figures.set_depth(port, depth)
     :swap(earlier, later) => {
       first = voyage.calls.find_where(call => call.port == earlier) else return
       second = voyage.calls.find_where(call => call.port == later) else return
       routing.rearrange(edit voyage, calls => calls.swap(first, second))
     }
-    :use_vessel(vessel) => voyage.choose_vessel(vessel)
+    :use_vessel(vessel) => voyage.vessel = vessel
   }
 }

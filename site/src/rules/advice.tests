@@ -38,10 +38,10 @@ fn changed(take voyage: Voyage, change: Change) -> Voyage {
     :stop_for_fuel(port) => return with_fuel_stop(voyage, port)
     :start_with(tons) => voyage.starting_fuel = tons
     :slow_to(knots) => voyage.knots = knots
-    :open_holds => voyage.closed_holds = []
+    :open_holds(vessel) => voyage.figures.set_closed_holds(vessel, [])
     :deepen(port, depth) => voyage.figures.set_depth(port, depth)
     :swap(earlier, later) => calls.swap(place_of(earlier, ports), place_of(later, ports))
-    :use_vessel(vessel) => voyage = Voyage { ..voyage, vessel, closed_holds: [] }
+    :use_vessel(vessel) => voyage.vessel = vessel
   }
 
   Voyage { ..voyage, calls }
@@ -82,7 +82,7 @@ fn kinds_of_change(voyage: Voyage) -> List<List<Change>> {
     Vessel.all.filter(vessel => vessel != voyage.vessel).map(vessel => Change.use_vessel(vessel)),
     [:start_with(voyage.reserve), :start_with(voyage.vessel.tank_tons)],
     [:slow_to(if voyage.knots < 11.0 { 9.0 } else { voyage.knots - 2.0 })],
-    [:open_holds],
+    [:open_holds(voyage.vessel)],
   ]
 }
 

@@ -14,6 +14,7 @@ pub fn Example.voyage(self) -> Voyage { Voyage { ..@choices(), figures: @figures
 fn Example.figures(self) -> Figures {
   var figures = Figures()
   if self == :shallow_river { figures.set_depth(:millers_reach, 9.00) }
+  if self == :closed_hold { figures.set_closed_holds(:long_harvest, [4]) }
   figures
 }
 
@@ -48,7 +49,6 @@ fn Example.choices(self) -> Voyage {
     }
     :closed_hold => Voyage {
       vessel: :long_harvest,
-      closed_holds: [4],
       cargo: :iron_ore,
       stowage: 0.40,
       calls: [Call(:redcliff, :load, refuel: :just_enough), Call(:cape_lantern, :discharge)],

@@ -82,7 +82,7 @@ pub fn draft_cm(voyage: Voyage, aboard: Aboard, water: Water) -> Int {
 fn room(voyage: Voyage) -> Int {
   var tons = 0
   for at, hold in voyage.holds() {
-    if voyage.closed_holds.has(at + 1) { continue }
+    if voyage.figures.closed_holds(voyage.vessel).has(at + 1) { continue }
     tons += min(Int(hold.floor_tons), Int(hold.volume) * 100 / voyage.stowage.units)
   }
 

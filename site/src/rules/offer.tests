@@ -45,7 +45,7 @@ test "a port that's too shallow for the empty ship refuses the voyage" {
 }
 
 test "with every hold closed there's nothing to offer" {
-  expect fit(Voyage { ..deep_water, closed_holds: [1, 2, 3, 4, 5] }) == :refused(:no_room(:holds))
+  expect fit(samples.with_holds_closed(deep_water, [1, 2, 3, 4, 5])) == :refused(:no_room(:holds))
 }
 
 test "a route has to load and then discharge" {

@@ -46,7 +46,7 @@ pub spec fn delivers_the_cargo(voyage: Voyage, offer: Offer) -> Bool {
 
 pub spec fn leaves_closed_holds_empty(voyage: Voyage, offer: Offer) -> Bool {
   every condition in offer.conditions {
-    every at, tons in condition.stowed { tons == 0 or not voyage.closed_holds.has(at + 1) }
+    every at, tons in condition.stowed { tons == 0 or not voyage.closed_holds().has(at + 1) }
   }
 }
 
@@ -89,5 +89,5 @@ pub spec fn is_true(voyage: Voyage, tanks: [Tanks], refusal: Refusal) -> Bool {
 }
 
 pub spec fn has_every_hold_closed(voyage: Voyage) -> Bool {
-  every at, _ in voyage.holds() { voyage.closed_holds.has(at + 1) }
+  every at, _ in voyage.holds() { voyage.closed_holds().has(at + 1) }
 }

@@ -13,6 +13,11 @@ pub fn wheat_voyage(take calls: Route) -> Voyage {
   Voyage { vessel: :marigold, cargo: :wheat, stowage: 1.25, calls }
 }
 
+pub fn with_holds_closed(take voyage: Voyage, numbers: List<Int>) -> Voyage {
+  voyage.figures.set_closed_holds(voyage.vessel, numbers)
+  voyage
+}
+
 // A generated Voyage is nearly always refused, so a test generates a seed and draws these from it.
 // Each figure can be anything that its field allows, but is usually one that lets her sail.
 pub fn voyages(seed: u32, count: Size = 20) -> List<Voyage> {
@@ -29,10 +34,8 @@ fn draw_voyage(edit rng: Rng) -> Voyage {
     draw(edit rng, 0, 2_500)
   }
 
-  closing = if rng.chance(0.7) { 0.0 } else { rng.float() }
   Voyage {
     vessel,
-    closed_holds: [1, 2, 3, 4, 5, 6, 7].filter(_ => rng.chance(closing)),
     cargo: :wheat,
     stowage: Hundredths.units(draw(edit rng, 30, if rng.chance(0.5) { 130 } else { 300 })),
     calls: draw_calls(edit rng),
@@ -45,13 +48,18 @@ fn draw_voyage(edit rng: Rng) -> Voyage {
   }
 }
 
-// These are drawn for every port, and not just for those that she calls at.
+// These are drawn for every port and ship, and not just for those in use.
 fn draw_figures(edit rng: Rng, vessel: Vessel) -> Figures {
   var figures = Figures()
   for port in Port.all {
     shallowest = if rng.chance(0.9) { vessel.hull().load_line_cm } else { 200 }
     figures.set_depth(port, Hundredths.units(draw(edit rng, shallowest, 2_500)))
     figures.set_water(port, Water.all[rng.below(Water.all.size)])
+  }
+
+  for ship in Vessel.all {
+    closing = if rng.chance(0.7) { 0.0 } else { rng.float() }
+    figures.set_closed_holds(ship, [1, 2, 3, 4, 5, 6, 7].filter(_ => rng.chance(closing)))
   }
 
   figures

@@ -48,7 +48,6 @@ pub fn is_route(calls: [Call]) -> Bool {
 
 pub data Voyage {
   vessel: Vessel,
-  closed_holds: List<Int> = [],
   cargo: Cargo,
   stowage: Stowage,
   calls: Route,
@@ -71,12 +70,13 @@ pub Voyage is Json {
 
 pub fn Voyage.depth_at(self, call: Int) -> Depth { @figures.depth(@calls[call].port) }
 pub fn Voyage.water_at(self, call: Int) -> Water { @figures.water(@calls[call].port) }
+pub fn Voyage.closed_holds(self) -> List<Int> { @figures.closed_holds(@vessel) }
 
 pub fn Voyage.holds(self) -> List<Hold> {
   claim result.map(hold => (hold.volume, hold.floor_tons)) == holds.sizes(@vessel)
-  claim holds.are_closed(result, @closed_holds)
+  claim holds.are_closed(result, @closed_holds())
 
-  holds.of(@vessel, @closed_holds)
+  holds.of(@vessel, @closed_holds())
 }
 
 // The length of the leg that ends at this call. No leg ends at the first.
@@ -91,23 +91,7 @@ pub fn Voyage.days_at_sea(self) -> Tenths {
   Tenths.from_ratio(@miles() * 10, @knots.units * 24, :half_up) else panic("she always moves")
 }
 
-// Closed holds belong to the ship that had them.
-pub fn Voyage.choose_vessel(edit self, vessel: Vessel) {
-  if vessel != @vessel { @closed_holds.clear() }
-  @vessel = vessel
-}
-
 pub fn Voyage.choose_cargo(edit self, cargo: Cargo) {
   @cargo = cargo
   @stowage = cargo.stowage
-}
-
-pub fn Voyage.set_hold(edit self, number: Int, is_open: Bool) {
-  claim every hold: Int {
-    @closed_holds.has(hold)
-      == (if hold == number { not is_open } else { (old @closed_holds).has(hold) })
-  }
-
-  @closed_holds.retain(closed => closed != number)
-  if not is_open { @closed_holds.push(number) }
 }

@@ -39,6 +39,7 @@ pub data VoyageV1 is Json {
 // Its figures count as entered.
 pub fn VoyageV1.upgraded(self) -> Voyage {
   var figures = Figures()
+  figures.set_closed_holds(@vessel, @closed_holds)
   for call in @calls {
     figures.set_depth(call.port, call.depth)
     figures.set_water(call.port, call.water)
@@ -46,7 +47,6 @@ pub fn VoyageV1.upgraded(self) -> Voyage {
 
   Voyage {
     vessel: @vessel,
-    closed_holds: @closed_holds,
     cargo: @cargo,
     stowage: @stowage,
     calls: @calls.map(call => Call(call.port, call.work, refuel: call.refuel, share: call.share)),

@@ -17,7 +17,7 @@ expect json.decode<Voyage>(shallow_river) == Example.shallow_river.voyage()
 fn as_first_saved(voyage: Voyage) -> VoyageV1 {
   VoyageV1 {
     vessel: voyage.vessel,
-    closed_holds: voyage.closed_holds,
+    closed_holds: voyage.closed_holds(),
     cargo: voyage.cargo,
     stowage: voyage.stowage,
     calls: voyage.calls.map(call => CallV1 {
@@ -41,6 +41,7 @@ test "a voyage in the first form opens with the same figures and answer" (seed: 
     opened = json.decode<Voyage>(json.encode(as_first_saved(planned)))
     expect as_first_saved(opened) == as_first_saved(planned)
     expect offer.fit(opened) == offer.fit(planned)
+    expect Vessel.all.all(it => it == opened.vessel or opened.figures.closed_holds(it).is_empty())
     for port in Port.all {
       if opened.calls.any(call => call.port == port) { continue }
       expect opened.figures.depth(port) == port.depth and opened.figures.water(port) == port.water

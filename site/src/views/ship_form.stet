@@ -2,6 +2,7 @@ import ../desk
 import ../rules/cargoes { Cargo }
 import ../rules/holds
 import ../rules/vessels { Vessel }
+import ../rules/voyage { Voyage }
 import ../words
 import ./setting { Setting }
 import ./ship
@@ -15,19 +16,7 @@ pub view ShipForm() {
   </fieldset>
   <fieldset>
     <legend class="eyebrow">"Holds in use"</legend>
-    <div class="holds">
-      for at, hold in desk.plan.holds() key at {
-        <label class="choice">
-          <input
-            type="checkbox"
-            aria-label="Use hold {at + 1}"
-            checked={hold.is_open}
-            on.change={desk.change(it => it.set_hold(at + 1, checked))}
-          />
-          "{at + 1}"
-        </label>
-      }
-    </div>
+    <HoldChoices voyage={desk.plan}/>
   </fieldset>
   <fieldset>
     <legend class="eyebrow">"Cargo, lightest first"</legend>
@@ -58,7 +47,7 @@ view VesselChoice(vessel: Vessel) {
       name="vessel"
       aria-label={vessel.title}
       checked={desk.plan.vessel == vessel}
-      on.change={desk.change(it => it.choose_vessel(vessel))}
+      on.change={desk.change(it => it.vessel = vessel)}
     />
     <svg viewBox="0 0 66 26" aria-hidden="true">
       <path fill="#aab4bc" d="M4 12 v-10 h9 v10 z"/>
@@ -72,6 +61,23 @@ view VesselChoice(vessel: Vessel) {
       </small>
     </span>
   </label>
+}
+
+// A change goes to the ship that's on show, since another tab may have chosen a different one.
+view HoldChoices(voyage: Voyage) {
+  <div class="holds">
+    for at, hold in voyage.holds() key at {
+      <label class="choice">
+        <input
+          type="checkbox"
+          aria-label="Use hold {at + 1}"
+          checked={hold.is_open}
+          on.change={desk.change(it => it.figures.set_hold(voyage.vessel, at + 1, checked))}
+        />
+        "{at + 1}"
+      </label>
+    }
+  </div>
 }
 
 view CargoChoice(cargo: Cargo) {

@@ -50,7 +50,7 @@ fn title(change: Change) -> Text {
     :stop_for_fuel(port) => "Stop for fuel at {port.title}"
     :start_with(tons) => "Start with {words.tons(tons)} of fuel"
     :slow_to(knots) => "Slow to {knots} knots"
-    :open_holds => "Use every hold"
+    :open_holds(_) => "Use every hold"
     :deepen(port, depth) => "Find {depth} m at {port.title}"
     :swap(earlier, later) => "Call at {later.title} before {earlier.title}"
     :use_vessel(vessel) => "Send {vessel.title} instead"

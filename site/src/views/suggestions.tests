@@ -49,7 +49,7 @@ test "a short detour isn't said to cost no time" {
 test "a change is said to cost no time just when it doesn't" (seed: u32) {
   stops = Port.all.map(port => Change.stop_for_fuel(port))
   for planned in samples.voyages(seed) {
-    for change in stops + [Change.slow_to(9.0), :open_holds] {
+    for change in stops + [Change.slow_to(9.0), :open_holds(planned.vessel)] {
       var other = copy planned
       advice.apply(edit other, change)
       is_longer =
