@@ -1,5 +1,5 @@
 // The figures that were entered for a port, a ship or a cargo are still there when it comes back.
-import test_tabs { BrowserTab, css, open_blank_tab, open_tab, role }
+import test_tabs { BrowserTab, css, open_blank_tab, open_tab, role, wait }
 import ./helpers { enter, verdict }
 import ./rules/voyage_v1
 
@@ -136,4 +136,42 @@ test "a hold is opened or closed in the ship on show, even if another tab has ch
   expect tab.is_checked("Prairie Star") and closed_holds(tab).is_empty()
   tab.click("Long Harvest")
   expect closed_holds(tab).join(" ") == closed
+}
+
+fn factor_and_load(tab: BrowserTab) -> Text {
+  "{tab.value("Stowage factor")} for {verdict(tab)[0]}"
+}
+
+test "a cargo keeps its stowage factor, and the list still has the usual one" {
+  tab = open_tab("/")
+  tab.click("Light oats")
+  enter(tab, "Stowage factor", "2.20")
+  expect factor_and_load(tab) == "2.20 for 5,181 t"
+  tab.click("Barley")
+  expect factor_and_load(tab) == "1.50 for 7,600 t"
+  tab.click("Oats")
+  expect factor_and_load(tab) == "2.20 for 5,181 t"
+  expect tab.texts(css(".cargoes :checked ~ small")) == ["1.95"]
+}
+
+test "a factor is entered for the cargo on show, even if another tab has changed cargoes" {
+  tab = open_tab("/")
+  tab.click("Light oats")
+  choose_unheard(tab, "cargo", "oats", "barley")
+  enter(tab, "Stowage factor", "2.20")
+  tab.press("tab")
+  expect tab.is_checked("Barley") and factor_and_load(tab) == "1.50 for 7,600 t"
+  tab.click("Oats")
+  expect factor_and_load(tab) == "2.20 for 5,181 t"
+}
+
+test "a factor that's half typed doesn't pass to the cargo that another tab chooses" {
+  (tab, other_tab) = (open_tab("/"), open_tab("/"))
+  tab.click("Light oats")
+  tab.type("Stowage factor", "2.20")
+  other_tab.click("Barley")
+  wait(100ms)
+  tab.press("enter")
+  tab.press("tab")
+  expect tab.is_checked("Barley") and factor_and_load(tab) == "1.50 for 7,600 t"
 }
