@@ -3,7 +3,7 @@
 import random { Rng }
 import test_tabs { BrowserTab, css, open_tab, role, wait }
 import ./helpers { enter }
-import ./rules/cargoes { Hundredths }
+import ./rules/cargoes { Cargo, Hundredths }
 import ./rules/examples { Example }
 import ./rules/ports { Port }
 import ./rules/vessels { Vessel }
@@ -11,7 +11,7 @@ import ./rules/water { Water }
 
 with test_tabs
 
-// This maps a field's label to what was last put in it. It also has each closed hold.
+// This has the figure for each port's field and for each cargo, and an entry for each closed hold.
 type Notebook = Map<Text, Text>
 
 fn notebook_of(example: Example) -> Notebook {
@@ -20,6 +20,8 @@ fn notebook_of(example: Example) -> Notebook {
     notebook["Depth at {port.title}"] = "{port.depth}"
     notebook["Water at {port.title}"] = port.water.name
   }
+
+  for cargo in Cargo.all { notebook[cargo.label] = "{cargo.stowage}" }
 
   if example == :shallow_river { notebook["Depth at Miller’s Reach"] = "9.00" }
   if example == :closed_hold { notebook["Long Harvest hold 4"] = "closed" }
@@ -32,6 +34,11 @@ fn ports_called(tab: BrowserTab) -> List<Port> {
 }
 
 fn ship_chosen(tab: BrowserTab) -> Text { tab.texts(css(".vessels :has(> :checked) b"))[0] }
+
+fn cargo_chosen(tab: BrowserTab) -> Str {
+  goods = tab.texts(css(".cargoes :has(> :checked)"))[0]
+  Cargo.all.first_where(cargo => goods.starts_with(cargo.label))?.label else panic("one is chosen")
+}
 
 table Section | label: Str {
   route       | "Route"
@@ -54,11 +61,13 @@ fn expect_agreement(tab: BrowserTab, section: Section, notebook: Notebook) {
       closed =
         List.filled_by(7, at => "{at + 1}").filter(hold => notebook.has("{ship} hold {hold}"))
       expect (ship, tab.texts(css(".holds label:not(:has(:checked))"))) == (ship, closed)
+      cargo = cargo_chosen(tab)
+      expect (cargo, tab.value("Stowage factor")) == (cargo, notebook[cargo])
     }
   }
 }
 
-type ShipEdit = choose_ship | hold
+type ShipEdit = choose_ship | hold | choose_cargo | stowage
 
 fn edit_ship(tab: BrowserTab, edit notebook: Notebook, edit rng: Rng) {
   match ShipEdit.all[rng.below(ShipEdit.all.size)] {
@@ -68,6 +77,13 @@ fn edit_ship(tab: BrowserTab, edit notebook: Notebook, edit rng: Rng) {
       noted = "{ship_chosen(tab)} hold {hold}"
       if notebook.swap_remove(noted) is none { notebook[noted] = "closed" }
       tab.click("Use hold {hold}")
+    }
+    :choose_cargo => tab.click(["Oats", "Wheat", "Iron ore"][rng.below(3)])
+    :stowage => {
+      factor = "{Hundredths.units(rng.between(30, 300))}"
+      notebook[cargo_chosen(tab)] = factor
+      enter(tab, "Stowage factor", factor)
+      tab.press("tab")
     }
   }
 }
