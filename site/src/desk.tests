@@ -45,8 +45,9 @@ test "two tabs build on each other's changes, and neither can undo the other's" 
 test "a saved voyage that breaks the rules is set aside, and the page says so" {
   tab = open_tab("/")
   tab.click("Light oats")
+  enter(tab, "Stowage factor", "2.25")
   good = tab.stored(:local, "voyage") else panic("nothing was saved")
-  for bad in [good.replace("northwick", "amberly"), good.replace("1.95", "0"), "junk"] {
+  for bad in [good.replace("northwick", "amberly"), good.replace("2.25", "0"), "junk"] {
     tab.store(:local, "voyage", bad)
     tab.reload()
     expect verdict(tab)[0] == "34,501 t" and tab.has_text(css(".answer"), "couldn’t be read")

@@ -48,7 +48,7 @@ pub fn last_tick(voyage: Voyage) -> Int { (2 * voyage.calls.size - 1) * ticks_pe
 
 pub fn at_tick(voyage: Voyage, made: Offer, tick: Size) -> Frame {
   claim if promises.fits_everywhere(voyage, made) {
-    holds.is_stowed(voyage.holds(), voyage.stowage, result.cargo, result.stowed)
+    holds.is_stowed(voyage.holds(), voyage.stowage(), result.cargo, result.stowed)
   }
 
   (stage, percent) = (Stage { index: tick / ticks_per_stage }, tick % ticks_per_stage)
@@ -78,7 +78,7 @@ fn in_port(voyage: Voyage, from: Frame, to: Frame, percent: Int) -> Frame {
     draft_cm: blend(from.draft_cm, to.draft_cm, percent),
     cargo,
     fuel: blend(from.fuel, to.fuel, percent),
-    stowed: holds.stow(voyage.holds(), voyage.stowage, cargo),
+    stowed: holds.stow(voyage.holds(), voyage.stowage(), cargo),
   }
 }
 

@@ -29,7 +29,7 @@ pub fn totals(voyage: Voyage, offer: Offer) -> List<(Text, Text)> {
   [
     ("Greatest load", tons(offer.load)),
     ("Set by", words.limit_title(voyage, offer.cause)),
-    ("Cargo", "{voyage.cargo.label}, {voyage.stowage} m³/t"),
+    ("Cargo", "{voyage.cargo.label}, {voyage.stowage()} m³/t"),
     ("Keel clearance", "{voyage.clearance} m"),
     ("Loaded", tons(offer.handled.sum(it => it.loaded))),
     ("Discharged", tons(offer.handled.sum(it => it.discharged))),
@@ -71,7 +71,7 @@ pub fn holds(voyage: Voyage, offer: Offer) -> List<HoldRow> {
   stowed = offer.conditions[offer.fullest_stage().index].stowed
   var rows = List<HoldRow>()
   for at, hold in voyage.holds() {
-    percent = F64(stowed[at] * voyage.stowage.units) / F64(hold.volume)
+    percent = F64(stowed[at] * voyage.stowage().units) / F64(hold.volume)
     rows.push(HoldRow {
       hold: "No. {at + 1}",
       volume: "{Int(hold.volume).with_commas()} m³",

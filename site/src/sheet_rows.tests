@@ -72,7 +72,7 @@ test "the holds' rows add up to the load, and none shows more than it can take" 
     expect rows.sum(row => figure_in(row.cargo)) == made.load
     for at, hold in planned.holds() {
       row = rows[at]
-      percent = F64(figure_in(row.cargo) * planned.stowage.units) / F64(hold.volume)
+      percent = F64(figure_in(row.cargo) * planned.stowage().units) / F64(hold.volume)
       expect figure_in(row.hold) == at + 1
       expect figure_in(row.volume) == hold.volume and figure_in(row.floor) == hold.floor_tons
       expect (row.cargo == "Closed") == planned.closed_holds().has(at + 1)

@@ -24,7 +24,7 @@ pub fn limit_title(voyage: Voyage, cause: Cause) -> Text {
 
 fn holds_title(voyage: Voyage) -> Text {
   open = voyage.holds().filter(hold => hold.is_open)
-  strained = open.count(hold => hold.tons_to_fill(voyage.stowage) > hold.floor_tons)
+  strained = open.count(hold => hold.tons_to_fill(voyage.stowage()) > hold.floor_tons)
   if strained == 0 { return "Hold volume" }
   if strained == open.size { "Hold strength" } else { "Hold volume and strength" }
 }
@@ -49,14 +49,14 @@ fn holds_reason(voyage: Voyage) -> Text {
   for at, hold in voyage.holds() {
     if not hold.is_open {
       closed.push(at + 1)
-    } else if hold.tons_to_fill(voyage.stowage) > hold.floor_tons {
+    } else if hold.tons_to_fill(voyage.stowage()) > hold.floor_tons {
       strained.push(at + 1)
     } else {
       full.push(at + 1)
     }
   }
 
-  "A ton takes up {voyage.stowage} m³."
+  "A ton takes up {voyage.stowage()} m³."
     + holds_are(full, "full to the hatch")
     + holds_are(strained, "at the floor’s weight limit")
     + holds_are(closed, "closed")

@@ -11,7 +11,7 @@ fn offer_for(voyage: Voyage) -> Offer {
 }
 
 test "a cargo can fill some holds and strain the floors of others" {
-  voyage = Voyage { ..Example.closed_hold.voyage(), stowage: 1.09 }
+  voyage = samples.with_stowage(Example.closed_hold.voyage(), 1.09)
   expect limit_title(voyage, :holds) == "Hold volume and strength"
   expect limit_reason(voyage, offer_for(voyage))
     == "A ton takes up 1.09 m³. Holds 1 and 7 are full to the hatch. "

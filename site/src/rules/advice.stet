@@ -1,5 +1,6 @@
 // Single changes that would lift the load, or rescue a voyage that's refused. Nothing is estimated:
 // each change is made to a copy of the voyage, which is then fitted afresh.
+import ./cargoes { Cargo }
 import ./figures { Figures }
 import ./offer
 import ./ports { Depth, Port }
@@ -73,19 +74,24 @@ fn try_change(take voyage: Voyage, change: Change) -> Suggestion? {
 
 // Whether the figure that a change names is now as it says, and every other is as it was.
 pub spec fn alters_just(change: Change, before: Figures, after: Figures) -> Bool {
-  every port: Port {
-    depth = if change is :deepen(named, found) and named == port {
-      found
-    } else {
-      before.depth(port)
+  depths = every port: Port {
+    match change {
+      :deepen(named, depth) if named == port => after.depth(port) == depth
+      else => after.depth(port) == before.depth(port)
     }
-
-    after.depth(port) == depth and after.water(port) == before.water(port)
   }
-    and every vessel: Vessel {
-      after.closed_holds(vessel)
-        == (if change == :open_holds(vessel) { [] } else { before.closed_holds(vessel) })
+
+  holds = every vessel: Vessel {
+    if change == :open_holds(vessel) {
+      after.closed_holds(vessel).is_empty()
+    } else {
+      after.closed_holds(vessel) == before.closed_holds(vessel)
     }
+  }
+
+  waters = every port: Port { after.water(port) == before.water(port) }
+  stowages = every cargo: Cargo { after.stowage(cargo) == before.stowage(cargo) }
+  depths and holds and waters and stowages
 }
 
 // A change to a call that the voyage doesn't have does nothing.

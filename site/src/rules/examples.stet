@@ -23,7 +23,6 @@ fn Example.choices(self) -> Voyage {
     :shallow_river => Voyage {
       vessel: :marigold,
       cargo: :wheat,
-      stowage: 1.25,
       calls: [
         Call(:port_sorrel, :load, refuel: :just_enough),
         Call(:halfway_rock, :no_cargo, refuel: :just_enough),
@@ -34,13 +33,11 @@ fn Example.choices(self) -> Voyage {
     :light_oats => Voyage {
       vessel: :little_tern,
       cargo: :oats,
-      stowage: 1.95,
       calls: [Call(:amberly, :load, refuel: :just_enough), Call(:northwick, :discharge)],
     }
     :full_tanks => Voyage {
       vessel: :prairie_star,
       cargo: :wheat,
-      stowage: 1.25,
       calls: [
         Call(:kestrel_sound, :load, refuel: :just_enough),
         Call(:halfway_rock, :no_cargo, refuel: :fill_tanks),
@@ -50,7 +47,6 @@ fn Example.choices(self) -> Voyage {
     :closed_hold => Voyage {
       vessel: :long_harvest,
       cargo: :iron_ore,
-      stowage: 0.40,
       calls: [Call(:redcliff, :load, refuel: :just_enough), Call(:cape_lantern, :discharge)],
     }
   }

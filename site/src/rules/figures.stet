@@ -1,6 +1,7 @@
-// The figures that the operator has entered. Each belongs to its port or ship, whether or not the
-// voyage is using that.
+// The figures that the operator has entered. Each belongs to its port, ship or cargo, whether or
+// not the voyage is using that.
 import json { Json }
+import ./cargoes { Cargo, Stowage }
 import ./ports { Depth, Port }
 import ./vessels { Vessel }
 import ./water { Water }
@@ -9,6 +10,7 @@ pub type Figures {
   depths: Map<Port, Depth> = Map(),
   waters: Map<Port, Water> = Map(),
   closed: Map<Vessel, List<Int>> = Map(),
+  stowages: Map<Cargo, Stowage> = Map(),
 }
 
 pub Figures is Json
@@ -19,12 +21,14 @@ pub fn Figures.new() -> Figures {
   }
 
   claim every vessel: Vessel { result.closed_holds(vessel).is_empty() }
+  claim every cargo: Cargo { result.stowage(cargo) == cargo.stowage }
 
   Figures {}
 }
 
 pub fn Figures.depth(self, port: Port) -> Depth { @depths.get(port) else port.depth }
 pub fn Figures.water(self, port: Port) -> Water { @waters.get(port) else port.water }
+pub fn Figures.stowage(self, cargo: Cargo) -> Stowage { @stowages.get(cargo) else cargo.stowage }
 
 // These are hold numbers, which start at 1.
 pub fn Figures.closed_holds(self, vessel: Vessel) -> List<Int> { @closed.get(vessel) else [] }
@@ -47,6 +51,16 @@ pub fn Figures.set_water(edit self, port: Port, water: Water) {
   claim identical(self, Figures { ..old self, waters: @waters })
 
   enter(edit @waters, port, water, usual: port.water)
+}
+
+pub fn Figures.set_stowage(edit self, cargo: Cargo, stowage: Stowage) {
+  claim every it: Cargo {
+    @stowage(it) == (if it == cargo { stowage } else { old @stowage(it) })
+  }
+
+  claim identical(self, Figures { ..old self, stowages: @stowages })
+
+  enter(edit @stowages, cargo, stowage, usual: cargo.stowage)
 }
 
 pub fn Figures.set_closed_holds(edit self, vessel: Vessel, numbers: List<Int>) {

@@ -47,7 +47,7 @@ pub fn Cause.stage(self) -> Stage? {
 // Whether a load keeps to one limit, in terms of room and water and not of how a limit is found.
 pub spec fn respects(voyage: Voyage, levels: [Tanks], cause: Cause, load: Int) -> Bool {
   match cause {
-    :holds => load <= holds.room_in(voyage.holds(), voyage.stowage)
+    :holds => load <= holds.room_in(voyage.holds(), voyage.stowage())
     :load_line(stage) => keeps_load_line(voyage, carried(voyage, levels, stage, load))
     :depth(stage) => keeps_depth(voyage, stage, carried(voyage, levels, stage, load))
   }
@@ -74,7 +74,7 @@ pub fn allowed_by(voyage: Voyage, levels: [Tanks], cause: Cause) -> Int? {
   }
 
   match cause {
-    :holds => holds.capacity(voyage.holds(), voyage.stowage)
+    :holds => holds.capacity(voyage.holds(), voyage.stowage())
     :load_line(stage) => largest_load(voyage, levels, stage, voyage.vessel.deadweight())
     :depth(stage) => {
       (depth, water) = (voyage.depth_at(stage.call()), voyage.water_at(stage.call()))
@@ -100,7 +100,7 @@ pub fn tightest(voyage: Voyage, levels: [Tanks]) -> Limit {
   claim sets_the_load(voyage, levels, result, stages: 2 * voyage.calls.size)
   claim is_first_met(voyage, levels, result.cause, result.tons)
 
-  var limit = Limit { cause: :holds, tons: holds.capacity(voyage.holds(), voyage.stowage) }
+  var limit = Limit { cause: :holds, tons: holds.capacity(voyage.holds(), voyage.stowage()) }
   for index in 0..2 * voyage.calls.size {
     invariant sets_the_load(voyage, levels, limit, stages: index)
     invariant is_first_met(voyage, levels, limit.cause, limit.tons)
@@ -140,7 +140,7 @@ pub spec fn is_first_met(voyage: Voyage, levels: [Tanks], cause: Cause, tons: In
 
 // Whether the holds allow these tons, and so do both limits at each of the first stages.
 pub spec fn all_allow(voyage: Voyage, levels: [Tanks], tons: Int, stages: Int) -> Bool {
-  tons <= holds.room_in(voyage.holds(), voyage.stowage) and every index in 0..stages {
+  tons <= holds.room_in(voyage.holds(), voyage.stowage()) and every index in 0..stages {
     allows_up_to(voyage, levels, :load_line(Stage { index }), tons)
       and allows_up_to(voyage, levels, :depth(Stage { index }), tons)
   }

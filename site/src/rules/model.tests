@@ -83,7 +83,10 @@ fn room(voyage: Voyage) -> Int {
   var tons = 0
   for at, hold in voyage.holds() {
     if voyage.figures.closed_holds(voyage.vessel).has(at + 1) { continue }
-    tons += min(Int(hold.floor_tons), Int(hold.volume) * 100 / voyage.stowage.units)
+    tons += min(
+      Int(hold.floor_tons),
+      Int(hold.volume) * 100 / voyage.figures.stowage(voyage.cargo).units,
+    )
   }
 
   tons

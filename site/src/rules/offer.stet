@@ -62,8 +62,8 @@ pub fn fit(voyage: Voyage) -> Outcome {
   if limit.tons < 1 { return :refused(:no_room(limit.cause)) }
 
   // The holds bound the load, so dividing it among the ports can't overflow.
-  proof holds.room_is_bounded(voyage.holds(), voyage.stowage)
-  prove limit.tons <= holds.room_in(voyage.holds(), voyage.stowage)
+  proof holds.room_is_bounded(voyage.holds(), voyage.stowage())
+  prove limit.tons <= holds.room_in(voyage.holds(), voyage.stowage())
   handled = shares.handle(voyage.calls, limit.tons)
   conditions = weigh_each_stage(voyage, tanks, handled)
   prove every index, condition in conditions {
@@ -89,7 +89,7 @@ fn fuel_fault(voyage: Voyage, tanks: [Tanks]) -> Refusal? {
 
 fn weigh_each_stage(voyage: Voyage, tanks: [Tanks], handled: [Handling]) -> List<Condition> {
   proved require fuel.is_within_the_tanks(voyage, tanks) and handled.size == voyage.calls.size
-  proved require shares.stays_within(holds.room_in(voyage.holds(), voyage.stowage), handled)
+  proved require shares.stays_within(holds.room_in(voyage.holds(), voyage.stowage()), handled)
   claim never panics
   claim result.size == 2 * voyage.calls.size
   claim every index, condition in result {
@@ -110,12 +110,13 @@ pub fn weigh(voyage: Voyage, stage: Stage, cargo: Int, fuel_tons: Int) -> Condit
     cargo,
     fuel: fuel_tons,
     draft_cm: voyage.vessel.draft_cm(cargo + fuel_tons, voyage.water_at(stage.call())),
-    stowed: holds.stow(voyage.holds(), voyage.stowage, cargo),
+    stowed: holds.stow(voyage.holds(), voyage.stowage(), cargo),
   }
 }
 
 proof fn an_open_hold_has_room(voyage: Voyage) {
-  claim holds.room_in(voyage.holds(), voyage.stowage) >= 1 or promises.has_every_hold_closed(voyage)
+  claim holds.room_in(voyage.holds(), voyage.stowage()) >= 1
+    or promises.has_every_hold_closed(voyage)
 }
 
 // The limits were found from fractions of the load. This ties them to the tons that are handled.

@@ -15,7 +15,7 @@ fn answer(voyage: Voyage) -> (Int, Cause)? {
 
 test "in deep water, wheat reaches the load line and oats fill the holds" {
   expect answer(deep_water) == (38_375 - 329, Cause.load_line(first_departure))
-  expect answer(Voyage { ..deep_water, stowage: 1.95 }) == (25_126, Cause.holds)
+  expect answer(Voyage { ..deep_water, cargo: :oats }) == (25_126, Cause.holds)
 }
 
 test "fuel that's taken later can set the load at the first port" {
@@ -58,10 +58,10 @@ test "a route has to load and then discharge" {
 
 test "a tie goes to the holds, then to the earlier stage, and then to the load line" {
   // At 1.30 m³ a ton the holds take 37,688 t, which leaves 687 t of her deadweight for fuel.
-  var voyage = Voyage { ..deep_water, stowage: 1.30, starting_fuel: 687 }
+  var voyage = Voyage { ..samples.with_stowage(deep_water, 1.30), starting_fuel: 687 }
   voyage.figures.set_depth(:redcliff, 10.90)  // Her load line, and the clearance.
   expect answer(voyage) == (37_688, Cause.holds)
-  voyage.stowage = 1.25
+  voyage.figures.set_stowage(:wheat, 1.25)
   expect answer(voyage) == (37_688, Cause.load_line(first_departure))
 
   // She leaves two ports of one depth with the same cargo and full tanks.

@@ -1,5 +1,5 @@
 import random { Rng }
-import ./cargoes { Hundredths }
+import ./cargoes { Cargo, Hundredths, Stowage }
 import ./figures { Figures }
 import ./offer { fit }
 import ./ports { Port }
@@ -10,11 +10,16 @@ import ./water { Water }
 // Marigold, with wheat, at 13 knots and with a margin of 10%. She starts with 150 t of fuel, keeps
 // 100 t in reserve, and needs 0.50 m under her keel.
 pub fn wheat_voyage(take calls: Route) -> Voyage {
-  Voyage { vessel: :marigold, cargo: :wheat, stowage: 1.25, calls }
+  Voyage { vessel: :marigold, cargo: :wheat, calls }
 }
 
 pub fn with_holds_closed(take voyage: Voyage, numbers: List<Int>) -> Voyage {
   voyage.figures.set_closed_holds(voyage.vessel, numbers)
+  voyage
+}
+
+pub fn with_stowage(take voyage: Voyage, stowage: Stowage) -> Voyage {
+  voyage.figures.set_stowage(voyage.cargo, stowage)
   voyage
 }
 
@@ -36,8 +41,7 @@ fn draw_voyage(edit rng: Rng) -> Voyage {
 
   Voyage {
     vessel,
-    cargo: :wheat,
-    stowage: Hundredths.units(draw(edit rng, 30, if rng.chance(0.5) { 130 } else { 300 })),
+    cargo: Cargo.all[rng.below(Cargo.all.size)],
     calls: draw_calls(edit rng),
     figures: draw_figures(edit rng, vessel),
     clearance: Hundredths.units(draw(edit rng, 0, 200)),
@@ -48,7 +52,7 @@ fn draw_voyage(edit rng: Rng) -> Voyage {
   }
 }
 
-// These are drawn for every port and ship, and not just for those in use.
+// These are drawn for every port, ship and cargo, and not just for those in use.
 fn draw_figures(edit rng: Rng, vessel: Vessel) -> Figures {
   var figures = Figures()
   for port in Port.all {
@@ -60,6 +64,11 @@ fn draw_figures(edit rng: Rng, vessel: Vessel) -> Figures {
   for ship in Vessel.all {
     closing = if rng.chance(0.7) { 0.0 } else { rng.float() }
     figures.set_closed_holds(ship, [1, 2, 3, 4, 5, 6, 7].filter(_ => rng.chance(closing)))
+  }
+
+  for cargo in Cargo.all {
+    lightest = if rng.chance(0.5) { 130 } else { 300 }
+    figures.set_stowage(cargo, Hundredths.units(draw(edit rng, 30, lightest)))
   }
 
   figures

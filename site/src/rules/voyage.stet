@@ -49,7 +49,6 @@ pub fn is_route(calls: [Call]) -> Bool {
 pub data Voyage {
   vessel: Vessel,
   cargo: Cargo,
-  stowage: Stowage,
   calls: Route,
   figures: Figures = Figures(),
   // The water that has to be left under the keel in every port.
@@ -70,6 +69,7 @@ pub Voyage is Json {
 
 pub fn Voyage.depth_at(self, call: Int) -> Depth { @figures.depth(@calls[call].port) }
 pub fn Voyage.water_at(self, call: Int) -> Water { @figures.water(@calls[call].port) }
+pub fn Voyage.stowage(self) -> Stowage { @figures.stowage(@cargo) }
 pub fn Voyage.closed_holds(self) -> List<Int> { @figures.closed_holds(@vessel) }
 
 pub fn Voyage.holds(self) -> List<Hold> {
@@ -89,9 +89,4 @@ pub fn Voyage.miles(self) -> Int { List.filled_by(@calls.size, call => @miles_to
 // This is to the nearest tenth of a day.
 pub fn Voyage.days_at_sea(self) -> Tenths {
   Tenths.from_ratio(@miles() * 10, @knots.units * 24, :half_up) else panic("she always moves")
-}
-
-pub fn Voyage.choose_cargo(edit self, cargo: Cargo) {
-  @cargo = cargo
-  @stowage = cargo.stowage
 }

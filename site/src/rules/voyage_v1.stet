@@ -40,6 +40,7 @@ pub data VoyageV1 is Json {
 pub fn VoyageV1.upgraded(self) -> Voyage {
   var figures = Figures()
   figures.set_closed_holds(@vessel, @closed_holds)
+  figures.set_stowage(@cargo, @stowage)
   for call in @calls {
     figures.set_depth(call.port, call.depth)
     figures.set_water(call.port, call.water)
@@ -48,7 +49,6 @@ pub fn VoyageV1.upgraded(self) -> Voyage {
   Voyage {
     vessel: @vessel,
     cargo: @cargo,
-    stowage: @stowage,
     calls: @calls.map(call => Call(call.port, call.work, refuel: call.refuel, share: call.share)),
     figures,
     clearance: @clearance,

@@ -19,7 +19,7 @@ fn as_first_saved(voyage: Voyage) -> VoyageV1 {
     vessel: voyage.vessel,
     closed_holds: voyage.closed_holds(),
     cargo: voyage.cargo,
-    stowage: voyage.stowage,
+    stowage: voyage.stowage(),
     calls: voyage.calls.map(call => CallV1 {
       port: call.port,
       work: call.work,
@@ -42,6 +42,7 @@ test "a voyage in the first form opens with the same figures and answer" (seed: 
     expect as_first_saved(opened) == as_first_saved(planned)
     expect offer.fit(opened) == offer.fit(planned)
     expect Vessel.all.all(it => it == opened.vessel or opened.figures.closed_holds(it).is_empty())
+    expect Cargo.all.all(it => it == opened.cargo or opened.figures.stowage(it) == it.stowage)
     for port in Port.all {
       if opened.calls.any(call => call.port == port) { continue }
       expect opened.figures.depth(port) == port.depth and opened.figures.water(port) == port.water

@@ -98,7 +98,7 @@ view Holds(voyage: Voyage, stowed: [Int], length: F64, deck: F64, is_limit: Bool
   for at, hold in @holds key at {
     left = engine_room + F64(@holds[at + 1..].sum(aft => Int(aft.volume))) * @pixels_per_volume
     width = F64(hold.volume) * @pixels_per_volume - 5.0
-    fullness = F64(stowed[at] * voyage.stowage.units) / F64(Int(hold.volume) * 100)
+    fullness = F64(stowed[at] * voyage.stowage().units) / F64(Int(hold.volume) * 100)
 
     <g
       class="hold"

@@ -24,17 +24,7 @@ pub view ShipForm() {
       for cargo in Cargo.all { <CargoChoice cargo={cargo}/> }
     </div>
   </fieldset>
-  <Setting name="Stowage factor" hint="The room that a ton takes up" unit="m³/t">
-    <input
-      type="number"
-      aria-label="Stowage factor"
-      min="0.3"
-      max="3"
-      step="0.01"
-      value={desk.plan.stowage}
-      on.change={desk.change(it => it.stowage = value)}
-    />
-  </Setting>
+  <StowageField key={desk.plan.cargo} cargo={desk.plan.cargo}/>
 }
 
 view VesselChoice(vessel: Vessel) {
@@ -87,10 +77,25 @@ view CargoChoice(cargo: Cargo) {
       name="cargo"
       aria-label={cargo.label}
       checked={desk.plan.cargo == cargo}
-      on.change={desk.change(it => it.choose_cargo(cargo))}
+      on.change={desk.change(it => it.cargo = cargo)}
     />
     <span class="swatch" style.background-color={cargo.color}></span>
     {cargo.label}
     <small class="end">"{cargo.stowage}"</small>
   </label>
+}
+
+// Each cargo has a field of its own, so that what's being typed for one can't pass to another.
+view StowageField(cargo: Cargo) {
+  <Setting name="Stowage factor" hint="The room that a ton takes up" unit="m³/t">
+    <input
+      type="number"
+      aria-label="Stowage factor"
+      min="0.3"
+      max="3"
+      step="0.01"
+      value={desk.plan.figures.stowage(cargo)}
+      on.change={desk.change(it => it.figures.set_stowage(cargo, value))}
+    />
+  </Setting>
 }
