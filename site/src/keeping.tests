@@ -51,6 +51,7 @@ test "a removed port keeps the depth that an example gave it" {
   tab.click("Remove Miller’s Reach")
   add_port(tab, "Miller’s Reach")
   expect depth_and_water(tab, "Miller’s Reach") == "9.00 fresh"
+  expect tab.texts(css(".usual")) == ["Usually 8.00 m and fresh"]
 }
 
 test "a voyage that was saved in the first form has its figures kept too" {
@@ -63,6 +64,7 @@ test "a voyage that was saved in the first form has its figures kept too" {
   tab.click("Route")
   add_port(tab, "Miller’s Reach")
   expect depth_and_water(tab, "Miller’s Reach") == "9.00 fresh"
+  expect tab.texts(css(".usual")) == ["Usually 8.00 m and fresh"]
 }
 
 test "a fuel stop isn't suggested at a port that was said to be too shallow" {

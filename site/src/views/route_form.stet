@@ -121,6 +121,9 @@ view WorkFields(call: Call) {
 }
 
 view WaterFields(port: Port) {
+  live depth = desk.plan.figures.depth(port)
+  live water = desk.plan.figures.water(port)
+
   <label>
     <span class="name">"Depth"</span>
     <span class="input">
@@ -130,7 +133,7 @@ view WaterFields(port: Port) {
         min="2"
         max="25"
         step="0.01"
-        value={desk.plan.figures.depth(port)}
+        value={@depth}
         on.change={desk.change(it => it.figures.set_depth(port, value))}
       />
       "m"
@@ -140,12 +143,15 @@ view WaterFields(port: Port) {
     <span class="name">"Water"</span>
     <select
       aria-label="Water at {port.title}"
-      value={desk.plan.figures.water(port)}
+      value={@water}
       on.change={desk.change(it => it.figures.set_water(port, value))}
     >
-      for water in Water.all { <option value={water.name}>{water.label}</option> }
+      for kind in Water.all { <option value={kind.name}>{kind.label}</option> }
     </select>
   </label>
+  if @depth != port.depth or @water != port.water {
+    <p class="usual">"Usually {port.depth} m and {port.water.name}"</p>
+  }
 }
 
 view ShareField(call: Call) {

@@ -19,6 +19,21 @@ test "a port's depth, its water and the clearance each move its limit" {
   expect verdict(tab)[0] == "33,109 t"  // 35,500 m³ floats 887 t more.
 }
 
+test "a card has its port's usual figures, until both are put back" {
+  tab = open_route()
+  usual = css(".call:has(#port-tamsin_bay) .usual")
+  expect tab.texts(css(".usual")) == ["Usually 8.00 m and fresh"]  // This is Miller’s Reach.
+  enter(tab, "Depth at Tamsin Bay", "9.50")
+  expect tab.texts(usual) == ["Usually 12.50 m and salt"]
+  tab.type("Water at Tamsin Bay", "Fresh")
+  expect tab.texts(usual) == ["Usually 12.50 m and salt"]
+  enter(tab, "Depth at Tamsin Bay", "12.5")
+  expect tab.texts(usual) == ["Usually 12.50 m and salt"]
+  tab.type("Water at Tamsin Bay", "Salt")
+  expect tab.count(usual) == 0
+  expect tab.texts(css(".examples [aria-pressed=true]")) == ["A shallow river"]
+}
+
 test "discharging more before the river moves the limit to the load line" {
   tab = open_route()
   enter(tab, "Share at Tamsin Bay", "80")
