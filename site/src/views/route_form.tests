@@ -128,3 +128,19 @@ test "two fills share the blame, until each is given up" {
   tab.type("Fuel at Kestrel Sound", "Just enough")
   expect tab.texts(css(".load, .blame")) == ["51,445 t"]
 }
+
+test "a fill that took nothing is named last, after the choices that share the blame" {
+  tab = open_route()
+  tab.click("Remove Miller’s Reach")
+  for port in ["Port Sorrel", "Halfway Rock"] { tab.type("Fuel at {port}", "Fill tanks") }
+  enter(tab, "Depth at Tamsin Bay", "10.00")
+  tab.click("Speed & fuel")
+  enter(tab, "Starting fuel", "1500")
+  expect tab.texts(css(".load, .blame")) == [
+    "32,419 t",
+    "She has 1,243 t more fuel aboard than she needs at that point. "
+      + "Filling the tanks at Halfway Rock accounts for 163 t. "
+      + "Starting with 1,500 t accounts for 1,080 t. "
+      + "Filling the tanks at Port Sorrel would do so too.",
+  ]
+}
