@@ -49,6 +49,33 @@ test "a fill is blamed for no more than it took" {
       + "Filling the tanks at Redcliff accounts for 1 t. Starting with 2,499 t accounts for 2,056 t."
 }
 
+test "each blamed choice is named once, with its tons or else last" (seed: u32) {
+  drawn = samples.voyages(seed)
+  for planned in drawn + drawn.map(filling_full_tanks) {
+    outcome = offer.fit(planned)
+    blamed = blame.of(planned, outcome)
+    said = fuel_blame(planned, outcome) else ""
+    for it in blamed {
+      name = choice_title(planned, it.choice)
+      expect said.split_text(name).list().size == 2
+      if it.tons == 0 {
+        expect said.ends_with(". {name} would do so too.")
+      } else if blamed.count(other => other.tons > 0) == 1 {
+        expect said.starts_with("{name} puts {tons(it.tons)} more fuel aboard")
+      } else {
+        expect said.contains("{name} accounts for {tons(it.tons)}.")
+      }
+    }
+  }
+}
+
+// The first call's fill then takes nothing.
+fn filling_full_tanks(take voyage: Voyage) -> Voyage {
+  voyage.starting_fuel = voyage.vessel.tank_tons
+  voyage.calls[0].refuel = :fill_tanks
+  voyage
+}
+
 fn reason_for(refusal: Refusal) -> Text {
   refusal_reason(Voyage { ..Example.shallow_river.voyage(), starting_fuel: 1_600 }, refusal)
 }
