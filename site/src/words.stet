@@ -1,5 +1,5 @@
 // How figures, limits and refusals are put to the operator.
-import ./rules/blame { Choice }
+import ./rules/blame { Blame, Choice }
 import ./rules/cargoes { Hundredths }
 import ./rules/fuel
 import ./rules/limits { Cause, Stage }
@@ -75,12 +75,20 @@ pub fn fuel_blame(voyage: Voyage, outcome: Outcome) -> Text? {
   blamed = blame.of(voyage, outcome)
   if blamed.is_empty() { return none }
 
+  // A fill that took nothing isn't harmless, since it would put back what the others gave up.
+  var said = share_out(voyage, blamed.filter(it => it.tons > 0))
+  for it in blamed {
+    if it.tons == 0 {
+      said.add(" {choice_title(voyage, it.choice)} would do so too.")
+    }
+  }
+
+  said
+}
+
+fn share_out(voyage: Voyage, blamed: [Blame]) -> Text {
   excess = "{tons(blamed.sum(it => it.tons))} more fuel aboard than she needs at that point."
   if blamed is [only] { return "{choice_title(voyage, only.choice)} puts {excess}" }
-  if blamed is [fill, start] and fill.tons == 0 {
-    return "{choice_title(voyage, start.choice)} puts {excess} "
-      + "{choice_title(voyage, fill.choice)} would do so too."
-  }
 
   parts = blamed.map(it => "{choice_title(voyage, it.choice)} accounts for {tons(it.tons)}.")
   "She has {excess} {parts.join(" ")}"
