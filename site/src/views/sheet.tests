@@ -51,3 +51,7 @@ test "no column is cut off on a small laptop" {
   tab.resize(1050, 800)
   expect not tab.overflows_horizontally(css("#call-table"))
 }
+
+test "the deadweight can't wrap apart from its unit" {
+  expect open_tab("/").has_text(css(".sheet hgroup"), "38,375\u{a0}t deadweight")
+}
