@@ -1,4 +1,6 @@
-import test_tabs { css, open_tab }
+import json
+import test_tabs { BrowserTab, css, open_tab, wait }
+import ./rules/samples
 
 with test_tabs
 
@@ -51,6 +53,37 @@ test "a route through every port fits a phone, with the load kept in sight" {
   expect tab.is_disabled("Add a port") and tab.count(css("#call-table tbody tr")) == 10
   expect not tab.overflows_horizontally(css("html"))
   expect tab.texts(css(".reminder b")) == tab.texts(css(".load"))
+}
+
+// Any word after a figure is taken for its unit, except in "Holds 1 and 2 are closed".
+fn expect_units_tied(tab: BrowserTab) {
+  for line in tab.screen().lines() {
+    pieces = line.split(' ').list()
+    for at in 1..pieces.size {
+      is_figure = pieces[at - 1].bytes.last()?.is_digit() == true
+      is_word = pieces[at].bytes.first() is some('a'..='z')
+      if is_figure and is_word { expect pieces[at] is "and" | "is" | "are" }
+    }
+  }
+}
+
+test "no figure can wrap apart from its unit, on any screen of drawn voyages" {
+  set_time_limit(120s)
+  tab = open_tab("/")
+  for section in ["Ship & cargo", "Route", "Speed & fuel"] {
+    tab.click(section)
+    for planned in Example.all.map(it => it.voyage()) + samples.voyages(1) {
+      tab.store(:local, "voyage", json.encode(planned))
+      wait(100ms)
+      expect_units_tied(tab)
+    }
+  }
+
+  tab.click("A shallow river")
+  for stage in 0..8 {
+    tab.type("Moment of the voyage", "{100 * stage}")
+    expect_units_tied(tab)
+  }
 }
 
 test "nothing that's pressed or typed makes the page panic" {
