@@ -19,7 +19,7 @@ test "light oats run out of room" {
   tab = open_tab("/")
   tab.click("Light oats")
   expect tab.texts(css(".load, .why h2")) == ["5,845 t", "Hold volume"]
-  expect tab.is_visible("A ton takes up 1.95 m³. Holds 1, 2 and 3 are full to the hatch.")
+  expect tab.is_visible("A ton takes up 1.95\u{a0}m³. Holds 1, 2 and 3 are full to the hatch.")
   expect tab.texts(css(".examples [aria-pressed=true]")) == ["Light oats"]
 }
 

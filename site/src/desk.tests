@@ -30,7 +30,7 @@ test "a slide through several speeds is undone at once" {
   tab.click("Speed & fuel")
   for knots in ["12.5", "12", "11.5"] { tab.type("Speed", knots) }
   tab.click("Undo")
-  expect tab.is_visible("13.0 knots") and tab.is_disabled("Undo")
+  expect tab.is_visible("13.0\u{a0}knots") and tab.is_disabled("Undo")
 }
 
 test "two tabs build on each other's changes, and neither can undo the other's" {

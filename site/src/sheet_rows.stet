@@ -4,7 +4,7 @@ import ./rules/fuel
 import ./rules/offer { Offer }
 import ./rules/shares { Handling }
 import ./rules/voyage { Voyage }
-import ./words { meters, tons }
+import ./words { meters, tons, unbroken }
 
 pub data CallRow {
   port: Text,
@@ -29,12 +29,12 @@ pub fn totals(voyage: Voyage, offer: Offer) -> List<(Text, Text)> {
   [
     ("Greatest load", tons(offer.load)),
     ("Set by", words.limit_title(voyage, offer.cause)),
-    ("Cargo", "{voyage.cargo.label}, {voyage.stowage()} m³/t"),
-    ("Keel clearance", "{voyage.clearance} m"),
+    ("Cargo", "{voyage.cargo.label}, {unbroken("{voyage.stowage()} m³/t")}"),
+    ("Keel clearance", meters(voyage.clearance.units)),
     ("Loaded", tons(offer.handled.sum(it => it.loaded))),
     ("Discharged", tons(offer.handled.sum(it => it.discharged))),
-    ("Distance", "{voyage.miles().with_commas()} miles"),
-    ("At sea", "{voyage.days_at_sea()} days at {voyage.knots} knots"),
+    ("Distance", unbroken("{voyage.miles().with_commas()} miles")),
+    ("At sea", "{unbroken("{voyage.days_at_sea()} days")} at {words.speed(voyage.knots)}"),
     ("Fuel taken", tons(taken)),
     ("Fuel burned", "{tons(fuel.total_burn(voyage))} with {voyage.weather_margin}% margin"),
     ("Lowest fuel", tons(lowest)),
@@ -55,7 +55,7 @@ fn call_row(voyage: Voyage, offer: Offer, at: Int) -> CallRow {
     cargo: moved(offer.handled[at]),
     fuel: "{arrival.fuel.with_commas()} → {tons(departure.fuel)}",
     draft: "{meters(arrival.draft_cm)} → {meters(departure.draft_cm)}",
-    depth: "{depth} m {voyage.water_at(at).name}",
+    depth: "{meters(depth.units)} {voyage.water_at(at).name}",
     under_keel: meters(depth.units - max(arrival.draft_cm, departure.draft_cm)),
     is_limit: offer.limiting_stage().call() == at,
   }
@@ -74,7 +74,7 @@ pub fn holds(voyage: Voyage, offer: Offer) -> List<HoldRow> {
     percent = F64(stowed[at] * voyage.stowage().units) / F64(hold.volume)
     rows.push(HoldRow {
       hold: "No. {at + 1}",
-      volume: "{Int(hold.volume).with_commas()} m³",
+      volume: words.cubic_meters(hold.volume),
       floor: tons(hold.floor_tons),
       cargo: if hold.is_open { tons(stowed[at]) } else { "Closed" },
       filled: "{percent.to_fixed(0)}%",

@@ -17,8 +17,8 @@ test "the totals are the model's" (seed: u32) {
       expect shown.get(name) == tons(made.load)
     }
 
-    expect shown.get("Distance") == "{model.miles(planned).with_commas()} miles"
-    expect shown.get("At sea") == "{model.days(planned)} days at {planned.knots} knots"
+    expect shown.get("Distance") == "{model.miles(planned).with_commas()}\u{a0}miles"
+    expect shown.get("At sea") == "{model.days(planned)}\u{a0}days at {planned.knots}\u{a0}knots"
     expect shown.get("Keel clearance") == meters(planned.clearance.units)
     expect shown.get("Fuel burned") == "{tons(burned)} with {planned.weather_margin}% margin"
     expect shown.get("Fuel taken") == tons(log[log.size - 1].fuel + burned - planned.starting_fuel)

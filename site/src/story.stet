@@ -2,7 +2,7 @@
 import ./rules/limits { Stage }
 import ./rules/offer { Offer }
 import ./rules/voyage { Voyage }
-import ./words { meters, tons }
+import ./words { meters, tons, unbroken }
 
 pub fn leading_to(voyage: Voyage, offer: Offer, stage: Stage) -> Text {
   if stage.index == 0 {
@@ -39,7 +39,14 @@ fn of_call(offer: Offer, stage: Stage) -> Text {
 }
 
 fn moves(deeper_cm: Int) -> Text {
-  if deeper_cm == 0 { return "moves her less than 1 cm" }
-  distance = if deeper_cm.abs() < 100 { "{deeper_cm.abs()} cm" } else { meters(deeper_cm.abs()) }
-  if deeper_cm > 0 { "lowers her {distance}" } else { "lifts her {distance}" }
+  if deeper_cm == 0 { return "moves her less than {distance(1)}" }
+  if deeper_cm > 0 {
+    "lowers her {distance(deeper_cm)}"
+  } else {
+    "lifts her {distance(-deeper_cm)}"
+  }
+}
+
+fn distance(centimeters: Int) -> Text {
+  if centimeters < 100 { unbroken("{centimeters} cm") } else { meters(centimeters) }
 }

@@ -4,10 +4,15 @@ import ./rules/cargoes { Hundredths }
 import ./rules/fuel
 import ./rules/limits { Cause, Stage }
 import ./rules/offer { Offer, Outcome, Refusal }
-import ./rules/voyage { Voyage }
+import ./rules/voyage { Knots, Voyage }
 
-pub fn tons(amount: Int) -> Text { "{amount.with_commas()} t" }
-pub fn meters(centimeters: Int) -> Text { "{Hundredths.units(centimeters)} m" }
+// This keeps a figure and its unit on one line, by using no-break spaces.
+pub fn unbroken(measure: Str) -> Text { measure.replace(" ", "\u{a0}") }
+
+pub fn tons(amount: Int) -> Text { unbroken("{amount.with_commas()} t") }
+pub fn meters(centimeters: Int) -> Text { unbroken("{Hundredths.units(centimeters)} m") }
+pub fn cubic_meters(volume: Int) -> Text { unbroken("{volume.with_commas()} m³") }
+pub fn speed(knots: Knots) -> Text { unbroken("{knots} knots") }
 
 pub fn stage_title(voyage: Voyage, stage: Stage) -> Text {
   port = voyage.calls[stage.call()].port.title
@@ -40,8 +45,8 @@ pub fn limit_reason(voyage: Voyage, offer: Offer) -> Text {
 
   (depth, water) = (voyage.depth_at(stage.call()), voyage.water_at(stage.call()))
   "{stage_title(voyage, stage)} with {tons(condition.cargo)} of cargo, she draws "
-    + "{meters(condition.draft_cm)} in {water.name} water. The port has {depth} m, and "
-    + "{voyage.clearance} m must stay under her keel."
+    + "{meters(condition.draft_cm)} in {water.name} water. The port has {meters(depth.units)}, "
+    + "and {meters(voyage.clearance.units)} must stay under her keel."
 }
 
 fn holds_reason(voyage: Voyage) -> Text {
@@ -56,7 +61,7 @@ fn holds_reason(voyage: Voyage) -> Text {
     }
   }
 
-  "A ton takes up {voyage.stowage()} m³."
+  "A ton takes up {unbroken("{voyage.stowage()} m³")}."
     + holds_are(full, "full to the hatch")
     + holds_are(strained, "at the floor’s weight limit")
     + holds_are(closed, "closed")
@@ -122,6 +127,7 @@ pub fn refusal_reason(voyage: Voyage, refusal: Refusal) -> Text {
 fn shallow_reason(voyage: Voyage, stage: Stage) -> Text {
   port = voyage.calls[stage.call()].port
   empty = offer.weigh(voyage, stage, 0, stage.fuel(fuel.plan(voyage)))
-  "{port.title} allows a draft of {voyage.figures.depth(port) - voyage.clearance} m. With "
+  allowed = voyage.figures.depth(port) - voyage.clearance
+  "{port.title} allows a draft of {meters(allowed.units)}. With "
     + "{tons(empty.fuel)} of fuel and no cargo, she already draws {meters(empty.draft_cm)}."
 }

@@ -14,7 +14,7 @@ test "a cargo can fill some holds and strain the floors of others" {
   voyage = samples.with_stowage(Example.closed_hold.voyage(), 1.09)
   expect limit_title(voyage, :holds) == "Hold volume and strength"
   expect limit_reason(voyage, offer_for(voyage))
-    == "A ton takes up 1.09 m³. Holds 1 and 7 are full to the hatch. "
+    == "A ton takes up 1.09\u{a0}m³. Holds 1 and 7 are full to the hatch. "
       + "Holds 2, 3, 5 and 6 are at the floor’s weight limit. Hold 4 is closed."
 }
 
@@ -24,12 +24,12 @@ test "the starting fuel is blamed only if it's more than she needs" {
   expect fuel_blame(voyage, offer.fit(voyage)) is none
   voyage.starting_fuel = 1_000
   expect fuel_blame(voyage, offer.fit(voyage))
-    == "Starting with 1,000 t puts 557 t more fuel aboard than she needs at that point."
+    == "Starting with 1,000\u{a0}t puts 557\u{a0}t more fuel aboard than she needs at that point."
 }
 
 test "a shortage of fuel counts the reserve" {
   expect refusal_reason(Example.light_oats.voyage(), :below_reserve(1, -20))
-    == "She is 120 t of fuel short of reaching Northwick with the 100 t reserve."
+    == "She is 120\u{a0}t of fuel short of reaching Northwick with the 100\u{a0}t reserve."
 }
 
 test "filling tanks that start full gets no tons of the blame, but is named" {
@@ -37,7 +37,7 @@ test "filling tanks that start full gets no tons of the blame, but is named" {
   voyage.calls[0].refuel = :fill_tanks
   expect offer_for(Voyage { ..voyage, starting_fuel: 443 }).load == offer_for(voyage).load
   expect fuel_blame(voyage, offer.fit(voyage))
-    == "Starting with 2,500 t puts 2,057 t more fuel aboard than she needs at that point. "
+    == "Starting with 2,500\u{a0}t puts 2,057\u{a0}t more fuel aboard than she needs at that point. "
       + "Filling the tanks at Redcliff would do so too."
 }
 
@@ -45,8 +45,8 @@ test "a fill is blamed for no more than it took" {
   var voyage = Voyage { ..ore_in_every_hold, starting_fuel: 2_499 }
   voyage.calls[0].refuel = :fill_tanks
   expect fuel_blame(voyage, offer.fit(voyage))
-    == "She has 2,057 t more fuel aboard than she needs at that point. "
-      + "Filling the tanks at Redcliff accounts for 1 t. Starting with 2,499 t accounts for 2,056 t."
+    == "She has 2,057\u{a0}t more fuel aboard than she needs at that point. "
+      + "Filling the tanks at Redcliff accounts for 1\u{a0}t. Starting with 2,499\u{a0}t accounts for 2,056\u{a0}t."
 }
 
 test "each blamed choice is named once, with its tons or else last" (seed: u32) {
@@ -82,7 +82,7 @@ fn reason_for(refusal: Refusal) -> Text {
 
 test reason_for {
   :nothing_discharged                      => "No port takes the cargo off. Set one of the calls to Discharge."
-  :tanks_overfull                          => "She starts with 1,600 t of fuel, but her tanks hold 1,500 t."
+  :tanks_overfull                          => "She starts with 1,600\u{a0}t of fuel, but her tanks hold 1,500\u{a0}t."
   :no_room(:load_line(Stage { index: 1 })) => "Her fuel alone takes her to her load line."
 }
 
@@ -104,8 +104,8 @@ test "a limit of weight is explained where the model meets it, with none to spar
       expect said.0 == "Depth at {call.port.title}"
       expect said.1
         == "{place} with {tons(aboard.cargo)} of cargo, she draws "
-          + "{depth - planned.clearance} m in {water.name} water. The port has "
-          + "{depth} m, and {planned.clearance} m must stay under her keel."
+          + "{depth - planned.clearance}\u{a0}m in {water.name} water. The port has "
+          + "{depth}\u{a0}m, and {planned.clearance}\u{a0}m must stay under her keel."
     }
   }
 }
@@ -120,7 +120,7 @@ test "a port that's too shallow is explained with the model's fuel and draft" (s
     (allowed, draft) = (depth - planned.clearance, model.draft_cm(planned, aboard, water))
     expect draft >= allowed.units
     expect refusal_reason(planned, refusal)
-      == "{call.port.title} allows a draft of {allowed} m. With {tons(aboard.fuel)} of fuel and "
+      == "{call.port.title} allows a draft of {allowed}\u{a0}m. With {tons(aboard.fuel)} of fuel and "
         + "no cargo, she already draws {meters(draft)}."
 
     // No choice is blamed if even the reserve would be too heavy.

@@ -5,7 +5,7 @@ import ./speed_table { SpeedTable }
 
 pub view FuelForm() {
   <label>
-    <span class="row">"Speed" <b class="end">"{desk.plan.knots} knots"</b></span>
+    <span class="row">"Speed" <b class="end">{words.speed(desk.plan.knots)}</b></span>
     <input
       type="range"
       aria-label="Speed"

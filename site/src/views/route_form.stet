@@ -7,6 +7,7 @@ import ../rules/routing
 import ../rules/shares
 import ../rules/voyage { Call, Refuel, Work }
 import ../rules/water { Water }
+import ../words
 import ./chart { Chart }
 import ./setting { Setting }
 
@@ -150,7 +151,7 @@ view WaterFields(port: Port) {
     </select>
   </label>
   if @depth != port.depth or @water != port.water {
-    <p class="usual">"Usually {port.depth} m and {port.water.name}"</p>
+    <p class="usual">"Usually {words.meters(port.depth.units)} and {port.water.name}"</p>
   }
 }
 
@@ -166,5 +167,5 @@ view ShareField(call: Call) {
       on.change={change(call, it => it.share = value)}
     />
   </label>
-  <span class="parts">"of {shares.total(desk.plan.calls, call.work)} parts"</span>
+  <span class="parts">{words.unbroken("of {shares.total(desk.plan.calls, call.work)} parts")}</span>
 }

@@ -2,6 +2,7 @@
 import ../frames { Frame }
 import ../rules/limits { Cause }
 import ../rules/voyage { Voyage }
+import ../words
 import ./ship { Ship }
 import ./shore { Shore }
 
@@ -46,7 +47,7 @@ view Bed(voyage: Voyage, frame: Frame, is_limit: Bool) {
     <rect class="clearance" y={-@clearance} width="1000" height={@clearance}/>
     <rect class="sand" width="1000" height="180"/>
     <rect width="1000" height="180" fill="url(#grain)"/>
-    <text x="986" y={-@clearance - 8.0}>"Depth limit {@depth} m"</text>
+    <text x="986" y={-@clearance - 8.0}>"Depth limit {words.meters(@depth.units)}"</text>
   </g>
 }
 

@@ -47,7 +47,7 @@ view VesselChoice(vessel: Vessel) {
     <span>
       <b>{vessel.title}</b> " · {vessel.class}"
       <small>
-        "{words.tons(vessel.deadweight())} · {@volume.with_commas()} m³ · {words.meters(vessel.hull().load_line_cm)} draft"
+        "{words.tons(vessel.deadweight())} · {words.cubic_meters(@volume)} · {words.meters(vessel.hull().load_line_cm)} draft"
       </small>
     </span>
   </label>

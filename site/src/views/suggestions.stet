@@ -49,9 +49,9 @@ fn title(change: Change) -> Text {
     :refuel(port, :fill_tanks) => "Fill the tanks at {port.title}"
     :stop_for_fuel(port) => "Stop for fuel at {port.title}"
     :start_with(tons) => "Start with {words.tons(tons)} of fuel"
-    :slow_to(knots) => "Slow to {knots} knots"
+    :slow_to(knots) => "Slow to {words.speed(knots)}"
     :open_holds(_) => "Use every hold"
-    :deepen(port, depth) => "Find {depth} m at {port.title}"
+    :deepen(port, depth) => "Find {words.meters(depth.units)} at {port.title}"
     :swap(earlier, later) => "Call at {later.title} before {earlier.title}"
     :use_vessel(vessel) => "Send {vessel.title} instead"
   }
@@ -65,5 +65,6 @@ fn price(voyage: Voyage, suggestion: Suggestion) -> Text {
   if not is_longer { return "No more time at sea" }
 
   extra = other.days_at_sea() - voyage.days_at_sea()
-  if extra > 0.0 { "{extra} more days at sea" } else { "Under 0.1 more days at sea" }
+  days = if extra > 0.0 { "{extra}" } else { "Under 0.1" }
+  "{words.unbroken("{days} more days")} at sea"
 }

@@ -64,8 +64,8 @@ test title {
   :refuel(:amberly, :no_fuel)    => "Take no fuel at Amberly"
   :refuel(:amberly, :fill_tanks) => "Fill the tanks at Amberly"
   :stop_for_fuel(:redcliff)      => "Stop for fuel at Redcliff"
-  :start_with(1_500)             => "Start with 1,500 t of fuel"
-  :deepen(:amberly, 10.80)       => "Find 10.80 m at Amberly"
+  :start_with(1_500)             => "Start with 1,500\u{a0}t of fuel"
+  :deepen(:amberly, 10.80)       => "Find 10.80\u{a0}m at Amberly"
   :swap(:amberly, :redcliff)     => "Call at Redcliff before Amberly"
   :use_vessel(:marigold)         => "Send Marigold instead"
 }

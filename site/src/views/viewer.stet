@@ -55,6 +55,9 @@ view Readings(voyage: Voyage, frame: Frame) {
     </div>
     <div><dt class="eyebrow">"Cargo"</dt><dd>{words.tons(frame.cargo)}</dd></div>
     <div><dt class="eyebrow">"Fuel"</dt><dd>{words.tons(frame.fuel)}</dd></div>
-    <div><dt class="eyebrow">"Water"</dt><dd>"{frame.density.with_commas()} kg/m³"</dd></div>
+    <div>
+      <dt class="eyebrow">"Water"</dt>
+      <dd>{words.unbroken("{frame.density.with_commas()} kg/m³")}</dd>
+    </div>
   </dl>
 }
