@@ -54,3 +54,12 @@ test "each stage says what moved her, and by how much" {
     tab.click("Step on")
   }
 }
+
+test "on a phone, the holds' tons and the depth limit are large enough to read" {
+  tab = open_tab("/")
+  tab.resize(390, 800)
+  expect tab.texts(css(".viewer .tons")) == ["4,618 t", "5,914 t", "5,914 t", "5,915 t", "5,239 t"]
+  expect tab.bounding_boxes(css(".viewer .tons")).all(box => box.height >= 14.0)
+  limit = css(".bed text, .depth-limit")
+  expect tab.texts(limit) == ["Depth limit 9.00 m"] and tab.bounding_box(limit).height >= 14.0
+}
