@@ -1,4 +1,5 @@
 import test_tabs { css, open_tab }
+import ../rules/examples { Example }
 
 with test_tabs
 
@@ -62,4 +63,23 @@ test "on a phone, the holds' tons and the depth limit are large enough to read" 
   expect tab.bounding_boxes(css(".viewer .tons")).all(box => box.height >= 14.0)
   limit = css(".bed text, .depth-limit")
   expect tab.texts(limit) == ["Depth limit 9.00 m"] and tab.bounding_box(limit).height >= 14.0
+}
+
+test "each ship's tons and depth limit can be read whole, wherever the drawing is small" {
+  set_time_limit(120s)
+  tab = open_tab("/")
+  figures = css(".viewer .tons, .bed text, .depth-limit")
+  for example in Example.all {
+    tab.click(example.label)
+    for width in [320, 390, 700, 1024] {
+      tab.resize(width, 800)
+      (boxes, panel) = (tab.bounding_boxes(figures), tab.bounding_box(css(".viewer")))
+      expect boxes.size == example.voyage().holds().size + 1
+      expect not tab.overflows_horizontally(figures)
+      for box in boxes {
+        expect box.height >= 14.0 and boxes.count(other => other.overlaps(box)) == 1
+        expect panel.x <= box.x and box.x + box.width <= panel.x + panel.width
+      }
+    }
+  }
 }
