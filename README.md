@@ -13,7 +13,7 @@ It's written in Stet, whose pages are experimental. It has been tried only in Ch
 
 1. Start from an example along the top. Each meets a different kind of limit.
 2. Choose the ship, holds and cargo; the ports, with each one's depth, water and refueling; and the speed and fuel reserve. A typed number counts once you press Enter or leave its field.
-3. Press **Sail the voyage**, or drag along the timeline, to watch her rise as fuel burns and sink in fresh water. The round window magnifies her draft marks.
+3. Press **Sail the voyage**, or drag along the timeline, to watch her rise as fuel burns and sink in fresh water. The round window magnifies her draft marks. Where the drawing is small, as on a phone, the holds' tons and the depth limit are listed below it.
 4. Below the ship, see what each limit allows, apply a change that would lift the load, and print the preliminary voyage sheet.
 
 Each port keeps the depth and water that you enter, each ship her closed holds, and each cargo its stowage factor, whether or not it's in use. They apply whenever it comes back, and suggestions are worked out with them. One that you've never changed has its usual figures. A port's card shows those too where its own differ, and the cargo list always shows the usual factors. Changing a call's port keeps the call's work, share and fuel choice.

@@ -14,6 +14,10 @@
 .limit .clearance { fill: #ff6a13 }
 text { fill: #fff; font-size: 15px; font-weight: 700; text-anchor: end }
 
+@container (max-width: 44rem) {
+  text { display: none }
+}
+
 @media (prefers-reduced-motion: no-preference) {
   .ripples { animation: drift 9s linear infinite }
 }

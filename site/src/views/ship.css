@@ -19,3 +19,9 @@ text { fill: #fff; font-weight: 700 }
 .name { font-size: 10.5px; letter-spacing: 0.08em }
 .caption { font-size: 11px; text-anchor: middle }
 .tons { font-size: 13px; text-anchor: middle }
+
+/* The tons are listed below a small drawing, so each hold has just its number, in their place. */
+@container (max-width: 44rem) {
+  .plate, .tons { display: none }
+  .hold .caption { font-size: 32px; transform: translateY(44px); stroke: #121c25; stroke-width: 6; stroke-linejoin: round; paint-order: stroke }
+}

@@ -20,6 +20,7 @@ pub view Viewer(voyage: Voyage, outcome: Outcome) {
   <section class="viewer panel" class.playing={playback.is_playing} aria-label="The ship">
     <h2>{playback.frame.title}</h2>
     <Picture voyage={voyage} frame={playback.frame} limit={@limit}/>
+    <Legend voyage={voyage} frame={playback.frame} limit={@limit}/>
     <Readings voyage={voyage} frame={playback.frame}/>
     if outcome is :offered(offer) {
       <p class="story">{story.leading_to(voyage, offer, playback.stage)}</p>
@@ -34,6 +35,30 @@ view Picture(voyage: Voyage, frame: Frame, limit: Cause?) {
     <Scene voyage={voyage} frame={frame} limit={limit}/>
     <Loupe vessel={voyage.vessel} draft_cm={frame.draft_cm}/>
   </div>
+}
+
+// The drawing's own figures, which are shown here when it's too small for them to be read.
+view Legend(voyage: Voyage, frame: Frame, limit: Cause?) {
+  <ul class="legend">
+    for at, hold in voyage.holds() key at {
+      <li class.limit={limit is some(:holds) and hold.is_open}>
+        "Hold {at + 1} "
+        <b class="tons">
+          if hold.is_open { {words.tons(frame.stowed[at])} } else { "Closed" }
+        </b>
+      </li>
+    }
+    <li class="depth-limit" class.limit={limit is some(:depth(_))}>
+      "Depth limit "
+      <b>
+        if frame.astern != 0 {
+          "Open sea"
+        } else {
+          {words.meters(voyage.depth_at(frame.call).units)}
+        }
+      </b>
+    </li>
+  </ul>
 }
 
 view Readings(voyage: Voyage, frame: Frame) {

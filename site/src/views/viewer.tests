@@ -83,3 +83,21 @@ test "each ship's tons and depth limit can be read whole, wherever the drawing i
     }
   }
 }
+
+test "a phone's list marks a closed hold and the limit, and follows her to sea" {
+  tab = open_tab("/")
+  tab.resize(390, 800)
+  expect tab.texts(css(".legend .limit")) == ["Depth limit 9.00 m"]
+  tab.click("A closed hold")
+  expect tab.texts(css(".legend li:not(.limit)")) == ["Hold 4 Closed", "Depth limit 16.50 m"]
+  for (tick, hold, depth) in [
+    ("0", "0 t", "16.50 m"), ("150", "11,500 t", "Open sea"), ("200", "11,500 t", "15.50 m"),
+  ] {
+    tab.type("Moment of the voyage", tick)
+    expect tab.texts(css(".legend li:is(:first-child, :last-child)"))
+      == ["Hold 1 {hold}", "Depth limit {depth}"]
+  }
+
+  tab.resize(1280, 800)
+  expect not tab.is_visible(css(".legend")) and tab.is_visible(css(".bed text"))
+}
