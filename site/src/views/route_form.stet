@@ -95,6 +95,7 @@ view CallCard(call: Call) {
     if call.work != :no_cargo and desk.plan.calls.count(other => other.work == call.work) > 1 {
       <ShareField call={call}/>
     }
+    <UsualFigures port={call.port}/>
   </div>
 }
 
@@ -122,9 +123,6 @@ view WorkFields(call: Call) {
 }
 
 view WaterFields(port: Port) {
-  live depth = desk.plan.figures.depth(port)
-  live water = desk.plan.figures.water(port)
-
   <label>
     <span class="name">"Depth"</span>
     <span class="input">
@@ -134,7 +132,7 @@ view WaterFields(port: Port) {
         min="2"
         max="25"
         step="0.01"
-        value={@depth}
+        value={desk.plan.figures.depth(port)}
         on.change={desk.change(it => it.figures.set_depth(port, value))}
       />
       "m"
@@ -144,13 +142,16 @@ view WaterFields(port: Port) {
     <span class="name">"Water"</span>
     <select
       aria-label="Water at {port.title}"
-      value={@water}
+      value={desk.plan.figures.water(port)}
       on.change={desk.change(it => it.figures.set_water(port, value))}
     >
-      for kind in Water.all { <option value={kind.name}>{kind.label}</option> }
+      for water in Water.all { <option value={water.name}>{water.label}</option> }
     </select>
   </label>
-  if @depth != port.depth or @water != port.water {
+}
+
+view UsualFigures(port: Port) {
+  if desk.plan.figures.depth(port) != port.depth or desk.plan.figures.water(port) != port.water {
     <p class="usual">"Usually {words.meters(port.depth.units)} and {port.water.name}"</p>
   }
 }

@@ -34,6 +34,13 @@ test "a card has its port's usual figures, until both are put back" {
   expect tab.texts(css(".examples [aria-pressed=true]")) == ["A shallow river"]
 }
 
+test "a click that ends the typing of a depth isn't lost as the usual figures appear" {
+  tab = open_route()
+  tab.type("Depth at Tamsin Bay", "9.50")
+  tab.click("Remove Miller’s Reach")
+  expect tab.value("Depth at Tamsin Bay") == "9.50" and tab.count(css(".call")) == 3
+}
+
 test "discharging more before the river moves the limit to the load line" {
   tab = open_route()
   enter(tab, "Share at Tamsin Bay", "80")
