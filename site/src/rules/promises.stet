@@ -37,6 +37,19 @@ pub spec fn describes(
     and not floats_within(voyage.vessel, tons, water, condition.draft_cm - 1)
 }
 
+// The claims and the code both find the figures through Voyage's methods. This says that an offer
+// keeps to those that were entered for its own ports, ship and cargo.
+pub proof fn keeps_to_the_entered_figures(voyage: Voyage, offer: Offer, index: Size) {
+  require fits_everywhere(voyage, offer) and index < offer.conditions.size
+
+  spec (figures, vessel) = (voyage.figures, voyage.vessel)
+  spec (port, aboard) = (voyage.calls[index / 2].port, offer.conditions[index])
+  spec deepest = figures.depth(port).units - voyage.clearance.units
+  spec her_holds = holds.of(vessel, figures.closed_holds(vessel))
+  claim floats_within(vessel, aboard.cargo + aboard.fuel, figures.water(port), deepest)
+  claim holds.is_stowed(her_holds, figures.stowage(voyage.cargo), aboard.cargo, aboard.stowed)
+}
+
 // Every ton that's loaded is discharged, and the ports divide the load as their shares say.
 pub spec fn delivers_the_cargo(voyage: Voyage, offer: Offer) -> Bool {
   shares.is_balanced(voyage.calls, offer.load, offer.handled)

@@ -38,6 +38,12 @@ pub data VoyageV1 is Json {
 
 // Its figures count as entered.
 pub fn VoyageV1.upgraded(self) -> Voyage {
+  claim never panics
+  claim result.closed_holds() == @closed_holds and result.stowage() == @stowage
+  claim every at, call in @calls {
+    result.depth_at(at) == call.depth and result.water_at(at) == call.water
+  }
+
   var figures = Figures()
   figures.set_closed_holds(@vessel, @closed_holds)
   figures.set_stowage(@cargo, @stowage)
