@@ -18,7 +18,7 @@ It's written in Stet, whose pages are experimental. It has been tried only in Ch
 
 Each port keeps the depth and water that you enter, each ship her closed holds, and each cargo its stowage factor, whether or not it's in use. They apply whenever it comes back, and suggestions are worked out with them. One that you've never changed has its usual figures. A port's card shows those too where its own differ, and the cargo list always shows the usual factors. Changing a call's port keeps the call's work, share and fuel choice.
 
-The voyage is kept in the browser, with all those figures. Opening an example replaces them with its own. Undo goes back as far as the last reload, or another tab's last change. Each drag of the speed slider is one step, and so is a run of keys on it.
+The voyage is kept in the browser, with all those figures, which reach other tabs and follow Undo and Redo. Opening an example replaces them with its own. Undo goes back as far as the last reload, or another tab's last change. Each drag of the speed slider is one step, and so is a run of keys on it.
 
 ## The rules, and how they're checked
 
@@ -41,6 +41,13 @@ The fuel:
 - Each call takes exactly the fuel that its choice says. "Just enough" leaves her short only if her tanks were full. If it takes any fuel, she has none to spare at the next fuel stop, or the end.
 - Spare fuel is blamed where her weight limits the load, and where she's refused for a depth that a load of one ton would pass without it. The choices that are blamed add up to all the spare fuel that's aboard there. Each is the starting fuel or an earlier fill, and is blamed for no more than it brought. Every fill between a blamed choice and that point is named too, since it would put the fuel back.
 
+The entered figures:
+
+- An offer keeps to the depth and water that are kept for each of its ports, the closed holds of its ship, and the stowage factor of its cargo.
+- Entering a figure changes that one and no other, and one that was never entered is the usual one.
+- Changing the route changes no figure. Applying a suggestion changes only the depth or the ship's holds that it names.
+- A voyage that was saved before figures were kept is converted with the same depths, waters, closed holds and stowage factor.
+
 Refusals and advice:
 
 - A voyage is refused only for a fault that it has: no loading or no discharge, the two out of order, too much or too little fuel, every hold closed, or a limit that leaves no room for one ton. An early discharge or a shortage of fuel is named at the first call where it happens.
@@ -51,7 +58,7 @@ Refusals and advice:
 
 - They take the tables of ships, holds, ports and water as given.
 - They end at the figures. No claim says what the page writes or draws from those, or that a field changes the right part of the voyage.
-- Those on the blame, the ranking, the side view and how drafts compare cover calls that return. That those never panic is only tested.
+- Those on the entered figures, the blame, the ranking, the side view and how drafts compare cover calls that return. That those never panic is only tested.
 
 **Only tested.** A separate plain model sails generated voyages, which cover the whole range of every figure and reach each kind of offer and refusal that this fleet can get. Besides the offer, these are compared with it:
 
@@ -60,7 +67,9 @@ Refusals and advice:
 - whether a change costs any time at sea;
 - the figures of the speed table and the sheet, those of the side view at each call, and the words for a depth, the load line or a port that's too shallow.
 
-On the same voyages, giving up each blamed choice in turn has to lighten her by just its tons. Undo and Redo are compared with a plain list, over one drawn series of changes.
+On the same voyages, giving up each blamed choice in turn has to lighten her by just its tons. Undo and Redo are compared with a plain list, over one drawn series of changes. Drawn voyages also test that each blamed choice is named in the right words, that an older save opens with the same answer, and that no figure can wrap apart from its unit.
+
+An entered figure should change only when you change it, apply a suggestion that names it, open an example, or use Undo or Redo. That the page's controls keep to this is tested against a notebook, over three drawn sessions with reloads and a second tab.
 
 Worked examples test the rest: how evenly the holds are filled, editing the route, the other words and the drawings, and the page's fields, playback and saving, with another tab too.
 
@@ -84,7 +93,7 @@ The printed layout and the colors were only looked at.
 
 ## The code
 
-site/src/rules has the calculation, with no vars or views. desk.stet holds the voyage, and playback.stet the moment that's on show. site/src/views draws them, each file with its styles beside it.
+site/src/rules has the calculation, with no vars or views. There figures.stet keeps what was entered for each port, ship and cargo, and voyage_v1.stet converts an older save. desk.stet holds the voyage, and playback.stet the moment that's on show. site/src/views draws them, each file with its styles beside it.
 
 Of Stet's own parts, it uses the look, icons, tabs, menus, data_table, sortable and undo. These might have fitted, and were left:
 
