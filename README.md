@@ -16,9 +16,24 @@ It's written in Stet, whose pages are experimental. It has been tried only in Ch
 3. Press **Sail the voyage**, or drag along the timeline, to watch her rise as fuel burns and sink in fresh water. The round window magnifies her draft marks. Where the drawing is small, as on a phone, the holds' tons and the depth limit are listed below it.
 4. Below the ship, see what each limit allows, apply a change that would lift the load, and print the preliminary voyage sheet.
 
-Each port keeps the depth and water that you enter, each ship her closed holds, and each cargo its stowage factor, whether or not it's in use. They apply whenever it comes back, and suggestions are worked out with them. One that you've never changed has its usual figures. A port's card shows those too where its own differ, and the cargo list always shows the usual factors. Changing a call's port keeps the call's work, share and fuel choice.
+Each port keeps the depth and water that you enter, each ship her closed holds, and each cargo its stowage factor, whether or not it's in use. They apply whenever it comes back, and suggestions are worked out with them. One that you've never changed has its usual figures. A port's card shows those too where its own differ, and the cargo list always shows the usual factors. Changing a call's port keeps the call's work, share, tons and fuel choice.
 
 The voyage is kept in the browser, with all those figures, which reach other tabs and follow Undo and Redo. Opening an example replaces them with its own. Undo goes back as far as the last reload, or another tab's last change. Each drag of the speed slider is one step, and so is a run of keys on it.
+
+## Orders, and dividing by tons
+
+- A voyage may have an order of 1 to 100,000 whole tons, and 0 to 20 whole percent more or less. Its least is rounded up, and its most down. A blank means no order, and the percentage is then kept.
+- A voyage divides its cargo by shares or by tons. By tons, each call that loads or discharges may have a least and a most, of 1 to 100,000 whole tons. They belong to the call, as its share does, and both kinds are kept while unused.
+- The offer is the greatest load within every limit and the order. By tons, the page takes the split with the most cargo aboard at every point: she loads early and tops off, and lightens no more than she must. She still calls at a port that gets 0 t.
+- Three limits win ties, in this order, ahead of the holds: the order's most, what the loading ports have, and what the discharging ports take. The last two are those ports' mosts added up, by tons, if each has one.
+- By tons, a depth or the load line allows the cargo that it has room for, plus the mosts of the ports that are yet to load or already discharged. If one of those has no most, it allows any load there, and the ranking leaves it out. That goes for a port that she passes empty too, so it has a row if all those ports have mosts.
+- A fault in the route or the fuel is refused first, and then a limit with no room for one ton. After those come:
+  1. the first call whose least is over its most;
+  2. the first depth or load line that the leasts alone break, while only some ports' cargo is aboard;
+  3. a greatest load that's under the order's least, the loading leasts added up or the discharging leasts added up. The largest of those is named, and the first of them in a tie.
+- In the last two, spare fuel is blamed at that limit, as for an offer.
+- Suggestions keep to the order and the calls' tons, and never change them. "Divide by tons" uses any leasts and mosts that were kept.
+- An example replaces all of these. A voyage that was saved without them opens by shares, with no order.
 
 ## The rules, and how they're checked
 
@@ -80,7 +95,7 @@ The printed layout and the colors were only looked at.
 ## The rules where the brief is silent
 
 - Tons are metric, and miles are nautical. Legs are straight lines on the chart.
-- A voyage has one cargo and two to ten different ports. All the loading comes before any discharge, and ports that do the same work divide it by their shares.
+- A voyage has one cargo and two to ten different ports. All the loading comes before any discharge, and ports that do the same work divide it by their shares, or by tons.
 - A port's depth is the depth of its water. The keel clearance comes off that, so set it to 0 if your figures are draft limits.
 - The load line limits her weight, so its mark may go under in fresh water. There are no seasonal zones.
 - She floats level, with no ballast. Trim and stability aren't worked out, and the side view exaggerates heights.
@@ -88,7 +103,7 @@ The printed layout and the colors were only looked at.
 - She discharges before she refuels, and the sheet says so. Offers don't allow for the other order, which could put her too deep in port.
 - "Just enough" fuel reaches the next call that takes fuel, or the end, with the reserve, if the tanks can hold that much.
 - Spare fuel is what she has beyond that, or beyond the reserve as she arrives to refuel. It's taken to be the last fuel that came aboard, so several choices can share the blame, the latest first. A fill that took nothing is named last, with no tons. Shedding it may gain less cargo than its weight, if another limit is close.
-- The suggestions are the best of each of these single changes, and no search for the best voyage: another choice of fuel at one call, an added fuel stop, starting with the reserve or with full tanks, 2 knots slower, every hold of the present ship open, 0.30 m more at one port, two neighboring cargo calls swapped, and another ship. If two of a kind give the same load, the shorter voyage wins.
+- The suggestions are the best of each of these single changes, and no search for the best voyage: another choice of fuel at one call, an added fuel stop, starting with the reserve or with full tanks, 2 knots slower, every hold of the present ship open, 0.30 m more at one port, two neighboring cargo calls swapped, another ship, and dividing by tons. If two of a kind give the same load, the shorter voyage wins.
 - Drafts and fuel are rounded up, and cargo is rounded down.
 
 ## The code
