@@ -7,3 +7,14 @@ pub fn enter(tab: BrowserTab, field: Str, text: Str) {
   tab.type(field, text)
   tab.press("enter")
 }
+
+pub fn order(tab: BrowserTab, tons: Str, more_or_less: Str = "0") {
+  tab.click("Ship & cargo")
+  enter(tab, "Order", tons)
+  enter(tab, "More or less", more_or_less)
+}
+
+// The cargo that the sheet has each call move.
+pub fn moves(tab: BrowserTab) -> List<Text> {
+  tab.texts(css("#call-table tbody tr > :nth-child(3)"))
+}

@@ -57,7 +57,10 @@ fn call_row(voyage: Voyage, offer: Offer, at: Int) -> CallRow {
     draft: "{meters(arrival.draft_cm)} → {meters(departure.draft_cm)}",
     depth: "{meters(depth.units)} {voyage.water_at(at).name}",
     under_keel: meters(depth.units - max(arrival.draft_cm, departure.draft_cm)),
-    is_limit: offer.limiting_stage().call() == at,
+    is_limit: match offer.cause {
+      :term(:order) => false
+      else => offer.limiting_stage().call() == at
+    },
   }
 }
 

@@ -32,6 +32,7 @@ test "each call's row is the model's, and leaves the clearance under her keel" (
     :offered(made) = offer.fit(planned) else continue
     log = model.sail(planned, made.load) else panic("the voyage has an offer")
     limiting_call: Int? = match made.cause {
+      :term(_) => none
       :holds => log.find_where(it => it.cargo == made.load).map(index => index / 2)
       :load_line(stage) | :depth(stage) => stage.index / 2
     }

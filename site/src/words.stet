@@ -2,8 +2,9 @@
 import ./rules/blame { Blame, Choice }
 import ./rules/cargoes { Hundredths }
 import ./rules/fuel
-import ./rules/limits { Cause, Stage }
-import ./rules/offer { Offer, Outcome, Refusal }
+import ./rules/limits { Cause, Limit, Stage }
+import ./rules/offer { Condition, Offer, Outcome, Refusal }
+import ./rules/terms { Need }
 import ./rules/voyage { Knots, Voyage }
 
 // This keeps a figure and its unit on one line, by using no-break spaces.
@@ -14,6 +15,13 @@ pub fn meters(centimeters: Int) -> Text { unbroken("{Hundredths.units(centimeter
 pub fn cubic_meters(volume: Int) -> Text { unbroken("{volume.with_commas()} m³") }
 pub fn speed(knots: Knots) -> Text { unbroken("{knots} knots") }
 
+// The loads that meet the order, if there is one.
+pub fn order_range(voyage: Voyage) -> Text? {
+  (least, most) = (terms.least(voyage, :order), try terms.most(voyage, :order))
+  if least == most { return unbroken("exactly {tons(most)}") }
+  unbroken("{least.with_commas()} to {tons(most)}")
+}
+
 pub fn stage_title(voyage: Voyage, stage: Stage) -> Text {
   port = voyage.calls[stage.call()].port.title
   if stage.is_arrival() { "Arriving at {port}" } else { "Leaving {port}" }
@@ -21,6 +29,7 @@ pub fn stage_title(voyage: Voyage, stage: Stage) -> Text {
 
 pub fn limit_title(voyage: Voyage, cause: Cause) -> Text {
   match cause {
+    :term(:order) => "The order"
     :holds => holds_title(voyage)
     :load_line(_) => "The load line"
     :depth(stage) => "Depth at {voyage.calls[stage.call()].port.title}"
@@ -36,13 +45,20 @@ fn holds_title(voyage: Voyage) -> Text {
 
 // Why one more ton can't be promised.
 pub fn limit_reason(voyage: Voyage, offer: Offer) -> Text {
-  stage = offer.cause.stage() else return holds_reason(voyage)
-  condition = offer.conditions[stage.index]
-  if offer.cause is :load_line(_) {
-    return "{stage_title(voyage, stage)}, {tons(condition.cargo)} of cargo and {tons(condition.fuel)} "
-      + "of fuel make up all the {tons(voyage.vessel.deadweight())} that she may carry."
+  match offer.cause {
+    :term(:order) => "The order is for {order_range(voyage) else panic("it limits the load")}."
+    :holds => holds_reason(voyage)
+    :load_line(stage) => load_line_reason(voyage, stage, offer.conditions[stage.index])
+    :depth(stage) => depth_reason(voyage, stage, offer.conditions[stage.index])
   }
+}
 
+fn load_line_reason(voyage: Voyage, stage: Stage, condition: Condition) -> Text {
+  "{stage_title(voyage, stage)}, {tons(condition.cargo)} of cargo and {tons(condition.fuel)} "
+    + "of fuel make up all the {tons(voyage.vessel.deadweight())} that she may carry."
+}
+
+fn depth_reason(voyage: Voyage, stage: Stage, condition: Condition) -> Text {
   (depth, water) = (voyage.depth_at(stage.call()), voyage.water_at(stage.call()))
   "{stage_title(voyage, stage)} with {tons(condition.cargo)} of cargo, she draws "
     + "{meters(condition.draft_cm)} in {water.name} water. The port has {meters(depth.units)}, "
@@ -117,10 +133,28 @@ pub fn refusal_reason(voyage: Voyage, refusal: Refusal) -> Text {
       "She starts with {tons(left)} of fuel, which is under the {reserve} reserve."
     :below_reserve(call, left) => "She is {tons(voyage.reserve - left)} of fuel short of reaching "
       + "{voyage.calls[call].port.title} with the {reserve} reserve."
+    :no_room(:term(_)) => panic("a term allows at least a ton")
     :no_room(:holds) => "Every hold is closed."
     :no_room(:load_line(_)) => "Her fuel alone takes her to her load line."
     :no_room(:depth(stage)) => shallow_reason(voyage, stage)
+    :falls_short(need, limit) => shortfall_reason(voyage, need, limit)
   }
+}
+
+fn shortfall_reason(voyage: Voyage, need: Need, limit: Limit) -> Text {
+  needs = match need.term {
+    :order => "The order needs"
+  }
+
+  allows = match limit.cause {
+    :term(:order) => "the order allows"
+    :holds => "{holds_title(voyage).lower_ascii()} would allow"
+    :load_line(_) => "the load line allows"
+    :depth(stage) => "the depth at {voyage.calls[stage.call()].port.title} allows"
+  }
+
+  "{needs} {tons(need.tons)}, and {allows} {tons(limit.tons)}, "
+    + "which is {tons(need.tons - limit.tons)} short."
 }
 
 // This gives her fuel, since the port may be deep enough for her with less.

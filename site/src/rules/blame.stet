@@ -1,6 +1,6 @@
 // Which choices put spare fuel aboard, just where her weight limits the load or rules it out.
 import ./fuel { Tanks }
-import ./limits { Stage }
+import ./limits { Cause, Stage }
 import ./offer { Outcome }
 import ./shares
 import ./voyage { Voyage }
@@ -11,14 +11,12 @@ pub type Choice = starting_fuel | fill_at(call: Int)
 // which would make up any fuel that she started without.
 pub data Blame { choice: Choice, tons: Int }
 
-// The latest choice comes first. Fuel takes no room in the holds, so it's never blamed for those.
+// The latest choice comes first. Fuel is never blamed for a term, or for the holds.
 pub fn of(voyage: Voyage, outcome: Outcome) -> List<Blame> {
   spec planned = fuel.plan(voyage)
   claim match outcome {
-    :offered(made) => match made.cause {
-      :holds => result.is_empty()
-      :load_line(stage) | :depth(stage) => explains(voyage, planned, stage, result)
-    }
+    :offered(made) => answers_for(voyage, planned, made.cause, result)
+    :refused(:falls_short(_, limit)) => answers_for(voyage, planned, limit.cause, result)
     :refused(:no_room(:depth(stage))) if a_ton_would_pass(voyage, planned, stage) =>
       explains(voyage, planned, stage, result)
     else => result.is_empty()
@@ -27,6 +25,7 @@ pub fn of(voyage: Voyage, outcome: Outcome) -> List<Blame> {
   levels = fuel.plan(voyage)
   stage: Stage? = match outcome {
     :offered(made) => made.cause.stage()
+    :refused(:falls_short(_, limit)) => limit.cause.stage()
     :refused(:no_room(:depth(at))) if is_kept_out_by_spare_fuel(voyage, levels, at) => at
     else => none
   }
@@ -45,6 +44,13 @@ fn is_kept_out_by_spare_fuel(voyage: Voyage, levels: [Tanks], stage: Stage) -> B
 pub spec fn a_ton_would_pass(voyage: Voyage, levels: [Tanks], stage: Stage) -> Bool {
   tons = limits.carried(voyage, levels, stage, load: 1) - fuel.beyond_need(voyage, levels, stage)
   limits.keeps_depth(voyage, stage, tons)
+}
+
+pub spec fn answers_for(voyage: Voyage, levels: [Tanks], cause: Cause, blamed: [Blame]) -> Bool {
+  match cause {
+    :term(_) | :holds => blamed.is_empty()
+    :load_line(stage) | :depth(stage) => explains(voyage, levels, stage, blamed)
+  }
 }
 
 // Whether all the spare fuel is accounted for, and no choice is named twice or in error.

@@ -2,6 +2,7 @@
 import ./fuel { Tanks }
 import ./holds
 import ./shares { Handling }
+import ./terms { Term }
 import ./vessels { floats_within }
 import ./voyage { Voyage }
 
@@ -34,12 +35,12 @@ pub proof fn stages_follow_the_calls(call: u8, levels: [Tanks], handled: [Handli
     and leaving.cargo(handled) == handled[call].departure
 }
 
-pub type Cause = holds | load_line(Stage) | depth(Stage)
+pub type Cause = term(Term) | holds | load_line(Stage) | depth(Stage)
 pub data Limit { cause: Cause, tons: Int }
 
 pub fn Cause.stage(self) -> Stage? {
   match self {
-    :holds => none
+    :term(_) | :holds => none
     :load_line(stage) | :depth(stage) => stage
   }
 }
@@ -47,6 +48,7 @@ pub fn Cause.stage(self) -> Stage? {
 // Whether a load keeps to one limit, in terms of room and water and not of how a limit is found.
 pub spec fn respects(voyage: Voyage, levels: [Tanks], cause: Cause, load: Int) -> Bool {
   match cause {
+    :term(term) => terms.has_room(voyage, term, load)
     :holds => load <= holds.room_in(voyage.holds(), voyage.stowage())
     :load_line(stage) => keeps_load_line(voyage, carried(voyage, levels, stage, load))
     :depth(stage) => keeps_depth(voyage, stage, carried(voyage, levels, stage, load))
@@ -74,6 +76,7 @@ pub fn allowed_by(voyage: Voyage, levels: [Tanks], cause: Cause) -> Int? {
   }
 
   match cause {
+    :term(term) => terms.most(voyage, term)
     :holds => holds.capacity(voyage.holds(), voyage.stowage())
     :load_line(stage) => largest_load(voyage, levels, stage, voyage.vessel.deadweight())
     :depth(stage) => {
@@ -92,21 +95,32 @@ fn largest_load(voyage: Voyage, levels: [Tanks], stage: Stage, deadweight: Int) 
   shares.aboard(voyage.calls, stage.calls_done()).largest_load(deadweight - stage.fuel(levels))
 }
 
-// The limit that allows least. A tie goes to the holds, then to the earlier stage, and within a
-// stage to the load line.
+// The limit that allows least. A tie goes to the terms, then to the holds, then to the earlier
+// stage, and within a stage to the load line.
 pub fn tightest(voyage: Voyage, levels: [Tanks]) -> Limit {
   proved require shares.total(voyage.calls, :load) > 0 and fuel.is_within_the_tanks(voyage, levels)
   claim never panics
   claim sets_the_load(voyage, levels, result, stages: 2 * voyage.calls.size)
   claim is_first_met(voyage, levels, result.cause, result.tons)
 
-  var limit = Limit { cause: :holds, tons: holds.capacity(voyage.holds(), voyage.stowage()) }
+  var limit = tightest_anywhere(voyage)
   for index in 0..2 * voyage.calls.size {
     invariant sets_the_load(voyage, levels, limit, stages: index)
     invariant is_first_met(voyage, levels, limit.cause, limit.tons)
 
     limit = tighter(voyage, levels, limit, :load_line(Stage { index }))
     limit = tighter(voyage, levels, limit, :depth(Stage { index }))
+  }
+
+  limit
+}
+
+// The tightest of the limits that belong to no stage.
+fn tightest_anywhere(voyage: Voyage) -> Limit {
+  var limit = Limit { cause: :holds, tons: holds.capacity(voyage.holds(), voyage.stowage()) }
+  for term in reverse Term.all {
+    tons = terms.most(voyage, term) else continue
+    if tons <= limit.tons { limit = Limit { cause: :term(term), tons } }
   }
 
   limit
@@ -131,24 +145,30 @@ pub spec fn sets_the_load(voyage: Voyage, levels: [Tanks], limit: Limit, stages:
 // Whether every limit that would win a tie with this cause allows more than these tons.
 pub spec fn is_first_met(voyage: Voyage, levels: [Tanks], cause: Cause, tons: Int) -> Bool {
   match cause {
-    :holds => true
+    :term(term) => every other: Term {
+      Int(other) >= Int(term) or terms.has_room(voyage, other, tons + 1)
+    }
+    :holds => every term: Term { terms.has_room(voyage, term, tons + 1) }
     :load_line(stage) => all_allow(voyage, levels, tons + 1, stages: stage.index)
     :depth(stage) => all_allow(voyage, levels, tons + 1, stages: stage.index)
       and allows_up_to(voyage, levels, :load_line(stage), tons + 1)
   }
 }
 
-// Whether the holds allow these tons, and so do both limits at each of the first stages.
+// Whether the terms and the holds allow these tons, and so do both limits at each of the first
+// stages.
 pub spec fn all_allow(voyage: Voyage, levels: [Tanks], tons: Int, stages: Int) -> Bool {
-  tons <= holds.room_in(voyage.holds(), voyage.stowage()) and every index in 0..stages {
-    allows_up_to(voyage, levels, :load_line(Stage { index }), tons)
-      and allows_up_to(voyage, levels, :depth(Stage { index }), tons)
-  }
+  (every term: Term { terms.has_room(voyage, term, tons) })
+    and tons <= holds.room_in(voyage.holds(), voyage.stowage())
+    and every index in 0..stages {
+      allows_up_to(voyage, levels, :load_line(Stage { index }), tons)
+        and allows_up_to(voyage, levels, :depth(Stage { index }), tons)
+    }
 }
 
 pub spec fn comes_before(cause: Cause, stages: Int) -> Bool {
   match cause {
-    :holds => true
+    :term(_) | :holds => true
     :load_line(stage) | :depth(stage) => stage.index < stages
   }
 }

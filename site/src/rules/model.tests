@@ -92,9 +92,16 @@ fn room(voyage: Voyage) -> Int {
   tons
 }
 
+// The tons by which the load may be over or under the order.
+fn leeway(voyage: Voyage) -> F64 { F64((voyage.order else 0) * voyage.more_or_less) / 100.0 }
+
 // The limits that this load breaks, in the order that she meets them, or none if she can't sail.
 pub fn broken_by(voyage: Voyage, load: Int) -> List<Cause>? {
   var broken = List<Cause>()
+  if voyage.order is some(order) and F64(load - order) > leeway(voyage) {
+    broken.push(:term(:order))
+  }
+
   if load > room(voyage) { broken.push(:holds) }
   for index, aboard in try sail(voyage, load) {
     port = voyage.calls[index / 2].port
@@ -111,11 +118,14 @@ pub fn broken_by(voyage: Voyage, load: Int) -> List<Cause>? {
   broken
 }
 
-fn can_carry(voyage: Voyage, load: Int) -> Bool { broken_by(voyage, load) is some([]) }
+fn can_carry(voyage: Voyage, load: Int) -> Bool {
+  broken_by(voyage, load) is some([]) and F64((voyage.order else 0) - load) <= leeway(voyage)
+}
 
-// This is 0 if she can't carry a ton. No ship carries 100,000 t.
+// This is 0 if she can't carry a ton, or enough for the order. No ship carries 100,000 t.
 pub fn greatest_load(voyage: Voyage) -> Int {
-  100_000.partition_point(load => can_carry(voyage, load + 1))
+  most = 100_000.partition_point(load => broken_by(voyage, load + 1) is some([]))
+  if can_carry(voyage, most) { most } else { 0 }
 }
 
 test "the model can carry the offered load, and not a ton more" (seed: u32) {

@@ -1,9 +1,10 @@
 // The answer to a voyage: the greatest load that the ship can promise, or why there's none.
 import ./fuel { Tanks }
 import ./holds
-import ./limits { Cause, Stage }
+import ./limits { Cause, Limit, Stage }
 import ./promises
 import ./shares { Handling }
+import ./terms { Need }
 import ./voyage { Voyage }
 
 // The ship at one stage. `stowed` has the tons in each hold.
@@ -25,6 +26,7 @@ pub type Refusal =
   | tanks_overfull
   | below_reserve(call: Int, fuel: Int)
   | no_room(Cause)
+  | falls_short(need: Need, limit: Limit)
 
 pub type Outcome = offered(Offer) | refused(Refusal)
 
@@ -34,7 +36,7 @@ pub fn Outcome.load(self) -> Int? {
   if self is :offered(offer) { offer.load } else { none }
 }
 
-// Where the limit is met. For the holds, that's as soon as the whole load is aboard.
+// Where the limit is met. For a term or the holds, that's as soon as the whole load is aboard.
 pub fn Offer.limiting_stage(self) -> Stage { @cause.stage() else @fullest_stage() }
 
 pub fn Offer.fullest_stage(self) -> Stage {
@@ -49,6 +51,7 @@ pub fn fit(voyage: Voyage) -> Outcome {
   claim if result is :offered(offer) { promises.keeps_the_reserve(voyage, offer) }
   claim if result is :offered(offer) { promises.delivers_the_cargo(voyage, offer) }
   claim if result is :offered(offer) { promises.leaves_closed_holds_empty(voyage, offer) }
+  claim if result is :offered(offer) { promises.keeps_to_the_order(voyage, offer.load) }
   claim if result is :offered(offer) { promises.is_the_greatest(voyage, offer) }
   claim if result is :offered(offer) { promises.names_the_first_limit(voyage, offer) }
   claim if result is :refused(refusal) { promises.is_true(voyage, fuel.plan(voyage), refusal) }
@@ -60,6 +63,9 @@ pub fn fit(voyage: Voyage) -> Outcome {
   limit = limits.tightest(voyage, tanks)
   proof an_open_hold_has_room(voyage)
   if limit.tons < 1 { return :refused(:no_room(limit.cause)) }
+
+  need = terms.greatest_need(voyage)
+  if limit.tons < need.tons { return :refused(:falls_short(need, limit)) }
 
   // The holds bound the load, so dividing it among the ports can't overflow.
   proof holds.room_is_bounded(voyage.holds(), voyage.stowage())

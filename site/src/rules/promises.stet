@@ -4,6 +4,7 @@ import ./holds
 import ./limits { Stage }
 import ./offer { Condition, Offer, Refusal }
 import ./shares { Handling }
+import ./terms { Need, Term }
 import ./vessels { floats_within }
 import ./voyage { Voyage }
 
@@ -57,6 +58,12 @@ pub spec fn delivers_the_cargo(voyage: Voyage, offer: Offer) -> Bool {
     and shares.is_fair(voyage.calls, offer.load, offer.handled)
 }
 
+pub spec fn keeps_to_the_order(voyage: Voyage, load: Int) -> Bool {
+  if voyage.order is some(tons) {
+    -tons * voyage.more_or_less <= 100 * (load - tons) <= tons * voyage.more_or_less
+  }
+}
+
 pub spec fn leaves_closed_holds_empty(voyage: Voyage, offer: Offer) -> Bool {
   every condition in offer.conditions {
     every at, tons in condition.stowed { tons == 0 or not voyage.closed_holds().has(at + 1) }
@@ -98,6 +105,21 @@ pub spec fn is_true(voyage: Voyage, tanks: [Tanks], refusal: Refusal) -> Bool {
     :no_room(:holds) => has_every_hold_closed(voyage)
     :no_room(cause) => limits.comes_before(cause, 2 * calls.size)
       and every load: Size { load == 0 or not limits.respects(voyage, tanks, cause, load) }
+    :falls_short(need, limit) => 1 <= limit.tons < need.tons
+      and is_the_greatest_need(voyage, need)
+      and limits.sets_the_load(voyage, tanks, limit, stages: 2 * calls.size)
+      and limits.is_first_met(voyage, tanks, limit.cause, limit.tons)
+  }
+}
+
+// Whether these tons are enough for every term, and this is the first that a ton less would fail.
+pub spec fn is_the_greatest_need(voyage: Voyage, need: Need) -> Bool {
+  not terms.is_enough(voyage, need.term, need.tons - 1) and every term: Term {
+    terms.is_enough(
+      voyage,
+      term,
+      if Int(term) < Int(need.term) { need.tons - 1 } else { need.tons },
+    )
   }
 }
 

@@ -1,14 +1,16 @@
 // Every limit on a voyage, in order, so that the operator can see what would be met next.
 import ./limits { Cause, Limit, Stage }
 import ./offer { Offer }
+import ./terms { Term }
 import ./voyage { Voyage }
 
-// The holds, the load line and each port appear once, at their tightest stage. A port that sees no
-// cargo is left out. The offer's own limit comes first, even in a tie.
+// Each term, the holds, the load line and each port appear once, at their tightest stage. What
+// allows any load is left out. The offer's own limit comes first, even in a tie.
 pub fn rank(voyage: Voyage, offer: Offer) -> List<Limit> {
   require offer.tanks.size == voyage.calls.size
   claim every limit in result { is_true(voyage, offer, limit) }
   claim every at in 1..result.size { result[at - 1].tons <= result[at].tons }
+  claim every term: Term { covers(voyage, offer, result, :term(term)) }
   claim covers(voyage, offer, result, :holds)
   claim every index in 0..2 * voyage.calls.size {
     covers(voyage, offer, result, :load_line(Stage { index }))
@@ -38,7 +40,8 @@ pub fn rank(voyage: Voyage, offer: Offer) -> List<Limit> {
     prove groups[2 + index / 2].has(:depth(Stage { index }))
   }
 
-  found.sorted_by(limit => (limit.tons, limit.cause != offer.cause))
+  agreed = Term.all.filter_map(term => tightest_of(voyage, offer, [:term(term)]))
+  (agreed + found).sorted_by(limit => (limit.tons, limit.cause != offer.cause))
 }
 
 // Whether this voyage has such a limit, and it allows these tons and no more.

@@ -9,10 +9,11 @@ test "the ranking starts with the offer's own limit" (seed: u32) {
   }
 }
 
-type Row = holds | load_line | port(call: Int)
+type Row = term(Term) | holds | load_line | port(call: Int)
 
 fn row_of(cause: Cause) -> Row {
   match cause {
+    :term(term) => :term(term)
     :holds => :holds
     :load_line(_) => :load_line
     :depth(stage) => :port(stage.index / 2)
@@ -34,7 +35,8 @@ test "each limit that a load could break has one row, with the most that it allo
       expect first_broken(planned, row_of(limit.cause), limit.tons + 1) == limit.cause
     }
 
-    for row in List.filled_by(planned.calls.size, call => Row.port(call)) + [:holds, :load_line] {
+    ports = List.filled_by(planned.calls.size, call => Row.port(call))
+    for row in ports + Term.all.map(term => Row.term(term)) + [:holds, :load_line] {
       can_break = first_broken(planned, row, load: 1_000_000_000) is not none
       expect ranked.count(it => row_of(it.cause) == row) == (if can_break { 1 } else { 0 })
     }

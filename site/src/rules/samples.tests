@@ -4,7 +4,7 @@ import ./figures { Figures }
 import ./offer { fit }
 import ./ports { Port }
 import ./vessels { Vessel }
-import ./voyage { Call, Refuel, Route, Tenths, Voyage, Work }
+import ./voyage { Call, CargoTons, Refuel, Route, Tenths, Voyage, Work }
 import ./water { Water }
 
 // Marigold, with wheat, at 13 knots and with a margin of 10%. She starts with 150 t of fuel, keeps
@@ -25,9 +25,27 @@ pub fn with_stowage(take voyage: Voyage, stowage: Stowage) -> Voyage {
 
 // A generated Voyage is nearly always refused, so a test generates a seed and draws these from it.
 // Each figure can be anything that its field allows, but is usually one that lets her sail.
-pub fn voyages(seed: u32, count: Size = 20) -> List<Voyage> {
+pub fn plain_voyages(seed: u32, count: Size = 20) -> List<Voyage> {
   var rng = random.new(seed)
   List.filled_by(count, _ => draw_voyage(edit rng))
+}
+
+// Each of those comes twice: as it is, and then with terms.
+pub fn voyages(seed: u32, count: Size = 20) -> List<Voyage> {
+  var rng = random.new(~seed)
+  plain = plain_voyages(seed, count)
+  plain + plain.map(voyage => with_drawn_terms(voyage, edit rng))
+}
+
+fn with_drawn_terms(take voyage: Voyage, edit rng: Rng) -> Voyage {
+  voyage.order = draw_tons(edit rng, chance: 0.5, usual_most: voyage.vessel.deadweight())
+  voyage.more_or_less = draw(edit rng, 0, 20)
+  voyage
+}
+
+fn draw_tons(edit rng: Rng, chance: F64, usual_most: Int) -> CargoTons? {
+  if not rng.chance(chance) { return none }
+  draw(edit rng, 1, if rng.chance(0.95) { usual_most } else { 100_000 })
 }
 
 fn draw_voyage(edit rng: Rng) -> Voyage {
@@ -114,9 +132,10 @@ fn draw(edit rng: Rng, low: Int, high: Int) -> Int {
   }
 }
 
-fn kind_of_answer(voyage: Voyage) -> Str {
+fn kind_of_answer(voyage: Voyage) -> Text {
   match fit(voyage) {
     :offered(made) => match made.cause {
+      :term(term) => term.name
       :holds => "holds"
       :load_line(_) => "load line"
       :depth(stage) => if stage.is_arrival() { "depth arriving" } else { "depth leaving" }
@@ -127,14 +146,15 @@ fn kind_of_answer(voyage: Voyage) -> Str {
     :refused(:tanks_overfull) => "tanks overfull"
     :refused(:below_reserve(call, _)) => if call == 0 { "starts short" } else { "runs short" }
     :refused(:no_room(cause)) => if cause == :holds { "holds closed" } else { "too shallow" }
+    :refused(:falls_short(need, _)) => "short of {need.term.name}"
   }
 }
 
-test "the drawn voyages meet all twelve kinds of answer, and most get an offer" {
+test "the drawn voyages meet every kind of answer, and most get an offer" {
   drawn = voyages(1, count: 2_000)
   var times = Map<Text, Int>()
   for voyage in drawn { times.get_or_insert(kind_of_answer(voyage), 0) += 1 }
 
-  expect times.size == 12 and times.all((_, count) => count >= 10)
-  expect drawn.count(voyage => fit(voyage) is :offered(_)) > 1_000
+  expect times.size == 14 and times.all((_, count) => count >= 10)
+  expect drawn.count(voyage => fit(voyage) is :offered(_)) > 2_000
 }

@@ -15,6 +15,8 @@ pub type Clearance = Hundredths where 0.00 <= it <= 2.00
 pub type FuelTons = Int where 0 <= it <= 2_500
 pub type Margin = Int where 0 <= it <= 50
 pub type Share = Int where 1 <= it <= 100
+pub type CargoTons = Int where 1 <= it <= 100_000
+pub type Leeway = Int where 0 <= it <= 20
 
 pub table Work | label: Str {
   load         | "Load"
@@ -59,6 +61,9 @@ pub data Voyage {
   // The fuel that's aboard as she arrives at the first port.
   starting_fuel: FuelTons = 150,
   reserve: FuelTons = 100,
+  order: CargoTons? = none,
+  // The percentage by which the load may be over or under the order.
+  more_or_less: Leeway = 0,
 }
 
 pub Voyage is Json {

@@ -37,7 +37,7 @@ fn as_first_saved(voyage: Voyage) -> VoyageV1 {
 }
 
 test "a voyage in the first form opens with the same figures and answer" (seed: u32) {
-  for planned in samples.voyages(seed) {
+  for planned in samples.plain_voyages(seed) {
     opened = json.decode<Voyage>(json.encode(as_first_saved(planned)))
     expect as_first_saved(opened) == as_first_saved(planned)
     expect offer.fit(opened) == offer.fit(planned)
@@ -55,3 +55,14 @@ test "a voyage in today's form opens as it was saved" (seed: u32) {
     expect json.decode<Voyage>(json.encode(planned)) == planned
   }
 }
+
+// This is the text that the page saved for "A shallow river" before there were orders.
+const before_orders = `{"stet_version":2,"vessel":"marigold","cargo":"wheat","calls":[`
+  + `{"port":"port_sorrel","work":"load","share":50,"refuel":"just_enough"},`
+  + `{"port":"halfway_rock","work":"no_cargo","share":50,"refuel":"just_enough"},`
+  + `{"port":"tamsin_bay","work":"discharge","share":20,"refuel":"no_fuel"},`
+  + `{"port":"millers_reach","work":"discharge","share":80,"refuel":"no_fuel"}],`
+  + `"figures":{"depths":[["millers_reach",9.00]],"waters":[],"closed":[],"stowages":[]},`
+  + `"clearance":0.50,"knots":13.0,"weather_margin":10,"starting_fuel":150,"reserve":100}`
+
+expect json.decode<Voyage>(before_orders) == Example.shallow_river.voyage()

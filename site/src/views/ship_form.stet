@@ -25,6 +25,7 @@ pub view ShipForm() {
     </div>
   </fieldset>
   <StowageField key={desk.plan.cargo} cargo={desk.plan.cargo}/>
+  <OrderFields/>
 }
 
 view VesselChoice(vessel: Vessel) {
@@ -96,6 +97,33 @@ view StowageField(cargo: Cargo) {
       step="0.01"
       value={desk.plan.figures.stowage(cargo)}
       on.change={desk.change(it => it.figures.set_stowage(cargo, value))}
+    />
+  </Setting>
+}
+
+view OrderFields() {
+  <Setting name="Order" hint="Leave it blank for no order" unit="t">
+    <input
+      type="number"
+      aria-label="Order"
+      min="1"
+      max="100000"
+      value={desk.plan.order}
+      on.change={desk.change(it => it.order = value)}
+    />
+  </Setting>
+  <Setting
+    name="More or less"
+    hint={words.order_range(desk.plan).map(range => "That’s {range}") else "Allowed on an order"}
+    unit="%"
+  >
+    <input
+      type="number"
+      aria-label="More or less"
+      min="0"
+      max="20"
+      value={desk.plan.more_or_less}
+      on.change={desk.change(it => it.more_or_less = value)}
     />
   </Setting>
 }
