@@ -59,6 +59,8 @@ fn call_row(voyage: Voyage, offer: Offer, at: Int) -> CallRow {
     under_keel: meters(depth.units - max(arrival.draft_cm, departure.draft_cm)),
     is_limit: match offer.cause {
       :term(:order) => false
+      :term(:loading_ports) => voyage.calls[at].work == :load
+      :term(:discharging_ports) => voyage.calls[at].work == :discharge
       else => offer.limiting_stage().call() == at
     },
   }

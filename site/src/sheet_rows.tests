@@ -31,12 +31,6 @@ test "each call's row is the model's, and leaves the clearance under her keel" (
   for planned in samples.voyages(seed) {
     :offered(made) = offer.fit(planned) else continue
     log = model.sail(planned, made.load) else panic("the voyage has an offer")
-    limiting_call: Int? = match made.cause {
-      :term(_) => none
-      :holds => log.find_where(it => it.cargo == made.load).map(index => index / 2)
-      :load_line(stage) | :depth(stage) => stage.index / 2
-    }
-
     rows = calls(planned, made)
     expect rows.size == planned.calls.size
     for at, call in planned.calls {
@@ -59,7 +53,13 @@ test "each call's row is the model's, and leaves the clearance under her keel" (
         draft: "{meters(draft_in)} → {meters(draft_out)}",
         depth: "{meters(depth.units)} {water.name}",
         under_keel: meters(min(depth.units - draft_in, depth.units - draft_out)),
-        is_limit: limiting_call == at,
+        is_limit: match made.cause {
+          :term(:order) => false
+          :term(:loading_ports) => call.work == :load
+          :term(:discharging_ports) => call.work == :discharge
+          :holds => log.find_where(it => it.cargo == made.load).map(index => index / 2) == at
+          :load_line(stage) | :depth(stage) => stage.index / 2 == at
+        },
       }
     }
   }

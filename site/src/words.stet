@@ -4,8 +4,10 @@ import ./rules/cargoes { Hundredths }
 import ./rules/fuel
 import ./rules/limits { Cause, Limit, Stage }
 import ./rules/offer { Condition, Offer, Outcome, Refusal }
+import ./rules/parcels
+import ./rules/split { Overload }
 import ./rules/terms { Need }
-import ./rules/voyage { Knots, Voyage }
+import ./rules/voyage { Call, Knots, Voyage }
 
 // This keeps a figure and its unit on one line, by using no-break spaces.
 pub fn unbroken(measure: Str) -> Text { measure.replace(" ", "\u{a0}") }
@@ -30,6 +32,8 @@ pub fn stage_title(voyage: Voyage, stage: Stage) -> Text {
 pub fn limit_title(voyage: Voyage, cause: Cause) -> Text {
   match cause {
     :term(:order) => "The order"
+    :term(:loading_ports) => "What the loading ports have"
+    :term(:discharging_ports) => "What the discharging ports take"
     :holds => holds_title(voyage)
     :load_line(_) => "The load line"
     :depth(stage) => "Depth at {voyage.calls[stage.call()].port.title}"
@@ -45,12 +49,38 @@ fn holds_title(voyage: Voyage) -> Text {
 
 // Why one more ton can't be promised.
 pub fn limit_reason(voyage: Voyage, offer: Offer) -> Text {
-  match offer.cause {
+  reason: Text = match offer.cause {
     :term(:order) => "The order is for {order_range(voyage) else panic("it limits the load")}."
+    :term(:loading_ports) => their_mosts(voyage.calls.filter(call => call.work == :load))
+    :term(:discharging_ports) => their_mosts(voyage.calls.filter(call => call.work == :discharge))
     :holds => holds_reason(voyage)
     :load_line(stage) => load_line_reason(voyage, stage, offer.conditions[stage.index])
     :depth(stage) => depth_reason(voyage, stage, offer.conditions[stage.index])
   }
+
+  reason + mosts_ashore(voyage, offer.cause)
+}
+
+// Names the ports whose mosts help a depth or the load line to set the load, if there are any.
+fn mosts_ashore(voyage: Voyage, cause: Cause) -> Text {
+  if voyage.division == :by_shares { return "" }
+  ashore = parcels.ashore(voyage.calls, cause.stage()?.calls_done() else return "")
+  first = ashore.first() else return ""
+  " {if first.work == :load { "After" } else { "Before" }} that, {their_mosts(ashore)}"
+}
+
+fn their_mosts(calls: [Call]) -> Text {
+  said = calls.map(call => {
+    most = call.at_most else panic("ports only limit the load if each has a most")
+    "{call.port.title} {if call.work == :load { "has" } else { "takes" }} at most {tons(most)}"
+  })
+
+  "{listed(said)}."
+}
+
+fn listed(items: [Text]) -> Text {
+  last = items[items.size - 1]
+  if items.size == 1 { last } else { "{items[..items.size - 1].join(", ")} and {last}" }
 }
 
 fn load_line_reason(voyage: Voyage, stage: Stage, condition: Condition) -> Text {
@@ -85,10 +115,11 @@ fn holds_reason(voyage: Voyage) -> Text {
 
 // A sentence such as " Holds 1, 2 and 5 are closed.", or nothing if there are no such holds.
 fn holds_are(numbers: [Int], state: Str) -> Text {
-  last = numbers.last() else return ""
-  if numbers.size == 1 { return " Hold {last} is {state}." }
-  others = numbers[..numbers.size - 1].map(number => "{number}").join(", ")
-  " Holds {others} and {last} are {state}."
+  match numbers {
+    [] => ""
+    [only] => " Hold {only} is {state}."
+    else => " Holds {listed(numbers.map(number => "{number}"))} are {state}."
+  }
 }
 
 // Names the choices that put spare fuel aboard just where weight limits the load, if there are any.
@@ -137,17 +168,34 @@ pub fn refusal_reason(voyage: Voyage, refusal: Refusal) -> Text {
     :no_room(:holds) => "Every hold is closed."
     :no_room(:load_line(_)) => "Her fuel alone takes her to her load line."
     :no_room(:depth(stage)) => shallow_reason(voyage, stage)
+    :least_over_most(call) => contrary_reason(voyage.calls[call])
+    :overloaded(overload) => overload_reason(voyage, overload)
     :falls_short(need, limit) => shortfall_reason(voyage, need, limit)
   }
+}
+
+fn contrary_reason(call: Call) -> Text {
+  (some(least), some(most)) = (call.at_least, call.at_most) else panic("it has both")
+  "{call.port.title}’s least, {tons(least)}, is over its most, {tons(most)}."
+}
+
+fn overload_reason(voyage: Voyage, overload: Overload) -> Text {
+  stage = overload.cause.stage() else panic("only a depth or the load line is overloaded")
+  limit = if overload.cause is :depth(_) { "the depth there" } else { "the load line" }
+  "{stage_title(voyage, stage)}, {tons(overload.tons)} must be aboard, and {limit} has room for {tons(overload.room)}."
 }
 
 fn shortfall_reason(voyage: Voyage, need: Need, limit: Limit) -> Text {
   needs = match need.term {
     :order => "The order needs"
+    :loading_ports => "The loading ports need"
+    :discharging_ports => "The discharging ports need"
   }
 
   allows = match limit.cause {
     :term(:order) => "the order allows"
+    :term(:loading_ports) => "the loading ports have"
+    :term(:discharging_ports) => "the discharging ports take"
     :holds => "{holds_title(voyage).lower_ascii()} would allow"
     :load_line(_) => "the load line allows"
     :depth(stage) => "the depth at {voyage.calls[stage.call()].port.title} allows"
@@ -155,6 +203,7 @@ fn shortfall_reason(voyage: Voyage, need: Need, limit: Limit) -> Text {
 
   "{needs} {tons(need.tons)}, and {allows} {tons(limit.tons)}, "
     + "which is {tons(need.tons - limit.tons)} short."
+    + mosts_ashore(voyage, limit.cause)
 }
 
 // This gives her fuel, since the port may be deep enough for her with less.

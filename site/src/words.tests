@@ -86,6 +86,22 @@ test reason_for {
   :no_room(:load_line(Stage { index: 1 })) => "Her fuel alone takes her to her load line."
 }
 
+// The sentence on the ports whose cargo is ashore at a stage, which is only said by tons.
+fn mosts_at(planned: Voyage, index: Int) -> Text {
+  var said = ""
+  ashore = model.parcels_at(planned, index).ashore
+  if planned.division == :by_shares or ashore.is_empty() { return said }
+  for at, call in ashore {
+    (time, verb) = if call.work == :load { ("After", "has") } else { ("Before", "takes") }
+    said.add(
+      if at == 0 { " {time} that, " } else if at == ashore.size - 1 { " and " } else { ", " }
+    )
+    said.add("{call.port.title} {verb} at most {tons(call.at_most else 0)}")
+  }
+
+  "{said}."
+}
+
 test "a limit of weight is explained where the model meets it, with none to spare" (seed: u32) {
   for planned in samples.voyages(seed) {
     :offered(made) = offer.fit(planned) else continue
@@ -95,17 +111,18 @@ test "a limit of weight is explained where the model meets it, with none to spar
     (depth, water) = (planned.figures.depth(call.port), planned.figures.water(call.port))
     place = "{if index % 2 == 0 { "Arriving at" } else { "Leaving" }} {call.port.title}"
     said = (limit_title(planned, made.cause), limit_reason(planned, made))
+    mosts = mosts_at(planned, index)
     if made.cause is :load_line(_) {
       expect said.0 == "The load line"
       expect said.1
         == "{place}, {tons(aboard.cargo)} of cargo and {tons(aboard.fuel)} of fuel make up "
-          + "all the {tons(aboard.cargo + aboard.fuel)} that she may carry."
+          + "all the {tons(aboard.cargo + aboard.fuel)} that she may carry.{mosts}"
     } else {
       expect said.0 == "Depth at {call.port.title}"
       expect said.1
         == "{place} with {tons(aboard.cargo)} of cargo, she draws "
           + "{depth - planned.clearance}\u{a0}m in {water.name} water. The port has "
-          + "{depth}\u{a0}m, and {planned.clearance}\u{a0}m must stay under her keel."
+          + "{depth}\u{a0}m, and {planned.clearance}\u{a0}m must stay under her keel.{mosts}"
     }
   }
 }
@@ -114,7 +131,7 @@ test "a port that's too shallow is explained with the model's fuel and draft" (s
   for planned in samples.voyages(seed).map(silted_up) {
     :refused(refusal) = offer.fit(planned) else continue
     :no_room(:depth(stage)) = refusal else continue
-    log = model.sail(planned, load: 0) else panic("only a depth is wrong")
+    log = model.sail_by_shares(planned, load: 0) else panic("only a depth is wrong")
     (call, aboard) = (planned.calls[stage.index / 2], log[stage.index])
     (depth, water) = (planned.figures.depth(call.port), planned.figures.water(call.port))
     (allowed, draft) = (depth - planned.clearance, model.draft_cm(planned, aboard, water))

@@ -2,6 +2,7 @@
 import ./fuel { Tanks }
 import ./limits { Cause, Stage }
 import ./offer { Outcome }
+import ./parcels
 import ./shares
 import ./voyage { Voyage }
 
@@ -16,6 +17,7 @@ pub fn of(voyage: Voyage, outcome: Outcome) -> List<Blame> {
   spec planned = fuel.plan(voyage)
   claim match outcome {
     :offered(made) => answers_for(voyage, planned, made.cause, result)
+    :refused(:overloaded(overload)) => answers_for(voyage, planned, overload.cause, result)
     :refused(:falls_short(_, limit)) => answers_for(voyage, planned, limit.cause, result)
     :refused(:no_room(:depth(stage))) if a_ton_would_pass(voyage, planned, stage) =>
       explains(voyage, planned, stage, result)
@@ -25,6 +27,7 @@ pub fn of(voyage: Voyage, outcome: Outcome) -> List<Blame> {
   levels = fuel.plan(voyage)
   stage: Stage? = match outcome {
     :offered(made) => made.cause.stage()
+    :refused(:overloaded(overload)) => overload.cause.stage()
     :refused(:falls_short(_, limit)) => limit.cause.stage()
     :refused(:no_room(:depth(at))) if is_kept_out_by_spare_fuel(voyage, levels, at) => at
     else => none
@@ -34,7 +37,11 @@ pub fn of(voyage: Voyage, outcome: Outcome) -> List<Blame> {
 }
 
 fn is_kept_out_by_spare_fuel(voyage: Voyage, levels: [Tanks], stage: Stage) -> Bool {
-  cargo = shares.aboard(voyage.calls, stage.calls_done()).tons(1)
+  cargo = match voyage.division {
+    :by_shares => shares.aboard(voyage.calls, stage.calls_done()).tons(1)
+    :by_tons => max(0, 1 - (parcels.most_ashore(voyage.calls, stage.calls_done()) else 1))
+  }
+
   needed = stage.fuel(levels) - fuel.spare_at(voyage, levels, stage)
   draft = voyage.vessel.draft_cm(cargo + needed, voyage.water_at(stage.call()))
   draft + voyage.clearance.units <= voyage.depth_at(stage.call()).units

@@ -1,6 +1,7 @@
 // Each thing that could limit the load, and the greatest load that it allows by itself.
 import ./fuel { Tanks }
 import ./holds
+import ./parcels
 import ./shares { Handling }
 import ./terms { Term }
 import ./vessels { floats_within }
@@ -55,8 +56,15 @@ pub spec fn respects(voyage: Voyage, levels: [Tanks], cause: Cause, load: Int) -
   }
 }
 
+// The fuel, and the part of this load that has to be aboard. By tons, that's what can't be ashore.
 pub spec fn carried(voyage: Voyage, levels: [Tanks], stage: Stage, load: Int) -> Int {
-  shares.tons_aboard(voyage.calls, stage.calls_done(), load) + stage.fuel(levels)
+  (calls, done) = (voyage.calls, stage.calls_done())
+  cargo = match voyage.division {
+    :by_shares => shares.tons_aboard(calls, done, load)
+    :by_tons => max(0, load - (parcels.most_ashore(calls, done) else load))
+  }
+
+  cargo + stage.fuel(levels)
 }
 
 pub spec fn keeps_load_line(voyage: Voyage, tons: Int) -> Bool {
@@ -68,8 +76,8 @@ pub spec fn keeps_depth(voyage: Voyage, stage: Stage, tons: Int) -> Bool {
   floats_within(voyage.vessel, tons, water, depth.units - voyage.clearance.units)
 }
 
-// The greatest load that this cause allows. That's none if it allows any, as a port does that the
-// ship passes empty.
+// The greatest load that this cause allows. That's none if it allows any, as a port does that she
+// can always reach empty.
 pub fn allowed_by(voyage: Voyage, levels: [Tanks], cause: Cause) -> Int? {
   claim every load: Size {
     respects(voyage, levels, cause, load) == (load <= (result else load))
@@ -78,21 +86,32 @@ pub fn allowed_by(voyage: Voyage, levels: [Tanks], cause: Cause) -> Int? {
   match cause {
     :term(term) => terms.most(voyage, term)
     :holds => holds.capacity(voyage.holds(), voyage.stowage())
-    :load_line(stage) => largest_load(voyage, levels, stage, voyage.vessel.deadweight())
-    :depth(stage) => {
-      (depth, water) = (voyage.depth_at(stage.call()), voyage.water_at(stage.call()))
-      deadweight = voyage.vessel.deadweight_at(depth.units - voyage.clearance.units, water)
-      largest_load(voyage, levels, stage, deadweight)
-    }
+    :load_line(stage) => largest_load(voyage, levels, stage, load_line_room(voyage, levels, stage))
+    :depth(stage) => largest_load(voyage, levels, stage, depth_room(voyage, levels, stage))
   }
 }
 
-fn largest_load(voyage: Voyage, levels: [Tanks], stage: Stage, deadweight: Int) -> Int? {
+// The cargo that the load line has room for, beside the fuel.
+pub fn load_line_room(voyage: Voyage, levels: [Tanks], stage: Stage) -> Int {
+  voyage.vessel.deadweight() - stage.fuel(levels)
+}
+
+pub fn depth_room(voyage: Voyage, levels: [Tanks], stage: Stage) -> Int {
+  (depth, water) = (voyage.depth_at(stage.call()), voyage.water_at(stage.call()))
+  voyage.vessel.deadweight_at(depth.units - voyage.clearance.units, water) - stage.fuel(levels)
+}
+
+fn largest_load(voyage: Voyage, levels: [Tanks], stage: Stage, room: Int) -> Int? {
   claim every load: Size {
-    (carried(voyage, levels, stage, load) <= deadweight) == (load <= (result else load))
+    (carried(voyage, levels, stage, load) - stage.fuel(levels) <= room)
+      == (load <= (result else load))
   }
 
-  shares.aboard(voyage.calls, stage.calls_done()).largest_load(deadweight - stage.fuel(levels))
+  (calls, done) = (voyage.calls, stage.calls_done())
+  match voyage.division {
+    :by_shares => shares.aboard(calls, done).largest_load(room)
+    :by_tons => if room < 0 { -1 } else { room + (try parcels.most_ashore(calls, done)) }
+  }
 }
 
 // The limit that allows least. A tie goes to the terms, then to the holds, then to the earlier

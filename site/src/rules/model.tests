@@ -3,7 +3,7 @@
 import ./limits { Cause, Stage }
 import ./offer { fit }
 import ./samples
-import ./voyage { Voyage }
+import ./voyage { Call, Voyage, Work }
 import ./water { Water }
 
 fn burn(voyage: Voyage, call: Int) -> Int {
@@ -45,7 +45,7 @@ pub data Aboard { cargo: Int, fuel: Int }
 
 // What's aboard as she arrives at each call and as she leaves it. That's none if the cargo or the
 // fuel goes wrong, which it then would with any load.
-pub fn sail(voyage: Voyage, load: Int) -> List<Aboard>? {
+pub fn sail_by_shares(voyage: Voyage, load: Int) -> List<Aboard>? {
   to_load = voyage.calls.filter(call => call.work == :load).sum(call => call.share)
   to_land = voyage.calls.filter(call => call.work == :discharge).sum(call => call.share)
   if to_load == 0 or to_land == 0 { return none }
@@ -95,34 +95,149 @@ fn room(voyage: Voyage) -> Int {
 // The tons by which the load may be over or under the order.
 fn leeway(voyage: Voyage) -> F64 { F64((voyage.order else 0) * voyage.more_or_less) / 100.0 }
 
-// The limits that this load breaks, in the order that she meets them, or none if she can't sail.
+pub fn order_least(voyage: Voyage) -> Int {
+  (F64(voyage.order else 0) - leeway(voyage)).ceil().to_int() else panic("an order is finite")
+}
+
+// The limits that this load breaks, in the order that they win ties, or none if she can't sail.
 pub fn broken_by(voyage: Voyage, load: Int) -> List<Cause>? {
   var broken = List<Cause>()
   if voyage.order is some(order) and F64(load - order) > leeway(voyage) {
     broken.push(:term(:order))
   }
 
-  if load > room(voyage) { broken.push(:holds) }
-  for index, aboard in try sail(voyage, load) {
-    port = voyage.calls[index / 2].port
-    (depth, water) = (voyage.figures.depth(port), voyage.figures.water(port))
-    if draft_cm(voyage, aboard, :salt) > voyage.vessel.hull().load_line_cm {
-      broken.push(:load_line(Stage { index }))
+  var log = try sail_by_shares(voyage, load)
+  if voyage.division == :by_tons {
+    if load > mosts(working(voyage, :load)) { broken.push(:term(:loading_ports)) }
+    if load > mosts(working(voyage, :discharge)) { broken.push(:term(:discharging_ports)) }
+    for index in 0..log.size {
+      log[index].cargo = max(0, load - mosts(parcels_at(voyage, index).ashore))
     }
+  }
 
-    if draft_cm(voyage, aboard, water) > depth.units - voyage.clearance.units {
-      broken.push(:depth(Stage { index }))
-    }
+  if load > room(voyage) { broken.push(:holds) }
+  for index, aboard in log { broken.extend(broken_at(voyage, index, aboard)) }
+
+  broken
+}
+
+pub fn broken_at(voyage: Voyage, index: Size, aboard: Aboard) -> List<Cause> {
+  var broken = List<Cause>()
+  port = voyage.calls[index / 2].port
+  (depth, water) = (voyage.figures.depth(port), voyage.figures.water(port))
+  if draft_cm(voyage, aboard, :salt) > voyage.vessel.hull().load_line_cm {
+    broken.push(:load_line(Stage { index }))
+  }
+
+  if draft_cm(voyage, aboard, water) > depth.units - voyage.clearance.units {
+    broken.push(:depth(Stage { index }))
   }
 
   broken
 }
 
-fn can_carry(voyage: Voyage, load: Int) -> Bool {
-  broken_by(voyage, load) is some([]) and F64((voyage.order else 0) - load) <= leeway(voyage)
+// This stands for a blank most, and is more than any load that's tried.
+const no_most = 10_000_000_000
+
+pub fn working(voyage: Voyage, work: Work) -> List<Call> {
+  voyage.calls.filter(call => call.work == work)
 }
 
-// This is 0 if she can't carry a ton, or enough for the order. No ship carries 100,000 t.
+pub fn leasts(calls: [Call]) -> Int { calls.sum(call => Int(call.at_least else 0)) }
+
+fn mosts(calls: [Call]) -> Int {
+  calls.sum(call => call.at_most.map(most => Int(most)) else no_most)
+}
+
+pub data Parcels { aboard: List<Call>, ashore: List<Call> }
+
+// Whose cargo is aboard at a stage, and whose isn't.
+pub fn parcels_at(voyage: Voyage, index: Int) -> Parcels {
+  (behind, ahead) = (voyage.calls[..(index + 1) / 2], voyage.calls[(index + 1) / 2..])
+  if ahead.any(call => call.work == :load) {
+    Parcels {
+      aboard: behind.filter(call => call.work == :load),
+      ashore: ahead.filter(call => call.work == :load),
+    }
+  } else {
+    Parcels {
+      aboard: ahead.filter(call => call.work == :discharge),
+      ashore: behind.filter(call => call.work == :discharge),
+    }
+  }
+}
+
+// The most cargo that floats at each stage, found by trying. That's -1 if she's too deep with none.
+fn rooms(voyage: Voyage) -> List<Int>? {
+  log = try sail_by_shares(voyage, load: 0)
+  List.filled_by(log.size, index => {
+    100_000.partition_point(
+      cargo => broken_at(voyage, index, Aboard { ..log[index], cargo }).is_empty()
+    ) - 1
+  })
+}
+
+// Whether some split by tons takes her on from this stage, with a cargo in this range, to the end.
+// It follows the least and the most that she could have aboard.
+fn can_go_on(voyage: Voyage, room_at: [Int], load: Int, from: Int, cargo: (Int, Int)) -> Bool {
+  var low = cargo.0, high = cargo.1
+  for index in from..room_at.size {
+    call = voyage.calls[index / 2]
+    if index > from and index % 2 == 1 and call.work != :no_cargo {
+      (least, most) = (leasts([call]), mosts([call]))
+      if least > most { return false }
+      (low, high) = if call.work == :load {
+        (low + least, high + most)
+      } else {
+        (low - most, high - least)
+      }
+    }
+
+    low = max(low, if parcels_at(voyage, index).ashore.is_empty() { load } else { 0 })
+    high = min(high, min(load, room_at[index]))
+    if low > high { return false }
+  }
+
+  low == 0
+}
+
+// What's aboard as she arrives at each call and as she leaves it. By tons, she leaves each call
+// with the most that lets her go on, and this is none if no split fits.
+pub fn sail(voyage: Voyage, load: Int) -> List<Aboard>? {
+  var log = try sail_by_shares(voyage, load)
+  if voyage.division == :by_shares { return log }
+
+  room_at = try rooms(voyage)
+  if not can_go_on(voyage, room_at, load, from: 0, cargo: (0, 0)) { return none }
+  var cargo = 0
+  for at, call in voyage.calls {
+    log[2 * at].cargo = cargo
+    (least, most) = (leasts([call]), min(load, mosts([call])))
+    (low, high) = match call.work {
+      :load => (cargo + least, cargo + most)
+      :discharge => (cargo - most, cargo - least)
+      :no_cargo => (cargo, cargo)
+    }
+
+    cargo = low + (high - low).partition_point(
+      more => can_go_on(voyage, room_at, load, 2 * at + 1, (low + more + 1, high))
+    )
+    log[2 * at + 1].cargo = cargo
+  }
+
+  log
+}
+
+fn can_carry(voyage: Voyage, load: Int) -> Bool {
+  broken_by(voyage, load) is some([]) and load >= order_least(voyage) and can_split(voyage, load)
+}
+
+fn can_split(voyage: Voyage, load: Int) -> Bool {
+  voyage.division == :by_shares
+    or can_go_on(voyage, rooms(voyage) else return false, load, from: 0, cargo: (0, 0))
+}
+
+// This is 0 if she can't carry a ton, or enough for the terms. No ship carries 100,000 t.
 pub fn greatest_load(voyage: Voyage) -> Int {
   most = 100_000.partition_point(load => broken_by(voyage, load + 1) is some([]))
   if can_carry(voyage, most) { most } else { 0 }
@@ -133,6 +248,7 @@ test "the model can carry the offered load, and not a ton more" (seed: u32) {
     load = fit(voyage).load() else 0
     expect load == 0 or can_carry(voyage, load)
     expect not can_carry(voyage, load + 1)
+    expect load == greatest_load(voyage)
   }
 }
 

@@ -2,8 +2,10 @@
 import ./fuel { Tanks }
 import ./holds
 import ./limits { Cause, Limit, Stage }
+import ./parcels
 import ./promises
 import ./shares { Handling }
+import ./split { Overload }
 import ./terms { Need }
 import ./voyage { Voyage }
 
@@ -26,6 +28,8 @@ pub type Refusal =
   | tanks_overfull
   | below_reserve(call: Int, fuel: Int)
   | no_room(Cause)
+  | least_over_most(call: Int)
+  | overloaded(Overload)
   | falls_short(need: Need, limit: Limit)
 
 pub type Outcome = offered(Offer) | refused(Refusal)
@@ -63,6 +67,7 @@ pub fn fit(voyage: Voyage) -> Outcome {
   limit = limits.tightest(voyage, tanks)
   proof an_open_hold_has_room(voyage)
   if limit.tons < 1 { return :refused(:no_room(limit.cause)) }
+  if parcel_fault(voyage, tanks) is some(fault) { return :refused(fault) }
 
   need = terms.greatest_need(voyage)
   if limit.tons < need.tons { return :refused(:falls_short(need, limit)) }
@@ -70,7 +75,11 @@ pub fn fit(voyage: Voyage) -> Outcome {
   // The holds bound the load, so dividing it among the ports can't overflow.
   proof holds.room_is_bounded(voyage.holds(), voyage.stowage())
   prove limit.tons <= holds.room_in(voyage.holds(), voyage.stowage())
-  handled = shares.handle(voyage.calls, limit.tons)
+  handled = match voyage.division {
+    :by_shares => shares.handle(voyage.calls, limit.tons)
+    :by_tons => split.handle(voyage, tanks, limit.tons)
+  }
+
   conditions = weigh_each_stage(voyage, tanks, handled)
   prove every index, condition in conditions {
     promises.is_afloat(voyage, Stage { index }, condition)
@@ -91,6 +100,12 @@ fn fuel_fault(voyage: Voyage, tanks: [Tanks]) -> Refusal? {
   if voyage.starting_fuel > voyage.vessel.tank_tons { return :tanks_overfull }
   call = try tanks.find_where(level => level.arrival < voyage.reserve)
   :below_reserve(call, tanks[call].arrival)
+}
+
+fn parcel_fault(voyage: Voyage, tanks: [Tanks]) -> Refusal? {
+  if voyage.division == :by_shares { return none }
+  if parcels.least_over_most(voyage.calls) is some(call) { return :least_over_most(call) }
+  :overloaded(try split.first_overload(voyage, tanks))
 }
 
 fn weigh_each_stage(voyage: Voyage, tanks: [Tanks], handled: [Handling]) -> List<Condition> {

@@ -3,7 +3,9 @@ import ./fuel { Tanks }
 import ./holds
 import ./limits { Stage }
 import ./offer { Condition, Offer, Refusal }
+import ./parcels
 import ./shares { Handling }
+import ./split
 import ./terms { Need, Term }
 import ./vessels { floats_within }
 import ./voyage { Voyage }
@@ -51,11 +53,13 @@ pub proof fn keeps_to_the_entered_figures(voyage: Voyage, offer: Offer, index: S
   claim holds.is_stowed(her_holds, figures.stowage(voyage.cargo), aboard.cargo, aboard.stowed)
 }
 
-// Every ton that's loaded is discharged, and the ports divide the load as their shares say.
+// Every ton that's loaded is discharged, and the ports divide the load as their shares or tons say.
 pub spec fn delivers_the_cargo(voyage: Voyage, offer: Offer) -> Bool {
-  shares.is_balanced(voyage.calls, offer.load, offer.handled)
-    and shares.follows_shares(voyage.calls, offer.load, offer.handled)
-    and shares.is_fair(voyage.calls, offer.load, offer.handled)
+  shares.is_balanced(voyage.calls, offer.load, offer.handled) and match voyage.division {
+    :by_shares => shares.follows_shares(voyage.calls, offer.load, offer.handled)
+      and shares.is_fair(voyage.calls, offer.load, offer.handled)
+    :by_tons => parcels.are_kept(voyage.calls, offer.handled)
+  }
 }
 
 pub spec fn keeps_to_the_order(voyage: Voyage, load: Int) -> Bool {
@@ -105,6 +109,12 @@ pub spec fn is_true(voyage: Voyage, tanks: [Tanks], refusal: Refusal) -> Bool {
     :no_room(:holds) => has_every_hold_closed(voyage)
     :no_room(cause) => limits.comes_before(cause, 2 * calls.size)
       and every load: Size { load == 0 or not limits.respects(voyage, tanks, cause, load) }
+    :least_over_most(call) => voyage.division == :by_tons
+      and 0 <= call < calls.size
+      and parcels.is_contrary(calls[call])
+      and every earlier in calls[..call] { not parcels.is_contrary(earlier) }
+    :overloaded(overload) =>
+      voyage.division == :by_tons and split.is_first_overload(voyage, tanks, overload)
     :falls_short(need, limit) => 1 <= limit.tons < need.tons
       and is_the_greatest_need(voyage, need)
       and limits.sets_the_load(voyage, tanks, limit, stages: 2 * calls.size)

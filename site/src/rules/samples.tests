@@ -1,6 +1,7 @@
 import random { Rng }
 import ./cargoes { Cargo, Hundredths, Stowage }
 import ./figures { Figures }
+import ./model
 import ./offer { fit }
 import ./ports { Port }
 import ./vessels { Vessel }
@@ -30,18 +31,41 @@ pub fn plain_voyages(seed: u32, count: Size = 20) -> List<Voyage> {
   List.filled_by(count, _ => draw_voyage(edit rng))
 }
 
-// Each of those comes twice: as it is, and then with terms.
+// Those are followed by as many again that have terms, and some shallower ports.
 pub fn voyages(seed: u32, count: Size = 20) -> List<Voyage> {
   var rng = random.new(~seed)
-  plain = plain_voyages(seed, count)
-  plain + plain.map(voyage => with_drawn_terms(voyage, edit rng))
+  plain_voyages(seed, count) + List.filled_by(count, _ => draw_with_terms(edit rng))
 }
 
-fn with_drawn_terms(take voyage: Voyage, edit rng: Rng) -> Voyage {
+fn draw_with_terms(edit rng: Rng) -> Voyage {
+  // The terms only come into it if she can sail.
+  var voyage = draw_voyage(edit rng)
+  while model.broken_by(voyage, load: 1) is not some([]) and rng.chance(0.9) {
+    voyage = draw_voyage(edit rng)
+  }
+
   voyage.order = draw_tons(edit rng, chance: 0.5, usual_most: voyage.vessel.deadweight())
   voyage.more_or_less = draw(edit rng, 0, 20)
+  voyage.division = if rng.chance(0.8) { :by_tons } else { :by_shares }
+
+  // Tons are drawn for every call, and not just for those that use them.
+  (deadweight, has_most) = (voyage.vessel.deadweight(), rng.float().sqrt())
+  var calls: List<Call> = copy voyage.calls
+  for edit call in calls {
+    part = deadweight / calls_doing(voyage, call.work)
+    call.at_most = draw_tons(edit rng, chance: has_most, usual_most: min(100_000, 2 * part))
+    call.at_least = draw_tons(edit rng, chance: 0.3, usual_most: call.at_most else part)
+    if call.work != :no_cargo and rng.chance(0.15) {
+      line = voyage.vessel.hull().load_line_cm
+      voyage.figures.set_depth(call.port, Hundredths.units(draw(edit rng, line / 2, line)))
+    }
+  }
+
+  voyage.calls = calls
   voyage
 }
+
+fn calls_doing(voyage: Voyage, work: Work) -> Int { voyage.calls.count(call => call.work == work) }
 
 fn draw_tons(edit rng: Rng, chance: F64, usual_most: Int) -> CargoTons? {
   if not rng.chance(chance) { return none }
@@ -146,6 +170,12 @@ fn kind_of_answer(voyage: Voyage) -> Text {
     :refused(:tanks_overfull) => "tanks overfull"
     :refused(:below_reserve(call, _)) => if call == 0 { "starts short" } else { "runs short" }
     :refused(:no_room(cause)) => if cause == :holds { "holds closed" } else { "too shallow" }
+    :refused(:least_over_most(_)) => "least over most"
+    :refused(:overloaded(it)) => if it.cause is :depth(_) {
+      "leasts too deep"
+    } else {
+      "leasts too heavy"
+    }
     :refused(:falls_short(need, _)) => "short of {need.term.name}"
   }
 }
@@ -155,6 +185,8 @@ test "the drawn voyages meet every kind of answer, and most get an offer" {
   var times = Map<Text, Int>()
   for voyage in drawn { times.get_or_insert(kind_of_answer(voyage), 0) += 1 }
 
-  expect times.size == 14 and times.all((_, count) => count >= 10)
-  expect drawn.count(voyage => fit(voyage) is :offered(_)) > 2_000
+  expect times.size == 21 and times.all((_, count) => count >= 10)
+  for half in drawn.chunks(2_000) {
+    expect half.count(voyage => fit(voyage) is :offered(_)) > 1_000
+  }
 }

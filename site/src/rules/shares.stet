@@ -163,8 +163,10 @@ pub fn handle(calls: [Call], load: Size) -> List<Handling> {
 }
 
 fn handle_one(calls: [Call], at: Int, load: Size) -> Handling {
-  arrival = aboard(calls, at).tons(load)
-  departure = aboard(calls, at + 1).tons(load)
+  handling_between(aboard(calls, at).tons(load), aboard(calls, at + 1).tons(load))
+}
+
+pub fn handling_between(arrival: Int, departure: Int) -> Handling {
   Handling {
     arrival,
     loaded: max(0, departure - arrival),

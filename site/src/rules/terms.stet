@@ -1,8 +1,9 @@
 // What has been agreed about the size of the load, whatever the ship could carry.
-import ./voyage { Voyage }
+import ./parcels
+import ./voyage { Voyage, Work }
 
 // These are in the order in which they win ties.
-pub type Term = | order
+pub type Term = order | loading_ports | discharging_ports
 
 // The least load that one term asks for.
 pub data Need { term: Term, tons: Int }
@@ -10,12 +11,16 @@ pub data Need { term: Term, tons: Int }
 pub spec fn is_enough(voyage: Voyage, term: Term, load: Int) -> Bool {
   match term {
     :order => 100 * load >= (voyage.order else 0) * (100 - voyage.more_or_less)
+    :loading_ports => load >= ports_least(voyage, :load)
+    :discharging_ports => load >= ports_least(voyage, :discharge)
   }
 }
 
 pub spec fn has_room(voyage: Voyage, term: Term, load: Int) -> Bool {
   match term {
     :order => if voyage.order is some(tons) { 100 * load <= tons * (100 + voyage.more_or_less) }
+    :loading_ports => load <= (ports_most(voyage, :load) else load)
+    :discharging_ports => load <= (ports_most(voyage, :discharge) else load)
   }
 }
 
@@ -25,6 +30,8 @@ pub fn least(voyage: Voyage, term: Term) -> Int {
 
   match term {
     :order => ((voyage.order else 0) * (100 - voyage.more_or_less)).ceil_div(100)
+    :loading_ports => ports_least(voyage, :load)
+    :discharging_ports => ports_least(voyage, :discharge)
   }
 }
 
@@ -34,7 +41,17 @@ pub fn most(voyage: Voyage, term: Term) -> Int? {
 
   match term {
     :order => (try voyage.order) * (100 + voyage.more_or_less) / 100
+    :loading_ports => ports_most(voyage, :load)
+    :discharging_ports => ports_most(voyage, :discharge)
   }
+}
+
+pub fn ports_least(voyage: Voyage, work: Work) -> Int {
+  if voyage.division == :by_tons { parcels.leasts(voyage.calls, work) } else { 0 }
+}
+
+pub fn ports_most(voyage: Voyage, work: Work) -> Int? {
+  if voyage.division == :by_tons { parcels.mosts(voyage.calls, work) } else { none }
 }
 
 pub fn greatest_need(voyage: Voyage) -> Need {

@@ -30,11 +30,25 @@ pub table Refuel | label: Str {
   fill_tanks     | "Fill tanks"
 }
 
+pub table Division | label: Str {
+  by_shares        | "By shares"
+  by_tons          | "By tons"
+}
+
 pub Work is Json
 pub Refuel is Json
+pub Division is Json
 
-// `share` is this call's part of all the loading, or of all the discharging.
-pub data Call is Json { key port: Port, work: Work, share: Share, refuel: Refuel }
+// `share` is this call's part of all the loading, or of all the discharging. If the cargo is
+// divided by tons, `at_least` and `at_most` count in its place.
+pub data Call is Json {
+  key port: Port,
+  work: Work,
+  share: Share,
+  refuel: Refuel,
+  at_least: CargoTons? = none,
+  at_most: CargoTons? = none,
+}
 
 pub fn Call.new(port: Port, work: Work, refuel: Refuel = :no_fuel, share: Share = 50) -> Call {
   Call { port, work, share, refuel }
@@ -64,6 +78,7 @@ pub data Voyage {
   order: CargoTons? = none,
   // The percentage by which the load may be over or under the order.
   more_or_less: Leeway = 0,
+  division: Division = :by_shares,
 }
 
 pub Voyage is Json {
