@@ -1,3 +1,5 @@
+.division { display: flex; justify-content: space-between; align-items: center; gap: 0.5rem; font-weight: 500 }
+
 .call { position: relative; flex: 1; min-width: 0; display: grid; grid-template-columns: 1fr 1.08fr; gap: 0.3rem 0.5rem; padding-bottom: 1.2rem; align-items: center }
 .heading { grid-column: 1 / -1; display: flex; align-items: center; justify-content: space-between }
 .heading select { width: auto; field-sizing: content; padding-left: 0; border-color: transparent; background-color: transparent; box-shadow: none; font: 700 1.1rem var(--font-heading) }
@@ -7,6 +9,8 @@ label { display: flex; gap: 0.2rem; align-items: center; min-width: 0 }
 .name { flex: none; width: 2.2rem }
 label select, label input, label .input { min-height: 1.85rem; height: 1.85rem; padding-block: 0; font-size: 0.8rem; color: var(--foreground) }
 label select { flex: 1; min-width: 0; padding-inline: 0.25rem 0; appearance: auto; background-image: none }
+.bound .name { line-height: 1.1 }
+.bound .input { flex-grow: 1 }
 
 /* Its room is always kept, so that nothing moves from under the click that ends a depth's typing. */
 .usual { position: absolute; bottom: 0.15rem; margin: 0; line-height: 1; white-space: nowrap }
@@ -14,6 +18,7 @@ label select { flex: 1; min-width: 0; padding-inline: 0.25rem 0; appearance: aut
 @media (max-width: 28rem) {
   .call { grid-template-columns: 1fr 1fr; align-items: end }
   .parts { line-height: 2.25rem }
+  .bound .name { width: auto; line-height: inherit }
   label { flex-direction: column; align-items: stretch; gap: 0 }
   label select, label input, label .input { flex: none; height: 2.25rem; font-size: 1rem }
   label .input input { flex: 1 }

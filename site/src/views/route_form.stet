@@ -5,7 +5,7 @@ import ../desk
 import ../rules/ports { Port }
 import ../rules/routing
 import ../rules/shares
-import ../rules/voyage { Call, Refuel, Work }
+import ../rules/voyage { Call, CargoTons, Division, Refuel, Work }
 import ../rules/water { Water }
 import ../words
 import ./chart { Chart }
@@ -21,6 +21,7 @@ pub view RouteForm() {
   }
 
   <Chart/>
+  <DivisionChoice/>
   <Sortable
     items={desk.plan.calls}
     id={call => call.port}
@@ -51,6 +52,23 @@ pub view RouteForm() {
       on.change={desk.change(it => it.clearance = value)}
     />
   </Setting>
+}
+
+view DivisionChoice() {
+  <div class="division">
+    <span id="division">"Divide the cargo"</span>
+    <div class="segmented" role="group" aria-labelledby="division">
+      for division in Division.all {
+        <button
+          class="small"
+          aria-pressed={desk.plan.division == division}
+          on.click={desk.change(it => it.division = division)}
+        >
+          {division.label}
+        </button>
+      }
+    </div>
+  </div>
 }
 
 fn change(call: Call, make_change: fn(edit Call)) {
@@ -92,8 +110,12 @@ view CallCard(call: Call) {
     </div>
     <WorkFields call={call}/>
     <WaterFields port={call.port}/>
-    if call.work != :no_cargo and desk.plan.calls.count(other => other.work == call.work) > 1 {
-      <ShareField call={call}/>
+    if call.work != :no_cargo {
+      if desk.plan.division == :by_tons {
+        <TonsFields call={call}/>
+      } else if desk.plan.calls.count(other => other.work == call.work) > 1 {
+        <ShareField call={call}/>
+      }
     }
     <UsualFigures port={call.port}/>
   </div>
@@ -169,4 +191,36 @@ view ShareField(call: Call) {
     />
   </label>
   <span class="parts">{words.unbroken("of {shares.total(desk.plan.calls, call.work)} parts")}</span>
+}
+
+view TonsFields(call: Call) {
+  <TonsField
+    name="At least"
+    port={call.port}
+    tons={call.at_least}
+    on.change={change(call, it => it.at_least = value)}
+  />
+  <TonsField
+    name="At most"
+    port={call.port}
+    tons={call.at_most}
+    on.change={change(call, it => it.at_most = value)}
+  />
+}
+
+view TonsField(name: Str, port: Port, tons: CargoTons?, on.change: CargoTons?) {
+  <label class="bound">
+    <span class="name">{name}</span>
+    <span class="input">
+      <input
+        type="number"
+        aria-label="{name} at {port.title}"
+        min="1"
+        max="100000"
+        value={tons}
+        on.change={on.change(value)}
+      />
+      "t"
+    </span>
+  </label>
 }
