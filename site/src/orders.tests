@@ -12,6 +12,7 @@ test "an order's most limits the load, and the ports share that" {
   expect tab.texts(css(".setting small")).has("That’s 30,717 to 33,949 t")
   expect moves(tab) == ["+33,949 t", "–", "−6,790 t", "−27,159 t"]
   expect tab.count(css(".suggestions li")) == 0 and tab.count(css("#call-table .limit")) == 0
+  expect tab.has_text(css(".findings"), "She carries all that the order or the ports allow.")
 }
 
 test "the order wins a tie with a depth" {
@@ -51,6 +52,7 @@ test "an order that she can't meet is refused with its shortfall" {
   ]
   expect tab.texts(css(".suggestions li")) == [
     "Send Long Harvest instead No more time at sea 39,900 t Apply",
+    "Divide by tons Only if the ports agree to that split 38,066 t Apply",
     "Find 9.30 m at Miller’s Reach Only if a tide or another berth really has it 36,376 t Apply",
   ]
   tab.click("Oats")

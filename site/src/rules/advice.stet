@@ -17,6 +17,7 @@ pub type Change =
   | deepen(Port, Depth)
   | swap(earlier: Port, later: Port)
   | use_vessel(Vessel)
+  | divide_by_tons
 
 // `voyage` is the voyage with the change made, and `load` is what it offers.
 pub data Suggestion { change: Change, voyage: Voyage, load: Int }
@@ -60,6 +61,7 @@ fn candidates(voyage: Voyage) -> List<List<Change>> {
       at => Change.swap(working[at].port, working[at + 1].port),
     ),
     Vessel.all.map(vessel => Change.use_vessel(vessel)),
+    [:divide_by_tons],
   ]
 }
 
@@ -112,5 +114,6 @@ pub fn apply(edit voyage: Voyage, change: Change) {
       routing.rearrange(edit voyage, calls => calls.swap(first, second))
     }
     :use_vessel(vessel) => voyage.vessel = vessel
+    :divide_by_tons => voyage.division = :by_tons
   }
 }

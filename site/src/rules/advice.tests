@@ -42,6 +42,7 @@ fn changed(take voyage: Voyage, change: Change) -> Voyage {
     :deepen(port, depth) => voyage.figures.set_depth(port, depth)
     :swap(earlier, later) => calls.swap(place_of(earlier, ports), place_of(later, ports))
     :use_vessel(vessel) => voyage.vessel = vessel
+    :divide_by_tons => voyage.division = :by_tons
   }
 
   Voyage { ..voyage, calls }
@@ -83,6 +84,7 @@ fn kinds_of_change(voyage: Voyage) -> List<List<Change>> {
     [:start_with(voyage.reserve), :start_with(voyage.vessel.tank_tons)],
     [:slow_to(if voyage.knots < 11.0 { 9.0 } else { voyage.knots - 2.0 })],
     [:open_holds(voyage.vessel)],
+    if voyage.division == :by_shares { [:divide_by_tons] } else { [] },
   ]
 }
 

@@ -1,5 +1,6 @@
 import ../desk
 import ../rules/advice { Change, Suggestion }
+import ../rules/offer { Outcome }
 import ../rules/voyage { Voyage }
 import ../words
 
@@ -13,7 +14,7 @@ pub view Suggestions() {
     </h2>
     <p class="muted">
       if @suggestions.is_empty() {
-        "None of the usual changes helps by itself. Try another route, cargo or reserve."
+        "None of the usual changes helps by itself. {what_else(desk.outcome)}"
       } else {
         "Each is one change, tried on the whole voyage."
       }
@@ -42,6 +43,16 @@ pub view Suggestions() {
   </section>
 }
 
+fn what_else(outcome: Outcome) -> Str {
+  match outcome {
+    :offered(offer) if offer.cause is :term(_) =>
+      "She carries all that the order or the ports allow."
+    :refused(:least_over_most(_) | :overloaded(_) | :falls_short(_, _)) =>
+      "Try other tons, or another route."
+    else => "Try another route, cargo or reserve."
+  }
+}
+
 fn title(change: Change) -> Text {
   match change {
     :refuel(port, :no_fuel) => "Take no fuel at {port.title}"
@@ -54,12 +65,14 @@ fn title(change: Change) -> Text {
     :deepen(port, depth) => "Find {words.meters(depth.units)} at {port.title}"
     :swap(earlier, later) => "Call at {later.title} before {earlier.title}"
     :use_vessel(vessel) => "Send {vessel.title} instead"
+    :divide_by_tons => "Divide by tons"
   }
 }
 
 // What the operator gives up, or has to arrange, for a suggestion.
 fn price(voyage: Voyage, suggestion: Suggestion) -> Text {
   if suggestion.change is :deepen(_, _) { return "Only if a tide or another berth really has it" }
+  if suggestion.change == :divide_by_tons { return "Only if the ports agree to that split" }
   other = suggestion.voyage
   is_longer = other.miles() * voyage.knots.units > voyage.miles() * other.knots.units
   if not is_longer { return "No more time at sea" }

@@ -1,5 +1,5 @@
 import test_tabs { css, open_tab }
-import ../helpers { verdict }
+import ../helpers { enter, moves, open_by_tons, verdict }
 import ../rules/model
 import ../rules/ports { Port }
 import ../rules/samples
@@ -26,6 +26,26 @@ test "a refused voyage is offered a way out" {
   expect tab.is_visible("What would make it work")
   tab.click("Apply: Take just enough fuel at Port Sorrel")
   expect verdict(tab)[0] == "34,501 t"
+}
+
+test "dividing by tons is suggested by shares, and not once it's done" {
+  tab = open_tab("/")
+  expect tab.texts(css(".suggestions li"))
+    .has("Divide by tons Only if the ports agree to that split +3,565 t Apply")
+  tab.click("Apply: Divide by tons")
+  expect verdict(tab) == ["38,066 t", "The load line"]
+    and not tab.is_visible("Apply: Divide by tons")
+  expect moves(tab)[2..] == ["−10,466 t", "−27,600 t"]
+}
+
+test "dividing by tons keeps to the tons that a call has kept" {
+  tab = open_by_tons()
+  enter(tab, "At most at Tamsin Bay", "8000")
+  tab.click("By shares")
+  expect tab.texts(css(".suggestions li"))
+    .has("Divide by tons Only if the ports agree to that split +1,099 t Apply")
+  tab.click("Apply: Divide by tons")
+  expect verdict(tab)[0] == "35,600 t" and tab.value("At most at Tamsin Bay") == "8000"
 }
 
 test "it says so when nothing helps" {
