@@ -1,5 +1,6 @@
 import json
 import test_tabs { BrowserTab, css, open_tab, wait }
+import ./helpers { enter, moves, verdict }
 import ./rules/samples
 
 with test_tabs
@@ -38,6 +39,24 @@ test "ore with a hold closed is limited by the other holds' floors" {
   tab = open_tab("/")
   tab.click("A closed hold")
   expect tab.texts(css(".load, .why h2")) == ["76,000 t", "Hold strength"]
+}
+
+test "an order in tons loads early, and tops off with what the next port has" {
+  tab = open_tab("/")
+  tab.click("An order in tons")
+  expect verdict(tab) == ["55,782 t", "Depth at Amberly"]
+  expect tab.texts(css(".reason")) == [
+    "Leaving Amberly with 40,782 t of cargo, she draws 10.00 m in fresh water. "
+      + "The port has 10.50 m, and 0.50 m must stay under her keel. "
+      + "After that, Kestrel Sound has at most 15,000 t.",
+  ]
+  expect moves(tab) == ["+40,782 t", "+15,000 t", "−20,000 t", "−35,782 t"]
+  expect tab.texts(css(".suggestions li"))
+    .has("Send Long Harvest instead No more time at sea +4,718 t Apply")
+  tab.click("Route")
+  enter(tab, "At most at Kestrel Sound", "18000")
+  expect verdict(tab) == ["57,718 t", "Hold volume"]
+  expect moves(tab) == ["+40,782 t", "+16,936 t", "−20,000 t", "−37,718 t"]
 }
 
 test "a route through every port fits a phone, with the load kept in sight" {

@@ -7,6 +7,7 @@ pub table Example | label: Str {
   light_oats      | "Light oats"
   full_tanks      | "Too much fuel"
   closed_hold     | "A closed hold"
+  order_in_tons   | "An order in tons"
 }
 
 pub fn Example.voyage(self) -> Voyage { Voyage { ..@choices(), figures: @figures() } }
@@ -48,6 +49,19 @@ fn Example.choices(self) -> Voyage {
       vessel: :long_harvest,
       cargo: :iron_ore,
       calls: [Call(:redcliff, :load, refuel: :just_enough), Call(:cape_lantern, :discharge)],
+    }
+    :order_in_tons => Voyage {
+      vessel: :prairie_star,
+      cargo: :corn,
+      calls: [
+        Call(:amberly, :load, refuel: :just_enough),
+        Call { ..Call(:kestrel_sound, :load, refuel: :just_enough), at_most: 15_000 },
+        Call { ..Call(:cape_lantern, :discharge), at_least: 20_000, at_most: 20_000 },
+        Call { ..Call(:tamsin_bay, :discharge), at_least: 25_000 },
+      ],
+      order: 55_000,
+      more_or_less: 10,
+      division: :by_tons,
     }
   }
 }
