@@ -19,7 +19,11 @@ test "she lightens no more than she must, and keeps to a least and to the order"
   expect moves(tab) == ["+38,066 t", "–", "−15,000 t", "−23,066 t"]
   enter(tab, "At least at Tamsin Bay", "")
   order(tab, "20000")
-  expect moves(tab) == ["+20,000 t", "–", "–", "−20,000 t"]
+  expect moves(tab) == ["+20,000 t", "–", "0 t", "−20,000 t"]
+
+  // She still calls at Tamsin Bay.
+  tab.type("Moment of the voyage", "450")
+  expect tab.texts(css(".viewer h2")) == ["Calling at Tamsin Bay"]
 }
 
 test "mosts set the load with a depth, or by themselves" {

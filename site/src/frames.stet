@@ -4,7 +4,7 @@ import ./rules/holds
 import ./rules/limits { Stage }
 import ./rules/offer { Condition, Offer }
 import ./rules/promises
-import ./rules/voyage { Voyage }
+import ./rules/voyage { Voyage, Work }
 import ./rules/water { Water }
 import ./words
 
@@ -65,7 +65,9 @@ pub fn at_tick(voyage: Voyage, made: Offer, tick: Size) -> Frame {
 
 fn in_port(voyage: Voyage, from: Frame, to: Frame, percent: Int) -> Frame {
   call = voyage.calls[from.call]
-  doing = match call.work {
+  is_idle = voyage.division == :by_tons and to.cargo == from.cargo
+  work = if is_idle { Work.no_cargo } else { call.work }
+  doing = match work {
     :load => "Loading"
     :discharge => "Discharging"
     :no_cargo => if to.fuel > from.fuel { "Refueling" } else { "Calling" }

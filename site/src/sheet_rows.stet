@@ -1,8 +1,7 @@
-// The voyage sheet's totals and the rows of its two tables, as they're printed.
+// The voyage sheet's totals and the rows of its tables, as they're printed.
 import fields
 import ./rules/fuel
 import ./rules/offer { Offer }
-import ./rules/shares { Handling }
 import ./rules/voyage { Voyage }
 import ./words { meters, tons, unbroken }
 
@@ -17,16 +16,18 @@ pub data CallRow {
   is_limit: Bool,
 }
 
+pub data ParcelRow { port: Text, least: Text, most: Text, cargo: Text }
 pub data HoldRow { hold: Text, volume: Text, floor: Text, cargo: Text, filled: Text }
 
 pub CallRow is fields.Fields
+pub ParcelRow is fields.Fields
 pub HoldRow is fields.Fields
 
 // Each pair is a name and its figure.
 pub fn totals(voyage: Voyage, offer: Offer) -> List<(Text, Text)> {
   taken = offer.tanks.sum(level => level.departure - level.arrival)
   lowest = offer.tanks.map(level => level.arrival).min() else panic("a route has calls")
-  [
+  var figures: List<(Text, Text)> = [
     ("Greatest load", tons(offer.load)),
     ("Set by", words.limit_title(voyage, offer.cause)),
     ("Cargo", "{voyage.cargo.label}, {unbroken("{voyage.stowage()} m³/t")}"),
@@ -40,6 +41,12 @@ pub fn totals(voyage: Voyage, offer: Offer) -> List<(Text, Text)> {
     ("Lowest fuel", tons(lowest)),
     ("Fuel reserve", tons(voyage.reserve)),
   ]
+  if voyage.order is some(order) and words.order_range(voyage) is some(range) {
+    figures.push(("Order", "{tons(order)}, {voyage.more_or_less}% more or less"))
+    figures.push(("Order’s range", range))
+  }
+
+  figures
 }
 
 pub fn calls(voyage: Voyage, offer: Offer) -> List<CallRow> {
@@ -52,7 +59,7 @@ fn call_row(voyage: Voyage, offer: Offer, at: Int) -> CallRow {
   CallRow {
     port: voyage.calls[at].port.title,
     miles: if at == 0 { "–" } else { voyage.miles_to(at).with_commas() },
-    cargo: moved(offer.handled[at]),
+    cargo: moved(voyage, offer, at),
     fuel: "{arrival.fuel.with_commas()} → {tons(departure.fuel)}",
     draft: "{meters(arrival.draft_cm)} → {meters(departure.draft_cm)}",
     depth: "{meters(depth.units)} {voyage.water_at(at).name}",
@@ -66,9 +73,27 @@ fn call_row(voyage: Voyage, offer: Offer, at: Int) -> CallRow {
   }
 }
 
-fn moved(handling: Handling) -> Text {
+fn moved(voyage: Voyage, offer: Offer, at: Int) -> Text {
+  handling = offer.handled[at]
   if handling.loaded > 0 { return "+{tons(handling.loaded)}" }
-  if handling.discharged > 0 { "−{tons(handling.discharged)}" } else { "–" }
+  if handling.discharged > 0 { return "−{tons(handling.discharged)}" }
+  if voyage.division == :by_tons and voyage.calls[at].work != :no_cargo { tons(0) } else { "–" }
+}
+
+// The calls that load or discharge, each with its least and most.
+pub fn parcels(voyage: Voyage, offer: Offer) -> List<ParcelRow> {
+  var rows = List<ParcelRow>()
+  for at, call in voyage.calls {
+    if call.work == :no_cargo { continue }
+    rows.push(ParcelRow {
+      port: call.port.title,
+      least: call.at_least.map(least => tons(least)) else "–",
+      most: call.at_most.map(most => tons(most)) else "–",
+      cargo: moved(voyage, offer, at),
+    })
+  }
+
+  rows
 }
 
 // The holds while the whole load is aboard.

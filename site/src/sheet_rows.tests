@@ -40,6 +40,7 @@ test "each call's row is the model's, and leaves the clearance under her keel" (
       draft_out = model.draft_cm(planned, after, water)
       sign = if call.work == :load { "+" } else { "−" }
       handled = (after.cargo - before.cargo).abs()
+      is_by_tons = planned.division == :by_tons and call.work != :no_cargo
       expect figure_in(rows[at].under_keel) >= planned.clearance.units
       expect rows[at] == CallRow {
         port: call.port.title,
@@ -48,7 +49,13 @@ test "each call's row is the model's, and leaves the clearance under her keel" (
         } else {
           call.port.miles_to(planned.calls[at - 1].port).with_commas()
         },
-        cargo: if handled == 0 { "–" } else { "{sign}{tons(handled)}" },
+        cargo: if handled > 0 {
+          "{sign}{tons(handled)}"
+        } else if is_by_tons {
+          tons(0)
+        } else {
+          "–"
+        },
         fuel: "{before.fuel.with_commas()} → {tons(after.fuel)}",
         draft: "{meters(draft_in)} → {meters(draft_out)}",
         depth: "{meters(depth.units)} {water.name}",
@@ -61,6 +68,30 @@ test "each call's row is the model's, and leaves the clearance under her keel" (
           :load_line(stage) | :depth(stage) => stage.index / 2 == at
         },
       }
+    }
+  }
+}
+
+test "the sheet shows a load within the order's range, and each call within its tons" (seed: u32) {
+  for planned in samples.voyages(seed) {
+    :offered(made) = offer.fit(planned) else continue
+    range = Map.of(totals(planned, made), entry => entry).get("Order’s range")
+    expect (range is none) == (planned.order is none)
+    if range is some(text) {
+      (least, most) = text.cut_text("to")
+      expect figure_in(least) <= made.load <= figure_in(most else least)
+    }
+
+    if planned.division == :by_shares { continue }
+    working = planned.calls.filter(call => call.work != :no_cargo)
+    rows = parcels(planned, made)
+    expect rows.map(row => (row.port, figure_in(row.least), figure_in(row.most))) == working.map(
+      call => (Text(call.port.title), Int(call.at_least else 0), Int(call.at_most else 0))
+    )
+    expect rows.sum(row => figure_in(row.cargo)) == 2 * made.load
+    for row in rows {
+      expect figure_in(row.cargo) >= figure_in(row.least)
+      expect row.most == "–" or figure_in(row.cargo) <= figure_in(row.most)
     }
   }
 }

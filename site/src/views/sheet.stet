@@ -18,6 +18,7 @@ pub view Sheet(voyage: Voyage, offer: Offer) {
     </header>
     <Totals voyage={voyage} offer={offer}/>
     <CallTable voyage={voyage} offer={offer}/>
+    if voyage.division == :by_tons { <ParcelTable voyage={voyage} offer={offer}/> }
     <HoldTable voyage={voyage} offer={offer}/>
     <p class="small-print muted">
       "The ships and ports are made up, and this is no guide to loading a real one. Tons are metric "
@@ -57,6 +58,23 @@ view CallTable(voyage: Voyage, offer: Offer) {
       <span class.limit={row.is_limit}>{@table.cell_text(row, field)}</span>
     }
   </data_table.Table>
+}
+
+view ParcelTable(voyage: Voyage, offer: Offer) {
+  live columns = [
+    data_table.column("port", "By tons", sortable: false),
+    figures("least", "At least"),
+    figures("most", "At most"),
+    figures("cargo", "Cargo"),
+  ]
+  live table = data_table.table(sheet_rows.parcels(voyage, offer), row => row.port, @columns)
+
+  <data_table.Table
+    table={@table}
+    label="Each call’s least and most"
+    id="parcel-table"
+    cards={false}
+  />
 }
 
 view HoldTable(voyage: Voyage, offer: Offer) {

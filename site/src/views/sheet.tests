@@ -32,6 +32,21 @@ test "the holds are listed as they are with the whole load aboard" {
     == ["No. 3 14,500 m³ 13,000 t 13,000 t 36%", "No. 4 13,600 m³ 13,000 t Closed 0%"]
 }
 
+test "the sheet gives the order with its range and, by tons, each call's least and most" {
+  tab = open_tab("/")
+  tab.click("An order in tons")
+  expect tab.texts(css(".totals > div"))[12..]
+    == ["Order 55,000 t, 10% more or less", "Order’s range 49,500 to 60,500 t"]
+  expect tab.texts(css("#parcel-table tbody tr")) == [
+    "Amberly – – +40,782 t",
+    "Kestrel Sound – 15,000 t +15,000 t",
+    "Cape Lantern 20,000 t 20,000 t −20,000 t",
+    "Tamsin Bay 25,000 t – −35,782 t",
+  ]
+  for button in ["Long Harvest", "Route", "By shares"] { tab.click(button) }
+  expect tab.count(css(".totals > div")) == 14 and tab.count(css("#parcel-table")) == 0
+}
+
 test "a refused voyage has no sheet" {
   tab = open_tab("/")
   expect tab.is_visible("Preliminary voyage sheet")
