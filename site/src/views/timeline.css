@@ -14,6 +14,7 @@
 .fresh { fill: #32a07b50 }
 .shoal { fill: light-dark(#c9ae80, #7a6545) }
 .shoal.limit { fill: var(--limit) }
+.load-line { stroke: var(--limit); stroke-width: 9; vector-effect: non-scaling-stroke }
 .hull { fill: light-dark(#1b3a5726, #9cc8ea26) }
 .keel { fill: none; stroke: light-dark(#1b3a57, #9cc8ea); stroke-width: 2; vector-effect: non-scaling-stroke }
 

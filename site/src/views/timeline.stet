@@ -96,6 +96,13 @@ view Profile(voyage: Voyage, offer: Offer) {
       />
     }
     <polygon class="hull" points="0,0 {@keel} {@width},0"/>
+    if offer.cause is :load_line(stage) {
+      left = 2 * stage.call() * ticks_per_stage
+      <path
+        class="load-line limit"
+        d="M{left} {voyage.vessel.hull().load_line_cm} h{ticks_per_stage}"
+      />
+    }
     <polyline class="keel" points={@keel}/>
   </svg>
 }

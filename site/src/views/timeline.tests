@@ -67,3 +67,12 @@ test "the profile has her keel at each stage, and marks the port that limits her
   expect tab.attribute(css(".shoal.limit"), "x") == "600"
   expect tab.attribute(css(".shoal.limit"), "y") == "900"
 }
+
+test "the profile marks the load line at the call where it limits her, and only then" {
+  tab = open_tab("/")
+  expect tab.count(css(".track .load-line")) == 0
+  tab.click("Too much fuel")
+  expect tab.attribute(css(".track .limit"), "d") == "M200 1320 h100"  // This is Halfway Rock.
+  tab.click("Light oats")
+  expect tab.count(css(".track .limit")) == 0
+}
