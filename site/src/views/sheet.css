@@ -15,6 +15,12 @@ dd { margin: 0; font-weight: 600 }
   .totals { grid-template-columns: 1fr 1fr }
 }
 
+/* These tables don't turn into cards, so on a phone they're set closely too. */
+@media screen and (max-width: 28rem) {
+  .sheet :global(:is(#hold-table, #parcel-table) :is(td, th)) { font-size: 0.8rem }
+  .sheet :global(:is(#hold-table, #parcel-table) :is(td, th):not(:first-child, :last-child)) { padding-inline: 0.25rem }
+}
+
 @media print {
   .sheet { padding: 0; border: 0 }
   button { display: none }

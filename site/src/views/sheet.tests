@@ -1,4 +1,5 @@
 import test_tabs { css, open_tab }
+import ../helpers { enter }
 
 with test_tabs
 
@@ -65,6 +66,22 @@ test "no column is cut off on a small laptop" {
   tab = open_tab("/")
   tab.resize(1050, 800)
   expect not tab.overflows_horizontally(css("#call-table"))
+}
+
+test "every ship's hold table fits the sheet on a phone, and so do the calls' tons" {
+  tab = open_tab("/")
+  tab.resize(390, 800)
+  for button in [
+    "Oats", "Little Tern", "Marigold", "Prairie Star", "Long Harvest", "A closed hold",
+    "An order in tons",
+  ] {
+    tab.click(button)
+    expect not tab.overflows_horizontally(css("#hold-table"))
+  }
+
+  tab.click("Route")
+  enter(tab, "At most at Kestrel Sound", "100000")
+  expect not tab.overflows_horizontally(css("#parcel-table"))
 }
 
 test "the deadweight can't wrap apart from its unit" {
