@@ -25,9 +25,12 @@ aside { padding: 0.4rem 1rem 1rem }
   aside { grid-area: 1 / 1 / span 2; position: sticky; top: 1rem; max-height: calc(100dvh - 2rem); overflow-y: auto }
 }
 
+@media screen and (max-width: 66rem) {
+  .examples { order: 1; width: 100% }
+}
+
 @media screen and (max-width: 56rem) {
   .masthead { column-gap: 0; padding-inline: 0.75rem }
-  .examples { order: 1; width: 100% }
   main { padding-inline: 0.75rem }
   .answer :global(.viewer) { margin-inline: -0.75rem; border-inline: 0; border-radius: 0 }
 }

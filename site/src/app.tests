@@ -74,6 +74,15 @@ test "a route through every port fits a phone, with the load kept in sight" {
   expect tab.texts(css(".reminder b")) == tab.texts(css(".load"))
 }
 
+test "Undo stays beside the title, whether or not the examples fit there" {
+  tab = open_tab("/")
+  for width in [390, 900, 1_024, 1_060] {
+    tab.resize(width, 800)
+    (title, undo) = (tab.bounding_box(css("h1")), tab.bounding_box("Undo"))
+    expect undo.y < title.y + title.height
+  }
+}
+
 // Any word after a figure is taken for its unit, except in "Holds 1 and 2 are closed".
 fn expect_units_tied(tab: BrowserTab) {
   for line in tab.screen().lines() {
