@@ -6,7 +6,7 @@ import ./offer
 import ./ports { Depth, Port }
 import ./routing
 import ./vessels { Vessel }
-import ./voyage { FuelTons, Knots, Refuel, Voyage }
+import ./voyage { Call, FuelTons, Knots, Refuel, Voyage }
 
 pub type Change =
   | refuel(Port, Refuel)
@@ -28,11 +28,14 @@ pub fn suggest(voyage: Voyage) -> List<Suggestion> {
   claim every it in result { offer.fit(it.voyage).load() == it.load }
   claim every it in result { it.load > (offer.fit(voyage).load() else 0) }
   claim every it in result { alters_just(it.change, voyage.figures, it.voyage.figures) }
+  claim every it in result { keeps_the_terms(voyage, it.voyage) }
   claim every at in 1..result.size { result[at - 1].load >= result[at].load }
 
   load = offer.fit(voyage).load() else 0
   var found = List<Suggestion>()
   for changes in candidates(voyage) {
+    invariant every it in found { is_faithful(voyage, it) }
+
     tried = changes.filter_map(change => try_change(voyage, change))
     best = tried.min_by(it => (-it.load, it.voyage.miles())) else continue
     if best.load > load { found.push(best) }
@@ -68,10 +71,15 @@ fn candidates(voyage: Voyage) -> List<List<Change>> {
 fn try_change(take voyage: Voyage, change: Change) -> Suggestion? {
   claim never panics
   claim if result is some(it) { offer.fit(it.voyage).load() == it.load }
+  claim if result is some(it) { is_faithful(old voyage, it) }
 
   apply(edit voyage, change)
   load = try offer.fit(voyage).load()
   Suggestion { change, voyage, load }
+}
+
+spec fn is_faithful(voyage: Voyage, it: Suggestion) -> Bool {
+  alters_just(it.change, voyage.figures, it.voyage.figures) and keeps_the_terms(voyage, it.voyage)
 }
 
 // Whether the figure that a change names is now as it says, and every other is as it was.
@@ -96,10 +104,26 @@ pub spec fn alters_just(change: Change, before: Figures, after: Figures) -> Bool
   depths and holds and waters and stowages
 }
 
+// Whether the order is as it was, and each port that has cargo to move has the same work and tons.
+pub spec fn keeps_the_terms(before: Voyage, after: Voyage) -> Bool {
+  after.order == before.order
+    and after.more_or_less == before.more_or_less
+    and (before.division == :by_shares or after.division == :by_tons)
+    and are_among(before.calls, after.calls)
+    and are_among(after.calls, before.calls)
+}
+
+pub spec fn are_among(calls: [Call], others: [Call]) -> Bool {
+  every call in calls {
+    call.work == :no_cargo or any other in others { Call { ..other, refuel: call.refuel } == call }
+  }
+}
+
 // A change to a call that the voyage doesn't have does nothing.
 pub fn apply(edit voyage: Voyage, change: Change) {
   claim never panics
   claim alters_just(change, old voyage.figures, voyage.figures)
+  claim keeps_the_terms(old voyage, voyage)
 
   match change {
     :refuel(port, choice) => routing.change_call(edit voyage, port, call => call.refuel = choice)

@@ -61,7 +61,7 @@ pub spec fn carried(voyage: Voyage, levels: [Tanks], stage: Stage, load: Int) ->
   (calls, done) = (voyage.calls, stage.calls_done())
   cargo = match voyage.division {
     :by_shares => shares.tons_aboard(calls, done, load)
-    :by_tons => max(0, load - (parcels.most_ashore(calls, done) else load))
+    :by_tons => parcels.beyond_mosts(calls, done, load)
   }
 
   cargo + stage.fuel(levels)
@@ -93,15 +93,26 @@ pub fn allowed_by(voyage: Voyage, levels: [Tanks], cause: Cause) -> Int? {
 
 // The cargo that the load line has room for, beside the fuel.
 pub fn load_line_room(voyage: Voyage, levels: [Tanks], stage: Stage) -> Int {
+  claim every cargo: Int {
+    (cargo <= result) == keeps_load_line(voyage, cargo + stage.fuel(levels))
+  }
+
   voyage.vessel.deadweight() - stage.fuel(levels)
 }
 
 pub fn depth_room(voyage: Voyage, levels: [Tanks], stage: Stage) -> Int {
+  claim every cargo: Int {
+    (cargo <= result) == keeps_depth(voyage, stage, cargo + stage.fuel(levels))
+  }
+
   (depth, water) = (voyage.depth_at(stage.call()), voyage.water_at(stage.call()))
   voyage.vessel.deadweight_at(depth.units - voyage.clearance.units, water) - stage.fuel(levels)
 }
 
 fn largest_load(voyage: Voyage, levels: [Tanks], stage: Stage, room: Int) -> Int? {
+  require stage.call() < voyage.calls.size and stage.call() < levels.size
+  require shares.total(voyage.calls, :load) > 0 and room <= u32.max_value()
+  claim never panics
   claim every load: Size {
     (carried(voyage, levels, stage, load) - stage.fuel(levels) <= room)
       == (load <= (result else load))
@@ -122,7 +133,7 @@ pub fn tightest(voyage: Voyage, levels: [Tanks]) -> Limit {
   claim sets_the_load(voyage, levels, result, stages: 2 * voyage.calls.size)
   claim is_first_met(voyage, levels, result.cause, result.tons)
 
-  var limit = tightest_anywhere(voyage)
+  var limit = tightest_anywhere(voyage, levels)
   for index in 0..2 * voyage.calls.size {
     invariant sets_the_load(voyage, levels, limit, stages: index)
     invariant is_first_met(voyage, levels, limit.cause, limit.tons)
@@ -135,14 +146,20 @@ pub fn tightest(voyage: Voyage, levels: [Tanks]) -> Limit {
 }
 
 // The tightest of the limits that belong to no stage.
-fn tightest_anywhere(voyage: Voyage) -> Limit {
-  var limit = Limit { cause: :holds, tons: holds.capacity(voyage.holds(), voyage.stowage()) }
-  for term in reverse Term.all {
-    tons = terms.most(voyage, term) else continue
-    if tons <= limit.tons { limit = Limit { cause: :term(term), tons } }
-  }
+fn tightest_anywhere(voyage: Voyage, levels: [Tanks]) -> Limit {
+  claim never panics
+  claim sets_the_load(voyage, levels, result, stages: 0)
+  claim is_first_met(voyage, levels, result.cause, result.tons)
 
-  limit
+  var limit = Limit { cause: :holds, tons: holds.capacity(voyage.holds(), voyage.stowage()) }
+  limit = unless_as_tight(voyage, limit, :discharging_ports)
+  limit = unless_as_tight(voyage, limit, :loading_ports)
+  unless_as_tight(voyage, limit, :order)
+}
+
+fn unless_as_tight(voyage: Voyage, limit: Limit, term: Term) -> Limit {
+  tons = terms.most(voyage, term) else return limit
+  if tons <= limit.tons { Limit { cause: :term(term), tons } } else { limit }
 }
 
 fn tighter(voyage: Voyage, levels: [Tanks], limit: Limit, cause: Cause) -> Limit {

@@ -1,12 +1,13 @@
 // The answer to a voyage: the greatest load that the ship can promise, or why there's none.
 import ./fuel { Tanks }
 import ./holds
+import ./lightest
 import ./limits { Cause, Limit, Stage }
 import ./parcels
 import ./promises
 import ./shares { Handling }
 import ./split { Overload }
-import ./terms { Need }
+import ./terms { Need, Term }
 import ./voyage { Voyage }
 
 // The ship at one stage. `stowed` has the tons in each hold.
@@ -53,10 +54,14 @@ pub fn fit(voyage: Voyage) -> Outcome {
   claim terminates
   claim if result is :offered(offer) { promises.fits_everywhere(voyage, offer) }
   claim if result is :offered(offer) { promises.keeps_the_reserve(voyage, offer) }
-  claim if result is :offered(offer) { promises.delivers_the_cargo(voyage, offer) }
+  claim if result is :offered(offer) {
+    promises.delivers_the_cargo(voyage, offer.load, offer.handled)
+  }
+
   claim if result is :offered(offer) { promises.leaves_closed_holds_empty(voyage, offer) }
   claim if result is :offered(offer) { promises.keeps_to_the_order(voyage, offer.load) }
   claim if result is :offered(offer) { promises.is_the_greatest(voyage, offer) }
+  claim if result is :offered(offer) { promises.takes_the_fullest_split(voyage, offer) }
   claim if result is :offered(offer) { promises.names_the_first_limit(voyage, offer) }
   claim if result is :refused(refusal) { promises.is_true(voyage, fuel.plan(voyage), refusal) }
 
@@ -75,16 +80,12 @@ pub fn fit(voyage: Voyage) -> Outcome {
   // The holds bound the load, so dividing it among the ports can't overflow.
   proof holds.room_is_bounded(voyage.holds(), voyage.stowage())
   prove limit.tons <= holds.room_in(voyage.holds(), voyage.stowage())
-  handled = match voyage.division {
-    :by_shares => shares.handle(voyage.calls, limit.tons)
-    :by_tons => split.handle(voyage, tanks, limit.tons)
-  }
-
+  handled = divide(voyage, tanks, limit.tons)
   conditions = weigh_each_stage(voyage, tanks, handled)
   prove every index, condition in conditions {
     promises.is_afloat(voyage, Stage { index }, condition)
   } by {
-    stays_afloat(voyage, tanks, handled, limit.tons, Stage { index }, condition)
+    stays_afloat(voyage, tanks, handled, Stage { index }, condition)
   }
 
   :offered(Offer { load: limit.tons, cause: limit.cause, tanks, handled, conditions })
@@ -103,9 +104,63 @@ fn fuel_fault(voyage: Voyage, tanks: [Tanks]) -> Refusal? {
 }
 
 fn parcel_fault(voyage: Voyage, tanks: [Tanks]) -> Refusal? {
+  proved require fuel.is_within_the_tanks(voyage, tanks)
+  claim never panics
+  claim if result is some(fault) {
+    promises.is_true(voyage, tanks, fault)
+  } else {
+    has_no_parcel_fault(voyage, tanks)
+  }
+
   if voyage.division == :by_shares { return none }
   if parcels.least_over_most(voyage.calls) is some(call) { return :least_over_most(call) }
   :overloaded(try split.first_overload(voyage, tanks))
+}
+
+spec fn has_no_parcel_fault(voyage: Voyage, tanks: [Tanks]) -> Bool {
+  if voyage.division == :by_shares { return true }
+  (every call in voyage.calls { not parcels.is_contrary(call) })
+    and every index in 0..2 * voyage.calls.size {
+      split.bears_the_leasts(voyage, tanks, Stage { index })
+    }
+}
+
+fn divide(voyage: Voyage, tanks: [Tanks], load: Size) -> List<Handling> {
+  spec stages = 2 * voyage.calls.size
+  proved require shares.is_in_order(voyage.calls) and fuel.is_within_the_tanks(voyage, tanks)
+  proved require load <= split.tons_bound and limits.all_allow(voyage, tanks, load, stages)
+  proved require has_no_parcel_fault(voyage, tanks)
+    and every term: Term { terms.is_enough(voyage, term, load) }
+  claim never panics
+  claim promises.delivers_the_cargo(voyage, load, result) and shares.stays_within(load, result)
+  claim every index in 0..stages {
+    split.bears(voyage, tanks, Stage { index }, Stage { index }.cargo(result))
+  }
+
+  claim if voyage.division == :by_tons { split.is_the_fullest(voyage, tanks, load, result) }
+
+  if voyage.division == :by_tons {
+    prove terms.is_enough(voyage, :loading_ports, load)
+      and terms.is_enough(voyage, :discharging_ports, load)
+    prove terms.has_room(voyage, :loading_ports, load)
+      and terms.has_room(voyage, :discharging_ports, load)
+    prove every index in 0..stages {
+      split.bears_the_lightest(voyage, tanks, load, Stage { index })
+    } by {
+      bears_the_lightest(voyage, tanks, load, Stage { index })
+    }
+
+    return split.handle(voyage, tanks, load)
+  }
+
+  handled = shares.handle(voyage.calls, load)
+  prove every index in 0..stages {
+    split.bears(voyage, tanks, Stage { index }, Stage { index }.cargo(handled))
+  } by {
+    bears_her_shares(voyage, tanks, handled, load, Stage { index })
+  }
+
+  handled
 }
 
 fn weigh_each_stage(voyage: Voyage, tanks: [Tanks], handled: [Handling]) -> List<Condition> {
@@ -140,24 +195,52 @@ proof fn an_open_hold_has_room(voyage: Voyage) {
     or promises.has_every_hold_closed(voyage)
 }
 
-// The limits were found from fractions of the load. This ties them to the tons that are handled.
 proof fn stays_afloat(
   voyage: Voyage,
   tanks: [Tanks],
   handled: [Handling],
-  load: Size,
   stage: Stage,
   condition: Condition,
 ) {
   require stage.call() < voyage.calls.size
     and tanks.size == voyage.calls.size
     and handled.size == voyage.calls.size
-  require shares.is_in_order(voyage.calls) and shares.follows_shares(voyage.calls, load, handled)
-  require limits.allows_up_to(voyage, tanks, :load_line(stage), load)
-  require limits.allows_up_to(voyage, tanks, :depth(stage), load)
+  require split.bears(voyage, tanks, stage, stage.cargo(handled))
   require promises.describes(voyage, tanks, handled, stage, condition)
   claim promises.is_afloat(voyage, stage, condition)
+}
 
-  prove condition.cargo + condition.fuel == limits.carried(voyage, tanks, stage, load)
+// The limits were found from fractions of the load. This ties them to the tons that are handled.
+proof fn bears_her_shares(
+  voyage: Voyage,
+  tanks: [Tanks],
+  handled: [Handling],
+  load: Size,
+  stage: Stage,
+) {
+  require stage.call() < voyage.calls.size
+    and tanks.size == voyage.calls.size
+    and handled.size == voyage.calls.size
+  require voyage.division == :by_shares and shares.follows_shares(voyage.calls, load, handled)
+  require limits.allows_up_to(voyage, tanks, :load_line(stage), load)
+  require limits.allows_up_to(voyage, tanks, :depth(stage), load)
+  claim split.bears(voyage, tanks, stage, stage.cargo(handled))
+
+  prove stage.cargo(handled) + stage.fuel(tanks) == limits.carried(voyage, tanks, stage, load)
   prove limits.respects(voyage, tanks, :load_line(stage), load)
+  prove limits.respects(voyage, tanks, :depth(stage), load)
+}
+
+// By tons, what has to be aboard is the leasts, or else what the mosts leave over.
+proof fn bears_the_lightest(voyage: Voyage, tanks: [Tanks], load: Size, stage: Stage) {
+  require stage.call() < voyage.calls.size and tanks.size == voyage.calls.size
+  require voyage.division == :by_tons and lightest.can_divide(voyage.calls, load)
+  require split.bears_the_leasts(voyage, tanks, stage)
+  require limits.allows_up_to(voyage, tanks, :load_line(stage), load)
+  require limits.allows_up_to(voyage, tanks, :depth(stage), load)
+  claim split.bears_the_lightest(voyage, tanks, load, stage)
+
+  lightest.is_within_the_load(voyage.calls, load, stage.calls_done())
+  prove limits.respects(voyage, tanks, :load_line(stage), load)
+  prove limits.respects(voyage, tanks, :depth(stage), load)
 }

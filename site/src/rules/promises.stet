@@ -1,12 +1,13 @@
 // What an offer promises the operator. None of this runs: `offer.fit` claims it, for every voyage.
 import ./fuel { Tanks }
 import ./holds
-import ./limits { Stage }
+import ./lightest
+import ./limits { Cause, Stage }
 import ./offer { Condition, Offer, Refusal }
 import ./parcels
 import ./shares { Handling }
 import ./split
-import ./terms { Need, Term }
+import ./terms
 import ./vessels { floats_within }
 import ./voyage { Voyage }
 
@@ -54,11 +55,11 @@ pub proof fn keeps_to_the_entered_figures(voyage: Voyage, offer: Offer, index: S
 }
 
 // Every ton that's loaded is discharged, and the ports divide the load as their shares or tons say.
-pub spec fn delivers_the_cargo(voyage: Voyage, offer: Offer) -> Bool {
-  shares.is_balanced(voyage.calls, offer.load, offer.handled) and match voyage.division {
-    :by_shares => shares.follows_shares(voyage.calls, offer.load, offer.handled)
-      and shares.is_fair(voyage.calls, offer.load, offer.handled)
-    :by_tons => parcels.are_kept(voyage.calls, offer.handled)
+pub spec fn delivers_the_cargo(voyage: Voyage, load: Int, handled: [Handling]) -> Bool {
+  shares.is_balanced(voyage.calls, load, handled) and match voyage.division {
+    :by_shares => shares.follows_shares(voyage.calls, load, handled)
+      and shares.is_fair(voyage.calls, load, handled)
+    :by_tons => parcels.are_kept(voyage.calls, handled)
   }
 }
 
@@ -87,6 +88,85 @@ pub spec fn is_the_greatest(voyage: Voyage, offer: Offer) -> Bool {
   }
 }
 
+// By tons, no other split of the load that fits has more cargo aboard at any point.
+pub spec fn takes_the_fullest_split(voyage: Voyage, offer: Offer) -> Bool {
+  voyage.division == :by_shares
+    or split.is_the_fullest(voyage, offer.tanks, offer.load, offer.handled)
+}
+
+// The operator would lose cargo if some split by tons would do, and the page offered less, or
+// nothing.
+pub proof fn no_split_does_better(voyage: Voyage, load: Size, handled: [Handling]) {
+  require would_do(voyage, fuel.plan(voyage), load, handled)
+  claim offer.fit(voyage) is :offered(made) and made.load >= load
+
+  tanks = fuel.plan(voyage)
+  match offer.fit(voyage) {
+    :offered(made) => {
+      prove made.tanks == tanks
+      keeps_every_limit(voyage, tanks, load, handled, made.cause)
+    }
+    :refused(refusal) => is_no_fault(voyage, tanks, load, handled, refusal)
+  }
+}
+
+proof fn keeps_every_limit(
+  voyage: Voyage,
+  tanks: [Tanks],
+  load: Size,
+  handled: [Handling],
+  cause: Cause,
+) {
+  require would_do(voyage, tanks, load, handled)
+    and limits.comes_before(cause, 2 * voyage.calls.size)
+  claim limits.respects(voyage, tanks, cause, load)
+
+  lightest.no_split_is_lighter(voyage.calls, load, handled, 0)
+  if cause.stage() is some(stage) {
+    lightest.no_split_is_lighter(voyage.calls, load, handled, stage.calls_done())
+    prove stage.cargo(handled) == lightest.aboard_after(handled, stage.calls_done())
+    prove split.bears(voyage, tanks, stage, stage.cargo(handled))
+  }
+}
+
+proof fn is_no_fault(
+  voyage: Voyage,
+  tanks: [Tanks],
+  load: Size,
+  handled: [Handling],
+  refusal: Refusal,
+) {
+  require would_do(voyage, tanks, load, handled)
+  claim not is_true(voyage, tanks, refusal)
+
+  if not is_true(voyage, tanks, refusal) { return }
+  lightest.no_split_is_lighter(voyage.calls, load, handled, 0)
+  shares.loads_come_first(voyage.calls, 0)
+  match refusal {
+    :early_discharge(call) => shares.loads_come_first(voyage.calls, call + 1)
+    :no_room(cause) => keeps_every_limit(voyage, tanks, load, handled, cause)
+    :falls_short(_, limit) => keeps_every_limit(voyage, tanks, load, handled, limit.cause)
+    :overloaded(overload) => if overload.cause.stage() is some(stage) {
+      lightest.no_split_is_lighter(voyage.calls, load, handled, stage.calls_done())
+      prove stage.cargo(handled) == lightest.aboard_after(handled, stage.calls_done())
+      prove split.bears(voyage, tanks, stage, stage.cargo(handled))
+    }
+    else => {}
+  }
+}
+
+// Whether this split by tons keeps to everything: the route, the fuel, the order, the holds, each
+// call's tons, the load line and every depth.
+pub spec fn would_do(voyage: Voyage, tanks: [Tanks], load: Int, handled: [Handling]) -> Bool {
+  voyage.division == :by_tons
+    and shares.is_in_order(voyage.calls)
+    and fuel.is_plan(voyage, tanks)
+    and (every level in tanks { voyage.reserve <= level.arrival <= voyage.vessel.tank_tons })
+    and 1 <= load <= holds.room_in(voyage.holds(), voyage.stowage())
+    and keeps_to_the_order(voyage, load)
+    and split.fits(voyage, tanks, load, handled)
+}
+
 // A tie goes to the limit that comes first, so those before the one that's named allow a ton more.
 pub spec fn names_the_first_limit(voyage: Voyage, offer: Offer) -> Bool {
   limits.comes_before(offer.cause, 2 * voyage.calls.size)
@@ -109,27 +189,13 @@ pub spec fn is_true(voyage: Voyage, tanks: [Tanks], refusal: Refusal) -> Bool {
     :no_room(:holds) => has_every_hold_closed(voyage)
     :no_room(cause) => limits.comes_before(cause, 2 * calls.size)
       and every load: Size { load == 0 or not limits.respects(voyage, tanks, cause, load) }
-    :least_over_most(call) => voyage.division == :by_tons
-      and 0 <= call < calls.size
-      and parcels.is_contrary(calls[call])
-      and every earlier in calls[..call] { not parcels.is_contrary(earlier) }
+    :least_over_most(call) => voyage.division == :by_tons and parcels.is_first_contrary(calls, call)
     :overloaded(overload) =>
       voyage.division == :by_tons and split.is_first_overload(voyage, tanks, overload)
     :falls_short(need, limit) => 1 <= limit.tons < need.tons
-      and is_the_greatest_need(voyage, need)
+      and terms.is_the_greatest_need(voyage, need)
       and limits.sets_the_load(voyage, tanks, limit, stages: 2 * calls.size)
       and limits.is_first_met(voyage, tanks, limit.cause, limit.tons)
-  }
-}
-
-// Whether these tons are enough for every term, and this is the first that a ton less would fail.
-pub spec fn is_the_greatest_need(voyage: Voyage, need: Need) -> Bool {
-  not terms.is_enough(voyage, need.term, need.tons - 1) and every term: Term {
-    terms.is_enough(
-      voyage,
-      term,
-      if Int(term) < Int(need.term) { need.tons - 1 } else { need.tons },
-    )
   }
 }
 

@@ -28,6 +28,8 @@ pub fn total(calls: [Call], work: Work) -> Int {
   calls.sum(call => if call.work == work { call.share } else { 0 })
 }
 
+pub fn has_work(calls: [Call], work: Work) -> Bool { calls.any(call => call.work == work) }
+
 // Whether cargo is both loaded and discharged, and the loading is over before any is discharged.
 pub spec fn is_in_order(calls: [Call]) -> Bool {
   total(calls, :load) > 0 and total(calls, :discharge) > 0 and every done in 0..=calls.size {
@@ -188,6 +190,19 @@ pub proof fn is_loaded_less_discharged(calls: [Call], done: Int, load: Size) {
   claim tons_aboard(calls, done, load)
     == loaded_by(calls, done, load) + undelivered(calls, done, load) - load
   claim 0 <= tons_aboard(calls, done, load) <= load
+}
+
+// What `is_in_order` means for the calls behind her and ahead of her.
+pub proof fn loads_come_first(calls: [Call], done: Int) {
+  require is_in_order(calls) and 0 <= done <= calls.size
+  claim has_work(calls, :load) and has_work(calls, :discharge)
+  claim not (has_work(calls[..done], :discharge) and has_work(calls[done..], :load))
+
+  has_shares(calls, :load)
+  has_shares(calls, :discharge)
+  has_shares(calls[..done], :discharge)
+  has_shares(calls[done..], :load)
+  prove total(calls, :load) == total(calls[..done], :load) + total(calls[done..], :load)
 }
 
 proof fn has_shares(calls: [Call], work: Work) {
