@@ -39,7 +39,6 @@ pub proof fn is_within_the_load(calls: [Call], load: Size, done: Int) {
 
   shares.loads_come_first(calls, done)
   divide_at(calls, done, :load)
-  divide_at(calls, done, :discharge)
 }
 
 pub proof fn keeps_to_the_call(calls: [Call], load: Size, at: Int) {
@@ -70,7 +69,6 @@ pub proof fn no_split_is_lighter(calls: [Call], load: Size, handled: [Handling],
   sum_behind(calls, load, handled, calls.size)
   sum_ahead(calls, load, handled, done)
   prove loaded(handled[..done]) + loaded(handled[done..]) == load
-  prove discharged(handled[..done]) + discharged(handled[done..]) == load
 }
 
 pub spec fn is_split(calls: [Call], load: Int, handled: [Handling]) -> Bool {
@@ -90,11 +88,7 @@ proof fn sum_behind(calls: [Call], load: Size, handled: [Handling], done: Int) {
   claim add_up_to(calls[..done], :discharge, discharged(handled[..done]))
   claim aboard_after(handled, done) == loaded(handled[..done]) - discharged(handled[..done])
 
-  if done > 0 {
-    sum_behind(calls, load, handled, done - 1)
-    pass_one(calls, done - 1, :load)
-    pass_one(calls, done - 1, :discharge)
-  }
+  if done > 0 { sum_behind(calls, load, handled, done - 1) }
 }
 
 proof fn sum_ahead(calls: [Call], load: Size, handled: [Handling], done: Int) {

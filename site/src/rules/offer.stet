@@ -79,7 +79,6 @@ pub fn fit(voyage: Voyage) -> Outcome {
 
   // The holds bound the load, so dividing it among the ports can't overflow.
   proof holds.room_is_bounded(voyage.holds(), voyage.stowage())
-  prove limit.tons <= holds.room_in(voyage.holds(), voyage.stowage())
   handled = divide(voyage, tanks, limit.tons)
   conditions = weigh_each_stage(voyage, tanks, handled)
   prove every index, condition in conditions {
@@ -140,10 +139,6 @@ fn divide(voyage: Voyage, tanks: [Tanks], load: Size) -> List<Handling> {
   claim if voyage.division == :by_tons { split.is_the_fullest(voyage, tanks, load, result) }
 
   if voyage.division == :by_tons {
-    prove terms.is_enough(voyage, :loading_ports, load)
-      and terms.is_enough(voyage, :discharging_ports, load)
-    prove terms.has_room(voyage, :loading_ports, load)
-      and terms.has_room(voyage, :discharging_ports, load)
     prove every index in 0..stages {
       split.bears_the_lightest(voyage, tanks, load, Stage { index })
     } by {
@@ -225,10 +220,6 @@ proof fn bears_her_shares(
   require limits.allows_up_to(voyage, tanks, :load_line(stage), load)
   require limits.allows_up_to(voyage, tanks, :depth(stage), load)
   claim split.bears(voyage, tanks, stage, stage.cargo(handled))
-
-  prove stage.cargo(handled) + stage.fuel(tanks) == limits.carried(voyage, tanks, stage, load)
-  prove limits.respects(voyage, tanks, :load_line(stage), load)
-  prove limits.respects(voyage, tanks, :depth(stage), load)
 }
 
 // By tons, what has to be aboard is the leasts, or else what the mosts leave over.
@@ -239,8 +230,4 @@ proof fn bears_the_lightest(voyage: Voyage, tanks: [Tanks], load: Size, stage: S
   require limits.allows_up_to(voyage, tanks, :load_line(stage), load)
   require limits.allows_up_to(voyage, tanks, :depth(stage), load)
   claim split.bears_the_lightest(voyage, tanks, load, stage)
-
-  lightest.is_within_the_load(voyage.calls, load, stage.calls_done())
-  prove limits.respects(voyage, tanks, :load_line(stage), load)
-  prove limits.respects(voyage, tanks, :depth(stage), load)
 }

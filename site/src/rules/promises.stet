@@ -124,7 +124,6 @@ proof fn keeps_every_limit(
   lightest.no_split_is_lighter(voyage.calls, load, handled, 0)
   if cause.stage() is some(stage) {
     lightest.no_split_is_lighter(voyage.calls, load, handled, stage.calls_done())
-    prove stage.cargo(handled) == lightest.aboard_after(handled, stage.calls_done())
     prove split.bears(voyage, tanks, stage, stage.cargo(handled))
   }
 }

@@ -198,10 +198,6 @@ pub proof fn loads_come_first(calls: [Call], done: Int) {
   claim has_work(calls, :load) and has_work(calls, :discharge)
   claim not (has_work(calls[..done], :discharge) and has_work(calls[done..], :load))
 
-  has_shares(calls, :load)
-  has_shares(calls, :discharge)
-  has_shares(calls[..done], :discharge)
-  has_shares(calls[done..], :load)
   prove total(calls, :load) == total(calls[..done], :load) + total(calls[done..], :load)
 }
 

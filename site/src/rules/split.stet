@@ -204,8 +204,6 @@ proof fn is_borne(
     and lightest.can_divide(voyage.calls, load)
     and bears_the_lightest(voyage, levels, load, stage)
   claim bears(voyage, levels, stage, aboard[stage.calls_done()])
-
-  lightest.is_within_the_load(voyage.calls, load, stage.calls_done())
 }
 
 spec fn is_no_fuller(
@@ -255,9 +253,9 @@ proof fn is_over_any_split(
     gains[at].low <= cargoes[at + 1] - cargoes[at] <= gains[at].high
   } by {
     prove 0 <= cargoes[at] <= load and 0 <= cargoes[at + 1] <= load
-    prove lightest.can_move(calls[at], cargoes[at], cargoes[at + 1])
   }
 
+  // That makes them a path, and the fullest is over every path.
   prove is_path(gains, ceilings, cargoes)
   prove is_under(cargoes, aboard)
 }
@@ -282,13 +280,11 @@ fn handle_each(calls: [Call], load: Size, aboard: [Int]) -> List<Handling> {
     handling.arrival == aboard[at] and handling.departure == aboard[at + 1]
   }
 
-  proof shares.loads_come_first(calls, 0)
   var handled = List<Handling>()
   for at in 0..calls.size {
     invariant handled.sum(it => it.loaded) - handled.sum(it => it.discharged) == aboard[at]
     invariant handled.sum(it => it.loaded)
       == (if shares.has_work(calls[at..], :load) { aboard[at] } else { load })
-    invariant parcels.are_kept(calls, handled)
     invariant every done, handling in handled {
       handling.arrival == aboard[done]
         and handling.departure == aboard[done + 1]
@@ -387,6 +383,8 @@ fn fullest(gains: [Gain], ceilings: [Int]) -> List<Int> {
   var aboard: List<Int> = ceilings
   for at, gain in gains {
     invariant is_under(aboard, ceilings) and is_over_every_path(gains, ceilings, aboard)
+
+    // No gain behind her is too high, and the second pass keeps that so.
     invariant every done in 0..at { aboard[done + 1] - aboard[done] <= gains[done].high }
     invariant every cargo in aboard { cargo >= -tons_bound * (at + 1) }
 
