@@ -4,6 +4,7 @@ import ./holds
 import ./lightest
 import ./limits { Cause, Limit, Stage }
 import ./parcels
+import ./paths
 import ./promises
 import ./shares { Handling }
 import ./split { Overload }
@@ -127,7 +128,7 @@ spec fn has_no_parcel_fault(voyage: Voyage, tanks: [Tanks]) -> Bool {
 fn divide(voyage: Voyage, tanks: [Tanks], load: Size) -> List<Handling> {
   spec stages = 2 * voyage.calls.size
   proved require shares.is_in_order(voyage.calls) and fuel.is_within_the_tanks(voyage, tanks)
-  proved require load <= split.tons_bound and limits.all_allow(voyage, tanks, load, stages)
+  proved require load <= paths.tons_bound and limits.all_allow(voyage, tanks, load, stages)
   proved require has_no_parcel_fault(voyage, tanks)
     and every term: Term { terms.is_enough(voyage, term, load) }
   claim never panics

@@ -4,11 +4,9 @@ import ./fuel { Tanks }
 import ./lightest
 import ./limits { Cause, Stage }
 import ./parcels
+import ./paths { Gain, is_over_every_path, is_path, is_under, tons_bound }
 import ./shares { Handling }
 import ./voyage { Call, Voyage }
-
-// Far more than any ship holds. This only serves to prove that no sum of cargo overflows.
-pub const tons_bound = 100_000_000
 
 // A limit that has less room than the leasts of the parcels that are aboard there.
 pub data Overload { cause: Cause, tons: Int, room: Int }
@@ -110,7 +108,7 @@ pub fn handle(voyage: Voyage, levels: [Tanks], load: Size) -> List<Handling> {
 
   gains = voyage.calls.map(gain_at)
   ceilings = List.filled_by(voyage.calls.size + 1, done => ceiling(voyage, levels, load, done))
-  aboard = fullest(gains, ceilings)
+  aboard = paths.fullest(gains, ceilings)
   prove is_solved(voyage, levels, load, gains, ceilings, aboard)
   proof is_over_the_lightest(voyage, levels, load, gains, ceilings, aboard)
   handled = handle_each(voyage.calls, load, aboard)
@@ -204,6 +202,10 @@ proof fn is_borne(
     and lightest.can_divide(voyage.calls, load)
     and bears_the_lightest(voyage, levels, load, stage)
   claim bears(voyage, levels, stage, aboard[stage.calls_done()])
+
+  // The ceilings at the two ends are 0 whatever the room, but she's empty there at her lightest
+  // too.
+  lightest.is_within_the_load(voyage.calls, load, stage.calls_done())
 }
 
 spec fn is_no_fuller(
@@ -332,9 +334,6 @@ fn room_at(voyage: Voyage, levels: [Tanks], stage: Stage) -> Int {
   min(limits.load_line_room(voyage, levels, stage), limits.depth_room(voyage, levels, stage))
 }
 
-// How much the cargo that's aboard may grow at one call. A discharge is a negative gain.
-data Gain { low: Int, high: Int }
-
 spec fn is_gain(call: Call, gain: Gain) -> Bool {
   every tons: Int {
     tons < -tons_bound
@@ -353,52 +352,4 @@ fn gain_at(call: Call) -> Gain {
     :discharge => Gain { low: -most, high: -least }
     :no_cargo => Gain { low: 0, high: 0 }
   }
-}
-
-// Whether these cargoes are under their ceilings, and each is the one before it with a gain.
-spec fn is_path(gains: [Gain], ceilings: [Int], aboard: [Int]) -> Bool {
-  is_under(aboard, ceilings)
-    and every at, gain in gains { gain.low <= aboard[at + 1] - aboard[at] <= gain.high }
-}
-
-spec fn is_under(lower: [Int], upper: [Int]) -> Bool {
-  lower.size == upper.size and every at in 0..upper.size { lower[at] <= upper[at] }
-}
-
-spec fn is_over_every_path(gains: [Gain], ceilings: [Int], aboard: [Int]) -> Bool {
-  every other: List<Int> {
-    not is_path(gains, ceilings, other) or is_under(other, aboard)
-  }
-}
-
-// Lowers each ceiling to what she can have gained by then, and then to what lets her go on.
-fn fullest(gains: [Gain], ceilings: [Int]) -> List<Int> {
-  proved require ceilings.size == gains.size + 1 and gains.size <= u8.max_value()
-  proved require every ceiling in ceilings { -tons_bound <= ceiling <= tons_bound }
-  proved require every gain in gains { -tons_bound <= gain.low <= gain.high <= tons_bound }
-  claim never panics
-  claim is_path(gains, ceilings, result)
-  claim is_over_every_path(gains, ceilings, result)
-
-  var aboard: List<Int> = ceilings
-  for at, gain in gains {
-    invariant is_under(aboard, ceilings) and is_over_every_path(gains, ceilings, aboard)
-
-    // No gain behind her is too high, and the second pass keeps that so.
-    invariant every done in 0..at { aboard[done + 1] - aboard[done] <= gains[done].high }
-    invariant every cargo in aboard { cargo >= -tons_bound * (at + 1) }
-
-    aboard[at + 1] = min(aboard[at + 1], aboard[at] + gain.high)
-  }
-
-  for at, gain in reverse gains {
-    invariant is_under(aboard, ceilings) and is_over_every_path(gains, ceilings, aboard)
-    invariant every done in 0..gains.size { aboard[done + 1] - aboard[done] <= gains[done].high }
-    invariant every done in at..gains.size { aboard[done + 1] - aboard[done] >= gains[done].low }
-    invariant every cargo in aboard { cargo >= -tons_bound * (2 * gains.size - at + 1) }
-
-    aboard[at] = min(aboard[at], aboard[at + 1] - gain.low)
-  }
-
-  aboard
 }
