@@ -127,6 +127,18 @@ test "a limit of weight is explained where the model meets it, with none to spar
   }
 }
 
+test "a shortfall is put with both its figures, and names each port whose most counts" (seed: u32) {
+  for planned in samples.voyages(seed) {
+    :refused(:falls_short(need, limit)) = offer.fit(planned) else continue
+    said = refusal_reason(planned, :falls_short(need, limit))
+    mosts = limit.cause.stage().map(stage => mosts_at(planned, stage.index)) else ""
+    expect said.contains(" {tons(need.tons)}, and ")
+    expect said.ends_with(
+      " {tons(limit.tons)}, which is {tons(need.tons - limit.tons)} short.{mosts}"
+    )
+  }
+}
+
 test "a port that's too shallow is explained with the model's fuel and draft" (seed: u32) {
   for planned in samples.voyages(seed).map(silted_up) {
     :refused(refusal) = offer.fit(planned) else continue
