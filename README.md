@@ -11,14 +11,14 @@ It's written in Stet, whose pages are experimental. It has been tried only in Ch
 
 ## Using it
 
-1. Start from an example along the top. Each meets a different kind of limit.
-2. Choose the ship, holds and cargo; the ports, with each one's depth, water and refueling; and the speed and fuel reserve. A typed number counts once you press Enter or leave its field.
+1. Start from an example along the top. Each shows a different way in which the load is limited.
+2. Choose the ship, holds, cargo and any order; the ports, with each one's depth, water, refueling and share or tons; and the speed and fuel reserve. A typed number counts once you press Enter or leave its field.
 3. Press **Sail the voyage**, or drag along the timeline, to watch her rise as fuel burns and sink in fresh water. The round window magnifies her draft marks. Where the drawing is small, as on a phone, the holds' tons and the depth limit are listed below it.
 4. Below the ship, see what each limit allows, apply a change that would lift the load, and print the preliminary voyage sheet.
 
 Each port keeps the depth and water that you enter, each ship her closed holds, and each cargo its stowage factor, whether or not it's in use. They apply whenever it comes back, and suggestions are worked out with them. One that you've never changed has its usual figures. A port's card shows those too where its own differ, and the cargo list always shows the usual factors. Changing a call's port keeps the call's work, share, tons and fuel choice.
 
-The voyage is kept in the browser, with all those figures, which reach other tabs and follow Undo and Redo. Opening an example replaces them with its own. Undo goes back as far as the last reload, or another tab's last change. Each drag of the speed slider is one step, and so is a run of keys on it.
+The voyage is kept in the browser, with all those figures, the order and the calls' tons, which reach other tabs and follow Undo and Redo. Opening an example replaces them with its own. Undo goes back as far as the last reload, or another tab's last change. Each drag of the speed slider is one step, and so is a run of keys on it.
 
 ## Orders, and dividing by tons
 
@@ -33,6 +33,7 @@ The voyage is kept in the browser, with all those figures, which reach other tab
   3. a greatest load that's under the order's least, the loading leasts added up or the discharging leasts added up. The largest of those is named, and the first of them in a tie.
 - In the last two, spare fuel is blamed at that limit, as for an offer.
 - Suggestions keep to the order and the calls' tons, and never change them. "Divide by tons" uses any leasts and mosts that were kept.
+- On the sheet, a call that's set to move cargo by tons and gets none shows 0 t. The calls marked as the limit are the loading or the discharging ones if their mosts set the load, and none if the order does.
 - An example replaces all of these. A voyage that was saved without them opens by shares, with no order.
 
 ## The rules, and how they're checked
@@ -46,15 +47,21 @@ The load:
 - On arrival at every port and on leaving it, no hold has more than its volume or its floor allows, a closed hold has nothing, the ship is within her load line, and her draft plus the keel clearance is within the entered depth.
 - Each of those drafts is the least whole centimeter that floats the ship, her cargo and her fuel in that port's water. A lighter ship never floats deeper, and fresher water never floats her higher.
 - At every moment of the side view, the holds' tons add up to the cargo that's aboard, and no hold has more than it can take.
-- The tons loaded and the tons discharged each add up to the load. Cargo moves only at ports that are set to move it, and each of them moves its share, give or take less than a ton.
-- Any larger load, with the same choices of fuel and shares, breaks the limit that the offer names. If limits tie, it names the holds, or else the one that she meets first, with the load line before the depth.
+- The tons loaded and the tons discharged each add up to the load. Cargo moves only at ports that are set to move it, and by shares each of them moves its share, give or take less than a ton.
+- Any larger load, with the same choices of fuel and the same shares or tons, breaks the limit that the offer names. If limits tie, it names the order, the loading ports, the discharging ports or the holds, in that order, or else the one that she meets first, with the load line before the depth.
+
+The order and the tons:
+
+- An offer is within the order's range. By tons, each call that loads or discharges moves from its least to its most.
+- By tons, if any split of any load keeps to the route's order, the reserve, the order, the holds, the calls' tons, the load line and every depth, then there's an offer, and it's at least that load. So no split carries more, and a voyage is refused only if no split fits.
+- No other split of the offered load that fits has more cargo aboard at any point.
 
 The fuel:
 
 - Fuel is never below the reserve or above what the tanks hold, on any arrival or departure.
 - A leg is the straight line between its ports, to the nearest mile. Its burn is the least whole number of tons that covers those miles at the chosen speed, with the weather margin.
 - Each call takes exactly the fuel that its choice says. "Just enough" leaves her short only if her tanks were full. If it takes any fuel, she has none to spare at the next fuel stop, or the end.
-- Spare fuel is blamed where her weight limits the load, and where she's refused for a depth that a load of one ton would pass without it. The choices that are blamed add up to all the spare fuel that's aboard there. Each is the starting fuel or an earlier fill, and is blamed for no more than it brought. Every fill between a blamed choice and that point is named too, since it would put the fuel back.
+- Spare fuel is blamed where her weight limits the load, leaves it short or has no room for the leasts, and where she's refused for a depth that a load of one ton would pass without it. The choices that are blamed add up to all the spare fuel that's aboard there. Each is the starting fuel or an earlier fill, and is blamed for no more than it brought. Every fill between a blamed choice and that point is named too, since it would put the fuel back.
 
 The entered figures:
 
@@ -65,9 +72,10 @@ The entered figures:
 
 Refusals and advice:
 
-- A voyage is refused only for a fault that it has: no loading or no discharge, the two out of order, too much or too little fuel, every hold closed, or a limit that leaves no room for one ton. An early discharge or a shortage of fuel is named at the first call where it happens.
+- A voyage is refused only for a fault that it has: no loading or no discharge, the two out of order, too much or too little fuel, every hold closed, a limit that leaves no room for one ton, a least over its most, leasts that break a limit by themselves, or a greatest load that falls short. An early discharge, a shortage of fuel or a fault in the leasts is named where it first happens. A shortfall has the largest need and the tightest limit, each with its exact tons. Which fault is named, of several kinds, is only tested.
 - Each limit in the ranking allows exactly the tons beside it, and the tightest comes first. A load that's within every row breaks no limit.
 - Each suggestion's voyage offers exactly the load that it says, which is more than the present one. The greatest comes first, and finding them never panics.
+- A suggestion never changes the order, or the work, share or tons of a call that loads or discharges, and never goes back from tons to shares.
 
 **Where the proofs stop:**
 
@@ -75,12 +83,13 @@ Refusals and advice:
 - They end at the figures. No claim says what the page writes or draws from those, or that a field changes the right part of the voyage.
 - Those on the entered figures, the blame, the ranking, the side view and how drafts compare cover calls that return. That those never panic is only tested.
 
-**Only tested.** A separate plain model sails generated voyages, which cover the whole range of every figure and reach each kind of offer and refusal that this fleet can get. Besides the offer, these are compared with it:
+**Only tested.** A separate plain model sails generated voyages, which cover the whole range of every figure and reach each kind of offer and refusal that this fleet can get. Half of them have an order or calls' tons drawn too. Besides the offer and its split, these are compared with it:
 
+- that the three refusals for an order or tons come after the others, and in their order;
 - that the ranking leaves out none of the looser limits, and has each once;
 - that a suggestion makes just the change that it names, and that each kind of change that helps is there at its best;
 - whether a change costs any time at sea;
-- the figures of the speed table and the sheet, those of the side view at each call, and the words for a depth, the load line or a port that's too shallow.
+- the figures of the speed table and the sheet, those of the side view at each call, and the words for a depth, the load line, a shortfall or a port that's too shallow.
 
 On the same voyages, giving up each blamed choice in turn has to lighten her by just its tons. Undo and Redo are compared with a plain list, over one drawn series of changes. Drawn voyages also test that each blamed choice is named in the right words, that an older save opens with the same answer, and that no figure can wrap apart from its unit.
 
@@ -108,7 +117,7 @@ The printed layout and the colors were only looked at.
 
 ## The code
 
-site/src/rules has the calculation, with no vars or views. There figures.stet keeps what was entered for each port, ship and cargo, and voyage_v1.stet converts an older save. desk.stet holds the voyage, and playback.stet the moment that's on show. site/src/views draws them, each file with its styles beside it.
+site/src/rules has the calculation, with no vars or views. There figures.stet keeps what was entered for each port, ship and cargo, and voyage_v1.stet converts an older save. terms.stet has the order and the ports' totals, parcels.stet adds up the calls' tons, and split.stet chooses the split by tons, which lightest.stet helps to prove. desk.stet holds the voyage, and playback.stet the moment that's on show. site/src/views draws them, each file with its styles beside it.
 
 Of Stet's own parts, it uses the look, icons, tabs, menus, data_table, sortable and undo. These might have fitted, and were left:
 

@@ -1,4 +1,4 @@
-// Voyages to start from. Each one meets a different kind of limit.
+// Voyages to start from. Each shows a different way in which the load is limited.
 import ./figures { Figures }
 import ./voyage { Call, Voyage }
 
