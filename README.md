@@ -16,7 +16,7 @@ It's written in Stet, whose pages are experimental. It has been tried only in Ch
 3. Press **Sail the voyage**, or drag along the timeline, to watch her rise as fuel burns and sink in fresh water. The round window magnifies her draft marks. Where the drawing is small, as on a phone, the holds' tons and the depth limit are listed below it.
 4. Below the ship, see what each limit allows, apply a change that would lift the load, and print the preliminary voyage sheet.
 
-Each port keeps the depth and water that you enter, each ship her closed holds, and each cargo its stowage factor, whether or not it's in use. They apply whenever it comes back, and suggestions are worked out with them. One that you've never changed has its usual figures. A port's card shows those too where its own differ, and the cargo list always shows the usual factors. Changing a call's port keeps the call's work, share, tons and fuel choice.
+Each port keeps the depth and water that you enter, each ship her closed holds, and each cargo its stowage factor, whether or not it's in use. They apply whenever it comes back, and suggestions are worked out with them. One that you've never changed has its usual figures. A port's card shows those too where its own differ, and the cargo list always shows the usual factors. Changing a call's port keeps the call's work, share, tons, fuel choice and "Fuel first".
 
 The voyage is kept in the browser, with all those figures, the order and the calls' tons, which reach other tabs and follow Undo and Redo. Opening an example replaces them with its own. Undo goes back as far as the last reload, or another tab's last change. Each drag of the speed slider is one step, and so is a run of keys on it.
 
@@ -35,6 +35,16 @@ The voyage is kept in the browser, with all those figures, the order and the cal
 - Suggestions keep to the order and the calls' tons, and never change them. "Divide by tons" uses any leasts and mosts that were kept.
 - On the sheet, a call that's set to move cargo by tons and gets none shows 0 t. The calls marked as the limit are the loading or the discharging ones if their mosts set the load, and none if the order does.
 - An example replaces all of these. A voyage that was saved without them opens by shares, with no order.
+
+## Fuel first
+
+- A call that loads or discharges, and whose fuel choice isn't "No fuel", has a "Fuel first" checkbox. It's off by default, in the examples and in older saves. It's saved with the call and kept while hidden, when it has no effect. Suggestions never change it.
+- At such a call she takes all of its fuel before any cargo moves. That changes when the fuel comes aboard, and never how much.
+- **It can lower the offer.** Halfway through the call she has the cargo that she arrived with and the fuel that she'll leave with. At a discharge that's her deepest, so the depth and the load line apply then too, in the offer, the split, the refusals, the ranking and the blame. A limit that's met there is put as "Refueling first at" the port.
+- The side view gives the first half of the call to the fuel and the second to the cargo. The port's button and "To limit" go to halfway if that's where she's deepest or meets her limit. The steps still go from arrival to departure.
+- The sheet marks that call's fuel, and its "Under keel" is the least of the whole call, which may be at halfway.
+- If she takes no fuel there, or moves no cargo, the call plays and reads as if it were off. A call that gets 0 t can still lower the offer, since she couldn't discharge there to make room for the fuel. That limit is shown as she leaves.
+- A voyage that has it off at every call gets the same answer as before there was such a choice.
 
 ## The rules, and how they're checked
 
@@ -109,7 +119,7 @@ The printed layout and the colors were only looked at.
 - The load line limits her weight, so its mark may go under in fresh water. There are no seasonal zones.
 - She floats level, with no ballast. Trim and stability aren't worked out, and the side view exaggerates heights.
 - The engine's daily burn goes with the cube of the speed. Nothing is burned in port.
-- She discharges before she refuels, and the sheet says so. Offers don't allow for the other order, which could put her too deep in port.
+- She discharges before she refuels, except at a call with "Fuel first", and the sheet says so. An offer allows only for the order that's chosen.
 - "Just enough" fuel reaches the next call that takes fuel, or the end, with the reserve, if the tanks can hold that much.
 - Spare fuel is what she has beyond that, or beyond the reserve as she arrives to refuel. It's taken to be the last fuel that came aboard, so several choices can share the blame, the latest first. A fill that took nothing is named last, with no tons. Shedding it may gain less cargo than its weight, if another limit is close.
 - The suggestions are the best of each of these single changes, and no search for the best voyage: another choice of fuel at one call, an added fuel stop, starting with the reserve or with full tanks, 2 knots slower, every hold of the present ship open, 0.30 m more at one port, two neighboring cargo calls swapped, another ship, and dividing by tons. If two of a kind give the same load, the shorter voyage wins.
