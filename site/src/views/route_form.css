@@ -9,7 +9,7 @@ label { display: flex; gap: 0.2rem; align-items: center; min-width: 0 }
 .name { flex: none; width: 2.2rem }
 label select, label input, label .input { min-height: 1.85rem; height: 1.85rem; padding-block: 0; font-size: 0.8rem; color: var(--foreground) }
 label select { flex: 1; min-width: 0; padding-inline: 0.25rem 0; appearance: auto; background-image: none }
-.bound .name { line-height: 1.1 }
+.bound .name { width: auto; white-space: nowrap }
 .bound .input { flex-grow: 1 }
 
 /* Its room is always kept, so that nothing moves from under the click that ends a depth's typing. */
@@ -18,7 +18,6 @@ label select { flex: 1; min-width: 0; padding-inline: 0.25rem 0; appearance: aut
 @media (max-width: 28rem) {
   .call { grid-template-columns: 1fr 1fr; align-items: end }
   .parts { line-height: 2.25rem }
-  .bound .name { width: auto; line-height: inherit }
   label { flex-direction: column; align-items: stretch; gap: 0 }
   label select, label input, label .input { flex: none; height: 2.25rem; font-size: 1rem }
   label .input input { flex: 1 }

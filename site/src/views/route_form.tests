@@ -151,3 +151,16 @@ test "a fill that took nothing is named last, after the choices that share the b
       + "Filling the tanks at Port Sorrel would do so too.",
   ]
 }
+
+test "a call's least and most are each named on one line, beside a field with room for them" {
+  tab = open_route()
+  tab.click("An order in tons")
+  enter(tab, "At least at Amberly", "100000")
+  for width in [390, 1_024, 1_400] {
+    tab.resize(width, 900)
+    one_line = tab.bounding_boxes(css(".call .name"))[0].height
+    expect tab.bounding_boxes(css(".bound .name")).map(box => box.height)
+      == List.filled(8, one_line)
+    expect not tab.overflows_horizontally(css(".bound, .bound .name, .bound input"))
+  }
+}
