@@ -8,8 +8,8 @@ import ./rules/voyage { Voyage, Work }
 import ./rules/water { Water }
 import ./words
 
-// A tick is one percent of the way from one stage to the next.
-pub const ticks_per_stage = 100
+// A step is a call or a leg, and a tick is one percent of it.
+pub const ticks_per_step = 100
 
 pub data Frame {
   title: Text,
@@ -43,19 +43,28 @@ pub fn waiting(voyage: Voyage) -> Frame {
   Frame { ..at_stage(voyage, start, empty), title: "Waiting at {voyage.calls[0].port.title}" }
 }
 
-pub fn tick_of(stage: Stage) -> Int { stage.index * ticks_per_stage }
-pub fn last_tick(voyage: Voyage) -> Int { (2 * voyage.calls.size - 1) * ticks_per_stage }
+// The stage that she's at after this many steps.
+pub fn stage_after(steps: Int) -> Stage {
+  if steps % 2 == 0 { Stage.arriving(steps / 2) } else { Stage.leaving(steps / 2) }
+}
+
+pub fn tick_of(stage: Stage) -> Int {
+  2 * stage.call() * ticks_per_step + (if stage.is_departure() { ticks_per_step } else { 0 })
+}
+
+pub fn last_tick(voyage: Voyage) -> Int { (2 * voyage.calls.size - 1) * ticks_per_step }
 
 pub fn at_tick(voyage: Voyage, made: Offer, tick: Size) -> Frame {
   claim if promises.fits_everywhere(voyage, made) {
     holds.is_stowed(voyage.holds(), voyage.stowage(), result.cargo, result.stowed)
   }
 
-  (stage, percent) = (Stage { index: tick / ticks_per_stage }, tick % ticks_per_stage)
-  from = at_stage(voyage, stage, made.conditions[stage.index])
+  (steps, percent) = (tick / ticks_per_step, tick % ticks_per_step)
+  (stage, next) = (stage_after(steps), stage_after(steps + 1))
+  from = at_stage(voyage, stage, made.at(stage))
   if percent == 0 { return from }
 
-  to = at_stage(voyage, Stage { index: stage.index + 1 }, made.conditions[stage.index + 1])
+  to = at_stage(voyage, next, made.at(next))
   if stage.is_arrival() {
     in_port(voyage, from, to, percent)
   } else {

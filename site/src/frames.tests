@@ -18,9 +18,10 @@ test "at each stage she's shown as the model has her" (seed: u32) {
     :offered(made) = offer.fit(planned) else continue
     log = model.sail(planned, made.load) else panic("the voyage has an offer")
     for index, aboard in log {
-      (frame, water) =
-        (at_tick(planned, made, index * ticks_per_stage), planned.water_at(index / 2))
-      expect frame.call == index / 2 and frame.astern == 0 and frame.density == water.density
+      (call, part) = (index / 3, index % 3)
+      if part == 1 { continue }
+      (frame, water) = (at_tick(planned, made, 200 * call + 50 * part), planned.water_at(call))
+      expect frame.call == call and frame.astern == 0 and frame.density == water.density
       expect frame.cargo == aboard.cargo and frame.stowed.sum() == aboard.cargo
       expect frame.fuel == aboard.fuel and frame.draft_cm == model.draft_cm(planned, aboard, water)
     }

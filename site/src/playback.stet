@@ -1,7 +1,6 @@
 // Which moment of the voyage is on show.
 import ./desk
-import ./frames { ticks_per_stage }
-import ./rules/limits { Stage }
+import ./frames { ticks_per_step }
 
 const milliseconds_per_tick = 32.0
 
@@ -28,8 +27,8 @@ pub live frame = match desk.outcome {
   :refused(_) => frames.waiting(desk.plan)
 }
 
-// The stage that she's at, or else the one that she's coming to.
-pub live stage = Stage { index: @tick.ceil_div(ticks_per_stage) }
+// The arrival or departure that she's at, or else the one that she's coming to.
+pub live stage = frames.stage_after(@tick.ceil_div(ticks_per_step))
 
 live route = desk.plan.calls.map(call => call.port)
 
@@ -44,10 +43,10 @@ pub fn show_limit() {
 }
 
 pub fn step_back() {
-  show((@tick - 1).floor_div(ticks_per_stage) * ticks_per_stage)
+  show((@tick - 1).floor_div(ticks_per_step) * ticks_per_step)
 }
 
-pub fn step_on() { show((@tick / ticks_per_stage + 1) * ticks_per_stage) }
+pub fn step_on() { show((@tick / ticks_per_step + 1) * ticks_per_step) }
 pub fn pause() { @is_playing = false }
 
 pub fn play() {

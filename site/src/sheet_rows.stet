@@ -1,6 +1,7 @@
 // The voyage sheet's totals and the rows of its tables, as they're printed.
 import fields
 import ./rules/fuel
+import ./rules/limits { Stage }
 import ./rules/offer { Offer }
 import ./rules/voyage { Voyage }
 import ./words { meters, tons, unbroken }
@@ -55,7 +56,7 @@ pub fn calls(voyage: Voyage, offer: Offer) -> List<CallRow> {
 
 fn call_row(voyage: Voyage, offer: Offer, at: Int) -> CallRow {
   depth = voyage.depth_at(at)
-  (arrival, departure) = (offer.conditions[2 * at], offer.conditions[2 * at + 1])
+  (arrival, departure) = (offer.at(Stage.arriving(at)), offer.at(Stage.leaving(at)))
   CallRow {
     port: voyage.calls[at].port.title,
     miles: if at == 0 { "–" } else { voyage.miles_to(at).with_commas() },
@@ -63,7 +64,7 @@ fn call_row(voyage: Voyage, offer: Offer, at: Int) -> CallRow {
     fuel: "{arrival.fuel.with_commas()} → {tons(departure.fuel)}",
     draft: "{meters(arrival.draft_cm)} → {meters(departure.draft_cm)}",
     depth: "{meters(depth.units)} {voyage.water_at(at).name}",
-    under_keel: meters(depth.units - max(arrival.draft_cm, departure.draft_cm)),
+    under_keel: meters(depth.units - offer.at(offer.deepest_stage(at)).draft_cm),
     is_limit: match offer.cause {
       :term(:order) => false
       :term(:loading_ports) => voyage.calls[at].work == :load

@@ -34,7 +34,7 @@ test "each call's row is the model's, and leaves the clearance under her keel" (
     rows = calls(planned, made)
     expect rows.size == planned.calls.size
     for at, call in planned.calls {
-      (before, after) = (log[2 * at], log[2 * at + 1])
+      (before, after) = (log[3 * at], log[3 * at + 2])
       (depth, water) = (planned.figures.depth(call.port), planned.figures.water(call.port))
       draft_in = model.draft_cm(planned, before, water)
       draft_out = model.draft_cm(planned, after, water)
@@ -64,8 +64,8 @@ test "each call's row is the model's, and leaves the clearance under her keel" (
           :term(:order) => false
           :term(:loading_ports) => call.work == :load
           :term(:discharging_ports) => call.work == :discharge
-          :holds => log.find_where(it => it.cargo == made.load).map(index => index / 2) == at
-          :load_line(stage) | :depth(stage) => stage.index / 2 == at
+          :holds => log.find_where(it => it.cargo == made.load).map(index => index / 3) == at
+          :load_line(stage) | :depth(stage) => stage.index / 3 == at
         },
       }
     }

@@ -1,4 +1,4 @@
-// Says why the ship has risen or settled since the stage before.
+// Says why the ship has risen or settled over the leg or the call that ends at a stage.
 import ./rules/limits { Stage }
 import ./rules/offer { Offer }
 import ./rules/voyage { Voyage }
@@ -9,7 +9,7 @@ pub fn leading_to(voyage: Voyage, offer: Offer, stage: Stage) -> Text {
     return "She arrives empty, with {tons(voyage.starting_fuel)} of fuel."
   }
 
-  if stage.is_arrival() { of_leg(voyage, offer, stage) } else { of_call(offer, stage) }
+  if stage.is_arrival() { of_leg(voyage, offer, stage) } else { of_call(offer, stage.call()) }
 }
 
 // The fuel's effect is measured in the water that she left, and the rest is the water's.
@@ -24,9 +24,9 @@ fn of_leg(voyage: Voyage, offer: Offer, stage: Stage) -> Text {
   "{burning} {change} water {moves(after.draft_cm - lightened)}."
 }
 
-fn of_call(offer: Offer, stage: Stage) -> Text {
-  (before, after) = (offer.conditions[stage.index - 1], offer.conditions[stage.index])
-  handling = offer.handled[stage.call()]
+fn of_call(offer: Offer, call: Int) -> Text {
+  (before, after) = (offer.at(Stage.arriving(call)), offer.at(Stage.leaving(call)))
+  handling = offer.handled[call]
   var deeds = List<Text>()
   if handling.loaded > 0 { deeds.push("loads {tons(handling.loaded)}") }
   if handling.discharged > 0 { deeds.push("discharges {tons(handling.discharged)}") }

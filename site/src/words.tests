@@ -81,9 +81,9 @@ fn reason_for(refusal: Refusal) -> Text {
 }
 
 test reason_for {
-  :nothing_discharged                      => "No port takes the cargo off. Set one of the calls to Discharge."
-  :tanks_overfull                          => "She starts with 1,600\u{a0}t of fuel, but her tanks hold 1,500\u{a0}t."
-  :no_room(:load_line(Stage { index: 1 })) => "Her fuel alone takes her to her load line."
+  :nothing_discharged                    => "No port takes the cargo off. Set one of the calls to Discharge."
+  :tanks_overfull                        => "She starts with 1,600\u{a0}t of fuel, but her tanks hold 1,500\u{a0}t."
+  :no_room(:load_line(Stage.leaving(0))) => "Her fuel alone takes her to her load line."
 }
 
 // The sentence on the ports whose cargo is ashore at a stage, which is only said by tons.
@@ -107,9 +107,9 @@ test "a limit of weight is explained where the model meets it, with none to spar
     :offered(made) = offer.fit(planned) else continue
     index = made.cause.stage()?.index else continue
     log = model.sail(planned, made.load) else panic("the voyage has an offer")
-    (call, aboard) = (planned.calls[index / 2], log[index])
+    (call, aboard) = (planned.calls[index / 3], log[index])
     (depth, water) = (planned.figures.depth(call.port), planned.figures.water(call.port))
-    place = "{if index % 2 == 0 { "Arriving at" } else { "Leaving" }} {call.port.title}"
+    place = "{if index % 3 == 0 { "Arriving at" } else { "Leaving" }} {call.port.title}"
     said = (limit_title(planned, made.cause), limit_reason(planned, made))
     mosts = mosts_at(planned, index)
     if made.cause is :load_line(_) {
@@ -144,7 +144,7 @@ test "a port that's too shallow is explained with the model's fuel and draft" (s
     :refused(refusal) = offer.fit(planned) else continue
     :no_room(:depth(stage)) = refusal else continue
     log = model.sail_by_shares(planned, load: 0) else panic("only a depth is wrong")
-    (call, aboard) = (planned.calls[stage.index / 2], log[stage.index])
+    (call, aboard) = (planned.calls[stage.index / 3], log[stage.index])
     (depth, water) = (planned.figures.depth(call.port), planned.figures.water(call.port))
     (allowed, draft) = (depth - planned.clearance, model.draft_cm(planned, aboard, water))
     expect draft >= allowed.units

@@ -7,32 +7,40 @@ import ./terms { Term }
 import ./vessels { floats_within }
 import ./voyage { Voyage }
 
-// The ship is weighed twice at each call: as she arrives, which is an even stage, and as she
-// leaves, which is the odd one after it. At sea she only gets lighter.
+// The ship is weighed three times at each call: as she arrives, as her hatches are opened, and as
+// she leaves. At sea she only gets lighter.
 pub data Stage { index: Size }
 
-pub fn Stage.call(self) -> Size { @index / 2 }
-pub fn Stage.is_arrival(self) -> Bool { @index % 2 == 0 }
-pub fn Stage.calls_done(self) -> Size { (@index + 1) / 2 }
+pub fn Stage.arriving(call: Int) -> Stage { Stage { index: 3 * call } }
+pub fn Stage.opening(call: Int) -> Stage { Stage { index: 3 * call + 1 } }
+pub fn Stage.leaving(call: Int) -> Stage { Stage { index: 3 * call + 2 } }
+
+pub fn Stage.call(self) -> Size { @index / 3 }
+pub fn Stage.is_arrival(self) -> Bool { @index % 3 == 0 }
+pub fn Stage.is_opening(self) -> Bool { @index % 3 == 1 }
+pub fn Stage.is_departure(self) -> Bool { @index % 3 == 2 }
+pub fn Stage.calls_done(self) -> Size { (@index + 1) / 3 }
 
 pub fn Stage.fuel(self, levels: [Tanks]) -> Int {
-  if @is_arrival() { levels[@call()].arrival } else { levels[@call()].departure }
+  if @is_departure() { levels[@call()].departure } else { levels[@call()].arrival }
 }
 
 pub fn Stage.cargo(self, handled: [Handling]) -> Int {
-  if @is_arrival() { handled[@call()].arrival } else { handled[@call()].departure }
+  if @is_departure() { handled[@call()].departure } else { handled[@call()].arrival }
 }
 
 // The other claims use a Stage's methods, so this says what those have to mean.
 pub proof fn stages_follow_the_calls(call: u8, levels: [Tanks], handled: [Handling]) {
   require call < levels.size and call < handled.size
 
-  spec arriving = Stage { index: 2 * call }
-  spec leaving = Stage { index: 2 * call + 1 }
+  spec (arriving, opening, leaving) =
+    (Stage.arriving(call), Stage.opening(call), Stage.leaving(call))
   claim arriving.is_arrival() and arriving.call() == call and arriving.calls_done() == call
+  claim not opening.is_arrival() and opening.call() == call and opening.calls_done() == call
   claim not leaving.is_arrival() and leaving.call() == call and leaving.calls_done() == call + 1
   claim levels[call] == Tanks { arrival: arriving.fuel(levels), departure: leaving.fuel(levels) }
   claim arriving.cargo(handled) == handled[call].arrival
+    and opening.cargo(handled) == handled[call].arrival
     and leaving.cargo(handled) == handled[call].departure
 }
 
@@ -130,11 +138,11 @@ fn largest_load(voyage: Voyage, levels: [Tanks], stage: Stage, room: Int) -> Int
 pub fn tightest(voyage: Voyage, levels: [Tanks]) -> Limit {
   proved require shares.total(voyage.calls, :load) > 0 and fuel.is_within_the_tanks(voyage, levels)
   claim never panics
-  claim sets_the_load(voyage, levels, result, stages: 2 * voyage.calls.size)
+  claim sets_the_load(voyage, levels, result, stages: voyage.stages())
   claim is_first_met(voyage, levels, result.cause, result.tons)
 
   var limit = tightest_anywhere(voyage, levels)
-  for index in 0..2 * voyage.calls.size {
+  for index in 0..voyage.stages() {
     invariant sets_the_load(voyage, levels, limit, stages: index)
     invariant is_first_met(voyage, levels, limit.cause, limit.tons)
 

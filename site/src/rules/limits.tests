@@ -17,15 +17,14 @@ fn allowed(cause: Cause) -> Int? { allowed_by(river_to_river, tanks, cause) }
 
 test "each limit allows for the fuel and the part of the cargo that's aboard" {
   expect allowed(:holds) == 39_200
-  expect allowed(:load_line(Stage { index: 1 })) == 38_375 - 500
-  expect allowed(:depth(Stage { index: 0 })) is none
+  expect allowed(:load_line(Stage.leaving(0))) == 38_375 - 500
+  expect allowed(:depth(Stage.arriving(0))) is none
 
   // At 10.00 m she displaces 45,000 t of fresh water, and at 7.50 m she displaces 32,500 t.
-  expect allowed(:depth(Stage { index: 1 })) == 45_000 - 9_800 - 500
-  expect allowed(:depth(Stage { index: 4 })) == 30_081  // Three quarters of that is 22,560 t.
+  expect allowed(:depth(Stage.leaving(0))) == 45_000 - 9_800 - 500
+  expect allowed(:depth(Stage.arriving(2))) == 30_081  // Three quarters of that is 22,560 t.
 }
 
 test "the tightest limit can be a port that sees only a part of the cargo" {
-  expect tightest(river_to_river, tanks)
-    == Limit { cause: :depth(Stage { index: 4 }), tons: 30_081 }
+  expect tightest(river_to_river, tanks) == Limit { cause: :depth(Stage.arriving(2)), tons: 30_081 }
 }

@@ -43,8 +43,8 @@ fn refueled(voyage: Voyage, at: Int, fuel: Int) -> Int {
 
 pub data Aboard { cargo: Int, fuel: Int }
 
-// What's aboard as she arrives at each call and as she leaves it. That's none if the cargo or the
-// fuel goes wrong, which it then would with any load.
+// What's aboard as she arrives at each call, before any cargo moves there, and as she leaves.
+// That's none if the cargo or the fuel goes wrong, which it then would with any load.
 pub fn sail_by_shares(voyage: Voyage, load: Int) -> List<Aboard>? {
   to_load = voyage.calls.filter(call => call.work == :load).sum(call => call.share)
   to_land = voyage.calls.filter(call => call.work == :discharge).sum(call => call.share)
@@ -56,6 +56,7 @@ pub fn sail_by_shares(voyage: Voyage, load: Int) -> List<Aboard>? {
     fuel -= burn(voyage, at)
     log.push(Aboard { cargo, fuel })
     if fuel < voyage.reserve or fuel > voyage.vessel.tank_tons { return none }
+    log.push(Aboard { cargo, fuel })
     if call.work == :load {
       loaded += call.share
       cargo = load * loaded / to_load
@@ -123,7 +124,7 @@ pub fn broken_by(voyage: Voyage, load: Int) -> List<Cause>? {
 
 pub fn broken_at(voyage: Voyage, index: Size, aboard: Aboard) -> List<Cause> {
   var broken = List<Cause>()
-  port = voyage.calls[index / 2].port
+  port = voyage.calls[index / 3].port
   (depth, water) = (voyage.figures.depth(port), voyage.figures.water(port))
   if draft_cm(voyage, aboard, :salt) > voyage.vessel.hull().load_line_cm {
     broken.push(:load_line(Stage { index }))
@@ -153,7 +154,7 @@ pub data Parcels { aboard: List<Call>, ashore: List<Call> }
 
 // Whose cargo is aboard at a stage, and whose isn't.
 pub fn parcels_at(voyage: Voyage, index: Int) -> Parcels {
-  (behind, ahead) = (voyage.calls[..(index + 1) / 2], voyage.calls[(index + 1) / 2..])
+  (behind, ahead) = (voyage.calls[..(index + 1) / 3], voyage.calls[(index + 1) / 3..])
   if ahead.any(call => call.work == :load) {
     Parcels {
       aboard: behind.filter(call => call.work == :load),
@@ -182,8 +183,8 @@ fn rooms(voyage: Voyage) -> List<Int>? {
 fn can_go_on(voyage: Voyage, room_at: [Int], load: Int, from: Int, cargo: (Int, Int)) -> Bool {
   var low = cargo.0, high = cargo.1
   for index in from..room_at.size {
-    call = voyage.calls[index / 2]
-    if index > from and index % 2 == 1 and call.work != :no_cargo {
+    call = voyage.calls[index / 3]
+    if index > from and index % 3 == 2 and call.work != :no_cargo {
       (least, most) = (leasts([call]), mosts([call]))
       if least > most { return false }
       (low, high) = if call.work == :load {
@@ -201,8 +202,8 @@ fn can_go_on(voyage: Voyage, room_at: [Int], load: Int, from: Int, cargo: (Int, 
   low == 0
 }
 
-// What's aboard as she arrives at each call and as she leaves it. By tons, she leaves each call
-// with the most that lets her go on, and this is none if no split fits.
+// What's aboard at each stage. By tons, she leaves each call with the most that lets her go on, and
+// this is none if no split fits.
 pub fn sail(voyage: Voyage, load: Int) -> List<Aboard>? {
   var log = try sail_by_shares(voyage, load)
   if voyage.division == :by_shares { return log }
@@ -211,7 +212,8 @@ pub fn sail(voyage: Voyage, load: Int) -> List<Aboard>? {
   if not can_go_on(voyage, room_at, load, from: 0, cargo: (0, 0)) { return none }
   var cargo = 0
   for at, call in voyage.calls {
-    log[2 * at].cargo = cargo
+    log[3 * at].cargo = cargo
+    log[3 * at + 1].cargo = cargo
     (least, most) = (leasts([call]), min(load, mosts([call])))
     (low, high) = match call.work {
       :load => (cargo + least, cargo + most)
@@ -220,9 +222,9 @@ pub fn sail(voyage: Voyage, load: Int) -> List<Aboard>? {
     }
 
     cargo = low + (high - low).partition_point(
-      more => can_go_on(voyage, room_at, load, 2 * at + 1, (low + more + 1, high))
+      more => can_go_on(voyage, room_at, load, 3 * at + 2, (low + more + 1, high))
     )
-    log[2 * at + 1].cargo = cargo
+    log[3 * at + 2].cargo = cargo
   }
 
   log

@@ -45,9 +45,17 @@ pub fn Outcome.load(self) -> Int? {
 // Where the limit is met. For a term or the holds, that's as soon as the whole load is aboard.
 pub fn Offer.limiting_stage(self) -> Stage { @cause.stage() else @fullest_stage() }
 
+pub fn Offer.at(self, stage: Stage) -> read Condition { @conditions[stage.index] }
+
 pub fn Offer.fullest_stage(self) -> Stage {
   index = @conditions.find_where(it => it.cargo == @load) else panic("the load is never aboard")
   Stage { index }
+}
+
+// The first stage of this call at which she's at her deepest there.
+pub fn Offer.deepest_stage(self, call: Int) -> Stage {
+  stages = [Stage.arriving(call), Stage.opening(call), Stage.leaving(call)]
+  stages.min_by(stage => -@at(stage).draft_cm) else panic("a call has stages")
 }
 
 pub fn fit(voyage: Voyage) -> Outcome {
@@ -120,13 +128,11 @@ fn parcel_fault(voyage: Voyage, tanks: [Tanks]) -> Refusal? {
 spec fn has_no_parcel_fault(voyage: Voyage, tanks: [Tanks]) -> Bool {
   if voyage.division == :by_shares { return true }
   (every call in voyage.calls { not parcels.is_contrary(call) })
-    and every index in 0..2 * voyage.calls.size {
-      split.bears_the_leasts(voyage, tanks, Stage { index })
-    }
+    and every index in 0..voyage.stages() { split.bears_the_leasts(voyage, tanks, Stage { index }) }
 }
 
 fn divide(voyage: Voyage, tanks: [Tanks], load: Size) -> List<Handling> {
-  spec stages = 2 * voyage.calls.size
+  spec stages = voyage.stages()
   proved require shares.is_in_order(voyage.calls) and fuel.is_within_the_tanks(voyage, tanks)
   proved require load <= paths.tons_bound and limits.all_allow(voyage, tanks, load, stages)
   proved require has_no_parcel_fault(voyage, tanks)
@@ -163,13 +169,13 @@ fn weigh_each_stage(voyage: Voyage, tanks: [Tanks], handled: [Handling]) -> List
   proved require fuel.is_within_the_tanks(voyage, tanks) and handled.size == voyage.calls.size
   proved require shares.stays_within(holds.room_in(voyage.holds(), voyage.stowage()), handled)
   claim never panics
-  claim result.size == 2 * voyage.calls.size
+  claim result.size == voyage.stages()
   claim every index, condition in result {
     promises.describes(voyage, tanks, handled, Stage { index }, condition)
   }
 
   var conditions = List<Condition>()
-  for index in 0..2 * voyage.calls.size {
+  for index in 0..voyage.stages() {
     stage = Stage { index }
     conditions.push(weigh(voyage, stage, stage.cargo(handled), stage.fuel(tanks)))
   }

@@ -6,7 +6,7 @@ import ./ports { Port }
 const deep_water =
   wheat_voyage([Call(:redcliff, :load, refuel: :just_enough), Call(:cape_lantern, :discharge)])
 
-const first_departure = Stage { index: 1 }
+const first_departure = Stage.leaving(0)
 
 fn answer(voyage: Voyage) -> (Int, Cause)? {
   :offered(offer) = fit(voyage) else return none
@@ -21,7 +21,7 @@ test "in deep water, wheat reaches the load line and oats fill the holds" {
 test "fuel that's taken later can set the load at the first port" {
   var voyage = copy deep_water
   voyage.calls.insert(1, Call(:halfway_rock, :no_cargo, refuel: :fill_tanks))
-  expect answer(voyage) == (38_375 - 1_500, Cause.load_line(Stage { index: 3 }))
+  expect answer(voyage) == (38_375 - 1_500, Cause.load_line(Stage.leaving(1)))
 }
 
 test "arriving with exactly the reserve is allowed, and a ton less is refused" {
@@ -41,7 +41,7 @@ test "a port that's too shallow for the empty ship refuses the voyage" {
   var voyage = copy deep_water
   voyage.calls.push(Call(:millers_reach, :no_cargo))
   voyage.figures.set_depth(:millers_reach, 3.00)
-  expect fit(voyage) == :refused(:no_room(:depth(Stage { index: 4 })))
+  expect fit(voyage) == :refused(:no_room(:depth(Stage.arriving(2))))
 }
 
 test "with every hold closed there's nothing to offer" {

@@ -11,10 +11,10 @@ import ./terms
 import ./vessels { floats_within }
 import ./voyage { Voyage }
 
-// On every arrival and departure, no hold is overfilled, she's within her load line, and she has
+// At every stage of every call, no hold is overfilled, she's within her load line, and she has
 // the entered clearance under her keel.
 pub spec fn fits_everywhere(voyage: Voyage, offer: Offer) -> Bool {
-  offer.conditions.size == 2 * voyage.calls.size and every index, condition in offer.conditions {
+  offer.conditions.size == voyage.stages() and every index, condition in offer.conditions {
     describes(voyage, offer.tanks, offer.handled, Stage { index }, condition)
       and is_afloat(voyage, Stage { index }, condition)
   }
@@ -47,7 +47,7 @@ pub proof fn keeps_to_the_entered_figures(voyage: Voyage, offer: Offer, index: S
   require fits_everywhere(voyage, offer) and index < offer.conditions.size
 
   spec (figures, vessel) = (voyage.figures, voyage.vessel)
-  spec (port, aboard) = (voyage.calls[index / 2].port, offer.conditions[index])
+  spec (port, aboard) = (voyage.calls[index / 3].port, offer.conditions[index])
   spec deepest = figures.depth(port).units - voyage.clearance.units
   spec her_holds = holds.of(vessel, figures.closed_holds(vessel))
   claim floats_within(vessel, aboard.cargo + aboard.fuel, figures.water(port), deepest)
@@ -117,8 +117,7 @@ proof fn keeps_every_limit(
   handled: [Handling],
   cause: Cause,
 ) {
-  require would_do(voyage, tanks, load, handled)
-    and limits.comes_before(cause, 2 * voyage.calls.size)
+  require would_do(voyage, tanks, load, handled) and limits.comes_before(cause, voyage.stages())
   claim limits.respects(voyage, tanks, cause, load)
 
   lightest.no_split_is_lighter(voyage.calls, load, handled, 0)
@@ -168,7 +167,7 @@ pub spec fn would_do(voyage: Voyage, tanks: [Tanks], load: Int, handled: [Handli
 
 // A tie goes to the limit that comes first, so those before the one that's named allow a ton more.
 pub spec fn names_the_first_limit(voyage: Voyage, offer: Offer) -> Bool {
-  limits.comes_before(offer.cause, 2 * voyage.calls.size)
+  limits.comes_before(offer.cause, voyage.stages())
     and limits.is_first_met(voyage, offer.tanks, offer.cause, offer.load)
 }
 
@@ -186,14 +185,14 @@ pub spec fn is_true(voyage: Voyage, tanks: [Tanks], refusal: Refusal) -> Bool {
       and tons < voyage.reserve
       and every earlier in 0..call { tanks[earlier].arrival >= voyage.reserve }
     :no_room(:holds) => has_every_hold_closed(voyage)
-    :no_room(cause) => limits.comes_before(cause, 2 * calls.size)
+    :no_room(cause) => limits.comes_before(cause, voyage.stages())
       and every load: Size { load == 0 or not limits.respects(voyage, tanks, cause, load) }
     :least_over_most(call) => voyage.division == :by_tons and parcels.is_first_contrary(calls, call)
     :overloaded(overload) =>
       voyage.division == :by_tons and split.is_first_overload(voyage, tanks, overload)
     :falls_short(need, limit) => 1 <= limit.tons < need.tons
       and terms.is_the_greatest_need(voyage, need)
-      and limits.sets_the_load(voyage, tanks, limit, stages: 2 * calls.size)
+      and limits.sets_the_load(voyage, tanks, limit, stages: voyage.stages())
       and limits.is_first_met(voyage, tanks, limit.cause, limit.tons)
   }
 }

@@ -12,19 +12,23 @@ pub fn rank(voyage: Voyage, offer: Offer) -> List<Limit> {
   claim every at in 1..result.size { result[at - 1].tons <= result[at].tons }
   claim every term: Term { covers(voyage, offer, result, :term(term)) }
   claim covers(voyage, offer, result, :holds)
-  claim every index in 0..2 * voyage.calls.size {
+  claim every index in 0..voyage.stages() {
     covers(voyage, offer, result, :load_line(Stage { index }))
       and covers(voyage, offer, result, :depth(Stage { index }))
   }
 
   var groups: List<List<Cause>> = [[:holds]]
-  groups.push(List.filled_by(2 * voyage.calls.size, index => Cause.load_line(Stage { index })))
+  groups.push(List.filled_by(voyage.stages(), index => Cause.load_line(Stage { index })))
   for call in 0..voyage.calls.size {
     invariant groups.size == call + 2 and groups[0].has(:holds)
-    invariant every index in 0..2 * voyage.calls.size { groups[1].has(:load_line(Stage { index })) }
-    invariant every index in 0..2 * call { groups[2 + index / 2].has(:depth(Stage { index })) }
+    invariant every index in 0..voyage.stages() { groups[1].has(:load_line(Stage { index })) }
+    invariant every index in 0..3 * call { groups[2 + index / 3].has(:depth(Stage { index })) }
 
-    groups.push([:depth(Stage { index: 2 * call }), :depth(Stage { index: 2 * call + 1 })])
+    groups.push([
+      :depth(Stage.arriving(call)),
+      :depth(Stage.opening(call)),
+      :depth(Stage.leaving(call)),
+    ])
   }
 
   found = groups.filter_map(causes => tightest_of(voyage, offer, causes))
@@ -32,12 +36,12 @@ pub fn rank(voyage: Voyage, offer: Offer) -> List<Limit> {
     every cause in causes { covers(voyage, offer, found, cause) }
   }
 
-  prove every index in 0..2 * voyage.calls.size {
+  prove every index in 0..voyage.stages() {
     covers(voyage, offer, found, :load_line(Stage { index }))
       and covers(voyage, offer, found, :depth(Stage { index }))
   } by {
     prove groups[1].has(:load_line(Stage { index }))
-    prove groups[2 + index / 2].has(:depth(Stage { index }))
+    prove groups[2 + index / 3].has(:depth(Stage { index }))
   }
 
   agreed = Term.all.filter_map(term => tightest_of(voyage, offer, [:term(term)]))
@@ -46,7 +50,7 @@ pub fn rank(voyage: Voyage, offer: Offer) -> List<Limit> {
 
 // Whether this voyage has such a limit, and it allows these tons and no more.
 pub spec fn is_true(voyage: Voyage, offer: Offer, limit: Limit) -> Bool {
-  stages = 2 * min(voyage.calls.size, offer.tanks.size)
+  stages = 3 * min(voyage.calls.size, offer.tanks.size)
   limits.comes_before(limit.cause, stages) and limits.is_exact(voyage, offer.tanks, limit)
 }
 

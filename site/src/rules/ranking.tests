@@ -16,7 +16,7 @@ fn row_of(cause: Cause) -> Row {
     :term(term) => :term(term)
     :holds => :holds
     :load_line(_) => :load_line
-    :depth(stage) => :port(stage.index / 2)
+    :depth(stage) => :port(stage.index / 3)
   }
 }
 
@@ -54,7 +54,7 @@ test "a port that ties with a later load line stays ahead of it" {
   planned.figures.set_depth(:redcliff, 10.70)
   :offered(made) = offer.fit(planned) else panic("the voyage was refused")
   expect rank(planned, made)[..2] == [
-    Limit { cause: :depth(Stage { index: 1 }), tons: 36_875 },
-    Limit { cause: :load_line(Stage { index: 3 }), tons: 36_875 },
+    Limit { cause: :depth(Stage.leaving(0)), tons: 36_875 },
+    Limit { cause: :load_line(Stage.leaving(1)), tons: 36_875 },
   ]
 }

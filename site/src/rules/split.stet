@@ -17,10 +17,10 @@ pub fn first_overload(voyage: Voyage, levels: [Tanks]) -> Overload? {
   claim never panics
   claim if result is some(overload) { is_first_overload(voyage, levels, overload) }
   claim if result is none {
-    every index in 0..2 * voyage.calls.size { bears_the_leasts(voyage, levels, Stage { index }) }
+    every index in 0..voyage.stages() { bears_the_leasts(voyage, levels, Stage { index }) }
   }
 
-  for index in 0..2 * voyage.calls.size {
+  for index in 0..voyage.stages() {
     invariant every earlier in 0..index {
       bears_the_leasts(voyage, levels, Stage { index: earlier })
     }
@@ -74,7 +74,7 @@ pub spec fn bears(voyage: Voyage, levels: [Tanks], stage: Stage, cargo: Int) -> 
 
 // Whether this split moves the load within each call's tons, and she bears it at every stage.
 pub spec fn fits(voyage: Voyage, levels: [Tanks], load: Int, handled: [Handling]) -> Bool {
-  lightest.is_split(voyage.calls, load, handled) and every index in 0..2 * voyage.calls.size {
+  lightest.is_split(voyage.calls, load, handled) and every index in 0..voyage.stages() {
     bears(voyage, levels, Stage { index }, Stage { index }.cargo(handled))
   }
 }
@@ -98,7 +98,7 @@ pub spec fn bears_the_lightest(voyage: Voyage, levels: [Tanks], load: Int, stage
 pub fn handle(voyage: Voyage, levels: [Tanks], load: Size) -> List<Handling> {
   proved require fuel.is_within_the_tanks(voyage, levels) and load <= tons_bound
   proved require lightest.can_divide(voyage.calls, load)
-  proved require every index in 0..2 * voyage.calls.size {
+  proved require every index in 0..voyage.stages() {
     bears_the_lightest(voyage, levels, load, Stage { index })
   }
 
@@ -112,7 +112,7 @@ pub fn handle(voyage: Voyage, levels: [Tanks], load: Size) -> List<Handling> {
   prove is_solved(voyage, levels, load, gains, ceilings, aboard)
   proof is_over_the_lightest(voyage, levels, load, gains, ceilings, aboard)
   handled = handle_each(voyage.calls, load, aboard)
-  prove every index in 0..2 * voyage.calls.size {
+  prove every index in 0..voyage.stages() {
     bears(voyage, levels, Stage { index }, Stage { index }.cargo(handled))
   } by {
     is_borne(voyage, levels, load, ceilings, aboard, Stage { index })
@@ -159,7 +159,7 @@ proof fn is_over_the_lightest(
 ) {
   require is_solved(voyage, levels, load, gains, ceilings, aboard)
     and lightest.can_divide(voyage.calls, load)
-  require every index in 0..2 * voyage.calls.size {
+  require every index in 0..voyage.stages() {
     bears_the_lightest(voyage, levels, load, Stage { index })
   }
 
@@ -171,8 +171,9 @@ proof fn is_over_the_lightest(
     lightest.is_within_the_load(calls, load, done)
     prove floor[done] == lightest.cargo(calls, load, done)
     if 0 < done < calls.size {
-      prove bears_the_lightest(voyage, levels, load, Stage { index: 2 * done - 1 })
-      prove bears_the_lightest(voyage, levels, load, Stage { index: 2 * done })
+      prove bears_the_lightest(voyage, levels, load, Stage.leaving(done - 1))
+      prove bears_the_lightest(voyage, levels, load, Stage.arriving(done))
+      prove bears_the_lightest(voyage, levels, load, Stage.opening(done))
       prove is_ceiling(voyage, levels, load, done, ceilings[done])
     }
   }
@@ -240,13 +241,9 @@ proof fn is_over_any_split(
     lightest.no_split_is_lighter(calls, load, other, done)
     prove cargoes[done] == lightest.aboard_after(other, done)
     if 0 < done < calls.size {
-      prove bears(
-        voyage,
-        levels,
-        Stage { index: 2 * done - 1 },
-        Stage { index: 2 * done - 1 }.cargo(other),
-      )
-      prove bears(voyage, levels, Stage { index: 2 * done }, Stage { index: 2 * done }.cargo(other))
+      prove bears(voyage, levels, Stage.leaving(done - 1), Stage.leaving(done - 1).cargo(other))
+      prove bears(voyage, levels, Stage.arriving(done), Stage.arriving(done).cargo(other))
+      prove bears(voyage, levels, Stage.opening(done), Stage.opening(done).cargo(other))
       prove is_ceiling(voyage, levels, load, done, ceilings[done])
     }
   }
@@ -308,13 +305,15 @@ spec fn is_ceiling(voyage: Voyage, levels: [Tanks], load: Int, done: Int, tons: 
   every cargo: Int {
     (cargo <= tons)
       == (cargo <= load
-        and bears(voyage, levels, Stage { index: 2 * done - 1 }, cargo)
-        and bears(voyage, levels, Stage { index: 2 * done }, cargo))
+        and bears(voyage, levels, Stage.leaving(done - 1), cargo)
+        and bears(voyage, levels, Stage.arriving(done), cargo)
+        and bears(voyage, levels, Stage.opening(done), cargo))
   }
 }
 
 // The most that may be aboard once this many calls are done. She starts and ends empty, and
-// otherwise has to leave one port and reach the next.
+// otherwise has to leave one port and lie in the next until her hatches are opened. She's no
+// lighter then than as she arrives.
 fn ceiling(voyage: Voyage, levels: [Tanks], load: Size, done: Int) -> Int {
   proved require fuel.is_within_the_tanks(voyage, levels) and 0 <= done <= voyage.calls.size
   claim never panics
@@ -324,8 +323,8 @@ fn ceiling(voyage: Voyage, levels: [Tanks], load: Size, done: Int) -> Int {
   min(
     load,
     min(
-      room_at(voyage, levels, Stage { index: 2 * done - 1 }),
-      room_at(voyage, levels, Stage { index: 2 * done }),
+      room_at(voyage, levels, Stage.leaving(done - 1)),
+      room_at(voyage, levels, Stage.opening(done)),
     ),
   )
 }

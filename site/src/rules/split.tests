@@ -42,7 +42,7 @@ test "a limit with no room for cargo can be passed empty, but not one that she's
   planned.figures.set_depth(:millers_reach, 3.48)
   expect moves(planned).map(it => it[2]) == 0
   planned.figures.set_depth(:millers_reach, 3.47)
-  expect fit(planned) == :refused(:no_room(:depth(Stage { index: 4 })))
+  expect fit(planned) == :refused(:no_room(:depth(Stage.arriving(2))))
 }
 
 // The refusal that's due for the terms, if there's nothing else wrong.

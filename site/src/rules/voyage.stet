@@ -92,6 +92,9 @@ pub fn Voyage.water_at(self, call: Int) -> Water { @figures.water(@calls[call].p
 pub fn Voyage.stowage(self) -> Stowage { @figures.stowage(@cargo) }
 pub fn Voyage.closed_holds(self) -> List<Int> { @figures.closed_holds(@vessel) }
 
+// How many times she's weighed. See `limits.Stage`.
+pub fn Voyage.stages(self) -> Int { 3 * @calls.size }
+
 pub fn Voyage.holds(self) -> List<Hold> {
   claim result.map(hold => (hold.volume, hold.floor_tons)) == holds.sizes(@vessel)
   claim holds.are_closed(result, @closed_holds())

@@ -1,6 +1,6 @@
 // A chart of the made-up ocean, drawn in nautical miles. Pressing a port adds it to the route.
 import ../desk
-import ../frames { ticks_per_stage }
+import ../frames { ticks_per_step }
 import ../playback
 import ../rules/ports { Port }
 import ../rules/routing
@@ -58,8 +58,8 @@ view Harbor(port: Port) {
 
 // Where she is at the moment that the side view shows.
 view Position() {
-  live call = playback.tick / (2 * ticks_per_stage)
-  live sailed = max(0, playback.tick % (2 * ticks_per_stage) - ticks_per_stage)
+  live call = playback.tick / (2 * ticks_per_step)
+  live sailed = max(0, playback.tick % (2 * ticks_per_step) - ticks_per_step)
   live from = desk.plan.calls[@call].port
   live to = desk.plan.calls.get(@call + 1)?.port else @from
 

@@ -1,8 +1,7 @@
 // The voyage from end to end: her keel against each port's depth, and the controls that sail her.
 import icons { Icon }
-import ../frames { ticks_per_stage }
+import ../frames { ticks_per_step }
 import ../playback
-import ../rules/limits { Stage }
 import ../rules/offer { Offer }
 import ../rules/voyage { Voyage }
 
@@ -29,9 +28,7 @@ pub view Timeline(voyage: Voyage, offer: Offer) {
       <div class="ports" style.--stages="{2 * voyage.calls.size - 1}">
         for at, call in voyage.calls {
           // A call is most worth seeing when she's deepest there.
-          is_deeper_leaving =
-            offer.conditions[2 * at + 1].draft_cm > offer.conditions[2 * at].draft_cm
-          stage = Stage { index: 2 * at + (if is_deeper_leaving { 1 } else { 0 }) }
+          stage = offer.deepest_stage(at)
           <div>
             <button
               class="plain"
@@ -79,11 +76,11 @@ view Profile(voyage: Voyage, offer: Offer) {
 
   <svg viewBox="0 0 {@width} {@height}" preserveAspectRatio="none" aria-hidden="true">
     for at in 0..voyage.calls.size {
-      left = 2 * at * ticks_per_stage
+      left = 2 * at * ticks_per_step
       <rect
         class="harbor {voyage.water_at(at).name}"
         x={left}
-        width={ticks_per_stage}
+        width={ticks_per_step}
         height={@height}
       />
       <rect
@@ -91,16 +88,16 @@ view Profile(voyage: Voyage, offer: Offer) {
         class.limit={offer.cause is :depth(stage) and stage.call() == at}
         x={left}
         y={voyage.depth_at(at).units}
-        width={ticks_per_stage}
+        width={ticks_per_step}
         height={@height}
       />
     }
     <polygon class="hull" points="0,0 {@keel} {@width},0"/>
     if offer.cause is :load_line(stage) {
-      left = 2 * stage.call() * ticks_per_stage
+      left = 2 * stage.call() * ticks_per_step
       <path
         class="load-line limit"
-        d="M{left} {voyage.vessel.hull().load_line_cm} h{ticks_per_stage}"
+        d="M{left} {voyage.vessel.hull().load_line_cm} h{ticks_per_step}"
       />
     }
     <polyline class="keel" points={@keel}/>
