@@ -37,6 +37,7 @@ test "each call's row is the model's, and leaves the clearance under her keel" (
       (before, after) = (log[3 * at], log[3 * at + 2])
       (depth, water) = (planned.figures.depth(call.port), planned.figures.water(call.port))
       draft_in = model.draft_cm(planned, before, water)
+      draft_halfway = model.draft_cm(planned, log[3 * at + 1], water)
       draft_out = model.draft_cm(planned, after, water)
       sign = if call.work == :load { "+" } else { "−" }
       handled = (after.cargo - before.cargo).abs()
@@ -59,7 +60,7 @@ test "each call's row is the model's, and leaves the clearance under her keel" (
         fuel: "{before.fuel.with_commas()} → {tons(after.fuel)}",
         draft: "{meters(draft_in)} → {meters(draft_out)}",
         depth: "{meters(depth.units)} {water.name}",
-        under_keel: meters(min(depth.units - draft_in, depth.units - draft_out)),
+        under_keel: meters(depth.units - max(draft_halfway, max(draft_in, draft_out))),
         is_limit: match made.cause {
           :term(:order) => false
           :term(:loading_ports) => call.work == :load

@@ -26,7 +26,8 @@ pub fn order_range(voyage: Voyage) -> Text? {
 
 pub fn stage_title(voyage: Voyage, stage: Stage) -> Text {
   port = voyage.calls[stage.call()].port.title
-  if stage.is_arrival() { "Arriving at {port}" } else { "Leaving {port}" }
+  if stage.is_arrival() { return "Arriving at {port}" }
+  if stage.is_opening() { "Refueling first at {port}" } else { "Leaving {port}" }
 }
 
 pub fn limit_title(voyage: Voyage, cause: Cause) -> Text {
@@ -49,13 +50,14 @@ fn holds_title(voyage: Voyage) -> Text {
 
 // Why one more ton can't be promised.
 pub fn limit_reason(voyage: Voyage, offer: Offer) -> Text {
+  stage = offer.limiting_stage()
   reason: Text = match offer.cause {
     :term(:order) => "The order is for {order_range(voyage) else panic("it limits the load")}."
     :term(:loading_ports) => their_mosts(voyage.calls.filter(call => call.work == :load))
     :term(:discharging_ports) => their_mosts(voyage.calls.filter(call => call.work == :discharge))
     :holds => holds_reason(voyage)
-    :load_line(stage) => load_line_reason(voyage, stage, offer.conditions[stage.index])
-    :depth(stage) => depth_reason(voyage, stage, offer.conditions[stage.index])
+    :load_line(_) => load_line_reason(voyage, stage, offer.at(stage))
+    :depth(_) => depth_reason(voyage, stage, offer.at(stage))
   }
 
   reason + mosts_ashore(voyage, offer.cause)
@@ -209,7 +211,7 @@ fn shortfall_reason(voyage: Voyage, need: Need, limit: Limit) -> Text {
 // This gives her fuel, since the port may be deep enough for her with less.
 fn shallow_reason(voyage: Voyage, stage: Stage) -> Text {
   port = voyage.calls[stage.call()].port
-  empty = offer.weigh(voyage, stage, 0, stage.fuel(fuel.plan(voyage)))
+  empty = offer.weigh(voyage, stage, 0, stage.fuel(voyage, fuel.plan(voyage)))
   allowed = voyage.figures.depth(port) - voyage.clearance
   "{port.title} allows a draft of {meters(allowed.units)}. With "
     + "{tons(empty.fuel)} of fuel and no cargo, she already draws {meters(empty.draft_cm)}."

@@ -109,7 +109,13 @@ test "a limit of weight is explained where the model meets it, with none to spar
     log = model.sail(planned, made.load) else panic("the voyage has an offer")
     (call, aboard) = (planned.calls[index / 3], log[index])
     (depth, water) = (planned.figures.depth(call.port), planned.figures.water(call.port))
-    place = "{if index % 3 == 0 { "Arriving at" } else { "Leaving" }} {call.port.title}"
+    doing = match index % 3 {
+      0 => "Arriving at"
+      1 if model.has_two_halves(log, index / 3) => "Refueling first at"
+      else => "Leaving"
+    }
+
+    place = "{doing} {call.port.title}"
     said = (limit_title(planned, made.cause), limit_reason(planned, made))
     mosts = mosts_at(planned, index)
     if made.cause is :load_line(_) {

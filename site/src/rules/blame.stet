@@ -42,7 +42,7 @@ fn is_kept_out_by_spare_fuel(voyage: Voyage, levels: [Tanks], stage: Stage) -> B
     :by_tons => max(0, 1 - (parcels.most_ashore(voyage.calls, stage.calls_done()) else 1))
   }
 
-  needed = stage.fuel(levels) - fuel.spare_at(voyage, levels, stage)
+  needed = stage.fuel(voyage, levels) - fuel.spare_at(voyage, levels, stage)
   draft = voyage.vessel.draft_cm(cargo + needed, voyage.water_at(stage.call()))
   draft + voyage.clearance.units <= voyage.depth_at(stage.call()).units
 }
@@ -76,9 +76,9 @@ pub spec fn explains(voyage: Voyage, levels: [Tanks], stage: Stage, blamed: [Bla
 // the later fuel is taken off, and never for more than it brought.
 pub spec fn is_deserved(voyage: Voyage, levels: [Tanks], stage: Stage, blame: Blame) -> Bool {
   done = calls_done(blame.choice)
-  if not (0 <= done <= stage.calls_done()) { return false }
+  if not (0 <= done <= stage.calls_refueled(voyage)) { return false }
 
-  later = levels[done..stage.calls_done()].sum(tanks => tanks.departure - tanks.arrival)
+  later = levels[done..stage.calls_refueled(voyage)].sum(tanks => tanks.departure - tanks.arrival)
   left = fuel.beyond_need(voyage, levels, stage) - later
   if left <= 0 { return false }
 
@@ -92,7 +92,7 @@ pub spec fn is_deserved(voyage: Voyage, levels: [Tanks], stage: Stage, blame: Bl
 
 // Giving up a choice gains nothing if a later fill puts its fuel back, so those are named too.
 pub spec fn names_each_fill(voyage: Voyage, stage: Stage, blamed: [Blame], from: Int) -> Bool {
-  every call in from..stage.calls_done() {
+  every call in from..stage.calls_refueled(voyage) {
     voyage.calls[call].refuel != :fill_tanks or any it in blamed { it.choice == :fill_at(call) }
   }
 }
@@ -107,7 +107,7 @@ fn trace_back(voyage: Voyage, levels: [Tanks], stage: Stage) -> List<Blame> {
 
   spare = max(0, fuel.spare_at(voyage, levels, stage))
   var blamed = List<Blame>(), left = spare
-  for call in reverse 0..stage.calls_done() {
+  for call in reverse 0..stage.calls_refueled(voyage) {
     invariant blamed.sum(it => it.tons) + left == spare
     invariant every blame in blamed { calls_done(blame.choice) > call }
     invariant left == 0 or names_each_fill(voyage, stage, blamed, call)
@@ -115,7 +115,9 @@ fn trace_back(voyage: Voyage, levels: [Tanks], stage: Stage) -> List<Blame> {
     invariant if fuel.is_plan(voyage, levels) {
       left == max(
         0,
-        spare - levels[call..stage.calls_done()].sum(tanks => tanks.departure - tanks.arrival),
+        spare - levels[call..stage.calls_refueled(voyage)].sum(
+          tanks => tanks.departure - tanks.arrival
+        ),
       )
         and left <= max(0, spare_after(voyage, levels, call))
         and every blame in blamed { is_deserved(voyage, levels, stage, blame) }

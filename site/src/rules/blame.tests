@@ -26,7 +26,7 @@ test "giving up each blamed choice in turn lightens her by just its tons" (seed:
   for planned in drawn + drawn.map(it => Voyage { ..it, starting_fuel: it.vessel.tank_tons }) {
     :offered(made) = offer.fit(planned) else continue
     stage = made.cause.stage() else continue
-    var thrifty = copy planned, aboard = stage.fuel(made.tanks)
+    var thrifty = copy planned, aboard = stage.fuel(planned, made.tanks)
 
     for blame in of(planned, :offered(made)) {
       match blame.choice {
@@ -35,7 +35,7 @@ test "giving up each blamed choice in turn lightens her by just its tons" (seed:
       }
 
       aboard -= blame.tons
-      expect stage.fuel(fuel.plan(thrifty)) == aboard
+      expect stage.fuel(thrifty, fuel.plan(thrifty)) == aboard
       expect (offer.fit(thrifty).load() else 0) >= made.load
     }
 
@@ -44,9 +44,9 @@ test "giving up each blamed choice in turn lightens her by just its tons" (seed:
       if call.refuel == :fill_tanks { thrifty.calls[at].refuel = :just_enough }
     }
 
-    expect stage.fuel(fuel.plan(thrifty)) == aboard
+    expect stage.fuel(thrifty, fuel.plan(thrifty)) == aboard
     thrifty.starting_fuel = max(0, thrifty.starting_fuel - 1)
-    expect stage.fuel(fuel.plan(thrifty)) == aboard
+    expect stage.fuel(thrifty, fuel.plan(thrifty)) == aboard
       or offer.fit(thrifty) is :refused(:below_reserve(_, _))
   }
 }

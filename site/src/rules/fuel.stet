@@ -146,15 +146,16 @@ fn burn_to_next_fuel(voyage: Voyage, call: Int) -> Int {
 pub fn spare_at(voyage: Voyage, levels: [Tanks], stage: Stage) -> Int {
   claim result == beyond_need(voyage, levels, stage)
 
-  is_about_to_refuel = not stage.is_departure() and voyage.calls[stage.call()].refuel != :no_fuel
+  is_about_to_refuel =
+    not stage.is_refueled(voyage) and voyage.calls[stage.call()].refuel != :no_fuel
   to_burn = if is_about_to_refuel { 0 } else { burn_to_next_fuel(voyage, stage.call()) }
-  stage.fuel(levels) - to_burn - voyage.reserve
+  stage.fuel(voyage, levels) - to_burn - voyage.reserve
 }
 
 // On arriving at a fuel stop she needs only the reserve.
 pub spec fn beyond_need(voyage: Voyage, levels: [Tanks], stage: Stage) -> Int {
   (call, tanks) = (stage.call(), levels[stage.call()])
-  if stage.is_departure() { return tanks.departure - needed_leaving(voyage, call) }
+  if stage.is_refueled(voyage) { return tanks.departure - needed_leaving(voyage, call) }
   has_fuel = voyage.calls[call].refuel != :no_fuel
   tanks.arrival - (if has_fuel { voyage.reserve } else { needed_leaving(voyage, call) })
 }

@@ -8,7 +8,8 @@ import ./vessels { floats_within }
 import ./voyage { Voyage }
 
 // The ship is weighed three times at each call: as she arrives, as her hatches are opened, and as
-// she leaves. At sea she only gets lighter.
+// she leaves. The second differs from the first only if the fuel comes first. At sea she only gets
+// lighter.
 pub data Stage { index: Size }
 
 pub fn Stage.arriving(call: Int) -> Stage { Stage { index: 3 * call } }
@@ -21,8 +22,17 @@ pub fn Stage.is_opening(self) -> Bool { @index % 3 == 1 }
 pub fn Stage.is_departure(self) -> Bool { @index % 3 == 2 }
 pub fn Stage.calls_done(self) -> Size { (@index + 1) / 3 }
 
-pub fn Stage.fuel(self, levels: [Tanks]) -> Int {
-  if @is_departure() { levels[@call()].departure } else { levels[@call()].arrival }
+// Whether this call's fuel has come aboard, if she takes any.
+pub fn Stage.is_refueled(self, voyage: Voyage) -> Bool {
+  @is_departure() or (@is_opening() and voyage.calls[@call()].refuels_first())
+}
+
+pub fn Stage.calls_refueled(self, voyage: Voyage) -> Size {
+  if @is_refueled(voyage) { @call() + 1 } else { @call() }
+}
+
+pub fn Stage.fuel(self, voyage: Voyage, levels: [Tanks]) -> Int {
+  if @is_refueled(voyage) { levels[@call()].departure } else { levels[@call()].arrival }
 }
 
 pub fn Stage.cargo(self, handled: [Handling]) -> Int {
@@ -30,15 +40,28 @@ pub fn Stage.cargo(self, handled: [Handling]) -> Int {
 }
 
 // The other claims use a Stage's methods, so this says what those have to mean.
-pub proof fn stages_follow_the_calls(call: u8, levels: [Tanks], handled: [Handling]) {
-  require call < levels.size and call < handled.size
+pub proof fn stages_follow_the_calls(
+  voyage: Voyage,
+  call: u8,
+  levels: [Tanks],
+  handled: [Handling],
+) {
+  require call < voyage.calls.size and call < levels.size and call < handled.size
 
   spec (arriving, opening, leaving) =
     (Stage.arriving(call), Stage.opening(call), Stage.leaving(call))
   claim arriving.is_arrival() and arriving.call() == call and arriving.calls_done() == call
   claim not opening.is_arrival() and opening.call() == call and opening.calls_done() == call
   claim not leaving.is_arrival() and leaving.call() == call and leaving.calls_done() == call + 1
-  claim levels[call] == Tanks { arrival: arriving.fuel(levels), departure: leaving.fuel(levels) }
+  claim levels[call]
+    == Tanks { arrival: arriving.fuel(voyage, levels), departure: leaving.fuel(voyage, levels) }
+
+  spec chosen = voyage.calls[call]
+  spec is_first = chosen.is_fuel_first and chosen.work != :no_cargo and chosen.refuel != :no_fuel
+  claim opening.fuel(voyage, levels)
+    == (if is_first { levels[call].departure } else { levels[call].arrival })
+  claim arriving.calls_refueled(voyage) == call and leaving.calls_refueled(voyage) == call + 1
+  claim opening.calls_refueled(voyage) == (if is_first { call + 1 } else { call })
   claim arriving.cargo(handled) == handled[call].arrival
     and opening.cargo(handled) == handled[call].arrival
     and leaving.cargo(handled) == handled[call].departure
@@ -72,7 +95,7 @@ pub spec fn carried(voyage: Voyage, levels: [Tanks], stage: Stage, load: Int) ->
     :by_tons => parcels.beyond_mosts(calls, done, load)
   }
 
-  cargo + stage.fuel(levels)
+  cargo + stage.fuel(voyage, levels)
 }
 
 pub spec fn keeps_load_line(voyage: Voyage, tons: Int) -> Bool {
@@ -102,19 +125,20 @@ pub fn allowed_by(voyage: Voyage, levels: [Tanks], cause: Cause) -> Int? {
 // The cargo that the load line has room for, beside the fuel.
 pub fn load_line_room(voyage: Voyage, levels: [Tanks], stage: Stage) -> Int {
   claim every cargo: Int {
-    (cargo <= result) == keeps_load_line(voyage, cargo + stage.fuel(levels))
+    (cargo <= result) == keeps_load_line(voyage, cargo + stage.fuel(voyage, levels))
   }
 
-  voyage.vessel.deadweight() - stage.fuel(levels)
+  voyage.vessel.deadweight() - stage.fuel(voyage, levels)
 }
 
 pub fn depth_room(voyage: Voyage, levels: [Tanks], stage: Stage) -> Int {
   claim every cargo: Int {
-    (cargo <= result) == keeps_depth(voyage, stage, cargo + stage.fuel(levels))
+    (cargo <= result) == keeps_depth(voyage, stage, cargo + stage.fuel(voyage, levels))
   }
 
   (depth, water) = (voyage.depth_at(stage.call()), voyage.water_at(stage.call()))
-  voyage.vessel.deadweight_at(depth.units - voyage.clearance.units, water) - stage.fuel(levels)
+  voyage.vessel.deadweight_at(depth.units - voyage.clearance.units, water)
+    - stage.fuel(voyage, levels)
 }
 
 fn largest_load(voyage: Voyage, levels: [Tanks], stage: Stage, room: Int) -> Int? {
@@ -122,7 +146,7 @@ fn largest_load(voyage: Voyage, levels: [Tanks], stage: Stage, room: Int) -> Int
   require shares.total(voyage.calls, :load) > 0 and room <= u32.max_value()
   claim never panics
   claim every load: Size {
-    (carried(voyage, levels, stage, load) - stage.fuel(levels) <= room)
+    (carried(voyage, levels, stage, load) - stage.fuel(voyage, levels) <= room)
       == (load <= (result else load))
   }
 

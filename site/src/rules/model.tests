@@ -56,6 +56,8 @@ pub fn sail_by_shares(voyage: Voyage, load: Int) -> List<Aboard>? {
     fuel -= burn(voyage, at)
     log.push(Aboard { cargo, fuel })
     if fuel < voyage.reserve or fuel > voyage.vessel.tank_tons { return none }
+    leaving_with = refueled(voyage, at, fuel)
+    if call.is_fuel_first and call.work != :no_cargo { fuel = leaving_with }
     log.push(Aboard { cargo, fuel })
     if call.work == :load {
       loaded += call.share
@@ -66,11 +68,17 @@ pub fn sail_by_shares(voyage: Voyage, load: Int) -> List<Aboard>? {
       cargo = load * (to_land - landed) / to_land
     }
 
-    fuel = refueled(voyage, at, fuel)
+    fuel = leaving_with
     log.push(Aboard { cargo, fuel })
   }
 
   log
+}
+
+// Whether the log has her take fuel at this call, and then move cargo.
+pub fn has_two_halves(log: [Aboard], call: Int) -> Bool {
+  (arriving, halfway, leaving) = (log[3 * call], log[3 * call + 1], log[3 * call + 2])
+  halfway.fuel != arriving.fuel and halfway.cargo != leaving.cargo
 }
 
 pub fn draft_cm(voyage: Voyage, aboard: Aboard, water: Water) -> Int {

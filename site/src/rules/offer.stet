@@ -43,7 +43,18 @@ pub fn Outcome.load(self) -> Int? {
 }
 
 // Where the limit is met. For a term or the holds, that's as soon as the whole load is aboard.
-pub fn Offer.limiting_stage(self) -> Stage { @cause.stage() else @fullest_stage() }
+// Where no cargo moves, she leaves just as she was once the fuel was aboard, so it's shown then.
+pub fn Offer.limiting_stage(self) -> Stage {
+  stage = @cause.stage() else return @fullest_stage()
+  is_hidden = stage.is_opening() and not @has_fuel_then_cargo(stage.call())
+  if is_hidden { Stage.leaving(stage.call()) } else { stage }
+}
+
+// Whether she really takes fuel at this call, and really moves cargo after it.
+pub fn Offer.has_fuel_then_cargo(self, call: Int) -> Bool {
+  opening = @at(Stage.opening(call))
+  opening.fuel > @at(Stage.arriving(call)).fuel and opening.cargo != @at(Stage.leaving(call)).cargo
+}
 
 pub fn Offer.at(self, stage: Stage) -> read Condition { @conditions[stage.index] }
 
@@ -52,9 +63,9 @@ pub fn Offer.fullest_stage(self) -> Stage {
   Stage { index }
 }
 
-// The first stage of this call at which she's at her deepest there.
+// Where she's deepest at this call. A tie goes to her arrival, and then to her departure.
 pub fn Offer.deepest_stage(self, call: Int) -> Stage {
-  stages = [Stage.arriving(call), Stage.opening(call), Stage.leaving(call)]
+  stages = [Stage.arriving(call), Stage.leaving(call), Stage.opening(call)]
   stages.min_by(stage => -@at(stage).draft_cm) else panic("a call has stages")
 }
 
@@ -177,7 +188,7 @@ fn weigh_each_stage(voyage: Voyage, tanks: [Tanks], handled: [Handling]) -> List
   var conditions = List<Condition>()
   for index in 0..voyage.stages() {
     stage = Stage { index }
-    conditions.push(weigh(voyage, stage, stage.cargo(handled), stage.fuel(tanks)))
+    conditions.push(weigh(voyage, stage, stage.cargo(handled), stage.fuel(voyage, tanks)))
   }
 
   conditions

@@ -70,3 +70,32 @@ test "a tie goes to the holds, then to the earlier stage, and then to the load l
   for port in [Port.redcliff, :halfway_rock] { voyage.figures.set_depth(port, 10.50) }
   expect answer(voyage) == (46_125 - 9_800 - 1_500, Cause.depth(first_departure))
 }
+
+test "fuel that comes before a discharge has to fit beside the whole load" {
+  var voyage = copy deep_water
+  voyage.calls[1].refuel = :fill_tanks
+  expect answer(voyage) == (38_375 - 329, Cause.load_line(first_departure))
+  voyage.calls[1].is_fuel_first = true
+  expect answer(voyage) == (38_375 - 1_500, Cause.load_line(Stage.opening(1)))
+
+  // At 10.00 m she displaces 46,125 t.
+  voyage.figures.set_depth(:cape_lantern, 10.50)
+  expect answer(voyage) == (46_125 - 9_800 - 1_500, Cause.depth(Stage.opening(1)))
+}
+
+test "fuel first never changes the fuel, or lifts the load" (seed: u32) {
+  for planned in samples.voyages(seed) {
+    usual = Voyage {
+      ..planned,
+      calls: planned.calls.map(it => Call { ..it, is_fuel_first: false }),
+    }
+
+    expect fuel.plan(planned) == fuel.plan(usual)
+    expect (fit(planned).load() else 0) <= (fit(usual).load() else 0)
+    if planned.calls.all(
+      it => not it.is_fuel_first or it.work == :no_cargo or it.refuel == :no_fuel
+    ) {
+      expect fit(planned) == fit(usual)
+    }
+  }
+}

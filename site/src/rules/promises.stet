@@ -35,7 +35,7 @@ pub spec fn describes(
 ) -> Bool {
   (tons, water) = (condition.cargo + condition.fuel, voyage.water_at(stage.call()))
   condition.cargo == stage.cargo(handled)
-    and condition.fuel == stage.fuel(tanks)
+    and condition.fuel == stage.fuel(voyage, tanks)
     and holds.is_stowed(voyage.holds(), voyage.stowage(), condition.cargo, condition.stowed)
     and floats_within(voyage.vessel, tons, water, condition.draft_cm)
     and not floats_within(voyage.vessel, tons, water, condition.draft_cm - 1)

@@ -1,8 +1,9 @@
 import random { Rng }
 import ./cargoes { Cargo, Hundredths, Stowage }
 import ./figures { Figures }
+import ./limits { Stage }
 import ./model
-import ./offer { fit }
+import ./offer { Offer, fit }
 import ./ports { Port }
 import ./vessels { Vessel }
 import ./voyage { Call, CargoTons, Refuel, Route, Tenths, Voyage, Work }
@@ -31,10 +32,37 @@ pub fn plain_voyages(seed: u32, count: Size = 20) -> List<Voyage> {
   List.filled_by(count, _ => draw_voyage(edit rng))
 }
 
-// Those are followed by as many again that have terms, and some shallower ports.
+// Those are followed by as many again that have terms and some shallower ports, and then by as many
+// that have "Fuel first" at some calls.
 pub fn voyages(seed: u32, count: Size = 20) -> List<Voyage> {
   var rng = random.new(~seed)
-  plain_voyages(seed, count) + List.filled_by(count, _ => draw_with_terms(edit rng))
+  plain_voyages(seed, count)
+    + List.filled_by(count, _ => draw_with_terms(edit rng))
+    + List.filled_by(count, _ => draw_with_fuel_first(edit rng))
+}
+
+// It's ticked at hidden checkboxes too.
+fn draw_with_fuel_first(edit rng: Rng) -> Voyage {
+  var voyage = if rng.chance(0.3) { draw_voyage(edit rng) } else { draw_with_terms(edit rng) }
+  if rng.chance(0.8) { leave_nothing_to_spare(edit voyage, edit rng) }
+  for at in 0..voyage.calls.size { voyage.calls[at].is_fuel_first = rng.chance(0.7) }
+
+  voyage
+}
+
+// Early fuel matters most at a port that's only just deep enough for her as she arrives to
+// discharge. The ports then either insist on the tons that they get, or are easier to please.
+fn leave_nothing_to_spare(edit voyage: Voyage, edit rng: Rng) {
+  :offered(made) = fit(voyage) else return
+  is_firm = rng.chance(0.4)
+  for at, handling in made.handled {
+    voyage.calls[at].at_least = if is_firm { CargoTons.of(handling.discharged) } else { none }
+    if not is_firm and rng.chance(0.5) { voyage.calls[at].at_most = none }
+    if rng.chance(if voyage.calls[at].work == :discharge { 0.6 } else { 0.03 }) {
+      draft = Hundredths.units(made.at(Stage.arriving(at)).draft_cm)
+      voyage.figures.set_depth(voyage.calls[at].port, draft + voyage.clearance)
+    }
+  }
 }
 
 fn draw_with_terms(edit rng: Rng) -> Voyage {
@@ -161,6 +189,7 @@ fn kind_of_answer(voyage: Voyage) -> Text {
     :offered(made) => match made.cause {
       :term(term) => term.name
       :holds => "holds"
+      :load_line(stage) | :depth(stage) if stage.is_opening() => kind_of_halfway(made, stage)
       :load_line(_) => "load line"
       :depth(stage) => if stage.is_arrival() { "depth arriving" } else { "depth leaving" }
     }
@@ -169,8 +198,10 @@ fn kind_of_answer(voyage: Voyage) -> Text {
     :refused(:early_discharge(_)) => "early discharge"
     :refused(:tanks_overfull) => "tanks overfull"
     :refused(:below_reserve(call, _)) => if call == 0 { "starts short" } else { "runs short" }
+    :refused(:no_room(:depth(stage))) if stage.is_opening() => "too shallow halfway"
     :refused(:no_room(cause)) => if cause == :holds { "holds closed" } else { "too shallow" }
     :refused(:least_over_most(_)) => "least over most"
+    :refused(:overloaded(it)) if it.cause.stage()?.is_opening() == true => "leasts halfway"
     :refused(:overloaded(it)) => if it.cause is :depth(_) {
       "leasts too deep"
     } else {
@@ -180,13 +211,18 @@ fn kind_of_answer(voyage: Voyage) -> Text {
   }
 }
 
+fn kind_of_halfway(made: Offer, stage: Stage) -> Text {
+  if not made.has_fuel_then_cargo(stage.call()) { return "halfway, with no cargo moved" }
+  if made.cause is :depth(_) { "depth halfway" } else { "load line halfway" }
+}
+
 test "the drawn voyages meet every kind of answer, and most get an offer" {
   drawn = voyages(1, count: 2_000)
   var times = Map<Text, Int>()
   for voyage in drawn { times.get_or_insert(kind_of_answer(voyage), 0) += 1 }
 
-  expect times.size == 21 and times.all((_, count) => count >= 10)
-  for half in drawn.chunks(2_000) {
-    expect half.count(voyage => fit(voyage) is :offered(_)) > 1_000
+  expect times.size == 26 and times.all((_, count) => count >= 10)
+  for third in drawn.chunks(2_000) {
+    expect third.count(voyage => fit(voyage) is :offered(_)) > 1_000
   }
 }

@@ -43,7 +43,7 @@ pub fn first_overload(voyage: Voyage, levels: [Tanks]) -> Overload? {
 
 pub spec fn is_first_overload(voyage: Voyage, levels: [Tanks], overload: Overload) -> Bool {
   stage = overload.cause.stage() else return false
-  (tons, fuel_tons) = (overload.tons, stage.fuel(levels))
+  (tons, fuel_tons) = (overload.tons, stage.fuel(voyage, levels))
   stage.call() < voyage.calls.size
     and not parcels.are_all_aboard(voyage.calls, stage.calls_done())
     and tons == parcels.least_of_some(voyage.calls, stage.calls_done())
@@ -68,7 +68,7 @@ pub spec fn bears_the_leasts(voyage: Voyage, levels: [Tanks], stage: Stage) -> B
 
 // Whether she keeps to the load line and the depth at this stage, with this much cargo aboard.
 pub spec fn bears(voyage: Voyage, levels: [Tanks], stage: Stage, cargo: Int) -> Bool {
-  tons = cargo + stage.fuel(levels)
+  tons = cargo + stage.fuel(voyage, levels)
   limits.keeps_load_line(voyage, tons) and limits.keeps_depth(voyage, stage, tons)
 }
 

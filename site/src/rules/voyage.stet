@@ -48,11 +48,16 @@ pub data Call is Json {
   refuel: Refuel,
   at_least: CargoTons? = none,
   at_most: CargoTons? = none,
+  // This is kept even while the call has no such choice, and then it has no effect.
+  is_fuel_first: Bool = false,
 }
 
 pub fn Call.new(port: Port, work: Work, refuel: Refuel = :no_fuel, share: Share = 50) -> Call {
   Call { port, work, share, refuel }
 }
+
+pub fn Call.can_refuel_first(self) -> Bool { @work != :no_cargo and @refuel != :no_fuel }
+pub fn Call.refuels_first(self) -> Bool { @is_fuel_first and @can_refuel_first() }
 
 // A route has at least two calls, and calls at no port twice.
 pub type Route = List<Call> where is_route(it)

@@ -66,3 +66,4 @@ const before_orders = `{"stet_version":2,"vessel":"marigold","cargo":"wheat","ca
   + `"clearance":0.50,"knots":13.0,"weather_margin":10,"starting_fuel":150,"reserve":100}`
 
 expect json.decode<Voyage>(before_orders) == Example.shallow_river.voyage()
+expect Example.all.all(example => example.voyage().calls.all(call => not call.is_fuel_first))
