@@ -109,6 +109,7 @@ view CallCard(call: Call) {
       </button>
     </div>
     <WorkFields call={call}/>
+    if call.can_refuel_first() { <FuelFirstField call={call}/> }
     <WaterFields port={call.port}/>
     if call.work != :no_cargo {
       if desk.plan.division == :by_tons {
@@ -141,6 +142,18 @@ view WorkFields(call: Call) {
     >
       for refuel in Refuel.all { <option value={refuel.name}>{refuel.label}</option> }
     </select>
+  </label>
+}
+
+view FuelFirstField(call: Call) {
+  <label class="fuel-first">
+    <input
+      type="checkbox"
+      aria-label="Fuel first at {call.port.title}"
+      checked={call.is_fuel_first}
+      on.change={change(call, it => it.is_fuel_first = checked)}
+    />
+    "Fuel first"
   </label>
 }
 
