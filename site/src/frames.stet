@@ -10,6 +10,7 @@ import ./words
 
 // A step is a call or a leg, and a tick is one percent of it.
 pub const ticks_per_step = 100
+const halfway = ticks_per_step / 2
 
 pub data Frame {
   title: Text,
@@ -49,7 +50,9 @@ pub fn stage_after(steps: Int) -> Stage {
 }
 
 pub fn tick_of(stage: Stage) -> Int {
-  2 * stage.call() * ticks_per_step + (if stage.is_departure() { ticks_per_step } else { 0 })
+  arrival = 2 * stage.call() * ticks_per_step
+  if stage.is_arrival() { return arrival }
+  arrival + (if stage.is_opening() { halfway } else { ticks_per_step })
 }
 
 pub fn last_tick(voyage: Voyage) -> Int { (2 * voyage.calls.size - 1) * ticks_per_step }
@@ -65,17 +68,23 @@ pub fn at_tick(voyage: Voyage, made: Offer, tick: Size) -> Frame {
   if percent == 0 { return from }
 
   to = at_stage(voyage, next, made.at(next))
-  if stage.is_arrival() {
-    in_port(voyage, from, to, percent)
+  if not stage.is_arrival() { return at_sea(voyage, from, to, percent) }
+
+  is_idle = voyage.division == :by_tons and to.cargo == from.cargo
+  work = if is_idle { Work.no_cargo } else { voyage.calls[from.call].work }
+  if not made.has_fuel_then_cargo(from.call) { return in_port(voyage, work, from, to, percent) }
+
+  // The fuel has the first half of the call, and the cargo has the second.
+  opening = Stage.opening(from.call)
+  refueled = at_stage(voyage, opening, made.at(opening))
+  if percent < halfway {
+    in_port(voyage, :no_cargo, from, refueled, 2 * percent)
   } else {
-    at_sea(voyage, from, to, percent)
+    in_port(voyage, work, refueled, to, 2 * (percent - halfway))
   }
 }
 
-fn in_port(voyage: Voyage, from: Frame, to: Frame, percent: Int) -> Frame {
-  call = voyage.calls[from.call]
-  is_idle = voyage.division == :by_tons and to.cargo == from.cargo
-  work = if is_idle { Work.no_cargo } else { call.work }
+fn in_port(voyage: Voyage, work: Work, from: Frame, to: Frame, percent: Int) -> Frame {
   doing = match work {
     :load => "Loading"
     :discharge => "Discharging"
@@ -85,7 +94,7 @@ fn in_port(voyage: Voyage, from: Frame, to: Frame, percent: Int) -> Frame {
   cargo = blend(from.cargo, to.cargo, percent)
   Frame {
     ..from,
-    title: "{doing} at {call.port.title}",
+    title: "{doing} at {voyage.calls[from.call].port.title}",
     draft_cm: blend(from.draft_cm, to.draft_cm, percent),
     cargo,
     fuel: blend(from.fuel, to.fuel, percent),

@@ -1,6 +1,6 @@
 // The fuel barge comes alongside before the hatches are opened.
 import test_tabs { BrowserTab, css, open_tab, wait }
-import ./helpers { enter, verdict }
+import ./helpers { enter, moves, order, verdict }
 
 with test_tabs
 
@@ -21,6 +21,16 @@ fn open_with_tamsin_bay_ticked() -> BrowserTab {
   refuel_first(tab, "Tamsin Bay", "Just enough")
   tab
 }
+
+// The title, and then the draft, the water under her keel, the cargo and the fuel.
+fn shown(tab: BrowserTab) -> List<Text> { tab.texts(css(".viewer h2, .readings dd"))[..5] }
+
+fn shown_at(tab: BrowserTab, tick: Int) -> List<Text> {
+  tab.type("Moment of the voyage", "{tick}")
+  shown(tab)
+}
+
+fn story(tab: BrowserTab) -> Text { tab.texts(css(".story"))[0] }
 
 test "only a call that moves cargo and may take fuel has the checkbox, which starts off" {
   tab = open_route("A shallow river")
@@ -112,4 +122,77 @@ test "leasts that don't fit beside the early fuel are refused" {
     "No offer",
     "Refueling first at Tamsin Bay, 25,000 t must be aboard, and the depth there has room for 23,715 t.",
   ]
+}
+
+test "the fuel has the first half of a discharge, and the cargo has the second" {
+  tab = open_with_tamsin_bay_ticked()
+  expect shown_at(tab, 425) == ["Refueling at Tamsin Bay", "9.67 m", "2.83 m", "34,501 t", "126 t"]
+  expect shown_at(tab, 450)
+    == ["Discharging at Tamsin Bay", "9.68 m", "2.82 m", "34,501 t", "152 t"]
+  expect story(tab)
+    == "She takes on 52 t of fuel and then discharges 6,901 t, which lifts her 1.34 m."
+  expect shown_at(tab, 475)[3..] == ["31,051 t", "152 t"]
+  expect shown_at(tab, 500) == ["Leaving Tamsin Bay", "8.33 m", "4.17 m", "27,600 t", "152 t"]
+}
+
+test "she refuels before she loads" {
+  tab = open_route("A shallow river")
+  tab.click("Fuel first at Port Sorrel")
+  expect verdict(tab)[0] == "34,501 t"
+  expect shown_at(tab, 50) == ["Loading at Port Sorrel", "2.99 m", "10.01 m", "0 t", "263 t"]
+  expect story(tab)
+    == "She takes on 113 t of fuel and then loads 34,501 t, which lowers her 6.84 m."
+}
+
+test "full tanks make her deepest at halfway, and the keel and the port's button follow" {
+  tab = open_route("An order in tons")
+  refuel_first(tab, "Cape Lantern", "Fill tanks")
+  expect verdict(tab) == ["55,782 t", "Depth at Amberly"]
+  expect shown_at(tab, 400)[..2] == ["Arriving at Cape Lantern", "12.21 m"]
+  expect shown_at(tab, 500) == ["Leaving Cape Lantern", "9.27 m", "6.23 m", "35,782 t", "2,000 t"]
+  tab.click("Show her at Cape Lantern")
+  expect tab.value("Moment of the voyage") == "450"
+  expect shown(tab) == ["Discharging at Cape Lantern", "12.52 m", "2.98 m", "55,782 t", "2,000 t"]
+  keel = tab.attribute(css(".keel"), "points") else ""
+  expect keel.contains(" 400,1221 425,1236 450,1252 475,1090 500,927 ")
+}
+
+test "a limit that's met at halfway is shown there" {
+  tab = open_with_tamsin_bay_shallow()
+  expect shown(tab) == ["Discharging at Tamsin Bay", "9.70 m", "0.50 m", "33,287 t", "1,500 t"]
+  expect tab.count(css(".bed.limit")) == 1 and tab.attribute(css(".shoal.limit"), "x") == "400"
+  tab.click("Step on")
+  expect shown(tab)[0] == "Leaving Tamsin Bay"
+}
+
+test "a call that takes no fuel plays as if it weren't ticked" {
+  tab = open_route("Too much fuel")
+  refuel_first(tab, "Cape Lantern", "Just enough")
+  expect verdict(tab)[0] == "60,000 t"
+  for (tick, cargo) in [(401, "59,400 t"), (425, "45,000 t"), (450, "30,000 t"), (499, "600 t")] {
+    expect shown_at(tab, tick)[0] == "Discharging at Cape Lantern"
+    expect shown(tab)[3..] == [cargo, "1,806 t"]
+  }
+
+  expect story(tab).starts_with("She discharges 60,000 t, which")
+}
+
+test "a call that moves no cargo plays as if it weren't ticked" {
+  tab = open_with_tamsin_bay_ticked()
+  tab.click("By tons")
+  order(tab, "20000")
+  expect moves(tab)[2] == "0 t"
+  for (tick, fuel) in [(401, "100 t"), (425, "113 t"), (450, "126 t"), (499, "151 t")] {
+    expect shown_at(tab, tick)[0] == "Refueling at Tamsin Bay" and shown(tab)[4] == fuel
+  }
+
+  expect story(tab) == "She takes on 52 t of fuel, which lowers her 1 cm."
+}
+
+test "a call that gets 0 t can't make room for early fuel, and its limit is shown as she leaves" {
+  tab = open_with_tamsin_bay_shallow()
+  tab.click("By tons")
+  expect verdict(tab) == ["33,287 t", "Depth at Tamsin Bay"] and moves(tab)[2] == "0 t"
+  expect shown(tab) == ["Leaving Tamsin Bay", "9.70 m", "0.50 m", "33,287 t", "1,500 t"]
+  expect tab.texts(css(".reason"))[0].starts_with("Leaving Tamsin Bay with 33,287 t of cargo,")
 }
