@@ -32,6 +32,11 @@ fn shown_at(tab: BrowserTab, tick: Int) -> List<Text> {
 
 fn story(tab: BrowserTab) -> Text { tab.texts(css(".story"))[0] }
 
+// The sheet's rows that are marked.
+fn marked(tab: BrowserTab) -> List<Text> {
+  tab.texts(css("#call-table tbody tr", showing: "Fuel first"))
+}
+
 test "only a call that moves cargo and may take fuel has the checkbox, which starts off" {
   tab = open_route("A shallow river")
   expect tab.texts(css(".fuel-first")) == ["Fuel first"]
@@ -175,6 +180,7 @@ test "a call that takes no fuel plays as if it weren't ticked" {
   }
 
   expect story(tab).starts_with("She discharges 60,000 t, which")
+  expect marked(tab).is_empty()
 }
 
 test "a call that moves no cargo plays as if it weren't ticked" {
@@ -187,6 +193,7 @@ test "a call that moves no cargo plays as if it weren't ticked" {
   }
 
   expect story(tab) == "She takes on 52 t of fuel, which lowers her 1 cm."
+  expect marked(tab).is_empty()
 }
 
 test "a call that gets 0 t can't make room for early fuel, and its limit is shown as she leaves" {
@@ -195,4 +202,24 @@ test "a call that gets 0 t can't make room for early fuel, and its limit is show
   expect verdict(tab) == ["33,287 t", "Depth at Tamsin Bay"] and moves(tab)[2] == "0 t"
   expect shown(tab) == ["Leaving Tamsin Bay", "9.70 m", "0.50 m", "33,287 t", "1,500 t"]
   expect tab.texts(css(".reason"))[0].starts_with("Leaving Tamsin Bay with 33,287 t of cargo,")
+}
+
+test "the sheet marks just the call whose fuel comes first, and its small print says why" {
+  tab = open_with_tamsin_bay_ticked()
+  expect marked(tab)
+    == ["Tamsin Bay 1,855 −6,901 t 100 → 152 t Fuel first 9.67 m → 8.33 m 12.50 m salt 2.82 m"]
+  expect tab.has_text(
+    css(".small-print"),
+    "She discharges before she refuels, except at a call that’s marked “Fuel first”.",
+  )
+}
+
+test "the sheet has the water under her keel at halfway, and fits a small laptop" {
+  tab = open_route("An order in tons")
+  refuel_first(tab, "Cape Lantern", "Fill tanks")
+  expect marked(tab) == [
+    "Cape Lantern 2,991 −20,000 t 100 → 2,000 t Fuel first 12.21 m → 9.27 m 15.50 m salt 2.98 m",
+  ]
+  tab.resize(1050, 800)
+  expect not tab.overflows_horizontally(css("#call-table"))
 }

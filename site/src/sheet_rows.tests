@@ -61,6 +61,7 @@ test "each call's row is the model's, and leaves the clearance under her keel" (
         draft: "{meters(draft_in)} → {meters(draft_out)}",
         depth: "{meters(depth.units)} {water.name}",
         under_keel: meters(depth.units - max(draft_halfway, max(draft_in, draft_out))),
+        is_fuel_first: call.is_fuel_first and after.fuel > before.fuel and handled > 0,
         is_limit: match made.cause {
           :term(:order) => false
           :term(:loading_ports) => call.work == :load

@@ -3,6 +3,7 @@ header { display: flex; justify-content: space-between; align-items: start; gap:
 .totals { display: grid; grid-template-columns: repeat(4, 1fr); gap: 0.7rem 1rem; margin: 0 }
 dd { margin: 0; font-weight: 600 }
 .limit { color: var(--limit-text); font-weight: 700 }
+.mark { display: block; font-style: italic; line-height: 1.1 }
 .small-print { margin: 0; font-size: 0.8rem }
 
 /* Between a phone's cards and a wide screen, the calls only fit if they're set closely. */

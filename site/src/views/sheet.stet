@@ -22,8 +22,9 @@ pub view Sheet(voyage: Voyage, offer: Offer) {
     <HoldTable voyage={voyage} offer={offer}/>
     <p class="small-print muted">
       "The ships and ports are made up, and this is no guide to loading a real one. Tons are metric "
-      "and miles nautical. She is taken to float level with no ballast, to discharge before she "
-      "refuels, and to burn nothing in port. Drafts and fuel are rounded up, and cargo down."
+      "and miles nautical. She is taken to float level with no ballast, and to burn nothing in "
+      "port. She discharges before she refuels, except at a call that’s marked “Fuel first”. "
+      "“Under keel” is the least during a call. Drafts and fuel are rounded up, and cargo down."
     </p>
   </section>
 }
@@ -55,7 +56,10 @@ view CallTable(voyage: Voyage, offer: Offer) {
 
   <data_table.Table table={@table} label="Port calls" id="call-table">
     view cell(row, field) {
-      <span class.limit={row.is_limit}>{@table.cell_text(row, field)}</span>
+      <span class.limit={row.is_limit}>
+        {@table.cell_text(row, field)}
+        if field == "fuel" and row.is_fuel_first { <small class="mark">"Fuel first"</small> }
+      </span>
     }
   </data_table.Table>
 }
