@@ -27,6 +27,9 @@ pub fn Stage.is_refueled(self, voyage: Voyage) -> Bool {
   @is_departure() or (@is_opening() and voyage.calls[@call()].refuels_first())
 }
 
+// Whether she's just as she was at the stage before, and needn't be weighed again.
+pub fn Stage.is_repeat(self, voyage: Voyage) -> Bool { @is_opening() and not @is_refueled(voyage) }
+
 pub fn Stage.calls_refueled(self, voyage: Voyage) -> Size {
   if @is_refueled(voyage) { @call() + 1 } else { @call() }
 }
@@ -170,6 +173,7 @@ pub fn tightest(voyage: Voyage, levels: [Tanks]) -> Limit {
     invariant sets_the_load(voyage, levels, limit, stages: index)
     invariant is_first_met(voyage, levels, limit.cause, limit.tons)
 
+    if Stage { index }.is_repeat(voyage) { continue }
     limit = tighter(voyage, levels, limit, :load_line(Stage { index }))
     limit = tighter(voyage, levels, limit, :depth(Stage { index }))
   }

@@ -188,7 +188,13 @@ fn weigh_each_stage(voyage: Voyage, tanks: [Tanks], handled: [Handling]) -> List
   var conditions = List<Condition>()
   for index in 0..voyage.stages() {
     stage = Stage { index }
-    conditions.push(weigh(voyage, stage, stage.cargo(handled), stage.fuel(voyage, tanks)))
+    condition = if stage.is_repeat(voyage) {
+      copy conditions[index - 1]
+    } else {
+      weigh(voyage, stage, stage.cargo(handled), stage.fuel(voyage, tanks))
+    }
+
+    conditions.push(condition)
   }
 
   conditions

@@ -26,6 +26,7 @@ pub fn first_overload(voyage: Voyage, levels: [Tanks]) -> Overload? {
     }
 
     stage = Stage { index }
+    if stage.is_repeat(voyage) { continue }
     tons = parcels.leasts_aboard(voyage.calls, stage.calls_done()) else continue
     under_line = limits.load_line_room(voyage, levels, stage)
     if tons > under_line {
