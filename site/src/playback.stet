@@ -42,9 +42,7 @@ pub fn show_limit() {
   @chosen = none
 }
 
-pub fn step_back() {
-  show((@tick - 1).floor_div(ticks_per_step) * ticks_per_step)
-}
+pub fn step_back() { show((@tick - 1).floor_div(ticks_per_step) * ticks_per_step) }
 
 pub fn step_on() { show((@tick / ticks_per_step + 1) * ticks_per_step) }
 pub fn pause() { @is_playing = false }

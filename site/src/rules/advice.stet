@@ -104,7 +104,8 @@ pub spec fn alters_just(change: Change, before: Figures, after: Figures) -> Bool
   depths and holds and waters and stowages
 }
 
-// Whether the order is as it was, and each port that has cargo to move has the same work and tons.
+// Whether the order is as it was, each port that has cargo to move has the same work and tons, and
+// the same ports have "Fuel first".
 pub spec fn keeps_the_terms(before: Voyage, after: Voyage) -> Bool {
   after.order == before.order
     and after.more_or_less == before.more_or_less
@@ -115,7 +116,8 @@ pub spec fn keeps_the_terms(before: Voyage, after: Voyage) -> Bool {
 
 pub spec fn are_among(calls: [Call], others: [Call]) -> Bool {
   every call in calls {
-    call.work == :no_cargo or any other in others { Call { ..other, refuel: call.refuel } == call }
+    (call.work == :no_cargo and not call.is_fuel_first)
+      or any other in others { Call { ..other, refuel: call.refuel } == call }
   }
 }
 

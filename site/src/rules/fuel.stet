@@ -1,6 +1,6 @@
 // How much fuel each leg burns, and what that leaves in the tanks at each call.
 import ./limits { Stage }
-import ./voyage { Refuel, Voyage }
+import ./voyage { Call, Refuel, Voyage }
 
 // A vessel's `engine_tons` is what she burns in a day at this speed, in tenths of a knot.
 const service_speed = 130
@@ -183,4 +183,30 @@ proof fn spare_lasts(voyage: Voyage, levels: [Tanks], from: Int, to: Int) {
     == levels[from].departure - needed_leaving(voyage, from)
 
   if to > from { spare_lasts(voyage, levels, from, to - 1) }
+}
+
+// "Fuel first" changes when a call's fuel comes aboard, and never how much.
+pub proof fn fuel_first_changes_no_tons(voyage: Voyage, other: Voyage, call: Int) {
+  require differ_only_in_fuel_first(voyage, other) and 0 <= call < voyage.calls.size
+  claim plan(voyage)[call] == plan(other)[call]
+
+  if call > 0 { fuel_first_changes_no_tons(voyage, other, call - 1) }
+  needs_the_same(voyage, other, call)
+}
+
+pub spec fn differ_only_in_fuel_first(voyage: Voyage, other: Voyage) -> Bool {
+  identical(other, Voyage { ..voyage, calls: other.calls })
+    and other.calls.size == voyage.calls.size
+    and every at, call in voyage.calls {
+      Call { ..other.calls[at], is_fuel_first: call.is_fuel_first } == call
+    }
+}
+
+proof fn needs_the_same(voyage: Voyage, other: Voyage, call: Int) {
+  require differ_only_in_fuel_first(voyage, other) and 0 <= call < voyage.calls.size
+  decreases voyage.calls.size - call
+  claim burn_to(voyage, call) == burn_to(other, call)
+  claim needed_leaving(voyage, call) == needed_leaving(other, call)
+
+  if call + 1 < voyage.calls.size { needs_the_same(voyage, other, call + 1) }
 }

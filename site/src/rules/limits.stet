@@ -173,12 +173,26 @@ pub fn tightest(voyage: Voyage, levels: [Tanks]) -> Limit {
     invariant sets_the_load(voyage, levels, limit, stages: index)
     invariant is_first_met(voyage, levels, limit.cause, limit.tons)
 
-    if Stage { index }.is_repeat(voyage) { continue }
+    if Stage { index }.is_repeat(voyage) {
+      proof repeats_its_limits(voyage, levels, index, limit.tons)
+      continue
+    }
+
     limit = tighter(voyage, levels, limit, :load_line(Stage { index }))
     limit = tighter(voyage, levels, limit, :depth(Stage { index }))
   }
 
   limit
+}
+
+pub proof fn repeats_its_limits(voyage: Voyage, levels: [Tanks], index: Size, tons: Int) {
+  require index < voyage.stages() and levels.size == voyage.calls.size
+  require Stage { index }.is_repeat(voyage) and all_allow(voyage, levels, tons, stages: index)
+  claim allows_up_to(voyage, levels, :load_line(Stage { index }), tons)
+  claim allows_up_to(voyage, levels, :depth(Stage { index }), tons)
+
+  prove allows_up_to(voyage, levels, :load_line(Stage { index: index - 1 }), tons)
+  prove allows_up_to(voyage, levels, :depth(Stage { index: index - 1 }), tons)
 }
 
 // The tightest of the limits that belong to no stage.

@@ -54,6 +54,45 @@ pub proof fn keeps_to_the_entered_figures(voyage: Voyage, offer: Offer, index: S
   claim holds.is_stowed(her_holds, figures.stowage(voyage.cargo), aboard.cargo, aboard.stowed)
 }
 
+// Early fuel could put her aground while all the cargo that she came with is still aboard. This
+// says that it doesn't, without relying on what a Stage means.
+pub proof fn floats_with_early_fuel(voyage: Voyage, offer: Offer, call: Size) {
+  require fits_everywhere(voyage, offer) and keeps_the_reserve(voyage, offer)
+  require call < voyage.calls.size and call < offer.handled.size
+  require voyage.calls[call].is_fuel_first and voyage.calls[call].work != :no_cargo
+
+  spec tons = offer.handled[call].arrival + offer.tanks[call].departure
+  spec deepest = voyage.depth_at(call).units - voyage.clearance.units
+  claim floats_within(voyage.vessel, tons, voyage.water_at(call), deepest)
+  claim limits.keeps_load_line(voyage, tons)
+
+  (stage, level) = (Stage.opening(call), offer.tanks[call])
+  condition = offer.conditions[stage.index]
+  prove describes(voyage, offer.tanks, offer.handled, stage, condition)
+  prove is_afloat(voyage, stage, condition)
+  prove level.departure == fuel.refueled(voyage, call, level.arrival)
+  prove condition.cargo + condition.fuel == tons
+}
+
+// At a call that doesn't have its fuel first, she meets just the limits that she met on arrival, so
+// opening her hatches never sets the load.
+pub proof fn late_fuel_adds_no_limit(voyage: Voyage, offer: Offer, call: Size, load: Size) {
+  require call < voyage.calls.size and not voyage.calls[call].refuels_first()
+  require offer.tanks.size == voyage.calls.size
+  require is_the_greatest(voyage, offer) and names_the_first_limit(voyage, offer)
+
+  spec (tanks, arriving, opening) = (offer.tanks, Stage.arriving(call), Stage.opening(call))
+  claim limits.carried(voyage, tanks, opening, load)
+    == limits.carried(voyage, tanks, arriving, load)
+  claim offer.cause.stage() != opening
+
+  if offer.cause.stage() == opening {
+    holds.room_is_bounded(voyage.holds(), voyage.stowage())
+    limits.repeats_its_limits(voyage, tanks, opening.index, offer.load + 1)
+    prove not limits.respects(voyage, tanks, offer.cause, offer.load + 1)
+  }
+}
+
 // Every ton that's loaded is discharged, and the ports divide the load as their shares or tons say.
 pub spec fn delivers_the_cargo(voyage: Voyage, load: Int, handled: [Handling]) -> Bool {
   shares.is_balanced(voyage.calls, load, handled) and match voyage.division {
