@@ -70,7 +70,6 @@ pub proof fn floats_with_early_fuel(voyage: Voyage, offer: Offer, call: Size) {
   condition = offer.conditions[stage.index]
   prove describes(voyage, offer.tanks, offer.handled, stage, condition)
   prove is_afloat(voyage, stage, condition)
-  prove level.departure == fuel.refueled(voyage, call, level.arrival)
   prove condition.cargo + condition.fuel == tons
 }
 
@@ -141,10 +140,7 @@ pub proof fn no_split_does_better(voyage: Voyage, load: Size, handled: [Handling
 
   tanks = fuel.plan(voyage)
   match offer.fit(voyage) {
-    :offered(made) => {
-      prove made.tanks == tanks
-      keeps_every_limit(voyage, tanks, load, handled, made.cause)
-    }
+    :offered(made) => keeps_every_limit(voyage, tanks, load, handled, made.cause)
     :refused(refusal) => is_no_fault(voyage, tanks, load, handled, refusal)
   }
 }

@@ -249,6 +249,7 @@ proof fn is_over_any_split(
     }
   }
 
+  // Each call moves what its tons allow.
   prove every at in 0..calls.size {
     gains[at].low <= cargoes[at + 1] - cargoes[at] <= gains[at].high
   } by {
