@@ -54,7 +54,7 @@ The load:
 
 - Every voyage gets an offer or a refusal. Working that out always ends, and never panics.
 - The offered load is a whole number of tons, and at least one.
-- On arrival at every port and on leaving it, no hold has more than its volume or its floor allows, a closed hold has nothing, the ship is within her load line, and her draft plus the keel clearance is within the entered depth.
+- On arrival at every port, once any early fuel is aboard, and on leaving, no hold has more than its volume or its floor allows, a closed hold has nothing, the ship is within her load line, and her draft plus the keel clearance is within the entered depth.
 - Each of those drafts is the least whole centimeter that floats the ship, her cargo and her fuel in that port's water. A lighter ship never floats deeper, and fresher water never floats her higher.
 - At every moment of the side view, the holds' tons add up to the cargo that's aboard, and no hold has more than it can take.
 - The tons loaded and the tons discharged each add up to the load. Cargo moves only at ports that are set to move it, and by shares each of them moves its share, give or take less than a ton.
@@ -73,6 +73,12 @@ The fuel:
 - Each call takes exactly the fuel that its choice says. "Just enough" leaves her short only if her tanks were full. If it takes any fuel, she has none to spare at the next fuel stop, or the end.
 - Spare fuel is blamed where her weight limits the load, leaves it short or has no room for the leasts, and where she's refused for a depth that a load of one ton would pass without it. The choices that are blamed add up to all the spare fuel that's aboard there. Each is the starting fuel or an earlier fill, and is blamed for no more than it brought. Every fill between a blamed choice and that point is named too, since it would put the fuel back.
 
+Fuel first:
+
+- Ticking it at any calls leaves the fuel on every arrival and departure as it was.
+- At a ticked call that loads or discharges, the cargo that she arrives with and the fuel that she leaves with are together within the depth and the load line.
+- A call that doesn't have it adds no limit to those of her arrival and departure. That the rest of the answer is as it was before is only tested, by the older examples and the model.
+
 The entered figures:
 
 - An offer keeps to the depth and water that are kept for each of its ports, the closed holds of its ship, and the stowage factor of its cargo.
@@ -85,7 +91,7 @@ Refusals and advice:
 - A voyage is refused only for a fault that it has: no loading or no discharge, the two out of order, too much or too little fuel, every hold closed, a limit that leaves no room for one ton, a least over its most, leasts that break a limit by themselves, or a greatest load that falls short. An early discharge, a shortage of fuel or a fault in the leasts is named where it first happens. A shortfall has the largest need and the tightest limit, each with its exact tons. Which fault is named, of several kinds, is only tested.
 - Each limit in the ranking allows exactly the tons beside it, and the tightest comes first. A load that's within every row breaks no limit.
 - Each suggestion's voyage offers exactly the load that it says, which is more than the present one. The greatest comes first, and finding them never panics.
-- A suggestion never changes the order, or the work, share or tons of a call that loads or discharges, and never goes back from tons to shares.
+- A suggestion never changes the order, the work, share or tons of a call that loads or discharges, or any call's "Fuel first", and never goes back from tons to shares.
 
 **Where the proofs stop:**
 
@@ -93,15 +99,16 @@ Refusals and advice:
 - They end at the figures. No claim says what the page writes or draws from those, or that a field changes the right part of the voyage.
 - Those on the entered figures, the blame, the ranking, the side view and how drafts compare cover calls that return. That those never panic is only tested.
 
-**Only tested.** A separate plain model sails generated voyages, which cover the whole range of every figure and reach each kind of offer and refusal that this fleet can get. Half of them have an order or calls' tons drawn too. Besides the offer and its split, these are compared with it:
+**Only tested.** A separate plain model sails generated voyages, which cover the whole range of every figure and reach each kind of offer and refusal that this fleet can get. A third of them have an order or calls' tons drawn too, and another third have "Fuel first" at some calls, most of those with terms as well. Besides the offer and its split, these are compared with it:
 
 - that the three refusals for an order or tons come after the others, and in their order;
 - that the ranking leaves out none of the looser limits, and has each once;
 - that a suggestion makes just the change that it names, and that each kind of change that helps is there at its best;
 - whether a change costs any time at sea;
-- the figures of the speed table and the sheet, those of the side view at each call, and the words for a depth, the load line, a shortfall or a port that's too shallow.
+- which calls play and are marked as fuel first, and what moves in each half;
+- the figures of the speed table and the sheet, those of the side view at each call, at halfway and at the limit, and the words for a depth, the load line, a shortfall or a port that's too shallow.
 
-On the same voyages, giving up each blamed choice in turn has to lighten her by just its tons. Undo and Redo are compared with a plain list, over one drawn series of changes. Drawn voyages also test that each blamed choice is named in the right words, that an older save opens with the same answer, and that no figure can wrap apart from its unit.
+On the same voyages, giving up each blamed choice in turn has to lighten her by just its tons, and "Fuel first" must never lift the load. Undo and Redo are compared with a plain list, over one drawn series of changes. Drawn voyages also test that each blamed choice is named in the right words, that an older save opens with the same answer, and that no figure can wrap apart from its unit.
 
 An entered figure should change only when you change it, apply a suggestion that names it, open an example, or use Undo or Redo. That the page's controls keep to this is tested against a notebook, over three drawn sessions with reloads and a second tab.
 
@@ -127,7 +134,7 @@ The printed layout and the colors were only looked at.
 
 ## The code
 
-site/src/rules has the calculation, with no vars or views. There figures.stet keeps what was entered for each port, ship and cargo, and voyage_v1.stet converts an older save. terms.stet has the order and the ports' totals, parcels.stet adds up the calls' tons, and split.stet chooses the split by tons, which lightest.stet helps to prove. desk.stet holds the voyage, and playback.stet the moment that's on show. site/src/views draws them, each file with its styles beside it.
+site/src/rules has the calculation, with no vars or views. There limits.stet has the three stages at which each call weighs her, figures.stet keeps what was entered for each port, ship and cargo, and voyage_v1.stet converts an older save. terms.stet has the order and the ports' totals, parcels.stet adds up the calls' tons, and split.stet chooses the split by tons, which lightest.stet helps to prove. desk.stet holds the voyage, and playback.stet the moment that's on show. site/src/views draws them, each file with its styles beside it.
 
 Of Stet's own parts, it uses the look, icons, tabs, menus, data_table, sortable and undo. These might have fitted, and were left:
 
