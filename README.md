@@ -56,14 +56,15 @@ The load:
 - The offered load is a whole number of tons, and at least one.
 - On arrival at every port, once any early fuel is aboard, and on leaving, no hold has more than its volume or its floor allows, a closed hold has nothing, the ship is within her load line, and her draft plus the keel clearance is within the entered depth.
 - Each of those drafts is the least whole centimeter that floats the ship, her cargo and her fuel in that port's water. A lighter ship never floats deeper, and fresher water never floats her higher.
-- At every moment of the side view, the holds' tons add up to the cargo that's aboard, and no hold has more than it can take.
+- At every moment of the side view, the holds' tons add up to the cargo that it shows, and no hold has more than it can take.
 - The tons loaded and the tons discharged each add up to the load. Cargo moves only at ports that are set to move it, and by shares each of them moves its share, give or take less than a ton.
-- Any larger load, with the same choices of fuel and the same shares or tons, breaks the limit that the offer names. If limits tie, it names the order, the loading ports, the discharging ports or the holds, in that order, or else the one that she meets first, with the load line before the depth.
+- Any larger load, with the same choices of fuel and the same shares or tons, breaks the limit that the offer names.
+- If limits tie, the offer names the order, the loading ports, the discharging ports or the holds, in that order, or else the one that she meets first, with the load line before the depth.
 
 The order and the tons:
 
 - An offer is within the order's range. By tons, each call that loads or discharges moves from its least to its most.
-- By tons, if any split of any load keeps to the route's order, the reserve, the order, the holds, the calls' tons, the load line and every depth, then there's an offer, and it's at least that load. So no split carries more, and a voyage is refused only if no split fits.
+- By tons, no split that fits carries more than the offer, and a voyage is refused only if no split fits. A split fits if it loads before it discharges, and keeps to the reserve, the order, the holds, the calls' tons, the load line and every depth.
 - No other split of the offered load that fits has more cargo aboard at any point.
 
 The fuel:
@@ -71,38 +72,41 @@ The fuel:
 - Fuel is never below the reserve or above what the tanks hold, on any arrival or departure.
 - A leg is the straight line between its ports, to the nearest mile. Its burn is the least whole number of tons that covers those miles at the chosen speed, with the weather margin.
 - Each call takes exactly the fuel that its choice says. "Just enough" leaves her short only if her tanks were full. If it takes any fuel, she has none to spare at the next fuel stop, or the end.
-- Spare fuel is blamed where her weight limits the load, leaves it short or has no room for the leasts, and where she's refused for a depth that a load of one ton would pass without it. The choices that are blamed add up to all the spare fuel that's aboard there. Each is the starting fuel or an earlier fill, and is blamed for no more than it brought. Every fill between a blamed choice and that point is named too, since it would put the fuel back.
+- Any spare fuel is blamed where a depth or the load line sets the load, leaves it short or has no room for the leasts. At a port that's too shallow for any load, it's blamed only if a load of one ton would pass without it.
+- The blame adds up to all the spare fuel that's aboard there. It goes to the starting fuel or to fills that she has taken by then, each for no more than it brought. Every fill between a blamed choice and that point is named too, since it would put the fuel back.
 
 Fuel first:
 
 - Ticking it at any calls leaves the fuel on every arrival and departure as it was.
 - At a ticked call that loads or discharges, the cargo that she arrives with and the fuel that she leaves with are together within the depth and the load line.
-- A call that doesn't have it adds no limit to those of her arrival and departure. That the rest of the answer is as it was before is only tested, by the older examples and the model.
+- An unticked call limits her only as she arrives and as she leaves. That the rest of the answer is as it was before is only tested, by the older examples and the model.
 
-The entered figures:
+The entered figures, which are the ports' depths and waters, the closed holds and the stowage factors:
 
-- An offer keeps to the depth and water that are kept for each of its ports, the closed holds of its ship, and the stowage factor of its cargo.
+- An offer uses the figures that are kept for its own ports, ship and cargo.
 - Entering a figure changes that one and no other, and one that was never entered is the usual one.
-- Changing the route changes no figure. Applying a suggestion changes only the depth or the ship's holds that it names.
-- A voyage that was saved before figures were kept is converted with the same depths, waters, closed holds and stowage factor.
+- Changing the route changes no figure. A suggestion changes none either, except a depth or a ship's holds that it names.
+- A voyage that was saved by the page's first version keeps its figures. That the rest of it is kept is only tested.
 
 Refusals and advice:
 
-- A voyage is refused only for a fault that it has: no loading or no discharge, the two out of order, too much or too little fuel, every hold closed, a limit that leaves no room for one ton, a least over its most, leasts that break a limit by themselves, or a greatest load that falls short. An early discharge, a shortage of fuel or a fault in the leasts is named where it first happens. A shortfall has the largest need and the tightest limit, each with its exact tons. Which fault is named, of several kinds, is only tested.
-- Each limit in the ranking allows exactly the tons beside it, and the tightest comes first. A load that's within every row breaks no limit.
-- Each suggestion's voyage offers exactly the load that it says, which is more than the present one. The greatest comes first, and finding them never panics.
+- A voyage is refused only for a fault that it has: no loading or no discharge, the two out of order, too much or too little fuel, every hold closed, a limit that leaves no room for one ton, a least over its most, leasts that break a limit by themselves, or a greatest load that falls short. Which is named, if it has several kinds, is only tested.
+- An early discharge, a shortage of fuel or a fault in the leasts is named where it first happens. A shortfall names the largest least that has to be met and the tightest limit, each with its exact tons.
+- Each limit in the ranking allows exactly the tons beside it. The tightest of all is there, and comes first. That the looser ones are all there, each where it's tightest, is only tested.
+- Each suggestion's load is the exact offer for the voyage that it tried, and is more than the present one. The greatest comes first, and finding them never panics. That "Apply" gives you that same voyage is only tested.
 - A suggestion never changes the order, the work, share or tons of a call that loads or discharges, or any call's "Fuel first", and never goes back from tons to shares.
 
 **Where the proofs stop:**
 
-- They take the tables of ships, holds, ports and water as given.
-- They end at the figures. No claim says what the page writes or draws from those, or that a field changes the right part of the voyage.
-- Those on the entered figures, the blame, the ranking, the side view and how drafts compare cover calls that return. That those never panic is only tested.
+- They take the tables of ships, holds, ports and water as given, and treat a hull as a box that floats level.
+- They take it that she discharges before she refuels, unless the call has "Fuel first". If the barge comes first at an unticked call, she may be too deep.
+- They cover the calculation, and not the page around it. No claim says that what you type reaches the voyage or is saved, or that the page writes and draws the answer correctly.
+- The rules on entering a figure, the blame, the ranking, the side view's holds and how drafts compare hold whenever that code finishes. That it never panics is only tested.
 
 **Only tested.** A separate plain model sails generated voyages, which cover the whole range of every figure and reach each kind of offer and refusal that this fleet can get. A third of them have an order or calls' tons drawn too, and another third have "Fuel first" at some calls, most of those with terms as well. Besides the offer and its split, these are compared with it:
 
 - that the three refusals for an order or tons come after the others, and in their order;
-- that the ranking leaves out none of the looser limits, and has each once;
+- that the ranking has each of the looser limits once, where it's tightest;
 - that a suggestion makes just the change that it names, and that each kind of change that helps is there at its best;
 - whether a change costs any time at sea;
 - which calls play and are marked as fuel first, and what moves in each half;
