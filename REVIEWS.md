@@ -33,3 +33,48 @@ README.md gives each of these, so they aren't counted as bugs.
 - **Should the answer say so when "Fuel first" costs cargo at a call that gets 0 t?** In "A shallow river" by tons, set Tamsin Bay to 10.20 m and "Fill tanks", and Miller's Reach to 12 m. Ticking Tamsin Bay takes the offer from 34,687 t to 33,287 t. The reason reads "Leaving Tamsin Bay", and neither it, the sheet nor a suggestion mentions the tick. The load is right, and the ticket asks for no mark there. But the sheet then says that she discharges before she refuels at every call, and on those terms she could carry 1,400 t more than its "Greatest load".
 - **Should an unticked call warn that the barge mustn't come first?** In "A shallow river", choose "Fill tanks" at Miller's Reach. The offer stays 34,501 t, with just the 0.50 m clearance under her keel there. If the barge came first, 32,751 t would be the most. Only the sheet's small print gives the order.
 - **Should the ranking list a port that decides the split?** In "A shallow river" by tons, she reaches Miller's Reach with just her clearance, and its depth is why Tamsin Bay has to take 10,466 t. "What each limit allows" leaves Miller's Reach out, and lists the three ports that have over 2 m to spare.
+
+## 2027-01-08, a second review, at b64c965
+
+Two small bugs were found, in choosing a port by keyboard and in the suggested fuel stop. No offer was seen to be wrong for the voyage that the page held, and no saved work was lost. The code hasn't changed since the review above, so its bug and its questions still stand.
+
+### What was tried
+
+This looked where the review above didn't. Except for the model, all of it was on the built page, in Chromium.
+
+- About 2,600 drawn clicks and keys over the forms, the chart, the suggestions, the timeline, Undo and Redo. At 527 points the answer, the findings and the open form were compared with a freshly loaded tab. All agreed, and nothing panicked.
+- Back, with and without the browser's page cache; a restart of the browser; a frozen tab; storage that's full or blocked; and a save from the first version.
+- Reordering calls by drag, tap and keys; typing in the port menus; and arrow keys, the wheel and Ctrl+Z in a number's field.
+- Every moment of the five examples' side views, for the clearance, the reserve and the holds' total.
+- Ten ports with "Fuel first" and tons at each, in the print layout and at 18 widths from 320 to 1,920 pixels. At 320 the cards' numbers don't all fit their fields, and at 1,024 and 1,050 the sheet's calls scroll sideways.
+- A fuel stop on either leg of 5,760 three-port voyages, in a separate model.
+
+### Bug: typing a port's name in a call's menu can choose another port
+
+1. Open "Too much fuel", and then "Route".
+2. Tab to the last call's port menu, which says "Cape Lantern". Don't open it.
+3. Type `Tamsin` at an ordinary pace, and press Tab.
+
+**The right answer:** the call is at Tamsin Bay, and the offer is 52,817 t. A plain menu in the same browser chooses Tamsin Bay for those keys, and so does this one if it's opened first.
+
+**What it did:** the call went to Tamsin Bay, Amberly, Miller's Reach and then Saint Odile, where it stayed through a reload. The offer is 49,633 t, for Saint Odile. Each of the four is a step of Undo, so one Undo gives Miller's Reach and 24,215 t. The card does show the port that it ended at.
+
+In "A closed hold", typing `Saint Odile` or `Halfway` in the same menu gives Amberly. So does `Cape Lantern` in Halfway Rock's menu in "A shallow river". `Northwick`, `Miller` and `Port Sorrel` came out right.
+
+### Bug: a fuel stop that would lift the load isn't always suggested
+
+1. Open "Too much fuel", and then "Route".
+2. Change Cape Lantern to Redcliff, Halfway Rock to Cape Lantern, and Kestrel Sound to Halfway Rock.
+3. Set Cape Lantern to "Discharge" and "No fuel". The offer is 61,420 t.
+
+**The right answer:** "What would lift the load" lists a fuel stop that gains at least 169 t. README.md says that the suggestions are the best of each single change, "an added fuel stop" among them, and that each kind that helps is there at its best. Adding Saint Odile between Cape Lantern and Redcliff by hand, with "No cargo" and "Just enough", gives 61,589 t for 143 more miles.
+
+**What it did:** it lists no fuel stop, though it does list slowing down, at 121 t for 2.6 days, and a swap, at 12 t.
+
+It can also name a lesser stop. For Long Harvest with wheat, loading at Redcliff and Amberly with "Just enough" and discharging at Cape Lantern, it gives Kestrel Sound, at 309 t. Port Sorrel after Amberly gains 361 t. In the model, 326 of the 5,760 voyages missed a stop altogether, by up to 222 t, and 944 more got a lesser one.
+
+The tests expect each port to be tried only where its detour is least, so the owner may want just that. README.md doesn't say so.
+
+### For the owner to decide
+
+- **Should "Stop for fuel" be suggested where she'd take none?** In "Too much fuel", change Cape Lantern to Saint Odile. The page suggests "Stop for fuel at Tamsin Bay", for 287 t and 8.7 more days. Once that's applied, her fuel there is 1,803 → 1,803 t. The load is right, but the whole gain comes from burning 287 t of fuel on a detour of 2,712 miles, and the suggestion doesn't say so.
