@@ -1,6 +1,10 @@
 // What's typed counts just as it was meant, a key at a time.
+import json
 import test_tabs { BrowserTab, css, open_tab }
 import ./helpers { verdict }
+import ./rules/ports { Port }
+import ./rules/voyage { Refuel, Voyage, Work }
+import ./rules/water { Water }
 
 with test_tabs
 
@@ -40,4 +44,55 @@ test "typing a port's name in a closed menu chooses that port, as one step of Un
   tab.click("A closed hold")
   type_in_menu(tab, "Cape Lantern", "Saint Odile")
   expect ports_called(tab)[1] == "Saint Odile" and verdict(tab)[0] == "59,602 t"
+}
+
+fn saved(tab: BrowserTab) -> Voyage {
+  json.decode<Voyage>(tab.stored(:local, "voyage") else panic("nothing was saved"))
+}
+
+// Each entry is a menu on the first call's card, a name in it, and the voyage that it stands for.
+fn menu_choices(start: Voyage) -> List<(Text, Text, Voyage)> {
+  here = start.calls[0].port
+  var choices = List<(Text, Text, Voyage)>()
+  for port in Port.all {
+    var wanted = copy start
+    if start.calls.all(call => call.port != port) { wanted.calls[0].port = port }
+    choices.push(("Change {here.title}", port.title.replace("’", "'"), wanted))
+  }
+
+  for work in Work.all {
+    var wanted = copy start
+    wanted.calls[0].work = work
+    choices.push(("Cargo at {here.title}", work.label, wanted))
+  }
+
+  for refuel in Refuel.all {
+    var wanted = copy start
+    wanted.calls[0].refuel = refuel
+    choices.push(("Fuel at {here.title}", refuel.label, wanted))
+  }
+
+  for water in Water.all {
+    var wanted = copy start
+    wanted.figures.set_water(here, water)
+    choices.push(("Water at {here.title}", water.label, wanted))
+  }
+
+  choices
+}
+
+test "any name that's typed in any menu, open or closed, makes just that choice, in one step" {
+  set_time_limit(120s)
+  is_open = each(false, true)
+  tab = open_route(each("Too much fuel", "Light oats"))
+  start = saved(tab)
+  for (menu, name, wanted) in menu_choices(start) {
+    tab.focus(menu)
+    if is_open { tab.press("space") }
+    press_keys(tab, name)
+    tab.press("tab")
+    expect (name, saved(tab)) == (name, wanted)
+    if wanted != start { tab.click("Undo") }
+    expect saved(tab) == start
+  }
 }
