@@ -12,7 +12,7 @@ It's written in Stet, whose pages are experimental. It has been tried only in Ch
 ## Using it
 
 1. Start from an example along the top. Each shows a different way in which the load is limited.
-2. Choose the ship, holds, cargo and any order; the ports, with each one's depth, water, refueling and share or tons; and the speed and fuel reserve. A typed number counts once you press Enter or leave its field.
+2. Choose the ship, holds, cargo and any order; the ports, with each one's depth, water, refueling and share or tons; and the speed and fuel reserve. A typed number counts once you press Enter or leave its field. Typing a port's name in a call's menu, open or closed, chooses it as one step of Undo. As in any menu, the browser takes a pause of a second for the start of another name.
 3. Press **Sail the voyage**, or drag along the timeline, to watch her rise as fuel burns and sink in fresh water. The round window magnifies her draft marks. Where the drawing is small, as on a phone, the holds' tons and the depth limit are listed below it.
 4. Below the ship, see what each limit allows, apply a change that would lift the load, and print the preliminary voyage sheet.
 

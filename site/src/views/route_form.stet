@@ -12,11 +12,21 @@ import ./chart { Chart }
 import ./setting { Setting }
 
 pub view RouteForm() {
+  // Each port has a number for its card, and a call takes that along when its port is changed. If
+  // the card were drawn afresh, its menu would forget the first letters of a name being typed.
+  var cards = List.filled_by(Port.all.size, number => number)
   live unused = routing.unused_ports(desk.plan)
 
-  fn reorder(move: sortable.Move<Port>) {
+  fn card_of(call: Call) -> Int { @cards[Int(call.port)] }
+
+  fn change_port(call: Call, port: Port) {
+    change(call, it => it.port = port)
+    @cards.swap(Int(call.port), Int(port))
+  }
+
+  fn reorder(move: sortable.Move<Int>) {
     desk.change(
-      it => routing.rearrange(edit it, calls => move.apply(edit calls, call => call.port))
+      it => routing.rearrange(edit it, calls => move.apply(edit calls, call => card_of(call)))
     )
   }
 
@@ -24,14 +34,16 @@ pub view RouteForm() {
   <DivisionChoice/>
   <Sortable
     items={desk.plan.calls}
-    id={call => call.port}
+    id={call => card_of(call)}
     name={call => call.port.title}
     label="Calls"
     by_handle_only
     class="calls"
     on.move={reorder(value)}
   >
-    view row(call) { <CallCard call={call}/> }
+    view row(call) {
+      <CallCard call={call} on.port={change_port(call, value)}/>
+    }
   </Sortable>
   <menus.Menu disabled={@unused.is_empty()}>
     view label() { <Icon name={icons.plus}/> "Add a port" }
@@ -75,20 +87,14 @@ fn change(call: Call, make_change: fn(edit Call)) {
   desk.change(it => routing.change_call(edit it, call.port, make_change))
 }
 
-view CallCard(call: Call) {
-  // The card is drawn afresh for its new port, so the focus has to be put back.
-  fn move_to(port: Port) {
-    change(call, it => it.port = port)
-    Window.focus("port-{port.name}")
-  }
-
+view CallCard(call: Call, on.port: Port) {
   <div class="call">
     <div class="heading">
       <select
         id="port-{call.port.name}"
         aria-label="Change {call.port.title}"
         value={call.port}
-        on.change={move_to(value)}
+        on.change={on.port(value)}
       >
         for port in Port.all {
           <option

@@ -1,5 +1,5 @@
 import test_tabs { BrowserTab, css, open_tab, role }
-import ../helpers { enter, verdict }
+import ../helpers { enter, moves, verdict }
 
 with test_tabs
 
@@ -79,6 +79,20 @@ test "calls are put in another order by the keys" {
   tab.press("up")
   tab.press("space")
   expect verdict(tab) == ["27,548 t", "Depth at Miller’s Reach"]  // The leg after it burns 52 t.
+}
+
+test "a card whose port was changed takes entries for the new port, and can be moved" {
+  tab = open_route()
+  tab.click("By tons")
+  tab.type("Change Miller’s Reach", "Cape Lantern")
+  enter(tab, "At least at Cape Lantern", "7000")
+  enter(tab, "Depth at Cape Lantern", "14")
+  tab.press_in("Move Cape Lantern", "space")
+  for key in ["up", "space"] { tab.press(key) }
+
+  expect tab.texts(css("#call-table tbody tr:nth-child(3) > :is(:nth-child(1), :nth-child(6))"))
+    == ["Cape Lantern", "14.00 m salt"]
+  expect moves(tab)[2] == "−7,000 t"
 }
 
 test "a port that's too shallow for the empty ship has her aground" {
