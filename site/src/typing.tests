@@ -1,7 +1,7 @@
 // What's typed counts just as it was meant, a key at a time.
 import json
 import test_tabs { BrowserTab, css, open_tab }
-import ./helpers { verdict }
+import ./helpers { enter, open_by_tons, verdict }
 import ./rules/ports { Port }
 import ./rules/voyage { Refuel, Voyage, Work }
 import ./rules/water { Water }
@@ -95,4 +95,54 @@ test "any name that's typed in any menu, open or closed, makes just that choice,
     if wanted != start { tab.click("Undo") }
     expect saved(tab) == start
   }
+}
+
+// In its middle, a short field has its arrows or nothing.
+fn double_click_digits(tab: BrowserTab, field: Str) {
+  tab.point_at(field, 10.0, tab.bounding_box(field).height / 2.0)
+  tab.double_click(field)
+}
+
+// Enters a number, has a slip of the keys turned down, and then erases the number that's put back.
+fn erase_after_a_slip(tab: BrowserTab, field: Str, tons: Str) {
+  enter(tab, field, tons)
+  for key in ["end", "e", "tab"] { tab.press(key) }
+
+  expect tab.value(field) == tons
+  double_click_digits(tab, field)
+  tab.press("backspace")
+  expect tab.value(field) == ""
+}
+
+const most = "At most at Tamsin Bay"
+
+test "a most that's erased after a slip comes back if the next number is turned down" {
+  tab = open_by_tons()
+  erase_after_a_slip(tab, most, "8000")
+  expect verdict(tab)[0] == "35,600 t"
+  press_keys(tab, "700000")
+  tab.press("tab")
+  expect tab.value(most) == "8000" and tab.screen().contains("less than or equal to 100000")
+  tab.reload()
+  expect verdict(tab)[0] == "35,600 t"
+}
+
+test "a most that's erased after a slip is replaced in one step, by a number or by the blank" {
+  tab = open_by_tons()
+  for (typed, load) in [("7000", "34,600 t"), ("", "38,066 t")] {
+    erase_after_a_slip(tab, most, "8000")
+    press_keys(tab, typed)
+    tab.press("tab")
+    expect verdict(tab)[0] == load and tab.value(most) == typed
+    tab.click("Undo")
+    expect verdict(tab)[0] == "35,600 t" and tab.value(most) == "8000"
+  }
+}
+
+test "an order that's erased after a slip stands until Enter is pressed" {
+  tab = open_tab("/")
+  erase_after_a_slip(tab, "Order", "24000")
+  expect verdict(tab)[0] == "24,000 t"
+  tab.press("enter")
+  expect verdict(tab)[0] == "34,501 t"
 }
