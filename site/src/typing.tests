@@ -1,5 +1,6 @@
 // What's typed counts just as it was meant, a key at a time.
 import json
+import random { Rng }
 import test_tabs { BrowserTab, css, open_tab }
 import ./helpers { enter, open_by_tons, verdict }
 import ./rules/ports { Port }
@@ -145,4 +146,98 @@ test "an order that's erased after a slip stands until Enter is pressed" {
   expect verdict(tab)[0] == "24,000 t"
   tab.press("enter")
   expect verdict(tab)[0] == "34,501 t"
+}
+
+table Field | section: Str   | label: Str               | highest: Int | may_be_blank: Bool {
+  at_least  | "Route"        | "At least at Tamsin Bay" | 100_000      | true
+  at_most   | "Route"        | "At most at Tamsin Bay"  | 100_000      | true
+  order     | "Ship & cargo" | "Order"                  | 100_000      | true
+  reserve   | "Speed & fuel" | "Reserve"                | 2_500        | false
+}
+
+fn with_entry(take voyage: Voyage, field: Field, text: Str) -> Voyage {
+  match field {
+    :at_least => voyage.calls[2].at_least = text.to_int()
+    :at_most => voyage.calls[2].at_most = text.to_int()
+    :order => voyage.order = text.to_int()
+    :reserve => voyage.reserve = text.to_int() else panic("a reserve is never blank")
+  }
+
+  voyage
+}
+
+type Edit = digits | slip | backspace | erase | double_click_and_erase
+
+// Makes one drawn edit, both in the field and in `text`. Nothing follows an "e", as "1e3" is a
+// number.
+fn edit_field(tab: BrowserTab, field: Field, edit text: Text, edit rng: Rng) {
+  match Edit.all[rng.below(Edit.all.size)] {
+    :digits | :slip if text.has('e') => {}
+    :digits => {
+      digits = ["7", "12", "8000"][rng.below(3)]
+      press_keys(tab, digits)
+      text.add(digits)
+    }
+    :slip => {
+      tab.press("e")
+      text.add("e")
+    }
+    :backspace => {
+      tab.press("backspace")
+      text.truncate(max(0, text.size - 1))
+    }
+    :erase => {
+      for key in ["ctrl+a", "backspace"] { tab.press(key) }
+      text.clear()
+    }
+    :double_click_and_erase => {
+      double_click_digits(tab, field.label)
+      tab.press("backspace")
+      text.clear()
+    }
+  }
+}
+
+test "only Enter or leaving a field changes what's saved or Undo, and only for a good entry" {
+  set_time_limit(120s)
+  field = each(Field.all)
+  var rng = random.new(Int(field))
+  tab = open_by_tons()
+  tab.click(field.section)
+  enter(tab, field.label, "800")
+  start = saved(tab)
+
+  // These are the entries that have counted, and what the field holds now.
+  var entries: List<Text> = ["800"]
+  var text = "800"
+  for _ in 0..30 {
+    entered = copy entries[entries.size - 1]
+    tab.press_in(field.label, "end")
+    for _ in 0..rng.between(1, 4) {
+      edit_field(tab, field, edit text, edit rng)
+      expect saved(tab) == with_entry(start, field, entered)
+    }
+
+    is_good = if text.to_int() is some(number) {
+      number <= field.highest
+    } else {
+      text == "" and field.may_be_blank
+    }
+
+    if is_good and text != entered { entries.push(text) }
+    if rng.chance(0.4) {
+      tab.press("enter")
+    } else {
+      if rng.chance(0.5) { tab.press("tab") } else { tab.click(css("h1")) }
+      text = copy entries[entries.size - 1]
+      expect tab.value(field.label) == text
+    }
+
+    expect saved(tab) == with_entry(start, field, entries[entries.size - 1])
+  }
+
+  for entered in reverse entries {
+    expect saved(tab) == with_entry(start, field, entered)
+    tab.click("Undo")
+  }
 }
