@@ -12,7 +12,7 @@ It's written in Stet, whose pages are experimental. It has been tried only in Ch
 ## Using it
 
 1. Start from an example along the top. Each shows a different way in which the load is limited.
-2. Choose the ship, holds, cargo and any order; the ports, with each one's depth, water, refueling and share or tons; and the speed and fuel reserve. A typed number counts once you press Enter or leave its field. Typing a port's name in a call's menu, open or closed, chooses it as one step of Undo. As in any menu, the browser takes a pause of a second for the start of another name.
+2. Choose the ship, holds, cargo and any order; the ports, with each one's depth, water, refueling and share or tons; and the speed and fuel reserve. A typed number counts once you press Enter or leave its field, and so does a blank where one is allowed. One that's half typed or turned down never changes the voyage, what's saved, or Undo. Typing a port's name in a call's menu, open or closed, chooses it as one step of Undo. As in any menu, the browser takes a pause of a second for the start of another name.
 3. Press **Sail the voyage**, or drag along the timeline, to watch her rise as fuel burns and sink in fresh water. The round window magnifies her draft marks. Where the drawing is small, as on a phone, the holds' tons and the depth limit are listed below it.
 4. Below the ship, see what each limit allows, apply a change that would lift the load, and print the preliminary voyage sheet.
 
@@ -115,6 +115,8 @@ Refusals and advice:
 On the same voyages, giving up each blamed choice in turn has to lighten her by just its tons, and "Fuel first" must never lift the load. Undo and Redo are compared with a plain list, over one drawn series of changes. Drawn voyages also test that each blamed choice is named in the right words, that an older save opens with the same answer, and that no figure can wrap apart from its unit.
 
 An entered figure should change only when you change it, apply a suggestion that names it, open an example, or use Undo or Redo. That the page's controls keep to this is tested against a notebook, over three drawn sessions with reloads and a second tab.
+
+That a number or a blank counts only at Enter or on leaving, and only if it's good, is tested by a drawn session of keys in each of "At least", "At most", "Order" and "Reserve". Every name in a card's menus is typed a key at a time, with the menu open and closed.
 
 Worked examples test the rest: how evenly the holds are filled, editing the route, the other words and the drawings, and the page's fields, playback and saving, with another tab too.
 

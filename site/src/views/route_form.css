@@ -7,7 +7,7 @@
 label, .parts, .usual { font-size: 0.75rem; font-weight: 400; color: var(--muted-foreground) }
 label { display: flex; gap: 0.2rem; align-items: center; min-width: 0 }
 .name { flex: none; width: 2.2rem }
-label select, label [type=number], label .input { min-height: 1.85rem; height: 1.85rem; padding-block: 0; font-size: 0.8rem; color: var(--foreground) }
+label select, label :global([type=number]), label .input { min-height: 1.85rem; height: 1.85rem; padding-block: 0; font-size: 0.8rem; color: var(--foreground) }
 label select { flex: 1; min-width: 0; padding-inline: 0.25rem 0; appearance: auto; background-image: none }
 .bound .name { width: auto; white-space: nowrap }
 .bound .input { flex-grow: 1 }
@@ -22,6 +22,6 @@ label select { flex: 1; min-width: 0; padding-inline: 0.25rem 0; appearance: aut
   .parts { line-height: 2.25rem }
   .fuel-first { min-height: 2rem; margin-left: 0 }
   label { flex-direction: column; align-items: stretch; gap: 0 }
-  label select, label [type=number], label .input { flex: none; height: 2.25rem; font-size: 1rem }
-  label .input [type=number] { flex: 1 }
+  label select, label :global([type=number]), label .input { flex: none; height: 2.25rem; font-size: 1rem }
+  label .input :global([type=number]) { flex: 1 }
 }

@@ -10,6 +10,7 @@ import ../rules/water { Water }
 import ../words
 import ./chart { Chart }
 import ./setting { Setting }
+import ./tons_input { TonsInput }
 
 pub view RouteForm() {
   // Each port has a number for its card, and a call takes that along when its port is changed. If
@@ -231,14 +232,7 @@ view TonsField(name: Str, port: Port, tons: CargoTons?, on.change: CargoTons?) {
   <label class="bound">
     <span class="name">{name}</span>
     <span class="input">
-      <input
-        type="number"
-        aria-label="{name} at {port.title}"
-        min="1"
-        max="100000"
-        value={tons}
-        on.change={on.change(value)}
-      />
+      <TonsInput aria-label="{name} at {port.title}" tons={tons} on.change={on.change(value)}/>
       "t"
     </span>
   </label>

@@ -6,6 +6,7 @@ import ../rules/voyage { Voyage }
 import ../words
 import ./setting { Setting }
 import ./ship
+import ./tons_input { TonsInput }
 
 pub view ShipForm() {
   <fieldset>
@@ -103,12 +104,9 @@ view StowageField(cargo: Cargo) {
 
 view OrderFields() {
   <Setting name="Order" hint="Leave it blank for no order" unit="t">
-    <input
-      type="number"
+    <TonsInput
       aria-label="Order"
-      min="1"
-      max="100000"
-      value={desk.plan.order}
+      tons={desk.plan.order}
       on.change={desk.change(it => it.order = value)}
     />
   </Setting>
