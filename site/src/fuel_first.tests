@@ -183,7 +183,7 @@ test "a call that takes no fuel plays as if it weren't ticked" {
   expect marked(tab).is_empty()
 }
 
-test "a call that moves no cargo plays as if it weren't ticked" {
+test "a call that moves no cargo plays as if it weren't ticked, but the sheet marks its fuel" {
   tab = open_with_tamsin_bay_ticked()
   tab.click("By tons")
   order(tab, "20000")
@@ -193,15 +193,23 @@ test "a call that moves no cargo plays as if it weren't ticked" {
   }
 
   expect story(tab) == "She takes on 52 t of fuel, which lowers her 1 cm."
-  expect marked(tab).is_empty()
+  expect marked(tab).size == 1 and marked(tab)[0].starts_with("Tamsin Bay")
 }
 
-test "a call that gets 0 t can't make room for early fuel, and its limit is shown as she leaves" {
+test "a call that gets 0 t can't make room for early fuel, and the reason and the sheet say so" {
   tab = open_with_tamsin_bay_shallow()
   tab.click("By tons")
   expect verdict(tab) == ["33,287 t", "Depth at Tamsin Bay"] and moves(tab)[2] == "0 t"
   expect shown(tab) == ["Leaving Tamsin Bay", "9.70 m", "0.50 m", "33,287 t", "1,500 t"]
-  expect tab.texts(css(".reason"))[0].starts_with("Leaving Tamsin Bay with 33,287 t of cargo,")
+  expect tab.texts(css(".reason, .blame")) == [
+    "Refueling first at Tamsin Bay with 33,287 t of cargo, she draws 9.70 m in salt water. "
+      + "The port has 10.20 m, and 0.50 m must stay under her keel.",
+    "Filling the tanks at Tamsin Bay puts 1,348 t more fuel aboard than she needs at that point.",
+  ]
+  expect marked(tab)
+    == ["Tamsin Bay 1,855 0 t 100 → 1,500 t Fuel first 9.43 m → 9.70 m 10.20 m salt 0.50 m"]
+  tab.click("Fuel first at Tamsin Bay")
+  expect verdict(tab)[0] == "34,687 t" and marked(tab).is_empty()
 }
 
 test "the sheet marks just the call whose fuel comes first, and its small print says why" {
