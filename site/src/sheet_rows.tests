@@ -61,7 +61,7 @@ test "each call's row is the model's, and leaves the clearance under her keel" (
         draft: "{meters(draft_in)} → {meters(draft_out)}",
         depth: "{meters(depth.units)} {water.name}",
         under_keel: meters(depth.units - max(draft_halfway, max(draft_in, draft_out))),
-        is_fuel_first: call.is_fuel_first and after.fuel > before.fuel and handled > 0,
+        is_fuel_first: call.is_fuel_first and after.fuel > before.fuel and call.work != :no_cargo,
         is_limit: match made.cause {
           :term(:order) => false
           :term(:loading_ports) => call.work == :load
@@ -71,6 +71,16 @@ test "each call's row is the model's, and leaves the clearance under her keel" (
         },
       }
     }
+  }
+}
+
+test "the sheet's load is the greatest, if fuel comes first just where it's marked" (seed: u32) {
+  for planned in samples.voyages(seed) {
+    :offered(made) = offer.fit(planned) else continue
+    var as_read = copy planned
+    for at, row in calls(planned, made) { as_read.calls[at].is_fuel_first = row.is_fuel_first }
+
+    expect made.load == model.greatest_load(as_read)
   }
 }
 

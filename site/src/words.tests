@@ -111,7 +111,7 @@ test "a limit of weight is explained where the model meets it, with none to spar
     (depth, water) = (planned.figures.depth(call.port), planned.figures.water(call.port))
     doing = match index % 3 {
       0 => "Arriving at"
-      1 if model.has_two_halves(log, index / 3) => "Refueling first at"
+      1 if call.work == :discharge => "Refueling first at"
       else => "Leaving"
     }
 
@@ -129,6 +129,19 @@ test "a limit of weight is explained where the model meets it, with none to spar
         == "{place} with {tons(aboard.cargo)} of cargo, she draws "
           + "{depth - planned.clearance}\u{a0}m in {water.name} water. The port has "
           + "{depth}\u{a0}m, and {planned.clearance}\u{a0}m must stay under her keel.{mosts}"
+    }
+  }
+}
+
+test "if unticking the call that limits her would lift the load, the reason says so" (seed: u32) {
+  for planned in samples.voyages(seed) {
+    :offered(made) = offer.fit(planned) else continue
+    at = made.cause.stage()?.call() else continue
+    var unticked = copy planned
+    unticked.calls[at].is_fuel_first = false
+    if model.greatest_load(unticked) > made.load {
+      expect limit_reason(planned, made)
+        .starts_with("Refueling first at {planned.calls[at].port.title}")
     }
   }
 }
