@@ -43,7 +43,8 @@ The voyage is kept in the browser, with all those figures, the order and the cal
 - **It can lower the offer.** Halfway through the call she has the cargo that she arrived with and the fuel that she'll leave with. At a discharge that's her deepest, so the depth and the load line apply then too, in the offer, the split, the refusals, the ranking and the blame. A limit that's met there is put as "Refueling first at" the port.
 - The side view gives the first half of the call to the fuel and the second to the cargo. The port's button and "To limit" go to halfway if that's where she's deepest or meets her limit. The steps still go from arrival to departure.
 - The sheet marks that call's fuel, and its "Under keel" is the least of the whole call, which may be at halfway.
-- If she takes no fuel there, or moves no cargo, the call plays and reads as if it were off. A call that gets 0 t can still lower the offer, since she couldn't discharge there to make room for the fuel. That limit is shown as she leaves.
+- If she takes no fuel there, the call plays and reads as if it were off.
+- A call that gets 0 t plays as if it were off, but if it takes fuel the sheet still marks it. At a discharging call that can lower the offer, since she couldn't discharge there to make room for the fuel. The limit is then put as "Refueling first at" the port, and the side view shows it as she leaves.
 - A voyage that has it off at every call gets the same answer as before there was such a choice.
 
 ## The rules, and how they're checked
@@ -112,7 +113,7 @@ Refusals and advice:
 - which calls play and are marked as fuel first, and what moves in each half;
 - the figures of the speed table and the sheet, those of the side view at each call, at halfway and at the limit, and the words for a depth, the load line, a shortfall or a port that's too shallow.
 
-On the same voyages, giving up each blamed choice in turn has to lighten her by just its tons, and "Fuel first" must never lift the load. Undo and Redo are compared with a plain list, over one drawn series of changes. Drawn voyages also test that each blamed choice is named in the right words, that an older save opens with the same answer, and that no figure can wrap apart from its unit.
+On the same voyages, giving up each blamed choice in turn has to lighten her by just its tons, and "Fuel first" must never lift the load. The sheet's load has to be the greatest if the fuel comes first at just the calls that it marks, and the reason has to name the early fuel if unticking the call that limits her would lift the load. Undo and Redo are compared with a plain list, over one drawn series of changes. Drawn voyages also test that each blamed choice is named in the right words, that an older save opens with the same answer, and that no figure can wrap apart from its unit.
 
 An entered figure should change only when you change it, apply a suggestion that names it, open an example, or use Undo or Redo. That the page's controls keep to this is tested against a notebook, over three drawn sessions with reloads and a second tab.
 

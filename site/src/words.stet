@@ -50,7 +50,7 @@ fn holds_title(voyage: Voyage) -> Text {
 
 // Why one more ton can't be promised.
 pub fn limit_reason(voyage: Voyage, offer: Offer) -> Text {
-  stage = offer.limiting_stage()
+  stage = stage_to_name(voyage, offer)
   reason: Text = match offer.cause {
     :term(:order) => "The order is for {order_range(voyage) else panic("it limits the load")}."
     :term(:loading_ports) => their_mosts(voyage.calls.filter(call => call.work == :load))
@@ -61,6 +61,13 @@ pub fn limit_reason(voyage: Voyage, offer: Offer) -> Text {
   }
 
   reason + mosts_ashore(voyage, offer.cause)
+}
+
+// Fuel that comes before a discharge can cost cargo even if the call gets 0 t, so it's named
+// although the side view shows her leaving.
+fn stage_to_name(voyage: Voyage, offer: Offer) -> Stage {
+  shown = offer.limiting_stage()
+  if voyage.calls[shown.call()].work == :discharge { offer.cause.stage() else shown } else { shown }
 }
 
 // Names the ports whose mosts help a depth or the load line to set the load, if there are any.

@@ -146,6 +146,21 @@ test "if unticking the call that limits her would lift the load, the reason says
   }
 }
 
+test "early fuel at a loading call that gets 0 t costs nothing, so the limit is as she leaves" {
+  var planned = samples.wheat_voyage([
+    Call(:port_sorrel, :load, refuel: :just_enough, share: 100),
+    Call { ..Call(:redcliff, :load, refuel: :fill_tanks, share: 1), is_fuel_first: true },
+    Call(:kestrel_sound, :load, share: 10),
+    Call(:cape_lantern, :discharge),
+  ])
+
+  // At 3.21 m she displaces 11,326 t, of which 9,800 t is her own and 1,500 t is fuel.
+  planned.figures.set_depth(:redcliff, 3.71)
+  made = offer_for(planned)
+  expect made.cause == :depth(Stage.opening(1)) and made.handled[1].loaded == 0
+  expect limit_reason(planned, made).starts_with("Leaving Redcliff with 26\u{a0}t of cargo,")
+}
+
 test "a shortfall is put with both its figures, and names each port whose most counts" (seed: u32) {
   for planned in samples.voyages(seed) {
     :refused(:falls_short(need, limit)) = offer.fit(planned) else continue

@@ -50,10 +50,14 @@ pub fn Offer.limiting_stage(self) -> Stage {
   if is_hidden { Stage.leaving(stage.call()) } else { stage }
 }
 
-// Whether she really takes fuel at this call, and really moves cargo after it.
+// Whether she really takes fuel at this call before her hatches are opened.
+pub fn Offer.has_early_fuel(self, call: Int) -> Bool {
+  @at(Stage.opening(call)).fuel > @at(Stage.arriving(call)).fuel
+}
+
+// Whether she really moves cargo after that, too.
 pub fn Offer.has_fuel_then_cargo(self, call: Int) -> Bool {
-  opening = @at(Stage.opening(call))
-  opening.fuel > @at(Stage.arriving(call)).fuel and opening.cargo != @at(Stage.leaving(call)).cargo
+  @has_early_fuel(call) and @at(Stage.opening(call)).cargo != @at(Stage.leaving(call)).cargo
 }
 
 pub fn Offer.at(self, stage: Stage) -> read Condition { @conditions[stage.index] }
