@@ -1,4 +1,4 @@
-import test_tabs { css, open_tab }
+import test_tabs { BrowserTab, css, open_tab, role }
 import ../helpers { enter, moves, open_by_tons, verdict }
 import ../rules/model
 import ../rules/ports { Port }
@@ -64,6 +64,45 @@ test "a short detour isn't said to cost no time" {
   // That's 3,772 miles and not 3,760, which takes nearly an hour longer.
   expect tab.texts(css(".suggestions li > span"))
     .has("Stop for fuel at Halfway Rock Under 0.1 more days at sea")
+}
+
+fn fuel_stops(tab: BrowserTab) -> List<Text> {
+  tab.texts(css(".suggestions li", showing: "Stop for fuel"))
+}
+
+test "a fuel stop is found on a leg where its port is further out of the way" {
+  tab = open_tab("/")
+  for button in ["Too much fuel", "Route"] { tab.click(button) }
+  tab.type("Change Cape Lantern", "Redcliff")
+  tab.type("Change Halfway Rock", "Cape Lantern")
+  tab.type("Change Kestrel Sound", "Halfway Rock")
+  tab.type("Cargo at Cape Lantern", "Discharge")
+  tab.type("Fuel at Cape Lantern", "No fuel")
+  expect verdict(tab)[0] == "61,420 t"
+
+  // That's 143 more miles.
+  expect fuel_stops(tab)
+    == ["Stop for fuel at Saint Odile after Cape Lantern 0.5 more days at sea +169 t Apply"]
+  tab.click("Apply: Stop for fuel at Saint Odile after Cape Lantern")
+  expect verdict(tab)[0] == "61,589 t"
+  expect tab.texts(css("#call-table tbody tr > :first-child"))
+    == ["Halfway Rock", "Cape Lantern", "Saint Odile", "Redcliff"]
+  expect tab.texts(css("#call-table tbody tr > :nth-child(4)"))[2] == "100 → 285 t"
+}
+
+test "the fuel stop that gains most is named, whichever leg it's on" {
+  tab = open_tab("/")
+  for button in ["A closed hold", "Wheat", "Use hold 4", "Route", "Add a port"] {
+    tab.click(button)
+  }
+
+  tab.click(role(:menuitem, "Amberly"))
+  tab.press_in("Move Amberly", "space")
+  for key in ["down", "space"] { tab.press(key) }
+
+  expect verdict(tab)[0] == "46,850 t"
+  expect fuel_stops(tab)
+    == ["Stop for fuel at Port Sorrel after Amberly 1.7 more days at sea +361 t Apply"]
 }
 
 test "a change is said to cost no time just when it doesn't" (seed: u32) {
