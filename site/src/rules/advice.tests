@@ -112,3 +112,31 @@ test "each kind of change that helps is suggested once, at its best and shortest
     expect suggested.size == helpful
   }
 }
+
+// The load wins, and then the shorter voyage. A later leg or port has to do better to be taken.
+fn best_fuel_stop(voyage: Voyage) -> Voyage? {
+  var best: Voyage? = none
+  var to_beat = (offer.fit(voyage).load() else 0, 0)
+  for at in 1..voyage.calls.size {
+    for port in Port.all {
+      if voyage.calls.any(call => call.port == port) { continue }
+      var calls: List<Call> = copy voyage.calls
+      calls.insert(at, Call(port, :no_cargo, refuel: :just_enough))
+      tried = Voyage { ..voyage, calls }
+      score = (offer.fit(tried).load() else 0, -model.miles(tried))
+      if score > to_beat { (best, to_beat) = (some(tried), score) }
+    }
+  }
+
+  best
+}
+
+fn suggested_fuel_stop(voyage: Voyage) -> Voyage? {
+  suggest(voyage).first_where(it => it.voyage.calls.size > voyage.calls.size)?.voyage
+}
+
+test "the suggested fuel stop is the best of every unused port on every leg" (seed: u32) {
+  for planned in samples.voyages(seed, count: 10) {
+    expect suggested_fuel_stop(planned) == best_fuel_stop(planned)
+  }
+}
