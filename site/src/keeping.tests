@@ -74,7 +74,7 @@ test "a fuel stop isn't suggested at a port that was said to be too shallow" {
   tab.click("Remove Halfway Rock")
   expect verdict(tab)[0] == "37,956 t"
   expect tab.texts(css(".suggestions li", showing: "Stop for fuel"))
-    == ["Stop for fuel at Saint Odile 0.6 more days at sea +125 t Apply"]
+    == ["Stop for fuel at Saint Odile after Port Sorrel 0.6 more days at sea +125 t Apply"]
   add_port(tab, "Halfway Rock")
   expect tab.value("Depth at Halfway Rock") == "9.50" and verdict(tab)[0] == "30,943 t"
 }

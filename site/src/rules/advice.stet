@@ -10,7 +10,7 @@ import ./voyage { Call, FuelTons, Knots, Refuel, Voyage }
 
 pub type Change =
   | refuel(Port, Refuel)
-  | stop_for_fuel(Port)
+  | stop_for_fuel(port: Port, after: Port)
   | start_with(FuelTons)
   | slow_to(Knots)
   | open_holds(Vessel)
@@ -51,7 +51,7 @@ fn candidates(voyage: Voyage) -> List<List<Change>> {
   working = calls.filter(call => call.work != :no_cargo)
   [
     calls.flat_map(call => Refuel.all.map(choice => Change.refuel(call.port, choice))),
-    routing.unused_ports(voyage).map(port => Change.stop_for_fuel(port)),
+    fuel_stops(voyage),
     [:start_with(voyage.reserve), :start_with(voyage.vessel.tank_tons)],
     [:slow_to(Knots.of(voyage.knots - 2.0) else 9.0)],
     [:open_holds(voyage.vessel)],
@@ -66,6 +66,14 @@ fn candidates(voyage: Voyage) -> List<List<Change>> {
     Vessel.all.map(vessel => Change.use_vessel(vessel)),
     [:divide_by_tons],
   ]
+}
+
+// Every unused port on every leg. The first wins a tie, so they go by leg, and then as in the menu.
+fn fuel_stops(voyage: Voyage) -> List<Change> {
+  unused = routing.unused_ports(voyage)
+  voyage.calls[..voyage.calls.size - 1].flat_map(
+    call => unused.map(port => Change.stop_for_fuel(port, call.port))
+  )
 }
 
 fn try_change(take voyage: Voyage, change: Change) -> Suggestion? {
@@ -129,7 +137,7 @@ pub fn apply(edit voyage: Voyage, change: Change) {
 
   match change {
     :refuel(port, choice) => routing.change_call(edit voyage, port, call => call.refuel = choice)
-    :stop_for_fuel(port) => routing.add_fuel_stop(edit voyage, port)
+    :stop_for_fuel(port, after) => routing.add_fuel_stop(edit voyage, port, after)
     :start_with(tons) => voyage.starting_fuel = tons
     :slow_to(knots) => voyage.knots = knots
     :open_holds(vessel) => voyage.figures.set_closed_holds(vessel, [])

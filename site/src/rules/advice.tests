@@ -35,7 +35,8 @@ fn changed(take voyage: Voyage, change: Change) -> Voyage {
   var calls: List<Call> = copy voyage.calls
   match change {
     :refuel(port, choice) => calls[place_of(port, ports)].refuel = choice
-    :stop_for_fuel(port) => return with_fuel_stop(voyage, port)
+    :stop_for_fuel(port, after) =>
+      calls.insert(place_of(after, ports) + 1, Call(port, :no_cargo, refuel: :just_enough))
     :start_with(tons) => voyage.starting_fuel = tons
     :slow_to(knots) => voyage.knots = knots
     :open_holds(vessel) => voyage.figures.set_closed_holds(vessel, [])
@@ -52,21 +53,16 @@ fn place_of(port: Port, ports: [Port]) -> Int {
   ports.find(port) else panic("she doesn't call there")
 }
 
-fn with_fuel_stop(voyage: Voyage, port: Port) -> Voyage {
-  var tried = List<Voyage>()
-  for at in 1..voyage.calls.size {
-    var calls: List<Call> = copy voyage.calls
-    calls.insert(at, Call(port, :no_cargo, refuel: :just_enough))
-    tried.push(Voyage { ..voyage, calls })
-  }
-
-  tried.min_by(it => it.miles()) else panic("a route has a leg")
-}
-
 // Each kind of change that README.md says is tried.
 fn kinds_of_change(voyage: Voyage) -> List<List<Change>> {
+  unused = Port.all.filter(port => voyage.calls.all(call => call.port != port))
   var refuels = List<Change>(), depths = List<Change>(), swaps = List<Change>()
+  var stops = List<Change>()
   for at, call in voyage.calls {
+    if at > 0 {
+      for port in unused { stops.push(:stop_for_fuel(port, voyage.calls[at - 1].port)) }
+    }
+
     for choice in Refuel.all { refuels.push(:refuel(call.port, choice)) }
     depth = voyage.figures.depth(call.port)
     if depth <= 24.70 { depths.push(:deepen(call.port, depth + 0.30)) }
@@ -74,12 +70,11 @@ fn kinds_of_change(voyage: Voyage) -> List<List<Change>> {
     if call.work != :no_cargo { swaps.push(:swap(call.port, next.port)) }
   }
 
-  unused = Port.all.filter(port => voyage.calls.all(call => call.port != port))
   [
     refuels,
     depths,
     swaps,
-    unused.map(port => Change.stop_for_fuel(port)),
+    stops,
     Vessel.all.filter(vessel => vessel != voyage.vessel).map(vessel => Change.use_vessel(vessel)),
     [:start_with(voyage.reserve), :start_with(voyage.vessel.tank_tons)],
     [:slow_to(if voyage.knots < 11.0 { 9.0 } else { voyage.knots - 2.0 })],
@@ -139,4 +134,18 @@ test "the suggested fuel stop is the best of every unused port on every leg" (se
   for planned in samples.voyages(seed, count: 10) {
     expect suggested_fuel_stop(planned) == best_fuel_stop(planned)
   }
+}
+
+// Two stops that are equally long hardly ever come up in the drawn voyages.
+test "stops are tried leg by leg, and then in the menu's order, since the first wins a tie" {
+  stops = fuel_stops(Example.full_tanks.voyage())
+  expect stops.size == 14
+  expect stops[..2] == [
+    Change.stop_for_fuel(:amberly, :kestrel_sound),
+    :stop_for_fuel(:port_sorrel, :kestrel_sound),
+  ]
+  expect stops[6..8] == [
+    Change.stop_for_fuel(:millers_reach, :kestrel_sound),
+    :stop_for_fuel(:amberly, :halfway_rock),
+  ]
 }

@@ -36,21 +36,21 @@ pub fn remove(edit voyage: Voyage, port: Port) {
 pub fn add(edit voyage: Voyage, port: Port) {
   claim identical(voyage, Voyage { ..old voyage, calls: voyage.calls })
 
-  at = best_place(voyage.calls, port, from: 0, to: voyage.calls.size)
+  at = best_place(voyage.calls, port)
   work = likely_work(voyage.calls, port, at)
   call = Call(port, work, refuel: if work == :discharge { :no_fuel } else { :just_enough })
   rearrange(edit voyage, calls => calls.insert(at, call))
 }
 
-// Adds a call for fuel alone, somewhere between the first port and the last.
-pub fn add_fuel_stop(edit voyage: Voyage, port: Port) {
-  at = best_place(voyage.calls, port, from: 1, to: voyage.calls.size - 1)
-  rearrange(edit voyage, calls => calls.insert(at, Call(port, :no_cargo, refuel: :just_enough)))
+// Adds a call for fuel alone, straight after another.
+pub fn add_fuel_stop(edit voyage: Voyage, port: Port, after: Port) {
+  at = voyage.calls.find_where(call => call.port == after) else return
+  rearrange(edit voyage, calls => calls.insert(at + 1, Call(port, :no_cargo, refuel: :just_enough)))
 }
 
-fn best_place(calls: [Call], port: Port, from: Int, to: Int) -> Int {
-  var best = from
-  for at in from..=to {
+fn best_place(calls: [Call], port: Port) -> Int {
+  var best = 0
+  for at in 0..=calls.size {
     if detour(calls, port, at) < detour(calls, port, best) { best = at }
   }
 

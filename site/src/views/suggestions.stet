@@ -58,7 +58,7 @@ fn title(change: Change) -> Text {
     :refuel(port, :no_fuel) => "Take no fuel at {port.title}"
     :refuel(port, :just_enough) => "Take just enough fuel at {port.title}"
     :refuel(port, :fill_tanks) => "Fill the tanks at {port.title}"
-    :stop_for_fuel(port) => "Stop for fuel at {port.title}"
+    :stop_for_fuel(port, after) => "Stop for fuel at {port.title} after {after.title}"
     :start_with(tons) => "Start with {words.tons(tons)} of fuel"
     :slow_to(knots) => "Slow to {words.speed(knots)}"
     :open_holds(_) => "Use every hold"

@@ -63,7 +63,7 @@ test "a short detour isn't said to cost no time" {
 
   // That's 3,772 miles and not 3,760, which takes nearly an hour longer.
   expect tab.texts(css(".suggestions li > span"))
-    .has("Stop for fuel at Halfway Rock Under 0.1 more days at sea")
+    .has("Stop for fuel at Halfway Rock after Port Sorrel Under 0.1 more days at sea")
 }
 
 fn fuel_stops(tab: BrowserTab) -> List<Text> {
@@ -106,8 +106,8 @@ test "the fuel stop that gains most is named, whichever leg it's on" {
 }
 
 test "a change is said to cost no time just when it doesn't" (seed: u32) {
-  stops = Port.all.map(port => Change.stop_for_fuel(port))
   for planned in samples.voyages(seed) {
+    stops = Port.all.map(port => Change.stop_for_fuel(port, planned.calls[0].port))
     for change in stops + [Change.slow_to(9.0), :open_holds(planned.vessel)] {
       var other = copy planned
       advice.apply(edit other, change)
@@ -120,11 +120,11 @@ test "a change is said to cost no time just when it doesn't" (seed: u32) {
 }
 
 test title {
-  :refuel(:amberly, :no_fuel)    => "Take no fuel at Amberly"
-  :refuel(:amberly, :fill_tanks) => "Fill the tanks at Amberly"
-  :stop_for_fuel(:redcliff)      => "Stop for fuel at Redcliff"
-  :start_with(1_500)             => "Start with 1,500\u{a0}t of fuel"
-  :deepen(:amberly, 10.80)       => "Find 10.80\u{a0}m at Amberly"
-  :swap(:amberly, :redcliff)     => "Call at Redcliff before Amberly"
-  :use_vessel(:marigold)         => "Send Marigold instead"
+  :refuel(:amberly, :no_fuel)         => "Take no fuel at Amberly"
+  :refuel(:amberly, :fill_tanks)      => "Fill the tanks at Amberly"
+  :stop_for_fuel(:redcliff, :amberly) => "Stop for fuel at Redcliff after Amberly"
+  :start_with(1_500)                  => "Start with 1,500\u{a0}t of fuel"
+  :deepen(:amberly, 10.80)            => "Find 10.80\u{a0}m at Amberly"
+  :swap(:amberly, :redcliff)          => "Call at Redcliff before Amberly"
+  :use_vessel(:marigold)              => "Send Marigold instead"
 }
