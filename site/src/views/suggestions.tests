@@ -105,6 +105,18 @@ test "the fuel stop that gains most is named, whichever leg it's on" {
     == ["Stop for fuel at Port Sorrel after Amberly 1.7 more days at sea +361 t Apply"]
 }
 
+test "a detour that only burns fuel isn't suggested as a fuel stop" {
+  tab = open_tab("/")
+  for button in ["Too much fuel", "Route"] { tab.click(button) }
+  tab.type("Change Cape Lantern", "Saint Odile")
+  expect verdict(tab)[0] == "49,633 t" and fuel_stops(tab).is_empty()
+  expect tab.texts(css(".suggestions li"))
+    .has("Take no fuel at Halfway Rock No more time at sea +1,812 t Apply")
+  tab.click("An order in tons")
+  expect fuel_stops(tab)
+    == ["Stop for fuel at Port Sorrel after Amberly 3.7 more days at sea +43 t Apply"]
+}
+
 test "a change is said to cost no time just when it doesn't" (seed: u32) {
   for planned in samples.voyages(seed) {
     stops = Port.all.map(port => Change.stop_for_fuel(port, planned.calls[0].port))
