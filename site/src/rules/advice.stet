@@ -2,6 +2,7 @@
 // each change is made to a copy of the voyage, which is then fitted afresh.
 import ./cargoes { Cargo }
 import ./figures { Figures }
+import ./fuel
 import ./offer
 import ./ports { Depth, Port }
 import ./routing
@@ -29,6 +30,7 @@ pub fn suggest(voyage: Voyage) -> List<Suggestion> {
   claim every it in result { it.load > (offer.fit(voyage).load() else 0) }
   claim every it in result { alters_just(it.change, voyage.figures, it.voyage.figures) }
   claim every it in result { keeps_the_terms(voyage, it.voyage) }
+  claim every it in result { stops_only_for_fuel(it) }
   claim every at in 1..result.size { result[at - 1].load >= result[at].load }
 
   load = offer.fit(voyage).load() else 0
@@ -88,6 +90,15 @@ fn try_change(take voyage: Voyage, change: Change) -> Suggestion? {
 
 spec fn is_faithful(voyage: Voyage, it: Suggestion) -> Bool {
   alters_just(it.change, voyage.figures, it.voyage.figures) and keeps_the_terms(voyage, it.voyage)
+}
+
+// Whether she takes at least a ton at the stop that a suggestion adds, if it adds one.
+pub spec fn stops_only_for_fuel(it: Suggestion) -> Bool {
+  :stop_for_fuel(port, _) = it.change else return true
+  levels = fuel.plan(it.voyage)
+  any at, call in it.voyage.calls {
+    call.port == port and levels[at].departure - levels[at].arrival >= 1
+  }
 }
 
 // Whether the figure that a change names is now as it says, and every other is as it was.

@@ -60,7 +60,10 @@ fn kinds_of_change(voyage: Voyage) -> List<List<Change>> {
   var stops = List<Change>()
   for at, call in voyage.calls {
     if at > 0 {
-      for port in unused { stops.push(:stop_for_fuel(port, voyage.calls[at - 1].port)) }
+      for port in unused {
+        stop = Change.stop_for_fuel(port, voyage.calls[at - 1].port)
+        if model.takes_fuel(changed(voyage, stop), at) { stops.push(stop) }
+      }
     }
 
     for choice in Refuel.all { refuels.push(:refuel(call.port, choice)) }
@@ -119,7 +122,7 @@ fn best_fuel_stop(voyage: Voyage) -> Voyage? {
       calls.insert(at, Call(port, :no_cargo, refuel: :just_enough))
       tried = Voyage { ..voyage, calls }
       score = (offer.fit(tried).load() else 0, -model.miles(tried))
-      if score > to_beat { (best, to_beat) = (some(tried), score) }
+      if score > to_beat and model.takes_fuel(tried, at) { (best, to_beat) = (some(tried), score) }
     }
   }
 
@@ -130,7 +133,7 @@ fn suggested_fuel_stop(voyage: Voyage) -> Voyage? {
   suggest(voyage).first_where(it => it.voyage.calls.size > voyage.calls.size)?.voyage
 }
 
-test "the suggested fuel stop is the best of every unused port on every leg" (seed: u32) {
+test "the suggested fuel stop is the best that takes fuel, at any port on any leg" (seed: u32) {
   for planned in samples.voyages(seed, count: 10) {
     expect suggested_fuel_stop(planned) == best_fuel_stop(planned)
   }

@@ -75,6 +75,11 @@ pub fn sail_by_shares(voyage: Voyage, load: Int) -> List<Aboard>? {
   log
 }
 
+pub fn takes_fuel(voyage: Voyage, call: Int) -> Bool {
+  log = sail_by_shares(voyage, load: 0) else return false
+  log[3 * call + 2].fuel > log[3 * call].fuel
+}
+
 // Whether the log has her take fuel at this call, and then move cargo.
 pub fn has_two_halves(log: [Aboard], call: Int) -> Bool {
   (arriving, halfway, leaving) = (log[3 * call], log[3 * call + 1], log[3 * call + 2])
