@@ -95,6 +95,7 @@ Refusals and advice:
 - An early discharge, a shortage of fuel or a fault in the leasts is named where it first happens. A shortfall names the largest least that has to be met and the tightest limit, each with its exact tons.
 - Each limit in the ranking allows exactly the tons beside it. The tightest of all is there, and comes first. That the looser ones are all there, each where it's tightest, is only tested.
 - Each suggestion's load is the exact offer for the voyage that it tried, and is more than the present one. The greatest comes first, and finding them never panics. That "Apply" gives you that same voyage is only tested.
+- She takes at least a ton at a suggested fuel stop.
 - A suggestion never changes the order, the work, share or tons of a call that loads or discharges, or any call's "Fuel first", and never goes back from tons to shares.
 
 **Where the proofs stop:**
@@ -137,7 +138,7 @@ The printed layout and the colors were only looked at.
 - "Just enough" fuel reaches the next call that takes fuel, or the end, with the reserve, if the tanks can hold that much.
 - Spare fuel is what she has beyond that, or beyond the reserve as she arrives to refuel. It's taken to be the last fuel that came aboard, so several choices can share the blame, the latest first. A fill that took nothing is named last, with no tons. Shedding it may gain less cargo than its weight, if another limit is close.
 - The suggestions are the best of each of these single changes, and no search for the best voyage: another choice of fuel at one call, an added fuel stop, starting with the reserve or with full tanks, 2 knots slower, every hold of the present ship open, 0.30 m more at one port, two neighboring cargo calls swapped, another ship, and dividing by tons. If two of a kind give the same load, the shorter voyage wins.
-- An added fuel stop has "No cargo" and "Just enough". Every unused port is tried on every leg. The greatest load wins, then the shorter voyage, then the earlier leg, and then the port that's first in the menu. The suggestion names the call that it follows, and "Apply" puts it there.
+- An added fuel stop has "No cargo" and "Just enough". Every unused port is tried on every leg, and only the stops at which she takes at least a ton compete. The greatest load wins, then the shorter voyage, then the earlier leg, and then the port that's first in the menu. The suggestion names the call that it follows, and "Apply" puts it there.
 - Drafts and fuel are rounded up, and cargo is rounded down.
 
 ## The code

@@ -84,12 +84,23 @@ fn try_change(take voyage: Voyage, change: Change) -> Suggestion? {
   claim if result is some(it) { is_faithful(old voyage, it) }
 
   apply(edit voyage, change)
+
+  // A detour would lighten her by burning fuel, but no operator would make one just for that.
+  if change is :stop_for_fuel(port, _) and not takes_fuel_at(voyage, port) { return none }
   load = try offer.fit(voyage).load()
   Suggestion { change, voyage, load }
 }
 
+fn takes_fuel_at(voyage: Voyage, port: Port) -> Bool {
+  at = voyage.calls.find_where(call => call.port == port) else return false
+  tanks = fuel.plan(voyage)[at]
+  tanks.departure > tanks.arrival
+}
+
 spec fn is_faithful(voyage: Voyage, it: Suggestion) -> Bool {
-  alters_just(it.change, voyage.figures, it.voyage.figures) and keeps_the_terms(voyage, it.voyage)
+  alters_just(it.change, voyage.figures, it.voyage.figures)
+    and keeps_the_terms(voyage, it.voyage)
+    and stops_only_for_fuel(it)
 }
 
 // Whether she takes at least a ton at the stop that a suggestion adds, if it adds one.
