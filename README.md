@@ -95,7 +95,7 @@ Refusals and advice:
 - An early discharge, a shortage of fuel or a fault in the leasts is named where it first happens. A shortfall names the largest least that has to be met and the tightest limit, each with its exact tons.
 - Each limit in the ranking allows exactly the tons beside it. The tightest of all is there, and comes first. That the looser ones are all there, each where it's tightest, is only tested.
 - Each suggestion's load is the exact offer for the voyage that it tried, and is more than the present one. The greatest comes first, and finding them never panics. That "Apply" gives you that same voyage is only tested.
-- She takes at least a ton at a suggested fuel stop.
+- She takes at least a ton at a suggested fuel stop. If any one stop with "Just enough", at any unused port on any leg, takes fuel and lifts the load, a stop is suggested that gives at least as much. How ties are broken is only tested.
 - A suggestion never changes the order, the work, share or tons of a call that loads or discharges, or any call's "Fuel first", and never goes back from tons to shares.
 
 **Where the proofs stop:**
@@ -109,7 +109,7 @@ Refusals and advice:
 
 - that the three refusals for an order or tons come after the others, and in their order;
 - that the ranking has each of the looser limits once, where it's tightest;
-- that a suggestion makes just the change that it names, and that each kind of change that helps is there at its best;
+- that a suggestion makes just the change that it names, that each kind of change that helps is there at its best, and that a fuel stop takes fuel;
 - whether a change costs any time at sea;
 - which calls play and are marked as fuel first, and what moves in each half;
 - the figures of the speed table and the sheet, those of the side view at each call, at halfway and at the limit, and the words for a depth, the load line, a shortfall or a port that's too shallow.

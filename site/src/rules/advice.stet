@@ -32,22 +32,86 @@ pub fn suggest(voyage: Voyage) -> List<Suggestion> {
   claim every it in result { keeps_the_terms(voyage, it.voyage) }
   claim every it in result { stops_only_for_fuel(it) }
   claim every at in 1..result.size { result[at - 1].load >= result[at].load }
+  claim every stop: Change {
+    if is_fuel_stop(voyage, stop) {
+      if try_change(voyage, stop) returns some(made) {
+        made.load <= (offer.fit(voyage).load() else 0) or has_a_stop_as_good(result, made.load)
+      }
+    }
+  }
 
   load = offer.fit(voyage).load() else 0
   var found = List<Suggestion>()
-  for changes in candidates(voyage) {
+  kinds = candidates(voyage)
+  for done, changes in kinds {
     invariant every it in found { is_faithful(voyage, it) }
+
+    // The fuel stops are the second kind.
+    invariant every stop: Change {
+      if done > 1 and is_fuel_stop(voyage, stop) {
+        if try_change(voyage, stop) returns some(made) {
+          made.load <= load or has_a_stop_as_good(found, made.load)
+        }
+      }
+    }
 
     tried = changes.filter_map(change => try_change(voyage, change))
     best = tried.min_by(it => (-it.load, it.voyage.miles())) else continue
+    prove changes.has(best.change)
+    prove every it in tried { it.load <= best.load }
+    prove done != 1 or is_fuel_stop(voyage, best.change)
     if best.load > load { found.push(best) }
   }
 
   found.sorted_by(it => -it.load)
 }
 
+// Whether this is a stop at an unused port, on one of her legs.
+spec fn is_fuel_stop(voyage: Voyage, change: Change) -> Bool {
+  :stop_for_fuel(port, after) = change else return false
+  (every call in voyage.calls { call.port != port })
+    and any leg in 0..voyage.calls.size - 1 { voyage.calls[leg].port == after }
+}
+
+spec fn has_a_stop_as_good(suggested: [Suggestion], load: Int) -> Bool {
+  any it in suggested { it.change is :stop_for_fuel(_, _) and it.load >= load }
+}
+
+// The operator would lose cargo if a stop that takes fuel did better than the suggested one, or
+// helped when none was suggested. `other` is the voyage with any one stop put in by hand.
+pub proof fn no_fuel_stop_does_better(voyage: Voyage, port: Port, at: Size, other: Voyage) {
+  require 0 < at < voyage.calls.size and identical(other, Voyage { ..voyage, calls: other.calls })
+  require other.calls
+    == voyage.calls[..at] + [Call(port, :no_cargo, refuel: :just_enough)] + voyage.calls[at..]
+  require fuel.plan(other)[at].departure > fuel.plan(other)[at].arrival
+
+  spec load = offer.fit(other).load() else 0
+  claim load <= (offer.fit(voyage).load() else 0)
+    or any it in suggest(voyage) { it.change is :stop_for_fuel(_, _) and it.load >= load }
+
+  change = Change.stop_for_fuel(port, voyage.calls[at - 1].port)
+  prove other.calls[at].port == port
+  prove not routing.calls_at(voyage, port)
+  prove is_fuel_stop(voyage, change)
+  prove voyage.calls.find_where(call => call.port == voyage.calls[at - 1].port) == some(at - 1)
+  made = applied(voyage, change)
+  prove made.calls == other.calls
+  prove identical(made, other)
+  prove other.calls.find_where(call => call.port == port) == some(at)
+  prove takes_fuel_at(other, port)
+  prove (try_change(voyage, change)?.load else 0) == load
+  prove load <= (offer.fit(voyage).load() else 0) or has_a_stop_as_good(suggest(voyage), load)
+}
+
+spec fn applied(voyage: Voyage, change: Change) -> Voyage {
+  var changed = copy voyage
+  apply(edit changed, change)
+  changed
+}
+
 fn candidates(voyage: Voyage) -> List<List<Change>> {
   claim never panics
+  claim result.size > 1 and every stop: Change { result[1].has(stop) == is_fuel_stop(voyage, stop) }
 
   calls = voyage.calls
   working = calls.filter(call => call.work != :no_cargo)
@@ -72,10 +136,21 @@ fn candidates(voyage: Voyage) -> List<List<Change>> {
 
 // Every unused port on every leg. The first wins a tie, so they go by leg, and then as in the menu.
 fn fuel_stops(voyage: Voyage) -> List<Change> {
+  claim every stop: Change { result.has(stop) == is_fuel_stop(voyage, stop) }
+
   unused = routing.unused_ports(voyage)
-  voyage.calls[..voyage.calls.size - 1].flat_map(
-    call => unused.map(port => Change.stop_for_fuel(port, call.port))
-  )
+  legs = voyage.calls[..voyage.calls.size - 1]
+  stops = legs.flat_map(call => unused.map(port => Change.stop_for_fuel(port, call.port)))
+  prove every port: Port {
+    unused.has(port) == every call in voyage.calls { call.port != port }
+  }
+
+  prove every leg in 0..legs.size {
+    every port in unused { stops.has(:stop_for_fuel(port, voyage.calls[leg].port)) }
+  }
+
+  prove every stop in stops { is_fuel_stop(voyage, stop) }
+  stops
 }
 
 fn try_change(take voyage: Voyage, change: Change) -> Suggestion? {
