@@ -55,15 +55,31 @@ pub fn suggest(voyage: Voyage) -> List<Suggestion> {
       }
     }
 
-    tried = changes.filter_map(change => try_change(voyage, change))
-    best = tried.min_by(it => (-it.load, it.voyage.miles())) else continue
-    prove changes.has(best.change)
-    prove every it in tried { it.load <= best.load }
+    best = best_of(voyage, changes) else continue
     prove done != 1 or is_fuel_stop(voyage, best.change)
     if best.load > load { found.push(best) }
   }
 
   found.sorted_by(it => -it.load)
+}
+
+// The greatest load wins, then the shorter voyage, and then the change that comes first.
+fn best_of(voyage: Voyage, changes: [Change]) -> Suggestion? {
+  claim never panics
+  claim if result is some(best) {
+    changes.has(best.change)
+      and is_faithful(voyage, best)
+      and offer.fit(best.voyage).load() == best.load
+  }
+
+  claim every change in changes {
+    if try_change(voyage, change) returns some(made) {
+      result is some(best) and best.load >= made.load
+    }
+  }
+
+  tried = changes.filter_map(change => try_change(voyage, change))
+  tried.min_by(it => (-it.load, it.voyage.miles()))
 }
 
 // Whether this is a stop at an unused port, on one of her legs.
