@@ -109,7 +109,7 @@ Refusals and advice:
 
 - that the three refusals for an order or tons come after the others, and in their order;
 - that the ranking has each of the looser limits once, where it's tightest;
-- that a suggestion makes just the change that it names, that each kind of change that helps is there at its best, and that a fuel stop takes fuel;
+- that a suggestion makes just the change that it names, and that each kind of change that helps is there at its best and shortest;
 - whether a change costs any time at sea;
 - which calls play and are marked as fuel first, and what moves in each half;
 - the figures of the speed table and the sheet, those of the side view at each call, at halfway and at the limit, and the words for a depth, the load line, a shortfall or a port that's too shallow.
@@ -143,7 +143,7 @@ The printed layout and the colors were only looked at.
 
 ## The code
 
-site/src/rules has the calculation, with no vars or views. There limits.stet has the three stages at which each call weighs her, figures.stet keeps what was entered for each port, ship and cargo, and voyage_v1.stet converts an older save. terms.stet has the order and the ports' totals, parcels.stet adds up the calls' tons, and split.stet chooses the split by tons, which lightest.stet helps to prove. desk.stet holds the voyage, and playback.stet the moment that's on show. site/src/views draws them, each file with its styles beside it.
+site/src/rules has the calculation, with no vars or views. There limits.stet has the three stages at which each call weighs her, figures.stet keeps what was entered for each port, ship and cargo, and voyage_v1.stet converts an older save. terms.stet has the order and the ports' totals, parcels.stet adds up the calls' tons, and split.stet chooses the split by tons, which lightest.stet helps to prove. desk.stet holds the voyage, and playback.stet the moment that's on show. site/src/views draws them, each file with its styles beside it. A number's field that may be blank should work as tons_input.stet does, since a plain `on.change` can save a blank before it's entered.
 
 Of Stet's own parts, it uses the look, icons, tabs, menus, data_table, sortable and undo. These might have fitted, and were left:
 
