@@ -1,7 +1,7 @@
 import json
 import random
 import test_tabs { BrowserTab, css, open_tab, wait }
-import ./helpers { enter, verdict }
+import ./helpers { enter, saved_voyage, verdict }
 import ./rules/ports { Depth, Port }
 
 with test_tabs
@@ -56,7 +56,7 @@ test "a saved voyage that breaks the rules is set aside, and the page says so" {
 
 // What another tab would store, on entering this depth.
 fn stored_with(tab: BrowserTab, port: Port, depth: Depth) -> Text {
-  var theirs = json.decode<Voyage>(tab.stored(:local, "voyage") else panic("nothing was saved"))
+  var theirs = saved_voyage(tab)
   theirs.figures.set_depth(port, depth)
   json.encode(theirs)
 }

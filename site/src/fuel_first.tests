@@ -1,15 +1,8 @@
 // The fuel barge comes alongside before the hatches are opened.
 import test_tabs { BrowserTab, css, open_tab, wait }
-import ./helpers { enter, moves, order, verdict }
+import ./helpers { enter, moves, open_route, order, verdict }
 
 with test_tabs
-
-fn open_route(example: Str) -> BrowserTab {
-  tab = open_tab("/")
-  for button in [example, "Route"] { tab.click(button) }
-
-  tab
-}
 
 fn refuel_first(tab: BrowserTab, port: Str, choice: Str) {
   tab.type("Fuel at {port}", choice)

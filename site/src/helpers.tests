@@ -1,7 +1,22 @@
-import test_tabs { BrowserTab, css, open_tab }
+// The steps and readings that the page's tests share.
+import json
+import test_tabs { BrowserTab, css, open_tab, role }
+import ./rules/voyage { Voyage }
 
-// The load and the limit that sets it, or else the refusal.
-pub fn verdict(tab: BrowserTab) -> List<Text> { tab.texts(css(".load, .why h2, .refused .reason")) }
+// An example, with its route on show.
+pub fn open_route(example: Str) -> BrowserTab {
+  tab = open_tab("/")
+  for button in [example, "Route"] { tab.click(button) }
+
+  tab
+}
+
+// "A shallow river", divided by tons, with its route on show.
+pub fn open_by_tons() -> BrowserTab {
+  tab = open_route("A shallow river")
+  tab.click("By tons")
+  tab
+}
 
 pub fn enter(tab: BrowserTab, field: Str, text: Str) {
   tab.type(field, text)
@@ -14,15 +29,24 @@ pub fn order(tab: BrowserTab, tons: Str, more_or_less: Str = "0") {
   enter(tab, "More or less", more_or_less)
 }
 
+pub fn add_port(tab: BrowserTab, port: Str) {
+  tab.click("Add a port")
+  tab.click(role(:menuitem, port))
+}
+
+// The load and the limit that sets it, or else the refusal.
+pub fn verdict(tab: BrowserTab) -> List<Text> { tab.texts(css(".load, .why h2, .refused .reason")) }
+
+// The ports on the sheet, in the order of her calls.
+pub fn ports_called(tab: BrowserTab) -> List<Text> {
+  tab.texts(css("#call-table tbody tr > :first-child"))
+}
+
 // The cargo that the sheet has each call move.
 pub fn moves(tab: BrowserTab) -> List<Text> {
   tab.texts(css("#call-table tbody tr > :nth-child(3)"))
 }
 
-// "A shallow river", divided by tons, with its route on show.
-pub fn open_by_tons() -> BrowserTab {
-  tab = open_tab("/")
-  for button in ["A shallow river", "Route", "By tons"] { tab.click(button) }
-
-  tab
+pub fn saved_voyage(tab: BrowserTab) -> Voyage {
+  json.decode<Voyage>(tab.stored(:local, "voyage") else panic("nothing was saved"))
 }

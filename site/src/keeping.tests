@@ -1,27 +1,16 @@
 // The figures that were entered for a port, a ship or a cargo are still there when it comes back.
-import test_tabs { BrowserTab, css, open_blank_tab, open_tab, role, wait }
-import ./helpers { enter, verdict }
+import test_tabs { BrowserTab, css, open_blank_tab, open_tab, wait }
+import ./helpers { add_port, enter, open_route, verdict }
 import ./rules/voyage_v1
 
 with test_tabs
-
-fn open_route() -> BrowserTab {
-  tab = open_tab("/")
-  tab.click("Route")
-  tab
-}
-
-fn add_port(tab: BrowserTab, port: Str) {
-  tab.click("Add a port")
-  tab.click(role(:menuitem, port))
-}
 
 fn depth_and_water(tab: BrowserTab, port: Str) -> Text {
   "{tab.value("Depth at {port}")} {tab.value("Water at {port}")}"
 }
 
 test "Down and then Up in a port's menu keeps its depth" {
-  tab = open_route()
+  tab = open_route("A shallow river")
   enter(tab, "Depth at Tamsin Bay", "9.50")
   expect verdict(tab)[0] == "31,048 t"
   tab.press_in("Change Tamsin Bay", "down")
@@ -31,7 +20,7 @@ test "Down and then Up in a port's menu keeps its depth" {
 }
 
 test "a replaced port keeps its depth and water through a reload, and passes them to no other" {
-  tab = open_route()
+  tab = open_route("A shallow river")
   enter(tab, "Depth at Tamsin Bay", "9.50")
   tab.type("Water at Tamsin Bay", "Fresh")
   expect verdict(tab)[0] == "30,048 t"
@@ -47,7 +36,7 @@ test "a replaced port keeps its depth and water through a reload, and passes the
 }
 
 test "a removed port keeps the depth that an example gave it" {
-  tab = open_route()
+  tab = open_route("A shallow river")
   tab.click("Remove Miller’s Reach")
   add_port(tab, "Miller’s Reach")
   expect depth_and_water(tab, "Miller’s Reach") == "9.00 fresh"
@@ -68,7 +57,7 @@ test "a voyage that was saved in the first form has its figures kept too" {
 }
 
 test "a fuel stop isn't suggested at a port that was said to be too shallow" {
-  tab = open_route()
+  tab = open_route("A shallow river")
   tab.click("Remove Miller’s Reach")
   enter(tab, "Depth at Halfway Rock", "9.50")
   tab.click("Remove Halfway Rock")
@@ -80,7 +69,7 @@ test "a fuel stop isn't suggested at a port that was said to be too shallow" {
 }
 
 test "an example replaces the kept figures, and Undo brings them back" {
-  tab = open_route()
+  tab = open_route("A shallow river")
   enter(tab, "Depth at Tamsin Bay", "9.50")
   tab.type("Change Tamsin Bay", "Cape Lantern")
   tab.click("A shallow river")

@@ -1,8 +1,8 @@
 // An operator works the page at random, and notes each figure that they enter. The page has to
 // agree with that notebook after every step.
 import random { Rng }
-import test_tabs { BrowserTab, css, open_tab, role, wait }
-import ./helpers { enter }
+import test_tabs { BrowserTab, css, open_tab, wait }
+import ./helpers { add_port, enter }
 import ./rules/cargoes { Cargo, Hundredths }
 import ./rules/examples { Example }
 import ./rules/ports { Port }
@@ -28,7 +28,7 @@ fn notebook_of(example: Example) -> Notebook {
   notebook
 }
 
-fn ports_called(tab: BrowserTab) -> List<Port> {
+fn ports_on_chart(tab: BrowserTab) -> List<Port> {
   called = tab.texts(css(".chart .called text"))
   Port.all.filter(port => called.has(port.title))
 }
@@ -49,7 +49,7 @@ fn expect_agreement(tab: BrowserTab, section: Section, notebook: Notebook) {
   match section {
     :route => {
       screen = tab.screen()
-      for port in ports_called(tab) {
+      for port in ports_on_chart(tab) {
         for label in ["Depth at {port.title}", "Water at {port.title}"] {
           shown = screen.cut_text("<{label}: \"").1?.cut('"').0
           expect (label, shown) == (label, notebook.get(label))
@@ -91,7 +91,7 @@ fn edit_ship(tab: BrowserTab, edit notebook: Notebook, edit rng: Rng) {
 type RouteEdit = depth | water | replace_port | remove_port | add_from_menu | add_from_chart
 
 fn edit_route(tab: BrowserTab, edit notebook: Notebook, edit rng: Rng) {
-  called = ports_called(tab)
+  called = ports_on_chart(tab)
   port = called[rng.below(called.size)].title
 
   // Choosing among few ports makes each come back often.
@@ -110,10 +110,7 @@ fn edit_route(tab: BrowserTab, edit notebook: Notebook, edit rng: Rng) {
     }
     :replace_port => tab.type("Change {port}", other else return)
     :remove_port => if called.size > 2 { tab.click("Remove {port}") }
-    :add_from_menu => if other is some(title) {
-      tab.click("Add a port")
-      tab.click(role(:menuitem, title))
-    }
+    :add_from_menu => add_port(tab, other else return)
     :add_from_chart => tab.press_in("Add {other else return}", "enter")
   }
 }

@@ -1,20 +1,12 @@
 // What's typed counts just as it was meant, a key at a time.
-import json
 import random { Rng }
 import test_tabs { BrowserTab, css, open_tab }
-import ./helpers { enter, open_by_tons, verdict }
+import ./helpers { enter, open_by_tons, open_route, ports_called, saved_voyage, verdict }
 import ./rules/ports { Port }
 import ./rules/voyage { Refuel, Voyage, Work }
 import ./rules/water { Water }
 
 with test_tabs
-
-fn open_route(example: Str) -> BrowserTab {
-  tab = open_tab("/")
-  for button in [example, "Route"] { tab.click(button) }
-
-  tab
-}
 
 // Unlike `tab.type`, this adds to what's in a field, and doesn't pick a menu's option for it.
 fn press_keys(tab: BrowserTab, text: Str) {
@@ -29,10 +21,6 @@ fn type_in_menu(tab: BrowserTab, port: Str, name: Str) {
   tab.press("tab")
 }
 
-fn ports_called(tab: BrowserTab) -> List<Text> {
-  tab.texts(css("#call-table tbody tr > :first-child"))
-}
-
 test "typing a port's name in a closed menu chooses that port, as one step of Undo" {
   tab = open_route("Too much fuel")
   type_in_menu(tab, "Cape Lantern", "Tamsin")
@@ -45,10 +33,6 @@ test "typing a port's name in a closed menu chooses that port, as one step of Un
   tab.click("A closed hold")
   type_in_menu(tab, "Cape Lantern", "Saint Odile")
   expect ports_called(tab)[1] == "Saint Odile" and verdict(tab)[0] == "59,602 t"
-}
-
-fn saved(tab: BrowserTab) -> Voyage {
-  json.decode<Voyage>(tab.stored(:local, "voyage") else panic("nothing was saved"))
 }
 
 // Each entry is a menu on the first call's card, a name in it, and the voyage that it stands for.
@@ -86,15 +70,15 @@ test "any name that's typed in any menu, open or closed, makes just that choice,
   set_time_limit(120s)
   is_open = each(false, true)
   tab = open_route(each("Too much fuel", "Light oats"))
-  start = saved(tab)
+  start = saved_voyage(tab)
   for (menu, name, wanted) in menu_choices(start) {
     tab.focus(menu)
     if is_open { tab.press("space") }
     press_keys(tab, name)
     tab.press("tab")
-    expect (name, saved(tab)) == (name, wanted)
+    expect (name, saved_voyage(tab)) == (name, wanted)
     if wanted != start { tab.click("Undo") }
-    expect saved(tab) == start
+    expect saved_voyage(tab) == start
   }
 }
 
@@ -205,7 +189,7 @@ test "only Enter or leaving a field changes what's saved or Undo, and only for a
   tab = open_by_tons()
   tab.click(field.section)
   enter(tab, field.label, "800")
-  start = saved(tab)
+  start = saved_voyage(tab)
 
   // These are the entries that have counted, and what the field holds now.
   var entries: List<Text> = ["800"]
@@ -215,7 +199,7 @@ test "only Enter or leaving a field changes what's saved or Undo, and only for a
     tab.press_in(field.label, "end")
     for _ in 0..rng.between(1, 4) {
       edit_field(tab, field, edit text, edit rng)
-      expect saved(tab) == with_entry(start, field, entered)
+      expect saved_voyage(tab) == with_entry(start, field, entered)
     }
 
     is_good = if text.to_int() is some(number) {
@@ -233,11 +217,11 @@ test "only Enter or leaving a field changes what's saved or Undo, and only for a
       expect tab.value(field.label) == text
     }
 
-    expect saved(tab) == with_entry(start, field, entries[entries.size - 1])
+    expect saved_voyage(tab) == with_entry(start, field, entries[entries.size - 1])
   }
 
   for entered in reverse entries {
-    expect saved(tab) == with_entry(start, field, entered)
+    expect saved_voyage(tab) == with_entry(start, field, entered)
     tab.click("Undo")
   }
 }

@@ -1,11 +1,10 @@
 import test_tabs { css, open_tab }
+import ../helpers { open_route }
 
 with test_tabs
 
 test "a port that's pressed on the chart joins the course once" {
-  tab = open_tab("/")
-  tab.click("Light oats")
-  tab.click("Route")
+  tab = open_route("Light oats")
   for _ in 0..2 { tab.click(css(".chart text", text: "Halfway Rock")) }
   expect tab.attribute(css(".course"), "points") == "520,900 2350,1180 3300,420"
   tab.press_in("Add Tamsin Bay", "enter")

@@ -1,16 +1,10 @@
-import test_tabs { BrowserTab, css, open_tab, role }
-import ../helpers { enter, moves, verdict }
+import test_tabs { css }
+import ../helpers { add_port, enter, moves, open_route, verdict }
 
 with test_tabs
 
-fn open_route() -> BrowserTab {
-  tab = open_tab("/")
-  tab.click("Route")
-  tab
-}
-
 test "a port's depth, its water and the clearance each move its limit" {
-  tab = open_route()
+  tab = open_route("A shallow river")
   enter(tab, "Depth at Miller’s Reach", "9.2")
   expect verdict(tab)[0] == "35,751 t"  // Each centimeter is 50 t there, or 62.5 t of the load.
   enter(tab, "Keel clearance", "1.1")
@@ -20,7 +14,7 @@ test "a port's depth, its water and the clearance each move its limit" {
 }
 
 test "a card has its port's usual figures, until both are put back" {
-  tab = open_route()
+  tab = open_route("A shallow river")
   usual = css(".call:has(#port-tamsin_bay) .usual")
   expect tab.texts(css(".usual")) == ["Usually 8.00 m and fresh"]  // This is Miller’s Reach.
   enter(tab, "Depth at Tamsin Bay", "9.50")
@@ -35,14 +29,14 @@ test "a card has its port's usual figures, until both are put back" {
 }
 
 test "a click that ends the typing of a depth isn't lost as the usual figures appear" {
-  tab = open_route()
+  tab = open_route("A shallow river")
   tab.type("Depth at Tamsin Bay", "9.50")
   tab.click("Remove Miller’s Reach")
   expect tab.value("Depth at Tamsin Bay") == "9.50" and tab.count(css(".call")) == 3
 }
 
 test "discharging more before the river moves the limit to the load line" {
-  tab = open_route()
+  tab = open_route("A shallow river")
   enter(tab, "Share at Tamsin Bay", "80")
   expect tab.texts(css(".parts")) == ["of 160 parts", "of 160 parts"]
 
@@ -51,7 +45,7 @@ test "discharging more before the river moves the limit to the load line" {
 }
 
 test "a route with no fuel, or no loading, is refused in words" {
-  tab = open_route()
+  tab = open_route("A shallow river")
   tab.type("Fuel at Port Sorrel", "No fuel")
   expect verdict(tab)[1]
     == "She is 113 t of fuel short of reaching Halfway Rock with the 100 t reserve."
@@ -60,9 +54,8 @@ test "a route with no fuel, or no loading, is refused in words" {
 }
 
 test "ports are added, swapped and removed, down to two" {
-  tab = open_route()
-  tab.click("Add a port")
-  tab.click(role(:menuitem, "Amberly"))
+  tab = open_route("A shallow river")
+  add_port(tab, "Amberly")
   expect tab.value("Depth at Amberly") == "10.50"
   tab.type("Change Miller’s Reach", "Cape Lantern")
   expect tab.value("Depth at Cape Lantern") == "15.50"
@@ -74,7 +67,7 @@ test "ports are added, swapped and removed, down to two" {
 }
 
 test "calls are put in another order by the keys" {
-  tab = open_route()
+  tab = open_route("A shallow river")
   tab.press_in(css(".calls li:last-child button:not(.icon)"), "space")
   tab.press("up")
   tab.press("space")
@@ -82,7 +75,7 @@ test "calls are put in another order by the keys" {
 }
 
 test "a card whose port was changed takes entries for the new port, and can be moved" {
-  tab = open_route()
+  tab = open_route("A shallow river")
   tab.click("By tons")
   tab.type("Change Miller’s Reach", "Cape Lantern")
   enter(tab, "At least at Cape Lantern", "7000")
@@ -96,7 +89,7 @@ test "a card whose port was changed takes entries for the new port, and can be m
 }
 
 test "a port that's too shallow for the empty ship has her aground" {
-  tab = open_route()
+  tab = open_route("A shallow river")
   enter(tab, "Depth at Port Sorrel", "2")
 
   // She has 50 t of fuel to spare, but would be aground without it.
@@ -108,7 +101,7 @@ test "a port that's too shallow for the empty ship has her aground" {
 }
 
 test "a fill that leaves her too deep for a port is named in the refusal" {
-  tab = open_route()
+  tab = open_route("A shallow river")
   enter(tab, "Depth at Miller’s Reach", "3.7")
   expect verdict(tab)[0] == "1,376 t"
   tab.type("Fuel at Miller’s Reach", "Fill tanks")
@@ -120,7 +113,7 @@ test "a fill that leaves her too deep for a port is named in the refusal" {
 }
 
 test "the first port that discharges too early is named" {
-  tab = open_route()
+  tab = open_route("A shallow river")
   tab.type("Cargo at Halfway Rock", "Discharge")
   tab.type("Cargo at Miller’s Reach", "Load")
   expect verdict(tab)[1]
@@ -128,8 +121,7 @@ test "the first port that discharges too early is named" {
 }
 
 test "two fills share the blame, until each is given up" {
-  tab = open_route()
-  tab.click("Too much fuel")
+  tab = open_route("Too much fuel")
   tab.type("Fuel at Kestrel Sound", "Fill tanks")
   enter(tab, "Depth at Cape Lantern", "12")
 
@@ -151,7 +143,7 @@ test "two fills share the blame, until each is given up" {
 }
 
 test "a fill that took nothing is named last, after the choices that share the blame" {
-  tab = open_route()
+  tab = open_route("A shallow river")
   tab.click("Remove Miller’s Reach")
   for port in ["Port Sorrel", "Halfway Rock"] { tab.type("Fuel at {port}", "Fill tanks") }
   enter(tab, "Depth at Tamsin Bay", "10.00")
@@ -167,8 +159,7 @@ test "a fill that took nothing is named last, after the choices that share the b
 }
 
 test "a call's least and most are each named on one line, beside a field with room for them" {
-  tab = open_route()
-  tab.click("An order in tons")
+  tab = open_route("An order in tons")
   enter(tab, "At least at Amberly", "100000")
   for width in [390, 1_024, 1_400] {
     tab.resize(width, 900)

@@ -1,5 +1,5 @@
-import test_tabs { BrowserTab, css, open_tab, role }
-import ../helpers { enter, moves, open_by_tons, verdict }
+import test_tabs { BrowserTab, css, open_tab }
+import ../helpers { add_port, enter, moves, open_by_tons, open_route, ports_called, verdict }
 import ../rules/model
 import ../rules/ports { Port }
 import ../rules/samples
@@ -71,8 +71,7 @@ fn fuel_stops(tab: BrowserTab) -> List<Text> {
 }
 
 test "a fuel stop is found on a leg where its port is further out of the way" {
-  tab = open_tab("/")
-  for button in ["Too much fuel", "Route"] { tab.click(button) }
+  tab = open_route("Too much fuel")
   tab.type("Change Cape Lantern", "Redcliff")
   tab.type("Change Halfway Rock", "Cape Lantern")
   tab.type("Change Kestrel Sound", "Halfway Rock")
@@ -85,18 +84,14 @@ test "a fuel stop is found on a leg where its port is further out of the way" {
     == ["Stop for fuel at Saint Odile after Cape Lantern 0.5 more days at sea +169 t Apply"]
   tab.click("Apply: Stop for fuel at Saint Odile after Cape Lantern")
   expect verdict(tab)[0] == "61,589 t"
-  expect tab.texts(css("#call-table tbody tr > :first-child"))
-    == ["Halfway Rock", "Cape Lantern", "Saint Odile", "Redcliff"]
+  expect ports_called(tab) == ["Halfway Rock", "Cape Lantern", "Saint Odile", "Redcliff"]
   expect tab.texts(css("#call-table tbody tr > :nth-child(4)"))[2] == "100 → 285 t"
 }
 
 test "the fuel stop that gains most is named, whichever leg it's on" {
   tab = open_tab("/")
-  for button in ["A closed hold", "Wheat", "Use hold 4", "Route", "Add a port"] {
-    tab.click(button)
-  }
-
-  tab.click(role(:menuitem, "Amberly"))
+  for button in ["A closed hold", "Wheat", "Use hold 4", "Route"] { tab.click(button) }
+  add_port(tab, "Amberly")
   tab.press_in("Move Amberly", "space")
   for key in ["down", "space"] { tab.press(key) }
 
@@ -106,8 +101,7 @@ test "the fuel stop that gains most is named, whichever leg it's on" {
 }
 
 test "a detour that only burns fuel isn't suggested as a fuel stop" {
-  tab = open_tab("/")
-  for button in ["Too much fuel", "Route"] { tab.click(button) }
+  tab = open_route("Too much fuel")
   tab.type("Change Cape Lantern", "Saint Odile")
   expect verdict(tab)[0] == "49,633 t" and fuel_stops(tab).is_empty()
   expect tab.texts(css(".suggestions li"))
