@@ -2,8 +2,7 @@ import ./rules/model
 import ./rules/samples
 
 test "between stages she's never shown too deep for a port, or under her reserve" (seed: u32) {
-  for planned in samples.voyages(seed) {
-    :offered(made) = offer.fit(planned) else continue
+  for (planned, made) in samples.offers(seed) {
     for tick in 0..=last_tick(planned) by 10 {
       frame = at_tick(planned, made, tick)
       deepest = planned.depth_at(frame.call).units - planned.clearance.units
@@ -14,9 +13,7 @@ test "between stages she's never shown too deep for a port, or under her reserve
 }
 
 test "at each stage she's shown as the model has her" (seed: u32) {
-  for planned in samples.voyages(seed) {
-    :offered(made) = offer.fit(planned) else continue
-    log = model.sail(planned, made.load) else panic("the voyage has an offer")
+  for (planned, made, log) in model.sailings(seed) {
     for index, aboard in log {
       (call, part) = (index / 3, index % 3)
       if part == 1 and not model.has_two_halves(log, call) { continue }
@@ -29,9 +26,7 @@ test "at each stage she's shown as the model has her" (seed: u32) {
 }
 
 test "no cargo moves until the early fuel is aboard, and no fuel after that" (seed: u32) {
-  for planned in samples.voyages(seed) {
-    :offered(made) = offer.fit(planned) else continue
-    log = model.sail(planned, made.load) else panic("the voyage has an offer")
+  for (planned, made, log) in model.sailings(seed) {
     for at, call in planned.calls {
       if not model.has_two_halves(log, at) { continue }
       for percent in [1, 49] {
@@ -49,10 +44,8 @@ test "no cargo moves until the early fuel is aboard, and no fuel after that" (se
 }
 
 test "the moment of a depth or the load line has her just as the model meets it" (seed: u32) {
-  for planned in samples.voyages(seed) {
-    :offered(made) = offer.fit(planned) else continue
+  for (planned, made, log) in model.sailings(seed) {
     index = made.cause.stage()?.index else continue
-    log = model.sail(planned, made.load) else panic("the voyage has an offer")
     frame = at_tick(planned, made, tick_of(made.limiting_stage()))
     expect frame.call == index / 3 and frame.astern == 0
     expect model.Aboard { cargo: frame.cargo, fuel: frame.fuel } == log[index]

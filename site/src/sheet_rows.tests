@@ -8,9 +8,7 @@ fn figure_in(cell: Str) -> Int {
 }
 
 test "the totals are the model's" (seed: u32) {
-  for planned in samples.voyages(seed) {
-    :offered(made) = offer.fit(planned) else continue
-    log = model.sail(planned, made.load) else panic("the voyage has an offer")
+  for (planned, made, log) in model.sailings(seed) {
     burned = model.total_burn(planned)
     shown = Map.of(totals(planned, made), entry => entry)
     for name in ["Greatest load", "Loaded", "Discharged"] {
@@ -28,9 +26,7 @@ test "the totals are the model's" (seed: u32) {
 }
 
 test "each call's row is the model's, and leaves the clearance under her keel" (seed: u32) {
-  for planned in samples.voyages(seed) {
-    :offered(made) = offer.fit(planned) else continue
-    log = model.sail(planned, made.load) else panic("the voyage has an offer")
+  for (planned, made, log) in model.sailings(seed) {
     rows = calls(planned, made)
     expect rows.size == planned.calls.size
     for at, call in planned.calls {
@@ -75,8 +71,7 @@ test "each call's row is the model's, and leaves the clearance under her keel" (
 }
 
 test "the sheet's load is the greatest, if fuel comes first just where it's marked" (seed: u32) {
-  for planned in samples.voyages(seed) {
-    :offered(made) = offer.fit(planned) else continue
+  for (planned, made) in samples.offers(seed) {
     var as_read = copy planned
     for at, row in calls(planned, made) { as_read.calls[at].is_fuel_first = row.is_fuel_first }
 
@@ -85,8 +80,7 @@ test "the sheet's load is the greatest, if fuel comes first just where it's mark
 }
 
 test "the sheet shows a load within the order's range, and each call within its tons" (seed: u32) {
-  for planned in samples.voyages(seed) {
-    :offered(made) = offer.fit(planned) else continue
+  for (planned, made) in samples.offers(seed) {
     range = Map.of(totals(planned, made), entry => entry).get("Order’s range")
     expect (range is none) == (planned.order is none)
     if range is some(text) {
@@ -109,8 +103,7 @@ test "the sheet shows a load within the order's range, and each call within its 
 }
 
 test "the holds' rows add up to the load, and none shows more than it can take" (seed: u32) {
-  for planned in samples.voyages(seed) {
-    :offered(made) = offer.fit(planned) else continue
+  for (planned, made) in samples.offers(seed) {
     rows = holds(planned, made)
     expect rows.size == planned.holds().size
     expect rows.sum(row => figure_in(row.cargo)) == made.load

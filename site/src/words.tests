@@ -103,10 +103,8 @@ fn mosts_at(planned: Voyage, index: Int) -> Text {
 }
 
 test "a limit of weight is explained where the model meets it, with none to spare" (seed: u32) {
-  for planned in samples.voyages(seed) {
-    :offered(made) = offer.fit(planned) else continue
+  for (planned, made, log) in model.sailings(seed) {
     index = made.cause.stage()?.index else continue
-    log = model.sail(planned, made.load) else panic("the voyage has an offer")
     (call, aboard) = (planned.calls[index / 3], log[index])
     (depth, water) = (planned.figures.depth(call.port), planned.figures.water(call.port))
     doing = match index % 3 {
@@ -134,8 +132,7 @@ test "a limit of weight is explained where the model meets it, with none to spar
 }
 
 test "if unticking the call that limits her would lift the load, the reason says so" (seed: u32) {
-  for planned in samples.voyages(seed) {
-    :offered(made) = offer.fit(planned) else continue
+  for (planned, made) in samples.offers(seed) {
     at = made.cause.stage()?.call() else continue
     var unticked = copy planned
     unticked.calls[at].is_fuel_first = false

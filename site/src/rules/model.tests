@@ -1,7 +1,7 @@
 // A plain model, which sails the voyage with a given load and says whether anything went wrong. It
 // takes only the ship's particulars and the legs' lengths from the code that it checks.
 import ./limits { Cause, Stage }
-import ./offer { fit }
+import ./offer { Offer, fit }
 import ./samples
 import ./voyage { Call, Voyage, Work }
 import ./water { Water }
@@ -243,6 +243,14 @@ pub fn sail(voyage: Voyage, load: Int) -> List<Aboard>? {
   log
 }
 
+// The drawn voyages that get an offer, each with its offer and the model's log for that load.
+pub fn sailings(seed: u32) -> List<(Voyage, Offer, List<Aboard>)> {
+  samples.offers(seed).map(((planned, made)) => {
+    log = sail(planned, made.load) else panic("the model can't sail with the offered load")
+    (planned, made, log)
+  })
+}
+
 fn can_carry(voyage: Voyage, load: Int) -> Bool {
   broken_by(voyage, load) is some([]) and load >= order_least(voyage) and can_split(voyage, load)
 }
@@ -268,8 +276,7 @@ test "the model can carry the offered load, and not a ton more" (seed: u32) {
 }
 
 test "an offer has the model's figures, and the first limit that a ton more breaks" (seed: u32) {
-  for voyage in samples.voyages(seed) {
-    :offered(made) = fit(voyage) else continue
+  for (voyage, made) in samples.offers(seed) {
     expect sail(voyage, made.load)
       == made.conditions.map(it => Aboard { cargo: it.cargo, fuel: it.fuel })
     expect broken_by(voyage, made.load + 1)?.first() == made.cause

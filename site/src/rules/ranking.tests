@@ -3,8 +3,7 @@ import ./samples
 import ./voyage { Call }
 
 test "the ranking starts with the offer's own limit" (seed: u32) {
-  for planned in samples.voyages(seed) {
-    :offered(made) = offer.fit(planned) else continue
+  for (planned, made) in samples.offers(seed) {
     expect rank(planned, made)[0] == Limit { cause: made.cause, tons: made.load }
   }
 }
@@ -26,8 +25,7 @@ fn first_broken(planned: Voyage, row: Row, load: Int) -> Cause? {
 }
 
 test "each limit that a load could break has one row, with the most that it allows" (seed: u32) {
-  for planned in samples.voyages(seed) {
-    :offered(made) = offer.fit(planned) else continue
+  for (planned, made) in samples.offers(seed) {
     ranked = rank(planned, made)
     expect ranked.map(it => it.tons) == ranked.map(it => it.tons).sorted()
     for limit in ranked {

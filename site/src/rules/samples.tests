@@ -41,6 +41,16 @@ pub fn voyages(seed: u32, count: Size = 20) -> List<Voyage> {
     + List.filled_by(count, _ => draw_with_fuel_first(edit rng))
 }
 
+// The drawn voyages that get an offer, each with its offer.
+pub fn offers(seed: u32) -> List<(Voyage, Offer)> {
+  var found = List<(Voyage, Offer)>()
+  for planned in voyages(seed) {
+    if fit(planned) is :offered(made) { found.push((planned, made)) }
+  }
+
+  found
+}
+
 // It's ticked at hidden checkboxes too.
 fn draw_with_fuel_first(edit rng: Rng) -> Voyage {
   var voyage = if rng.chance(0.3) { draw_voyage(edit rng) } else { draw_with_terms(edit rng) }
