@@ -101,20 +101,6 @@ test "two tabs build on each other's tons, which follow Undo and Redo" {
   expect verdict(first)[0] == "28,000 t"
 }
 
-test "tons that are out of range or too fine change nothing" {
-  tab = open_by_tons()
-  for field in ["At least at Tamsin Bay", "At most at Tamsin Bay"] {
-    enter(tab, field, "8000")
-    for text in ["0", "100001", "2.5"] {
-      enter(tab, field, text)
-      tab.press("tab")
-      expect tab.value(field) == "8000"
-    }
-  }
-
-  expect verdict(tab)[0] == "35,600 t"
-}
-
 // Each entry is a field and its tons.
 fn refusal_of(entries: [(Str, Str)]) -> Text {
   tab = open_by_tons()
@@ -156,12 +142,4 @@ test "spare fuel is blamed where the leasts don't fit" {
     "Arriving at Miller’s Reach, 27,000 t must be aboard, and the depth there has room for 26,252 t.",
     "Filling the tanks at Tamsin Bay puts 1,348 t more fuel aboard than she needs at that point.",
   ]
-}
-
-test "a slip of the keys isn't taken for a blank" {
-  tab = open_by_tons()
-  enter(tab, "At most at Tamsin Bay", "8000")
-  for key in ["end", "e", "enter", "tab"] { tab.press(key) }
-
-  expect tab.value("At most at Tamsin Bay") == "8000" and verdict(tab)[0] == "35,600 t"
 }

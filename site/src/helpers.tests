@@ -23,6 +23,13 @@ pub fn enter(tab: BrowserTab, field: Str, text: Str) {
   tab.press("enter")
 }
 
+// Unlike `tab.type`, this adds to what's in a field, and doesn't pick a menu's option for it.
+pub fn press_keys(tab: BrowserTab, text: Str) {
+  for key in text.chars {
+    tab.press(if key == ' ' { "space" } else { "{key}" })
+  }
+}
+
 pub fn order(tab: BrowserTab, tons: Str, more_or_less: Str = "0") {
   tab.click("Ship & cargo")
   enter(tab, "Order", tons)

@@ -1,6 +1,6 @@
 // An order sets the least and the most that she may offer.
 import test_tabs { css, open_tab, wait }
-import ./helpers { enter, moves, order, verdict }
+import ./helpers { moves, order, verdict }
 
 with test_tabs
 
@@ -21,26 +21,6 @@ test "the order wins a tie with a depth" {
   expect verdict(tab) == ["34,501 t", "The order"]
   expect tab.texts(css(".reason")) == ["The order is for exactly 34,501 t."]
   expect tab.texts(css(".binding")) == ["The order 34,501 t", "Depth at Miller’s Reach 34,501 t"]
-}
-
-test "an order that's out of range or too fine changes nothing, and a blank clears it" {
-  tab = open_tab("/")
-  order(tab, "30000", more_or_less: "5")
-  for text in ["0", "100001", "2.5", "-1"] {
-    enter(tab, "Order", text)
-    tab.press("tab")
-    expect verdict(tab)[0] == "31,500 t" and tab.value("Order") == "30000"
-  }
-
-  for text in ["21", "-1", "2.5", ""] {
-    enter(tab, "More or less", text)
-    tab.press("tab")
-    expect verdict(tab)[0] == "31,500 t" and tab.value("More or less") == "5"
-  }
-
-  enter(tab, "Order", "")
-  expect verdict(tab) == ["34,501 t", "Depth at Miller’s Reach"]
-    and tab.value("More or less") == "5"
 }
 
 test "an order that she can't meet is refused with its shortfall" {

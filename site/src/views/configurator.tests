@@ -12,19 +12,6 @@ test "a cargo brings its stowage factor, which can then be changed" {
   expect verdict(tab) == ["24,500 t", "Hold volume"]
 }
 
-test "an entry that's blank, out of range or too fine changes nothing" {
-  tab = open_tab("/")
-  for text in ["", "0", "-1", "3.01", "1.999"] {
-    enter(tab, "Stowage factor", text)
-    expect verdict(tab)[0] == "34,501 t"
-  }
-
-  tab.type("Stowage factor", "9")
-  tab.press("tab")
-  expect tab.value("Stowage factor") == "1.25"
-  expect tab.screen().contains("Stowage factor: Value must be less than or equal to 3.")
-}
-
 test "closing holds takes their room away, and another ship has hers open" {
   tab = open_tab("/")
   tab.click("Light oats")

@@ -13,28 +13,6 @@ test "a port's depth, its water and the clearance each move its limit" {
   expect verdict(tab)[0] == "33,109 t"  // 35,500 m³ floats 887 t more.
 }
 
-test "a card has its port's usual figures, until both are put back" {
-  tab = open_route("A shallow river")
-  usual = css(".call:has(#port-tamsin_bay) .usual")
-  expect tab.texts(css(".usual")) == ["Usually 8.00 m and fresh"]  // This is Miller’s Reach.
-  enter(tab, "Depth at Tamsin Bay", "9.50")
-  expect tab.texts(usual) == ["Usually 12.50 m and salt"]
-  tab.type("Water at Tamsin Bay", "Fresh")
-  expect tab.texts(usual) == ["Usually 12.50 m and salt"]
-  enter(tab, "Depth at Tamsin Bay", "12.5")
-  expect tab.texts(usual) == ["Usually 12.50 m and salt"]
-  tab.type("Water at Tamsin Bay", "Salt")
-  expect tab.count(usual) == 0
-  expect tab.texts(css(".examples [aria-pressed=true]")) == ["A shallow river"]
-}
-
-test "a click that ends the typing of a depth isn't lost as the usual figures appear" {
-  tab = open_route("A shallow river")
-  tab.type("Depth at Tamsin Bay", "9.50")
-  tab.click("Remove Miller’s Reach")
-  expect tab.value("Depth at Tamsin Bay") == "9.50" and tab.count(css(".call")) == 3
-}
-
 test "discharging more before the river moves the limit to the load line" {
   tab = open_route("A shallow river")
   enter(tab, "Share at Tamsin Bay", "80")
@@ -156,16 +134,4 @@ test "a fill that took nothing is named last, after the choices that share the b
       + "Starting with 1,500 t accounts for 1,080 t. "
       + "Filling the tanks at Port Sorrel would do so too.",
   ]
-}
-
-test "a call's least and most are each named on one line, beside a field with room for them" {
-  tab = open_route("An order in tons")
-  enter(tab, "At least at Amberly", "100000")
-  for width in [390, 1_024, 1_400] {
-    tab.resize(width, 900)
-    one_line = tab.bounding_boxes(css(".call .name"))[0].height
-    expect tab.bounding_boxes(css(".bound .name")).map(box => box.height)
-      == List.filled(8, one_line)
-    expect not tab.overflows_horizontally(css(".bound, .bound .name, .bound input"))
-  }
 }

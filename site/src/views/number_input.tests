@@ -1,85 +1,64 @@
-// What's typed counts just as it was meant, a key at a time.
+// What counts as an entry in each of the page's number fields, and when.
 import random { Rng }
 import test_tabs { BrowserTab, css, open_tab }
-import ./helpers { enter, open_by_tons, open_route, ports_called, saved_voyage, verdict }
-import ./rules/ports { Port }
-import ./rules/voyage { Refuel, Voyage, Work }
-import ./rules/water { Water }
+import ../helpers { enter, open_by_tons, order, press_keys, saved_voyage, verdict }
+import ../rules/voyage { Voyage }
 
 with test_tabs
 
-// Unlike `tab.type`, this adds to what's in a field, and doesn't pick a menu's option for it.
-fn press_keys(tab: BrowserTab, text: Str) {
-  for key in text.chars {
-    tab.press(if key == ' ' { "space" } else { "{key}" })
+test "a stowage factor that's blank, out of range or too fine changes nothing" {
+  tab = open_tab("/")
+  for text in ["", "0", "-1", "3.01", "1.999"] {
+    enter(tab, "Stowage factor", text)
+    expect verdict(tab)[0] == "34,501 t"
   }
-}
 
-fn type_in_menu(tab: BrowserTab, port: Str, name: Str) {
-  tab.focus("Change {port}")
-  press_keys(tab, name)
+  tab.type("Stowage factor", "9")
   tab.press("tab")
+  expect tab.value("Stowage factor") == "1.25"
+  expect tab.screen().contains("Stowage factor: Value must be less than or equal to 3.")
 }
 
-test "typing a port's name in a closed menu chooses that port, as one step of Undo" {
-  tab = open_route("Too much fuel")
-  type_in_menu(tab, "Cape Lantern", "Tamsin")
-  expect ports_called(tab)[2] == "Tamsin Bay" and verdict(tab)[0] == "52,817 t"
-  tab.click("Undo")
-  expect ports_called(tab)[2] == "Cape Lantern" and verdict(tab)[0] == "60,000 t"
-  type_in_menu(tab, "Cape Lantern", "Halfway")
-  expect ports_called(tab)[2] == "Cape Lantern" and tab.is_enabled("Redo")
-
-  tab.click("A closed hold")
-  type_in_menu(tab, "Cape Lantern", "Saint Odile")
-  expect ports_called(tab)[1] == "Saint Odile" and verdict(tab)[0] == "59,602 t"
-}
-
-// Each entry is a menu on the first call's card, a name in it, and the voyage that it stands for.
-fn menu_choices(start: Voyage) -> List<(Text, Text, Voyage)> {
-  here = start.calls[0].port
-  var choices = List<(Text, Text, Voyage)>()
-  for port in Port.all {
-    var wanted = copy start
-    if start.calls.all(call => call.port != port) { wanted.calls[0].port = port }
-    choices.push(("Change {here.title}", port.title.replace("’", "'"), wanted))
-  }
-
-  for work in Work.all {
-    var wanted = copy start
-    wanted.calls[0].work = work
-    choices.push(("Cargo at {here.title}", work.label, wanted))
-  }
-
-  for refuel in Refuel.all {
-    var wanted = copy start
-    wanted.calls[0].refuel = refuel
-    choices.push(("Fuel at {here.title}", refuel.label, wanted))
-  }
-
-  for water in Water.all {
-    var wanted = copy start
-    wanted.figures.set_water(here, water)
-    choices.push(("Water at {here.title}", water.label, wanted))
-  }
-
-  choices
-}
-
-test "any name that's typed in any menu, open or closed, makes just that choice, in one step" {
-  set_time_limit(120s)
-  is_open = each(false, true)
-  tab = open_route(each("Too much fuel", "Light oats"))
-  start = saved_voyage(tab)
-  for (menu, name, wanted) in menu_choices(start) {
-    tab.focus(menu)
-    if is_open { tab.press("space") }
-    press_keys(tab, name)
+test "an order that's out of range or too fine changes nothing, and a blank clears it" {
+  tab = open_tab("/")
+  order(tab, "30000", more_or_less: "5")
+  for text in ["0", "100001", "2.5", "-1"] {
+    enter(tab, "Order", text)
     tab.press("tab")
-    expect (name, saved_voyage(tab)) == (name, wanted)
-    if wanted != start { tab.click("Undo") }
-    expect saved_voyage(tab) == start
+    expect verdict(tab)[0] == "31,500 t" and tab.value("Order") == "30000"
   }
+
+  for text in ["21", "-1", "2.5", ""] {
+    enter(tab, "More or less", text)
+    tab.press("tab")
+    expect verdict(tab)[0] == "31,500 t" and tab.value("More or less") == "5"
+  }
+
+  enter(tab, "Order", "")
+  expect verdict(tab) == ["34,501 t", "Depth at Miller’s Reach"]
+    and tab.value("More or less") == "5"
+}
+
+test "tons that are out of range or too fine change nothing" {
+  tab = open_by_tons()
+  for field in ["At least at Tamsin Bay", "At most at Tamsin Bay"] {
+    enter(tab, field, "8000")
+    for text in ["0", "100001", "2.5"] {
+      enter(tab, field, text)
+      tab.press("tab")
+      expect tab.value(field) == "8000"
+    }
+  }
+
+  expect verdict(tab)[0] == "35,600 t"
+}
+
+test "a slip of the keys isn't taken for a blank" {
+  tab = open_by_tons()
+  enter(tab, "At most at Tamsin Bay", "8000")
+  for key in ["end", "e", "enter", "tab"] { tab.press(key) }
+
+  expect tab.value("At most at Tamsin Bay") == "8000" and verdict(tab)[0] == "35,600 t"
 }
 
 // In its middle, a short field has its arrows or nothing.

@@ -1,0 +1,108 @@
+import test_tabs { BrowserTab, css }
+import ../helpers { enter, open_route, ports_called, press_keys, saved_voyage, verdict }
+import ../rules/ports { Port }
+import ../rules/voyage { Refuel, Voyage, Work }
+import ../rules/water { Water }
+
+with test_tabs
+
+fn type_in_menu(tab: BrowserTab, port: Str, name: Str) {
+  tab.focus("Change {port}")
+  press_keys(tab, name)
+  tab.press("tab")
+}
+
+test "typing a port's name in a closed menu chooses that port, as one step of Undo" {
+  tab = open_route("Too much fuel")
+  type_in_menu(tab, "Cape Lantern", "Tamsin")
+  expect ports_called(tab)[2] == "Tamsin Bay" and verdict(tab)[0] == "52,817 t"
+  tab.click("Undo")
+  expect ports_called(tab)[2] == "Cape Lantern" and verdict(tab)[0] == "60,000 t"
+  type_in_menu(tab, "Cape Lantern", "Halfway")
+  expect ports_called(tab)[2] == "Cape Lantern" and tab.is_enabled("Redo")
+
+  tab.click("A closed hold")
+  type_in_menu(tab, "Cape Lantern", "Saint Odile")
+  expect ports_called(tab)[1] == "Saint Odile" and verdict(tab)[0] == "59,602 t"
+}
+
+// Each entry is a menu on the first call's card, a name in it, and the voyage that it stands for.
+fn menu_choices(start: Voyage) -> List<(Text, Text, Voyage)> {
+  here = start.calls[0].port
+  var choices = List<(Text, Text, Voyage)>()
+  for port in Port.all {
+    var wanted = copy start
+    if start.calls.all(call => call.port != port) { wanted.calls[0].port = port }
+    choices.push(("Change {here.title}", port.title.replace("’", "'"), wanted))
+  }
+
+  for work in Work.all {
+    var wanted = copy start
+    wanted.calls[0].work = work
+    choices.push(("Cargo at {here.title}", work.label, wanted))
+  }
+
+  for refuel in Refuel.all {
+    var wanted = copy start
+    wanted.calls[0].refuel = refuel
+    choices.push(("Fuel at {here.title}", refuel.label, wanted))
+  }
+
+  for water in Water.all {
+    var wanted = copy start
+    wanted.figures.set_water(here, water)
+    choices.push(("Water at {here.title}", water.label, wanted))
+  }
+
+  choices
+}
+
+test "any name that's typed in any menu, open or closed, makes just that choice, in one step" {
+  set_time_limit(120s)
+  is_open = each(false, true)
+  tab = open_route(each("Too much fuel", "Light oats"))
+  start = saved_voyage(tab)
+  for (menu, name, wanted) in menu_choices(start) {
+    tab.focus(menu)
+    if is_open { tab.press("space") }
+    press_keys(tab, name)
+    tab.press("tab")
+    expect (name, saved_voyage(tab)) == (name, wanted)
+    if wanted != start { tab.click("Undo") }
+    expect saved_voyage(tab) == start
+  }
+}
+
+test "a card has its port's usual figures, until both are put back" {
+  tab = open_route("A shallow river")
+  usual = css(".call:has(#port-tamsin_bay) .usual")
+  expect tab.texts(css(".usual")) == ["Usually 8.00 m and fresh"]  // This is Miller’s Reach.
+  enter(tab, "Depth at Tamsin Bay", "9.50")
+  expect tab.texts(usual) == ["Usually 12.50 m and salt"]
+  tab.type("Water at Tamsin Bay", "Fresh")
+  expect tab.texts(usual) == ["Usually 12.50 m and salt"]
+  enter(tab, "Depth at Tamsin Bay", "12.5")
+  expect tab.texts(usual) == ["Usually 12.50 m and salt"]
+  tab.type("Water at Tamsin Bay", "Salt")
+  expect tab.count(usual) == 0
+  expect tab.texts(css(".examples [aria-pressed=true]")) == ["A shallow river"]
+}
+
+test "a click that ends the typing of a depth isn't lost as the usual figures appear" {
+  tab = open_route("A shallow river")
+  tab.type("Depth at Tamsin Bay", "9.50")
+  tab.click("Remove Miller’s Reach")
+  expect tab.value("Depth at Tamsin Bay") == "9.50" and tab.count(css(".call")) == 3
+}
+
+test "a call's least and most are each named on one line, beside a field with room for them" {
+  tab = open_route("An order in tons")
+  enter(tab, "At least at Amberly", "100000")
+  for width in [390, 1_024, 1_400] {
+    tab.resize(width, 900)
+    one_line = tab.bounding_boxes(css(".call .name"))[0].height
+    expect tab.bounding_boxes(css(".bound .name")).map(box => box.height)
+      == List.filled(8, one_line)
+    expect not tab.overflows_horizontally(css(".bound, .bound .name, .bound input"))
+  }
+}
