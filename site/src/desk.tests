@@ -1,7 +1,7 @@
 import json
 import random
 import test_tabs { BrowserTab, css, open_tab, wait }
-import ./helpers { enter, saved_voyage, verdict }
+import ./helpers { enter, open_by_tons, order, saved_voyage, verdict }
 import ./rules/ports { Depth, Port }
 
 with test_tabs
@@ -40,6 +40,36 @@ test "two tabs build on each other's changes, and neither can undo the other's" 
   wait(1s)
   expect verdict(first)[0] == "20,921 t" and verdict(second)[0] == "20,921 t"
   expect first.is_disabled("Undo")
+}
+
+test "two tabs build on each other's tons, which follow Undo and Redo" {
+  (first, second) = (open_by_tons(), open_tab("/"))
+  second.click("Route")
+  enter(first, "At most at Tamsin Bay", "8000")
+  enter(second, "At least at Tamsin Bay", "7000")
+  enter(second, "At most at Miller’s Reach", "20000")
+  second.click("Undo")
+  wait(1s)
+  expect verdict(first)[0] == "35,600 t" and first.value("At least at Tamsin Bay") == "7000"
+  second.click("Redo")
+  wait(1s)
+  expect verdict(first)[0] == "28,000 t"
+}
+
+test "an order follows Undo and Redo, reaches another tab, and lasts until an example is opened" {
+  (tab, other) = (open_tab("/"), open_tab("/"))
+  order(tab, "30000", more_or_less: "5")
+  tab.click("Undo")
+  expect verdict(tab)[0] == "30,000 t"
+  tab.click("Undo")
+  expect verdict(tab)[0] == "34,501 t" and tab.value("Order") == ""
+  for _ in 0..2 { tab.click("Redo") }
+  wait(1s)
+  expect (other.value("Order"), other.value("More or less")) == ("30000", "5")
+  tab.reload()
+  expect verdict(tab) == ["31,500 t", "The order"]
+  tab.click("A shallow river")
+  expect (tab.value("Order"), tab.value("More or less")) == ("", "0")
 }
 
 test "a saved voyage that breaks the rules is set aside, and the page says so" {

@@ -1,5 +1,7 @@
 import test_tabs { BrowserTab, css }
-import ../helpers { enter, open_route, ports_called, press_keys, saved_voyage, verdict }
+import ../helpers {
+  enter, open_by_tons, open_route, ports_called, press_keys, saved_voyage, verdict,
+}
 import ../rules/ports { Port }
 import ../rules/voyage { Refuel, Voyage, Work }
 import ../rules/water { Water }
@@ -72,6 +74,47 @@ test "any name that's typed in any menu, open or closed, makes just that choice,
     expect saved_voyage(tab) == start
   }
 }
+
+test "a port's depth, its water and the clearance each move its limit" {
+  tab = open_route("A shallow river")
+  enter(tab, "Depth at Miller’s Reach", "9.2")
+  expect verdict(tab)[0] == "35,751 t"  // Each centimeter is 50 t there, or 62.5 t of the load.
+  enter(tab, "Keel clearance", "1.1")
+  expect verdict(tab)[0] == "32,001 t"
+  tab.type("Water at Miller’s Reach", "Salt")
+  expect verdict(tab)[0] == "33,109 t"  // 35,500 m³ floats 887 t more.
+}
+
+test "discharging more before the river moves the limit to the load line" {
+  tab = open_route("A shallow river")
+  enter(tab, "Share at Tamsin Bay", "80")
+  expect tab.texts(css(".parts")) == ["of 160 parts", "of 160 parts"]
+
+  // She leaves Halfway Rock with 309 t of fuel.
+  expect verdict(tab) == ["38,066 t", "The load line"]
+}
+
+test "a call keeps its share and its tons while they're unused, and when its port is changed" {
+  tab = open_by_tons()
+  expect tab.count(css(".parts")) == 0 and tab.count(css(".bound")) == 6
+  enter(tab, "At most at Tamsin Bay", "8000")
+  tab.click("By shares")
+  expect verdict(tab)[0] == "34,501 t" and tab.count(css(".bound")) == 0
+  expect (tab.value("Share at Tamsin Bay"), tab.value("Share at Miller’s Reach")) == ("20", "80")
+  tab.reload()
+  for button in ["Route", "By tons"] { tab.click(button) }
+  expect verdict(tab)[0] == "35,600 t"
+  for work in ["No cargo", "Discharge"] { tab.type("Cargo at Tamsin Bay", work) }
+  tab.type("Change Tamsin Bay", "Cape Lantern")
+  expect tab.value("At most at Cape Lantern") == "8000"
+
+  tab.click("Light oats")
+  expect division(tab) == ["By shares"] and verdict(tab) == ["5,845 t", "Hold volume"]
+  tab.click("Undo")
+  expect division(tab) == ["By tons"] and tab.value("At most at Cape Lantern") == "8000"
+}
+
+fn division(tab: BrowserTab) -> List<Text> { tab.texts(css(".division [aria-pressed=true]")) }
 
 test "a card has its port's usual figures, until both are put back" {
   tab = open_route("A shallow river")
