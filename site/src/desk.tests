@@ -1,7 +1,7 @@
 import json
 import random
 import test_tabs { BrowserTab, css, open_tab, wait }
-import ./helpers { enter, open_by_tons, order, saved_voyage, verdict }
+import ./helpers { enter, open_by_tons, open_with_tamsin_bay_ticked, order, saved_voyage, verdict }
 import ./rules/ports { Depth, Port }
 
 with test_tabs
@@ -70,6 +70,25 @@ test "an order follows Undo and Redo, reaches another tab, and lasts until an ex
   expect verdict(tab) == ["31,500 t", "The order"]
   tab.click("A shallow river")
   expect (tab.value("Order"), tab.value("More or less")) == ("", "0")
+}
+
+test "two tabs each keep the other's ticks, and Undo and Redo reach both" {
+  first = open_with_tamsin_bay_ticked()
+  second = open_tab("/")
+  second.click("Route")
+  second.click("Fuel first at Port Sorrel")
+  wait(1s)
+  expect first.count(css(".fuel-first :checked")) == 2
+  second.click("Undo")
+  wait(1s)
+  for tab in [first, second] {
+    expect tab.is_checked("Fuel first at Tamsin Bay")
+    expect not tab.is_checked("Fuel first at Port Sorrel")
+  }
+
+  second.click("Redo")
+  wait(1s)
+  expect first.is_checked("Fuel first at Port Sorrel")
 }
 
 test "a saved voyage that breaks the rules is set aside, and the page says so" {

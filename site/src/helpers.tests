@@ -18,6 +18,21 @@ pub fn open_by_tons() -> BrowserTab {
   tab
 }
 
+pub fn open_with_tamsin_bay_ticked() -> BrowserTab {
+  tab = open_route("A shallow river")
+  refuel_first(tab, "Tamsin Bay", "Just enough")
+  tab
+}
+
+// She fills her tanks at Tamsin Bay before she discharges, and that's then the port that limits her.
+pub fn open_with_tamsin_bay_shallow() -> BrowserTab {
+  tab = open_route("A shallow river")
+  enter(tab, "Depth at Tamsin Bay", "10.20")
+  enter(tab, "Depth at Miller’s Reach", "12")
+  refuel_first(tab, "Tamsin Bay", "Fill tanks")
+  tab
+}
+
 pub fn enter(tab: BrowserTab, field: Str, text: Str) {
   tab.type(field, text)
   tab.press("enter")
@@ -41,6 +56,11 @@ pub fn add_port(tab: BrowserTab, port: Str) {
   tab.click(role(:menuitem, port))
 }
 
+pub fn refuel_first(tab: BrowserTab, port: Str, choice: Str) {
+  tab.type("Fuel at {port}", choice)
+  tab.click("Fuel first at {port}")
+}
+
 // The load and the limit that sets it, or else the refusal.
 pub fn verdict(tab: BrowserTab) -> List<Text> { tab.texts(css(".load, .why h2, .refused .reason")) }
 
@@ -52,6 +72,19 @@ pub fn ports_called(tab: BrowserTab) -> List<Text> {
 // The cargo that the sheet has each call move.
 pub fn moves(tab: BrowserTab) -> List<Text> {
   tab.texts(css("#call-table tbody tr > :nth-child(3)"))
+}
+
+// The sheet's rows that are marked "Fuel first".
+pub fn marked(tab: BrowserTab) -> List<Text> {
+  tab.texts(css("#call-table tbody tr", showing: "Fuel first"))
+}
+
+// The side view's title, and then the draft, the water under her keel, the cargo and the fuel.
+pub fn shown(tab: BrowserTab) -> List<Text> { tab.texts(css(".viewer h2, .readings dd"))[..5] }
+
+pub fn shown_at(tab: BrowserTab, tick: Int) -> List<Text> {
+  tab.type("Moment of the voyage", "{tick}")
+  shown(tab)
 }
 
 pub fn saved_voyage(tab: BrowserTab) -> Voyage {

@@ -1,6 +1,7 @@
 import test_tabs { BrowserTab, css }
 import ../helpers {
-  enter, open_by_tons, open_route, ports_called, press_keys, saved_voyage, verdict,
+  enter, open_by_tons, open_route, open_with_tamsin_bay_ticked, ports_called, press_keys,
+  saved_voyage, verdict,
 }
 import ../rules/ports { Port }
 import ../rules/voyage { Refuel, Voyage, Work }
@@ -115,6 +116,36 @@ test "a call keeps its share and its tons while they're unused, and when its por
 }
 
 fn division(tab: BrowserTab) -> List<Text> { tab.texts(css(".division [aria-pressed=true]")) }
+
+test "only a call that moves cargo and may take fuel has the checkbox, which starts off" {
+  tab = open_route("A shallow river")
+  expect tab.texts(css(".fuel-first")) == ["Fuel first"]
+  expect not tab.is_checked("Fuel first at Port Sorrel")
+  tab.type("Fuel at Tamsin Bay", "Just enough")
+  expect tab.count(css(".fuel-first")) == 2 and not tab.is_checked("Fuel first at Tamsin Bay")
+  tab.click("Fuel first at Tamsin Bay")
+  expect verdict(tab) == ["34,501 t", "Depth at Miller’s Reach"]
+  tab.type("Cargo at Tamsin Bay", "No cargo")
+  expect tab.count(css(".fuel-first")) == 1
+  tab.type("Cargo at Tamsin Bay", "Discharge")
+  expect tab.is_checked("Fuel first at Tamsin Bay")
+}
+
+test "the tick is kept while hidden, through a reload and a change of port, and by Undo" {
+  tab = open_with_tamsin_bay_ticked()
+  tab.type("Fuel at Tamsin Bay", "No fuel")
+  expect not tab.is_visible("Fuel first at Tamsin Bay")
+  tab.reload()
+  tab.click("Route")
+  tab.type("Fuel at Tamsin Bay", "Just enough")
+  expect tab.is_checked("Fuel first at Tamsin Bay")
+  tab.type("Change Tamsin Bay", "Cape Lantern")
+  expect tab.is_checked("Fuel first at Cape Lantern")
+  tab.click("Light oats")
+  expect tab.count(css(".fuel-first")) == 1 and tab.count(css(".fuel-first :checked")) == 0
+  tab.click("Undo")
+  expect tab.is_checked("Fuel first at Cape Lantern")
+}
 
 test "a card has its port's usual figures, until both are put back" {
   tab = open_route("A shallow river")

@@ -1,5 +1,5 @@
 import test_tabs { css, open_tab }
-import ../helpers { enter }
+import ../helpers { enter, marked, open_route, open_with_tamsin_bay_ticked, refuel_first }
 
 with test_tabs
 
@@ -23,6 +23,26 @@ test "the sheet has a row for each call, and marks the one that limits her" {
     "Miller’s Reach 612 −27,600 t 100 → 100 t 8.50 m → 2.98 m 9.00 m fresh 0.50 m",
   ]
   expect tab.texts(css("#call-table .limit"))[0] == "Miller’s Reach"
+}
+
+test "the sheet marks just the call whose fuel comes first, and its small print says why" {
+  tab = open_with_tamsin_bay_ticked()
+  expect marked(tab)
+    == ["Tamsin Bay 1,855 −6,901 t 100 → 152 t Fuel first 9.67 m → 8.33 m 12.50 m salt 2.82 m"]
+  expect tab.has_text(
+    css(".small-print"),
+    "She discharges before she refuels, except at a call that’s marked “Fuel first”.",
+  )
+}
+
+test "the sheet has the water under her keel at halfway, and fits a small laptop" {
+  tab = open_route("An order in tons")
+  refuel_first(tab, "Cape Lantern", "Fill tanks")
+  expect marked(tab) == [
+    "Cape Lantern 2,991 −20,000 t 100 → 2,000 t Fuel first 12.21 m → 9.27 m 15.50 m salt 2.98 m",
+  ]
+  tab.resize(1050, 800)
+  expect not tab.overflows_horizontally(css("#call-table"))
 }
 
 test "the holds are listed as they are with the whole load aboard" {

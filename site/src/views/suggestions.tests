@@ -1,5 +1,8 @@
 import test_tabs { BrowserTab, css, open_tab }
-import ../helpers { add_port, enter, moves, open_by_tons, open_route, ports_called, verdict }
+import ../helpers {
+  add_port, enter, moves, open_by_tons, open_route, open_with_tamsin_bay_shallow, ports_called,
+  verdict,
+}
 import ../rules/model
 import ../rules/ports { Port }
 import ../rules/samples
@@ -46,6 +49,15 @@ test "dividing by tons keeps to the tons that a call has kept" {
     .has("Divide by tons Only if the ports agree to that split +1,099 t Apply")
   tab.click("Apply: Divide by tons")
   expect verdict(tab)[0] == "35,600 t" and tab.value("At most at Tamsin Bay") == "8000"
+}
+
+test "a suggestion allows for the early fuel, and leaves it ticked" {
+  tab = open_with_tamsin_bay_shallow()
+  tab.click("Apply: Find 10.50\u{a0}m at Tamsin Bay")
+  expect verdict(tab)[0] == "34,825 t"  // At 10.00 m she displaces 46,125 t.
+  tab.click("Apply: Take no fuel at Tamsin Bay")
+  tab.type("Fuel at Tamsin Bay", "Fill tanks")
+  expect verdict(tab)[0] == "34,825 t" and tab.is_checked("Fuel first at Tamsin Bay")
 }
 
 test "it says so when nothing helps" {

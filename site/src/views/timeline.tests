@@ -1,4 +1,7 @@
 import test_tabs { BrowserTab, css, open_tab, wait }
+import ../helpers {
+  open_route, open_with_tamsin_bay_shallow, refuel_first, shown, shown_at, verdict,
+}
 
 with test_tabs
 
@@ -19,6 +22,27 @@ test "each port's button shows her at her deepest there, and the steps go stage 
   expect moment(tab) == "Arriving at Tamsin Bay"
   tab.click("To limit")
   expect moment(tab) == "Arriving at Miller’s Reach"
+}
+
+test "full tanks make her deepest at halfway, and the keel and the port's button follow" {
+  tab = open_route("An order in tons")
+  refuel_first(tab, "Cape Lantern", "Fill tanks")
+  expect verdict(tab) == ["55,782 t", "Depth at Amberly"]
+  expect shown_at(tab, 400)[..2] == ["Arriving at Cape Lantern", "12.21 m"]
+  expect shown_at(tab, 500) == ["Leaving Cape Lantern", "9.27 m", "6.23 m", "35,782 t", "2,000 t"]
+  tab.click("Show her at Cape Lantern")
+  expect tab.value("Moment of the voyage") == "450"
+  expect shown(tab) == ["Discharging at Cape Lantern", "12.52 m", "2.98 m", "55,782 t", "2,000 t"]
+  keel = tab.attribute(css(".keel"), "points") else ""
+  expect keel.contains(" 400,1221 425,1236 450,1252 475,1090 500,927 ")
+}
+
+test "a limit that's met at halfway is shown there" {
+  tab = open_with_tamsin_bay_shallow()
+  expect shown(tab) == ["Discharging at Tamsin Bay", "9.70 m", "0.50 m", "33,287 t", "1,500 t"]
+  expect tab.count(css(".bed.limit")) == 1 and tab.attribute(css(".shoal.limit"), "x") == "400"
+  tab.click("Step on")
+  expect shown(tab)[0] == "Leaving Tamsin Bay"
 }
 
 test "in the middle of a leg she's in salt water, with half of its fuel burned" {

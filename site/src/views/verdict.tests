@@ -1,7 +1,10 @@
 // What the page answers: first the load and its limit, then refusals, and then the blame for spare
 // fuel. words.tests has the same sentences for drawn voyages.
 import test_tabs { css, open_tab }
-import ../helpers { enter, moves, open_by_tons, open_route, order, verdict }
+import ../helpers {
+  enter, marked, moves, open_by_tons, open_route, open_with_tamsin_bay_shallow, order, refuel_first,
+  shown, verdict,
+}
 
 with test_tabs
 
@@ -85,6 +88,35 @@ test "a tie goes to the order, then to the loading ports, and then to the discha
     == ["The order", "What the loading ports have", "What the discharging ports take"]
 }
 
+test "fuel that would put her too deep before she discharges lowers the offer" {
+  // At 9.70 m she displaces 44,587 t, of which 9,800 t is her own and 1,500 t is fuel.
+  tab = open_with_tamsin_bay_shallow()
+  expect verdict(tab) == ["33,287 t", "Depth at Tamsin Bay"]
+  expect tab.texts(css(".reason, .blame")) == [
+    "Refueling first at Tamsin Bay with 33,287 t of cargo, she draws 9.70 m in salt water. "
+      + "The port has 10.20 m, and 0.50 m must stay under her keel.",
+    "Filling the tanks at Tamsin Bay puts 1,348 t more fuel aboard than she needs at that point.",
+  ]
+  tab.click("Fuel first at Tamsin Bay")
+  expect verdict(tab) == ["34,687 t", "Depth at Tamsin Bay"]
+}
+
+test "a call that gets 0 t can't make room for early fuel, and the reason and the sheet say so" {
+  tab = open_with_tamsin_bay_shallow()
+  tab.click("By tons")
+  expect verdict(tab) == ["33,287 t", "Depth at Tamsin Bay"] and moves(tab)[2] == "0 t"
+  expect shown(tab) == ["Leaving Tamsin Bay", "9.70 m", "0.50 m", "33,287 t", "1,500 t"]
+  expect tab.texts(css(".reason, .blame")) == [
+    "Refueling first at Tamsin Bay with 33,287 t of cargo, she draws 9.70 m in salt water. "
+      + "The port has 10.20 m, and 0.50 m must stay under her keel.",
+    "Filling the tanks at Tamsin Bay puts 1,348 t more fuel aboard than she needs at that point.",
+  ]
+  expect marked(tab)
+    == ["Tamsin Bay 1,855 0 t 100 → 1,500 t Fuel first 9.43 m → 9.70 m 10.20 m salt 0.50 m"]
+  tab.click("Fuel first at Tamsin Bay")
+  expect verdict(tab)[0] == "34,687 t" and marked(tab).is_empty()
+}
+
 test "a route with no fuel, or no loading, is refused in words" {
   tab = open_route("A shallow river")
   tab.type("Fuel at Port Sorrel", "No fuel")
@@ -133,6 +165,18 @@ test "leasts that break a depth or the load line by themselves are refused" {
     == "Arriving at Miller’s Reach, 30,000 t must be aboard, and the depth there has room for 27,600 t."
   expect refusal_of([("At least at Miller’s Reach", "39000")])
     == "Leaving Tamsin Bay, 39,000 t must be aboard, and the load line has room for 38,223 t."
+}
+
+test "leasts that don't fit beside the early fuel are refused" {
+  tab = open_route("An order in tons")
+  enter(tab, "Depth at Tamsin Bay", "7.80")
+  refuel_first(tab, "Tamsin Bay", "Fill tanks")
+
+  // At 7.30 m she displaces 37,515 t, of which 11,800 t is her own and 2,000 t is fuel.
+  expect verdict(tab) == [
+    "No offer",
+    "Refueling first at Tamsin Bay, 25,000 t must be aboard, and the depth there has room for 23,715 t.",
+  ]
 }
 
 test "leasts that add up to more than the greatest load are refused" {

@@ -1,4 +1,8 @@
-import test_tabs { css, open_tab }
+import test_tabs { BrowserTab, css, open_tab }
+import ../helpers {
+  marked, moves, open_route, open_with_tamsin_bay_ticked, order, refuel_first, shown, shown_at,
+  verdict,
+}
 import ../rules/examples { Example }
 
 with test_tabs
@@ -54,6 +58,54 @@ test "each stage says what moved her, and by how much" {
     expect tab.texts(css(".story")) == [sentence]
     tab.click("Step on")
   }
+}
+
+// The story of what has just moved her.
+fn told(tab: BrowserTab) -> Text { tab.texts(css(".story"))[0] }
+
+test "the fuel has the first half of a discharge, and the cargo has the second" {
+  tab = open_with_tamsin_bay_ticked()
+  expect shown_at(tab, 425) == ["Refueling at Tamsin Bay", "9.67 m", "2.83 m", "34,501 t", "126 t"]
+  expect shown_at(tab, 450)
+    == ["Discharging at Tamsin Bay", "9.68 m", "2.82 m", "34,501 t", "152 t"]
+  expect told(tab)
+    == "She takes on 52 t of fuel and then discharges 6,901 t, which lifts her 1.34 m."
+  expect shown_at(tab, 475)[3..] == ["31,051 t", "152 t"]
+  expect shown_at(tab, 500) == ["Leaving Tamsin Bay", "8.33 m", "4.17 m", "27,600 t", "152 t"]
+}
+
+test "she refuels before she loads" {
+  tab = open_route("A shallow river")
+  tab.click("Fuel first at Port Sorrel")
+  expect verdict(tab)[0] == "34,501 t"
+  expect shown_at(tab, 50) == ["Loading at Port Sorrel", "2.99 m", "10.01 m", "0 t", "263 t"]
+  expect told(tab) == "She takes on 113 t of fuel and then loads 34,501 t, which lowers her 6.84 m."
+}
+
+test "a call that takes no fuel plays as if it weren't ticked" {
+  tab = open_route("Too much fuel")
+  refuel_first(tab, "Cape Lantern", "Just enough")
+  expect verdict(tab)[0] == "60,000 t"
+  for (tick, cargo) in [(401, "59,400 t"), (425, "45,000 t"), (450, "30,000 t"), (499, "600 t")] {
+    expect shown_at(tab, tick)[0] == "Discharging at Cape Lantern"
+    expect shown(tab)[3..] == [cargo, "1,806 t"]
+  }
+
+  expect told(tab).starts_with("She discharges 60,000 t, which")
+  expect marked(tab).is_empty()
+}
+
+test "a call that moves no cargo plays as if it weren't ticked, but the sheet marks its fuel" {
+  tab = open_with_tamsin_bay_ticked()
+  tab.click("By tons")
+  order(tab, "20000")
+  expect moves(tab)[2] == "0 t"
+  for (tick, fuel) in [(401, "100 t"), (425, "113 t"), (450, "126 t"), (499, "151 t")] {
+    expect shown_at(tab, tick)[0] == "Refueling at Tamsin Bay" and shown(tab)[4] == fuel
+  }
+
+  expect told(tab) == "She takes on 52 t of fuel, which lowers her 1 cm."
+  expect marked(tab).size == 1 and marked(tab)[0].starts_with("Tamsin Bay")
 }
 
 test "on a phone, the holds' tons and the depth limit are large enough to read" {
