@@ -1,8 +1,12 @@
 import json
 import random
-import test_tabs { BrowserTab, css, open_tab, wait }
-import ./helpers { enter, open_by_tons, open_with_tamsin_bay_ticked, order, saved_voyage, verdict }
+import test_tabs { BrowserTab, css, open_blank_tab, open_tab, wait }
+import ./helpers {
+  add_port, depth_and_water, enter, open_by_tons, open_route, open_with_tamsin_bay_ticked, order,
+  saved_voyage, verdict,
+}
 import ./rules/ports { Depth, Port }
+import ./rules/voyage_v1
 
 with test_tabs
 
@@ -23,6 +27,17 @@ test "Undo brings back a voyage that an example replaced, even if that was press
   expect verdict(tab)[0] == "25,126 t" and tab.is_checked("Oats") and tab.is_checked("Marigold")
   tab.click("Redo")
   expect verdict(tab)[0] == "60,000 t" and tab.is_disabled("Redo")
+}
+
+test "an example replaces the kept figures, and Undo brings them back" {
+  tab = open_route("A shallow river")
+  enter(tab, "Depth at Tamsin Bay", "9.50")
+  tab.type("Change Tamsin Bay", "Cape Lantern")
+  tab.click("A shallow river")
+  expect tab.value("Depth at Tamsin Bay") == "12.50" and verdict(tab)[0] == "34,501 t"
+  tab.click("Undo")
+  tab.type("Change Cape Lantern", "Tamsin Bay")
+  expect tab.value("Depth at Tamsin Bay") == "9.50" and verdict(tab)[0] == "31,048 t"
 }
 
 test "a slide through several speeds is undone at once" {
@@ -89,6 +104,19 @@ test "two tabs each keep the other's ticks, and Undo and Redo reach both" {
   second.click("Redo")
   wait(1s)
   expect first.is_checked("Fuel first at Port Sorrel")
+}
+
+test "a voyage that was saved in the first form has its figures kept too" {
+  tab = open_blank_tab()
+  tab.store(:local, "voyage", voyage_v1.shallow_river.replace("wheat", "corn"))
+  tab.visit("/")
+  expect tab.texts(css(".load, .goods")) == ["34,501 t", "of corn"]
+  for button in ["Route", "Remove Miller’s Reach"] { tab.click(button) }
+  tab.reload()
+  tab.click("Route")
+  add_port(tab, "Miller’s Reach")
+  expect depth_and_water(tab, "Miller’s Reach") == "9.00 fresh"
+  expect tab.texts(css(".usual")) == ["Usually 8.00 m and fresh"]
 }
 
 test "a saved voyage that breaks the rules is set aside, and the page says so" {

@@ -64,6 +64,14 @@ pub fn refuel_first(tab: BrowserTab, port: Str, choice: Str) {
 // The load and the limit that sets it, or else the refusal.
 pub fn verdict(tab: BrowserTab) -> List<Text> { tab.texts(css(".load, .why h2, .refused .reason")) }
 
+pub fn depth_and_water(tab: BrowserTab, port: Str) -> Text {
+  "{tab.value("Depth at {port}")} {tab.value("Water at {port}")}"
+}
+
+pub fn closed_holds(tab: BrowserTab) -> List<Text> {
+  tab.texts(css(".holds label:not(:has(:checked))"))
+}
+
 // The ports on the sheet, in the order of her calls.
 pub fn ports_called(tab: BrowserTab) -> List<Text> {
   tab.texts(css("#call-table tbody tr > :first-child"))

@@ -1,7 +1,7 @@
 import test_tabs { BrowserTab, css }
 import ../helpers {
-  enter, open_by_tons, open_route, open_with_tamsin_bay_ticked, ports_called, press_keys,
-  saved_voyage, verdict,
+  depth_and_water, enter, open_by_tons, open_route, open_with_tamsin_bay_ticked, ports_called,
+  press_keys, saved_voyage, verdict,
 }
 import ../rules/ports { Port }
 import ../rules/voyage { Refuel, Voyage, Work }
@@ -145,6 +145,32 @@ test "the tick is kept while hidden, through a reload and a change of port, and 
   expect tab.count(css(".fuel-first")) == 1 and tab.count(css(".fuel-first :checked")) == 0
   tab.click("Undo")
   expect tab.is_checked("Fuel first at Cape Lantern")
+}
+
+test "Down and then Up in a port's menu keeps its depth" {
+  tab = open_route("A shallow river")
+  enter(tab, "Depth at Tamsin Bay", "9.50")
+  expect verdict(tab)[0] == "31,048 t"
+  tab.press_in("Change Tamsin Bay", "down")
+  expect tab.is_focused("Change Cape Lantern")
+  tab.press("up")
+  expect verdict(tab) == ["31,048 t", "Depth at Tamsin Bay"]
+}
+
+test "a replaced port keeps its depth and water through a reload, and passes them to no other" {
+  tab = open_route("A shallow river")
+  enter(tab, "Depth at Tamsin Bay", "9.50")
+  tab.type("Water at Tamsin Bay", "Fresh")
+  expect verdict(tab)[0] == "30,048 t"
+  tab.type("Change Tamsin Bay", "Cape Lantern")
+  expect depth_and_water(tab, "Cape Lantern") == "15.50 salt"
+  expect tab.value("Share at Cape Lantern") == "20" and verdict(tab)[0] == "34,501 t"
+
+  tab.reload()
+  tab.click("Route")
+  tab.type("Change Cape Lantern", "Tamsin Bay")
+  expect depth_and_water(tab, "Tamsin Bay") == "9.50 fresh"
+  expect verdict(tab) == ["30,048 t", "Depth at Tamsin Bay"]
 }
 
 test "a card has its port's usual figures, until both are put back" {

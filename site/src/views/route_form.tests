@@ -1,5 +1,5 @@
 import test_tabs { css }
-import ../helpers { add_port, enter, moves, open_route, verdict }
+import ../helpers { add_port, depth_and_water, enter, moves, open_route, verdict }
 
 with test_tabs
 
@@ -14,6 +14,14 @@ test "ports are added, swapped and removed, down to two" {
   expect verdict(tab) == ["34,943 t", "Depth at Amberly"]  // 35,200 t, less 257 t of fuel.
   for port in ["Amberly", "Halfway Rock", "Tamsin Bay"] { tab.click("Remove {port}") }
   expect tab.is_disabled("Remove Cape Lantern") and tab.count(css(".parts")) == 0
+}
+
+test "a removed port keeps the depth that an example gave it" {
+  tab = open_route("A shallow river")
+  tab.click("Remove Miller’s Reach")
+  add_port(tab, "Miller’s Reach")
+  expect depth_and_water(tab, "Miller’s Reach") == "9.00 fresh"
+  expect tab.texts(css(".usual")) == ["Usually 8.00 m and fresh"]
 }
 
 test "calls are put in another order by the keys" {

@@ -1,6 +1,17 @@
+import test_tabs { css, open_tab }
 import ../rules/model
 import ../rules/samples
 import ../rules/voyage { Tenths }
+
+test "other speeds are compared with the chosen one" with test_tabs {
+  tab = open_tab("/")
+  tab.click("A closed hold")
+  tab.click("Use hold 4")
+  tab.click("Speed & fuel")
+  tab.type("Speed", "10")
+  expect tab.texts(css("#speed-table b")) == ["10.0", "11.3", "224 t", "80,186 t"]
+  expect tab.texts(css("#speed-table tbody tr"))[3] == "13.0 8.7 343 t 80,067 t"
+}
 
 test "the chosen speed and the usual four each have a row, with the model's figures" (seed: u32) {
   for planned in samples.voyages(seed, count: 5) {

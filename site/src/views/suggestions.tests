@@ -1,7 +1,7 @@
 import test_tabs { BrowserTab, css, open_tab }
 import ../helpers {
-  add_port, enter, moves, open_by_tons, open_route, open_with_tamsin_bay_shallow, ports_called,
-  verdict,
+  add_port, closed_holds, enter, moves, open_by_tons, open_route, open_with_tamsin_bay_shallow,
+  ports_called, verdict,
 }
 import ../rules/model
 import ../rules/ports { Port }
@@ -60,6 +60,28 @@ test "a suggestion allows for the early fuel, and leaves it ticked" {
   expect verdict(tab)[0] == "34,825 t" and tab.is_checked("Fuel first at Tamsin Bay")
 }
 
+test "another ship is suggested with her own holds closed" {
+  tab = open_tab("/")
+  for button in ["A closed hold", "Prairie Star"] { tab.click(button) }
+  expect verdict(tab)[0] == "61,614 t" and closed_holds(tab).is_empty()
+  expect tab.texts(css(".suggestions li", showing: "Send"))
+    == ["Send Long Harvest instead No more time at sea +14,386 t Apply"]
+  tab.click("Apply: Send Long Harvest instead")
+  expect verdict(tab)[0] == "76,000 t" and closed_holds(tab) == ["4"]
+}
+
+test "using every hold opens only the present ship's" {
+  tab = open_tab("/")
+  for button in ["A closed hold", "Prairie Star", "Use hold 1", "Use hold 2"] { tab.click(button) }
+  expect verdict(tab)[0] == "45,500 t"
+  tab.click("Long Harvest")
+  expect verdict(tab)[0] == "76,000 t" and closed_holds(tab) == ["4"]
+  tab.click("Apply: Use every hold")
+  expect verdict(tab)[0] == "80,067 t"
+  tab.click("Prairie Star")
+  expect verdict(tab)[0] == "45,500 t" and closed_holds(tab) == ["1", "2"]
+}
+
 test "it says so when nothing helps" {
   tab = open_tab("/")
   tab.click("A closed hold")
@@ -110,6 +132,18 @@ test "the fuel stop that gains most is named, whichever leg it's on" {
   expect verdict(tab)[0] == "46,850 t"
   expect fuel_stops(tab)
     == ["Stop for fuel at Port Sorrel after Amberly 1.7 more days at sea +361 t Apply"]
+}
+
+test "a fuel stop isn't suggested at a port that was said to be too shallow" {
+  tab = open_route("A shallow river")
+  tab.click("Remove Miller’s Reach")
+  enter(tab, "Depth at Halfway Rock", "9.50")
+  tab.click("Remove Halfway Rock")
+  expect verdict(tab)[0] == "37,956 t"
+  expect tab.texts(css(".suggestions li", showing: "Stop for fuel"))
+    == ["Stop for fuel at Saint Odile after Port Sorrel 0.6 more days at sea +125 t Apply"]
+  add_port(tab, "Halfway Rock")
+  expect tab.value("Depth at Halfway Rock") == "9.50" and verdict(tab)[0] == "30,943 t"
 }
 
 test "a detour that only burns fuel isn't suggested as a fuel stop" {
