@@ -45,6 +45,12 @@ pub fn press_keys(tab: BrowserTab, text: Str) {
   }
 }
 
+pub fn type_in_menu(tab: BrowserTab, port: Str, name: Str) {
+  tab.focus("Change {port}")
+  press_keys(tab, name)
+  tab.press("tab")
+}
+
 pub fn order(tab: BrowserTab, tons: Str, more_or_less: Str = "0") {
   tab.click("Ship & cargo")
   enter(tab, "Order", tons)

@@ -1,19 +1,13 @@
 import test_tabs { BrowserTab, css }
 import ../helpers {
   depth_and_water, enter, open_by_tons, open_route, open_with_tamsin_bay_ticked, ports_called,
-  press_keys, saved_voyage, verdict,
+  press_keys, saved_voyage, type_in_menu, verdict,
 }
 import ../rules/ports { Port }
 import ../rules/voyage { Refuel, Voyage, Work }
 import ../rules/water { Water }
 
 with test_tabs
-
-fn type_in_menu(tab: BrowserTab, port: Str, name: Str) {
-  tab.focus("Change {port}")
-  press_keys(tab, name)
-  tab.press("tab")
-}
 
 test "typing a port's name in a closed menu chooses that port, as one step of Undo" {
   tab = open_route("Too much fuel")

@@ -1,10 +1,55 @@
 // What counts as an entry in each of the page's number fields, and when.
 import random { Rng }
 import test_tabs { BrowserTab, css, open_tab }
-import ../helpers { enter, open_by_tons, order, press_keys, saved_voyage, verdict }
+import ../helpers { enter, open_by_tons, open_route, order, press_keys, saved_voyage, verdict }
 import ../rules/voyage { Voyage }
 
 with test_tabs
+
+// Enters each text, and leaves the field, which has to go back to its last good entry.
+fn expect_turned_down(tab: BrowserTab, field: Str, texts: [Str], back_to: Str) {
+  (saved, answer) = (saved_voyage(tab), verdict(tab))
+  for text in texts {
+    enter(tab, field, text)
+    tab.press("tab")
+    expect (text, tab.value(field)) == (text, back_to)
+    expect saved_voyage(tab) == saved and verdict(tab) == answer
+  }
+}
+
+fn load_with(tab: BrowserTab, field: Str, text: Str) -> Text {
+  enter(tab, field, text)
+  verdict(tab)[0]
+}
+
+test "a keel clearance is from 0 to 2 m, in whole centimeters" {
+  (tab, field) = (open_route("A shallow river"), "Keel clearance")
+  expect load_with(tab, field, "2") == "25,126 t" and load_with(tab, field, "0") == "37,626 t"
+  expect_turned_down(tab, field, ["2.01", "-0.01", "0.005", ""], back_to: "0.00")
+}
+
+test "a share is from 1 to 100" {
+  (tab, field) = (open_route("A shallow river"), "Share at Tamsin Bay")
+  expect load_with(tab, field, "100") == "38,066 t" and load_with(tab, field, "1") == "27,946 t"
+  expect_turned_down(tab, field, ["101", "0", ""], back_to: "1")
+}
+
+test "a depth is from 2 to 25 m, in whole centimeters" {
+  (tab, field) = (open_route("A shallow river"), "Depth at Miller’s Reach")
+  expect load_with(tab, field, "25") == "38,066 t"
+  expect_turned_down(tab, field, ["25.01", "1.99", "9.005"], back_to: "25.00")
+}
+
+test "a weather margin may be 50%, and the starting fuel 2,500 t, even if her tanks are smaller" {
+  tab = open_tab("/")
+  tab.click("Speed & fuel")
+  enter(tab, "Weather margin", "50")
+  expect saved_voyage(tab).weather_margin == 50
+  expect_turned_down(tab, "Weather margin", ["51"], back_to: "50")
+  enter(tab, "Starting fuel", "2500")
+  expect verdict(tab)[1] == "She starts with 2,500 t of fuel, but her tanks hold 1,500 t."
+  expect_turned_down(tab, "Starting fuel", ["2501"], back_to: "2500")
+}
 
 test "a stowage factor that's blank, out of range or too fine changes nothing" {
   tab = open_tab("/")
@@ -22,18 +67,9 @@ test "a stowage factor that's blank, out of range or too fine changes nothing" {
 test "an order that's out of range or too fine changes nothing, and a blank clears it" {
   tab = open_tab("/")
   order(tab, "30000", more_or_less: "5")
-  for text in ["0", "100001", "2.5", "-1"] {
-    enter(tab, "Order", text)
-    tab.press("tab")
-    expect verdict(tab)[0] == "31,500 t" and tab.value("Order") == "30000"
-  }
-
-  for text in ["21", "-1", "2.5", ""] {
-    enter(tab, "More or less", text)
-    tab.press("tab")
-    expect verdict(tab)[0] == "31,500 t" and tab.value("More or less") == "5"
-  }
-
+  expect_turned_down(tab, "Order", ["0", "100001", "2.5", "-1"], back_to: "30000")
+  expect_turned_down(tab, "More or less", ["21", "-1", "2.5", ""], back_to: "5")
+  expect verdict(tab)[0] == "31,500 t"
   enter(tab, "Order", "")
   expect verdict(tab) == ["34,501 t", "Depth at Miller’s Reach"]
     and tab.value("More or less") == "5"
@@ -43,11 +79,7 @@ test "tons that are out of range or too fine change nothing" {
   tab = open_by_tons()
   for field in ["At least at Tamsin Bay", "At most at Tamsin Bay"] {
     enter(tab, field, "8000")
-    for text in ["0", "100001", "2.5"] {
-      enter(tab, field, text)
-      tab.press("tab")
-      expect tab.value(field) == "8000"
-    }
+    expect_turned_down(tab, field, ["0", "100001", "2.5"], back_to: "8000")
   }
 
   expect verdict(tab)[0] == "35,600 t"
@@ -109,6 +141,20 @@ test "an order that's erased after a slip stands until Enter is pressed" {
   expect verdict(tab)[0] == "24,000 t"
   tab.press("enter")
   expect verdict(tab)[0] == "34,501 t"
+}
+
+test "a click on an example enters a blank first, as a step of its own" {
+  tab = open_by_tons()
+  enter(tab, most, "8000")
+  for key in ["ctrl+a", "backspace"] { tab.press(key) }
+
+  expect tab.value(most) == "" and verdict(tab)[0] == "35,600 t"
+  tab.click("Light oats")
+  expect verdict(tab)[0] == "5,845 t"
+  tab.click("Undo")
+  expect verdict(tab)[0] == "38,066 t"
+  tab.click("Undo")
+  expect tab.value(most) == "8000" and verdict(tab)[0] == "35,600 t"
 }
 
 table Field | section: Str   | label: Str               | highest: Int | may_be_blank: Bool {

@@ -1,11 +1,14 @@
-import test_tabs { BrowserTab, css, open_tab }
+import json
+import test_tabs { BrowserTab, css, open_blank_tab, open_tab }
 import ../helpers {
   add_port, closed_holds, enter, moves, open_by_tons, open_route, open_with_tamsin_bay_shallow,
   ports_called, verdict,
 }
+import ../rules/examples { Example }
 import ../rules/model
 import ../rules/ports { Port }
 import ../rules/samples
+import ../rules/voyage { Call }
 
 with test_tabs
 
@@ -132,6 +135,32 @@ test "the fuel stop that gains most is named, whichever leg it's on" {
   expect verdict(tab)[0] == "46,850 t"
   expect fuel_stops(tab)
     == ["Stop for fuel at Port Sorrel after Amberly 1.7 more days at sea +361 t Apply"]
+}
+
+test "of two fuel stops that give the same load and miles, the one on the earlier leg is named" {
+  var planned = Voyage { ..Example.light_oats.voyage(), starting_fuel: 350 }
+  planned.calls = [
+    Call(:amberly, :load),
+    Call(:tamsin_bay, :discharge),
+    Call(:saint_odile, :discharge),
+    Call(:kestrel_sound, :discharge),
+  ]
+  for after in [Port.amberly, :saint_odile] {
+    var stopping = copy planned
+    advice.apply(edit stopping, :stop_for_fuel(:halfway_rock, after))
+    expect (model.greatest_load(stopping), model.miles(stopping)) == (5_845, 7_355)
+  }
+
+  tab = open_blank_tab()
+  tab.store(:local, "voyage", json.encode(planned))
+  tab.visit("/")
+  expect verdict(tab)[1]
+    == "She is 36 t of fuel short of reaching Kestrel Sound with the 100 t reserve."
+  tab.click("Apply: Stop for fuel at Halfway Rock after Amberly")
+  expect verdict(tab)[0] == "5,845 t"
+  expect ports_called(tab)
+    == ["Amberly", "Halfway Rock", "Tamsin Bay", "Saint Odile", "Kestrel Sound"]
+  expect tab.texts(css("#call-table tbody tr > :nth-child(4)"))[1] == "278 → 315 t"
 }
 
 test "a fuel stop isn't suggested at a port that was said to be too shallow" {

@@ -207,6 +207,27 @@ test "an order that she can't meet is refused with its shortfall" {
     == "The order needs 36,100 t, and hold volume would allow 25,126 t, which is 10,974 t short."
 }
 
+test "an order that's under the ports' leasts is refused, and no change helps" {
+  tab = open_by_tons()
+  enter(tab, "At least at Tamsin Bay", "25000")
+  order(tab, "20000")
+  expect verdict(tab)[1]
+    == "The discharging ports need 25,000 t, and the order allows 20,000 t, which is 5,000 t short."
+  expect tab.count(css(".suggestions li")) == 0
+  expect tab.is_visible(
+    "None of the usual changes helps by itself. Try other tons, or another route."
+  )
+}
+
+test "an order that's over the ports' mosts is refused" {
+  tab = open_by_tons()
+  enter(tab, "At most at Tamsin Bay", "8000")
+  enter(tab, "At most at Miller’s Reach", "20000")
+  order(tab, "30000")
+  expect verdict(tab)[1]
+    == "The order needs 30,000 t, and the discharging ports take 28,000 t, which is 2,000 t short."
+}
+
 test "two fills share the blame, until each is given up" {
   tab = open_route("Too much fuel")
   tab.type("Fuel at Kestrel Sound", "Fill tanks")

@@ -1,7 +1,7 @@
 import test_tabs { BrowserTab, css, open_tab }
 import ../helpers {
-  marked, moves, open_route, open_with_tamsin_bay_ticked, order, refuel_first, shown, shown_at,
-  verdict,
+  enter, marked, moves, open_route, open_with_tamsin_bay_ticked, order, refuel_first, shown,
+  shown_at, verdict,
 }
 import ../rules/examples { Example }
 
@@ -62,6 +62,24 @@ test "each stage says what moved her, and by how much" {
 
 // The story of what has just moved her.
 fn told(tab: BrowserTab) -> Text { tab.texts(css(".story"))[0] }
+
+test "a call where nothing moves says so, and a little fuel moves her less than a centimeter" {
+  tab = open_route("A shallow river")
+  tab.type("Fuel at Halfway Rock", "No fuel")
+  expect shown_at(tab, 250) == ["Calling at Halfway Rock", "9.71 m", "6.29 m", "34,501 t", "309 t"]
+  expect told(tab) == "Nothing comes aboard or goes ashore here."
+  tab.click("Step on")
+  expect shown(tab)[0] == "Leaving Halfway Rock"
+  tab.type("Moment of the voyage", "250")
+  tab.click("Step back")
+  expect shown(tab)[0] == "Arriving at Halfway Rock"
+
+  tab.type("Fuel at Halfway Rock", "Just enough")
+  tab.click("Speed & fuel")
+  enter(tab, "Starting fuel", "470")
+  expect shown_at(tab, 300)[0] == "Leaving Halfway Rock"
+  expect told(tab) == "She takes on 2 t of fuel, which moves her less than 1 cm."
+}
 
 test "the fuel has the first half of a discharge, and the cargo has the second" {
   tab = open_with_tamsin_bay_ticked()
