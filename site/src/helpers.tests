@@ -24,7 +24,8 @@ pub fn open_with_tamsin_bay_ticked() -> BrowserTab {
   tab
 }
 
-// She fills her tanks at Tamsin Bay before she discharges, and that's then the port that limits her.
+// She fills her tanks at Tamsin Bay before she discharges, and that's then the port that limits
+// her.
 pub fn open_with_tamsin_bay_shallow() -> BrowserTab {
   tab = open_route("A shallow river")
   enter(tab, "Depth at Tamsin Bay", "10.20")

@@ -184,8 +184,8 @@ fn try_change(take voyage: Voyage, change: Change) -> Suggestion? {
 
 fn takes_fuel_at(voyage: Voyage, port: Port) -> Bool {
   at = voyage.calls.find_where(call => call.port == port) else return false
-  tanks = fuel.plan(voyage)[at]
-  tanks.departure > tanks.arrival
+  level = fuel.plan(voyage)[at]
+  level.departure > level.arrival
 }
 
 spec fn is_faithful(voyage: Voyage, it: Suggestion) -> Bool {
@@ -197,9 +197,9 @@ spec fn is_faithful(voyage: Voyage, it: Suggestion) -> Bool {
 // Whether she takes at least a ton at the stop that a suggestion adds, if it adds one.
 pub spec fn stops_only_for_fuel(it: Suggestion) -> Bool {
   :stop_for_fuel(port, _) = it.change else return true
-  levels = fuel.plan(it.voyage)
+  tanks = fuel.plan(it.voyage)
   any at, call in it.voyage.calls {
-    call.port == port and levels[at].departure - levels[at].arrival >= 1
+    call.port == port and tanks[at].departure - tanks[at].arrival >= 1
   }
 }
 

@@ -24,46 +24,46 @@ pub fn of(voyage: Voyage, outcome: Outcome) -> List<Blame> {
     else => result.is_empty()
   }
 
-  levels = fuel.plan(voyage)
+  tanks = fuel.plan(voyage)
   stage: Stage? = match outcome {
     :offered(made) => made.cause.stage()
     :refused(:overloaded(overload)) => overload.cause.stage()
     :refused(:falls_short(_, limit)) => limit.cause.stage()
-    :refused(:no_room(:depth(at))) if is_kept_out_by_spare_fuel(voyage, levels, at) => at
+    :refused(:no_room(:depth(at))) if is_kept_out_by_spare_fuel(voyage, tanks, at) => at
     else => none
   }
 
-  trace_back(voyage, levels, stage else return [])
+  trace_back(voyage, tanks, stage else return [])
 }
 
-fn is_kept_out_by_spare_fuel(voyage: Voyage, levels: [Tanks], stage: Stage) -> Bool {
+fn is_kept_out_by_spare_fuel(voyage: Voyage, tanks: [Tanks], stage: Stage) -> Bool {
   cargo = match voyage.division {
     :by_shares => shares.aboard(voyage.calls, stage.calls_done()).tons(1)
     :by_tons => max(0, 1 - (parcels.most_ashore(voyage.calls, stage.calls_done()) else 1))
   }
 
-  needed = stage.fuel(voyage, levels) - fuel.spare_at(voyage, levels, stage)
+  needed = stage.fuel(voyage, tanks) - fuel.spare_at(voyage, tanks, stage)
   draft = voyage.vessel.draft_cm(cargo + needed, voyage.water_at(stage.call()))
   draft + voyage.clearance.units <= voyage.depth_at(stage.call()).units
 }
 
 // Whether the port would be deep enough for a load of one ton, if she had no spare fuel.
-pub spec fn a_ton_would_pass(voyage: Voyage, levels: [Tanks], stage: Stage) -> Bool {
-  tons = limits.carried(voyage, levels, stage, load: 1) - fuel.beyond_need(voyage, levels, stage)
+pub spec fn a_ton_would_pass(voyage: Voyage, tanks: [Tanks], stage: Stage) -> Bool {
+  tons = limits.carried(voyage, tanks, stage, load: 1) - fuel.beyond_need(voyage, tanks, stage)
   limits.keeps_depth(voyage, stage, tons)
 }
 
-pub spec fn answers_for(voyage: Voyage, levels: [Tanks], cause: Cause, blamed: [Blame]) -> Bool {
+pub spec fn answers_for(voyage: Voyage, tanks: [Tanks], cause: Cause, blamed: [Blame]) -> Bool {
   match cause {
     :term(_) | :holds => blamed.is_empty()
-    :load_line(stage) | :depth(stage) => explains(voyage, levels, stage, blamed)
+    :load_line(stage) | :depth(stage) => explains(voyage, tanks, stage, blamed)
   }
 }
 
 // Whether all the spare fuel is accounted for, and no choice is named twice or in error.
-pub spec fn explains(voyage: Voyage, levels: [Tanks], stage: Stage, blamed: [Blame]) -> Bool {
-  blamed.sum(it => it.tons) == max(0, fuel.beyond_need(voyage, levels, stage))
-    and every blame in blamed { is_deserved(voyage, levels, stage, blame) }
+pub spec fn explains(voyage: Voyage, tanks: [Tanks], stage: Stage, blamed: [Blame]) -> Bool {
+  blamed.sum(it => it.tons) == max(0, fuel.beyond_need(voyage, tanks, stage))
+    and every blame in blamed { is_deserved(voyage, tanks, stage, blame) }
     and every blame in blamed {
       names_each_fill(voyage, stage, blamed, calls_done(blame.choice))
     }
@@ -74,19 +74,19 @@ pub spec fn explains(voyage: Voyage, levels: [Tanks], stage: Stage, blamed: [Bla
 
 // The spare fuel is the last that came aboard. So a choice answers for what's left of it once all
 // the later fuel is taken off, and never for more than it brought.
-pub spec fn is_deserved(voyage: Voyage, levels: [Tanks], stage: Stage, blame: Blame) -> Bool {
+pub spec fn is_deserved(voyage: Voyage, tanks: [Tanks], stage: Stage, blame: Blame) -> Bool {
   done = calls_done(blame.choice)
   if not (0 <= done <= stage.calls_refueled(voyage)) { return false }
 
-  later = levels[done..stage.calls_refueled(voyage)].sum(tanks => tanks.departure - tanks.arrival)
-  left = fuel.beyond_need(voyage, levels, stage) - later
+  later = tanks[done..stage.calls_refueled(voyage)].sum(level => level.departure - level.arrival)
+  left = fuel.beyond_need(voyage, tanks, stage) - later
   if left <= 0 { return false }
 
   match blame.choice {
     :starting_fuel => blame.tons == left and blame.tons <= voyage.starting_fuel - voyage.reserve
     :fill_at(call) => call >= 0
       and voyage.calls[call].refuel == :fill_tanks
-      and blame.tons == min(left, levels[call].departure - levels[call].arrival)
+      and blame.tons == min(left, tanks[call].departure - tanks[call].arrival)
   }
 }
 
@@ -101,30 +101,29 @@ pub spec fn calls_done(choice: Choice) -> Int {
   if choice is :fill_at(call) { call + 1 } else { 0 }
 }
 
-fn trace_back(voyage: Voyage, levels: [Tanks], stage: Stage) -> List<Blame> {
-  require stage.call() < levels.size
-  claim if fuel.is_plan(voyage, levels) { explains(voyage, levels, stage, result) }
+fn trace_back(voyage: Voyage, tanks: [Tanks], stage: Stage) -> List<Blame> {
+  require stage.call() < tanks.size
+  claim if fuel.is_plan(voyage, tanks) { explains(voyage, tanks, stage, result) }
 
-  spare = max(0, fuel.spare_at(voyage, levels, stage))
+  spare = max(0, fuel.spare_at(voyage, tanks, stage))
   var blamed = List<Blame>(), left = spare
   for call in reverse 0..stage.calls_refueled(voyage) {
     invariant blamed.sum(it => it.tons) + left == spare
     invariant every blame in blamed { calls_done(blame.choice) > call }
     invariant left == 0 or names_each_fill(voyage, stage, blamed, call)
 
-    invariant if fuel.is_plan(voyage, levels) {
+    invariant if fuel.is_plan(voyage, tanks) {
       left == max(
         0,
-        spare - levels[call..stage.calls_refueled(voyage)].sum(
-          tanks => tanks.departure - tanks.arrival
-        ),
+        spare
+          - tanks[call..stage.calls_refueled(voyage)].sum(level => level.departure - level.arrival),
       )
-        and left <= max(0, spare_after(voyage, levels, call))
-        and every blame in blamed { is_deserved(voyage, levels, stage, blame) }
+        and left <= max(0, spare_after(voyage, tanks, call))
+        and every blame in blamed { is_deserved(voyage, tanks, stage, blame) }
     }
 
     if left == 0 or voyage.calls[call].refuel != :fill_tanks { continue }
-    tons = min(left, levels[call].departure - levels[call].arrival)
+    tons = min(left, tanks[call].departure - tanks[call].arrival)
     blamed.push(Blame { choice: :fill_at(call), tons })
     left -= tons
   }
@@ -134,7 +133,7 @@ fn trace_back(voyage: Voyage, levels: [Tanks], stage: Stage) -> List<Blame> {
 }
 
 // The most that can be spare once this many calls are done.
-spec fn spare_after(voyage: Voyage, levels: [Tanks], done: Int) -> Int {
+spec fn spare_after(voyage: Voyage, tanks: [Tanks], done: Int) -> Int {
   if done == 0 { return voyage.starting_fuel - voyage.reserve }
-  levels[done - 1].departure - fuel.needed_leaving(voyage, done - 1)
+  tanks[done - 1].departure - fuel.needed_leaving(voyage, done - 1)
 }

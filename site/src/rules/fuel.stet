@@ -8,6 +8,7 @@ const service_speed = 130
 // Far more than any leg burns. This only serves to prove that no total of fuel overflows.
 const burn_bound = 100_000
 
+// The level of her fuel at one call. A list of these is always named `tanks`.
 pub data Tanks { arrival: Int, departure: Int }
 
 // The fuel for the leg that ends at this call, rounded up to a ton. The engine's daily burn goes
@@ -55,34 +56,34 @@ pub fn plan(voyage: Voyage) -> List<Tanks> {
   claim never panics
   claim is_plan(voyage, result)
 
-  var levels = List<Tanks>()
+  var tanks = List<Tanks>()
   for at in 0..voyage.calls.size {
-    invariant at == 0 or levels[at - 1].departure >= -at * burn_bound
+    invariant at == 0 or tanks[at - 1].departure >= -at * burn_bound
 
     arrival = if at == 0 {
       voyage.starting_fuel
     } else {
-      levels[at - 1].departure - burn_to(voyage, at)
+      tanks[at - 1].departure - burn_to(voyage, at)
     }
 
-    levels.push(Tanks { arrival, departure: after_refueling(voyage, at, arrival) })
+    tanks.push(Tanks { arrival, departure: after_refueling(voyage, at, arrival) })
   }
 
-  levels
+  tanks
 }
 
 // Fuel leaves the tanks only by being burned, and comes aboard only as each call's choice says.
-pub spec fn is_plan(voyage: Voyage, levels: [Tanks]) -> Bool {
-  levels.size == voyage.calls.size
-    and levels[0].arrival == voyage.starting_fuel
-    and every at in 1..levels.size {
-      levels[at].arrival == levels[at - 1].departure - burn_to(voyage, at)
+pub spec fn is_plan(voyage: Voyage, tanks: [Tanks]) -> Bool {
+  tanks.size == voyage.calls.size
+    and tanks[0].arrival == voyage.starting_fuel
+    and every at in 1..tanks.size {
+      tanks[at].arrival == tanks[at - 1].departure - burn_to(voyage, at)
     }
-    and every at, tanks in levels { tanks.departure == refueled(voyage, at, tanks.arrival) }
+    and every at, level in tanks { level.departure == refueled(voyage, at, level.arrival) }
 }
 
-pub spec fn is_within_the_tanks(voyage: Voyage, levels: [Tanks]) -> Bool {
-  levels.size == voyage.calls.size and every level in levels {
+pub spec fn is_within_the_tanks(voyage: Voyage, tanks: [Tanks]) -> Bool {
+  tanks.size == voyage.calls.size and every level in tanks {
     0 <= level.arrival <= level.departure <= voyage.vessel.tank_tons
   }
 }
@@ -143,46 +144,46 @@ fn burn_to_next_fuel(voyage: Voyage, call: Int) -> Int {
 }
 
 // The fuel aboard beyond what would get her to the next fuel stop, or the end, with the reserve.
-pub fn spare_at(voyage: Voyage, levels: [Tanks], stage: Stage) -> Int {
-  claim result == beyond_need(voyage, levels, stage)
+pub fn spare_at(voyage: Voyage, tanks: [Tanks], stage: Stage) -> Int {
+  claim result == beyond_need(voyage, tanks, stage)
 
   is_about_to_refuel =
     not stage.is_refueled(voyage) and voyage.calls[stage.call()].refuel != :no_fuel
   to_burn = if is_about_to_refuel { 0 } else { burn_to_next_fuel(voyage, stage.call()) }
-  stage.fuel(voyage, levels) - to_burn - voyage.reserve
+  stage.fuel(voyage, tanks) - to_burn - voyage.reserve
 }
 
 // On arriving at a fuel stop she needs only the reserve.
-pub spec fn beyond_need(voyage: Voyage, levels: [Tanks], stage: Stage) -> Int {
-  (call, tanks) = (stage.call(), levels[stage.call()])
-  if stage.is_refueled(voyage) { return tanks.departure - needed_leaving(voyage, call) }
+pub spec fn beyond_need(voyage: Voyage, tanks: [Tanks], stage: Stage) -> Int {
+  (call, level) = (stage.call(), tanks[stage.call()])
+  if stage.is_refueled(voyage) { return level.departure - needed_leaving(voyage, call) }
   has_fuel = voyage.calls[call].refuel != :no_fuel
-  tanks.arrival - (if has_fuel { voyage.reserve } else { needed_leaving(voyage, call) })
+  level.arrival - (if has_fuel { voyage.reserve } else { needed_leaving(voyage, call) })
 }
 
 // What the operator would lose by a wrong "just enough": it leaves her short only if her tanks were
 // full, and if it takes any fuel, she has none to spare by the next fuel stop, or the end.
-pub proof fn just_enough_is_just_enough(voyage: Voyage, levels: [Tanks], from: Int, to: Int) {
-  require is_plan(voyage, levels) and 0 <= from < to < levels.size
+pub proof fn just_enough_is_just_enough(voyage: Voyage, tanks: [Tanks], from: Int, to: Int) {
+  require is_plan(voyage, tanks) and 0 <= from < to < tanks.size
   require voyage.calls[from].refuel == :just_enough
   require every between in from + 1..to { voyage.calls[between].refuel == :no_fuel }
 
-  spec is_next_stop = to == levels.size - 1 or voyage.calls[to].refuel != :no_fuel
-  claim levels[to].arrival >= voyage.reserve or levels[from].departure >= voyage.vessel.tank_tons
-  claim if is_next_stop and levels[from].departure > levels[from].arrival {
-    levels[to].arrival <= voyage.reserve
+  spec is_next_stop = to == tanks.size - 1 or voyage.calls[to].refuel != :no_fuel
+  claim tanks[to].arrival >= voyage.reserve or tanks[from].departure >= voyage.vessel.tank_tons
+  claim if is_next_stop and tanks[from].departure > tanks[from].arrival {
+    tanks[to].arrival <= voyage.reserve
   }
 
-  spare_lasts(voyage, levels, from, to - 1)
+  spare_lasts(voyage, tanks, from, to - 1)
 }
 
-proof fn spare_lasts(voyage: Voyage, levels: [Tanks], from: Int, to: Int) {
-  require is_plan(voyage, levels) and 0 <= from <= to < levels.size
+proof fn spare_lasts(voyage: Voyage, tanks: [Tanks], from: Int, to: Int) {
+  require is_plan(voyage, tanks) and 0 <= from <= to < tanks.size
   require every between in from + 1..to + 1 { voyage.calls[between].refuel == :no_fuel }
-  claim levels[to].departure - needed_leaving(voyage, to)
-    == levels[from].departure - needed_leaving(voyage, from)
+  claim tanks[to].departure - needed_leaving(voyage, to)
+    == tanks[from].departure - needed_leaving(voyage, from)
 
-  if to > from { spare_lasts(voyage, levels, from, to - 1) }
+  if to > from { spare_lasts(voyage, tanks, from, to - 1) }
 }
 
 // "Fuel first" changes when a call's fuel comes aboard, and never how much.

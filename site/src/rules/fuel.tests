@@ -10,8 +10,8 @@ fn crossing(first: Refuel, second: Refuel) -> Voyage {
   ])
 }
 
-fn levels(voyage: Voyage) -> List<(Int, Int)> {
-  plan(voyage).map(tanks => (tanks.arrival, tanks.departure))
+fn tanks_of(voyage: Voyage) -> List<(Int, Int)> {
+  plan(voyage).map(level => (level.arrival, level.departure))
 }
 
 test "a leg's burn follows the speed and the weather margin" {
@@ -23,15 +23,15 @@ test "a leg's burn follows the speed and the weather margin" {
 }
 
 test "just enough fuel reaches the next fuel stop, or the end, with the reserve" {
-  expect levels(crossing(:just_enough, :no_fuel)) == [(150, 414), (257, 257), (100, 100)]
-  expect levels(crossing(:just_enough, :just_enough)) == [(150, 257), (100, 257), (100, 100)]
+  expect tanks_of(crossing(:just_enough, :no_fuel)) == [(150, 414), (257, 257), (100, 100)]
+  expect tanks_of(crossing(:just_enough, :just_enough)) == [(150, 257), (100, 257), (100, 100)]
 }
 
 test "full tanks need no more, and fuel is never pumped ashore" {
-  expect levels(crossing(:fill_tanks, :just_enough)) == [(150, 1500), (1343, 1343), (1186, 1186)]
+  expect tanks_of(crossing(:fill_tanks, :just_enough)) == [(150, 1500), (1343, 1343), (1186, 1186)]
 }
 
 test "just enough is never more than the tanks hold" {
   voyage = Voyage { ..crossing(:just_enough, :no_fuel), starting_fuel: 1_400, reserve: 1_400 }
-  expect levels(voyage) == [(1400, 1500), (1343, 1343), (1186, 1186)]
+  expect tanks_of(voyage) == [(1400, 1500), (1343, 1343), (1186, 1186)]
 }

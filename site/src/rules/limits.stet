@@ -34,8 +34,8 @@ pub fn Stage.calls_refueled(self, voyage: Voyage) -> Size {
   if @is_refueled(voyage) { @call() + 1 } else { @call() }
 }
 
-pub fn Stage.fuel(self, voyage: Voyage, levels: [Tanks]) -> Int {
-  if @is_refueled(voyage) { levels[@call()].departure } else { levels[@call()].arrival }
+pub fn Stage.fuel(self, voyage: Voyage, tanks: [Tanks]) -> Int {
+  if @is_refueled(voyage) { tanks[@call()].departure } else { tanks[@call()].arrival }
 }
 
 pub fn Stage.cargo(self, handled: [Handling]) -> Int {
@@ -46,23 +46,23 @@ pub fn Stage.cargo(self, handled: [Handling]) -> Int {
 pub proof fn stages_follow_the_calls(
   voyage: Voyage,
   call: u8,
-  levels: [Tanks],
+  tanks: [Tanks],
   handled: [Handling],
 ) {
-  require call < voyage.calls.size and call < levels.size and call < handled.size
+  require call < voyage.calls.size and call < tanks.size and call < handled.size
 
   spec (arriving, opening, leaving) =
     (Stage.arriving(call), Stage.opening(call), Stage.leaving(call))
   claim arriving.is_arrival() and arriving.call() == call and arriving.calls_done() == call
   claim not opening.is_arrival() and opening.call() == call and opening.calls_done() == call
   claim not leaving.is_arrival() and leaving.call() == call and leaving.calls_done() == call + 1
-  claim levels[call]
-    == Tanks { arrival: arriving.fuel(voyage, levels), departure: leaving.fuel(voyage, levels) }
+  claim tanks[call]
+    == Tanks { arrival: arriving.fuel(voyage, tanks), departure: leaving.fuel(voyage, tanks) }
 
   spec chosen = voyage.calls[call]
   spec is_first = chosen.is_fuel_first and chosen.work != :no_cargo and chosen.refuel != :no_fuel
-  claim opening.fuel(voyage, levels)
-    == (if is_first { levels[call].departure } else { levels[call].arrival })
+  claim opening.fuel(voyage, tanks)
+    == (if is_first { tanks[call].departure } else { tanks[call].arrival })
   claim arriving.calls_refueled(voyage) == call and leaving.calls_refueled(voyage) == call + 1
   claim opening.calls_refueled(voyage) == (if is_first { call + 1 } else { call })
   claim arriving.cargo(handled) == handled[call].arrival
@@ -81,24 +81,24 @@ pub fn Cause.stage(self) -> Stage? {
 }
 
 // Whether a load keeps to one limit, in terms of room and water and not of how a limit is found.
-pub spec fn respects(voyage: Voyage, levels: [Tanks], cause: Cause, load: Int) -> Bool {
+pub spec fn respects(voyage: Voyage, tanks: [Tanks], cause: Cause, load: Int) -> Bool {
   match cause {
     :term(term) => terms.has_room(voyage, term, load)
     :holds => load <= holds.room_in(voyage.holds(), voyage.stowage())
-    :load_line(stage) => keeps_load_line(voyage, carried(voyage, levels, stage, load))
-    :depth(stage) => keeps_depth(voyage, stage, carried(voyage, levels, stage, load))
+    :load_line(stage) => keeps_load_line(voyage, carried(voyage, tanks, stage, load))
+    :depth(stage) => keeps_depth(voyage, stage, carried(voyage, tanks, stage, load))
   }
 }
 
 // The fuel, and the part of this load that has to be aboard. By tons, that's what can't be ashore.
-pub spec fn carried(voyage: Voyage, levels: [Tanks], stage: Stage, load: Int) -> Int {
+pub spec fn carried(voyage: Voyage, tanks: [Tanks], stage: Stage, load: Int) -> Int {
   (calls, done) = (voyage.calls, stage.calls_done())
   cargo = match voyage.division {
     :by_shares => shares.tons_aboard(calls, done, load)
     :by_tons => parcels.beyond_mosts(calls, done, load)
   }
 
-  cargo + stage.fuel(voyage, levels)
+  cargo + stage.fuel(voyage, tanks)
 }
 
 pub spec fn keeps_load_line(voyage: Voyage, tons: Int) -> Bool {
@@ -112,44 +112,44 @@ pub spec fn keeps_depth(voyage: Voyage, stage: Stage, tons: Int) -> Bool {
 
 // The greatest load that this cause allows. That's none if it allows any, as a port does that she
 // can always reach empty.
-pub fn allowed_by(voyage: Voyage, levels: [Tanks], cause: Cause) -> Int? {
+pub fn allowed_by(voyage: Voyage, tanks: [Tanks], cause: Cause) -> Int? {
   claim every load: Size {
-    respects(voyage, levels, cause, load) == (load <= (result else load))
+    respects(voyage, tanks, cause, load) == (load <= (result else load))
   }
 
   match cause {
     :term(term) => terms.most(voyage, term)
     :holds => holds.capacity(voyage.holds(), voyage.stowage())
-    :load_line(stage) => largest_load(voyage, levels, stage, load_line_room(voyage, levels, stage))
-    :depth(stage) => largest_load(voyage, levels, stage, depth_room(voyage, levels, stage))
+    :load_line(stage) => largest_load(voyage, tanks, stage, load_line_room(voyage, tanks, stage))
+    :depth(stage) => largest_load(voyage, tanks, stage, depth_room(voyage, tanks, stage))
   }
 }
 
 // The cargo that the load line has room for, beside the fuel.
-pub fn load_line_room(voyage: Voyage, levels: [Tanks], stage: Stage) -> Int {
+pub fn load_line_room(voyage: Voyage, tanks: [Tanks], stage: Stage) -> Int {
   claim every cargo: Int {
-    (cargo <= result) == keeps_load_line(voyage, cargo + stage.fuel(voyage, levels))
+    (cargo <= result) == keeps_load_line(voyage, cargo + stage.fuel(voyage, tanks))
   }
 
-  voyage.vessel.deadweight() - stage.fuel(voyage, levels)
+  voyage.vessel.deadweight() - stage.fuel(voyage, tanks)
 }
 
-pub fn depth_room(voyage: Voyage, levels: [Tanks], stage: Stage) -> Int {
+pub fn depth_room(voyage: Voyage, tanks: [Tanks], stage: Stage) -> Int {
   claim every cargo: Int {
-    (cargo <= result) == keeps_depth(voyage, stage, cargo + stage.fuel(voyage, levels))
+    (cargo <= result) == keeps_depth(voyage, stage, cargo + stage.fuel(voyage, tanks))
   }
 
   (depth, water) = (voyage.depth_at(stage.call()), voyage.water_at(stage.call()))
   voyage.vessel.deadweight_at(depth.units - voyage.clearance.units, water)
-    - stage.fuel(voyage, levels)
+    - stage.fuel(voyage, tanks)
 }
 
-fn largest_load(voyage: Voyage, levels: [Tanks], stage: Stage, room: Int) -> Int? {
-  require stage.call() < voyage.calls.size and stage.call() < levels.size
+fn largest_load(voyage: Voyage, tanks: [Tanks], stage: Stage, room: Int) -> Int? {
+  require stage.call() < voyage.calls.size and stage.call() < tanks.size
   require shares.total(voyage.calls, :load) > 0 and room <= u32.max_value()
   claim never panics
   claim every load: Size {
-    (carried(voyage, levels, stage, load) - stage.fuel(voyage, levels) <= room)
+    (carried(voyage, tanks, stage, load) - stage.fuel(voyage, tanks) <= room)
       == (load <= (result else load))
   }
 
@@ -162,44 +162,44 @@ fn largest_load(voyage: Voyage, levels: [Tanks], stage: Stage, room: Int) -> Int
 
 // The limit that allows least. A tie goes to the terms, then to the holds, then to the earlier
 // stage, and within a stage to the load line.
-pub fn tightest(voyage: Voyage, levels: [Tanks]) -> Limit {
-  proved require shares.total(voyage.calls, :load) > 0 and fuel.is_within_the_tanks(voyage, levels)
+pub fn tightest(voyage: Voyage, tanks: [Tanks]) -> Limit {
+  proved require shares.total(voyage.calls, :load) > 0 and fuel.is_within_the_tanks(voyage, tanks)
   claim never panics
-  claim sets_the_load(voyage, levels, result, stages: voyage.stages())
-  claim is_first_met(voyage, levels, result.cause, result.tons)
+  claim sets_the_load(voyage, tanks, result, stages: voyage.stages())
+  claim is_first_met(voyage, tanks, result.cause, result.tons)
 
-  var limit = tightest_anywhere(voyage, levels)
+  var limit = tightest_anywhere(voyage, tanks)
   for index in 0..voyage.stages() {
-    invariant sets_the_load(voyage, levels, limit, stages: index)
-    invariant is_first_met(voyage, levels, limit.cause, limit.tons)
+    invariant sets_the_load(voyage, tanks, limit, stages: index)
+    invariant is_first_met(voyage, tanks, limit.cause, limit.tons)
 
     if Stage { index }.is_repeat(voyage) {
-      proof repeats_its_limits(voyage, levels, index, limit.tons)
+      proof repeats_its_limits(voyage, tanks, index, limit.tons)
       continue
     }
 
-    limit = tighter(voyage, levels, limit, :load_line(Stage { index }))
-    limit = tighter(voyage, levels, limit, :depth(Stage { index }))
+    limit = tighter(voyage, tanks, limit, :load_line(Stage { index }))
+    limit = tighter(voyage, tanks, limit, :depth(Stage { index }))
   }
 
   limit
 }
 
-pub proof fn repeats_its_limits(voyage: Voyage, levels: [Tanks], index: Size, tons: Int) {
-  require index < voyage.stages() and levels.size == voyage.calls.size
-  require Stage { index }.is_repeat(voyage) and all_allow(voyage, levels, tons, stages: index)
-  claim allows_up_to(voyage, levels, :load_line(Stage { index }), tons)
-  claim allows_up_to(voyage, levels, :depth(Stage { index }), tons)
+pub proof fn repeats_its_limits(voyage: Voyage, tanks: [Tanks], index: Size, tons: Int) {
+  require index < voyage.stages() and tanks.size == voyage.calls.size
+  require Stage { index }.is_repeat(voyage) and all_allow(voyage, tanks, tons, stages: index)
+  claim allows_up_to(voyage, tanks, :load_line(Stage { index }), tons)
+  claim allows_up_to(voyage, tanks, :depth(Stage { index }), tons)
 
-  prove allows_up_to(voyage, levels, :load_line(Stage { index: index - 1 }), tons)
-  prove allows_up_to(voyage, levels, :depth(Stage { index: index - 1 }), tons)
+  prove allows_up_to(voyage, tanks, :load_line(Stage { index: index - 1 }), tons)
+  prove allows_up_to(voyage, tanks, :depth(Stage { index: index - 1 }), tons)
 }
 
 // The tightest of the limits that belong to no stage.
-fn tightest_anywhere(voyage: Voyage, levels: [Tanks]) -> Limit {
+fn tightest_anywhere(voyage: Voyage, tanks: [Tanks]) -> Limit {
   claim never panics
-  claim sets_the_load(voyage, levels, result, stages: 0)
-  claim is_first_met(voyage, levels, result.cause, result.tons)
+  claim sets_the_load(voyage, tanks, result, stages: 0)
+  claim is_first_met(voyage, tanks, result.cause, result.tons)
 
   var limit = Limit { cause: :holds, tons: holds.capacity(voyage.holds(), voyage.stowage()) }
   limit = unless_as_tight(voyage, limit, :discharging_ports)
@@ -212,43 +212,43 @@ fn unless_as_tight(voyage: Voyage, limit: Limit, term: Term) -> Limit {
   if tons <= limit.tons { Limit { cause: :term(term), tons } } else { limit }
 }
 
-fn tighter(voyage: Voyage, levels: [Tanks], limit: Limit, cause: Cause) -> Limit {
+fn tighter(voyage: Voyage, tanks: [Tanks], limit: Limit, cause: Cause) -> Limit {
   claim result == limit
-    or (result.cause == cause and result.tons < limit.tons and is_exact(voyage, levels, result))
-  claim allows_up_to(voyage, levels, cause, result.tons)
+    or (result.cause == cause and result.tons < limit.tons and is_exact(voyage, tanks, result))
+  claim allows_up_to(voyage, tanks, cause, result.tons)
 
-  tons = allowed_by(voyage, levels, cause) else return limit
+  tons = allowed_by(voyage, tanks, cause) else return limit
   if tons < limit.tons { Limit { cause, tons } } else { limit }
 }
 
 // Whether any more would break this limit, and no other stands in the way of that much.
-pub spec fn sets_the_load(voyage: Voyage, levels: [Tanks], limit: Limit, stages: Int) -> Bool {
+pub spec fn sets_the_load(voyage: Voyage, tanks: [Tanks], limit: Limit, stages: Int) -> Bool {
   comes_before(limit.cause, stages)
-    and is_exact(voyage, levels, limit)
-    and all_allow(voyage, levels, limit.tons, stages)
+    and is_exact(voyage, tanks, limit)
+    and all_allow(voyage, tanks, limit.tons, stages)
 }
 
 // Whether every limit that would win a tie with this cause allows more than these tons.
-pub spec fn is_first_met(voyage: Voyage, levels: [Tanks], cause: Cause, tons: Int) -> Bool {
+pub spec fn is_first_met(voyage: Voyage, tanks: [Tanks], cause: Cause, tons: Int) -> Bool {
   match cause {
     :term(term) => every other: Term {
       Int(other) >= Int(term) or terms.has_room(voyage, other, tons + 1)
     }
     :holds => every term: Term { terms.has_room(voyage, term, tons + 1) }
-    :load_line(stage) => all_allow(voyage, levels, tons + 1, stages: stage.index)
-    :depth(stage) => all_allow(voyage, levels, tons + 1, stages: stage.index)
-      and allows_up_to(voyage, levels, :load_line(stage), tons + 1)
+    :load_line(stage) => all_allow(voyage, tanks, tons + 1, stages: stage.index)
+    :depth(stage) => all_allow(voyage, tanks, tons + 1, stages: stage.index)
+      and allows_up_to(voyage, tanks, :load_line(stage), tons + 1)
   }
 }
 
 // Whether the terms and the holds allow these tons, and so do both limits at each of the first
 // stages.
-pub spec fn all_allow(voyage: Voyage, levels: [Tanks], tons: Int, stages: Int) -> Bool {
+pub spec fn all_allow(voyage: Voyage, tanks: [Tanks], tons: Int, stages: Int) -> Bool {
   (every term: Term { terms.has_room(voyage, term, tons) })
     and tons <= holds.room_in(voyage.holds(), voyage.stowage())
     and every index in 0..stages {
-      allows_up_to(voyage, levels, :load_line(Stage { index }), tons)
-        and allows_up_to(voyage, levels, :depth(Stage { index }), tons)
+      allows_up_to(voyage, tanks, :load_line(Stage { index }), tons)
+        and allows_up_to(voyage, tanks, :depth(Stage { index }), tons)
     }
 }
 
@@ -259,12 +259,12 @@ pub spec fn comes_before(cause: Cause, stages: Int) -> Bool {
   }
 }
 
-pub spec fn is_exact(voyage: Voyage, levels: [Tanks], limit: Limit) -> Bool {
+pub spec fn is_exact(voyage: Voyage, tanks: [Tanks], limit: Limit) -> Bool {
   every load: Size {
-    respects(voyage, levels, limit.cause, load) == (load <= limit.tons)
+    respects(voyage, tanks, limit.cause, load) == (load <= limit.tons)
   }
 }
 
-pub spec fn allows_up_to(voyage: Voyage, levels: [Tanks], cause: Cause, tons: Int) -> Bool {
-  every load: Size { load > tons or respects(voyage, levels, cause, load) }
+pub spec fn allows_up_to(voyage: Voyage, tanks: [Tanks], cause: Cause, tons: Int) -> Bool {
+  every load: Size { load > tons or respects(voyage, tanks, cause, load) }
 }

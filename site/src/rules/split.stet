@@ -12,28 +12,28 @@ import ./voyage { Call, Voyage }
 pub data Overload { cause: Cause, tons: Int, room: Int }
 
 // This leaves out the stages that have every parcel aboard, where a limit bounds the load itself.
-pub fn first_overload(voyage: Voyage, levels: [Tanks]) -> Overload? {
-  proved require fuel.is_within_the_tanks(voyage, levels)
+pub fn first_overload(voyage: Voyage, tanks: [Tanks]) -> Overload? {
+  proved require fuel.is_within_the_tanks(voyage, tanks)
   claim never panics
-  claim if result is some(overload) { is_first_overload(voyage, levels, overload) }
+  claim if result is some(overload) { is_first_overload(voyage, tanks, overload) }
   claim if result is none {
-    every index in 0..voyage.stages() { bears_the_leasts(voyage, levels, Stage { index }) }
+    every index in 0..voyage.stages() { bears_the_leasts(voyage, tanks, Stage { index }) }
   }
 
   for index in 0..voyage.stages() {
     invariant every earlier in 0..index {
-      bears_the_leasts(voyage, levels, Stage { index: earlier })
+      bears_the_leasts(voyage, tanks, Stage { index: earlier })
     }
 
     stage = Stage { index }
     if stage.is_repeat(voyage) { continue }
     tons = parcels.leasts_aboard(voyage.calls, stage.calls_done()) else continue
-    under_line = limits.load_line_room(voyage, levels, stage)
+    under_line = limits.load_line_room(voyage, tanks, stage)
     if tons > under_line {
       return Overload { cause: :load_line(stage), tons, room: under_line }
     }
 
-    in_port = limits.depth_room(voyage, levels, stage)
+    in_port = limits.depth_room(voyage, tanks, stage)
     if tons > in_port {
       return Overload { cause: :depth(stage), tons, room: in_port }
     }
@@ -42,14 +42,14 @@ pub fn first_overload(voyage: Voyage, levels: [Tanks]) -> Overload? {
   none
 }
 
-pub spec fn is_first_overload(voyage: Voyage, levels: [Tanks], overload: Overload) -> Bool {
+pub spec fn is_first_overload(voyage: Voyage, tanks: [Tanks], overload: Overload) -> Bool {
   stage = overload.cause.stage() else return false
-  (tons, fuel_tons) = (overload.tons, stage.fuel(voyage, levels))
+  (tons, fuel_tons) = (overload.tons, stage.fuel(voyage, tanks))
   stage.call() < voyage.calls.size
     and not parcels.are_all_aboard(voyage.calls, stage.calls_done())
     and tons == parcels.least_of_some(voyage.calls, stage.calls_done())
     and tons > overload.room
-    and (every index in 0..stage.index { bears_the_leasts(voyage, levels, Stage { index }) })
+    and (every index in 0..stage.index { bears_the_leasts(voyage, tanks, Stage { index }) })
     and every cargo: Int {
       (cargo <= overload.room)
         == (if overload.cause is :load_line(_) {
@@ -61,87 +61,82 @@ pub spec fn is_first_overload(voyage: Voyage, levels: [Tanks], overload: Overloa
     and (overload.cause is :load_line(_) or limits.keeps_load_line(voyage, tons + fuel_tons))
 }
 
-pub spec fn bears_the_leasts(voyage: Voyage, levels: [Tanks], stage: Stage) -> Bool {
+pub spec fn bears_the_leasts(voyage: Voyage, tanks: [Tanks], stage: Stage) -> Bool {
   (calls, done) = (voyage.calls, stage.calls_done())
   parcels.are_all_aboard(calls, done)
-    or bears(voyage, levels, stage, parcels.least_of_some(calls, done))
+    or bears(voyage, tanks, stage, parcels.least_of_some(calls, done))
 }
 
 // Whether she keeps to the load line and the depth at this stage, with this much cargo aboard.
-pub spec fn bears(voyage: Voyage, levels: [Tanks], stage: Stage, cargo: Int) -> Bool {
-  tons = cargo + stage.fuel(voyage, levels)
+pub spec fn bears(voyage: Voyage, tanks: [Tanks], stage: Stage, cargo: Int) -> Bool {
+  tons = cargo + stage.fuel(voyage, tanks)
   limits.keeps_load_line(voyage, tons) and limits.keeps_depth(voyage, stage, tons)
 }
 
 // Whether this split moves the load within each call's tons, and she bears it at every stage.
-pub spec fn fits(voyage: Voyage, levels: [Tanks], load: Int, handled: [Handling]) -> Bool {
+pub spec fn fits(voyage: Voyage, tanks: [Tanks], load: Int, handled: [Handling]) -> Bool {
   lightest.is_split(voyage.calls, load, handled) and every index in 0..voyage.stages() {
-    bears(voyage, levels, Stage { index }, Stage { index }.cargo(handled))
+    bears(voyage, tanks, Stage { index }, Stage { index }.cargo(handled))
   }
 }
 
-pub spec fn is_the_fullest(
-  voyage: Voyage,
-  levels: [Tanks],
-  load: Int,
-  handled: [Handling],
-) -> Bool {
+pub spec fn is_the_fullest(voyage: Voyage, tanks: [Tanks], load: Int, handled: [Handling]) -> Bool {
   every other: List<Handling> {
-    not fits(voyage, levels, load, other)
+    not fits(voyage, tanks, load, other)
       or every at in 0..voyage.calls.size { other[at].departure <= handled[at].departure }
   }
 }
 
-pub spec fn bears_the_lightest(voyage: Voyage, levels: [Tanks], load: Int, stage: Stage) -> Bool {
-  bears(voyage, levels, stage, lightest.cargo(voyage.calls, load, stage.calls_done()))
+pub spec fn bears_the_lightest(voyage: Voyage, tanks: [Tanks], load: Int, stage: Stage) -> Bool {
+  bears(voyage, tanks, stage, lightest.cargo(voyage.calls, load, stage.calls_done()))
 }
 
-pub fn handle(voyage: Voyage, levels: [Tanks], load: Size) -> List<Handling> {
-  proved require fuel.is_within_the_tanks(voyage, levels) and load <= tons_bound
+pub fn handle(voyage: Voyage, tanks: [Tanks], load: Size) -> List<Handling> {
+  proved require fuel.is_within_the_tanks(voyage, tanks) and load <= tons_bound
   proved require lightest.can_divide(voyage.calls, load)
   proved require every index in 0..voyage.stages() {
-    bears_the_lightest(voyage, levels, load, Stage { index })
+    bears_the_lightest(voyage, tanks, load, Stage { index })
   }
 
   claim never panics
-  claim fits(voyage, levels, load, result) and shares.stays_within(load, result)
-  claim is_the_fullest(voyage, levels, load, result)
+  claim fits(voyage, tanks, load, result) and shares.stays_within(load, result)
+  claim is_the_fullest(voyage, tanks, load, result)
 
   gains = voyage.calls.map(gain_at)
-  ceilings = List.filled_by(voyage.calls.size + 1, done => ceiling(voyage, levels, load, done))
+  ceilings = List.filled_by(voyage.calls.size + 1, done => ceiling(voyage, tanks, load, done))
   aboard = paths.fullest(gains, ceilings)
-  prove is_solved(voyage, levels, load, gains, ceilings, aboard)
-  proof is_over_the_lightest(voyage, levels, load, gains, ceilings, aboard)
+  prove is_solved(voyage, tanks, load, gains, ceilings, aboard)
+  proof is_over_the_lightest(voyage, tanks, load, gains, ceilings, aboard)
   handled = handle_each(voyage.calls, load, aboard)
   prove every index in 0..voyage.stages() {
-    bears(voyage, levels, Stage { index }, Stage { index }.cargo(handled))
+    bears(voyage, tanks, Stage { index }, Stage { index }.cargo(handled))
   } by {
-    is_borne(voyage, levels, load, ceilings, aboard, Stage { index })
+    is_borne(voyage, tanks, load, ceilings, aboard, Stage { index })
   }
 
-  prove every other: List<Handling> { is_no_fuller(voyage, levels, load, other, aboard) } by {
-    is_over_any_split(voyage, levels, load, gains, ceilings, aboard, other)
+  prove every other: List<Handling> { is_no_fuller(voyage, tanks, load, other, aboard) } by {
+    is_over_any_split(voyage, tanks, load, gains, ceilings, aboard, other)
   }
 
   handled
 }
 
-spec fn are_ceilings(voyage: Voyage, levels: [Tanks], load: Int, ceilings: [Int]) -> Bool {
-  levels.size == voyage.calls.size
+spec fn are_ceilings(voyage: Voyage, tanks: [Tanks], load: Int, ceilings: [Int]) -> Bool {
+  tanks.size == voyage.calls.size
     and ceilings.size == voyage.calls.size + 1
-    and every done, tons in ceilings { is_ceiling(voyage, levels, load, done, tons) }
+    and every done, tons in ceilings { is_ceiling(voyage, tanks, load, done, tons) }
 }
 
 spec fn is_solved(
   voyage: Voyage,
-  levels: [Tanks],
+  tanks: [Tanks],
   load: Int,
   gains: [Gain],
   ceilings: [Int],
   aboard: [Int],
 ) -> Bool {
   load <= tons_bound
-    and are_ceilings(voyage, levels, load, ceilings)
+    and are_ceilings(voyage, tanks, load, ceilings)
     and gains.size == voyage.calls.size
     and (every at, gain in gains { is_gain(voyage.calls[at], gain) })
     and is_path(gains, ceilings, aboard)
@@ -152,16 +147,16 @@ spec fn is_solved(
 // empty, and reach the whole load.
 proof fn is_over_the_lightest(
   voyage: Voyage,
-  levels: [Tanks],
+  tanks: [Tanks],
   load: Size,
   gains: [Gain],
   ceilings: [Int],
   aboard: [Int],
 ) {
-  require is_solved(voyage, levels, load, gains, ceilings, aboard)
+  require is_solved(voyage, tanks, load, gains, ceilings, aboard)
     and lightest.can_divide(voyage.calls, load)
   require every index in 0..voyage.stages() {
-    bears_the_lightest(voyage, levels, load, Stage { index })
+    bears_the_lightest(voyage, tanks, load, Stage { index })
   }
 
   claim carries(voyage.calls, load, aboard)
@@ -172,10 +167,10 @@ proof fn is_over_the_lightest(
     lightest.is_within_the_load(calls, load, done)
     prove floor[done] == lightest.cargo(calls, load, done)
     if 0 < done < calls.size {
-      prove bears_the_lightest(voyage, levels, load, Stage.leaving(done - 1))
-      prove bears_the_lightest(voyage, levels, load, Stage.arriving(done))
-      prove bears_the_lightest(voyage, levels, load, Stage.opening(done))
-      prove is_ceiling(voyage, levels, load, done, ceilings[done])
+      prove bears_the_lightest(voyage, tanks, load, Stage.leaving(done - 1))
+      prove bears_the_lightest(voyage, tanks, load, Stage.arriving(done))
+      prove bears_the_lightest(voyage, tanks, load, Stage.opening(done))
+      prove is_ceiling(voyage, tanks, load, done, ceilings[done])
     }
   }
 
@@ -193,17 +188,17 @@ proof fn is_over_the_lightest(
 
 proof fn is_borne(
   voyage: Voyage,
-  levels: [Tanks],
+  tanks: [Tanks],
   load: Size,
   ceilings: [Int],
   aboard: [Int],
   stage: Stage,
 ) {
-  require are_ceilings(voyage, levels, load, ceilings) and is_under(aboard, ceilings)
+  require are_ceilings(voyage, tanks, load, ceilings) and is_under(aboard, ceilings)
   require stage.call() < voyage.calls.size
     and lightest.can_divide(voyage.calls, load)
-    and bears_the_lightest(voyage, levels, load, stage)
-  claim bears(voyage, levels, stage, aboard[stage.calls_done()])
+    and bears_the_lightest(voyage, tanks, load, stage)
+  claim bears(voyage, tanks, stage, aboard[stage.calls_done()])
 
   // The ceilings at the two ends are 0 whatever the room, but she's empty there at her lightest
   // too.
@@ -212,40 +207,40 @@ proof fn is_borne(
 
 spec fn is_no_fuller(
   voyage: Voyage,
-  levels: [Tanks],
+  tanks: [Tanks],
   load: Int,
   other: [Handling],
   aboard: [Int],
 ) -> Bool {
-  not fits(voyage, levels, load, other)
+  not fits(voyage, tanks, load, other)
     or every at in 0..voyage.calls.size { other[at].departure <= aboard[at + 1] }
 }
 
 // Any split that fits is a path too.
 proof fn is_over_any_split(
   voyage: Voyage,
-  levels: [Tanks],
+  tanks: [Tanks],
   load: Size,
   gains: [Gain],
   ceilings: [Int],
   aboard: [Int],
   other: [Handling],
 ) {
-  require is_solved(voyage, levels, load, gains, ceilings, aboard)
+  require is_solved(voyage, tanks, load, gains, ceilings, aboard)
     and shares.is_in_order(voyage.calls)
-  claim is_no_fuller(voyage, levels, load, other, aboard)
+  claim is_no_fuller(voyage, tanks, load, other, aboard)
 
-  if not fits(voyage, levels, load, other) { return }
+  if not fits(voyage, tanks, load, other) { return }
   calls = voyage.calls
   spec cargoes = range_list(0, calls.size + 1).map(done => lightest.aboard_after(other, done))
   prove every done in 0..=calls.size { 0 <= cargoes[done] <= ceilings[done] <= load } by {
     lightest.no_split_is_lighter(calls, load, other, done)
     prove cargoes[done] == lightest.aboard_after(other, done)
     if 0 < done < calls.size {
-      prove bears(voyage, levels, Stage.leaving(done - 1), Stage.leaving(done - 1).cargo(other))
-      prove bears(voyage, levels, Stage.arriving(done), Stage.arriving(done).cargo(other))
-      prove bears(voyage, levels, Stage.opening(done), Stage.opening(done).cargo(other))
-      prove is_ceiling(voyage, levels, load, done, ceilings[done])
+      prove bears(voyage, tanks, Stage.leaving(done - 1), Stage.leaving(done - 1).cargo(other))
+      prove bears(voyage, tanks, Stage.arriving(done), Stage.arriving(done).cargo(other))
+      prove bears(voyage, tanks, Stage.opening(done), Stage.opening(done).cargo(other))
+      prove is_ceiling(voyage, tanks, load, done, ceilings[done])
     }
   }
 
@@ -302,37 +297,37 @@ fn handle_each(calls: [Call], load: Size, aboard: [Int]) -> List<Handling> {
   handled
 }
 
-spec fn is_ceiling(voyage: Voyage, levels: [Tanks], load: Int, done: Int, tons: Int) -> Bool {
+spec fn is_ceiling(voyage: Voyage, tanks: [Tanks], load: Int, done: Int, tons: Int) -> Bool {
   if done <= 0 or done >= voyage.calls.size { return tons == 0 }
   every cargo: Int {
     (cargo <= tons)
       == (cargo <= load
-        and bears(voyage, levels, Stage.leaving(done - 1), cargo)
-        and bears(voyage, levels, Stage.arriving(done), cargo)
-        and bears(voyage, levels, Stage.opening(done), cargo))
+        and bears(voyage, tanks, Stage.leaving(done - 1), cargo)
+        and bears(voyage, tanks, Stage.arriving(done), cargo)
+        and bears(voyage, tanks, Stage.opening(done), cargo))
   }
 }
 
 // The most that may be aboard once this many calls are done. She starts and ends empty, and
 // otherwise has to leave one port and lie in the next until her hatches are opened. She's no
 // lighter then than as she arrives.
-fn ceiling(voyage: Voyage, levels: [Tanks], load: Size, done: Int) -> Int {
-  proved require fuel.is_within_the_tanks(voyage, levels) and 0 <= done <= voyage.calls.size
+fn ceiling(voyage: Voyage, tanks: [Tanks], load: Size, done: Int) -> Int {
+  proved require fuel.is_within_the_tanks(voyage, tanks) and 0 <= done <= voyage.calls.size
   claim never panics
-  claim is_ceiling(voyage, levels, load, done, result) and -tons_bound <= result <= load
+  claim is_ceiling(voyage, tanks, load, done, result) and -tons_bound <= result <= load
 
   if done == 0 or done == voyage.calls.size { return 0 }
   min(
     load,
     min(
-      room_at(voyage, levels, Stage.leaving(done - 1)),
-      room_at(voyage, levels, Stage.opening(done)),
+      room_at(voyage, tanks, Stage.leaving(done - 1)),
+      room_at(voyage, tanks, Stage.opening(done)),
     ),
   )
 }
 
-fn room_at(voyage: Voyage, levels: [Tanks], stage: Stage) -> Int {
-  min(limits.load_line_room(voyage, levels, stage), limits.depth_room(voyage, levels, stage))
+fn room_at(voyage: Voyage, tanks: [Tanks], stage: Stage) -> Int {
+  min(limits.load_line_room(voyage, tanks, stage), limits.depth_room(voyage, tanks, stage))
 }
 
 spec fn is_gain(call: Call, gain: Gain) -> Bool {
