@@ -29,7 +29,7 @@ pub HoldRow is fields.Fields
 pub fn totals(voyage: Voyage, offer: Offer) -> List<(Text, Text)> {
   taken = offer.tanks.sum(level => level.departure - level.arrival)
   lowest = offer.tanks.map(level => level.arrival).min() else panic("a route has calls")
-  var figures: List<(Text, Text)> = [
+  var entries: List<(Text, Text)> = [
     ("Greatest load", tons(offer.load)),
     ("Set by", words.limit_title(voyage, offer.cause)),
     ("Cargo", "{voyage.cargo.label}, {unbroken("{voyage.stowage()} m³/t")}"),
@@ -44,11 +44,11 @@ pub fn totals(voyage: Voyage, offer: Offer) -> List<(Text, Text)> {
     ("Fuel reserve", tons(voyage.reserve)),
   ]
   if voyage.order is some(order) and words.order_range(voyage) is some(range) {
-    figures.push(("Order", "{tons(order)}, {voyage.more_or_less}% more or less"))
-    figures.push(("Order’s range", range))
+    entries.push(("Order", "{tons(order)}, {voyage.more_or_less}% more or less"))
+    entries.push(("Order’s range", range))
   }
 
-  figures
+  entries
 }
 
 pub fn calls(voyage: Voyage, offer: Offer) -> List<CallRow> {

@@ -1,5 +1,7 @@
 // Voyages to start from. Each shows a different way in which the load is limited.
 import ./figures { Figures }
+import ./ports { Depth, Port }
+import ./vessels { Vessel }
 import ./voyage { Call, Voyage }
 
 pub table Example | label: Str {
@@ -10,16 +12,7 @@ pub table Example | label: Str {
   order_in_tons   | "An order in tons"
 }
 
-pub fn Example.voyage(self) -> Voyage { Voyage { ..@choices(), figures: @figures() } }
-
-fn Example.figures(self) -> Figures {
-  var figures = Figures()
-  if self == :shallow_river { figures.set_depth(:millers_reach, 9.00) }
-  if self == :closed_hold { figures.set_closed_holds(:long_harvest, [4]) }
-  figures
-}
-
-fn Example.choices(self) -> Voyage {
+pub fn Example.voyage(self) -> Voyage {
   match self {
     :shallow_river => Voyage {
       vessel: :marigold,
@@ -30,6 +23,7 @@ fn Example.choices(self) -> Voyage {
         Call(:tamsin_bay, :discharge, share: 20),
         Call(:millers_reach, :discharge, share: 80),
       ],
+      figures: with_depth(:millers_reach, 9.00),
     }
     :light_oats => Voyage {
       vessel: :little_tern,
@@ -49,6 +43,7 @@ fn Example.choices(self) -> Voyage {
       vessel: :long_harvest,
       cargo: :iron_ore,
       calls: [Call(:redcliff, :load, refuel: :just_enough), Call(:cape_lantern, :discharge)],
+      figures: with_closed_hold(:long_harvest, 4),
     }
     :order_in_tons => Voyage {
       vessel: :prairie_star,
@@ -64,4 +59,16 @@ fn Example.choices(self) -> Voyage {
       division: :by_tons,
     }
   }
+}
+
+fn with_depth(port: Port, depth: Depth) -> Figures {
+  var figures = Figures()
+  figures.set_depth(port, depth)
+  figures
+}
+
+fn with_closed_hold(vessel: Vessel, number: Int) -> Figures {
+  var figures = Figures()
+  figures.set_closed_holds(vessel, [number])
+  figures
 }

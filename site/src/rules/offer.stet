@@ -87,7 +87,9 @@ pub fn fit(voyage: Voyage) -> Outcome {
   claim if result is :offered(offer) { promises.is_the_greatest(voyage, offer) }
   claim if result is :offered(offer) { promises.takes_the_fullest_split(voyage, offer) }
   claim if result is :offered(offer) { promises.names_the_first_limit(voyage, offer) }
-  claim if result is :refused(refusal) { promises.is_true(voyage, fuel.plan(voyage), refusal) }
+  claim if result is :refused(refusal) {
+    promises.has_the_fault(voyage, fuel.plan(voyage), refusal)
+  }
 
   tanks = fuel.plan(voyage)
   if route_fault(voyage) is some(fault) { return :refused(fault) }
@@ -130,7 +132,7 @@ fn parcel_fault(voyage: Voyage, tanks: [Tanks]) -> Refusal? {
   proved require fuel.is_within_the_tanks(voyage, tanks)
   claim never panics
   claim if result is some(fault) {
-    promises.is_true(voyage, tanks, fault)
+    promises.has_the_fault(voyage, tanks, fault)
   } else {
     has_no_parcel_fault(voyage, tanks)
   }

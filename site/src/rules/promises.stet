@@ -170,9 +170,9 @@ proof fn is_no_fault(
   refusal: Refusal,
 ) {
   require would_do(voyage, tanks, load, handled)
-  claim not is_true(voyage, tanks, refusal)
+  claim not has_the_fault(voyage, tanks, refusal)
 
-  if not is_true(voyage, tanks, refusal) { return }
+  if not has_the_fault(voyage, tanks, refusal) { return }
   lightest.no_split_is_lighter(voyage.calls, load, handled, 0)
   shares.loads_come_first(voyage.calls, 0)
   match refusal {
@@ -208,7 +208,7 @@ pub spec fn names_the_first_limit(voyage: Voyage, offer: Offer) -> Bool {
 
 // A voyage is only refused for a fault that it really has. An early discharge or a shortage of fuel
 // is named where it first happens.
-pub spec fn is_true(voyage: Voyage, tanks: [Tanks], refusal: Refusal) -> Bool {
+pub spec fn has_the_fault(voyage: Voyage, tanks: [Tanks], refusal: Refusal) -> Bool {
   calls = voyage.calls
   match refusal {
     :nothing_loaded => every call in calls { call.work != :load }

@@ -8,7 +8,7 @@ import ./voyage { Voyage }
 // allows any load is left out. The offer's own limit comes first, even in a tie.
 pub fn rank(voyage: Voyage, offer: Offer) -> List<Limit> {
   require offer.tanks.size == voyage.calls.size
-  claim every limit in result { is_true(voyage, offer, limit) }
+  claim every limit in result { is_exact_row(voyage, offer, limit) }
   claim every at in 1..result.size { result[at - 1].tons <= result[at].tons }
   claim every term: Term { covers(voyage, offer, result, :term(term)) }
   claim covers(voyage, offer, result, :holds)
@@ -49,7 +49,7 @@ pub fn rank(voyage: Voyage, offer: Offer) -> List<Limit> {
 }
 
 // Whether this voyage has such a limit, and it allows these tons and no more.
-pub spec fn is_true(voyage: Voyage, offer: Offer, limit: Limit) -> Bool {
+pub spec fn is_exact_row(voyage: Voyage, offer: Offer, limit: Limit) -> Bool {
   stages = 3 * min(voyage.calls.size, offer.tanks.size)
   limits.comes_before(limit.cause, stages) and limits.is_exact(voyage, offer.tanks, limit)
 }
@@ -63,7 +63,7 @@ pub spec fn covers(voyage: Voyage, offer: Offer, rows: [Limit], cause: Cause) ->
 
 fn tightest_of(voyage: Voyage, offer: Offer, causes: [Cause]) -> Limit? {
   require offer.tanks.size == voyage.calls.size
-  claim if result is some(limit) { is_true(voyage, offer, limit) }
+  claim if result is some(limit) { is_exact_row(voyage, offer, limit) }
   claim every cause in causes {
     every load: Size {
       load > (result?.tons else load) or limits.respects(voyage, offer.tanks, cause, load)

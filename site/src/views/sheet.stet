@@ -4,6 +4,7 @@ import ../rules/offer { Offer }
 import ../rules/voyage { Voyage }
 import ../sheet_rows
 import ../words { tons }
+import ./columns { number_column, text_column }
 
 pub view Sheet(voyage: Voyage, offer: Offer) {
   <section class="sheet panel padded">
@@ -37,20 +38,15 @@ view Totals(voyage: Voyage, offer: Offer) {
   </dl>
 }
 
-// A column of figures that keep their order.
-pub fn figures(field: Str, label: Str) -> data_table.Column {
-  data_table.column(field, label, sortable: false, numeric: true)
-}
-
 view CallTable(voyage: Voyage, offer: Offer) {
   live columns = [
-    data_table.column("port", "Port", sortable: false),
-    figures("miles", "Miles"),
-    figures("cargo", "Cargo"),
-    figures("fuel", "Fuel in → out"),
-    figures("draft", "Draft in → out"),
-    data_table.column("depth", "Depth limit", sortable: false),
-    figures("under_keel", "Under keel"),
+    text_column("port", "Port"),
+    number_column("miles", "Miles"),
+    number_column("cargo", "Cargo"),
+    number_column("fuel", "Fuel in → out"),
+    number_column("draft", "Draft in → out"),
+    text_column("depth", "Depth limit"),
+    number_column("under_keel", "Under keel"),
   ]
   live table = data_table.table(sheet_rows.calls(voyage, offer), row => row.port, @columns)
 
@@ -66,10 +62,10 @@ view CallTable(voyage: Voyage, offer: Offer) {
 
 view ParcelTable(voyage: Voyage, offer: Offer) {
   live columns = [
-    data_table.column("port", "By tons", sortable: false),
-    figures("least", "At least"),
-    figures("most", "At most"),
-    figures("cargo", "Cargo"),
+    text_column("port", "By tons"),
+    number_column("least", "At least"),
+    number_column("most", "At most"),
+    number_column("cargo", "Cargo"),
   ]
   live table = data_table.table(sheet_rows.parcels(voyage, offer), row => row.port, @columns)
 
@@ -83,11 +79,11 @@ view ParcelTable(voyage: Voyage, offer: Offer) {
 
 view HoldTable(voyage: Voyage, offer: Offer) {
   live columns = [
-    data_table.column("hold", "Hold", sortable: false),
-    figures("volume", "Volume"),
-    figures("floor", "Floor limit"),
-    figures("cargo", "Stowed"),
-    figures("filled", "Full"),
+    text_column("hold", "Hold"),
+    number_column("volume", "Volume"),
+    number_column("floor", "Floor limit"),
+    number_column("cargo", "Stowed"),
+    number_column("filled", "Full"),
   ]
   live table = data_table.table(sheet_rows.holds(voyage, offer), row => row.hold, @columns)
 

@@ -5,7 +5,7 @@ import ../rules/fuel
 import ../rules/offer
 import ../rules/voyage { Knots, Voyage }
 import ../words
-import ./sheet { figures }
+import ./columns { number_column, text_column }
 
 const usual_speeds: List<Knots> = [9.0, 11.0, 13.0, 15.0]
 
@@ -31,10 +31,10 @@ fn row_at(voyage: Voyage, knots: Knots) -> SpeedRow {
 
 pub view SpeedTable(voyage: Voyage) {
   live columns = [
-    data_table.column("knots", "Knots", sortable: false),
-    figures("days", "Days"),
-    figures("burned", "Fuel"),
-    figures("load", "Load"),
+    text_column("knots", "Knots"),
+    number_column("days", "Days"),
+    number_column("burned", "Fuel"),
+    number_column("load", "Load"),
   ]
   live table = data_table.table(rows(voyage), row => row.knots, @columns)
 
