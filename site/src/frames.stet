@@ -49,10 +49,13 @@ pub fn stage_after(steps: Int) -> Stage {
   if steps % 2 == 0 { Stage.arriving(steps / 2) } else { Stage.leaving(steps / 2) }
 }
 
-pub fn tick_of(stage: Stage) -> Int {
+// When a stage is shown. A call has two halves only if fuel and then cargo move. Otherwise the fuel
+// takes the whole call, so she isn't seen with it all aboard until she leaves.
+pub fn tick_of(made: Offer, stage: Stage) -> Int {
   arrival = 2 * stage.call() * ticks_per_step
   if stage.is_arrival() { return arrival }
-  arrival + (if stage.is_opening() { halfway } else { ticks_per_step })
+  is_in_the_middle = stage.is_halfway() and made.has_fuel_then_cargo(stage.call())
+  arrival + (if is_in_the_middle { halfway } else { ticks_per_step })
 }
 
 pub fn last_tick(voyage: Voyage) -> Int { (2 * voyage.calls.size - 1) * ticks_per_step }
@@ -75,8 +78,8 @@ pub fn at_tick(voyage: Voyage, made: Offer, tick: Size) -> Frame {
   if not made.has_fuel_then_cargo(from.call) { return in_port(voyage, work, from, to, percent) }
 
   // The fuel has the first half of the call, and the cargo has the second.
-  opening = Stage.opening(from.call)
-  refueled = at_stage(voyage, opening, made.at(opening))
+  middle = Stage.halfway(from.call)
+  refueled = at_stage(voyage, middle, made.at(middle))
   if percent < halfway {
     in_port(voyage, :no_cargo, from, refueled, 2 * percent)
   } else {

@@ -46,7 +46,7 @@ test "no cargo moves until the early fuel is aboard, and no fuel after that" (se
 test "the moment of a depth or the load line has her just as the model meets it" (seed: u32) {
   for (planned, made, log) in model.sailings(seed) {
     index = made.cause.stage()?.index else continue
-    frame = at_tick(planned, made, tick_of(made.limiting_stage()))
+    frame = at_tick(planned, made, tick_of(made, made.limiting_stage()))
     expect frame.call == index / 3 and frame.astern == 0
     expect model.Aboard { cargo: frame.cargo, fuel: frame.fuel } == log[index]
   }

@@ -11,7 +11,7 @@ pub var is_playing = false
 pub live last_tick = frames.last_tick(desk.plan)
 
 pub live limit_tick = if desk.outcome is :offered(offer) {
-  frames.tick_of(offer.limiting_stage())
+  frames.tick_of(offer, offer.limiting_stage())
 } else {
   0
 }

@@ -14,7 +14,7 @@ pub data CallRow {
   draft: Text,
   depth: Text,
   under_keel: Text,
-  is_fuel_first: Bool,
+  has_early_fuel: Bool,
   is_limit: Bool,
 }
 
@@ -66,7 +66,7 @@ fn call_row(voyage: Voyage, offer: Offer, at: Int) -> CallRow {
     draft: "{meters(arrival.draft_cm)} → {meters(departure.draft_cm)}",
     depth: "{meters(depth.units)} {voyage.water_at(at).name}",
     under_keel: meters(depth.units - offer.at(offer.deepest_stage(at)).draft_cm),
-    is_fuel_first: offer.has_early_fuel(at),
+    has_early_fuel: offer.has_early_fuel(at),
     is_limit: match offer.cause {
       :term(:order) => false
       :term(:loading_ports) => voyage.calls[at].work == :load

@@ -57,7 +57,7 @@ test "each call's row is the model's, and leaves the clearance under her keel" (
         draft: "{meters(draft_in)} → {meters(draft_out)}",
         depth: "{meters(depth.units)} {water.name}",
         under_keel: meters(depth.units - max(draft_halfway, max(draft_in, draft_out))),
-        is_fuel_first: call.is_fuel_first and after.fuel > before.fuel and call.work != :no_cargo,
+        has_early_fuel: call.is_fuel_first and after.fuel > before.fuel and call.work != :no_cargo,
         is_limit: match made.cause {
           :term(:order) => false
           :term(:loading_ports) => call.work == :load
@@ -73,7 +73,7 @@ test "each call's row is the model's, and leaves the clearance under her keel" (
 test "the sheet's load is the greatest, if fuel comes first just where it's marked" (seed: u32) {
   for (planned, made) in samples.offers(seed) {
     var as_read = copy planned
-    for at, row in calls(planned, made) { as_read.calls[at].is_fuel_first = row.is_fuel_first }
+    for at, row in calls(planned, made) { as_read.calls[at].is_fuel_first = row.has_early_fuel }
 
     expect made.load == model.greatest_load(as_read)
   }

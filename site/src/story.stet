@@ -35,8 +35,12 @@ fn of_call(offer: Offer, call: Int) -> Text {
   }
 
   if deeds.is_empty() { return "Nothing comes aboard or goes ashore here." }
-  is_fuel_first = offer.has_fuel_then_cargo(call)
-  done = if is_fuel_first { deeds.reversed().join(" and then ") } else { deeds.join(" and ") }
+  done = if offer.has_fuel_then_cargo(call) {
+    deeds.reversed().join(" and then ")
+  } else {
+    deeds.join(" and ")
+  }
+
   "She {done}, which {moves(after.draft_cm - before.draft_cm)}."
 }
 

@@ -27,7 +27,7 @@ pub fn order_range(voyage: Voyage) -> Text? {
 pub fn stage_title(voyage: Voyage, stage: Stage) -> Text {
   port = voyage.calls[stage.call()].port.title
   if stage.is_arrival() { return "Arriving at {port}" }
-  if stage.is_opening() { "Refueling first at {port}" } else { "Leaving {port}" }
+  if stage.is_halfway() { "Refueling first at {port}" } else { "Leaving {port}" }
 }
 
 pub fn limit_title(voyage: Voyage, cause: Cause) -> Text {
@@ -50,7 +50,7 @@ fn holds_title(voyage: Voyage) -> Text {
 
 // Why one more ton can't be promised.
 pub fn limit_reason(voyage: Voyage, offer: Offer) -> Text {
-  stage = stage_to_name(voyage, offer)
+  stage = stage_to_name(voyage, offer.limiting_stage())
   reason: Text = match offer.cause {
     :term(:order) => "The order is for {order_range(voyage) else panic("it limits the load")}."
     :term(:loading_ports) => their_mosts(voyage.calls.filter(call => call.work == :load))
@@ -63,11 +63,11 @@ pub fn limit_reason(voyage: Voyage, offer: Offer) -> Text {
   reason + mosts_ashore(voyage, offer.cause)
 }
 
-// Fuel that comes before a discharge can cost cargo even if the call gets 0 t, so it's named
-// although the side view shows her leaving.
-fn stage_to_name(voyage: Voyage, offer: Offer) -> Stage {
-  shown = offer.limiting_stage()
-  if voyage.calls[shown.call()].work == :discharge { offer.cause.stage() else shown } else { shown }
+// Early fuel costs no cargo at a loading call, since she has to leave with all that she has at
+// halfway. So a limit that's met then is put as she leaves.
+fn stage_to_name(voyage: Voyage, met: Stage) -> Stage {
+  is_loading = voyage.calls[met.call()].work == :load
+  if met.is_halfway() and is_loading { Stage.leaving(met.call()) } else { met }
 }
 
 // Names the ports whose mosts help a depth or the load line to set the load, if there are any.

@@ -154,7 +154,7 @@ test "early fuel at a loading call that gets 0 t costs nothing, so the limit is 
   // At 3.21 m she displaces 11,326 t, of which 9,800 t is her own and 1,500 t is fuel.
   planned.figures.set_depth(:redcliff, 3.71)
   made = offer_for(planned)
-  expect made.cause == :depth(Stage.opening(1)) and made.handled[1].loaded == 0
+  expect made.cause == :depth(Stage.halfway(1)) and made.handled[1].loaded == 0
   expect limit_reason(planned, made).starts_with("Leaving Redcliff with 26\u{a0}t of cargo,")
 }
 

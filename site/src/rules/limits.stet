@@ -7,28 +7,28 @@ import ./terms { Term }
 import ./vessels { floats_within }
 import ./voyage { Voyage }
 
-// The ship is weighed three times at each call: as she arrives, as her hatches are opened, and as
-// she leaves. The second differs from the first only if the fuel comes first. At sea she only gets
-// lighter.
+// The ship is weighed three times at each call: as she arrives, at halfway, and as she leaves. At
+// halfway any early fuel is aboard and no cargo has moved, so without "Fuel first" she's as she
+// arrived. At sea she only gets lighter.
 pub data Stage { index: Size }
 
 pub fn Stage.arriving(call: Int) -> Stage { Stage { index: 3 * call } }
-pub fn Stage.opening(call: Int) -> Stage { Stage { index: 3 * call + 1 } }
+pub fn Stage.halfway(call: Int) -> Stage { Stage { index: 3 * call + 1 } }
 pub fn Stage.leaving(call: Int) -> Stage { Stage { index: 3 * call + 2 } }
 
 pub fn Stage.call(self) -> Size { @index / 3 }
 pub fn Stage.is_arrival(self) -> Bool { @index % 3 == 0 }
-pub fn Stage.is_opening(self) -> Bool { @index % 3 == 1 }
+pub fn Stage.is_halfway(self) -> Bool { @index % 3 == 1 }
 pub fn Stage.is_departure(self) -> Bool { @index % 3 == 2 }
 pub fn Stage.calls_done(self) -> Size { (@index + 1) / 3 }
 
 // Whether this call's fuel has come aboard, if she takes any.
 pub fn Stage.is_refueled(self, voyage: Voyage) -> Bool {
-  @is_departure() or (@is_opening() and voyage.calls[@call()].refuels_first())
+  @is_departure() or (@is_halfway() and voyage.calls[@call()].refuels_first())
 }
 
 // Whether she's just as she was at the stage before, and needn't be weighed again.
-pub fn Stage.is_repeat(self, voyage: Voyage) -> Bool { @is_opening() and not @is_refueled(voyage) }
+pub fn Stage.is_repeat(self, voyage: Voyage) -> Bool { @is_halfway() and not @is_refueled(voyage) }
 
 pub fn Stage.calls_refueled(self, voyage: Voyage) -> Size {
   if @is_refueled(voyage) { @call() + 1 } else { @call() }
@@ -51,22 +51,22 @@ pub proof fn stages_follow_the_calls(
 ) {
   require call < voyage.calls.size and call < tanks.size and call < handled.size
 
-  spec (arriving, opening, leaving) =
-    (Stage.arriving(call), Stage.opening(call), Stage.leaving(call))
+  spec (arriving, halfway, leaving) =
+    (Stage.arriving(call), Stage.halfway(call), Stage.leaving(call))
   claim arriving.is_arrival() and arriving.call() == call and arriving.calls_done() == call
-  claim not opening.is_arrival() and opening.call() == call and opening.calls_done() == call
+  claim not halfway.is_arrival() and halfway.call() == call and halfway.calls_done() == call
   claim not leaving.is_arrival() and leaving.call() == call and leaving.calls_done() == call + 1
   claim tanks[call]
     == Tanks { arrival: arriving.fuel(voyage, tanks), departure: leaving.fuel(voyage, tanks) }
 
   spec chosen = voyage.calls[call]
   spec is_first = chosen.is_fuel_first and chosen.work != :no_cargo and chosen.refuel != :no_fuel
-  claim opening.fuel(voyage, tanks)
+  claim halfway.fuel(voyage, tanks)
     == (if is_first { tanks[call].departure } else { tanks[call].arrival })
   claim arriving.calls_refueled(voyage) == call and leaving.calls_refueled(voyage) == call + 1
-  claim opening.calls_refueled(voyage) == (if is_first { call + 1 } else { call })
+  claim halfway.calls_refueled(voyage) == (if is_first { call + 1 } else { call })
   claim arriving.cargo(handled) == handled[call].arrival
-    and opening.cargo(handled) == handled[call].arrival
+    and halfway.cargo(handled) == handled[call].arrival
     and leaving.cargo(handled) == handled[call].departure
 }
 

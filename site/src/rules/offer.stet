@@ -43,21 +43,17 @@ pub fn Outcome.load(self) -> Int? {
 }
 
 // Where the limit is met. For a term or the holds, that's as soon as the whole load is aboard.
-// Where no cargo moves, she leaves just as she was once the fuel was aboard, so it's shown then.
-pub fn Offer.limiting_stage(self) -> Stage {
-  stage = @cause.stage() else return @fullest_stage()
-  is_hidden = stage.is_opening() and not @has_fuel_then_cargo(stage.call())
-  if is_hidden { Stage.leaving(stage.call()) } else { stage }
-}
+pub fn Offer.limiting_stage(self) -> Stage { @cause.stage() else @fullest_stage() }
 
-// Whether she really takes fuel at this call before her hatches are opened.
+// Whether she really takes fuel at this call before any cargo moves. `Call.is_fuel_first` only
+// asks for that, and she may need none.
 pub fn Offer.has_early_fuel(self, call: Int) -> Bool {
-  @at(Stage.opening(call)).fuel > @at(Stage.arriving(call)).fuel
+  @at(Stage.halfway(call)).fuel > @at(Stage.arriving(call)).fuel
 }
 
 // Whether she really moves cargo after that, too.
 pub fn Offer.has_fuel_then_cargo(self, call: Int) -> Bool {
-  @has_early_fuel(call) and @at(Stage.opening(call)).cargo != @at(Stage.leaving(call)).cargo
+  @has_early_fuel(call) and @at(Stage.halfway(call)).cargo != @at(Stage.leaving(call)).cargo
 }
 
 pub fn Offer.at(self, stage: Stage) -> read Condition { @conditions[stage.index] }
@@ -69,7 +65,7 @@ pub fn Offer.fullest_stage(self) -> Stage {
 
 // Where she's deepest at this call. A tie goes to her arrival, and then to her departure.
 pub fn Offer.deepest_stage(self, call: Int) -> Stage {
-  stages = [Stage.arriving(call), Stage.leaving(call), Stage.opening(call)]
+  stages = [Stage.arriving(call), Stage.leaving(call), Stage.halfway(call)]
   stages.min_by(stage => -@at(stage).draft_cm) else panic("a call has stages")
 }
 

@@ -76,11 +76,11 @@ test "fuel that comes before a discharge has to fit beside the whole load" {
   voyage.calls[1].refuel = :fill_tanks
   expect answer(voyage) == (38_375 - 329, Cause.load_line(first_departure))
   voyage.calls[1].is_fuel_first = true
-  expect answer(voyage) == (38_375 - 1_500, Cause.load_line(Stage.opening(1)))
+  expect answer(voyage) == (38_375 - 1_500, Cause.load_line(Stage.halfway(1)))
 
   // At 10.00 m she displaces 46,125 t.
   voyage.figures.set_depth(:cape_lantern, 10.50)
-  expect answer(voyage) == (46_125 - 9_800 - 1_500, Cause.depth(Stage.opening(1)))
+  expect answer(voyage) == (46_125 - 9_800 - 1_500, Cause.depth(Stage.halfway(1)))
 }
 
 test "fuel first never changes the fuel, or lifts the load" (seed: u32) {

@@ -66,7 +66,7 @@ pub proof fn floats_with_early_fuel(voyage: Voyage, offer: Offer, call: Size) {
   claim floats_within(voyage.vessel, tons, voyage.water_at(call), deepest)
   claim limits.keeps_load_line(voyage, tons)
 
-  (stage, level) = (Stage.opening(call), offer.tanks[call])
+  (stage, level) = (Stage.halfway(call), offer.tanks[call])
   condition = offer.conditions[stage.index]
   prove describes(voyage, offer.tanks, offer.handled, stage, condition)
   prove is_afloat(voyage, stage, condition)
@@ -74,20 +74,20 @@ pub proof fn floats_with_early_fuel(voyage: Voyage, offer: Offer, call: Size) {
 }
 
 // At a call that doesn't have its fuel first, she meets just the limits that she met on arrival, so
-// opening her hatches never sets the load.
+// the load is never set at halfway.
 pub proof fn late_fuel_adds_no_limit(voyage: Voyage, offer: Offer, call: Size, load: Size) {
   require call < voyage.calls.size and not voyage.calls[call].refuels_first()
   require offer.tanks.size == voyage.calls.size
   require is_the_greatest(voyage, offer) and names_the_first_limit(voyage, offer)
 
-  spec (tanks, arriving, opening) = (offer.tanks, Stage.arriving(call), Stage.opening(call))
-  claim limits.carried(voyage, tanks, opening, load)
+  spec (tanks, arriving, halfway) = (offer.tanks, Stage.arriving(call), Stage.halfway(call))
+  claim limits.carried(voyage, tanks, halfway, load)
     == limits.carried(voyage, tanks, arriving, load)
-  claim offer.cause.stage() != opening
+  claim offer.cause.stage() != halfway
 
-  if offer.cause.stage() == opening {
+  if offer.cause.stage() == halfway {
     holds.room_is_bounded(voyage.holds(), voyage.stowage())
-    limits.repeats_its_limits(voyage, tanks, opening.index, offer.load + 1)
+    limits.repeats_its_limits(voyage, tanks, halfway.index, offer.load + 1)
     prove not limits.respects(voyage, tanks, offer.cause, offer.load + 1)
   }
 }

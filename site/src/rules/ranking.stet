@@ -26,7 +26,7 @@ pub fn rank(voyage: Voyage, offer: Offer) -> List<Limit> {
 
     groups.push([
       :depth(Stage.arriving(call)),
-      :depth(Stage.opening(call)),
+      :depth(Stage.halfway(call)),
       :depth(Stage.leaving(call)),
     ])
   }

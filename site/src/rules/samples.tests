@@ -199,7 +199,7 @@ fn kind_of_answer(voyage: Voyage) -> Text {
     :offered(made) => match made.cause {
       :term(term) => term.name
       :holds => "holds"
-      :load_line(stage) | :depth(stage) if stage.is_opening() => kind_of_halfway(made, stage)
+      :load_line(stage) | :depth(stage) if stage.is_halfway() => kind_of_halfway(made, stage)
       :load_line(_) => "load line"
       :depth(stage) => if stage.is_arrival() { "depth arriving" } else { "depth leaving" }
     }
@@ -208,10 +208,10 @@ fn kind_of_answer(voyage: Voyage) -> Text {
     :refused(:early_discharge(_)) => "early discharge"
     :refused(:tanks_overfull) => "tanks overfull"
     :refused(:below_reserve(call, _)) => if call == 0 { "starts short" } else { "runs short" }
-    :refused(:no_room(:depth(stage))) if stage.is_opening() => "too shallow halfway"
+    :refused(:no_room(:depth(stage))) if stage.is_halfway() => "too shallow halfway"
     :refused(:no_room(cause)) => if cause == :holds { "holds closed" } else { "too shallow" }
     :refused(:least_over_most(_)) => "least over most"
-    :refused(:overloaded(it)) if it.cause.stage()?.is_opening() == true => "leasts halfway"
+    :refused(:overloaded(it)) if it.cause.stage()?.is_halfway() == true => "leasts halfway"
     :refused(:overloaded(it)) => if it.cause is :depth(_) {
       "leasts too deep"
     } else {

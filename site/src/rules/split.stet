@@ -169,7 +169,7 @@ proof fn is_over_the_lightest(
     if 0 < done < calls.size {
       prove bears_the_lightest(voyage, tanks, load, Stage.leaving(done - 1))
       prove bears_the_lightest(voyage, tanks, load, Stage.arriving(done))
-      prove bears_the_lightest(voyage, tanks, load, Stage.opening(done))
+      prove bears_the_lightest(voyage, tanks, load, Stage.halfway(done))
       prove is_ceiling(voyage, tanks, load, done, ceilings[done])
     }
   }
@@ -239,7 +239,7 @@ proof fn is_over_any_split(
     if 0 < done < calls.size {
       prove bears(voyage, tanks, Stage.leaving(done - 1), Stage.leaving(done - 1).cargo(other))
       prove bears(voyage, tanks, Stage.arriving(done), Stage.arriving(done).cargo(other))
-      prove bears(voyage, tanks, Stage.opening(done), Stage.opening(done).cargo(other))
+      prove bears(voyage, tanks, Stage.halfway(done), Stage.halfway(done).cargo(other))
       prove is_ceiling(voyage, tanks, load, done, ceilings[done])
     }
   }
@@ -304,13 +304,13 @@ spec fn is_ceiling(voyage: Voyage, tanks: [Tanks], load: Int, done: Int, tons: I
       == (cargo <= load
         and bears(voyage, tanks, Stage.leaving(done - 1), cargo)
         and bears(voyage, tanks, Stage.arriving(done), cargo)
-        and bears(voyage, tanks, Stage.opening(done), cargo))
+        and bears(voyage, tanks, Stage.halfway(done), cargo))
   }
 }
 
 // The most that may be aboard once this many calls are done. She starts and ends empty, and
-// otherwise has to leave one port and lie in the next until her hatches are opened. She's no
-// lighter then than as she arrives.
+// otherwise has to leave one port and lie in the next until halfway. She's no lighter then than
+// as she arrives.
 fn ceiling(voyage: Voyage, tanks: [Tanks], load: Size, done: Int) -> Int {
   proved require fuel.is_within_the_tanks(voyage, tanks) and 0 <= done <= voyage.calls.size
   claim never panics
@@ -321,7 +321,7 @@ fn ceiling(voyage: Voyage, tanks: [Tanks], load: Size, done: Int) -> Int {
     load,
     min(
       room_at(voyage, tanks, Stage.leaving(done - 1)),
-      room_at(voyage, tanks, Stage.opening(done)),
+      room_at(voyage, tanks, Stage.halfway(done)),
     ),
   )
 }

@@ -54,7 +54,7 @@ view CallTable(voyage: Voyage, offer: Offer) {
     view cell(row, field) {
       <span class.limit={row.is_limit}>
         {@table.cell_text(row, field)}
-        if field == "fuel" and row.is_fuel_first { <small class="mark">"Fuel first"</small> }
+        if field == "fuel" and row.has_early_fuel { <small class="mark">"Fuel first"</small> }
       </span>
     }
   </data_table.Table>

@@ -33,7 +33,7 @@ pub view Timeline(voyage: Voyage, offer: Offer) {
             <button
               class="plain"
               aria-label="Show her at {call.port.title}"
-              on.click={playback.show(frames.tick_of(stage))}
+              on.click={playback.show(frames.tick_of(offer, stage))}
             >
               {call.port.title}
             </button>
