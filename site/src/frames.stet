@@ -39,7 +39,7 @@ pub fn at_stage(voyage: Voyage, stage: Stage, condition: Condition) -> Frame {
 
 // A voyage that's refused never starts.
 pub fn waiting(voyage: Voyage) -> Frame {
-  start = Stage { index: 0 }
+  start = Stage.arriving(0)
   empty = offer.weigh(voyage, start, 0, min(voyage.starting_fuel, voyage.vessel.tank_tons))
   Frame { ..at_stage(voyage, start, empty), title: "Waiting at {voyage.calls[0].port.title}" }
 }

@@ -101,7 +101,7 @@ pub fn parcels(voyage: Voyage, offer: Offer) -> List<ParcelRow> {
 
 // The holds while the whole load is aboard.
 pub fn holds(voyage: Voyage, offer: Offer) -> List<HoldRow> {
-  stowed = offer.conditions[offer.fullest_stage().index].stowed
+  stowed = offer.at(offer.fullest_stage()).stowed
   var rows = List<HoldRow>()
   for at, hold in voyage.holds() {
     percent = F64(stowed[at] * voyage.stowage().units) / F64(hold.volume)

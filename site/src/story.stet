@@ -5,17 +5,18 @@ import ./rules/voyage { Voyage }
 import ./words { meters, tons, unbroken }
 
 pub fn leading_to(voyage: Voyage, offer: Offer, stage: Stage) -> Text {
-  if stage.index == 0 {
+  if stage == Stage.arriving(0) {
     return "She arrives empty, with {tons(voyage.starting_fuel)} of fuel."
   }
 
-  if stage.is_arrival() { of_leg(voyage, offer, stage) } else { of_call(offer, stage.call()) }
+  call = stage.call()
+  if stage.is_arrival() { of_leg_to(voyage, offer, call) } else { of_call(offer, call) }
 }
 
 // The fuel's effect is measured in the water that she left, and the rest is the water's.
-fn of_leg(voyage: Voyage, offer: Offer, stage: Stage) -> Text {
-  (before, after) = (offer.conditions[stage.index - 1], offer.conditions[stage.index])
-  old_water = voyage.water_at(stage.call() - 1)
+fn of_leg_to(voyage: Voyage, offer: Offer, call: Int) -> Text {
+  (before, after) = (offer.at(Stage.leaving(call - 1)), offer.at(Stage.arriving(call)))
+  old_water = voyage.water_at(call - 1)
   lightened = voyage.vessel.draft_cm(after.cargo + after.fuel, old_water)
   burning = "Burning {tons(before.fuel - after.fuel)} of fuel {moves(lightened - before.draft_cm)}."
   if after.draft_cm == lightened { return burning }

@@ -16,6 +16,13 @@ pub fn Stage.arriving(call: Int) -> Stage { Stage { index: 3 * call } }
 pub fn Stage.halfway(call: Int) -> Stage { Stage { index: 3 * call + 1 } }
 pub fn Stage.leaving(call: Int) -> Stage { Stage { index: 3 * call + 2 } }
 
+pub fn Stage.all_at(call: Int) -> [Stage; 3] {
+  [Stage.arriving(call), Stage.halfway(call), Stage.leaving(call)]
+}
+
+// How many stages this many calls have.
+pub fn Stage.count(calls: Int) -> Int { 3 * calls }
+
 pub fn Stage.call(self) -> Size { @index / 3 }
 pub fn Stage.is_arrival(self) -> Bool { @index % 3 == 0 }
 pub fn Stage.is_halfway(self) -> Bool { @index % 3 == 1 }
@@ -56,6 +63,11 @@ pub proof fn stages_follow_the_calls(
   claim arriving.is_arrival() and arriving.call() == call and arriving.calls_done() == call
   claim not halfway.is_arrival() and halfway.call() == call and halfway.calls_done() == call
   claim not leaving.is_arrival() and leaving.call() == call and leaving.calls_done() == call + 1
+  claim every stage: Stage {
+    (stage.call() == call) == Stage.all_at(call).has(stage)
+      and (stage.call() < call) == (stage.index < Stage.count(call))
+  }
+
   claim tanks[call]
     == Tanks { arrival: arriving.fuel(voyage, tanks), departure: leaving.fuel(voyage, tanks) }
 

@@ -17,20 +17,7 @@ pub fn rank(voyage: Voyage, offer: Offer) -> List<Limit> {
       and covers(voyage, offer, result, :depth(Stage { index }))
   }
 
-  var groups: List<List<Cause>> = [[:holds]]
-  groups.push(List.filled_by(voyage.stages(), index => Cause.load_line(Stage { index })))
-  for call in 0..voyage.calls.size {
-    invariant groups.size == call + 2 and groups[0].has(:holds)
-    invariant every index in 0..voyage.stages() { groups[1].has(:load_line(Stage { index })) }
-    invariant every index in 0..3 * call { groups[2 + index / 3].has(:depth(Stage { index })) }
-
-    groups.push([
-      :depth(Stage.arriving(call)),
-      :depth(Stage.halfway(call)),
-      :depth(Stage.leaving(call)),
-    ])
-  }
-
+  groups = causes_by_row(voyage)
   found = groups.filter_map(causes => tightest_of(voyage, offer, causes))
   prove every causes in groups {
     every cause in causes { covers(voyage, offer, found, cause) }
@@ -40,17 +27,41 @@ pub fn rank(voyage: Voyage, offer: Offer) -> List<Limit> {
     covers(voyage, offer, found, :load_line(Stage { index }))
       and covers(voyage, offer, found, :depth(Stage { index }))
   } by {
-    prove groups[1].has(:load_line(Stage { index }))
-    prove groups[2 + index / 3].has(:depth(Stage { index }))
+    prove has_cause(groups, :load_line(Stage { index }))
+    prove has_cause(groups, :depth(Stage { index }))
   }
 
   agreed = Term.all.filter_map(term => tightest_of(voyage, offer, [:term(term)]))
   (agreed + found).sorted_by(limit => (limit.tons, limit.cause != offer.cause))
 }
 
+// The holds, the load line at every stage, and then each port's depth at the stages of its call.
+fn causes_by_row(voyage: Voyage) -> List<List<Cause>> {
+  claim has_cause(result, :holds)
+  claim every index in 0..voyage.stages() {
+    has_cause(result, :load_line(Stage { index })) and has_cause(result, :depth(Stage { index }))
+  }
+
+  var groups: List<List<Cause>> = [[:holds]]
+  groups.push(List.filled_by(voyage.stages(), index => Cause.load_line(Stage { index })))
+  for call in 0..voyage.calls.size {
+    invariant has_cause(groups, :holds)
+    invariant every index in 0..voyage.stages() { has_cause(groups, :load_line(Stage { index })) }
+    invariant every index in 0..Stage.count(call) { has_cause(groups, :depth(Stage { index })) }
+
+    groups.push(Stage.all_at(call).map(stage => Cause.depth(stage)))
+  }
+
+  groups
+}
+
+spec fn has_cause(groups: [List<Cause>], cause: Cause) -> Bool {
+  any causes in groups { causes.has(cause) }
+}
+
 // Whether this voyage has such a limit, and it allows these tons and no more.
 pub spec fn is_exact_row(voyage: Voyage, offer: Offer, limit: Limit) -> Bool {
-  stages = 3 * min(voyage.calls.size, offer.tanks.size)
+  stages = Stage.count(min(voyage.calls.size, offer.tanks.size))
   limits.comes_before(limit.cause, stages) and limits.is_exact(voyage, offer.tanks, limit)
 }
 

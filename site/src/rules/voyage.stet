@@ -4,6 +4,7 @@ import json { Json }
 import ./cargoes { Cargo, Hundredths, Stowage }
 import ./figures { Figures }
 import ./holds { Hold }
+import ./limits { Stage }
 import ./ports { Depth, Port }
 import ./vessels { Vessel }
 import ./voyage_v1 { VoyageV1 }
@@ -97,8 +98,8 @@ pub fn Voyage.water_at(self, call: Int) -> Water { @figures.water(@calls[call].p
 pub fn Voyage.stowage(self) -> Stowage { @figures.stowage(@cargo) }
 pub fn Voyage.closed_holds(self) -> List<Int> { @figures.closed_holds(@vessel) }
 
-// How many times she's weighed. See `limits.Stage`.
-pub fn Voyage.stages(self) -> Int { 3 * @calls.size }
+// How many times she's weighed.
+pub fn Voyage.stages(self) -> Int { Stage.count(@calls.size) }
 
 pub fn Voyage.holds(self) -> List<Hold> {
   claim result.map(hold => (hold.volume, hold.floor_tons)) == holds.sizes(@vessel)
