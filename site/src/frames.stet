@@ -6,11 +6,8 @@ import ./rules/offer { Condition, Offer }
 import ./rules/promises
 import ./rules/voyage { Voyage, Work }
 import ./rules/water { Water }
+import ./ticks { Progress, to_halfway }
 import ./words
-
-// A step is a call or a leg, and a tick is one percent of it.
-pub const ticks_per_step = 100
-const halfway = ticks_per_step / 2
 
 pub data Frame {
   title: Text,
@@ -44,29 +41,12 @@ pub fn waiting(voyage: Voyage) -> Frame {
   Frame { ..at_stage(voyage, start, empty), title: "Waiting at {voyage.calls[0].port.title}" }
 }
 
-// The stage that she's at after this many steps.
-pub fn stage_after(steps: Int) -> Stage {
-  if steps % 2 == 0 { Stage.arriving(steps / 2) } else { Stage.leaving(steps / 2) }
-}
-
-// When a stage is shown. A call has two halves only if fuel and then cargo move. Otherwise the fuel
-// takes the whole call, so she isn't seen with it all aboard until she leaves.
-pub fn tick_of(made: Offer, stage: Stage) -> Int {
-  arrival = 2 * stage.call() * ticks_per_step
-  if stage.is_arrival() { return arrival }
-  is_in_the_middle = stage.is_halfway() and made.has_fuel_then_cargo(stage.call())
-  arrival + (if is_in_the_middle { halfway } else { ticks_per_step })
-}
-
-pub fn last_tick(voyage: Voyage) -> Int { (2 * voyage.calls.size - 1) * ticks_per_step }
-
 pub fn at_tick(voyage: Voyage, made: Offer, tick: Size) -> Frame {
   claim if promises.fits_everywhere(voyage, made) {
     holds.is_stowed(voyage.holds(), voyage.stowage(), result.cargo, result.stowed)
   }
 
-  (steps, percent) = (tick / ticks_per_step, tick % ticks_per_step)
-  (stage, next) = (stage_after(steps), stage_after(steps + 1))
+  Progress { from: stage, to: next, percent } = ticks.progress_at(tick)
   from = at_stage(voyage, stage, made.at(stage))
   if percent == 0 { return from }
 
@@ -78,12 +58,12 @@ pub fn at_tick(voyage: Voyage, made: Offer, tick: Size) -> Frame {
   if not made.has_fuel_then_cargo(from.call) { return in_port(voyage, work, from, to, percent) }
 
   // The fuel has the first half of the call, and the cargo has the second.
-  middle = Stage.halfway(from.call)
-  refueled = at_stage(voyage, middle, made.at(middle))
-  if percent < halfway {
+  halfway = Stage.halfway(from.call)
+  refueled = at_stage(voyage, halfway, made.at(halfway))
+  if percent < to_halfway {
     in_port(voyage, :no_cargo, from, refueled, 2 * percent)
   } else {
-    in_port(voyage, work, refueled, to, 2 * (percent - halfway))
+    in_port(voyage, work, refueled, to, 2 * (percent - to_halfway))
   }
 }
 

@@ -3,7 +3,7 @@ import ./rules/samples
 
 test "between stages she's never shown too deep for a port, or under her reserve" (seed: u32) {
   for (planned, made) in samples.offers(seed) {
-    for tick in 0..=last_tick(planned) by 10 {
+    for tick in 0..=ticks.last(planned) by 10 {
       frame = at_tick(planned, made, tick)
       deepest = planned.depth_at(frame.call).units - planned.clearance.units
       expect frame.fuel >= planned.reserve
@@ -46,7 +46,7 @@ test "no cargo moves until the early fuel is aboard, and no fuel after that" (se
 test "the moment of a depth or the load line has her just as the model meets it" (seed: u32) {
   for (planned, made, log) in model.sailings(seed) {
     index = made.cause.stage()?.index else continue
-    frame = at_tick(planned, made, tick_of(made, made.limiting_stage()))
+    frame = at_tick(planned, made, ticks.of_stage(made, made.limiting_stage()))
     expect frame.call == index / 3 and frame.astern == 0
     expect model.Aboard { cargo: frame.cargo, fuel: frame.fuel } == log[index]
   }

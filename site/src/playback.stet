@@ -1,6 +1,7 @@
 // Which moment of the voyage is on show.
 import ./desk
-import ./frames { ticks_per_step }
+import ./frames
+import ./ticks
 
 const milliseconds_per_tick = 32.0
 
@@ -8,10 +9,10 @@ const milliseconds_per_tick = 32.0
 var chosen: Int? = none
 pub var is_playing = false
 
-pub live last_tick = frames.last_tick(desk.plan)
+pub live last_tick = ticks.last(desk.plan)
 
 pub live limit_tick = if desk.outcome is :offered(offer) {
-  frames.tick_of(offer, offer.limiting_stage())
+  ticks.of_stage(offer, offer.limiting_stage())
 } else {
   0
 }
@@ -27,8 +28,7 @@ pub live frame = match desk.outcome {
   :refused(_) => frames.waiting(desk.plan)
 }
 
-// The arrival or departure that she's at, or else the one that she's coming to.
-pub live stage = frames.stage_after(@tick.ceil_div(ticks_per_step))
+pub live stage = ticks.stage_ahead(@tick)
 
 live route = desk.plan.calls.map(call => call.port)
 
@@ -42,9 +42,8 @@ pub fn show_limit() {
   @chosen = none
 }
 
-pub fn step_back() { show((@tick - 1).floor_div(ticks_per_step) * ticks_per_step) }
-
-pub fn step_on() { show((@tick / ticks_per_step + 1) * ticks_per_step) }
+pub fn step_back() { show(ticks.step_back(@tick)) }
+pub fn step_on() { show(ticks.step_on(@tick)) }
 pub fn pause() { @is_playing = false }
 
 pub fn play() {

@@ -13,7 +13,7 @@ test "whatever moment was on show, every view has a refused ship at her first po
   for at, planned in offered {
     tab.store(:local, "voyage", json.encode(planned))
     wait(100ms)
-    tab.type("Moment of the voyage", "{frames.last_tick(planned) * (at + 1) / offered.size}")
+    tab.type("Moment of the voyage", "{ticks.last(planned) * (at + 1) / offered.size}")
     shut = samples.with_holds_closed(planned, [1, 2, 3, 4, 5, 6, 7])
     tab.store(:local, "voyage", json.encode(shut))
     wait(100ms)

@@ -1,9 +1,10 @@
 // A chart of the made-up ocean, drawn in nautical miles. Pressing a port adds it to the route.
 import ../desk
-import ../frames { ticks_per_step }
+import ../frames
 import ../playback
 import ../rules/ports { Port }
 import ../rules/routing
+import ../ticks
 
 pub view Chart() {
   live course = desk.plan.calls.map(call => "{call.port.east},{call.port.south}").join(" ")
@@ -58,15 +59,14 @@ view Harbor(port: Port) {
 
 // Where she is at the moment that the side view shows.
 view Position() {
-  live call = playback.tick / (2 * ticks_per_step)
-  live sailed = max(0, playback.tick % (2 * ticks_per_step) - ticks_per_step)
-  live from = desk.plan.calls[@call].port
-  live to = desk.plan.calls.get(@call + 1)?.port else @from
+  live progress = ticks.progress_at(playback.tick)
+  live from = desk.plan.calls[@progress.from.call()].port
+  live to = desk.plan.calls.get(@progress.to.call())?.port else @from
 
   <circle
     class="position"
-    cx={frames.blend(@from.east, @to.east, @sailed)}
-    cy={frames.blend(@from.south, @to.south, @sailed)}
+    cx={frames.blend(@from.east, @to.east, @progress.percent)}
+    cy={frames.blend(@from.south, @to.south, @progress.percent)}
     r="75"
   />
 }

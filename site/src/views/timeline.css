@@ -19,7 +19,7 @@
 .keel { fill: none; stroke: light-dark(#1b3a57, #9cc8ea); stroke-width: 2; vector-effect: non-scaling-stroke }
 
 .ports { display: flex; justify-content: space-between }
-.ports div { display: flex; justify-content: center; align-items: start; width: calc(100% / var(--stages)) }
+.ports div { display: flex; justify-content: center; align-items: start; width: calc(100% / var(--steps)) }
 .ports button { flex: 0 1 auto; width: auto; min-width: min-content; padding: 0.3rem 0.2rem; font-size: 0.8rem; line-height: 1.15; text-align: center; white-space: normal; overflow-wrap: normal }
 .ports button:hover { text-decoration: underline }
 

@@ -1,9 +1,10 @@
 // The voyage from end to end: her keel against each port's depth, and the controls that sail her.
 import icons { Icon }
-import ../frames { ticks_per_step }
+import ../frames
 import ../playback
 import ../rules/offer { Offer }
 import ../rules/voyage { Voyage }
+import ../ticks
 
 pub view Timeline(voyage: Voyage, offer: Offer) {
   <div class="timeline">
@@ -25,7 +26,7 @@ pub view Timeline(voyage: Voyage, offer: Offer) {
           style.left="{F64(100 * playback.tick) / F64(playback.last_tick)}%"
         ></div>
       </div>
-      <div class="ports" style.--stages="{2 * voyage.calls.size - 1}">
+      <div class="ports" style.--steps="{ticks.steps(voyage)}">
         for at, call in voyage.calls {
           // A call is most worth seeing when she's deepest there.
           stage = offer.deepest_stage(at)
@@ -33,7 +34,7 @@ pub view Timeline(voyage: Voyage, offer: Offer) {
             <button
               class="plain"
               aria-label="Show her at {call.port.title}"
-              on.click={playback.show(frames.tick_of(offer, stage))}
+              on.click={playback.show(ticks.of_stage(offer, stage))}
             >
               {call.port.title}
             </button>
@@ -68,7 +69,7 @@ view Controls() {
 
 // This is drawn in ticks across and centimeters down.
 view Profile(voyage: Voyage, offer: Offer) {
-  live width = frames.last_tick(voyage)
+  live width = ticks.last(voyage)
   live height = voyage.vessel.hull().load_line_cm * 3 / 2
   live keel = List
     .filled_by(@width / 25 + 1, at => "{at * 25},{frames.at_tick(voyage, offer, at * 25).draft_cm}")
@@ -76,11 +77,11 @@ view Profile(voyage: Voyage, offer: Offer) {
 
   <svg viewBox="0 0 {@width} {@height}" preserveAspectRatio="none" aria-hidden="true">
     for at in 0..voyage.calls.size {
-      left = 2 * at * ticks_per_step
+      left = ticks.of_arrival(at)
       <rect
         class="harbor {voyage.water_at(at).name}"
         x={left}
-        width={ticks_per_step}
+        width={ticks.per_step}
         height={@height}
       />
       <rect
@@ -88,16 +89,16 @@ view Profile(voyage: Voyage, offer: Offer) {
         class.limit={offer.cause is :depth(stage) and stage.call() == at}
         x={left}
         y={voyage.depth_at(at).units}
-        width={ticks_per_step}
+        width={ticks.per_step}
         height={@height}
       />
     }
     <polygon class="hull" points="0,0 {@keel} {@width},0"/>
     if offer.cause is :load_line(stage) {
-      left = 2 * stage.call() * ticks_per_step
+      left = ticks.of_arrival(stage.call())
       <path
         class="load-line limit"
-        d="M{left} {voyage.vessel.hull().load_line_cm} h{ticks_per_step}"
+        d="M{left} {voyage.vessel.hull().load_line_cm} h{ticks.per_step}"
       />
     }
     <polyline class="keel" points={@keel}/>
