@@ -109,11 +109,11 @@ pub proof fn no_fuel_stop_does_better(voyage: Voyage, port: Port, at: Size, othe
   prove other.calls[at].port == port
   prove not routing.calls_at(voyage, port)
   prove is_fuel_stop(voyage, change)
-  prove voyage.calls.find_where(call => call.port == voyage.calls[at - 1].port) == some(at - 1)
+  prove voyage.find_call(voyage.calls[at - 1].port) == some(at - 1)
   made = applied(voyage, change)
   prove made.calls == other.calls
   prove identical(made, other)
-  prove other.calls.find_where(call => call.port == port) == some(at)
+  prove other.find_call(port) == some(at)
   prove takes_fuel_at(other, port)
   prove (try_change(voyage, change)?.load else 0) == load
   prove load <= (offer.fit(voyage).load() else 0) or has_a_stop_as_good(suggest(voyage), load)
@@ -183,7 +183,7 @@ fn try_change(take voyage: Voyage, change: Change) -> Suggestion? {
 }
 
 fn takes_fuel_at(voyage: Voyage, port: Port) -> Bool {
-  at = voyage.calls.find_where(call => call.port == port) else return false
+  at = voyage.find_call(port) else return false
   level = fuel.plan(voyage)[at]
   level.departure > level.arrival
 }
@@ -255,11 +255,7 @@ pub fn apply(edit voyage: Voyage, change: Change) {
     :slow_to(knots) => voyage.knots = knots
     :open_holds(vessel) => voyage.figures.set_closed_holds(vessel, [])
     :deepen(port, depth) => voyage.figures.set_depth(port, depth)
-    :swap(earlier, later) => {
-      first = voyage.calls.find_where(call => call.port == earlier) else return
-      second = voyage.calls.find_where(call => call.port == later) else return
-      routing.rearrange(edit voyage, calls => calls.swap(first, second))
-    }
+    :swap(earlier, later) => routing.swap(edit voyage, earlier, later)
     :use_vessel(vessel) => voyage.vessel = vessel
     :divide_by_tons => voyage.division = :by_tons
   }

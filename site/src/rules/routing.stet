@@ -22,7 +22,7 @@ pub fn rearrange(edit voyage: Voyage, change: fn(edit List<Call>)) {
 pub fn change_call(edit voyage: Voyage, port: Port, change: fn(edit Call)) {
   claim identical(voyage, Voyage { ..old voyage, calls: voyage.calls })
 
-  at = voyage.calls.find_where(call => call.port == port) else return
+  at = voyage.find_call(port) else return
   rearrange(edit voyage, calls => change(edit calls[at]))
 }
 
@@ -30,6 +30,12 @@ pub fn remove(edit voyage: Voyage, port: Port) {
   claim identical(voyage, Voyage { ..old voyage, calls: voyage.calls })
 
   rearrange(edit voyage, calls => calls.retain(call => call.port != port))
+}
+
+pub fn swap(edit voyage: Voyage, port: Port, other: Port) {
+  first = voyage.find_call(port) else return
+  second = voyage.find_call(other) else return
+  rearrange(edit voyage, calls => calls.swap(first, second))
 }
 
 // Adds a call where it makes the smallest detour, with the work that suits that place in the route.
@@ -44,7 +50,7 @@ pub fn add(edit voyage: Voyage, port: Port) {
 
 // Adds a call for fuel alone, straight after another.
 pub fn add_fuel_stop(edit voyage: Voyage, port: Port, after: Port) {
-  at = voyage.calls.find_where(call => call.port == after) else return
+  at = voyage.find_call(after) else return
   rearrange(edit voyage, calls => calls.insert(at + 1, Call(port, :no_cargo, refuel: :just_enough)))
 }
 

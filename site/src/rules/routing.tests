@@ -20,6 +20,7 @@ test "a route keeps two calls, and never has a port twice" {
   add(edit voyage, :tamsin_bay)
   change_call(edit voyage, :port_sorrel, call => call.port = :tamsin_bay)
   change_call(edit voyage, :redcliff, call => call.work = :no_cargo)
+  swap(edit voyage, :port_sorrel, :redcliff)
   add_fuel_stop(edit voyage, :tamsin_bay, after: :port_sorrel)
   add_fuel_stop(edit voyage, :halfway_rock, after: :redcliff)
   expect voyage == crossing

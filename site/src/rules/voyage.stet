@@ -93,6 +93,9 @@ pub Voyage is Json {
   fn upgrade(take old: VoyageV1) -> Voyage { old.upgraded() }
 }
 
+// The place in the route of her call at this port, if she has one.
+pub fn Voyage.find_call(self, port: Port) -> Size? { @calls.find_where(call => call.port == port) }
+
 pub fn Voyage.depth_at(self, call: Int) -> Depth { @figures.depth(@calls[call].port) }
 pub fn Voyage.water_at(self, call: Int) -> Water { @figures.water(@calls[call].port) }
 pub fn Voyage.stowage(self) -> Stowage { @figures.stowage(@cargo) }
