@@ -143,7 +143,7 @@ The printed layout and the colors were only looked at.
 
 ## The code
 
-site/src/rules has the calculation, with no vars or views. There limits.stet has the three stages at which each call weighs her, figures.stet keeps what was entered for each port, ship and cargo, and voyage_v1.stet converts an older save. terms.stet has the order and the ports' totals, parcels.stet adds up the calls' tons, and split.stet chooses the split by tons, which lightest.stet helps to prove. desk.stet holds the voyage, and playback.stet the moment that's on show. site/src/views draws them, each file with its styles beside it. A number's field that may be blank should work as tons_input.stet does, since a plain `on.change` can save a blank before it's entered.
+site/src/rules has the calculation, with no vars or views. There limits.stet has the three stages at which each call weighs her, figures.stet keeps what was entered for each port, ship and cargo, and voyage_v1.stet converts an older save. terms.stet has the order and the ports' totals, parcels.stet adds up the calls' tons, and split.stet chooses the split by tons, which lightest.stet helps to prove. desk.stet holds the voyage, and playback.stet the moment that's on show. site/src/views draws them, each file with its styles beside it. A number's field that may be blank should work as `TonsInput` does, since a plain `on.change` can save a blank before it's entered.
 
 Of Stet's own parts, it uses the look, icons, tabs, menus, data_table, sortable and undo. These might have fitted, and were left:
 

@@ -1,5 +1,7 @@
 import ../desk
+import ../rules/voyage { FuelTons, Knots, Margin }
 import ../words
+import ./number_input { NumberInput, range_of }
 import ./setting { Setting }
 import ./speed_table { SpeedTable }
 
@@ -9,8 +11,8 @@ pub view FuelForm() {
     <input
       type="range"
       aria-label="Speed"
-      min="9"
-      max="15"
+      min={range_of<Knots>.least}
+      max={range_of<Knots>.most}
       step="0.5"
       value={desk.plan.knots}
       on.input={desk.slide_to(value)}
@@ -24,31 +26,25 @@ pub view FuelForm() {
     hint="Her tanks hold {words.tons(desk.plan.vessel.tank_tons)}"
     unit="t"
   >
-    <input
-      type="number"
+    <NumberInput
       aria-label="Starting fuel"
-      min="0"
-      max="2500"
+      range={range_of<FuelTons>}
       value={desk.plan.starting_fuel}
       on.change={desk.change(it => it.starting_fuel = value)}
     />
   </Setting>
   <Setting name="Reserve" hint="Fuel never falls below this" unit="t">
-    <input
-      type="number"
+    <NumberInput
       aria-label="Reserve"
-      min="0"
-      max="2500"
+      range={range_of<FuelTons>}
       value={desk.plan.reserve}
       on.change={desk.change(it => it.reserve = value)}
     />
   </Setting>
   <Setting name="Weather margin" hint="Added to each leg’s burn" unit="%">
-    <input
-      type="number"
+    <NumberInput
       aria-label="Weather margin"
-      min="0"
-      max="50"
+      range={range_of<Margin>}
       value={desk.plan.weather_margin}
       on.change={desk.change(it => it.weather_margin = value)}
     />

@@ -2,9 +2,16 @@
 import random { Rng }
 import test_tabs { BrowserTab, css, open_tab }
 import ../helpers { enter, open_by_tons, open_route, order, press_keys, saved_voyage, verdict }
+import ../rules/cargoes { Stowage }
 import ../rules/voyage { Voyage }
 
 with test_tabs
+
+test "a field's range is its type's, in steps of the last decimal place" {
+  expect range_of<CargoTons> == Range { least: 1.0, most: 100_000.0, step: none }
+  expect range_of<Stowage> == Range { least: 0.3, most: 3.0, step: 0.01 }
+  expect read_range(fields.shape<Int>()) is none
+}
 
 // Enters each text, and leaves the field, which has to go back to its last good entry.
 fn expect_turned_down(tab: BrowserTab, field: Str, texts: [Str], back_to: Str) {

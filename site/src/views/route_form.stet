@@ -2,15 +2,15 @@ import icons { Icon }
 import extra/sortable { Sortable }
 import widgets/menus
 import ../desk
-import ../rules/ports { Port }
+import ../rules/ports { Depth, Port }
 import ../rules/routing
 import ../rules/shares
-import ../rules/voyage { Call, CargoTons, Division, Refuel, Work }
+import ../rules/voyage { Call, CargoTons, Clearance, Division, Refuel, Share, Work }
 import ../rules/water { Water }
 import ../words
 import ./chart { Chart }
+import ./number_input { NumberInput, TonsInput, range_of }
 import ./setting { Setting }
-import ./tons_input { TonsInput }
 
 pub view RouteForm() {
   // Each port has a number for its card, and a call takes that along when its port is changed. If
@@ -55,12 +55,9 @@ pub view RouteForm() {
     }
   </menus.Menu>
   <Setting name="Keel clearance" hint="Kept free in every port" unit="m">
-    <input
-      type="number"
+    <NumberInput
       aria-label="Keel clearance"
-      min="0"
-      max="2"
-      step="0.01"
+      range={range_of<Clearance>}
       value={desk.plan.clearance}
       on.change={desk.change(it => it.clearance = value)}
     />
@@ -168,12 +165,9 @@ view WaterFields(port: Port) {
   <label>
     <span class="name">"Depth"</span>
     <span class="input">
-      <input
-        type="number"
+      <NumberInput
         aria-label="Depth at {port.title}"
-        min="2"
-        max="25"
-        step="0.01"
+        range={range_of<Depth>}
         value={desk.plan.figures.depth(port)}
         on.change={desk.change(it => it.figures.set_depth(port, value))}
       />
@@ -201,11 +195,9 @@ view UsualFigures(port: Port) {
 view ShareField(call: Call) {
   <label>
     <span class="name">"Share"</span>
-    <input
-      type="number"
+    <NumberInput
       aria-label="Share at {call.port.title}"
-      min="1"
-      max="100"
+      range={range_of<Share>}
       value={call.share}
       on.change={change(call, it => it.share = value)}
     />

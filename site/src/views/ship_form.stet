@@ -1,12 +1,12 @@
 import ../desk
-import ../rules/cargoes { Cargo }
+import ../rules/cargoes { Cargo, Stowage }
 import ../rules/holds
 import ../rules/vessels { Vessel }
-import ../rules/voyage { Voyage }
+import ../rules/voyage { Leeway, Voyage }
 import ../words
+import ./number_input { NumberInput, TonsInput, range_of }
 import ./setting { Setting }
 import ./ship
-import ./tons_input { TonsInput }
 
 pub view ShipForm() {
   <fieldset>
@@ -90,12 +90,9 @@ view CargoChoice(cargo: Cargo) {
 // Each cargo has a field of its own, so that what's being typed for one can't pass to another.
 view StowageField(cargo: Cargo) {
   <Setting name="Stowage factor" hint="The room that a ton takes up" unit="m³/t">
-    <input
-      type="number"
+    <NumberInput
       aria-label="Stowage factor"
-      min="0.3"
-      max="3"
-      step="0.01"
+      range={range_of<Stowage>}
       value={desk.plan.figures.stowage(cargo)}
       on.change={desk.change(it => it.figures.set_stowage(cargo, value))}
     />
@@ -115,11 +112,9 @@ view OrderFields() {
     hint={words.order_range(desk.plan).map(range => "That’s {range}") else "Allowed on an order"}
     unit="%"
   >
-    <input
-      type="number"
+    <NumberInput
       aria-label="More or less"
-      min="0"
-      max="20"
+      range={range_of<Leeway>}
       value={desk.plan.more_or_less}
       on.change={desk.change(it => it.more_or_less = value)}
     />
