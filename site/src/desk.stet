@@ -3,7 +3,9 @@ import storage
 import extra/undo
 import ./rules/examples { Example }
 import ./rules/offer
-import ./rules/voyage { Knots, Voyage }
+import ./rules/ports { Port }
+import ./rules/routing
+import ./rules/voyage { Call, Knots, Voyage }
 
 var history = undo.History<Voyage>.new()
 
@@ -25,6 +27,10 @@ pub fn open(next: Voyage) { change(it => it = copy next) }
 pub fn change(make_change: fn(edit Voyage)) { step(it => @history.change(edit it, make_change)) }
 pub fn undo_change() { step(it => @history.undo(edit it)) }
 pub fn redo_change() { step(it => @history.redo(edit it)) }
+
+pub fn change_call(port: Port, make_change: fn(edit Call)) {
+  change(it => routing.change_call(edit it, port, make_change))
+}
 
 pub fn slide_to(knots: Knots) {
   save(it => {

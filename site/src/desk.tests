@@ -5,7 +5,7 @@ import ./helpers {
   add_port, depth_and_water, enter, open_by_tons, open_route, open_with_tamsin_bay_ticked, order,
   saved_voyage, verdict,
 }
-import ./rules/ports { Depth, Port }
+import ./rules/ports { Depth }
 import ./rules/voyage_v1
 
 with test_tabs

@@ -169,7 +169,7 @@ test "a replaced port keeps its depth and water through a reload, and passes the
 
 test "a card has its port's usual figures, until both are put back" {
   tab = open_route("A shallow river")
-  usual = css(".call:has(#port-tamsin_bay) .usual")
+  usual = css(".call:has([aria-label='Change Tamsin Bay']) .usual")
   expect tab.texts(css(".usual")) == ["Usually 8.00 m and fresh"]  // This is Miller’s Reach.
   enter(tab, "Depth at Tamsin Bay", "9.50")
   expect tab.texts(usual) == ["Usually 12.50 m and salt"]
