@@ -59,6 +59,22 @@ test "an order in tons loads early, and tops off with what the next port has" {
   expect moves(tab) == ["+40,782 t", "+16,936 t", "−20,000 t", "−37,718 t"]
 }
 
+test "the worked example in README.md runs as it's shown" {
+  tab = open_tab("/")
+  tab.click("Too much fuel")
+  expect verdict(tab) == ["60,000 t", "The load line"]
+  expect tab.texts(css(".blame"))[0].starts_with("Filling the tanks at Halfway Rock puts 1,706 t")
+  tab.click("Route")
+  tab.type("Fuel at Halfway Rock", "Just enough")
+  expect verdict(tab)[0] == "61,706 t"
+  enter(tab, "Depth at Cape Lantern", "12")
+  expect verdict(tab) == ["51,445 t", "Depth at Cape Lantern"]
+  expect tab.texts(css(".reason")) == [
+    "Arriving at Cape Lantern with 51,445 t of cargo, she draws 11.50 m in salt water. "
+      + "The port has 12.00 m, and 0.50 m must stay under her keel.",
+  ]
+}
+
 test "a route through every port fits a phone, with the load kept in sight" {
   set_time_limit(120s)
   tab = open_tab("/")

@@ -48,6 +48,17 @@ test "with every hold closed there's nothing to offer" {
   expect fit(samples.with_holds_closed(deep_water, [1, 2, 3, 4, 5])) == :refused(:no_room(:holds))
 }
 
+test "a fault in the route is named before one in the fuel, and that before a lack of room" {
+  var voyage = Voyage {
+    ..samples.with_holds_closed(deep_water, [1, 2, 3, 4, 5]),
+    starting_fuel: 99,
+  }
+
+  expect fit(voyage) == :refused(:below_reserve(0, 99))
+  voyage.calls[0].work = :no_cargo
+  expect fit(voyage) == :refused(:nothing_loaded)
+}
+
 test "a route has to load and then discharge" {
   (load, discharge, wait) =
     (Call(:amberly, :load), Call(:redcliff, :discharge), Call(:northwick, :no_cargo))
