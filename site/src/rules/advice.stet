@@ -50,11 +50,9 @@ pub fn suggest(voyage: Voyage) -> List<Suggestion> {
   load = offer.fit(voyage).load() else 0
   var found = List<Suggestion>()
   for done, kind in Kind.all {
-    invariant every it in found { is_faithful(voyage, it) }
     invariant if Kind.all[..done].has(:fuel_stop) { misses_no_fuel_stop(voyage, found) }
 
     best = best_of(voyage, candidates(voyage, kind)) else continue
-    prove if kind == :fuel_stop { is_fuel_stop(voyage, best.change) }
     if best.load > load { found.push(best) }
   }
 

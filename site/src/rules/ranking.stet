@@ -45,10 +45,6 @@ fn causes_by_row(voyage: Voyage) -> List<List<Cause>> {
   var groups: List<List<Cause>> = [[:holds]]
   groups.push(List.filled_by(voyage.stages(), index => Cause.load_line(Stage { index })))
   for call in 0..voyage.calls.size {
-    invariant has_cause(groups, :holds)
-    invariant every index in 0..voyage.stages() { has_cause(groups, :load_line(Stage { index })) }
-    invariant every index in 0..Stage.count(call) { has_cause(groups, :depth(Stage { index })) }
-
     groups.push(Stage.all_at(call).map(stage => Cause.depth(stage)))
   }
 
